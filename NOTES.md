@@ -1,0 +1,47 @@
+# Notes
+
+## Open questions about the spec
+Where the brief can be read in two ways, the app takes the one that shows more risk.
+
+1. **Does a safeguard whose test failed count in the ranking that assumes every promise holds?** Here it doesn't, since that promise is known not to hold. It counts again once it's edited, or passes a new test.
+2. **What's the middle likelihood of an even number of ratings?** Here it's the higher of the two in the middle.
+3. **What are the scales?** Here both run from 1 to 5, so a score runs from 1 to 25.
+4. **Should rewording a failure cancel its ratings and verifications?** Here they stand, since cancelling them would take the failure off both rankings. Its reviewers are asked to confirm their ratings.
+
+## Rules that must always hold
+
+### Who may see and do what
+Each review is of one product, and has its own team. A person can have several duties on a team, or none.
+
+| Person | May |
+|-|-|
+| Anyone with an account | Start a review, which they then lead. Ask to join one whose link they have, which shows them just the product's name |
+| Anyone on the team | See everything in the review |
+| Anyone with a duty | List a failure, and reword one that they listed |
+| A reviewer | Rate a failure, and change their own rating |
+| An engineer | Propose a safeguard, and edit or withdraw their own |
+| A verifier | Record whether the test of someone else's safeguard passed |
+| A lead | Choose the team and its duties, change the review's settings, reword, retire or restore any failure, and withdraw any safeguard |
+| Staff and admins | Manage accounts. That gives them no way into a review |
+
+### Scores
+- A failure's score is the highest seriousness that any reviewer gave it, times a likelihood.
+- The panel's likelihood is the middle one of its reviewers'.
+- Proven risk uses the lowest likelihood among the panel's and those of the verified safeguards.
+- A promise that nobody has verified never lowers proven risk.
+- Promised risk also counts the safeguards that are waiting for a test. It's never above proven risk.
+- No safeguard ever lowers seriousness.
+
+### Safeguards
+- A safeguard has to promise a lower likelihood than the panel's, when that promise is made or changed.
+- Nobody can verify their own safeguard, whatever duties they have.
+- Only its author can edit a safeguard, so nobody verifies words that they wrote.
+- Editing a safeguard cancels its verification.
+- A result is recorded only for the safeguard as the verifier saw it, and only in the verifier's own name.
+
+### The record
+- Nobody outside a review's team can see or change what's in it.
+- Each reviewer has one rating of a failure. Nobody else can change it, and nobody can remove it.
+- Failures and safeguards are never deleted.
+- Every change to a failure, a rating or a safeguard is in the history, in the name of whoever made it. The history is never changed.
+- A review always has a lead.

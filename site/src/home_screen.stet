@@ -1,0 +1,36 @@
+// The reviews whose teams the user is on.
+import icons { Icon }
+import ../../src/reviews { ListedReview }
+import ./badges { DutyBadges }
+import ./layout { HomeLayout }
+import ./review_forms { NewReviewForm }
+
+view HomeScreen() at "/" in HomeLayout {
+  live mine = await Server.reviews.mine()
+  var is_starting = false
+
+  <title>"Your reviews"</title>
+  <header>
+    <h1>"Your reviews"</h1>
+    <button class="primary" on.click={@is_starting = true}>
+      <Icon name={icons.plus}/>"Start a review"
+    </button>
+  </header>
+  if @mine.is_empty() {
+    <p class="empty">
+      "Start a review of your product, or ask a colleague for the link to join theirs."
+    </p>
+  }
+  <div class="review-cards">
+    for review in @mine { <ReviewCard review={review}/> }
+  </div>
+  if @is_starting { <NewReviewForm on.close={@is_starting = false}/> }
+}
+
+view ReviewCard(review: ListedReview) {
+  <article class="card stack review-card">
+    <h2>{review.details.product}</h2>
+    <p class="muted scope">{review.details.scope}</p>
+    <DutyBadges duties={review.my_duties}/>
+  </article>
+}

@@ -1,0 +1,36 @@
+import test_tabs { css, open_tab }
+import server/scenarios
+import ./account { join_by_form, joined }
+import ./main { play }
+
+with scenarios
+
+test "someone joins and starts a review, which they lead and nobody else sees" with test_tabs {
+  play(() => {
+    tab = open_tab("/")
+    join_by_form(tab, "ann")
+    tab.click("Start a review")
+    tab.type("Product", "Infusion pump")
+    tab.type("Highest acceptable score", "26")
+    tab.click("Start")
+    expect tab.is_visible("Choose a score from 1 to 25.")
+
+    tab.type("Highest acceptable score", "8")
+    tab.click("Start")
+    tab.visit("/")
+    expect tab.texts(css(".review-card h2")) == ["Infusion pump"]
+    expect tab.texts(css(".review-card .badge")) == ["Lead"]
+    expect joined("bo").send(Server.reviews.mine()).is_empty()
+  })
+}
+
+test "signing out clears every tab" with test_tabs {
+  play(() => {
+    ann = joined("ann")
+    _ = ann.send(Server.reviews.start(ReviewDetails { product: "Infusion pump" }))
+    tab = ann.open_tab("/")
+    expect tab.is_visible("Infusion pump")
+    ann.open_tab("/").click("Sign out")
+    expect tab.is_visible("Sign in") and not tab.is_visible("Infusion pump")
+  })
+}

@@ -1,0 +1,23 @@
+// The tests that `State.rules` puts each change through. Each compares the data before and after a
+// change that `user_id` made. They share no code with access.stet, so a slip there can't hide here.
+import ../share/duties { Duties }
+import ./state { State }
+
+fn duties_of(db: State, review_id: Str, user_id: Str) -> Duties {
+  db.seats.get((review_id, user_id))?.duties else Duties {}
+}
+
+// ## Teams
+
+pub fn only_leads_run_reviews(before: State, after: State, user_id: Str) -> Bool {
+  after.reviews.all_changes(before.reviews, (review_id, was, now) => {
+    now is not none and (was is none or duties_of(before, review_id, user_id).lead)
+  })
+}
+
+pub fn only_leads_choose_teams(before: State, after: State, user_id: Str) -> Bool {
+  after.seats.all_changes(before.seats, ((review_id, person_id), _, _) => {
+    is_founder = person_id == user_id and not before.reviews.has(review_id)
+    is_founder or duties_of(before, review_id, user_id).lead
+  })
+}

@@ -15,3 +15,7 @@ fieldset[name=code] { display: contents }
 .signed-in-as a { flex-wrap: nowrap; min-width: 0; color: inherit; text-decoration: none }
 .duties { --gap: .3rem }
 .form-dialog { width: 38rem }
+
+/* What someone has typed keeps its line breaks, and can't push the page wider. */
+.typed { white-space: pre-line; overflow-wrap: anywhere }
+h1, h2, h3 { overflow-wrap: anywhere }

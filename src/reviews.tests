@@ -34,3 +34,18 @@ test "signing out clears every tab" with test_tabs {
     expect tab.is_visible("Sign in") and not tab.is_visible("Infusion pump")
   })
 }
+
+test "a lead changes the limit, and the history has it as it was and as it is" with test_tabs {
+  play(() => {
+    ann = joined("ann")
+    id = ann.send(Server.reviews.start(ReviewDetails { product: "Pump" }))
+    tab = ann.open_tab("/reviews/{id}")
+    tab.click("Settings")
+    tab.type("Highest acceptable score", "12")
+    tab.click("Save")
+    tab.click("History")
+    expect tab.texts(css(".summary")) == ["ann changed the settings", "ann started the review"]
+    expect tab.texts(css(".detail"))
+      == ["Product: Pump Highest acceptable score: 12", "Product: Pump Highest acceptable score: 9"]
+  })
+}

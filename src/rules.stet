@@ -1,10 +1,15 @@
 // The tests that `State.rules` puts each change through. Each compares the data before and after a
 // change that `user_id` made. They share no code with access.stet, so a slip there can't hide here.
+import server/private_rows { Private }
 import ../share/duties { Duties }
 import ./state { State }
 
 fn duties_of(db: State, review_id: Str, user_id: Str) -> Duties {
   db.seats.get((review_id, user_id))?.duties else Duties {}
+}
+
+fn inside<T: Copy + Owned>(stored: Private<T>) -> T {
+  stored.read(private_rows.read_as(stored.owner)) else never
 }
 
 // ## Teams
@@ -19,5 +24,16 @@ pub fn only_leads_choose_teams(before: State, after: State, user_id: Str) -> Boo
   after.seats.all_changes(before.seats, ((review_id, person_id), _, _) => {
     is_founder = person_id == user_id and not before.reviews.has(review_id)
     is_founder or duties_of(before, review_id, user_id).lead
+  })
+}
+
+// ## The history
+
+pub fn history_only_grows(before: State, after: State, user_id: Str) -> Bool {
+  after.history.all_changes(before.history, ((review_id, _), was, now) => {
+    was is none
+      and now is some(stored)
+      and inside(stored).author_id == user_id
+      and after.seats.has((review_id, user_id))
   })
 }

@@ -1,10 +1,11 @@
 // What the server saves, and the rules that it follows. Rows are held in memory, and each change is
 // synced to a log on disk before the reply is sent.
 import server/members
+import server/private_rows { Private }
 import server/saved_state
 import server/store
 import ./roles { Role }
-import ./rows { Review, Seat }
+import ./rows { Entry, Review, Seat }
 import ./rules
 
 // A form shows the message that follows each `where`.
@@ -19,6 +20,9 @@ pub type State {
 
   // By review and user id.
   pub seats: store.Table<(Text, Text), Seat, store.InMemory, SeatIndexes> = store.Table(),
+
+  // By review and id. The owner of each private row is its review.
+  pub history: store.Table<(Text, Text), Private<Entry>> = store.Table(),
 }
 
 pub data SeatIndexes { person: store.Index<Text> }
@@ -51,7 +55,7 @@ pub State is saved_state.Stored {
   // also has `stet prove` show that no mutation can break its rule.
   fn rules(before: State, after: State, edit tx: saved_state.Tx) {
     // A new table won't compile until it's listed here, which is a reminder to give it a rule.
-    State { names, reviews: _, seats: _ } = after
+    State { names, reviews: _, seats: _, history: _ } = after
     user_id = copy tx.user_id
 
     only_own_name = names.all_changes(before.names, (member_id, _, _) => member_id == user_id)
@@ -71,5 +75,11 @@ pub State is saved_state.Stored {
       rules.only_leads_choose_teams(before, after, user_id),
     )
     proved require kept_teams
+
+    kept_history = tx.keeps_rule(
+      "the history is only added to, by a team member in their own name",
+      rules.history_only_grows(before, after, user_id),
+    )
+    proved require kept_history
   }
 }

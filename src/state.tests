@@ -2,6 +2,7 @@
 // would notice if a rule were weakened or removed.
 import ../share/details { ReviewDetails }
 import ../share/duties { Duties }
+import ./rows { Event }
 
 const every_duty = Duties { lead: true, reviewer: true, engineer: true, verifier: true }
 
@@ -14,7 +15,13 @@ fn sample() -> State {
   seat(edit db, "emil", Duties { engineer: true })
   seat(edit db, "vera", Duties { verifier: true })
   seat(edit db, "al", every_duty)
+  write_entry(edit db, "1", "lena")
   db
+}
+
+fn write_entry(edit db: State, id: Str, author_id: Str) {
+  event = Event { kind: :settings, summary: "did something" }
+  db.history.put(("pump", id), Private("pump", Entry { at: Moment.epoch(), author_id, event }))
 }
 
 fn name_review(edit db: State, id: Str, product: Str) {
@@ -54,4 +61,13 @@ test "only a lead can choose the team" {
   expect broken_by("mal", Role.admin.rank(), db => seat(edit db, "mal", Duties {})) == rule
   expect broken_by("emil", db => seat(edit db, "emil", every_duty)) == rule
   expect broken_by("emil", db => db.seats.remove(("pump", "vera"))) == rule
+}
+
+test "the history is only added to, by a team member in their own name" {
+  rule = "the history is only added to, by a team member in their own name"
+  expect broken_by("rosa", db => write_entry(edit db, "2", "rosa")) is none
+  expect broken_by("rosa", db => write_entry(edit db, "2", "emil")) == rule
+  expect broken_by("mal", db => write_entry(edit db, "2", "mal")) == rule
+  expect broken_by("al", db => write_entry(edit db, "1", "al")) == rule
+  expect broken_by("lena", db => db.history.remove(("pump", "1"))) == rule
 }

@@ -1,6 +1,6 @@
 // The reviews whose teams the user is on.
 import icons { Icon }
-import ../../src/reviews { ListedReview }
+import ../../src/reviews { ShownReview }
 import ./badges { DutyBadges }
 import ./layout { HomeLayout }
 import ./review_forms { NewReviewForm }
@@ -27,9 +27,9 @@ view HomeScreen() at "/" in HomeLayout {
   if @is_starting { <NewReviewForm on.close={@is_starting = false}/> }
 }
 
-view ReviewCard(review: ListedReview) {
+view ReviewCard(review: ShownReview) {
   <article class="card stack review-card">
-    <h2>{review.details.product}</h2>
+    <h2><a href="/reviews/{review.id}">{review.details.product}</a></h2>
     <p class="muted scope">{review.details.scope}</p>
     <DutyBadges duties={review.my_duties}/>
   </article>

@@ -1,7 +1,8 @@
 // The forms that describe a review.
 import editing { Draft }
+import router
 import ../../share/details { ReviewDetails }
-import ../../src/reviews
+import ../../src/reviews { ShownReview }
 import ./form_parts { FormButtons, FormDialog }
 import ./layout { Field, LongField }
 
@@ -13,12 +14,30 @@ pub view NewReviewForm(on.close) {
       edits={edit @draft}
       key={1}
       on.submit={
-        _ = await Server.reviews.start(form)
-        on.close()
+        id = await Server.reviews.start(form)
+        router.push("/reviews/{id}")
       }
     >
       <ReviewFields draft={edit @draft}/>
       <FormButtons submit="Start" on.cancel={on.close()}/>
+    </form>
+  </FormDialog>
+}
+
+pub view SettingsForm(review: ShownReview, on.close) {
+  var draft = Draft.of(review.details)
+
+  <FormDialog title="Review settings" on.close={on.close()}>
+    <form
+      edits={edit @draft}
+      key={review.id}
+      on.submit={
+        await Server.reviews.update(review.id, form)
+        on.close()
+      }
+    >
+      <ReviewFields draft={edit @draft}/>
+      <FormButtons submit="Save" on.cancel={on.close()}/>
     </form>
   </FormDialog>
 }

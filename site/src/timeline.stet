@@ -1,0 +1,28 @@
+// A list of entries from the history.
+import icons { Icon }
+import locale
+import ../../src/history { ShownEntry }
+import ../../src/rows { EventKind }
+
+pub view Timeline(entries: [ShownEntry]) {
+  <ol class="timeline">
+    for entry in entries {
+      <li>
+        <span class="mark kind-{entry.event.kind.name}"><KindIcon kind={entry.event.kind}/></span>
+        <div>
+          <p class="summary"><strong>{entry.author}</strong>" {entry.event.summary}"</p>
+          if not entry.event.detail.is_blank() {
+            <p class="detail typed muted">{entry.event.detail}</p>
+          }
+          <small class="muted">{locale.date_time(entry.at)}</small>
+        </div>
+      </li>
+    }
+  </ol>
+}
+
+view KindIcon(kind: EventKind) {
+  match kind {
+    :settings => <Icon name={icons.settings}/>
+  }
+}

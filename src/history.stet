@@ -1,0 +1,41 @@
+// The record of who did what in a review.
+import server/backend { Tx, User }
+import server/private_rows { Private }
+import ./access { Member }
+import ./account
+import ./rows { Entry, Event }
+import ./state { State }
+
+pub data ShownEntry { key id: Text, at: Moment, author: Text, event: Event }
+
+// `next` is what to pass as `before` for the following page, if there is one.
+pub data HistoryPage { entries: List<ShownEntry>, next: Text? }
+
+const page_size = 50
+
+pub fn record(edit db: State, edit tx: Tx, review_id: Str, event: Event) {
+  entry = Entry { at: tx.now, author_id: tx.user_id, event }
+  db.history.insert((review_id, tx.new_id()), Private(review_id, entry))
+}
+
+// Gives the newest entries first.
+export query list(user: User, db: State, review_id: Text, before: Text?) -> HistoryPage {
+  member = access.enter(db, user, review_id)
+  newest_first = db.history.all().under(review_id).reversed()
+  page =
+    newest_first.page(before else "", page_size, (key, stored) => shown(db, member, key.1, stored))
+  HistoryPage { entries: page.items, next: page.next }
+}
+
+fn shown(db: State, member: Member, id: Str, stored: Private<Entry>) -> ShownEntry? {
+  entry = try member.open(stored)
+  ShownEntry { id, at: entry.at, author: account.name_of(db, entry.author_id), event: entry.event }
+}
+
+// Writes a line for each field that isn't blank, given its label and its text.
+pub fn describe(fields: [(Text, Text)]) -> Text {
+  fields
+    .filter(((_, text)) => not text.is_blank())
+    .map(((label, text)) => "{label}: {text}")
+    .join("\n")
+}

@@ -19,3 +19,9 @@ fieldset[name=code] { display: contents }
 /* What someone has typed keeps its line breaks, and can't push the page wider. */
 .typed { white-space: pre-line; overflow-wrap: anywhere }
 h1, h2, h3 { overflow-wrap: anywhere }
+
+/* Checkboxes and radio buttons that each have a line of explanation. */
+.choices { display: grid; gap: .35rem; align-content: start }
+.choice { display: flex; align-items: center; gap: .65rem; width: auto; padding: .4rem .7rem; border: 1px solid var(--border); border-radius: var(--radius); cursor: pointer }
+.choice small { display: block; font-weight: 400; color: var(--muted-foreground) }
+.choice:has(:checked) { border-color: var(--primary); background: color-mix(in srgb, var(--primary) 8%, transparent) }

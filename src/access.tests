@@ -1,9 +1,15 @@
+import calls { Edit }
 import server/access_test { Customer }
-import server/scenarios { anonymous }
+import server/scenarios { TestClient, anonymous }
 import server/two_worlds
+import ../share/details { ReviewDetails }
+import ../share/duties { Duties }
 import ./account { joined, signed_in }
+import ./crew { every_duty, recruit }
 import ./main { play }
 import ./people { invited }
+import ./reviews
+import ./team
 
 // This fails if a user can see or change what's another's, or use what's only for staff. It finds
 // each export by itself, so keep it when you replace the example. If the app is meant to share
@@ -13,6 +19,7 @@ test "each route keeps users apart" with scenarios {
   access_test.run(play, set_up_users, [
     :shared("/_calls/account/join"),
     :shared("/_calls/reset/*"),
+    :shared("/_calls/team/door /_calls/team/ask_to_join"),  // These work for whoever has the link.
   ])
 }
 
@@ -45,11 +52,25 @@ fn set_up_users(name: Str) -> Customer {
   expect signed_out.post("/_calls/sign_out", "").status() == 204
   ((clerk, _), (leaver, leaver_id)) =
     (invited("clerk-{name}", :staff), invited("left-{name}", :staff))
+  colleague = hold_review(user, name)
   Customer {
-    people: [user],
+    people: [user, colleague],
     staff: [copy admin, copy clerk],  // They may see every user's data.
     staff_only: ["/_calls/people/*"],
     refused: [(signed_out, "/_calls/account/my_name"), (clerk, only_for_admins)],
     leavers: [(leaver, admin.new_call(Server.people.set_disabled(leaver_id, true)))],
   }
+}
+
+// Makes each call that the test can't find by itself, and returns the lead's colleague.
+fn hold_review(lead: TestClient, name: Str) -> TestClient {
+  id = lead.send(Server.reviews.start(ReviewDetails { product: "{name} pump" }))
+  colleague = recruit(lead, id, "colleague-{name}", every_duty)
+  _ = recruit(lead, id, "guest-{name}", Duties {})
+  for teammate in lead.send(Server.team.roster(id)).team {
+    _ = lead.send(Server.team.set_duties(id, teammate.id, Edit.of(teammate.duties, every_duty)))
+    if teammate.name.starts_with("guest") { lead.send(Server.team.remove(id, teammate.id)) }
+  }
+
+  colleague
 }

@@ -27,6 +27,19 @@ pub fn only_leads_choose_teams(before: State, after: State, user_id: Str) -> Boo
   })
 }
 
+// Only a lead can change the team, and they're still one afterward, so a lead is always left.
+pub fn lead_stays(before: State, after: State, user_id: Str) -> Bool {
+  after.seats.all_changes(before.seats, ((_, person_id), _, now) => {
+    person_id != user_id or now?.duties.lead == true
+  })
+}
+
+pub fn only_own_join_requests(before: State, after: State, user_id: Str) -> Bool {
+  after.join_requests.all_changes(before.join_requests, ((_, person_id), _, now) => {
+    now is none or person_id == user_id
+  })
+}
+
 // ## The history
 
 pub fn history_only_grows(before: State, after: State, user_id: Str) -> Bool {

@@ -5,13 +5,14 @@ import server/private_rows { Private }
 import server/saved_state
 import server/store
 import ./roles { Role }
-import ./rows { Entry, Review, Seat }
+import ./rows { Entry, JoinRequest, Review, Seat }
 import ./rules
 
 // A form shows the message that follows each `where`.
 pub type UserName = Text
   where not it.is_blank() and it.char_count() <= 100, "Enter a name of up to 100 characters."
 
+// The owner of each private row is its review.
 pub type State {
   // By user id. Show these to others, and not email addresses.
   pub names: store.Table<Text, UserName> = store.Table(),
@@ -20,8 +21,9 @@ pub type State {
 
   // By review and user id.
   pub seats: store.Table<(Text, Text), Seat, store.InMemory, SeatIndexes> = store.Table(),
+  pub join_requests: store.Table<(Text, Text), Private<JoinRequest>> = store.Table(),
 
-  // By review and id. The owner of each private row is its review.
+  // By review and id.
   pub history: store.Table<(Text, Text), Private<Entry>> = store.Table(),
 }
 
@@ -55,7 +57,7 @@ pub State is saved_state.Stored {
   // also has `stet prove` show that no mutation can break its rule.
   fn rules(before: State, after: State, edit tx: saved_state.Tx) {
     // A new table won't compile until it's listed here, which is a reminder to give it a rule.
-    State { names, reviews: _, seats: _, history: _ } = after
+    State { names, reviews: _, seats: _, join_requests: _, history: _ } = after
     user_id = copy tx.user_id
 
     only_own_name = names.all_changes(before.names, (member_id, _, _) => member_id == user_id)
@@ -81,5 +83,17 @@ pub State is saved_state.Stored {
       rules.history_only_grows(before, after, user_id),
     )
     proved require kept_history
+
+    kept_lead = tx.keeps_rule(
+      "a lead can't step down by themselves",
+      rules.lead_stays(before, after, user_id),
+    )
+    proved require kept_lead
+
+    kept_requests = tx.keeps_rule(
+      "nobody can ask to join in someone else's name",
+      rules.only_own_join_requests(before, after, user_id),
+    )
+    proved require kept_requests
   }
 }

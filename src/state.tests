@@ -71,3 +71,17 @@ test "the history is only added to, by a team member in their own name" {
   expect broken_by("al", db => write_entry(edit db, "1", "al")) == rule
   expect broken_by("lena", db => db.history.remove(("pump", "1"))) == rule
 }
+
+test "a lead can't step down by themselves" {
+  rule = "a lead can't step down by themselves"
+  expect broken_by("al", db => seat(edit db, "lena", Duties {})) is none
+  expect broken_by("lena", db => seat(edit db, "lena", Duties {})) == rule
+  expect broken_by("lena", db => db.seats.remove(("pump", "lena"))) == rule
+}
+
+test "nobody can ask to join in someone else's name" {
+  rule = "nobody can ask to join in someone else's name"
+  request = Private("pump", JoinRequest { email: "nia@example.com" })
+  expect broken_by("nia", db => db.join_requests.put(("pump", "nia"), request)) is none
+  expect broken_by("lena", db => db.join_requests.put(("pump", "nia"), request)) == rule
+}

@@ -5,10 +5,12 @@ import site
 import ./account_screen
 import ./history_screen
 import ./home_screen
+import ./join_screen
 import ./layout { Layout }
 import ./people_screen
 import ./rankings_screen
 import ./reset_screens
+import ./team_screen
 import ./welcome { Welcome }
 
 // The page's settings, which an ordinary app leaves as they are.

@@ -23,6 +23,9 @@ pub view ReviewLayout(review_id: Text, children: view()) at "/reviews/{review_id
         <a href="/reviews/{review_id}" aria-current={if @section == "" { "page" }}>
           <Icon name={icons.list_ordered}/>"Rankings"
         </a>
+        <a href="/reviews/{review_id}/team" aria-current={if @section == "team" { "page" }}>
+          <Icon name={icons.users}/>"Team"
+        </a>
         <a href="/reviews/{review_id}/history" aria-current={if @section == "history" { "page" }}>
           <Icon name={icons.scroll_text}/>"History"
         </a>

@@ -24,5 +24,6 @@ pub view Timeline(entries: [ShownEntry]) {
 view KindIcon(kind: EventKind) {
   match kind {
     :settings => <Icon name={icons.settings}/>
+    :team => <Icon name={icons.users}/>
   }
 }

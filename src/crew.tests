@@ -1,0 +1,47 @@
+// A review with a team, from which most scenes start.
+import calls { Edit }
+import test_tabs { BrowserTab }
+import server/scenarios { TestClient }
+import ../share/details { ReviewDetails }
+import ../share/duties { Duties }
+import ./account { joined }
+import ./reviews
+import ./team
+
+pub const every_duty = Duties { lead: true, reviewer: true, engineer: true, verifier: true }
+
+// `id` is the review's, and each person's initial is that of their duty.
+pub data Crew { id: Text, lena: TestClient, rosa: TestClient, emil: TestClient, vera: TestClient }
+
+pub fn Crew.new() -> Crew {
+  lena = joined("Lena")
+  id = lena.send(Server.reviews.start(ReviewDetails { product: "Infusion pump" }))
+  rosa = recruit(lena, id, "Rosa", Duties { reviewer: true })
+  emil = recruit(lena, id, "Emil", Duties { engineer: true })
+  vera = recruit(lena, id, "Vera", Duties { verifier: true })
+  Crew { id, lena, rosa, emil, vera }
+}
+
+pub fn recruit(lead: TestClient, review_id: Str, name: Str, duties: Duties) -> TestClient {
+  newcomer = joined(name)
+  newcomer.send(Server.team.ask_to_join(review_id))
+  roster = lead.send(Server.team.roster(review_id))
+  lead.send(Server.team.admit(review_id, roster.applicants[0].id, duties))
+  newcomer
+}
+
+pub fn Crew.add(self, name: Str, duties: Duties) -> TestClient { recruit(@lena, @id, name, duties) }
+
+pub fn Crew.teammate(self, name: Str) -> team.Teammate {
+  @lena.send(Server.team.roster(@id)).team.first_where(it => it.name == name)
+    else panic("not on the team")
+}
+
+pub fn Crew.assign(self, name: Str, duties: Duties) {
+  teammate = @teammate(name)
+  _ = @lena.send(Server.team.set_duties(@id, teammate.id, Edit.of(teammate.duties, duties)))
+}
+
+pub fn Crew.open(self, person: TestClient, screen: Str) -> BrowserTab {
+  person.open_tab("/reviews/{@id}{screen}")
+}

@@ -1,0 +1,114 @@
+// Who is on a review's team. People ask to join by its link, and a lead lets them in. So nobody
+// needs a directory of accounts, and an email address is only shown to those whom its owner asked.
+import calls { Edit }
+import server/backend { Tx, User }
+import server/private_rows { Private }
+import ../share/duties { Duties }
+import ./access
+import ./account
+import ./history
+import ./rows { Event, JoinRequest, Seat }
+import ./state { State }
+
+pub data Teammate { key id: Text, name: Text, duties: Duties, is_me: Bool }
+pub data Applicant { key id: Text, name: Text, email: Text }
+
+// `applicants` is empty for all but the leads.
+pub data Roster { team: List<Teammate>, applicants: List<Applicant>, may_change: Bool }
+
+pub type Standing = outside | waiting | on_team
+
+// All that a review's link shows to someone who isn't on its team.
+pub data Door { product: Text, standing: Standing }
+
+export query roster(user: User, db: State, review_id: Text) -> Roster {
+  member = access.enter(db, user, review_id)
+  team = access.team(db, member).map(((id, seat)) => {
+    Teammate { id, name: account.name_of(db, id), duties: seat.duties, is_me: id == member.id }
+  })
+
+  applicants = access.join_requests(db, member).map(((id, request)) => {
+    Applicant { id, name: account.name_of(db, id), email: request.email }
+  })
+
+  Roster {
+    team: team.sorted_by(it => it.name.lower_ascii()),
+    applicants,
+    may_change: member.duties.lead,
+  }
+}
+
+export query door(user: User, db: State, review_id: Text) -> Door {
+  product = access.product_behind_link(db, review_id)
+  if db.seats.has((review_id, user.id)) { return Door { product, standing: :on_team } }
+  Door {
+    product,
+    standing: if db.join_requests.has((review_id, user.id)) { :waiting } else { :outside },
+  }
+}
+
+export mutation ask_to_join(user: User, edit db: State, edit tx: Tx, review_id: Text) {
+  _ = access.product_behind_link(db, review_id)
+  if db.seats.has((review_id, user.id)) { return }
+  email = tx.members.get(user.id)?.name else fail calls.not_found()
+  db.join_requests.put((review_id, user.id), Private(review_id, JoinRequest { email }))
+}
+
+export mutation admit(
+  user: User,
+  edit db: State,
+  edit tx: Tx,
+  review_id: Text,
+  person_id: Text,
+  duties: Duties,
+) {
+  access.enter(db, user, review_id).check_duty(:lead)
+  if not db.join_requests.has((review_id, person_id)) or db.seats.has((review_id, person_id)) {
+    fail calls.not_found("They aren't waiting to join. Another lead may have answered them.")
+  }
+
+  db.join_requests.remove((review_id, person_id))
+  db.seats.put((review_id, person_id), Seat { duties })
+  event = team_event("added {account.name_of(db, person_id)} to the team", duties.describe())
+  history.record(edit db, edit tx, review_id, event)
+}
+
+export mutation decline(user: User, edit db: State, review_id: Text, person_id: Text) {
+  access.enter(db, user, review_id).check_duty(:lead)
+  if db.seats.has((review_id, person_id)) { fail calls.invalid("They've already been let in.") }
+  db.join_requests.remove((review_id, person_id))
+}
+
+export mutation set_duties(
+  user: User,
+  edit db: State,
+  edit tx: Tx,
+  review_id: Text,
+  person_id: Text,
+  change: Edit<Duties>,
+) -> Duties {
+  member = access.enter(db, user, review_id)
+  seat = access.seat_to_change(db, member, person_id)
+  duties = change.over(seat.duties)
+  if not duties.lead { member.check_not_stepping_down(person_id) }
+  if duties != seat.duties {
+    db.seats.put((review_id, person_id), Seat { duties })
+    event = team_event("changed the duties of {account.name_of(db, person_id)}", duties.describe())
+    history.record(edit db, edit tx, review_id, event)
+  }
+
+  duties
+}
+
+// Their ratings stay, so a lead can't lower a score by removing the reviewer who raised it.
+export mutation remove(user: User, edit db: State, edit tx: Tx, review_id: Text, person_id: Text) {
+  member = access.enter(db, user, review_id)
+  _ = access.seat_to_change(db, member, person_id)
+  member.check_not_stepping_down(person_id)
+  db.seats.remove((review_id, person_id))
+  tx.withhold_stored_responses(person_id)
+  event = team_event("removed {account.name_of(db, person_id)} from the team", "")
+  history.record(edit db, edit tx, review_id, event)
+}
+
+fn team_event(summary: Str, detail: Str) -> Event { Event { kind: :team, summary, detail } }

@@ -1,0 +1,94 @@
+import tasks
+import test_tabs { css }
+import server/scenarios { becomes_true }
+import ./account { joined }
+import ./crew { Crew, every_duty }
+import ./main { play }
+
+with scenarios
+
+test "a newcomer asks to join by the link, and a lead lets them in" with test_tabs {
+  play(() => {
+    crew = Crew()
+    door = joined("Nia").open_tab("/join/{crew.id}")
+    door.click("Ask to join")
+    office = crew.open(crew.lena, "/team")
+    expect office.is_visible("Nia@example.com")
+    office.click("Let Nia in")
+    office.click("Verifier")
+    office.click("Add to the team")
+    expect office.texts(css(".team .name")) == ["Emil", "Lena (you)", "Nia", "Rosa", "Vera"]
+    expect office.texts(css(".team .badge"))
+      == ["Engineer", "Lead", "Verifier", "Reviewer", "Verifier"]
+    expect becomes_true(15s, () => door.is_visible("Open the review"))
+  })
+}
+
+test "a lead changes duties, is told of one that nobody has, and removes someone" with test_tabs {
+  play(() => {
+    crew = Crew()
+    (office, watching) = (crew.open(crew.lena, "/team"), crew.open(crew.vera, "/history"))
+    office.click("Remove Vera")
+    office.click("Remove from the team")
+    expect office.texts(css(".alert")) == ["This team has no verifier yet."]
+    expect becomes_true(
+      15s,
+      () => watching.is_visible("There's no such review, or you aren't on its team."),
+    )
+
+    office.click("Change the duties of Lena")
+    office.click("Verifier")
+    office.click("Save")
+    expect crew.teammate("Lena").duties == Duties { lead: true, verifier: true }
+    expect office.count(css(".alert")) == 0
+  })
+}
+
+test "only a lead sees who is waiting, or changes the team" {
+  play(() => {
+    (crew, nia) = (Crew(), joined("Nia"))
+    nia.send(Server.team.ask_to_join(crew.id))
+    nia_id = crew.lena.send(Server.team.roster(crew.id)).applicants[0].id
+    emil = crew.teammate("Emil")
+    expect crew.emil.send(Server.team.roster(crew.id)).applicants.is_empty()
+    expect nia.send(Server.team.admit(crew.id, nia_id, every_duty)) fails e and e.kind is :not_found
+    for call in [
+      Server.team.admit(crew.id, nia_id, every_duty),
+      Server.team.decline(crew.id, nia_id),
+      Server.team.remove(crew.id, crew.teammate("Vera").id),
+    ] {
+      expect crew.emil.send(call) fails e and e.kind is :forbidden
+    }
+
+    promotion = Server.team.set_duties(crew.id, emil.id, Edit.of(emil.duties, every_duty))
+    expect crew.emil.send(promotion) fails e and e.kind is :forbidden
+
+    crew.lena.send(Server.team.decline(crew.id, nia_id))
+    expect nia.send(Server.team.door(crew.id)).standing is :outside
+    expect crew.lena.send(Server.team.admit(crew.id, nia_id, every_duty)) fails e
+      and e.kind is :not_found
+  })
+}
+
+test "a lead can't step down or leave by themselves" {
+  play(() => {
+    crew = Crew()
+    lena = crew.teammate("Lena")
+    stepping_down = Server.team.set_duties(crew.id, lena.id, Edit.of(lena.duties, Duties {}))
+    expect crew.lena.send(stepping_down) fails e and e.message.contains("another lead")
+    expect crew.lena.send(Server.team.remove(crew.id, lena.id)) fails e
+      and e.message.contains("another lead")
+  })
+}
+
+test "when two leads remove each other at once, one is left" {
+  play(() => {
+    simulate(only: [], () => {
+      crew = Crew()
+      leads = [copy crew.lena, crew.add("Liv", Duties { lead: true })]
+      rivals = [crew.teammate("Liv").id, crew.teammate("Lena").id]
+      replies = tasks.map_index(2, i => leads[i].post_call(Server.team.remove(crew.id, rivals[i])))
+      expect replies.map(reply => reply.status()).sorted() == [200, 404]
+    })
+  })
+}

@@ -24,6 +24,8 @@ pub fn Duties.has(self, duty: Duty) -> Bool {
   }
 }
 
+pub fn Duties.is_empty(self) -> Bool { not (@lead or @reviewer or @engineer or @verifier) }
+
 pub fn Duties.list(self) -> List<Duty> { Duty.all.filter(duty => @has(duty)) }
 
 pub fn Duties.describe(self) -> Text {

@@ -25,3 +25,7 @@ h1, h2, h3 { overflow-wrap: anywhere }
 .choice { display: flex; align-items: center; gap: .65rem; width: auto; padding: .4rem .7rem; border: 1px solid var(--border); border-radius: var(--radius); cursor: pointer }
 .choice small { display: block; font-weight: 400; color: var(--muted-foreground) }
 .choice:has(:checked) { border-color: var(--primary); background: color-mix(in srgb, var(--primary) 8%, transparent) }
+
+.code { color: var(--muted-foreground); font-variant-numeric: tabular-nums; font-weight: 400 }
+.facts dt { font-size: .85em; font-weight: 500; color: var(--muted-foreground) }
+.facts dd { margin: 0 }

@@ -4,7 +4,7 @@ import calls
 import server/backend { User }
 import server/private_rows { Private, Reader }
 import ../share/duties { Duties, Duty }
-import ./rows { JoinRequest, Review, Seat }
+import ./rows { Failure, JoinRequest, Review, Seat }
 import ./state { State }
 
 // Someone who is on a review's team. Only `enter` makes one, and a review's private rows can't be
@@ -28,6 +28,12 @@ pub fn Member.open<T: Copy + Owned>(self, stored: Private<T>) -> T? { stored.rea
 pub fn Member.check_duty(self, duty: Duty) {
   if not @duties.has(duty) {
     fail calls.forbidden("Only this review's {duty.name}s can do that, and you aren't one.")
+  }
+}
+
+pub fn Member.check_takes_part(self) {
+  if @duties.is_empty() {
+    fail calls.forbidden("You're an observer here, so you can't change anything.")
   }
 }
 
@@ -70,4 +76,48 @@ pub fn Member.check_not_stepping_down(self, person_id: Str) {
   if person_id == @id {
     fail calls.forbidden("A review always needs a lead, so only another lead can relieve you.")
   }
+}
+
+// ## Failures
+
+pub type FailureAction = reword | retire | restore
+
+// Gives each failure with its number.
+pub fn failures(db: State, member: Member) -> List<(Int, Failure)> {
+  listed = db.failures.all().under(member.review_id()).to_list()
+  listed.filter_map(((key, stored)) => (key.1, try member.open(stored)))
+}
+
+pub fn failure(db: State, member: Member, number: Int) -> Failure {
+  stored = db.failures.get((member.review_id(), number))
+    else fail calls.not_found("This review has no such failure.")
+  member.open(stored) else fail calls.not_found()
+}
+
+// Returns the failure if the member may do `action` to it.
+pub fn failure_for(db: State, member: Member, number: Int, action: FailureAction) -> Failure {
+  saved = failure(db, member, number)
+  if member.failure_refusal(saved, action) is some(reason) { fail calls.forbidden(reason) }
+  saved
+}
+
+// Returns why the member may not do `action`, or none if they may. Queries ask this too, so the
+// page offers only what the server would allow.
+pub fn Member.failure_refusal(self, saved: Failure, action: FailureAction) -> Str? {
+  is_entitled = match action {
+    :reword => @duties.lead or (saved.author_id == @id and not @duties.is_empty())
+    :retire | :restore => @duties.lead
+  }
+
+  failure_rules(action, is_entitled, is_retired: saved.retired_for is not none)
+}
+
+// The first row that matches wins.
+table failure_rules(action: FailureAction, is_entitled: Bool, is_retired: Bool) -> Str? {
+  :reword             | false | _     => "Only a lead, or whoever listed this failure, can reword it."
+  :retire or :restore | false | _     => "Only a lead can retire or restore a failure."
+  :restore            | _     | true  => none
+  :restore            | _     | false => "This failure isn't retired."
+  _                   | _     | true  => "This failure has been retired. A lead can restore it."
+  _                   | _     | false => none
 }

@@ -1,11 +1,12 @@
-import calls { Edit }
+import calls { Edit, Seen }
 import server/access_test { Customer }
 import server/scenarios { TestClient, anonymous }
 import server/two_worlds
-import ../share/details { ReviewDetails }
+import ../share/details { FailureDetails, ReviewDetails }
 import ../share/duties { Duties }
 import ./account { joined, signed_in }
 import ./crew { every_duty, recruit }
+import ./failures
 import ./main { play }
 import ./people { invited }
 import ./reviews
@@ -72,5 +73,14 @@ fn hold_review(lead: TestClient, name: Str) -> TestClient {
     if teammate.name.starts_with("guest") { lead.send(Server.team.remove(id, teammate.id)) }
   }
 
+  work_on_failure(lead, id, name)
   colleague
+}
+
+fn work_on_failure(lead: TestClient, id: Str, name: Str) {
+  details = FailureDetails { title: "{name} leak" }
+  number = lead.send(Server.failures.add(id, details))
+  _ = lead.send(Server.failures.reword(id, number, Edit.of(details, details)))
+  lead.send(Server.failures.retire(id, number, Seen.of(details), "{name} duplicate"))
+  lead.send(Server.failures.restore(id, number))
 }

@@ -2,9 +2,11 @@
 import calls { Edit }
 import test_tabs { BrowserTab }
 import server/scenarios { TestClient }
-import ../share/details { ReviewDetails }
+import ../share/details { FailureDetails, ReviewDetails }
 import ../share/duties { Duties }
 import ./account { joined }
+import ./failures
+import ./register { Dossier, FailureSummary }
 import ./reviews
 import ./team
 
@@ -45,3 +47,19 @@ pub fn Crew.assign(self, name: Str, duties: Duties) {
 pub fn Crew.open(self, person: TestClient, screen: Str) -> BrowserTab {
   person.open_tab("/reviews/{@id}{screen}")
 }
+
+// Has Emil list a failure, and returns its number.
+pub fn Crew.list(self, title: Str) -> Int {
+  @emil.send(Server.failures.add(@id, FailureDetails { title }))
+}
+
+pub fn Crew.reword(self, number: Int, title: Str) {
+  change = Edit.of(@summary(number).details, FailureDetails { title })
+  _ = @emil.send(Server.failures.reword(@id, number, change))
+}
+
+pub fn Crew.dossier(self, person: TestClient, number: Int) -> Dossier {
+  person.send(Server.register.dossier(@id, number))
+}
+
+pub fn Crew.summary(self, number: Int) -> FailureSummary { @dossier(@lena, number).summary }

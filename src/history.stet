@@ -27,6 +27,11 @@ export query list(user: User, db: State, review_id: Text, before: Text?) -> Hist
   HistoryPage { entries: page.items, next: page.next }
 }
 
+pub fn of_failure(db: State, member: Member, number: Int) -> List<ShownEntry> {
+  newest_first = db.history.all_with_key(it => it.failure, (member.review_id(), number)).reversed()
+  newest_first.to_list().filter_map(((key, stored)) => shown(db, member, key.1, stored))
+}
+
 fn shown(db: State, member: Member, id: Str, stored: Private<Entry>) -> ShownEntry? {
   entry = try member.open(stored)
   ShownEntry { id, at: entry.at, author: account.name_of(db, entry.author_id), event: entry.event }

@@ -3,8 +3,10 @@ import server/backend
 import server/http
 import ./account
 import ./account_mail
+import ./failures
 import ./history
 import ./people
+import ./register
 import ./reset
 import ./reviews
 import ./state { database }
@@ -20,8 +22,10 @@ pub fn config() -> http.Config {
 // A file's add_routes serves its queries and mutations.
 pub fn add(edit router: backend.Router) {
   account.add_routes(edit router)
+  failures.add_routes(edit router)
   history.add_routes(edit router)
   people.add_routes(edit router)
+  register.add_routes(edit router)
   reset.add_routes(edit router)
   reviews.add_routes(edit router)
   team.add_routes(edit router)

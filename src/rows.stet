@@ -1,5 +1,5 @@
 // The rows that the server saves. state.stet has their tables.
-import ../share/details { ReviewDetails }
+import ../share/details { Explanation, FailureDetails, ReviewDetails }
 import ../share/duties { Duties }
 
 pub data Review { details: ReviewDetails }
@@ -10,10 +10,18 @@ pub data Seat { duties: Duties }
 // Anyone can choose any name, so a lead goes by the address, which its owner has confirmed.
 pub data JoinRequest { email: Text }
 
-pub type EventKind = settings | team
+// One way that the product could fail. `revision` goes up each time that it's reworded.
+pub data Failure {
+  details: FailureDetails,
+  author_id: Text,
+  revision: Int = 1,
+  retired_for: Explanation? = none,
+}
+
+pub type EventKind = settings | team | listed | reworded | retired | restored
 
 // Something that was done, in the words of that day, so that later edits don't alter it. `summary`
 // follows a person's name, as in "started the review".
-pub data Event { kind: EventKind, summary: Text, detail: Text = "" }
+pub data Event { kind: EventKind, summary: Text, detail: Text = "", failure: Int? = none }
 
 pub data Entry { at: Moment, author_id: Text, event: Event }

@@ -40,6 +40,18 @@ pub fn only_own_join_requests(before: State, after: State, user_id: Str) -> Bool
   })
 }
 
+// ## Failures
+
+pub fn failures_are_looked_after(before: State, after: State, user_id: Str) -> Bool {
+  after.failures.all_changes(before.failures, ((review_id, _), old_row, new_row) => {
+    duties = duties_of(before, review_id, user_id)
+    now = inside(new_row else return false)
+    is_own = now.author_id == user_id and not duties.is_empty() and now.retired_for is none
+    was = inside(old_row else return is_own)
+    now.author_id == was.author_id and (duties.lead or (is_own and was.retired_for is none))
+  })
+}
+
 // ## The history
 
 pub fn history_only_grows(before: State, after: State, user_id: Str) -> Bool {
@@ -49,4 +61,12 @@ pub fn history_only_grows(before: State, after: State, user_id: Str) -> Bool {
       and inside(stored).author_id == user_id
       and after.seats.has((review_id, user_id))
   })
+}
+
+pub fn changes_are_recorded(before: State, after: State) -> Bool {
+  after.failures.all_changes(before.failures, (key, _, _) => has_new_entry(before, after, key.0))
+}
+
+fn has_new_entry(before: State, after: State, review_id: Str) -> Bool {
+  after.history.count_under(review_id) > before.history.count_under(review_id)
 }

@@ -5,7 +5,7 @@ import server/private_rows { Private }
 import server/saved_state
 import server/store
 import ./roles { Role }
-import ./rows { Entry, JoinRequest, Review, Seat }
+import ./rows { Entry, Failure, JoinRequest, Review, Seat }
 import ./rules
 
 // A form shows the message that follows each `where`.
@@ -23,14 +23,27 @@ pub type State {
   pub seats: store.Table<(Text, Text), Seat, store.InMemory, SeatIndexes> = store.Table(),
   pub join_requests: store.Table<(Text, Text), Private<JoinRequest>> = store.Table(),
 
+  // By review and number.
+  pub failures: store.Table<(Text, Int), Private<Failure>> = store.Table(),
+
   // By review and id.
-  pub history: store.Table<(Text, Text), Private<Entry>> = store.Table(),
+  pub history: store.Table<(Text, Text), Private<Entry>, store.InMemory, EntryIndexes> =
+    store.Table(),
 }
 
 pub data SeatIndexes { person: store.Index<Text> }
 
 pub SeatIndexes is store.Indexes<(Text, Text), Seat> {
   fn add_keys(edit self, key: (Text, Text), _seat: Seat) { @person.add(key.1) }
+}
+
+pub data EntryIndexes { failure: store.Index<(Text, Int)> }
+
+pub EntryIndexes is store.Indexes<(Text, Text), Private<Entry>> {
+  fn add_keys(edit self, key: (Text, Text), stored: Private<Entry>) {
+    number = stored.read_for_index(@failure).event.failure else return
+    @failure.add((key.0, number))
+  }
 }
 
 pub State is store.Tables
@@ -57,7 +70,7 @@ pub State is saved_state.Stored {
   // also has `stet prove` show that no mutation can break its rule.
   fn rules(before: State, after: State, edit tx: saved_state.Tx) {
     // A new table won't compile until it's listed here, which is a reminder to give it a rule.
-    State { names, reviews: _, seats: _, join_requests: _, history: _ } = after
+    State { names, reviews: _, seats: _, join_requests: _, failures: _, history: _ } = after
     user_id = copy tx.user_id
 
     only_own_name = names.all_changes(before.names, (member_id, _, _) => member_id == user_id)
@@ -95,5 +108,17 @@ pub State is saved_state.Stored {
       rules.only_own_join_requests(before, after, user_id),
     )
     proved require kept_requests
+
+    kept_failures = tx.keeps_rule(
+      "failures are changed only by those who may, and are never deleted",
+      rules.failures_are_looked_after(before, after, user_id),
+    )
+    proved require kept_failures
+
+    kept_record = tx.keeps_rule(
+      "each change to the risks is in the history",
+      rules.changes_are_recorded(before, after),
+    )
+    proved require kept_record
   }
 }

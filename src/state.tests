@@ -1,6 +1,6 @@
 // These tests break each rule in `State.rules` on purpose. The mutations never do, so nothing else
 // would notice if a rule were weakened or removed.
-import ../share/details { ReviewDetails }
+import ../share/details { FailureDetails, ReviewDetails }
 import ../share/duties { Duties }
 import ./rows { Event }
 
@@ -16,7 +16,14 @@ fn sample() -> State {
   seat(edit db, "vera", Duties { verifier: true })
   seat(edit db, "al", every_duty)
   write_entry(edit db, "1", "lena")
+  put_failure(edit db, 1, leak)
   db
+}
+
+const leak = Failure { details: FailureDetails { title: "Leak" }, author_id: "emil" }
+
+fn put_failure(edit db: State, number: Int, failure: Failure) {
+  db.failures.put(("pump", number), Private("pump", failure))
 }
 
 fn write_entry(edit db: State, id: Str, author_id: Str) {
@@ -39,6 +46,14 @@ fn broken_by(user_id: Str, role: Int = 0, make_edit: fn(edit State)) -> Text? {
   make_edit(edit after)
   saved_state.run_rules(before, after, edit tx)
   tx.broken_rule.map(rule => "{rule.text()}")
+}
+
+// The same, for an edit that comes with an entry in the history.
+fn broken_on_record(user_id: Str, make_edit: fn(edit State)) -> Text? {
+  broken_by(user_id, db => {
+    make_edit(edit db)
+    write_entry(edit db, "2", user_id)
+  })
 }
 
 test "only staff can set someone else's name" {
@@ -84,4 +99,20 @@ test "nobody can ask to join in someone else's name" {
   request = Private("pump", JoinRequest { email: "nia@example.com" })
   expect broken_by("nia", db => db.join_requests.put(("pump", "nia"), request)) is none
   expect broken_by("lena", db => db.join_requests.put(("pump", "nia"), request)) == rule
+}
+
+test "failures are changed only by those who may, and are never deleted" {
+  rule = "failures are changed only by those who may, and are never deleted"
+  reworded = Failure { ..leak, details: FailureDetails { title: "Drip" } }
+  retired = Failure { ..leak, retired_for: "Same as F7" }
+  expect broken_on_record(each("emil", "lena"), db => put_failure(edit db, 1, reworded)) is none
+  expect broken_on_record("lena", db => put_failure(edit db, 1, retired)) is none
+  expect broken_on_record("rosa", db => put_failure(edit db, each(1, 2), reworded)) == rule
+  expect broken_on_record("emil", db => put_failure(edit db, 1, retired)) == rule
+  expect broken_on_record("al", db => db.failures.remove(("pump", 1))) == rule
+}
+
+test "each change to the risks is in the history" {
+  rule = "each change to the risks is in the history"
+  expect broken_by("emil", db => put_failure(edit db, 2, leak)) == rule
 }

@@ -3,6 +3,8 @@
 import calls { CallError }
 import site
 import ./account_screen
+import ./failure_screen
+import ./failures_screen
 import ./history_screen
 import ./home_screen
 import ./join_screen

@@ -6,6 +6,6 @@ pub view DutyBadges(duties: Duties) {
     for duty in duties.list() {
       <span class="badge" class.primary={duty is :lead}>{duty.label}</span>
     }
-    if duties.list().is_empty() { <span class="badge">"Observer"</span> }
+    if duties.is_empty() { <span class="badge">"Observer"</span> }
   </span>
 }

@@ -23,6 +23,9 @@ pub view ReviewLayout(review_id: Text, children: view()) at "/reviews/{review_id
         <a href="/reviews/{review_id}" aria-current={if @section == "" { "page" }}>
           <Icon name={icons.list_ordered}/>"Rankings"
         </a>
+        <a href="/reviews/{review_id}/failures" aria-current={if @section == "failures" { "page" }}>
+          <Icon name={icons.triangle_alert}/>"Failures"
+        </a>
         <a href="/reviews/{review_id}/team" aria-current={if @section == "team" { "page" }}>
           <Icon name={icons.users}/>"Team"
         </a>

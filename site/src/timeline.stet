@@ -25,5 +25,9 @@ view KindIcon(kind: EventKind) {
   match kind {
     :settings => <Icon name={icons.settings}/>
     :team => <Icon name={icons.users}/>
+    :listed => <Icon name={icons.triangle_alert}/>
+    :reworded => <Icon name={icons.pencil}/>
+    :retired => <Icon name={icons.archive}/>
+    :restored => <Icon name={icons.archive_restore}/>
   }
 }

@@ -1,0 +1,80 @@
+// One failure, with all that the team has said and done about it.
+import icons { Icon }
+import ../../share/codes { failure_code }
+import ../../share/details { FailureDetails }
+import ../../src/failures
+import ../../src/register { Dossier }
+import ./failure_forms { RetireForm, RewordForm }
+import ./review_layout { ReviewLayout }
+import ./timeline { Timeline }
+
+view FailureScreen(
+  review_id: Text,
+  number: Int,
+) at "/reviews/{review_id}/failures/{number}" in ReviewLayout {
+  live dossier = await Server.register.dossier(review_id, number)
+  live failure = @dossier.summary
+
+  <title>"{failure_code(number)}: {@failure.details.title}"</title>
+  <Heading review_id={review_id} dossier={@dossier}/>
+  if @failure.retired_for is some(reason) {
+    <p class="alert warning typed">
+      "This failure is retired, so it's in neither ranking. The reason given: {reason}"
+    </p>
+  }
+  <CauseAndHarm details={@failure.details}/>
+  <details>
+    <summary>"History of {failure_code(number)} ({@dossier.history.size})"</summary>
+    <Timeline entries={@dossier.history}/>
+  </details>
+}
+
+view Heading(review_id: Text, dossier: Dossier) {
+  live failure = dossier.summary
+  var is_rewording = false
+  var is_retiring = false
+
+  <header>
+    <hgroup>
+      <h1>{@failure.details.title}</h1>
+      <p>
+        {failure_code(@failure.number)}
+        if not @failure.details.component.is_blank() { " · {@failure.details.component}" }
+        " · Listed by {dossier.author}"
+      </p>
+    </hgroup>
+    if dossier.allowed.has(:reword) {
+      <button class="ghost" on.click={@is_rewording = true}>
+        <Icon name={icons.pencil}/>"Reword"
+      </button>
+    }
+    if dossier.allowed.has(:retire) {
+      <button class="ghost" on.click={@is_retiring = true}>
+        <Icon name={icons.archive}/>"Retire"
+      </button>
+    }
+    if dossier.allowed.has(:restore) {
+      <button on.click={await Server.failures.restore(review_id, @failure.number)}>
+        "Restore"
+      </button>
+    }
+  </header>
+  if @is_rewording {
+    <RewordForm review_id={review_id} failure={@failure} on.close={@is_rewording = false}/>
+  }
+  if @is_retiring {
+    <RetireForm review_id={review_id} failure={@failure} on.close={@is_retiring = false}/>
+  }
+}
+
+view CauseAndHarm(details: FailureDetails) {
+  if details.cause.is_blank() and details.harm.is_blank() { return }
+  <dl class="columns facts">
+    if not details.cause.is_blank() {
+      <div><dt>"Cause"</dt><dd class="typed">{details.cause}</dd></div>
+    }
+    if not details.harm.is_blank() {
+      <div><dt>"Harm"</dt><dd class="typed">{details.harm}</dd></div>
+    }
+  </dl>
+}

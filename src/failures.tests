@@ -1,0 +1,93 @@
+import tasks
+import test_tabs { css }
+import server/scenarios
+import ../share/duties { Duties }
+import ./crew { Crew }
+import ./main { play }
+
+with scenarios
+
+test "someone lists a failure, rewords it, and finds it in the register" with test_tabs {
+  play(() => {
+    crew = Crew()
+    tab = crew.open(crew.emil, "/failures")
+    tab.click("List a failure")
+    tab.type("What could fail?", " ")
+    tab.click("Add")
+    expect tab.is_visible("Fill this in, in up to 120 characters.")
+    tab.type("What could fail?", "Air in line")
+    tab.type("Harm (optional)", "Air embolism")
+    tab.click("Add")
+    expect tab.address() == "/reviews/{crew.id}/failures/1" and tab.is_visible("Air embolism")
+
+    tab.click("Reword")
+    tab.type("What could fail?", "Air goes undetected")
+    tab.click("Save")
+    tab.click("History of F1 (2)")
+    expect tab.texts(css(".summary")) == ["Emil reworded F1", "Emil listed F1"]
+    tab.click("Failures")
+    expect tab.texts(css(".row-link")) == ["Air goes undetected"]
+  })
+}
+
+test "a lead retires a failure with a reason, and restores it" with test_tabs {
+  play(() => {
+    crew = Crew()
+    tab = crew.open(crew.lena, "/failures/{crew.list("Free flow")}")
+    tab.click("Retire")
+    tab.type("Why does it no longer apply?", "Same as F7")
+    tab.click("Retire it")
+    expect tab.has_text(css(".alert"), "Same as F7") and not tab.is_visible("Reword")
+    tab.click("Restore")
+    expect crew.summary(1).retired_for is none
+  })
+}
+
+test "only its author or a lead rewords a failure, and only a lead retires one" {
+  play(() => {
+    crew = Crew()
+    was = crew.summary(crew.list("Free flow")).details
+    rewording = Server.failures.reword(crew.id, 1, Edit.of(was, FailureDetails { title: "Drip" }))
+    retiring = Server.failures.retire(crew.id, 1, Seen.of(was), "Inconvenient")
+    expect crew.rosa.send(rewording) fails e and e.kind is :forbidden
+    expect crew.emil.send(retiring) fails e and e.kind is :forbidden
+    crew.lena.send(retiring)
+    expect crew.emil.send(rewording) fails e and e.message.contains("retired")
+    expect crew.emil.send(Server.failures.restore(crew.id, 1)) fails e and e.kind is :forbidden
+  })
+}
+
+test "an observer can't list a failure, or reword one that they listed earlier" {
+  play(() => {
+    crew = Crew()
+    was = crew.summary(crew.list("Free flow")).details
+    crew.assign("Emil", Duties {})
+    drip = FailureDetails { title: "Drip" }
+    expect crew.emil.send(Server.failures.add(crew.id, drip)) fails e and e.kind is :forbidden
+    expect crew.emil.send(Server.failures.reword(crew.id, 1, Edit.of(was, drip))) fails e
+      and e.kind is :forbidden
+  })
+}
+
+test "a failure isn't reworded or retired from a screen that's out of date" {
+  play(() => {
+    crew = Crew()
+    was = crew.summary(crew.list("Free flow")).details
+    crew.reword(1, "Overdose")
+    rewording = Server.failures.reword(crew.id, 1, Edit.of(was, FailureDetails { title: "Drip" }))
+    retiring = Server.failures.retire(crew.id, 1, Seen.of(was), "Same as F7")
+    expect crew.lena.send(rewording) fails e and e.code == "changed_elsewhere"
+    expect crew.lena.send(retiring) fails e and e.code == "changed_elsewhere"
+  })
+}
+
+test "failures that are listed at the same moment get different numbers" {
+  play(() => {
+    simulate(only: [], () => {
+      crew = Crew()
+      people = [copy crew.lena, copy crew.rosa, copy crew.emil]
+      adding = Server.failures.add(crew.id, FailureDetails { title: "Leak" })
+      expect tasks.map_index(3, i => people[i].send(adding)).sorted() == [1, 2, 3]
+    })
+  })
+}

@@ -1,4 +1,5 @@
 // What people type into forms. A form shows the message that follows each `where`.
+import ./scales { Level }
 
 pub type Title = Text
   where not it.is_blank() and it.char_count() <= 120, "Fill this in, in up to 120 characters."
@@ -21,3 +22,5 @@ pub data FailureDetails {
   cause: Remark = "",
   harm: Remark = "",
 }
+
+pub data RatingDetails { seriousness: Level, likelihood: Level, reason: Remark = "" }

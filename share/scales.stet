@@ -9,6 +9,8 @@ pub table Scale | label: Str {
   likelihood    | "Likelihood"
 }
 
+pub fn Scale.named(self, level: Level) -> Text { "{level} {@word(level)}" }
+
 pub table Scale.word(self, level: Level) -> Str {
   :seriousness | 1 => "Negligible"
   :seriousness | 2 => "Minor"

@@ -15,7 +15,11 @@ pub table Status | label: Str {
 pub data Promise { likelihood: Level, status: Status }
 
 // Which safeguards a score takes into account: none, the verified ones, or those and the untested.
-pub type Basis = panel | proven | promised
+pub table Basis | label: Str {
+  panel         | "Panel's rating"
+  proven        | "Proven today"
+  promised      | "If every promise holds"
+}
 
 // There's one seriousness for all three scores, so a safeguard has no way to lower it.
 pub data Risk {
@@ -34,6 +38,8 @@ pub fn Risk.likelihood(self, basis: Basis) -> Level {
 }
 
 pub fn Risk.score(self, basis: Basis) -> Int { @seriousness * @likelihood(basis) }
+
+pub fn Risk.is_over(self, limit: Int, basis: Basis) -> Bool { @score(basis) > limit }
 
 // Returns none if nobody has rated the failure.
 pub fn panel_opinion(opinions: [Opinion]) -> Opinion? {

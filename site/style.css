@@ -3,6 +3,8 @@
 /* The build works out the page's colors from this one. `stet doc PAGE-PARTS.look` has the other settings, and the classes. */
 @palette { color: #1d5c96; gray: cool }
 
+:root { --over: light-dark(#b9302b, #f58a82); --within: light-dark(#1d7563, #62c9b0) }
+
 .sign-in { width: 100%; max-width: 24rem; margin-inline: auto }
 .signed-out { visibility: hidden }
 .sign-in-again { width: 26rem; border: 0; background: none; box-shadow: none }
@@ -29,3 +31,25 @@ h1, h2, h3 { overflow-wrap: anywhere }
 .code { color: var(--muted-foreground); font-variant-numeric: tabular-nums; font-weight: 400 }
 .facts dt { font-size: .85em; font-weight: 500; color: var(--muted-foreground) }
 .facts dd { margin: 0 }
+.level-pickers { display: grid; grid-template-columns: repeat(auto-fit, minmax(min(15rem, 100%), 1fr)); gap: 1rem }
+
+/* A score over the limit is square as well as red, and one within it is round. */
+.score {
+  --tone: var(--within);
+  display: inline-grid;
+  flex: none;
+  place-items: center;
+  width: var(--score-size, 2rem);
+  height: var(--score-size, 2rem);
+  border: 2px solid transparent;
+  border-radius: 50%;
+  background: var(--tone);
+  color: var(--background);
+  font-size: calc(var(--score-size, 2rem) * .44);
+  font-weight: 650;
+  font-variant-numeric: tabular-nums;
+  line-height: 1;
+  print-color-adjust: exact;
+}
+.score.over { --tone: var(--over); border-radius: 20% }
+.score.unproven { border: 2px dashed var(--tone); background: none; color: var(--tone) }

@@ -4,7 +4,7 @@ import calls
 import server/backend { User }
 import server/private_rows { Private, Reader }
 import ../share/duties { Duties, Duty }
-import ./rows { Failure, JoinRequest, Review, Seat }
+import ./rows { Failure, JoinRequest, Rating, Review, Seat }
 import ./state { State }
 
 // Someone who is on a review's team. Only `enter` makes one, and a review's private rows can't be
@@ -80,7 +80,7 @@ pub fn Member.check_not_stepping_down(self, person_id: Str) {
 
 // ## Failures
 
-pub type FailureAction = reword | retire | restore
+pub type FailureAction = reword | retire | restore | rate
 
 // Gives each failure with its number.
 pub fn failures(db: State, member: Member) -> List<(Int, Failure)> {
@@ -107,6 +107,7 @@ pub fn Member.failure_refusal(self, saved: Failure, action: FailureAction) -> St
   is_entitled = match action {
     :reword => @duties.lead or (saved.author_id == @id and not @duties.is_empty())
     :retire | :restore => @duties.lead
+    :rate => @duties.reviewer
   }
 
   failure_rules(action, is_entitled, is_retired: saved.retired_for is not none)
@@ -116,8 +117,21 @@ pub fn Member.failure_refusal(self, saved: Failure, action: FailureAction) -> St
 table failure_rules(action: FailureAction, is_entitled: Bool, is_retired: Bool) -> Str? {
   :reword             | false | _     => "Only a lead, or whoever listed this failure, can reword it."
   :retire or :restore | false | _     => "Only a lead can retire or restore a failure."
+  :rate               | false | _     => "Only a reviewer can rate a failure."
   :restore            | _     | true  => none
   :restore            | _     | false => "This failure isn't retired."
   _                   | _     | true  => "This failure has been retired. A lead can restore it."
   _                   | _     | false => none
+}
+
+// ## Ratings
+
+// Gives each of a failure's ratings with its reviewer's id.
+pub fn ratings(db: State, member: Member, number: Int) -> List<(Text, Rating)> {
+  given = db.ratings.all().under((member.review_id(), number)).to_list()
+  given.filter_map(((key, stored)) => (key.2, try member.open(stored)))
+}
+
+pub fn own_rating(db: State, member: Member, number: Int) -> Rating? {
+  member.open(try db.ratings.get((member.review_id(), number, member.id)))
 }

@@ -2,13 +2,14 @@ import calls { Edit, Seen }
 import server/access_test { Customer }
 import server/scenarios { TestClient, anonymous }
 import server/two_worlds
-import ../share/details { FailureDetails, ReviewDetails }
+import ../share/details { FailureDetails, RatingDetails, ReviewDetails }
 import ../share/duties { Duties }
 import ./account { joined, signed_in }
 import ./crew { every_duty, recruit }
 import ./failures
 import ./main { play }
 import ./people { invited }
+import ./ratings
 import ./reviews
 import ./team
 
@@ -83,4 +84,6 @@ fn work_on_failure(lead: TestClient, id: Str, name: Str) {
   _ = lead.send(Server.failures.reword(id, number, Edit.of(details, details)))
   lead.send(Server.failures.retire(id, number, Seen.of(details), "{name} duplicate"))
   lead.send(Server.failures.restore(id, number))
+  rating: RatingDetails? = RatingDetails { seriousness: 5, likelihood: 4, reason: "{name} reason" }
+  _ = lead.send(Server.ratings.rate(id, number, Seen.of(1), Edit.of(none, rating)))
 }

@@ -1,11 +1,13 @@
 // A review with a team, from which most scenes start.
-import calls { Edit }
+import calls { Edit, Seen }
 import test_tabs { BrowserTab }
 import server/scenarios { TestClient }
-import ../share/details { FailureDetails, ReviewDetails }
+import ../share/details { FailureDetails, RatingDetails, ReviewDetails }
 import ../share/duties { Duties }
+import ../share/scoring { Basis }
 import ./account { joined }
 import ./failures
+import ./ratings
 import ./register { Dossier, FailureSummary }
 import ./reviews
 import ./team
@@ -63,3 +65,23 @@ pub fn Crew.dossier(self, person: TestClient, number: Int) -> Dossier {
 }
 
 pub fn Crew.summary(self, number: Int) -> FailureSummary { @dossier(@lena, number).summary }
+
+pub fn Crew.rate(self, reviewer: TestClient, number: Int, seriousness: Int, likelihood: Int) {
+  dossier = @dossier(reviewer, number)
+  earlier = dossier.ratings.first_where(rating => rating.is_mine)?.details
+  change = Edit.of(earlier, some(RatingDetails { seriousness, likelihood }))
+  _ = reviewer.send(Server.ratings.rate(@id, number, Seen.of(dossier.summary.revision), change))
+}
+
+// Has Emil list a failure and Rosa rate it, and returns its number.
+pub fn Crew.list_rated(self, title: Str, seriousness: Int, likelihood: Int) -> Int {
+  number = @list(title)
+  @rate(@rosa, number, seriousness, likelihood)
+  number
+}
+
+// The panel's score, the proven one and the promised one.
+pub fn Crew.scores(self, number: Int) -> List<Int> {
+  risk = @summary(number).risk else return []
+  Basis.all.map(basis => risk.score(basis))
+}

@@ -1,38 +1,73 @@
 // What the page is told about a review's failures.
 import server/backend { User }
-import ../share/details { FailureDetails }
-import ./access { FailureAction }
+import ../share/details { FailureDetails, RatingDetails }
+import ../share/scoring { Risk }
+import ./access { FailureAction, Member }
 import ./account
 import ./history { ShownEntry }
+import ./risks
 import ./rows { Failure }
 import ./state { State }
 
-pub data FailureSummary { key number: Int, details: FailureDetails, retired_for: Text? }
+pub data FailureSummary {
+  key number: Int,
+  details: FailureDetails,
+  revision: Int,
+  retired_for: Text?,
+  risk: Risk?,
+}
+
+// `is_outdated` says that the failure has been reworded since.
+pub data ShownRating {
+  key reviewer_id: Text,
+  reviewer: Text,
+  details: RatingDetails,
+  is_mine: Bool,
+  is_outdated: Bool,
+}
 
 // All that's known of one failure. `allowed` is what the user may do to it.
 pub data Dossier {
   summary: FailureSummary,
   author: Text,
   allowed: List<FailureAction>,
+  ratings: List<ShownRating>,
   history: List<ShownEntry>,
 }
 
 export query list(user: User, db: State, review_id: Text) -> List<FailureSummary> {
   member = access.enter(db, user, review_id)
-  access.failures(db, member).map(((number, failure)) => summarize(number, failure))
+  access.failures(db, member).map(((number, failure)) => summarize(db, member, number, failure))
 }
 
 export query dossier(user: User, db: State, review_id: Text, number: Int) -> Dossier {
   member = access.enter(db, user, review_id)
   failure = access.failure(db, member, number)
   Dossier {
-    summary: summarize(number, failure),
+    summary: summarize(db, member, number, failure),
     author: account.name_of(db, failure.author_id),
     allowed: FailureAction.all.filter(action => member.failure_refusal(failure, action) is none),
+    ratings: shown_ratings(db, member, number, failure),
     history: history.of_failure(db, member, number),
   }
 }
 
-fn summarize(number: Int, failure: Failure) -> FailureSummary {
-  FailureSummary { number, details: failure.details, retired_for: failure.retired_for }
+fn summarize(db: State, member: Member, number: Int, failure: Failure) -> FailureSummary {
+  FailureSummary {
+    number,
+    details: failure.details,
+    revision: failure.revision,
+    retired_for: failure.retired_for,
+    risk: risks.of_failure(db, member, number),
+  }
+}
+
+fn shown_ratings(db: State, member: Member, number: Int, failure: Failure) -> List<ShownRating> {
+  access.ratings(db, member, number).map(((reviewer_id, rating)) => ShownRating {
+    reviewer_id,
+    reviewer: account.name_of(db, reviewer_id),
+    details: rating.details,
+    is_mine: reviewer_id == member.id,
+    is_outdated: rating.failure_revision != failure.revision,
+  })
 }

@@ -6,6 +6,7 @@ import ./account_mail
 import ./failures
 import ./history
 import ./people
+import ./ratings
 import ./register
 import ./reset
 import ./reviews
@@ -25,6 +26,7 @@ pub fn add(edit router: backend.Router) {
   failures.add_routes(edit router)
   history.add_routes(edit router)
   people.add_routes(edit router)
+  ratings.add_routes(edit router)
   register.add_routes(edit router)
   reset.add_routes(edit router)
   reviews.add_routes(edit router)

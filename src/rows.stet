@@ -1,5 +1,5 @@
 // The rows that the server saves. state.stet has their tables.
-import ../share/details { Explanation, FailureDetails, ReviewDetails }
+import ../share/details { Explanation, FailureDetails, RatingDetails, ReviewDetails }
 import ../share/duties { Duties }
 
 pub data Review { details: ReviewDetails }
@@ -18,7 +18,9 @@ pub data Failure {
   retired_for: Explanation? = none,
 }
 
-pub type EventKind = settings | team | listed | reworded | retired | restored
+pub data Rating { details: RatingDetails, failure_revision: Int }
+
+pub type EventKind = settings | team | listed | reworded | retired | restored | rated
 
 // Something that was done, in the words of that day, so that later edits don't alter it. `summary`
 // follows a person's name, as in "started the review".

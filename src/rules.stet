@@ -52,6 +52,12 @@ pub fn failures_are_looked_after(before: State, after: State, user_id: Str) -> B
   })
 }
 
+pub fn only_own_ratings(before: State, after: State, user_id: Str) -> Bool {
+  after.ratings.all_changes(before.ratings, ((review_id, _, reviewer_id), _, now) => {
+    now is not none and reviewer_id == user_id and duties_of(before, review_id, user_id).reviewer
+  })
+}
+
 // ## The history
 
 pub fn history_only_grows(before: State, after: State, user_id: Str) -> Bool {
@@ -65,6 +71,10 @@ pub fn history_only_grows(before: State, after: State, user_id: Str) -> Bool {
 
 pub fn changes_are_recorded(before: State, after: State) -> Bool {
   after.failures.all_changes(before.failures, (key, _, _) => has_new_entry(before, after, key.0))
+    and after.ratings.all_changes(
+      before.ratings,
+      (key, _, _) => has_new_entry(before, after, key.0),
+    )
 }
 
 fn has_new_entry(before: State, after: State, review_id: Str) -> Bool {

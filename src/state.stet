@@ -5,7 +5,7 @@ import server/private_rows { Private }
 import server/saved_state
 import server/store
 import ./roles { Role }
-import ./rows { Entry, Failure, JoinRequest, Review, Seat }
+import ./rows { Entry, Failure, JoinRequest, Rating, Review, Seat }
 import ./rules
 
 // A form shows the message that follows each `where`.
@@ -25,6 +25,9 @@ pub type State {
 
   // By review and number.
   pub failures: store.Table<(Text, Int), Private<Failure>> = store.Table(),
+
+  // By review, failure and reviewer.
+  pub ratings: store.Table<(Text, Int, Text), Private<Rating>> = store.Table(),
 
   // By review and id.
   pub history: store.Table<(Text, Text), Private<Entry>, store.InMemory, EntryIndexes> =
@@ -70,7 +73,8 @@ pub State is saved_state.Stored {
   // also has `stet prove` show that no mutation can break its rule.
   fn rules(before: State, after: State, edit tx: saved_state.Tx) {
     // A new table won't compile until it's listed here, which is a reminder to give it a rule.
-    State { names, reviews: _, seats: _, join_requests: _, failures: _, history: _ } = after
+    State { names, reviews: _, seats: _, join_requests: _, failures: _, ratings: _, history: _ } =
+      after
     user_id = copy tx.user_id
 
     only_own_name = names.all_changes(before.names, (member_id, _, _) => member_id == user_id)
@@ -120,5 +124,11 @@ pub State is saved_state.Stored {
       rules.changes_are_recorded(before, after),
     )
     proved require kept_record
+
+    kept_ratings = tx.keeps_rule(
+      "a rating is changed only by its reviewer, and is never removed",
+      rules.only_own_ratings(before, after, user_id),
+    )
+    proved require kept_ratings
   }
 }

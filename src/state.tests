@@ -1,6 +1,6 @@
 // These tests break each rule in `State.rules` on purpose. The mutations never do, so nothing else
 // would notice if a rule were weakened or removed.
-import ../share/details { FailureDetails, ReviewDetails }
+import ../share/details { FailureDetails, RatingDetails, ReviewDetails }
 import ../share/duties { Duties }
 import ./rows { Event }
 
@@ -17,7 +17,13 @@ fn sample() -> State {
   seat(edit db, "al", every_duty)
   write_entry(edit db, "1", "lena")
   put_failure(edit db, 1, leak)
+  put_rating(edit db, "rosa", 4)
   db
+}
+
+fn put_rating(edit db: State, reviewer_id: Str, likelihood: Int) {
+  rating = Rating { details: RatingDetails { seriousness: 5, likelihood }, failure_revision: 1 }
+  db.ratings.put(("pump", 1, reviewer_id), Private("pump", rating))
 }
 
 const leak = Failure { details: FailureDetails { title: "Leak" }, author_id: "emil" }
@@ -115,4 +121,13 @@ test "failures are changed only by those who may, and are never deleted" {
 test "each change to the risks is in the history" {
   rule = "each change to the risks is in the history"
   expect broken_by("emil", db => put_failure(edit db, 2, leak)) == rule
+  expect broken_by("rosa", db => put_rating(edit db, "rosa", 1)) == rule
+}
+
+test "a rating is changed only by its reviewer, and is never removed" {
+  rule = "a rating is changed only by its reviewer, and is never removed"
+  expect broken_on_record("rosa", db => put_rating(edit db, "rosa", 1)) is none
+  expect broken_on_record("al", db => put_rating(edit db, "rosa", 1)) == rule
+  expect broken_on_record("emil", db => put_rating(edit db, "emil", 1)) == rule
+  expect broken_on_record(each("rosa", "al"), db => db.ratings.remove(("pump", 1, "rosa"))) == rule
 }

@@ -1,5 +1,6 @@
 // Small labels that several screens use.
 import ../../share/duties { Duties }
+import ../../share/scoring { Basis, Risk }
 
 pub view DutyBadges(duties: Duties) {
   <span class="row duties">
@@ -7,5 +8,22 @@ pub view DutyBadges(duties: Duties) {
       <span class="badge" class.primary={duty is :lead}>{duty.label}</span>
     }
     if duties.is_empty() { <span class="badge">"Observer"</span> }
+  </span>
+}
+
+// A score is filled in if it's proven, and only outlined if it rests on a promise.
+pub view Score(risk: Risk, basis: Basis, limit: Int) {
+  live is_over = risk.is_over(limit, basis)
+  live verdict = "{if @is_over { "over" } else { "within" }} the limit of {limit}"
+
+  <span
+    class="score"
+    class.over={@is_over}
+    class.unproven={risk.score(basis) < risk.score(:proven)}
+    role="img"
+    aria-label="{risk.score(basis)}, {@verdict}"
+    data-tip="This is {@verdict}"
+  >
+    "{risk.score(basis)}"
   </span>
 }

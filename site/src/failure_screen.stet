@@ -4,14 +4,18 @@ import ../../share/codes { failure_code }
 import ../../share/details { FailureDetails }
 import ../../src/failures
 import ../../src/register { Dossier }
+import ../../src/reviews
 import ./failure_forms { RetireForm, RewordForm }
+import ./panel { Panel }
 import ./review_layout { ReviewLayout }
 import ./timeline { Timeline }
+import ./workings { Workings }
 
 view FailureScreen(
   review_id: Text,
   number: Int,
 ) at "/reviews/{review_id}/failures/{number}" in ReviewLayout {
+  live review = await Server.reviews.one(review_id)
   live dossier = await Server.register.dossier(review_id, number)
   live failure = @dossier.summary
 
@@ -23,6 +27,10 @@ view FailureScreen(
     </p>
   }
   <CauseAndHarm details={@failure.details}/>
+  if @failure.risk is some(risk) { <Workings risk={risk} limit={@review.details.limit}/> }
+  <div class="columns">
+    <Panel review_id={review_id} dossier={@dossier}/>
+  </div>
   <details>
     <summary>"History of {failure_code(number)} ({@dossier.history.size})"</summary>
     <Timeline entries={@dossier.history}/>

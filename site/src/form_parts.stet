@@ -1,5 +1,7 @@
 // What the forms share.
+import editing { Draft }
 import widgets/dialog
+import ../../share/scales { Level, Scale, levels }
 
 // A click outside doesn't close this, so a slip of the hand can't hide a long entry.
 pub view FormDialog(title: Str, on.close, children: view()) {
@@ -14,4 +16,22 @@ pub view FormButtons(submit: Str, on.cancel) {
     <button class="primary">{submit}</button>
     <button type="button" on.click={on.cancel()}>"Cancel"</button>
   </footer>
+}
+
+pub view LevelPicker(scale: Scale, edit chosen: Draft<Level>) {
+  <fieldset name={scale.name} class="choices">
+    <legend>{scale.label}</legend>
+    for level in levels {
+      <label class="choice">
+        <input
+          type="radio"
+          name={scale.name}
+          aria-label={scale.named(level)}
+          value="{level}"
+          checked={edit @chosen}
+        />
+        <span>{scale.named(level)}<small>{scale.meaning(level)}</small></span>
+      </label>
+    }
+  </fieldset>
 }

@@ -29,5 +29,6 @@ view KindIcon(kind: EventKind) {
     :reworded => <Icon name={icons.pencil}/>
     :retired => <Icon name={icons.archive}/>
     :restored => <Icon name={icons.archive_restore}/>
+    :rated => <Icon name={icons.gauge}/>
   }
 }

@@ -1,0 +1,84 @@
+import test_tabs { css }
+import server/scenarios
+import ../share/duties { Duties }
+import ./crew { Crew }
+import ./main { play }
+import ./team
+
+with scenarios
+
+test "a reviewer rates a failure, and a second rating replaces their first" with test_tabs {
+  play(() => {
+    crew = Crew()
+    tab = crew.open(crew.rosa, "/failures/{crew.list("Free flow")}")
+    expect tab.count(css(".score")) == 0
+    tab.click("Rate this failure")
+    tab.click("4 Critical")
+    tab.click("Save rating")
+    expect crew.summary(1).risk is none and tab.count(css(".field-error")) == 1
+
+    tab.click("3 Occasional")
+    tab.click("Save rating")
+    expect tab.texts(css(".workings .score")) == ["12", "12", "12"]
+    tab.click("Change my rating")
+    tab.click("2 Remote")
+    tab.click("Save rating")
+    expect tab.texts(css(".workings .score")) == ["8", "8", "8"]
+    expect tab.texts(css(".rating .levels")) == ["4 Critical · 2 Remote"]
+  })
+}
+
+test "the panel shows its highest seriousness, its middle likelihood and its split" with test_tabs {
+  play(() => {
+    crew = Crew()
+    number = crew.list("Free flow")
+    crew.rate(crew.rosa, number, 3, 5)
+    crew.rate(crew.add("Raj", Duties { reviewer: true }), number, 4, 1)
+    crew.rate(crew.add("Ruth", Duties { reviewer: true }), number, 3, 2)
+    tab = crew.open(crew.emil, "/failures/1")
+    expect tab.texts(css(".workings .formula"))[0] == "4 Critical × 2 Remote"
+    expect tab.texts(css(".votes")) == ["0", "0", "2", "1", "0", "1", "1", "0", "0", "1"]
+    expect tab.texts(css(".taken .level")) == ["4 Critical", "2 Remote"]
+    expect tab.texts(css(".spread .badge")) == ["Split from 1 to 5"]
+    expect not tab.is_visible("Rate this failure")
+  })
+}
+
+test "a rating stands when its failure is reworded, and its reviewer can confirm it"
+    with test_tabs {
+  play(() => {
+    crew = Crew()
+    crew.reword(crew.list_rated("Free flow", 5, 4), "Overdose")
+    tab = crew.open(crew.rosa, "/failures/1")
+    expect tab.is_visible("Rated before it was reworded") and crew.scores(1) == [20, 20, 20]
+    tab.click("Confirm my rating")
+    tab.click("Save rating")
+    expect not tab.is_visible("Rated before it was reworded")
+  })
+}
+
+test "only a reviewer can rate, and only the words and the rating that they last saw" {
+  play(() => {
+    crew = Crew()
+    crew.reword(crew.list("Free flow"), "Overdose")
+    low: RatingDetails? = RatingDetails { seriousness: 1, likelihood: 1 }
+    first_rating = Server.ratings.rate(crew.id, 1, Seen.of(2), Edit.of(none, low))
+    for person in [copy crew.lena, copy crew.emil, copy crew.vera] {
+      expect person.send(first_rating) fails e and e.kind is :forbidden
+    }
+
+    of_old_words = Server.ratings.rate(crew.id, 1, Seen.of(1), Edit.of(none, low))
+    expect crew.rosa.send(of_old_words) fails e and e.code == "changed_elsewhere"
+    crew.rate(crew.rosa, 1, 5, 4)
+    expect crew.rosa.send(first_rating) fails e and e.code == "changed_elsewhere"
+  })
+}
+
+test "removing a reviewer doesn't lower a score" {
+  play(() => {
+    crew = Crew()
+    crew.rate(crew.add("Raj", Duties { reviewer: true }), crew.list_rated("Free flow", 2, 2), 5, 4)
+    crew.lena.send(Server.team.remove(crew.id, crew.teammate("Raj").id))
+    expect crew.scores(1) == [20, 20, 20]
+  })
+}

@@ -1,3 +1,10 @@
 // The short names by which a team refers to things, in the app and in its own documents.
 
 pub fn failure_code(number: Int) -> Text { "F{number}" }
+
+// Each failure's safeguards are numbered from 1.
+pub data SafeguardId { failure: Int, number: Int }
+
+pub fn SafeguardId.code(self) -> Text { "S{@failure}.{@number}" }
+
+pub fn SafeguardId.key(self, review_id: Str) -> (Text, Int, Int) { (review_id, @failure, @number) }

@@ -24,3 +24,11 @@ pub data FailureDetails {
 }
 
 pub data RatingDetails { seriousness: Level, likelihood: Level, reason: Remark = "" }
+
+// `likelihood` is what its engineer expects with the safeguard in place. It has no seriousness.
+pub data SafeguardDetails {
+  title: Title,
+  design: Remark = "",
+  test_plan: Explanation,
+  likelihood: Level,
+}

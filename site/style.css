@@ -31,7 +31,8 @@ h1, h2, h3 { overflow-wrap: anywhere }
 .code { color: var(--muted-foreground); font-variant-numeric: tabular-nums; font-weight: 400 }
 .facts dt { font-size: .85em; font-weight: 500; color: var(--muted-foreground) }
 .facts dd { margin: 0 }
-.level-pickers { display: grid; grid-template-columns: repeat(auto-fit, minmax(min(15rem, 100%), 1fr)); gap: 1rem }
+.choice:has(:disabled) { opacity: .5; cursor: not-allowed }
+.form-halves { display: grid; grid-template-columns: repeat(auto-fit, minmax(min(15rem, 100%), 1fr)); gap: 1rem }
 
 /* A score over the limit is square as well as red, and one within it is round. */
 .score {

@@ -3,8 +3,9 @@
 import calls
 import server/backend { User }
 import server/private_rows { Private, Reader }
+import ../share/codes { SafeguardId }
 import ../share/duties { Duties, Duty }
-import ./rows { Failure, JoinRequest, Rating, Review, Seat }
+import ./rows { Failure, JoinRequest, Rating, Review, Safeguard, Seat }
 import ./state { State }
 
 // Someone who is on a review's team. Only `enter` makes one, and a review's private rows can't be
@@ -80,7 +81,9 @@ pub fn Member.check_not_stepping_down(self, person_id: Str) {
 
 // ## Failures
 
-pub type FailureAction = reword | retire | restore | rate
+pub type FailureAction = reword | retire | restore | rate | propose
+
+const retired_refusal = "This failure has been retired. A lead can restore it."
 
 // Gives each failure with its number.
 pub fn failures(db: State, member: Member) -> List<(Int, Failure)> {
@@ -108,6 +111,7 @@ pub fn Member.failure_refusal(self, saved: Failure, action: FailureAction) -> St
     :reword => @duties.lead or (saved.author_id == @id and not @duties.is_empty())
     :retire | :restore => @duties.lead
     :rate => @duties.reviewer
+    :propose => @duties.engineer
   }
 
   failure_rules(action, is_entitled, is_retired: saved.retired_for is not none)
@@ -118,9 +122,10 @@ table failure_rules(action: FailureAction, is_entitled: Bool, is_retired: Bool) 
   :reword             | false | _     => "Only a lead, or whoever listed this failure, can reword it."
   :retire or :restore | false | _     => "Only a lead can retire or restore a failure."
   :rate               | false | _     => "Only a reviewer can rate a failure."
+  :propose            | false | _     => "Only an engineer can propose a safeguard."
   :restore            | _     | true  => none
   :restore            | _     | false => "This failure isn't retired."
-  _                   | _     | true  => "This failure has been retired. A lead can restore it."
+  _                   | _     | true  => retired_refusal
   _                   | _     | false => none
 }
 
@@ -134,4 +139,51 @@ pub fn ratings(db: State, member: Member, number: Int) -> List<(Text, Rating)> {
 
 pub fn own_rating(db: State, member: Member, number: Int) -> Rating? {
   member.open(try db.ratings.get((member.review_id(), number, member.id)))
+}
+
+// ## Safeguards
+
+pub type SafeguardAction = revise | withdraw
+
+pub fn safeguards(db: State, member: Member, number: Int) -> List<(SafeguardId, Safeguard)> {
+  proposed = db.safeguards.all().under((member.review_id(), number)).to_list()
+  proposed.filter_map(((key, stored)) => {
+    (SafeguardId { failure: number, number: key.2 }, try member.open(stored))
+  })
+}
+
+// Returns the safeguard if the member may do `action` to it.
+pub fn safeguard_for(
+  db: State,
+  member: Member,
+  id: SafeguardId,
+  action: SafeguardAction,
+) -> Safeguard {
+  against = failure(db, member, id.failure)
+  stored = db.safeguards.get(id.key(member.review_id()))
+    else fail calls.not_found("This failure has no such safeguard.")
+  saved = member.open(stored) else fail calls.not_found()
+  if member.safeguard_refusal(against, saved, action) is some(reason) {
+    fail calls.forbidden(reason)
+  }
+
+  saved
+}
+
+pub fn Member.safeguard_refusal(
+  self,
+  against: Failure,
+  saved: Safeguard,
+  action: SafeguardAction,
+) -> Str? {
+  if against.retired_for is not none { return retired_refusal }
+  if saved.is_withdrawn { return "This safeguard has been withdrawn." }
+  is_author = saved.author_id == @id
+  match action {
+    :revise | :withdraw if is_author and @duties.engineer => none
+    :withdraw if @duties.lead => none
+    :revise | :withdraw if is_author => "You're no longer an engineer on this review."
+    :revise => "Only the engineer who proposed a safeguard can edit it."
+    :withdraw => "Only a lead, or the engineer who proposed a safeguard, can withdraw it."
+  }
 }

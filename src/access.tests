@@ -2,7 +2,7 @@ import calls { Edit, Seen }
 import server/access_test { Customer }
 import server/scenarios { TestClient, anonymous }
 import server/two_worlds
-import ../share/details { FailureDetails, RatingDetails, ReviewDetails }
+import ../share/details { FailureDetails, RatingDetails, ReviewDetails, SafeguardDetails }
 import ../share/duties { Duties }
 import ./account { joined, signed_in }
 import ./crew { every_duty, recruit }
@@ -11,6 +11,7 @@ import ./main { play }
 import ./people { invited }
 import ./ratings
 import ./reviews
+import ./safeguards
 import ./team
 
 // This fails if a user can see or change what's another's, or use what's only for staff. It finds
@@ -86,4 +87,10 @@ fn work_on_failure(lead: TestClient, id: Str, name: Str) {
   lead.send(Server.failures.restore(id, number))
   rating: RatingDetails? = RatingDetails { seriousness: 5, likelihood: 4, reason: "{name} reason" }
   _ = lead.send(Server.ratings.rate(id, number, Seen.of(1), Edit.of(none, rating)))
+
+  seal = SafeguardDetails { title: "{name} seal", test_plan: "{name} soak", likelihood: 2 }
+  safeguard = lead.send(Server.safeguards.propose(id, number, seal))
+  _ = lead.send(Server.safeguards.revise(id, safeguard, Edit.of(seal, seal)))
+  spare = lead.send(Server.safeguards.propose(id, number, seal))
+  lead.send(Server.safeguards.withdraw(id, spare, Seen.of(1)))
 }

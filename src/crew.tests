@@ -2,14 +2,16 @@
 import calls { Edit, Seen }
 import test_tabs { BrowserTab }
 import server/scenarios { TestClient }
-import ../share/details { FailureDetails, RatingDetails, ReviewDetails }
+import ../share/codes { SafeguardId }
+import ../share/details { FailureDetails, RatingDetails, ReviewDetails, SafeguardDetails }
 import ../share/duties { Duties }
 import ../share/scoring { Basis }
 import ./account { joined }
 import ./failures
 import ./ratings
-import ./register { Dossier, FailureSummary }
+import ./register { Dossier, FailureSummary, ShownSafeguard }
 import ./reviews
+import ./safeguards
 import ./team
 
 pub const every_duty = Duties { lead: true, reviewer: true, engineer: true, verifier: true }
@@ -84,4 +86,20 @@ pub fn Crew.list_rated(self, title: Str, seriousness: Int, likelihood: Int) -> I
 pub fn Crew.scores(self, number: Int) -> List<Int> {
   risk = @summary(number).risk else return []
   Basis.all.map(basis => risk.score(basis))
+}
+
+pub fn clamp(likelihood: Int) -> SafeguardDetails {
+  SafeguardDetails { title: "Spring clamp", test_plan: "Open the door 500 times", likelihood }
+}
+
+pub fn Crew.propose(self, number: Int, likelihood: Int) -> SafeguardId {
+  @emil.send(Server.safeguards.propose(@id, number, clamp(likelihood)))
+}
+
+pub fn Crew.revise(self, id: SafeguardId, details: SafeguardDetails) {
+  _ = @emil.send(Server.safeguards.revise(@id, id, Edit.of(@safeguard(id).details, details)))
+}
+
+pub fn Crew.safeguard(self, id: SafeguardId) -> ShownSafeguard {
+  @dossier(@lena, id.failure).safeguards[id.number - 1]
 }

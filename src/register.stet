@@ -1,8 +1,9 @@
 // What the page is told about a review's failures.
 import server/backend { User }
-import ../share/details { FailureDetails, RatingDetails }
-import ../share/scoring { Risk }
-import ./access { FailureAction, Member }
+import ../share/codes { SafeguardId }
+import ../share/details { FailureDetails, RatingDetails, SafeguardDetails }
+import ../share/scoring { Risk, Status }
+import ./access { FailureAction, Member, SafeguardAction }
 import ./account
 import ./history { ShownEntry }
 import ./risks
@@ -26,12 +27,22 @@ pub data ShownRating {
   is_outdated: Bool,
 }
 
+pub data ShownSafeguard {
+  id: SafeguardId,
+  details: SafeguardDetails,
+  author: Text,
+  revision: Int,
+  status: Status,
+  allowed: List<SafeguardAction>,
+}
+
 // All that's known of one failure. `allowed` is what the user may do to it.
 pub data Dossier {
   summary: FailureSummary,
   author: Text,
   allowed: List<FailureAction>,
   ratings: List<ShownRating>,
+  safeguards: List<ShownSafeguard>,
   history: List<ShownEntry>,
 }
 
@@ -48,6 +59,7 @@ export query dossier(user: User, db: State, review_id: Text, number: Int) -> Dos
     author: account.name_of(db, failure.author_id),
     allowed: FailureAction.all.filter(action => member.failure_refusal(failure, action) is none),
     ratings: shown_ratings(db, member, number, failure),
+    safeguards: shown_safeguards(db, member, number, failure),
     history: history.of_failure(db, member, number),
   }
 }
@@ -69,5 +81,21 @@ fn shown_ratings(db: State, member: Member, number: Int, failure: Failure) -> Li
     details: rating.details,
     is_mine: reviewer_id == member.id,
     is_outdated: rating.failure_revision != failure.revision,
+  })
+}
+
+fn shown_safeguards(
+  db: State,
+  member: Member,
+  number: Int,
+  failure: Failure,
+) -> List<ShownSafeguard> {
+  access.safeguards(db, member, number).map(((id, saved)) => ShownSafeguard {
+    id,
+    details: saved.details,
+    author: account.name_of(db, saved.author_id),
+    revision: saved.revision,
+    status: saved.status(),
+    allowed: SafeguardAction.all.filter(it => member.safeguard_refusal(failure, saved, it) is none),
   })
 }

@@ -1,5 +1,5 @@
 // Scores are never saved. They're worked out from the rows each time, so they can't go stale.
-import ../share/scoring { Opinion, Risk }
+import ../share/scoring { Opinion, Promise, Risk }
 import ./access { Member }
 import ./state { State }
 
@@ -8,5 +8,9 @@ pub fn of_failure(db: State, member: Member, number: Int) -> Risk? {
     Opinion { seriousness: rating.details.seriousness, likelihood: rating.details.likelihood }
   })
 
-  scoring.assess(opinions, [])
+  promises = access.safeguards(db, member, number).map(((_, safeguard)) => {
+    Promise { likelihood: safeguard.details.likelihood, status: safeguard.status() }
+  })
+
+  scoring.assess(opinions, promises)
 }

@@ -10,6 +10,7 @@ import ./ratings
 import ./register
 import ./reset
 import ./reviews
+import ./safeguards
 import ./state { database }
 import ./team
 
@@ -30,6 +31,7 @@ pub fn add(edit router: backend.Router) {
   register.add_routes(edit router)
   reset.add_routes(edit router)
   reviews.add_routes(edit router)
+  safeguards.add_routes(edit router)
   team.add_routes(edit router)
   backend.add_sign_out(edit router, database)
   router.background(() => account_mail.send_codes(database))

@@ -1,6 +1,9 @@
 // The rows that the server saves. state.stet has their tables.
-import ../share/details { Explanation, FailureDetails, RatingDetails, ReviewDetails }
+import ../share/details {
+  Explanation, FailureDetails, RatingDetails, ReviewDetails, SafeguardDetails,
+}
 import ../share/duties { Duties }
+import ../share/scoring { Status }
 
 pub data Review { details: ReviewDetails }
 
@@ -20,7 +23,29 @@ pub data Failure {
 
 pub data Rating { details: RatingDetails, failure_revision: Int }
 
-pub type EventKind = settings | team | listed | reworded | retired | restored | rated
+// `revision` goes up with every change, so a screen that's out of date can always be told.
+pub data Safeguard {
+  details: SafeguardDetails,
+  author_id: Text,
+  revision: Int = 1,
+  is_withdrawn: Bool = false,
+}
+
+pub fn Safeguard.status(self) -> Status {
+  if @is_withdrawn { :withdrawn } else { :promised }
+}
+
+pub type EventKind =
+  | settings
+  | team
+  | listed
+  | reworded
+  | retired
+  | restored
+  | rated
+  | proposed
+  | revised
+  | withdrawn
 
 // Something that was done, in the words of that day, so that later edits don't alter it. `summary`
 // follows a person's name, as in "started the review".

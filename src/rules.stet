@@ -58,6 +58,31 @@ pub fn only_own_ratings(before: State, after: State, user_id: Str) -> Bool {
   })
 }
 
+// ## Safeguards
+
+pub fn safeguards_are_their_authors(before: State, after: State, user_id: Str) -> Bool {
+  after.safeguards.all_changes(before.safeguards, (key, old_row, new_row) => {
+    duties = duties_of(before, key.0, user_id)
+    now = inside(new_row else return false)
+    is_own = now.author_id == user_id and duties.engineer
+    was = inside(old_row else return is_own)
+    now.author_id == was.author_id
+      and (now.details == was.details or is_own)
+      and (now.is_withdrawn == was.is_withdrawn or (now.is_withdrawn and (is_own or duties.lead)))
+  })
+}
+
+// A likelihood is below the panel's if at least half of the panel expects worse.
+pub fn promises_are_lower(before: State, after: State) -> Bool {
+  after.safeguards.all_changes(before.safeguards, ((review_id, failure, _), old_row, new_row) => {
+    promised = inside(new_row else return true).details.likelihood
+    if old_row is some(was) and inside(was).details.likelihood == promised { return true }
+    panel = after.ratings.all().under((review_id, failure)).values()
+    expect_worse = panel.count(rating => inside(rating).details.likelihood > promised)
+    expect_worse > 0 and 2 * expect_worse >= panel.size
+  })
+}
+
 // ## The history
 
 pub fn history_only_grows(before: State, after: State, user_id: Str) -> Bool {
@@ -73,6 +98,10 @@ pub fn changes_are_recorded(before: State, after: State) -> Bool {
   after.failures.all_changes(before.failures, (key, _, _) => has_new_entry(before, after, key.0))
     and after.ratings.all_changes(
       before.ratings,
+      (key, _, _) => has_new_entry(before, after, key.0),
+    )
+    and after.safeguards.all_changes(
+      before.safeguards,
       (key, _, _) => has_new_entry(before, after, key.0),
     )
 }

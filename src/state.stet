@@ -5,7 +5,7 @@ import server/private_rows { Private }
 import server/saved_state
 import server/store
 import ./roles { Role }
-import ./rows { Entry, Failure, JoinRequest, Rating, Review, Seat }
+import ./rows { Entry, Failure, JoinRequest, Rating, Review, Safeguard, Seat }
 import ./rules
 
 // A form shows the message that follows each `where`.
@@ -28,6 +28,9 @@ pub type State {
 
   // By review, failure and reviewer.
   pub ratings: store.Table<(Text, Int, Text), Private<Rating>> = store.Table(),
+
+  // By review, failure and number.
+  pub safeguards: store.Table<(Text, Int, Int), Private<Safeguard>> = store.Table(),
 
   // By review and id.
   pub history: store.Table<(Text, Text), Private<Entry>, store.InMemory, EntryIndexes> =
@@ -73,8 +76,17 @@ pub State is saved_state.Stored {
   // also has `stet prove` show that no mutation can break its rule.
   fn rules(before: State, after: State, edit tx: saved_state.Tx) {
     // A new table won't compile until it's listed here, which is a reminder to give it a rule.
-    State { names, reviews: _, seats: _, join_requests: _, failures: _, ratings: _, history: _ } =
-      after
+    State {
+      names,
+      reviews: _,
+      seats: _,
+      join_requests: _,
+      failures: _,
+      ratings: _,
+      safeguards: _,
+      history: _,
+    } = after
+
     user_id = copy tx.user_id
 
     only_own_name = names.all_changes(before.names, (member_id, _, _) => member_id == user_id)
@@ -130,5 +142,16 @@ pub State is saved_state.Stored {
       rules.only_own_ratings(before, after, user_id),
     )
     proved require kept_ratings
+
+    kept_safeguards = tx.keeps_rule(
+      "a safeguard is its author's work, and is never deleted",
+      rules.safeguards_are_their_authors(before, after, user_id),
+    )
+    proved require kept_safeguards
+
+    tx.guard_rule(
+      "a safeguard promises less than the panel expects",
+      rules.promises_are_lower(before, after),
+    )
   }
 }

@@ -1,6 +1,6 @@
 // These tests break each rule in `State.rules` on purpose. The mutations never do, so nothing else
 // would notice if a rule were weakened or removed.
-import ../share/details { FailureDetails, RatingDetails, ReviewDetails }
+import ../share/details { FailureDetails, RatingDetails, ReviewDetails, SafeguardDetails }
 import ../share/duties { Duties }
 import ./rows { Event }
 
@@ -18,7 +18,19 @@ fn sample() -> State {
   write_entry(edit db, "1", "lena")
   put_failure(edit db, 1, leak)
   put_rating(edit db, "rosa", 4)
+  put_safeguard(edit db, 1, seal("al", 2))
   db
+}
+
+fn seal(author_id: Str, likelihood: Int) -> Safeguard {
+  Safeguard {
+    details: SafeguardDetails { title: "Seal", test_plan: "Soak it", likelihood },
+    author_id,
+  }
+}
+
+fn put_safeguard(edit db: State, number: Int, safeguard: Safeguard) {
+  db.safeguards.put(("pump", 1, number), Private("pump", safeguard))
 }
 
 fn put_rating(edit db: State, reviewer_id: Str, likelihood: Int) {
@@ -121,6 +133,7 @@ test "failures are changed only by those who may, and are never deleted" {
 test "each change to the risks is in the history" {
   rule = "each change to the risks is in the history"
   expect broken_by("emil", db => put_failure(edit db, 2, leak)) == rule
+  expect broken_by("al", db => put_safeguard(edit db, 1, seal("al", 1))) == rule
   expect broken_by("rosa", db => put_rating(edit db, "rosa", 1)) == rule
 }
 
@@ -130,4 +143,26 @@ test "a rating is changed only by its reviewer, and is never removed" {
   expect broken_on_record("al", db => put_rating(edit db, "rosa", 1)) == rule
   expect broken_on_record("emil", db => put_rating(edit db, "emil", 1)) == rule
   expect broken_on_record(each("rosa", "al"), db => db.ratings.remove(("pump", 1, "rosa"))) == rule
+}
+
+fn broken_by_saving(user_id: Str, number: Int, safeguard: Safeguard) -> Text? {
+  broken_on_record(user_id, db => put_safeguard(edit db, number, safeguard))
+}
+
+test "a safeguard is its author's work, and is never deleted" {
+  rule = "a safeguard is its author's work, and is never deleted"
+  withdrawn = Safeguard { ..seal("al", 2), is_withdrawn: true }
+  expect broken_by_saving("emil", 9, seal("emil", 1)) is none
+  expect broken_by_saving("lena", 1, withdrawn) is none
+  expect broken_by_saving("emil", 1, withdrawn) == rule
+  expect broken_by_saving("rosa", 9, seal("rosa", 1)) == rule
+  expect broken_by_saving("emil", each(1, 9), seal("al", 1)) == rule
+  expect broken_by_saving(each("al", "emil"), 1, seal("emil", 2)) == rule
+  expect broken_on_record("al", db => db.safeguards.remove(("pump", 1, 1))) == rule
+}
+
+test "a safeguard promises less than the panel expects" {
+  rule = "a safeguard promises less than the panel expects"
+  expect broken_by_saving("al", each(1, 9), seal("al", 3)) is none
+  expect broken_by_saving("al", each(1, 9), seal("al", 4)) == rule
 }

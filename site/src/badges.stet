@@ -1,6 +1,6 @@
 // Small labels that several screens use.
 import ../../share/duties { Duties }
-import ../../share/scoring { Basis, Risk }
+import ../../share/scoring { Basis, Risk, Status }
 
 pub view DutyBadges(duties: Duties) {
   <span class="row duties">
@@ -25,5 +25,16 @@ pub view Score(risk: Risk, basis: Basis, limit: Int) {
     data-tip="This is {@verdict}"
   >
     "{risk.score(basis)}"
+  </span>
+}
+
+pub view StatusBadge(status: Status) {
+  <span
+    class="badge"
+    class.warning={status is :promised}
+    class.success={status is :verified}
+    class.danger={status is :failed}
+  >
+    {status.label}
   </span>
 }

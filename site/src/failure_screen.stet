@@ -8,6 +8,7 @@ import ../../src/reviews
 import ./failure_forms { RetireForm, RewordForm }
 import ./panel { Panel }
 import ./review_layout { ReviewLayout }
+import ./safeguard_list { SafeguardList }
 import ./timeline { Timeline }
 import ./workings { Workings }
 
@@ -30,6 +31,7 @@ view FailureScreen(
   if @failure.risk is some(risk) { <Workings risk={risk} limit={@review.details.limit}/> }
   <div class="columns">
     <Panel review_id={review_id} dossier={@dossier}/>
+    <SafeguardList review_id={review_id} dossier={@dossier}/>
   </div>
   <details>
     <summary>"History of {failure_code(number)} ({@dossier.history.size})"</summary>

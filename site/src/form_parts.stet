@@ -18,9 +18,15 @@ pub view FormButtons(submit: Str, on.cancel) {
   </footer>
 }
 
-pub view LevelPicker(scale: Scale, edit chosen: Draft<Level>) {
+// With `below`, only the levels under that one can be chosen.
+pub view LevelPicker(
+  scale: Scale,
+  edit chosen: Draft<Level>,
+  label: Str? = none,
+  below: Level? = none,
+) {
   <fieldset name={scale.name} class="choices">
-    <legend>{scale.label}</legend>
+    <legend>{label else scale.label}</legend>
     for level in levels {
       <label class="choice">
         <input
@@ -29,6 +35,7 @@ pub view LevelPicker(scale: Scale, edit chosen: Draft<Level>) {
           aria-label={scale.named(level)}
           value="{level}"
           checked={edit @chosen}
+          disabled={below is some(ceiling) and level >= ceiling}
         />
         <span>{scale.named(level)}<small>{scale.meaning(level)}</small></span>
       </label>

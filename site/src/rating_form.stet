@@ -23,7 +23,7 @@ pub view RatingForm(review_id: Text, failure: FailureSummary, mine: RatingDetail
       <p class="muted">
         "Rate it as if it had none of its safeguards. Those are counted separately."
       </p>
-      <div class="level-pickers">
+      <div class="form-halves">
         <LevelPicker scale={:seriousness} chosen={edit @draft.seriousness}/>
         <LevelPicker scale={:likelihood} chosen={edit @draft.likelihood}/>
       </div>

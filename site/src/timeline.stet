@@ -26,9 +26,11 @@ view KindIcon(kind: EventKind) {
     :settings => <Icon name={icons.settings}/>
     :team => <Icon name={icons.users}/>
     :listed => <Icon name={icons.triangle_alert}/>
-    :reworded => <Icon name={icons.pencil}/>
+    :reworded | :revised => <Icon name={icons.pencil}/>
     :retired => <Icon name={icons.archive}/>
     :restored => <Icon name={icons.archive_restore}/>
     :rated => <Icon name={icons.gauge}/>
+    :proposed => <Icon name={icons.shield}/>
+    :withdrawn => <Icon name={icons.shield_off}/>
   }
 }

@@ -1,0 +1,104 @@
+// Proposing, editing and withdrawing the safeguards against a failure.
+import calls { Edit, Seen }
+import server/backend { Tx, User }
+import server/private_rows { Private }
+import ../share/codes { SafeguardId }
+import ../share/details { SafeguardDetails }
+import ../share/scales { Level, Scale }
+import ./access { Member }
+import ./history
+import ./risks
+import ./rows { Event, EventKind, Safeguard }
+import ./state { State }
+
+export mutation propose(
+  user: User,
+  edit db: State,
+  edit tx: Tx,
+  review_id: Text,
+  failure: Int,
+  details: SafeguardDetails,
+) -> SafeguardId {
+  member = access.enter(db, user, review_id)
+  _ = access.failure_for(db, member, failure, :propose)
+  check_is_lower(db, member, failure, details.likelihood)
+  id = SafeguardId { failure, number: db.safeguards.count_under((review_id, failure)) + 1 }
+  db.safeguards.insert(
+    id.key(review_id),
+    Private(review_id, Safeguard { details, author_id: user.id }),
+  )
+  history.record(
+    edit db,
+    edit tx,
+    review_id,
+    event(:proposed, id, "proposed {id.code()}", describe(details)),
+  )
+  id
+}
+
+export mutation revise(
+  user: User,
+  edit db: State,
+  edit tx: Tx,
+  review_id: Text,
+  safeguard: SafeguardId,
+  change: Edit<SafeguardDetails>,
+) -> SafeguardDetails {
+  member = access.enter(db, user, review_id)
+  saved = access.safeguard_for(db, member, safeguard, :revise)
+  details = change.over(saved.details)
+  if details == saved.details { return details }
+  if details.likelihood != saved.details.likelihood {
+    check_is_lower(db, member, safeguard.failure, details.likelihood)
+  }
+
+  revised = Safeguard { ..saved, details, revision: saved.revision + 1 }
+  summary = "edited {safeguard.code()}"
+  db.safeguards.put(safeguard.key(review_id), Private(review_id, revised))
+  history.record(
+    edit db,
+    edit tx,
+    review_id,
+    event(:revised, safeguard, summary, describe(details)),
+  )
+  details
+}
+
+export mutation withdraw(
+  user: User,
+  edit db: State,
+  edit tx: Tx,
+  review_id: Text,
+  safeguard: SafeguardId,
+  revision: Seen<Int>,
+) {
+  saved = access.safeguard_for(db, access.enter(db, user, review_id), safeguard, :withdraw)
+  revision.check_unchanged(saved.revision)
+  withdrawn = Safeguard { ..saved, is_withdrawn: true, revision: saved.revision + 1 }
+  summary = "withdrew {safeguard.code()}"
+  db.safeguards.put(safeguard.key(review_id), Private(review_id, withdrawn))
+  history.record(edit db, edit tx, review_id, event(:withdrawn, safeguard, summary, ""))
+}
+
+fn check_is_lower(db: State, member: Member, failure: Int, promised: Level) {
+  risk = risks.of_failure(db, member, failure) else fail calls.invalid(
+    "The panel has to rate this failure first, so that there's a likelihood to lower."
+  )
+  if promised >= risk.panel_likelihood {
+    panel = Scale.likelihood.named(risk.panel_likelihood)
+    fail calls.invalid("A safeguard has to promise a lower likelihood than the panel's {panel}.")
+  }
+}
+
+fn event(kind: EventKind, id: SafeguardId, summary: Str, detail: Str) -> Event {
+  Event { kind, failure: id.failure, summary, detail }
+}
+
+fn describe(details: SafeguardDetails) -> Text {
+  history.describe([
+    ("Safeguard", details.title),
+    ("Design", details.design),
+    ("Test", details.test_plan),
+    ("Expected likelihood", Scale.likelihood.named(details.likelihood)),
+  ])
+}

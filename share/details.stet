@@ -32,3 +32,5 @@ pub data SafeguardDetails {
   test_plan: Explanation,
   likelihood: Level,
 }
+
+pub type Outcome = passed | failed

@@ -143,7 +143,7 @@ pub fn own_rating(db: State, member: Member, number: Int) -> Rating? {
 
 // ## Safeguards
 
-pub type SafeguardAction = revise | withdraw
+pub type SafeguardAction = revise | withdraw | verify
 
 pub fn safeguards(db: State, member: Member, number: Int) -> List<(SafeguardId, Safeguard)> {
   proposed = db.safeguards.all().under((member.review_id(), number)).to_list()
@@ -176,10 +176,21 @@ pub fn Member.safeguard_refusal(
   saved: Safeguard,
   action: SafeguardAction,
 ) -> Str? {
+  claim if action is :verify {
+    (result is none)
+      == (@duties.verifier
+        and saved.author_id != @id
+        and not saved.is_withdrawn
+        and against.retired_for is none)
+  }
+
   if against.retired_for is not none { return retired_refusal }
   if saved.is_withdrawn { return "This safeguard has been withdrawn." }
   is_author = saved.author_id == @id
   match action {
+    :verify if is_author => "You can't verify your own safeguard. Someone else has to test it."
+    :verify if @duties.verifier => none
+    :verify => "Only a verifier can record a test."
     :revise | :withdraw if is_author and @duties.engineer => none
     :withdraw if @duties.lead => none
     :revise | :withdraw if is_author => "You're no longer an engineer on this review."

@@ -13,6 +13,7 @@ import ./ratings
 import ./reviews
 import ./safeguards
 import ./team
+import ./verification
 
 // This fails if a user can see or change what's another's, or use what's only for staff. It finds
 // each export by itself, so keep it when you replace the example. If the app is meant to share
@@ -75,11 +76,11 @@ fn hold_review(lead: TestClient, name: Str) -> TestClient {
     if teammate.name.starts_with("guest") { lead.send(Server.team.remove(id, teammate.id)) }
   }
 
-  work_on_failure(lead, id, name)
+  work_on_failure(lead, colleague, id, name)
   colleague
 }
 
-fn work_on_failure(lead: TestClient, id: Str, name: Str) {
+fn work_on_failure(lead: TestClient, colleague: TestClient, id: Str, name: Str) {
   details = FailureDetails { title: "{name} leak" }
   number = lead.send(Server.failures.add(id, details))
   _ = lead.send(Server.failures.reword(id, number, Edit.of(details, details)))
@@ -91,6 +92,7 @@ fn work_on_failure(lead: TestClient, id: Str, name: Str) {
   seal = SafeguardDetails { title: "{name} seal", test_plan: "{name} soak", likelihood: 2 }
   safeguard = lead.send(Server.safeguards.propose(id, number, seal))
   _ = lead.send(Server.safeguards.revise(id, safeguard, Edit.of(seal, seal)))
+  colleague.send(Server.verification.record(id, safeguard, Seen.of(1), :passed, "{name} report"))
   spare = lead.send(Server.safeguards.propose(id, number, seal))
   lead.send(Server.safeguards.withdraw(id, spare, Seen.of(1)))
 }

@@ -1,9 +1,9 @@
 // A review with a team, from which most scenes start.
-import calls { Edit, Seen }
+import calls { Edit, ExportCall, Seen }
 import test_tabs { BrowserTab }
 import server/scenarios { TestClient }
 import ../share/codes { SafeguardId }
-import ../share/details { FailureDetails, RatingDetails, ReviewDetails, SafeguardDetails }
+import ../share/details { FailureDetails, Outcome, RatingDetails, ReviewDetails, SafeguardDetails }
 import ../share/duties { Duties }
 import ../share/scoring { Basis }
 import ./account { joined }
@@ -13,6 +13,7 @@ import ./register { Dossier, FailureSummary, ShownSafeguard }
 import ./reviews
 import ./safeguards
 import ./team
+import ./verification
 
 pub const every_duty = Duties { lead: true, reviewer: true, engineer: true, verifier: true }
 
@@ -103,3 +104,10 @@ pub fn Crew.revise(self, id: SafeguardId, details: SafeguardDetails) {
 pub fn Crew.safeguard(self, id: SafeguardId) -> ShownSafeguard {
   @dossier(@lena, id.failure).safeguards[id.number - 1]
 }
+
+// The call that would record a test of the safeguard as it is now.
+pub fn Crew.result(self, id: SafeguardId, outcome: Outcome) -> ExportCall<()> {
+  Server.verification.record(@id, id, Seen.of(@safeguard(id).revision), outcome, "Report 7")
+}
+
+pub fn Crew.verify(self, id: SafeguardId, outcome: Outcome) { @vera.send(@result(id, outcome)) }

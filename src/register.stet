@@ -1,7 +1,7 @@
 // What the page is told about a review's failures.
 import server/backend { User }
 import ../share/codes { SafeguardId }
-import ../share/details { FailureDetails, RatingDetails, SafeguardDetails }
+import ../share/details { FailureDetails, Outcome, RatingDetails, SafeguardDetails }
 import ../share/scoring { Risk, Status }
 import ./access { FailureAction, Member, SafeguardAction }
 import ./account
@@ -27,12 +27,16 @@ pub data ShownRating {
   is_outdated: Bool,
 }
 
+pub data ShownTest { outcome: Outcome, evidence: Text, verifier: Text, at: Moment }
+
 pub data ShownSafeguard {
   id: SafeguardId,
   details: SafeguardDetails,
   author: Text,
   revision: Int,
   status: Status,
+  last_test: ShownTest?,
+  is_mine: Bool,
   allowed: List<SafeguardAction>,
 }
 
@@ -96,6 +100,13 @@ fn shown_safeguards(
     author: account.name_of(db, saved.author_id),
     revision: saved.revision,
     status: saved.status(),
+    last_test: saved.last_test.map(it => ShownTest {
+      outcome: it.outcome,
+      evidence: it.evidence,
+      verifier: account.name_of(db, it.verifier_id),
+      at: it.at,
+    }),
+    is_mine: saved.author_id == member.id,
     allowed: SafeguardAction.all.filter(it => member.safeguard_refusal(failure, saved, it) is none),
   })
 }

@@ -13,6 +13,7 @@ import ./reviews
 import ./safeguards
 import ./state { database }
 import ./team
+import ./verification
 
 // To keep one user from filling the server, add `calls_per_tenant` (`stet doc OVERLOAD`).
 pub fn config() -> http.Config {
@@ -33,6 +34,7 @@ pub fn add(edit router: backend.Router) {
   reviews.add_routes(edit router)
   safeguards.add_routes(edit router)
   team.add_routes(edit router)
+  verification.add_routes(edit router)
   backend.add_sign_out(edit router, database)
   router.background(() => account_mail.send_codes(database))
   router.background(() => account_mail.send_links(database))

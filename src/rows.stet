@@ -1,6 +1,6 @@
 // The rows that the server saves. state.stet has their tables.
 import ../share/details {
-  Explanation, FailureDetails, RatingDetails, ReviewDetails, SafeguardDetails,
+  Explanation, FailureDetails, Outcome, RatingDetails, ReviewDetails, SafeguardDetails,
 }
 import ../share/duties { Duties }
 import ../share/scoring { Status }
@@ -23,16 +23,27 @@ pub data Failure {
 
 pub data Rating { details: RatingDetails, failure_revision: Int }
 
+pub data TestResult { outcome: Outcome, evidence: Explanation, verifier_id: Text, at: Moment }
+
 // `revision` goes up with every change, so a screen that's out of date can always be told.
 pub data Safeguard {
   details: SafeguardDetails,
   author_id: Text,
   revision: Int = 1,
   is_withdrawn: Bool = false,
+  last_test: TestResult? = none,
 }
 
 pub fn Safeguard.status(self) -> Status {
-  if @is_withdrawn { :withdrawn } else { :promised }
+  claim (result is :verified) == (not @is_withdrawn and @last_test?.outcome == :passed)
+  claim (result is :promised) == (not @is_withdrawn and @last_test is none)
+
+  if @is_withdrawn { return :withdrawn }
+  match @last_test?.outcome {
+    none => :promised
+    some(:passed) => :verified
+    some(:failed) => :failed
+  }
 }
 
 pub type EventKind =
@@ -46,6 +57,8 @@ pub type EventKind =
   | proposed
   | revised
   | withdrawn
+  | passed
+  | failed
 
 // Something that was done, in the words of that day, so that later edits don't alter it. `summary`
 // follows a person's name, as in "started the review".

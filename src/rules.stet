@@ -72,6 +72,24 @@ pub fn safeguards_are_their_authors(before: State, after: State, user_id: Str) -
   })
 }
 
+pub fn only_others_verify(before: State, after: State, user_id: Str) -> Bool {
+  after.safeguards.all_changes(before.safeguards, (key, old_row, new_row) => {
+    now = inside(new_row else return true)
+    recorded = now.last_test else return true
+    if old_row is some(was) and inside(was).last_test == recorded { return true }
+    recorded.verifier_id == user_id
+      and now.author_id != user_id
+      and duties_of(before, key.0, user_id).verifier
+  })
+}
+
+pub fn edits_cancel_tests(before: State, after: State) -> Bool {
+  after.safeguards.all_changes(before.safeguards, (_, old_row, new_row) => {
+    (some(was), some(now)) = (old_row, new_row) else return true
+    inside(now).details == inside(was).details or inside(now).last_test is none
+  })
+}
+
 // A likelihood is below the panel's if at least half of the panel expects worse.
 pub fn promises_are_lower(before: State, after: State) -> Bool {
   after.safeguards.all_changes(before.safeguards, ((review_id, failure, _), old_row, new_row) => {

@@ -52,8 +52,9 @@ export mutation revise(
     check_is_lower(db, member, safeguard.failure, details.likelihood)
   }
 
-  revised = Safeguard { ..saved, details, revision: saved.revision + 1 }
-  summary = "edited {safeguard.code()}"
+  revised = Safeguard { ..saved, details, last_test: none, revision: saved.revision + 1 }
+  effect = if saved.last_test is none { "" } else { ", which cancelled its test result" }
+  summary = "edited {safeguard.code()}{effect}"
   db.safeguards.put(safeguard.key(review_id), Private(review_id, revised))
   history.record(
     edit db,

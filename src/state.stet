@@ -153,5 +153,17 @@ pub State is saved_state.Stored {
       "a safeguard promises less than the panel expects",
       rules.promises_are_lower(before, after),
     )
+
+    kept_independence = tx.keeps_rule(
+      "a test is recorded only by a verifier who isn't the safeguard's author",
+      rules.only_others_verify(before, after, user_id),
+    )
+    proved require kept_independence
+
+    kept_cancelling = tx.keeps_rule(
+      "editing a safeguard cancels its verification",
+      rules.edits_cancel_tests(before, after),
+    )
+    proved require kept_cancelling
   }
 }

@@ -2,7 +2,7 @@
 // would notice if a rule were weakened or removed.
 import ../share/details { FailureDetails, RatingDetails, ReviewDetails, SafeguardDetails }
 import ../share/duties { Duties }
-import ./rows { Event }
+import ./rows { Event, TestResult }
 
 const every_duty = Duties { lead: true, reviewer: true, engineer: true, verifier: true }
 
@@ -19,7 +19,13 @@ fn sample() -> State {
   put_failure(edit db, 1, leak)
   put_rating(edit db, "rosa", 4)
   put_safeguard(edit db, 1, seal("al", 2))
+  put_safeguard(edit db, 2, passed_by("vera", seal("al", 2)))
   db
+}
+
+fn passed_by(verifier_id: Str, safeguard: Safeguard) -> Safeguard {
+  last_test = TestResult { outcome: :passed, evidence: "Dry", verifier_id, at: Moment.epoch() }
+  Safeguard { ..safeguard, last_test }
 }
 
 fn seal(author_id: Str, likelihood: Int) -> Safeguard {
@@ -165,4 +171,18 @@ test "a safeguard promises less than the panel expects" {
   rule = "a safeguard promises less than the panel expects"
   expect broken_by_saving("al", each(1, 9), seal("al", 3)) is none
   expect broken_by_saving("al", each(1, 9), seal("al", 4)) == rule
+}
+
+test "a test is recorded only by a verifier who isn't the safeguard's author" {
+  rule = "a test is recorded only by a verifier who isn't the safeguard's author"
+  expect broken_by_saving("vera", 1, passed_by("vera", seal("al", 2))) is none
+  expect broken_by_saving("al", each(1, 2, 9), passed_by("al", seal("al", 2))) == rule
+  expect broken_by_saving("al", each(1, 9), passed_by("vera", seal("al", 2))) == rule
+  expect broken_by_saving(each("vera", "lena"), 1, passed_by("lena", seal("al", 2))) == rule
+}
+
+test "editing a safeguard cancels its verification" {
+  rule = "editing a safeguard cancels its verification"
+  expect broken_by_saving("al", 2, seal("al", 1)) is none
+  expect broken_by_saving("al", 2, passed_by("vera", seal("al", 1))) == rule
 }

@@ -1,12 +1,14 @@
 // One safeguard, with the buttons that the user may press.
 import calls
+import locale
 import widgets/dialog
 import ../../share/scales { Level, Scale }
 import ../../share/scoring { Risk }
-import ../../src/register { ShownSafeguard }
+import ../../src/register { ShownSafeguard, ShownTest }
 import ../../src/safeguards
 import ./badges { StatusBadge }
 import ./safeguard_forms { RevisionForm }
+import ./test_form { TestForm }
 
 pub view SafeguardCard(review_id: Text, safeguard: ShownSafeguard, risk: Risk) {
   live details = safeguard.details
@@ -27,6 +29,10 @@ pub view SafeguardCard(review_id: Text, safeguard: ShownSafeguard, risk: Risk) {
       </div>
       <div><dt>"Test"</dt><dd class="typed">{@details.test_plan}</dd></div>
     </dl>
+    if safeguard.last_test is some(last_test) { <TestReport report={last_test}/> }
+    if safeguard.is_mine and safeguard.status is :promised {
+      <small class="muted">"This is your safeguard, so someone else has to verify it."</small>
+    }
     <Actions review_id={review_id} safeguard={safeguard} risk={risk}/>
   </article>
 }
@@ -37,10 +43,20 @@ fn expectation(likelihood: Level, risk: Risk) -> Text {
   "{level}, for a score of {risk.seriousness * likelihood}"
 }
 
+view TestReport(report: ShownTest) {
+  <div class="result outcome-{report.outcome.name}">
+    <p class="typed">{report.evidence}</p>
+    <small class="muted">
+      "{report.verifier} recorded that it {report.outcome.name} · {locale.date_time(report.at)}"
+    </small>
+  </div>
+}
+
 view Actions(review_id: Text, safeguard: ShownSafeguard, risk: Risk) {
   live decision = calls.deciding_on(safeguard.revision)
   live code = safeguard.id.code()
   var is_revising = false
+  var is_testing = false
 
   action withdraw() {
     skip if running
@@ -58,6 +74,16 @@ view Actions(review_id: Text, safeguard: ShownSafeguard, risk: Risk) {
 
   if not safeguard.allowed.is_empty() {
     <div class="row">
+      if safeguard.allowed.has(:verify) {
+        <button
+          class="small"
+          class.primary={safeguard.status is :promised}
+          aria-label="Record a test of {@code}"
+          on.click={@is_testing = true}
+        >
+          "Record a test"
+        </button>
+      }
       if safeguard.allowed.has(:revise) {
         <button class="small" aria-label="Edit {@code}" on.click={@is_revising = true}>
           "Edit"
@@ -69,6 +95,14 @@ view Actions(review_id: Text, safeguard: ShownSafeguard, risk: Risk) {
         </button>
       }
     </div>
+  }
+  if @is_testing {
+    <TestForm
+      review_id={review_id}
+      safeguard={safeguard}
+      seen={@decision.seen}
+      on.close={@is_testing = false}
+    />
   }
   if @is_revising {
     <RevisionForm

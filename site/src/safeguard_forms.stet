@@ -37,6 +37,11 @@ pub view RevisionForm(review_id: Text, safeguard: ShownSafeguard, risk: Risk, on
         on.close()
       }
     >
+      if safeguard.status is :verified {
+        <p class="alert warning">
+          "Any change cancels its verification, and it will have to be tested again."
+        </p>
+      }
       <SafeguardFields draft={edit @draft} risk={risk}/>
       <FormButtons submit="Save" on.cancel={on.close()}/>
     </form>

@@ -4,3 +4,5 @@ li:not(:last-child)::before { content: ""; position: absolute; inset-block: 1.75
 .mark { display: grid; place-items: center; height: 1.75rem; border-radius: 50%; background: var(--muted); color: var(--muted-foreground) }
 .summary { padding-top: .15rem }
 .detail { font-size: .9em }
+.kind-passed { background: var(--within); color: var(--background) }
+.kind-failed { background: var(--over); color: var(--background) }

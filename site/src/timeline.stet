@@ -32,5 +32,7 @@ view KindIcon(kind: EventKind) {
     :rated => <Icon name={icons.gauge}/>
     :proposed => <Icon name={icons.shield}/>
     :withdrawn => <Icon name={icons.shield_off}/>
+    :passed => <Icon name={icons.shield_check}/>
+    :failed => <Icon name={icons.shield_x}/>
   }
 }

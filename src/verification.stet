@@ -1,0 +1,41 @@
+// A verifier's word on whether a safeguard's test passed.
+import calls { Seen }
+import server/backend { Tx, User }
+import server/private_rows { Private }
+import ../share/codes { SafeguardId }
+import ../share/details { Explanation, Outcome }
+import ./access
+import ./history
+import ./rows { Event, Safeguard, TestResult }
+import ./state { State }
+
+// A new result takes the place of an earlier one, which stays in the history. `revision` is the
+// safeguard's as the verifier saw it, so a result can't land on a design that they didn't test, or
+// replace a result that they haven't read.
+export mutation record(
+  user: User,
+  edit db: State,
+  edit tx: Tx,
+  review_id: Text,
+  safeguard: SafeguardId,
+  revision: Seen<Int>,
+  outcome: Outcome,
+  evidence: Explanation,
+) {
+  saved = access.safeguard_for(db, access.enter(db, user, review_id), safeguard, :verify)
+  revision.check_unchanged(saved.revision)
+
+  last_test = TestResult { outcome, evidence, verifier_id: user.id, at: tx.now }
+  tested = Safeguard { ..saved, last_test, revision: saved.revision + 1 }
+  db.safeguards.put(safeguard.key(review_id), Private(review_id, tested))
+  history.record(edit db, edit tx, review_id, event(safeguard, outcome, evidence))
+}
+
+fn event(id: SafeguardId, outcome: Outcome, evidence: Str) -> Event {
+  Event {
+    kind: if outcome is :passed { :passed } else { :failed },
+    failure: id.failure,
+    summary: "recorded that {id.code()} {outcome.name} its test",
+    detail: evidence,
+  }
+}

@@ -1,0 +1,163 @@
+import calls { Edit }
+import tasks
+import test_tabs { css }
+import server/scenarios { becomes_true, wait }
+import ../share/details { SafeguardDetails }
+import ../share/duties { Duties }
+import ./crew { Crew, clamp, every_duty }
+import ./main { play }
+import ./safeguards
+
+with scenarios
+
+// Rosa has rated the failure 5 × 4, and Emil has promised a likelihood of 2.
+fn with_promise() -> (Crew, SafeguardId) {
+  crew = Crew()
+  id = crew.propose(crew.list_rated("Free flow", 5, 4), 2)
+  (crew, id)
+}
+
+test "a passed test lowers proven risk, and an edit puts it back" with test_tabs {
+  play(() => {
+    (crew, _) = with_promise()
+    (lab, desk) = (crew.open(crew.vera, "/failures/1"), crew.open(crew.emil, "/failures/1"))
+    lab.click("Record a test of S1.1")
+    lab.type("Evidence", "No flow in 500 openings")
+    lab.click("Record result")
+    expect crew.scores(1) == [20, 20, 10]  // Neither outcome is chosen for her.
+    lab.click("Passed")
+    lab.click("Record result")
+    expect becomes_true(15s, () => desk.texts(css(".workings .score")) == ["20", "10", "10"])
+    expect desk.texts(css(".formula"))[1] == "5 Catastrophic × 2 Remote"
+    expect desk.has_text(css(".result"), "Vera") and desk.is_visible("No flow in 500 openings")
+
+    desk.click("Edit S1.1")
+    expect desk.has_text(css("dialog .alert"), "cancels its verification")
+    desk.type("Safeguard", "Cheaper clamp")
+    desk.click("Save")
+    expect desk.texts(css(".workings .score")) == ["20", "20", "10"]
+    expect crew.dossier(crew.lena, 1).history[..2].map(entry => entry.event.summary)
+      == ["edited S1.1, which cancelled its test result", "recorded that S1.1 passed its test"]
+  })
+}
+
+test "a change to any field cancels a verification, but saving it as it was doesn't" {
+  play(() => {
+    (crew, id) = with_promise()
+    crew.verify(id, :passed)
+    crew.revise(id, clamp(2))
+    expect crew.scores(1) == [20, 10, 10]
+    crew.revise(
+      id,
+      each(
+        SafeguardDetails { ..clamp(2), title: "Clip" },
+        SafeguardDetails { ..clamp(2), design: "Plastic" },
+        SafeguardDetails { ..clamp(2), test_plan: "Open it once" },
+        clamp(1),
+      ),
+    )
+    expect crew.scores(1)[1] == 20 and crew.safeguard(id).status is :promised
+  })
+}
+
+test "nobody verifies their own safeguard, whatever their duties" with test_tabs {
+  play(() => {
+    (crew, id) = with_promise()
+    crew.assign("Emil", each(every_duty, Duties { verifier: true }))
+    tab = crew.open(crew.emil, "/failures/1")
+    expect not tab.is_visible("Record a test of S1.1")
+    expect tab.is_visible("This is your safeguard, so someone else has to verify it.")
+    expect crew.emil.send(crew.result(id, :passed)) fails e
+      and e.message.contains("your own safeguard")
+    for person in [copy crew.lena, copy crew.rosa] {
+      expect person.send(crew.result(id, :passed)) fails e and e.message.contains("Only a verifier")
+    }
+  })
+}
+
+test "the latest test decides, and a failed safeguard counts in neither score" {
+  play(() => {
+    (crew, id) = with_promise()
+    crew.verify(id, :passed)
+    crew.verify(id, :failed)
+    expect crew.scores(1) == [20, 20, 20]
+    crew.revise(id, clamp(3))
+    expect crew.scores(1) == [20, 20, 15]
+    crew.verify(id, :passed)
+    expect crew.scores(1) == [20, 15, 15]
+    crew.emil.send(Server.safeguards.withdraw(crew.id, id, Seen.of(crew.safeguard(id).revision)))
+    expect crew.scores(1) == [20, 20, 20]
+  })
+}
+
+test "a result is refused if the safeguard was edited while it was on its way" with test_tabs {
+  play(() => {
+    (crew, id) = with_promise()
+    lab = crew.open(crew.vera, "/failures/1")
+    lab.click("Record a test of S1.1")
+    lab.click("Passed")
+    lab.type("Evidence", "No flow")
+    lab.set_network(:late_request(2s))
+    lab.click("Record result")
+    crew.revise(id, clamp(1))
+    wait(10s)
+    expect lab.has_text(css("dialog"), "changed since") and lab.value("Evidence") == "No flow"
+    expect crew.scores(1) == [20, 20, 5]
+  })
+}
+
+test "a verifier is stopped if the safeguard is edited while they type" with test_tabs {
+  play(() => {
+    (crew, id) = with_promise()
+    lab = crew.open(crew.vera, "/failures/1")
+    lab.click("Record a test of S1.1")
+    lab.click("Passed")
+    crew.revise(id, clamp(1))
+    wait(each(15s, 20m))
+    lab.type("Evidence", "No flow")
+    lab.click("Record result")
+    expect lab.has_text(css("dialog"), "changed since") and crew.scores(1) == [20, 20, 5]
+  })
+}
+
+test "a verifier is stopped if it was edited while their screen stood open" with test_tabs {
+  play(() => {
+    (crew, id) = with_promise()
+    lab = crew.open(crew.vera, "/failures/1")
+    crew.revise(id, clamp(1))
+    wait(15s)
+    lab.click("Record a test of S1.1")
+    lab.click("Passed")
+    lab.type("Evidence", "No flow")
+    lab.click("Record result")
+    expect lab.has_text(css("dialog"), "changed since") and crew.scores(1) == [20, 20, 5]
+  })
+}
+
+test "a late pass or withdrawal doesn't bury a failed test that its sender never saw" {
+  play(() => {
+    (crew, id) = with_promise()
+    late_pass = crew.result(id, :passed)
+    crew.add("Vik", Duties { verifier: true }).send(crew.result(id, :failed))
+    expect crew.vera.send(late_pass) fails e and e.code == "changed_elsewhere"
+    expect crew.emil.send(Server.safeguards.withdraw(crew.id, id, Seen.of(1))) fails e
+      and e.code == "changed_elsewhere"
+  })
+}
+
+test "when an edit races a pass, the edited safeguard is never left verified" {
+  play(() => {
+    simulate(only: [], () => {
+      (crew, id) = with_promise()
+      passing = crew.result(id, :passed)
+      editing = Server.safeguards.revise(crew.id, id, Edit.of(clamp(2), clamp(1)))
+      _ = tasks.map_index(2, i => if i == 0 {
+        crew.vera.post_call(passing)
+      } else {
+        crew.emil.post_call(editing)
+      })
+
+      expect crew.scores(1) == [20, 20, 5]
+    })
+  })
+}

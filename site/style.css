@@ -3,7 +3,12 @@
 /* The build works out the page's colors from this one. `stet doc PAGE-PARTS.look` has the other settings, and the classes. */
 @palette { color: #1d5c96; gray: cool }
 
-:root { --over: light-dark(#b9302b, #f58a82); --within: light-dark(#1d7563, #62c9b0) }
+:root {
+  --over: light-dark(#b9302b, #f58a82);
+  --within: light-dark(#1d7563, #62c9b0);
+  --unproven: light-dark(#b9770e, #e8b04b);
+  --gutter: clamp(1.5rem, 8vw, 7rem);  /* between what's proven and what's promised */
+}
 
 .sign-in { width: 100%; max-width: 24rem; margin-inline: auto }
 .signed-out { visibility: hidden }

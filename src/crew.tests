@@ -111,3 +111,29 @@ pub fn Crew.result(self, id: SafeguardId, outcome: Outcome) -> ExportCall<()> {
 }
 
 pub fn Crew.verify(self, id: SafeguardId, outcome: Outcome) { @vera.send(@result(id, outcome)) }
+
+// A review with a failure of each kind. Its limit is 9, and its scores, worked out by hand, are:
+//
+//                      panel  proven  promised
+//     F1 Glare           5       5       5      ties with F2, which is more serious
+//     F2 Free flow      20       5       5      verified
+//     F3 Overdose       20      20       4      two promises
+//     F4 Flat battery   12      12      12      its test failed
+//     F5 Leak            9       9       9      just at the limit
+//     F6 Rust                                   not rated
+//     F7 Old clamp      25      25       5      retired
+pub fn busy_crew() -> Crew {
+  crew = Crew()
+  _ = crew.list_rated("Glare", 1, 5)
+  crew.verify(crew.propose(crew.list_rated("Free flow", 5, 4), 1), :passed)
+  overdose = crew.list_rated("Overdose", 4, 5)
+  for likelihood in [3, 1] { _ = crew.propose(overdose, likelihood) }
+  crew.verify(crew.propose(crew.list_rated("Flat battery", 3, 4), 1), :failed)
+  _ = crew.list_rated("Leak", 3, 3)
+  _ = crew.list("Rust")
+  _ = crew.propose(crew.list_rated("Old clamp", 5, 5), 1)
+  crew.lena.send(
+    Server.failures.retire(crew.id, 7, Seen.of(crew.summary(7).details), "Designed out")
+  )
+  crew
+}

@@ -16,6 +16,7 @@ pub data FailureSummary {
   revision: Int,
   retired_for: Text?,
   risk: Risk?,
+  safeguards: List<Status>,
 }
 
 // `is_outdated` says that the failure has been reworded since.
@@ -51,7 +52,10 @@ pub data Dossier {
 }
 
 export query list(user: User, db: State, review_id: Text) -> List<FailureSummary> {
-  member = access.enter(db, user, review_id)
+  summaries(db, access.enter(db, user, review_id))
+}
+
+pub fn summaries(db: State, member: Member) -> List<FailureSummary> {
   access.failures(db, member).map(((number, failure)) => summarize(db, member, number, failure))
 }
 
@@ -75,6 +79,7 @@ fn summarize(db: State, member: Member, number: Int, failure: Failure) -> Failur
     revision: failure.revision,
     retired_for: failure.retired_for,
     risk: risks.of_failure(db, member, number),
+    safeguards: access.safeguards(db, member, number).map(((_, saved)) => saved.status()),
   }
 }
 

@@ -6,6 +6,7 @@ import ./account_mail
 import ./failures
 import ./history
 import ./people
+import ./rankings
 import ./ratings
 import ./register
 import ./reset
@@ -28,6 +29,7 @@ pub fn add(edit router: backend.Router) {
   failures.add_routes(edit router)
   history.add_routes(edit router)
   people.add_routes(edit router)
+  rankings.add_routes(edit router)
   ratings.add_routes(edit router)
   register.add_routes(edit router)
   reset.add_routes(edit router)

@@ -1,25 +1,10 @@
-// The register: every failure in a review, to search, sort and filter.
-import fields
+// The register: every failure in a review.
 import icons { Icon }
-import extra/data_table { DataTable }
-import ../../share/codes { failure_code }
-import ../../src/register { FailureSummary }
+import ../../src/register
 import ../../src/reviews
 import ./failure_forms { NewFailureForm }
+import ./failure_table { FailureTable }
 import ./review_layout { ReviewLayout }
-
-data Line { number: Int, title: Text, component: Text, standing: Text }
-
-Line is fields.Fields
-
-fn Line.new(failure: FailureSummary) -> Line {
-  Line {
-    number: failure.number,
-    title: failure.details.title,
-    component: failure.details.component,
-    standing: if failure.retired_for is none { "Open" } else { "Retired" },
-  }
-}
 
 view FailuresScreen(review_id: Text) at "/reviews/{review_id}/failures" in ReviewLayout {
   live review = await Server.reviews.one(review_id)
@@ -37,30 +22,8 @@ view FailuresScreen(review_id: Text) at "/reviews/{review_id}/failures" in Revie
       </button>
     }
   </header>
-  <FailureTable review_id={review_id} lines={@failures.map(failure => Line(failure))}/>
+  <FailureTable review_id={review_id} failures={@failures} limit={@review.details.limit}/>
   if @is_adding {
     <NewFailureForm review_id={review_id} on.close={@is_adding = false}/>
   }
-}
-
-view FailureTable(review_id: Text, lines: List<Line>) {
-  live columns = [
-    data_table.column("number", "No.", cell_class: "card-top"),
-    data_table.column("title", "Failure", cell_class: "wrap"),
-    data_table.column("component", "Part", filter: true),
-    data_table.column("standing", "Standing", filter: true),
-  ]
-  live table = data_table.table(lines, line => "{line.number}", @columns, default_sort: "number")
-
-  <DataTable table={@table} label="Register of failures" empty="Nobody has listed a failure yet.">
-    view cell(line, field) {
-      match field {
-        "number" => <span class="code">{failure_code(line.number)}</span>
-        "title" => <a class="row-link" href="/reviews/{review_id}/failures/{line.number}">
-          {line.title}
-        </a>
-        else => "{@table.cell_text(line, field)}"
-      }
-    }
-  </DataTable>
 }

@@ -1,11 +1,15 @@
-// A review's first screen.
+// A review's first screen, which sets what's proven beside what's promised.
 import icons { Icon }
+import ../../src/rankings { Standings }
 import ../../src/reviews
+import ./ladders { Ladders }
 import ./review_forms { SettingsForm }
 import ./review_layout { ReviewLayout }
 
 view RankingsScreen(review_id: Text) at "/reviews/{review_id}" in ReviewLayout {
   live review = await Server.reviews.one(review_id)
+  live standings = await Server.rankings.standings(review_id)
+  live limit = @review.details.limit
   var is_editing = false
 
   <title>{@review.details.product}</title>
@@ -17,7 +21,34 @@ view RankingsScreen(review_id: Text) at "/reviews/{review_id}" in ReviewLayout {
       </button>
     }
   </header>
+  <Totals standings={@standings} limit={@limit}/>
+  if @standings.scored.is_empty() {
+    <div class="empty">
+      <p>"The rankings will appear here once a reviewer has rated a failure."</p>
+      <div class="row">
+        <a class="button" href="/reviews/{review_id}/team">"Gather the team"</a>
+        <a class="button primary" href="/reviews/{review_id}/failures">"Go to the failures"</a>
+      </div>
+    </div>
+  } else {
+    <Ladders review_id={review_id} failures={@standings.scored} limit={@limit}/>
+  }
   if @is_editing {
     <SettingsForm review={@review} on.close={@is_editing = false}/>
   }
+}
+
+view Totals(standings: Standings, limit: Int) {
+  live over_today = standings.scored.count(failure => failure.risk.is_over(limit, :proven))
+  live over_anyway = standings.scored.count(failure => failure.risk.is_over(limit, :promised))
+
+  <dl class="stats">
+    <div>
+      <dt>"Over the limit of {limit} today"</dt>
+      <dd class.danger={@over_today > 0}>"{@over_today}"</dd>
+    </div>
+    <div><dt>"Over even if promises hold"</dt><dd>"{@over_anyway}"</dd></div>
+    <div><dt>"Safeguards awaiting a test"</dt><dd>"{standings.untested_count}"</dd></div>
+    <div><dt>"Failures not yet rated"</dt><dd>"{standings.unrated_count}"</dd></div>
+  </dl>
 }

@@ -1,0 +1,90 @@
+// The failures as a table to search, sort and filter.
+import fields
+import extra/data_table { DataTable }
+import ../../share/codes { failure_code }
+import ../../share/scoring { Risk, Status }
+import ../../share/verdict { Verdict }
+import ../../src/register { FailureSummary }
+import ./badges { Score }
+
+// What the table sorts and searches by.
+data Line {
+  number: Int,
+  code: Text,
+  title: Text,
+  component: Text,
+  safeguards: Text,
+  proven: Int?,
+  promised: Int?,
+  standing: Text,
+  risk: Risk?,
+}
+
+Line is fields.Fields
+
+fn Line.new(failure: FailureSummary, limit: Int) -> Line {
+  risk = if failure.retired_for is none { failure.risk } else { none }
+  Line {
+    number: failure.number,
+    code: failure_code(failure.number),
+    title: failure.details.title,
+    component: failure.details.component,
+    safeguards: progress(failure.safeguards),
+    proven: risk?.score(:proven),
+    promised: risk?.score(:promised),
+    standing: Verdict.on(failure.risk, limit, is_retired: failure.retired_for is not none).label,
+    risk,
+  }
+}
+
+fn progress(safeguards: [Status]) -> Text {
+  words: List<(Status, Text)> = [
+    (:verified, "verified"), (:promised, "untested"), (:failed, "failed"),
+  ]
+  parts = words.filter_map(((status, word)) => {
+    count = safeguards.count(it => it == status)
+    if count > 0 { some(Text("{count} {word}")) } else { none }
+  })
+
+  if parts.is_empty() { "None" } else { parts.join(", ") }
+}
+
+pub view FailureTable(review_id: Text, failures: List<FailureSummary>, limit: Int) {
+  live columns = [
+    data_table.column("number", "No.", cell_class: "card-top", also_shows: ["code"]),
+    data_table.column("title", "Failure", cell_class: "wrap"),
+    data_table.column("component", "Part", filter: true),
+    data_table.column("safeguards", "Safeguards"),
+    data_table.column("proven", "Proven"),
+    data_table.column("promised", "Promised"),
+    data_table.column("standing", "Standing", filter: true),
+  ]
+  live lines = failures.map(failure => Line(failure, limit))
+  live table = data_table.table(@lines, line => "{line.number}", @columns, default_sort: "number")
+
+  <DataTable table={@table} label="Register of failures" empty="Nobody has listed a failure yet.">
+    view cell(line, field) {
+      match field {
+        "number" => <span class="code">{line.code}</span>
+        "title" => <a class="row-link" href="/reviews/{review_id}/failures/{line.number}">
+          {line.title}
+        </a>
+        "safeguards" => <span class="progress muted">{line.safeguards}</span>
+        "proven" => if line.risk is some(risk) {
+          <Score risk={risk} basis={:proven} limit={limit}/>
+        }
+        "promised" => if line.risk is some(risk) {
+          <Score risk={risk} basis={:promised} limit={limit}/>
+        }
+        "standing" => <span
+          class="status"
+          class.danger={line.standing == Verdict.over.label}
+          class.success={line.standing == Verdict.within.label}
+        >
+          {line.standing}
+        </span>
+        else => "{@table.cell_text(line, field)}"
+      }
+    }
+  </DataTable>
+}

@@ -64,3 +64,19 @@ test "the register has every failure, with its scores and its standing" with tes
     ]
   })
 }
+
+test "each map has each failure in its square, and hatches those over the limit" with test_tabs {
+  play(() => {
+    crew = busy_crew()
+    tab = crew.open(crew.rosa, "")
+
+    // The squares are read like text, from likelihood 5 and seriousness 1.
+    expect tab.texts(css(".map-proven .square")).chunks(5).map(row => row.join(","))
+      == ["F1,,,F3,", ",,F4,,", ",,F5,,", ",,,,", ",,,,F2"]
+    expect tab.texts(css(".map-promised .square")).chunks(5).map(row => row.join(","))
+      == ["F1,,,,", ",,F4,,", ",,F5,,", ",,,,", ",,,F3,F2"]
+    expect tab.count(css(".map-proven .too-high")) == 10
+    expect tab.texts(css(".too-high a")) == ["F3", "F4", "F4"]
+    expect tab.texts(css(".square .on-promise")) == ["F3"]
+  })
+}

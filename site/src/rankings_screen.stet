@@ -5,6 +5,7 @@ import ../../src/reviews
 import ./ladders { Ladders }
 import ./review_forms { SettingsForm }
 import ./review_layout { ReviewLayout }
+import ./risk_map { RiskMaps }
 
 view RankingsScreen(review_id: Text) at "/reviews/{review_id}" in ReviewLayout {
   live review = await Server.reviews.one(review_id)
@@ -32,6 +33,7 @@ view RankingsScreen(review_id: Text) at "/reviews/{review_id}" in ReviewLayout {
     </div>
   } else {
     <Ladders review_id={review_id} failures={@standings.scored} limit={@limit}/>
+    <RiskMaps review_id={review_id} failures={@standings.scored} limit={@limit}/>
   }
   if @is_editing {
     <SettingsForm review={@review} on.close={@is_editing = false}/>

@@ -40,9 +40,9 @@ pub fn Member.check_takes_part(self) {
 
 // ## Reviews and teams
 
-// The user's seats, newest review first, each with its review's id.
-pub fn seats_of(db: State, user: User) -> List<(Text, Seat)> {
-  db.seats.all_with_key(it => it.person, user.id).reversed().map(row => (row.key().0, row.value()))
+// The reviews whose teams the user is on, newest first.
+pub fn review_ids(db: State, user: User) -> List<Text> {
+  db.seats.all_with_key(it => it.person, user.id).reversed().map(row => row.key().0)
 }
 
 pub fn review(db: State, member: Member) -> Review {

@@ -27,7 +27,8 @@ export query list(user: User, db: State, review_id: Text, before: Text?) -> Hist
   HistoryPage { entries: page.items, next: page.next }
 }
 
-pub fn of_failure(db: State, member: Member, number: Int) -> List<ShownEntry> {
+export query of_failure(user: User, db: State, review_id: Text, number: Int) -> List<ShownEntry> {
+  member = access.enter(db, user, review_id)
   newest_first = db.history.all_with_key(it => it.failure, (member.review_id(), number)).reversed()
   newest_first.to_list().filter_map(((key, stored)) => shown(db, member, key.1, stored))
 }

@@ -5,7 +5,6 @@ import ../share/details { FailureDetails, Outcome, RatingDetails, SafeguardDetai
 import ../share/scoring { Risk, Status }
 import ./access { FailureAction, Member, SafeguardAction }
 import ./account
-import ./history { ShownEntry }
 import ./risks
 import ./rows { Failure }
 import ./state { State }
@@ -48,7 +47,6 @@ pub data Dossier {
   allowed: List<FailureAction>,
   ratings: List<ShownRating>,
   safeguards: List<ShownSafeguard>,
-  history: List<ShownEntry>,
 }
 
 export query list(user: User, db: State, review_id: Text) -> List<FailureSummary> {
@@ -61,14 +59,20 @@ pub fn summaries(db: State, member: Member) -> List<FailureSummary> {
 
 export query dossier(user: User, db: State, review_id: Text, number: Int) -> Dossier {
   member = access.enter(db, user, review_id)
-  failure = access.failure(db, member, number)
+  compile(db, member, number, access.failure(db, member, number))
+}
+
+pub fn dossiers(db: State, member: Member) -> List<Dossier> {
+  access.failures(db, member).map(((number, failure)) => compile(db, member, number, failure))
+}
+
+fn compile(db: State, member: Member, number: Int, failure: Failure) -> Dossier {
   Dossier {
     summary: summarize(db, member, number, failure),
     author: account.name_of(db, failure.author_id),
     allowed: FailureAction.all.filter(action => member.failure_refusal(failure, action) is none),
     ratings: shown_ratings(db, member, number, failure),
     safeguards: shown_safeguards(db, member, number, failure),
-    history: history.of_failure(db, member, number),
   }
 }
 

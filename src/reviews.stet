@@ -3,26 +3,37 @@ import calls { Edit }
 import server/backend { Tx, User }
 import ../share/details { ReviewDetails }
 import ../share/duties { Duties }
-import ./access
+import ./access { Member }
+import ./agenda
 import ./history
+import ./rankings
 import ./rows { Event, Review, Seat }
 import ./state { State }
 
 pub data ShownReview { key id: Text, details: ReviewDetails, my_duties: Duties }
 
-export query mine(user: User, db: State) -> List<ShownReview> {
-  access.seats_of(db, user).filter_map(((id, seat)) => {
-    review = try db.reviews.get(id)
-    ShownReview { id, details: review.details, my_duties: seat.duties }
-  })
+pub data ListedReview { review: ShownReview, over_count: Int, unrated_count: Int, to_do_count: Int }
+
+export query mine(user: User, db: State) -> List<ListedReview> {
+  access.review_ids(db, user).map(review_id => listed(db, access.enter(db, user, review_id)))
 }
 
 export query one(user: User, db: State, review_id: Text) -> ShownReview {
-  member = access.enter(db, user, review_id)
-  ShownReview {
-    id: review_id,
-    details: access.review(db, member).details,
-    my_duties: member.duties,
+  shown(db, access.enter(db, user, review_id))
+}
+
+fn shown(db: State, member: Member) -> ShownReview {
+  details = access.review(db, member).details
+  ShownReview { id: member.review_id(), details, my_duties: member.duties }
+}
+
+fn listed(db: State, member: Member) -> ListedReview {
+  (review, standings) = (shown(db, member), rankings.standings_for(db, member))
+  ListedReview {
+    over_count: standings.scored.count(it => it.risk.is_over(review.details.limit, :proven)),
+    unrated_count: standings.unrated_count,
+    to_do_count: agenda.agenda_for(db, member).size,
+    review,
   }
 }
 

@@ -36,7 +36,8 @@ test "a passed test lowers proven risk, and an edit puts it back" with test_tabs
     desk.type("Safeguard", "Cheaper clamp")
     desk.click("Save")
     expect desk.texts(css(".workings .score")) == ["20", "20", "10"]
-    expect crew.dossier(crew.lena, 1).history[..2].map(entry => entry.event.summary)
+    expect crew.lena.send(Server.history.of_failure(crew.id, 1))[..2]
+        .map(entry => entry.event.summary)
       == ["edited S1.1, which cancelled its test result", "recorded that S1.1 passed its test"]
   })
 }

@@ -3,6 +3,7 @@ import icons { Icon }
 import ../../share/codes { failure_code }
 import ../../share/details { FailureDetails }
 import ../../src/failures
+import ../../src/history
 import ../../src/register { Dossier }
 import ../../src/reviews
 import ./failure_forms { RetireForm, RewordForm }
@@ -18,6 +19,7 @@ view FailureScreen(
 ) at "/reviews/{review_id}/failures/{number}" in ReviewLayout {
   live review = await Server.reviews.one(review_id)
   live dossier = await Server.register.dossier(review_id, number)
+  live entries = await Server.history.of_failure(review_id, number)
   live failure = @dossier.summary
 
   <title>"{failure_code(number)}: {@failure.details.title}"</title>
@@ -34,8 +36,8 @@ view FailureScreen(
     <SafeguardList review_id={review_id} dossier={@dossier}/>
   </div>
   <details>
-    <summary>"History of {failure_code(number)} ({@dossier.history.size})"</summary>
-    <Timeline entries={@dossier.history}/>
+    <summary>"History of {failure_code(number)} ({@entries.size})"</summary>
+    <Timeline entries={@entries}/>
   </details>
 }
 

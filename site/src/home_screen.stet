@@ -1,6 +1,6 @@
 // The reviews whose teams the user is on.
 import icons { Icon }
-import ../../src/reviews { ShownReview }
+import ../../src/reviews { ListedReview }
 import ./badges { DutyBadges }
 import ./layout { HomeLayout }
 import ./review_forms { NewReviewForm }
@@ -22,15 +22,28 @@ view HomeScreen() at "/" in HomeLayout {
     </p>
   }
   <div class="review-cards">
-    for review in @mine { <ReviewCard review={review}/> }
+    for listed in @mine key listed.review.id { <ReviewCard listed={listed}/> }
   </div>
   if @is_starting { <NewReviewForm on.close={@is_starting = false}/> }
 }
 
-view ReviewCard(review: ShownReview) {
+view ReviewCard(listed: ListedReview) {
+  live review = listed.review
+
   <article class="card stack review-card">
-    <h2><a href="/reviews/{review.id}">{review.details.product}</a></h2>
-    <p class="muted scope">{review.details.scope}</p>
-    <DutyBadges duties={review.my_duties}/>
+    <h2><a href="/reviews/{@review.id}">{@review.details.product}</a></h2>
+    <p class="muted scope">{@review.details.scope}</p>
+    <p class="row">
+      if listed.over_count > 0 {
+        <span class="status danger">"{listed.over_count} over the limit"</span>
+      }
+      if listed.unrated_count > 0 {
+        <span class="status">"{listed.unrated_count} not rated"</span>
+      }
+      if listed.to_do_count > 0 {
+        <span class="status primary">"{listed.to_do_count} for you to do"</span>
+      }
+    </p>
+    <DutyBadges duties={@review.my_duties}/>
   </article>
 }

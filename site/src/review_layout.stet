@@ -2,12 +2,14 @@
 import icons { Icon }
 import router
 import ../../src/account
+import ../../src/agenda
 import ../../src/reviews
 import ./layout { Brand, Layout, SignedInAs }
 
 pub view ReviewLayout(review_id: Text, children: view()) at "/reviews/{review_id}" in Layout {
   live name = await Server.account.my_name()
   live review = await Server.reviews.one(review_id)
+  live to_do = await Server.agenda.mine(review_id)
   live section = router.segments().get(2) else ""
 
   task live { await Server.follow_changes() }
@@ -25,6 +27,10 @@ pub view ReviewLayout(review_id: Text, children: view()) at "/reviews/{review_id
         </a>
         <a href="/reviews/{review_id}/failures" aria-current={if @section == "failures" { "page" }}>
           <Icon name={icons.triangle_alert}/>"Failures"
+        </a>
+        <a href="/reviews/{review_id}/to-do" aria-current={if @section == "to-do" { "page" }}>
+          <Icon name={icons.list_checks}/>"To do"
+          if @to_do.size > 0 { <span class="badge primary end">"{@to_do.size}"</span> }
         </a>
         <a href="/reviews/{review_id}/team" aria-current={if @section == "team" { "page" }}>
           <Icon name={icons.users}/>"Team"

@@ -1,0 +1,49 @@
+// What the review is waiting for from the user.
+import ../../src/agenda { Job, Need }
+import ./review_layout { ReviewLayout }
+
+table heading(need: Need) -> Str {
+  :verify  => "Test these safeguards"
+  :rate    => "Rate these failures"
+  :confirm => "Confirm your ratings of these reworded failures"
+  :rework  => "Edit or withdraw these safeguards, whose tests failed"
+  :propose => "Find safeguards for these, which no promise brings within the limit"
+}
+
+view AgendaScreen(review_id: Text) at "/reviews/{review_id}/to-do" in ReviewLayout {
+  live mine = await Server.agenda.mine(review_id)
+
+  <title>"To do"</title>
+  <header>
+    <hgroup><h1>"To do"</h1><p>"What this review needs from you, riskiest first."</p></hgroup>
+  </header>
+  if @mine.size == 0 { <p class="empty">"Nothing is waiting for you."</p> }
+  if not @mine.applicants.is_empty() {
+    <section class="stack">
+      <h2>"Answer these people"</h2>
+      <ul class="list">
+        for i, name in @mine.applicants key i {
+          <li><a href="/reviews/{review_id}/team">"{name} has asked to join"</a></li>
+        }
+      </ul>
+    </section>
+  }
+  for need in Need.all {
+    <Jobs review_id={review_id} need={need} jobs={@mine.jobs.filter(job => job.need == need)}/>
+  }
+}
+
+view Jobs(review_id: Text, need: Need, jobs: List<Job>) {
+  if jobs.is_empty() { return }
+  <section class="stack">
+    <h2>{heading(need)}</h2>
+    <ul class="list">
+      for job in jobs key job.code {
+        <li>
+          <a href="/reviews/{review_id}/failures/{job.failure}">{job.title}</a>
+          <span class="code end">{job.code}</span>
+        </li>
+      }
+    </ul>
+  </section>
+}

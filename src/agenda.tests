@@ -1,0 +1,56 @@
+import test_tabs { css }
+import server/scenarios { TestClient }
+import ./account { joined }
+import ./crew { Crew, busy_crew, every_duty }
+import ./main { play }
+import ./team
+
+with scenarios
+
+fn to_do(crew: Crew, person: TestClient) -> List<Text> {
+  person.send(Server.agenda.mine(crew.id)).jobs.map(job => Text("{job.need.name} {job.code}"))
+}
+
+test "each duty has its own jobs, and nobody is asked to verify their own work" {
+  play(() => {
+    crew = busy_crew()
+    crew.reword(5, "Drip")
+    expect to_do(crew, crew.rosa) == ["confirm F5", "rate F6"]
+    expect to_do(crew, crew.vera) == ["verify S3.1", "verify S3.2"]
+    expect to_do(crew, crew.emil) == ["propose F4", "rework S4.1"]
+    expect to_do(crew, crew.lena).is_empty()
+    crew.assign("Emil", every_duty)
+    expect to_do(crew, crew.emil) == [
+      "rate F3", "rate F4", "propose F4", "rework S4.1", "rate F5", "rate F1", "rate F2", "rate F6",
+    ]
+  })
+}
+
+test "a verifier goes from their reviews to their jobs, and on to a failure" with test_tabs {
+  play(() => {
+    crew = busy_crew()
+    crew.verify(crew.propose(4, 3), :passed)
+    tab = crew.vera.open_tab("/")
+    expect tab.texts(css(".review-card .status"))
+      == ["1 over the limit", "1 not rated", "2 for you to do"]
+    tab.click("Infusion pump")
+    expect tab.texts(css("nav .badge")) == ["2"]
+    tab.click(css("nav .badge"))
+    expect tab.texts(css("main h2")) == ["Test these safeguards"]
+    tab.click(css("main li:first-child a"))
+    expect tab.texts(css("h1")) == ["Overdose"]
+  })
+}
+
+test "a lead has nothing to do until someone asks to join" with test_tabs {
+  play(() => {
+    crew = Crew()
+    tab = crew.open(crew.lena, "/to-do")
+    expect tab.is_visible("Nothing is waiting for you.") and tab.count(css("nav .badge")) == 0
+    joined("Nia").send(Server.team.ask_to_join(crew.id))
+    tab.reload()
+    expect tab.is_visible("Nia has asked to join") and tab.texts(css("nav .badge")) == ["1"]
+    tab.visit("/")
+    expect tab.texts(css(".review-card .status")) == ["1 for you to do"]
+  })
+}

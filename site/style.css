@@ -10,6 +10,11 @@
   --gutter: clamp(1.5rem, 8vw, 7rem);  /* between what's proven and what's promised */
 }
 
+/* Layouts here are spaced by their gaps, which the margins of prose would add to. */
+:where(p, dl, ol, ul, h2, h3):where(:not(main > *, dialog > *)) { margin-block: 0 }
+section > header.row { min-height: 2.25rem; margin: 0; align-items: center }
+td { --score-size: 1.75rem }
+
 .sign-in { width: 100%; max-width: 24rem; margin-inline: auto }
 .signed-out { visibility: hidden }
 .sign-in-again { width: 26rem; border: 0; background: none; box-shadow: none }
@@ -21,6 +26,7 @@ fieldset[name=code] { display: contents }
 .signed-in-as { flex-wrap: nowrap; justify-content: space-between }
 .signed-in-as a { flex-wrap: nowrap; min-width: 0; color: inherit; text-decoration: none }
 .duties { --gap: .3rem }
+.short-form { max-width: 28rem }
 .form-dialog { width: 38rem }
 
 /* What someone has typed keeps its line breaks, and can't push the page wider. */

@@ -1,15 +1,16 @@
 // What a review is waiting for from the user.
 import server/backend { User }
 import ../share/codes { failure_code }
+import ../share/scoring { Risk }
 import ./access { Member }
 import ./account
-import ./register { Dossier }
+import ./register { Dossier, FailureSummary }
 import ./state { State }
 
 pub type Need = verify | rate | confirm | rework | propose
 
 // `code` and `title` are those of the failure or the safeguard that needs work.
-pub data Job { need: Need, failure: Int, code: Text, title: Text }
+pub data Job { need: Need, code: Text, title: Text, failure: Int, failure_title: Text, risk: Risk? }
 
 // `applicants` has the names of those who are waiting to join, and `size` counts both lists.
 pub data Agenda { jobs: List<Job>, applicants: List<Text>, size: Int }
@@ -47,7 +48,7 @@ fn failure_jobs(dossier: Dossier, limit: Int) -> List<Job> {
   if could_be_helped and dossier.allowed.has(:propose) { needs.push(:propose) }
 
   code = failure_code(failure.number)
-  needs.map(need => Job { need, failure: failure.number, code, title: failure.details.title })
+  needs.map(need => Job(need, code, failure.details.title, failure))
 }
 
 fn safeguard_jobs(dossier: Dossier) -> List<Job> {
@@ -58,7 +59,17 @@ fn safeguard_jobs(dossier: Dossier) -> List<Job> {
       else => return none
     }
 
-    id = safeguard.id
-    Job { need, failure: id.failure, code: id.code(), title: safeguard.details.title }
+    Job(need, safeguard.id.code(), safeguard.details.title, dossier.summary)
   })
+}
+
+fn Job.new(need: Need, code: Str, title: Str, about: FailureSummary) -> Job {
+  Job {
+    need,
+    code,
+    title,
+    failure: about.number,
+    failure_title: about.details.title,
+    risk: about.risk,
+  }
 }

@@ -33,10 +33,14 @@ test "a verifier goes from their reviews to their jobs, and on to a failure" wit
     tab = crew.vera.open_tab("/")
     expect tab.texts(css(".review-card .status"))
       == ["1 over the limit", "1 not rated", "2 for you to do"]
+    expect tab.is_visible("6 failures")
     tab.click("Infusion pump")
     expect tab.texts(css("nav .badge")) == ["2"]
     tab.click(css("nav .badge"))
     expect tab.texts(css("main h2")) == ["Test these safeguards"]
+    expect tab.texts(css("main small"))
+      == ["S3.1 · Against “Overdose”", "S3.2 · Against “Overdose”"]
+    expect tab.texts(css("main .score")) == ["20", "20"]
     tab.click(css("main li:first-child a"))
     expect tab.texts(css("h1")) == ["Overdose"]
   })

@@ -25,6 +25,9 @@ test "someone lists a failure, rewords it, and finds it in the register" with te
     tab.click("Save")
     tab.click("History of F1 (2)")
     expect tab.texts(css(".summary")) == ["Emil reworded F1", "Emil listed F1"]
+    tab.click("History")
+    tab.click(css(".timeline li:first-child a"))
+    expect tab.texts(css("h1")) == ["Air goes undetected"]
     tab.click("Failures")
     expect tab.texts(css(".row-link")) == ["Air goes undetected"]
   })

@@ -37,7 +37,8 @@ test "the panel shows its highest seriousness, its middle likelihood and its spl
     crew.rate(crew.add("Ruth", Duties { reviewer: true }), number, 3, 2)
     tab = crew.open(crew.emil, "/failures/1")
     expect tab.texts(css(".workings .formula"))[0] == "4 Critical × 2 Remote"
-    expect tab.texts(css(".votes")) == ["0", "0", "2", "1", "0", "1", "1", "0", "0", "1"]
+    expect tab.texts(css(".votes"))
+      == ["–", "–", "2 votes", "1 vote", "–", "1 vote", "1 vote", "–", "–", "1 vote"]
     expect tab.texts(css(".taken .level")) == ["4 Critical", "2 Remote"]
     expect tab.texts(css(".spread .badge")) == ["Split from 1 to 5"]
     expect not tab.is_visible("Rate this failure")

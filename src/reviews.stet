@@ -12,7 +12,13 @@ import ./state { State }
 
 pub data ShownReview { key id: Text, details: ReviewDetails, my_duties: Duties }
 
-pub data ListedReview { review: ShownReview, over_count: Int, unrated_count: Int, to_do_count: Int }
+pub data ListedReview {
+  review: ShownReview,
+  failure_count: Int,
+  over_count: Int,
+  unrated_count: Int,
+  to_do_count: Int,
+}
 
 export query mine(user: User, db: State) -> List<ListedReview> {
   access.review_ids(db, user).map(review_id => listed(db, access.enter(db, user, review_id)))
@@ -30,6 +36,7 @@ fn shown(db: State, member: Member) -> ShownReview {
 fn listed(db: State, member: Member) -> ListedReview {
   (review, standings) = (shown(db, member), rankings.standings_for(db, member))
   ListedReview {
+    failure_count: standings.scored.size + standings.unrated_count,
     over_count: standings.scored.count(it => it.risk.is_over(review.details.limit, :proven)),
     unrated_count: standings.unrated_count,
     to_do_count: agenda.agenda_for(db, member).size,

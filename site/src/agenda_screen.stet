@@ -1,5 +1,7 @@
 // What the review is waiting for from the user.
 import ../../src/agenda { Job, Need }
+import ../../src/reviews
+import ./badges { Score }
 import ./review_layout { ReviewLayout }
 
 table heading(need: Need) -> Str {
@@ -11,6 +13,7 @@ table heading(need: Need) -> Str {
 }
 
 view AgendaScreen(review_id: Text) at "/reviews/{review_id}/to-do" in ReviewLayout {
+  live review = await Server.reviews.one(review_id)
   live mine = await Server.agenda.mine(review_id)
 
   <title>"To do"</title>
@@ -29,19 +32,33 @@ view AgendaScreen(review_id: Text) at "/reviews/{review_id}/to-do" in ReviewLayo
     </section>
   }
   for need in Need.all {
-    <Jobs review_id={review_id} need={need} jobs={@mine.jobs.filter(job => job.need == need)}/>
+    <Jobs
+      review_id={review_id}
+      need={need}
+      limit={@review.details.limit}
+      jobs={@mine.jobs.filter(job => job.need == need)}
+    />
   }
 }
 
-view Jobs(review_id: Text, need: Need, jobs: List<Job>) {
+view Jobs(review_id: Text, need: Need, limit: Int, jobs: List<Job>) {
   if jobs.is_empty() { return }
   <section class="stack">
     <h2>{heading(need)}</h2>
     <ul class="list">
       for job in jobs key job.code {
         <li>
-          <a href="/reviews/{review_id}/failures/{job.failure}">{job.title}</a>
-          <span class="code end">{job.code}</span>
+          if job.risk is some(risk) {
+            <Score risk={risk} basis={:proven} limit={limit}/>
+          } else {
+            <span class="unrated" role="img" aria-label="Not rated">"?"</span>
+          }
+          <div>
+            <a href="/reviews/{review_id}/failures/{job.failure}">{job.title}</a>
+            <small>
+              {job.code} if need is :verify | :rework { " · Against “{job.failure_title}”" }
+            </small>
+          </div>
         </li>
       }
     </ul>

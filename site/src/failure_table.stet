@@ -53,11 +53,11 @@ pub view FailureTable(review_id: Text, failures: List<FailureSummary>, limit: In
   live columns = [
     data_table.column("number", "No.", cell_class: "card-top", also_shows: ["code"]),
     data_table.column("title", "Failure", cell_class: "wrap"),
-    data_table.column("component", "Part", filter: true),
+    data_table.column("component", "Part", filter: true, cell_class: "wide-only"),
     data_table.column("safeguards", "Safeguards"),
     data_table.column("proven", "Proven"),
     data_table.column("promised", "Promised"),
-    data_table.column("standing", "Standing", filter: true),
+    data_table.column("standing", "Standing", filter: true, cell_class: "card-top"),
   ]
   live lines = failures.map(failure => Line(failure, limit))
   live table = data_table.table(@lines, line => "{line.number}", @columns, default_sort: "number")

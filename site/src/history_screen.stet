@@ -15,7 +15,7 @@ view HistoryScreen(
       <h1>"History"</h1><p>"Who did what, and when. Nobody can change or remove an entry."</p>
     </hgroup>
   </header>
-  <Timeline entries={@page.entries}/>
+  <Timeline entries={@page.entries} review_id={review_id}/>
   <nav class="row">
     if before is not none { <a href="/reviews/{review_id}/history">"Newest entries"</a> }
     if @page.next is some(next) {

@@ -44,6 +44,9 @@ view ReviewCard(listed: ListedReview) {
         <span class="status primary">"{listed.to_do_count} for you to do"</span>
       }
     </p>
-    <DutyBadges duties={@review.my_duties}/>
+    <div class="row foot">
+      <DutyBadges duties={@review.my_duties}/>
+      <small class="muted end">{listed.failure_count.with_noun("failure", "failures")}</small>
+    </div>
   </article>
 }

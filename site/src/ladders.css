@@ -1,4 +1,5 @@
-.ladders { display: grid; grid-template-columns: minmax(0, 1fr) var(--gutter) minmax(0, 1fr); row-gap: .6rem }
+.ladders { display: grid; grid-template-columns: minmax(0, 1fr) var(--gutter) minmax(0, 1fr); row-gap: .6rem; padding-top: .75rem }
+.key { grid-area: 3 / 1 / auto / -1; font-size: .85em; color: var(--muted-foreground) }
 .basis-proven { grid-column: 1 }
 .basis-promised { grid-column: 3 }
 hgroup { grid-row: 1; align-content: start }
@@ -33,7 +34,7 @@ path.on-promise { stroke: var(--unproven); stroke-width: 2px; stroke-dasharray: 
 path.traced { stroke: var(--primary); stroke-width: 3px }
 
 @media (width < 40rem) {
-  a { --score-size: 1.75rem; grid-template: "title title title" 1fr "place sum score" / auto minmax(0, 1fr) auto; column-gap: .4rem; padding: .45rem .5rem; font-size: .85rem }
+  a { --score-size: 1.75rem; grid-template: "title title title" 1fr "place sum score" / auto minmax(0, 1fr) auto; gap: .25rem .4rem; padding: .45rem .5rem; font-size: .85rem }
   .title { align-self: start }
   .place { font-weight: 650; color: inherit }
 }

@@ -27,6 +27,9 @@ pub view Ladders(review_id: Text, failures: List<Scored>, limit: Int) {
       limit={limit}
       traced={edit @traced}
     />
+    <p class="key">
+      "Each score is seriousness × likelihood. A red square is over the limit, and a dashed outline rests on an untested promise."
+    </p>
   </div>
 }
 

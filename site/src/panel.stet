@@ -71,13 +71,11 @@ view Spread(scale: Scale, votes: List<Level>, taken: Level) {
     <ol>
       for level in levels {
         count = votes.count(vote => vote == level)
-        <li
-          class.taken={level == taken}
-          class.unchosen={count == 0}
-          data-tip={count.with_noun("reviewer", "reviewers")}
-        >
-          <span class="votes">"{count}"</span>
+        <li class.taken={level == taken} class.unchosen={count == 0}>
           <span class="level">{scale.named(level)}</span>
+          <span class="votes">
+            if count == 0 { "–" } else { {count.with_noun("vote", "votes")} }
+          </span>
         </li>
       }
     </ol>

@@ -1,10 +1,12 @@
 // A list of entries from the history.
 import icons { Icon }
 import locale
+import ../../share/codes { failure_code }
 import ../../src/history { ShownEntry }
 import ../../src/rows { EventKind }
 
-pub view Timeline(entries: [ShownEntry]) {
+// With a `review_id`, each entry links to the failure that it's about.
+pub view Timeline(entries: [ShownEntry], review_id: Text? = none) {
   <ol class="timeline">
     for entry in entries {
       <li>
@@ -14,7 +16,12 @@ pub view Timeline(entries: [ShownEntry]) {
           if not entry.event.detail.is_blank() {
             <p class="detail typed muted">{entry.event.detail}</p>
           }
-          <small class="muted">{locale.date_time(entry.at)}</small>
+          <small class="muted">
+            {locale.date_time(entry.at)}
+            if review_id is some(id) and entry.event.failure is some(number) {
+              " · " <a href="/reviews/{id}/failures/{number}">"Open {failure_code(number)}"</a>
+            }
+          </small>
         </div>
       </li>
     }

@@ -16,6 +16,7 @@ import ./safeguards
 import ./state { database }
 import ./team
 import ./verification
+import ./worksheet
 
 // To keep one user from filling the server, add `calls_per_tenant` (`stet doc OVERLOAD`).
 pub fn config() -> http.Config {
@@ -39,6 +40,7 @@ pub fn add(edit router: backend.Router) {
   safeguards.add_routes(edit router)
   team.add_routes(edit router)
   verification.add_routes(edit router)
+  worksheet.add_download(edit router)
   backend.add_sign_out(edit router, database)
   router.background(() => account_mail.send_codes(database))
   router.background(() => account_mail.send_links(database))

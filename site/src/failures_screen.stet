@@ -16,6 +16,9 @@ view FailuresScreen(review_id: Text) at "/reviews/{review_id}/failures" in Revie
     <hgroup>
       <h1>"Failures"</h1><p>"Every way that the team thinks this product could fail."</p>
     </hgroup>
+    <a class="button ghost" href="/worksheets/{review_id}" download>
+      <Icon name={icons.download}/>"Download worksheet"
+    </a>
     if not @review.my_duties.is_empty() {
       <button class="primary" on.click={@is_adding = true}>
         <Icon name={icons.plus}/>"List a failure"

@@ -1,0 +1,93 @@
+// A review as a spreadsheet, for the team's risk file. It has a row for each safeguard, and one for
+// each failure that has none.
+import csv
+import error
+import server/backend { User }
+import server/http { Request }
+import server/sheets
+import server/verbs { Verbs }
+import ../share/codes { failure_code }
+import ../share/scoring { Basis }
+import ../share/verdict { Verdict }
+import ./access { Member }
+import ./register { FailureSummary, ShownSafeguard }
+import ./state { State, database }
+
+const failure_headings: List<Text> = [
+  "No.", "Failure", "Part", "Cause", "Harm", "Standing", "Limit",
+]
+
+const score_headings: List<Text> = [
+  "Seriousness", "Panel's likelihood", "Panel's score", "Proven likelihood", "Proven score",
+  "Promised likelihood", "Promised score",
+]
+
+const safeguard_headings: List<Text> = [
+  "Safeguard no.", "Safeguard", "Design", "Test", "Expected likelihood", "Engineer", "Status",
+  "Verifier", "Evidence", "Tested at",
+]
+
+pub fn add_download(edit router: backend.Router) {
+  router.read("GET /worksheets/:review_id", (user: User, request: Request, review_id: Text) => {
+    database.read(request, db => {
+      member = access.enter(db, user, review_id) catch _ { fail error.not_found() }
+      sheets.download("risk-worksheet.csv", write(db, member))
+    })
+  })
+}
+
+fn write(db: State, member: Member) -> csv.Writer {
+  limit = access.review(db, member).details.limit
+  var sheet = csv.Writer.for_people(',')
+  sheet.write_row(failure_headings + score_headings + safeguard_headings)
+  for dossier in register.dossiers(db, member) {
+    start = failure_cells(dossier.summary, limit) + score_cells(dossier.summary)
+    if dossier.safeguards.is_empty() { sheet.write_row(start + blanks(safeguard_headings)) }
+    for safeguard in dossier.safeguards { sheet.write_row(start + safeguard_cells(safeguard)) }
+  }
+
+  sheet
+}
+
+fn failure_cells(failure: FailureSummary, limit: Int) -> List<Text> {
+  details = failure.details
+  verdict = Verdict.on(failure.risk, limit, is_retired: failure.retired_for is not none)
+  [
+    failure_code(failure.number),
+    details.title,
+    details.component,
+    details.cause,
+    details.harm,
+    verdict.label,
+    "{limit}",
+  ]
+}
+
+fn score_cells(failure: FailureSummary) -> List<Text> {
+  risk = failure.risk else return blanks(score_headings)
+  var cells: List<Text> = ["{risk.seriousness}"]
+  for basis in Basis.all {
+    cells.push("{risk.likelihood(basis)}")
+    cells.push("{risk.score(basis)}")
+  }
+
+  cells
+}
+
+fn safeguard_cells(safeguard: ShownSafeguard) -> List<Text> {
+  (details, last_test) = (safeguard.details, safeguard.last_test)
+  [
+    safeguard.id.code(),
+    details.title,
+    details.design,
+    details.test_plan,
+    "{details.likelihood}",
+    safeguard.author,
+    safeguard.status.label,
+    last_test?.verifier else "",
+    last_test?.evidence else "",
+    if last_test is some(done) { "{done.at}" } else { "" },
+  ]
+}
+
+fn blanks(headings: [Text]) -> List<Text> { List.filled(headings.size, Text("")) }

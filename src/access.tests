@@ -2,22 +2,23 @@ import calls { Edit, Seen }
 import server/access_test { Customer }
 import server/scenarios { TestClient, anonymous }
 import server/two_worlds
+import ../share/codes { SafeguardId }
 import ../share/details { FailureDetails, RatingDetails, ReviewDetails, SafeguardDetails }
 import ../share/duties { Duties }
 import ./account { joined, signed_in }
-import ./crew { every_duty, recruit }
+import ./crew { Crew, clamp, every_duty, recruit }
 import ./failures
 import ./main { play }
 import ./people { invited }
 import ./ratings
+import ./reset
 import ./reviews
 import ./safeguards
 import ./team
 import ./verification
 
 // This fails if a user can see or change what's another's, or use what's only for staff. It finds
-// each export by itself, so keep it when you replace the example. If the app is meant to share
-// something, list that here.
+// each export by itself. Whatever the app is meant to share is listed here.
 test "each route keeps users apart" with scenarios {
   set_time_limit(5m)
   access_test.run(play, set_up_users, [
@@ -28,8 +29,7 @@ test "each route keeps users apart" with scenarios {
 }
 
 // The test above lets a `:shared` route send anything. This one plays a scene twice, changing only
-// a secret, and fails if any route then sends an outsider something different. Copy it for each
-// thing that your app hides, such as a private title or a bid.
+// a secret, and fails if any route then sends an outsider something different.
 test "only staff can tell what a member's email address is" with scenarios {
   set_time_limit(5m)
   two_worlds.run(play, worlds => {
@@ -40,7 +40,37 @@ test "only staff can tell what a member's email address is" with scenarios {
       () => admin.post_call(Server.people.invite("Ann", "ann@example.com", :member)),
       () => admin.post_call(Server.people.invite("Ann", "amy@example.com", :member)),
     )
+    try_edits(bo, "no-such-review")
   })
+}
+
+test "no admin, applicant or former member can tell what a team has done" with scenarios {
+  set_time_limit(5m)
+  two_worlds.run(play, worlds => {
+    (crew, nia) = (Crew(), joined("Nia"))
+    safeguard = crew.propose(crew.list_rated("Free flow", 5, 4), 2)
+    nia.send(Server.team.ask_to_join(crew.id))
+    crew.lena.send(Server.team.remove(crew.id, crew.teammate("Rosa").id))
+    outsiders = [nia, copy crew.rosa, signed_in("admin"), anonymous()]
+    failing = crew.result(safeguard, :failed)
+    _ = worlds.secretly(owner: crew.vera, outsiders: outsiders, () => {
+      _ = crew.vera.send(Server.failures.add(crew.id, FailureDetails { title: "Battery fire" }))
+      crew.vera.post_call(failing)
+    })
+
+    for outsider in outsiders { try_edits(outsider, crew.id) }
+  })
+}
+
+// Sends the calls whose arguments two_worlds can't make up.
+fn try_edits(outsider: TestClient, review_id: Str) {
+  rating: RatingDetails? = RatingDetails { seriousness: 1, likelihood: 1 }
+  _ = outsider.post_call(Server.ratings.rate(review_id, 2, Seen.of(1), Edit.of(none, rating)))
+  _ = outsider.post_call(Server.reset.set_password("a-guess", "another-password"))
+  safeguard = SafeguardId { failure: 1, number: 1 }
+  _ = outsider.post_call(
+    Server.safeguards.revise(review_id, safeguard, Edit.of(clamp(2), clamp(1)))
+  )
 }
 
 // List what a lower role may use after `except`, so that a route that's added later is refused too.

@@ -1,3 +1,4 @@
+import tasks
 import test_tabs { css }
 import server/scenarios
 import ../share/duties { Duties }
@@ -81,5 +82,29 @@ test "removing a reviewer doesn't lower a score" {
     crew.rate(crew.add("Raj", Duties { reviewer: true }), crew.list_rated("Free flow", 2, 2), 5, 4)
     crew.lena.send(Server.team.remove(crew.id, crew.teammate("Raj").id))
     expect crew.scores(1) == [20, 20, 20]
+  })
+}
+
+test "a level that's off the scale is refused, even without the page" {
+  play(() => {
+    crew = Crew()
+    _ = crew.list("Free flow")
+    (level, is_on_scale) = each((0, false), (6, false), (5, true))
+    change: Text = "\{\"was\":null,\"now\":\{\"seriousness\":{level},\"likelihood\":1}}"
+    body: Text = "\{\"review_id\":\"{crew.id}\",\"number\":1,\"revision\":1,\"change\":{change}}"
+    _ = crew.rosa.post("/_calls/ratings/rate", body)
+    expect (crew.summary(1).risk is not none) == is_on_scale
+  })
+}
+
+test "reviewers who rate at the same moment all count" {
+  play(() => {
+    simulate(only: [], () => {
+      crew = Crew()
+      number = crew.list("Free flow")
+      panel = ["Raj", "Ruth", "Rui"].map(name => crew.add(name, Duties { reviewer: true }))
+      _ = tasks.map_index(3, i => crew.rate(panel[i], number, i + 2, i + 1))
+      expect crew.scores(number) == [8, 8, 8] and crew.dossier(crew.lena, number).ratings.size == 3
+    })
   })
 }

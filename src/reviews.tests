@@ -1,6 +1,7 @@
 import test_tabs { css, open_tab }
 import server/scenarios
 import ./account { join_by_form, joined }
+import ./crew { Crew, every_duty, recruit }
 import ./main { play }
 
 with scenarios
@@ -47,5 +48,24 @@ test "a lead changes the limit, and the history has it as it was and as it is" w
     expect tab.texts(css(".summary")) == ["ann changed the settings", "ann started the review"]
     expect tab.texts(css(".detail"))
       == ["Product: Pump Highest acceptable score: 12", "Product: Pump Highest acceptable score: 9"]
+  })
+}
+
+test "duties in one review give nobody a say in another, and their scores don't mix" {
+  play(() => {
+    crew = Crew()
+    _ = crew.propose(crew.list_rated("Free flow", 5, 4), 2)
+    other = Crew {
+      ..crew,
+      id: crew.emil.send(Server.reviews.start(ReviewDetails { product: "Dock" })),
+      lena: crew.emil,
+    }
+
+    other.rate(recruit(crew.emil, other.id, "Al", every_duty), other.list("Loose plug"), 2, 3)
+    expect crew.scores(1) == [20, 20, 10] and other.scores(1) == [6, 6, 6]
+
+    pump = ReviewDetails { product: "Infusion pump" }
+    relaxing = Server.reviews.update(crew.id, Edit.of(pump, ReviewDetails { ..pump, limit: 25 }))
+    expect crew.emil.send(relaxing) fails e and e.kind is :forbidden
   })
 }

@@ -1,12 +1,13 @@
 import calls { Edit }
 import tasks
 import test_tabs { css }
-import server/scenarios { becomes_true, wait }
+import server/scenarios { becomes_true, kill, start, wait }
 import ../share/details { SafeguardDetails }
 import ../share/duties { Duties }
 import ./crew { Crew, clamp, every_duty }
 import ./main { play }
 import ./safeguards
+import ./failures
 
 with scenarios
 
@@ -160,5 +161,60 @@ test "when an edit races a pass, the edited safeguard is never left verified" {
 
       expect crew.scores(1) == [20, 20, 5]
     })
+  })
+}
+
+test "a result is recorded once, whatever the network does" with test_tabs {
+  play(() => {
+    (crew, id) = with_promise()
+    lab = crew.open(crew.vera, "/failures/1")
+    lab.click("Record a test of S1.1")
+    lab.click("Passed")
+    lab.type("Evidence", "No flow")
+    lab.set_network(each(:lost_request(1), :lost_reply(1), :repeat(5s)))
+    lab.click("Record result")
+    wait(45s)
+    expect lab.is_visible("Verified") and not lab.is_visible("Record result")
+    expect crew.safeguard(id).revision == 2
+  })
+}
+
+test "a pass that's sent again after an edit and a restart doesn't verify the new design" {
+  play(() => {
+    (crew, id) = with_promise()
+    (vera, passing) = (crew.vera.with_header("idempotency-key", "pass"), crew.result(id, :passed))
+    vera.send(passing)
+    crew.revise(id, clamp(1))
+    kill()
+    start([])
+    vera.send(passing)
+    expect crew.scores(1) == [20, 20, 5]
+  })
+}
+
+test "a result and its entry in the history are saved once, through crashes and disk faults" {
+  set_time_limit(3m)
+  play(() => {
+    (crew, id) = with_promise()
+    (vera, passing) = (crew.vera.with_header("idempotency-key", "pass"), crew.result(id, :passed))
+    _ = simulate(() => vera.post_call(passing))
+    vera.send(passing)
+    entries = crew.lena.send(Server.history.of_failure(crew.id, 1))
+    expect entries.count(entry => entry.event.kind is :passed) == 1
+    expect crew.scores(1) == [20, 10, 10]
+  })
+}
+
+test "a retired failure takes no rating, safeguard or result until it's restored" {
+  play(() => {
+    (crew, id) = with_promise()
+    crew.lena.send(Server.failures.retire(crew.id, 1, Seen.of(crew.summary(1).details), "Gone"))
+    expect crew.rate(crew.rosa, 1, 1, 1) fails e and e.message.contains("retired")
+    expect crew.propose(1, 1) fails e and e.message.contains("retired")
+    expect crew.revise(id, clamp(1)) fails e and e.message.contains("retired")
+    expect crew.verify(id, :passed) fails e and e.message.contains("retired")
+    crew.lena.send(Server.failures.restore(crew.id, 1))
+    crew.verify(id, :passed)
+    expect crew.scores(1) == [20, 10, 10]
   })
 }

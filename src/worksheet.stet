@@ -43,7 +43,9 @@ fn write(db: State, member: Member) -> csv.Writer {
   for dossier in register.dossiers(db, member) {
     start = failure_cells(dossier.summary, limit) + score_cells(dossier.summary)
     if dossier.safeguards.is_empty() { sheet.write_row(start + blanks(safeguard_headings)) }
-    for safeguard in dossier.safeguards { sheet.write_row(start + safeguard_cells(safeguard)) }
+    for safeguard in dossier.safeguards {
+      sheet.write_row((copy start) + safeguard_cells(safeguard))
+    }
   }
 
   sheet

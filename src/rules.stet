@@ -90,6 +90,15 @@ pub fn edits_cancel_tests(before: State, after: State) -> Bool {
   })
 }
 
+// Erasing a failed test would put its safeguard back in the promised ranking.
+pub fn results_are_not_erased(before: State, after: State) -> Bool {
+  after.safeguards.all_changes(before.safeguards, (_, old_row, new_row) => {
+    (some(was), some(now)) = (old_row, new_row) else return true
+    is_erased = inside(was).last_test is not none and inside(now).last_test is none
+    not is_erased or inside(now).details != inside(was).details
+  })
+}
+
 // A likelihood is below the panel's if at least half of the panel expects worse.
 pub fn promises_are_lower(before: State, after: State) -> Bool {
   after.safeguards.all_changes(before.safeguards, ((review_id, failure, _), old_row, new_row) => {

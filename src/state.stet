@@ -165,5 +165,11 @@ pub State is saved_state.Stored {
       rules.edits_cancel_tests(before, after),
     )
     proved require kept_cancelling
+
+    kept_results = tx.keeps_rule(
+      "a test result goes only when its safeguard is edited or tested again",
+      rules.results_are_not_erased(before, after),
+    )
+    proved require kept_results
   }
 }

@@ -186,3 +186,8 @@ test "editing a safeguard cancels its verification" {
   expect broken_by_saving("al", 2, seal("al", 1)) is none
   expect broken_by_saving("al", 2, passed_by("vera", seal("al", 1))) == rule
 }
+
+test "a test result goes only when its safeguard is edited or tested again" {
+  rule = "a test result goes only when its safeguard is edited or tested again"
+  expect broken_by_saving(each("al", "vera", "lena"), 2, seal("al", 2)) == rule
+}

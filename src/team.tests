@@ -28,6 +28,7 @@ test "a lead changes duties, is told of one that nobody has, and removes someone
   play(() => {
     crew = Crew()
     (office, watching) = (crew.open(crew.lena, "/team"), crew.open(crew.vera, "/history"))
+    expect office.has_text(css("main"), "You're the only lead.")
     office.click("Remove Vera")
     office.click("Remove from the team")
     expect office.texts(css(".alert")) == ["This team has no verifier yet."]

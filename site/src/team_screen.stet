@@ -41,6 +41,9 @@ view TeamScreen(review_id: Text) at "/reviews/{review_id}/team" in ReviewLayout 
       <TeammateRow review_id={review_id} teammate={teammate} may_change={@roster.may_change}/>
     }
   </ul>
+  if @roster.may_change and @roster.team.count(it => it.duties.lead) == 1 {
+    <p class="muted">"You're the only lead. Make someone else one too, since only a lead can change the team."</p>
+  }
   <JoinLink review_id={review_id}/>
 }
 

@@ -11,7 +11,7 @@
 }
 
 /* Layouts here are spaced by their gaps, which the margins of prose would add to. */
-:where(p, dl, ol, ul, h2, h3):where(:not(main > *, dialog > *)) { margin-block: 0 }
+:where(p, dl, ol, ul, h2, h3):where(:not(main > *, dialog > *, hgroup > *)) { margin-block: 0 }
 section > header.row { min-height: 2.25rem; margin: 0; align-items: center }
 td { --score-size: 1.75rem }
 

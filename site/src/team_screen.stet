@@ -42,7 +42,9 @@ view TeamScreen(review_id: Text) at "/reviews/{review_id}/team" in ReviewLayout 
     }
   </ul>
   if @roster.may_change and @roster.team.count(it => it.duties.lead) == 1 {
-    <p class="muted">"You're the only lead. Make someone else one too, since only a lead can change the team."</p>
+    <p class="muted">
+      "You're the only lead. Make someone else one too, since only a lead can change the team."
+    </p>
   }
   <JoinLink review_id={review_id}/>
 }

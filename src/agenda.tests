@@ -58,3 +58,13 @@ test "a lead has nothing to do until someone asks to join" with test_tabs {
     expect tab.texts(css(".review-card .status")) == ["1 for you to do"]
   })
 }
+
+test "engineers are asked for safeguards until one promises to meet the limit" {
+  play(() => {
+    crew = Crew()
+    _ = crew.propose(crew.list_rated("Overdose", 4, 5), 3)
+    expect to_do(crew, crew.emil) == ["propose F1"]
+    _ = crew.propose(1, 2)
+    expect to_do(crew, crew.emil).is_empty()
+  })
+}

@@ -80,3 +80,21 @@ test "each map has each failure in its square, and hatches those over the limit"
     expect tab.texts(css(".square .on-promise")) == ["F3"]
   })
 }
+
+test "a new limit changes what's over it on every screen" with test_tabs {
+  play(() => {
+    crew = busy_crew()
+    tab = crew.open(crew.lena, "")
+    tab.click("Settings")
+    tab.type("Highest acceptable score", "12")
+    tab.click("Save")
+    expect tab.texts(css(".stats dd")) == ["1", "0", "2", "1"]
+    expect tab.texts(css(".score.over")) == ["20"] and tab.texts(css(".too-high a")) == ["F3"]
+    tab.click("Failures")
+    expect tab.texts(css(".score.over")) == ["20"]
+    tab.click("Flat battery")
+    expect tab.count(css(".score")) == 3 and tab.count(css(".score.over")) == 0
+    tab.visit("/")
+    expect tab.is_visible("1 over the limit")
+  })
+}

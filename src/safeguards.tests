@@ -16,6 +16,8 @@ test "a safeguard lowers only the promised score, until it's withdrawn" with tes
     tab.click("2 Remote")
     tab.click("Propose")
     expect tab.texts(css(".workings .score")) == ["20", "20", "10"]
+    expect tab.texts(css(".workings small"))
+      == ["Before any safeguard", "Nothing verified lowers it", "Rests on an untested safeguard"]
     expect tab.texts(css(".safeguard .badge")) == ["Awaiting test"]
     expect tab.texts(css(".safeguard .expected")) == ["2 Remote, for a score of 10"]
 

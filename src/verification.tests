@@ -30,6 +30,8 @@ test "a passed test lowers proven risk, and an edit puts it back" with test_tabs
     lab.click("Record result")
     expect becomes_true(15s, () => desk.texts(css(".workings .score")) == ["20", "10", "10"])
     expect desk.texts(css(".formula"))[1] == "5 Catastrophic × 2 Remote"
+    expect desk.texts(css(".workings small"))
+      == ["Before any safeguard", "Lowered by a verified safeguard", "No promise lowers it further"]
     expect desk.has_text(css(".result"), "Vera") and desk.is_visible("No flow in 500 openings")
 
     desk.click("Edit S1.1")

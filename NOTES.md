@@ -36,7 +36,7 @@ Each review is of one product, and has its own team. A person can have several d
 - A safeguard has to promise a lower likelihood than the panel's, when that promise is made or changed.
 - Nobody can verify their own safeguard, whatever duties they have.
 - Only its author can edit a safeguard, so nobody verifies words that they wrote.
-- Editing a safeguard cancels its verification.
+- Editing a safeguard cancels its verification. Nothing else removes a test result, except a newer test.
 - A result is recorded only for the safeguard as the verifier saw it, and only in the verifier's own name.
 
 ### The record
@@ -45,3 +45,16 @@ Each review is of one product, and has its own team. A person can have several d
 - Failures and safeguards are never deleted.
 - Every change to a failure, a rating or a safeguard is in the history, in the name of whoever made it. The history is never changed.
 - A review always has a lead.
+
+## Other rules that a user would notice
+- A failure has no score until a reviewer rates it, and one rating is enough. Until then it's in neither ranking, and takes no safeguard.
+- The whole team sees each rating and who gave it. A panel is marked as split when its ratings are two or more levels apart.
+- Equal scores share a place in a ranking. The more serious failure is shown first, and then the one that was listed first.
+- Each review has a highest acceptable score, which is 9 unless a lead chooses another. A failure is over the limit when its proven score is above that.
+- A safeguard needs a test plan, and a result needs evidence. A safeguard can be tested again, and its latest result decides.
+- Saving a safeguard without changing it isn't an edit.
+- A withdrawn safeguard counts in neither ranking, and can't be brought back.
+- Retiring a failure takes a reason. It then leaves the rankings and the totals, and takes no changes until it's restored. It stays in the register and the spreadsheet.
+- When someone leaves the team or loses a duty, their ratings, safeguards and test results still count.
+- Only another lead can relieve a lead. An admin can't appoint one, so a review's only lead is urged to name a second.
+- Only a review's leads see the email address of someone who asks to join. Someone who is declined or removed can ask again.

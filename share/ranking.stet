@@ -11,10 +11,59 @@ pub fn worst_first(failures: [Scored], basis: Basis) -> List<Scored> {
     result[i - 1].risk.score(basis) >= result[i].risk.score(basis)
   }
 
+  claim every later in 0..result.size {
+    every earlier in 0..later { may_precede(result[earlier], result[later], basis) }
+  }
+
   failures.sorted_by(it => (-it.risk.score(basis), -it.risk.seriousness, it.number))
 }
 
 // Equal scores share a place, as in 1, 2, 2, 4.
 pub fn place(failures: [Scored], risk: Risk, basis: Basis) -> Int {
   1 + failures.count(other => other.risk.score(basis) > risk.score(basis))
+}
+
+// ## What the claims mean
+
+spec fn may_precede(upper: Scored, lower: Scored, basis: Basis) -> Bool {
+  (above, below) = (upper.risk, lower.risk)
+  if above.score(basis) != below.score(basis) { return above.score(basis) > below.score(basis) }
+  if above.seriousness != below.seriousness { return above.seriousness > below.seriousness }
+  upper.number <= lower.number
+}
+
+// Down a ranking, a failure's place is its row's number, unless it ties with the row above and
+// shares that one's place.
+pub proof fn places_follow_rows(failures: [Scored], basis: Basis, row: Size) {
+  require row < failures.size
+
+  spec ranked = worst_first(failures, basis)
+  spec risk = ranked[row].risk
+  claim if row > 0 and ranked[row - 1].risk.score(basis) == risk.score(basis) {
+    place(ranked, risk, basis) == place(ranked, ranked[row - 1].risk, basis)
+  } else {
+    place(ranked, risk, basis) == row + 1
+  }
+
+  if row == 0 or ranked[row - 1].risk.score(basis) != risk.score(basis) {
+    place_at_boundary(ranked, risk, basis, row)
+  }
+}
+
+proof fn place_at_boundary(ranked: [Scored], risk: Risk, basis: Basis, row: Size) {
+  require row <= ranked.size
+  require every i, other in ranked { (other.risk.score(basis) > risk.score(basis)) == (i < row) }
+  claim place(ranked, risk, basis) == row + 1
+
+  count_join(ranked[..row], ranked[row..], other => other.risk.score(basis) > risk.score(basis))
+  prove ranked[..row].count(other => other.risk.score(basis) > risk.score(basis)) == row
+  prove ranked[row..].count(other => other.risk.score(basis) > risk.score(basis)) == 0
+}
+
+// ## The harm that must never happen
+
+// A riskier failure never looks as unimportant as a safer one, however the list is ordered.
+pub proof fn riskier_is_placed_higher(failures: [Scored], basis: Basis, i: Size, safer: Risk) {
+  require i < failures.size and failures[i].risk.score(basis) > safer.score(basis)
+  claim place(failures, failures[i].risk, basis) < place(failures, safer, basis)
 }

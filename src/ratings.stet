@@ -6,6 +6,7 @@ import ../share/codes { failure_code }
 import ../share/details { RatingDetails }
 import ./access
 import ./history
+import ./on_file
 import ./rows { Event, Rating }
 import ./state { State }
 
@@ -20,6 +21,11 @@ export mutation rate(
   revision: Seen<Int>,
   change: Edit<RatingDetails?>,
 ) -> RatingDetails? {
+  claim if succeeds {
+    on_file.failure(db, review_id, number)?.revision == revision.value
+      and on_file.rating(db, review_id, number, user.id)?.failure_revision == revision.value
+  }
+
   member = access.enter(db, user, review_id)
   failure = access.failure_for(db, member, number, :rate)
   revision.check_unchanged(failure.revision)

@@ -52,9 +52,32 @@ pub fn failures_are_looked_after(before: State, after: State, user_id: Str) -> B
   })
 }
 
+// Retiring a failure leaves its revision alone, or its reviewers would be asked to confirm the
+// ratings of words that haven't changed.
+pub fn rewording_raises_revision(before: State, after: State) -> Bool {
+  after.failures.all_changes(before.failures, (_, old_row, new_row) => {
+    (some(was), some(now)) = (old_row, new_row) else return true
+    if inside(now).details == inside(was).details {
+      inside(now).revision == inside(was).revision
+    } else {
+      inside(now).revision > inside(was).revision
+    }
+  })
+}
+
+// ## Ratings
+
 pub fn only_own_ratings(before: State, after: State, user_id: Str) -> Bool {
   after.ratings.all_changes(before.ratings, ((review_id, _, reviewer_id), _, now) => {
     now is not none and reviewer_id == user_id and duties_of(before, review_id, user_id).reviewer
+  })
+}
+
+pub fn ratings_are_of_current_words(before: State, after: State) -> Bool {
+  after.ratings.all_changes(before.ratings, ((review_id, number, _), _, new_row) => {
+    now = inside(new_row else return true)
+    after.failures.get((review_id, number)) is some(rated)
+      and inside(rated).revision == now.failure_revision
   })
 }
 
@@ -96,6 +119,14 @@ pub fn results_are_not_erased(before: State, after: State) -> Bool {
     (some(was), some(now)) = (old_row, new_row) else return true
     is_erased = inside(was).last_test is not none and inside(now).last_test is none
     not is_erased or inside(now).details != inside(was).details
+  })
+}
+
+// So a revision is never used twice, and someone who names one has seen the safeguard as it is.
+pub fn safeguard_changes_raise_revision(before: State, after: State) -> Bool {
+  after.safeguards.all_changes(before.safeguards, (_, old_row, new_row) => {
+    (some(was), some(now)) = (old_row, new_row) else return true
+    inside(now).revision > inside(was).revision
   })
 }
 

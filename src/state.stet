@@ -171,5 +171,23 @@ pub State is saved_state.Stored {
       rules.results_are_not_erased(before, after),
     )
     proved require kept_results
+
+    kept_safeguard_revisions = tx.keeps_rule(
+      "a safeguard's revision goes up with every change",
+      rules.safeguard_changes_raise_revision(before, after),
+    )
+    proved require kept_safeguard_revisions
+
+    kept_failure_revisions = tx.keeps_rule(
+      "a failure's revision goes up when it's reworded, and only then",
+      rules.rewording_raises_revision(before, after),
+    )
+    proved require kept_failure_revisions
+
+    kept_rated_words = tx.keeps_rule(
+      "a rating is of its failure as that's now worded",
+      rules.ratings_are_of_current_words(before, after),
+    )
+    proved require kept_rated_words
   }
 }

@@ -39,8 +39,8 @@ fn put_safeguard(edit db: State, number: Int, safeguard: Safeguard) {
   db.safeguards.put(("pump", 1, number), Private("pump", safeguard))
 }
 
-fn put_rating(edit db: State, reviewer_id: Str, likelihood: Int) {
-  rating = Rating { details: RatingDetails { seriousness: 5, likelihood }, failure_revision: 1 }
+fn put_rating(edit db: State, reviewer_id: Str, likelihood: Int, failure_revision: Int = 1) {
+  rating = Rating { details: RatingDetails { seriousness: 5, likelihood }, failure_revision }
   db.ratings.put(("pump", 1, reviewer_id), Private("pump", rating))
 }
 
@@ -127,7 +127,7 @@ test "nobody can ask to join in someone else's name" {
 
 test "failures are changed only by those who may, and are never deleted" {
   rule = "failures are changed only by those who may, and are never deleted"
-  reworded = Failure { ..leak, details: FailureDetails { title: "Drip" } }
+  reworded = Failure { ..leak, details: FailureDetails { title: "Drip" }, revision: 2 }
   retired = Failure { ..leak, retired_for: "Same as F7" }
   expect broken_on_record(each("emil", "lena"), db => put_failure(edit db, 1, reworded)) is none
   expect broken_on_record("lena", db => put_failure(edit db, 1, retired)) is none
@@ -151,8 +151,11 @@ test "a rating is changed only by its reviewer, and is never removed" {
   expect broken_on_record(each("rosa", "al"), db => db.ratings.remove(("pump", 1, "rosa"))) == rule
 }
 
-fn broken_by_saving(user_id: Str, number: Int, safeguard: Safeguard) -> Text? {
-  broken_on_record(user_id, db => put_safeguard(edit db, number, safeguard))
+fn broken_by_saving(user_id: Str, number: Int, safeguard: Safeguard, revision: Int = 2) -> Text? {
+  broken_on_record(user_id, db => put_safeguard(edit db, number, Safeguard {
+    ..safeguard,
+    revision,
+  }))
 }
 
 test "a safeguard is its author's work, and is never deleted" {
@@ -190,4 +193,34 @@ test "editing a safeguard cancels its verification" {
 test "a test result goes only when its safeguard is edited or tested again" {
   rule = "a test result goes only when its safeguard is edited or tested again"
   expect broken_by_saving(each("al", "vera", "lena"), 2, seal("al", 2)) == rule
+}
+
+test "a safeguard's revision goes up with every change" {
+  rule = "a safeguard's revision goes up with every change"
+  (user_id, changed) = each(
+    ("al", seal("al", 1)),
+    ("al", Safeguard { ..seal("al", 2), is_withdrawn: true }),
+    ("vera", passed_by("vera", seal("al", 2))),
+  )
+  expect broken_by_saving(user_id, 1, changed, revision: 2) is none
+  expect broken_by_saving(user_id, 1, changed, revision: each(0, 1)) == rule
+}
+
+fn broken_by_wording(title: Str, revision: Int) -> Text? {
+  worded = Failure { ..leak, details: FailureDetails { title }, revision }
+  broken_on_record("lena", db => put_failure(edit db, 1, worded))
+}
+
+test "a failure's revision goes up when it's reworded, and only then" {
+  rule = "a failure's revision goes up when it's reworded, and only then"
+  expect broken_by_wording("Drip", 2) is none
+  expect broken_by_wording("Drip", each(0, 1)) == rule
+  expect broken_by_wording("Leak", each(0, 2)) == rule
+}
+
+test "a rating is of its failure as that's now worded" {
+  rule = "a rating is of its failure as that's now worded"
+  expect broken_on_record("al", db => put_rating(edit db, "al", 3, failure_revision: 1)) is none
+  expect broken_on_record("al", db => put_rating(edit db, "al", 3, failure_revision: each(0, 2)))
+    == rule
 }

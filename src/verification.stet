@@ -6,6 +6,7 @@ import ../share/codes { SafeguardId }
 import ../share/details { Explanation, Outcome }
 import ./access
 import ./history
+import ./on_file
 import ./rows { Event, Safeguard, TestResult }
 import ./state { State }
 
@@ -22,6 +23,16 @@ export mutation record(
   outcome: Outcome,
   evidence: Explanation,
 ) {
+  claim if succeeds {
+    on_file.safeguard(old db, review_id, safeguard) is some(was)
+      and was.revision == revision.value
+      and on_file.safeguard(db, review_id, safeguard) is some(now)
+      and now.details == was.details
+      and now.revision > was.revision
+      and now.last_test is some(recorded)
+      and (recorded.outcome, recorded.evidence) == (outcome, evidence)
+  }
+
   saved = access.safeguard_for(db, access.enter(db, user, review_id), safeguard, :verify)
   revision.check_unchanged(saved.revision)
 

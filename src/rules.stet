@@ -3,6 +3,7 @@
 import server/private_rows { Private }
 import ../share/duties { Duties }
 import ./state { State }
+import ./rows { Failure }
 
 fn duties_of(db: State, review_id: Str, user_id: Str) -> Duties {
   db.seats.get((review_id, user_id))?.duties else Duties {}
@@ -63,6 +64,27 @@ pub fn rewording_raises_revision(before: State, after: State) -> Bool {
       inside(now).revision > inside(was).revision
     }
   })
+}
+
+pub fn retired_failures_are_closed(before: State, after: State) -> Bool {
+  only_restored = after.failures.all_changes(before.failures, (_, old_row, new_row) => {
+    (some(was), some(now)) = (old_row, new_row) else return true
+    inside(was).retired_for is none or inside(now) == Failure { ..inside(was), retired_for: none }
+  })
+
+  only_restored
+    and after.ratings.all_changes(
+      before.ratings,
+      (key, _, _) => not is_retired(before, key.0, key.1),
+    )
+    and after.safeguards.all_changes(
+      before.safeguards,
+      (key, _, _) => not is_retired(before, key.0, key.1),
+    )
+}
+
+fn is_retired(db: State, review_id: Str, number: Int) -> Bool {
+  db.failures.get((review_id, number)) is some(stored) and inside(stored).retired_for is not none
 }
 
 // ## Ratings
@@ -128,6 +150,10 @@ pub fn safeguard_changes_raise_revision(before: State, after: State) -> Bool {
     (some(was), some(now)) = (old_row, new_row) else return true
     inside(now).revision > inside(was).revision
   })
+}
+
+pub fn withdrawals_are_final(before: State, after: State) -> Bool {
+  after.safeguards.all_old_rows(before.safeguards, was => not inside(was).is_withdrawn)
 }
 
 // A likelihood is below the panel's if at least half of the panel expects worse.

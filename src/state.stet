@@ -189,5 +189,17 @@ pub State is saved_state.Stored {
       rules.ratings_are_of_current_words(before, after),
     )
     proved require kept_rated_words
+
+    kept_retirements = tx.keeps_rule(
+      "a retired failure takes no changes until it's restored",
+      rules.retired_failures_are_closed(before, after),
+    )
+    proved require kept_retirements
+
+    kept_withdrawals = tx.keeps_rule(
+      "a withdrawn safeguard takes no more changes",
+      rules.withdrawals_are_final(before, after),
+    )
+    proved require kept_withdrawals
   }
 }

@@ -65,7 +65,10 @@ fn seat(edit db: State, person: Str, duties: Duties) {
 
 // Returns the name of the first rule that `user_id` would break by making this edit to the sample.
 fn broken_by(user_id: Str, role: Int = 0, make_edit: fn(edit State)) -> Text? {
-  before = sample()
+  broken_in(sample(), user_id, role, make_edit)
+}
+
+fn broken_in(before: State, user_id: Str, role: Int, make_edit: fn(edit State)) -> Text? {
   var after = copy before, tx = saved_state.fake_tx(user_id, Moment.epoch(), role)
   make_edit(edit after)
   saved_state.run_rules(before, after, edit tx)
@@ -73,8 +76,8 @@ fn broken_by(user_id: Str, role: Int = 0, make_edit: fn(edit State)) -> Text? {
 }
 
 // The same, for an edit that comes with an entry in the history.
-fn broken_on_record(user_id: Str, make_edit: fn(edit State)) -> Text? {
-  broken_by(user_id, db => {
+fn broken_on_record(user_id: Str, before: State = sample(), make_edit: fn(edit State)) -> Text? {
+  broken_in(before, user_id, 0, db => {
     make_edit(edit db)
     write_entry(edit db, "2", user_id)
   })
@@ -223,4 +226,36 @@ test "a rating is of its failure as that's now worded" {
   expect broken_on_record("al", db => put_rating(edit db, "al", 3, failure_revision: 1)) is none
   expect broken_on_record("al", db => put_rating(edit db, "al", 3, failure_revision: each(0, 2)))
     == rule
+}
+
+test "a retired failure takes no changes until it's restored" {
+  rule = "a retired failure takes no changes until it's restored"
+  retired = Failure { ..leak, retired_for: "Same as F7" }
+  reworded = Failure { ..retired, details: FailureDetails { title: "Drip" }, revision: 2 }
+  var before = sample()
+  put_failure(edit before, 1, retired)
+  expect broken_on_record("al", before, db => put_failure(edit db, 1, leak)) is none
+  for failure in [
+    copy reworded,
+    Failure { ..reworded, retired_for: none },
+    Failure { ..retired, retired_for: "Designed out" },
+  ] {
+    expect broken_on_record("al", before, db => put_failure(edit db, 1, failure)) == rule
+  }
+
+  for reviewer in ["rosa", "al"] {
+    expect broken_on_record(reviewer, before, db => put_rating(edit db, reviewer, 1)) == rule
+  }
+
+  promise = Safeguard { ..seal("al", 1), revision: 2 }
+  expect broken_on_record("al", before, db => put_safeguard(edit db, each(1, 9), promise)) == rule
+}
+
+test "a withdrawn safeguard takes no more changes" {
+  rule = "a withdrawn safeguard takes no more changes"
+  var before = sample()
+  put_safeguard(edit before, 1, Safeguard { ..seal("al", 2), is_withdrawn: true })
+  (user_id, changed) = each(("al", seal("al", 1)), ("vera", passed_by("vera", seal("al", 2))))
+  withdrawn = Safeguard { ..changed, is_withdrawn: true, revision: 2 }
+  expect broken_on_record(user_id, before, db => put_safeguard(edit db, 1, withdrawn)) == rule
 }

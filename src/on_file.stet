@@ -17,6 +17,21 @@ pub spec fn safeguard(db: State, review_id: Text, id: SafeguardId) -> Safeguard?
   inside(try db.safeguards.row((review_id, id.failure, id.number)))
 }
 
+pub spec fn has_lead(db: State, review_id: Text) -> Bool {
+  // This lets a proof go from the seat of the lead who made a change.
+  claim every key: (Text, Text) {
+    if key.0 == review_id and db.seats.row(key)?.duties.lead == true { result }
+  }
+
+  any (key, seat) in db.seats.entries() { key.0 == review_id and seat.duties.lead }
+}
+
+pub spec fn every_review_has_lead(db: State) -> Bool {
+  every review_id: Text {
+    if db.reviews.row(review_id) is not none { has_lead(db, review_id) }
+  }
+}
+
 spec fn inside<T: Copy + Owned>(stored: Private<T>) -> T {
   stored.read(private_rows.read_as(stored.owner)) else never
 }

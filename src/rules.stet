@@ -3,6 +3,7 @@
 import server/private_rows { Private }
 import ../share/duties { Duties }
 import ./state { State }
+import ./on_file
 import ./rows { Failure }
 
 fn duties_of(db: State, review_id: Str, user_id: Str) -> Duties {
@@ -33,6 +34,17 @@ pub fn lead_stays(before: State, after: State, user_id: Str) -> Bool {
   after.seats.all_changes(before.seats, ((_, person_id), _, now) => {
     person_id != user_id or now?.duties.lead == true
   })
+}
+
+pub fn reviews_have_leads(before: State, after: State) -> Bool {
+  after.reviews.all_changes(before.reviews, (review_id, _, _) => has_lead(after, review_id))
+    and after.seats.all_changes(before.seats, ((review_id, _), _, _) => has_lead(after, review_id))
+}
+
+fn has_lead(db: State, review_id: Text) -> Bool {
+  claim result == on_file.has_lead(db, review_id)
+
+  db.seats.all().under(review_id).to_list().any(((_, seat)) => seat.duties.lead)
 }
 
 pub fn only_own_join_requests(before: State, after: State, user_id: Str) -> Bool {

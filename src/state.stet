@@ -4,6 +4,7 @@ import server/members
 import server/private_rows { Private }
 import server/saved_state
 import server/store
+import ./on_file
 import ./roles { Role }
 import ./rows { Entry, Failure, JoinRequest, Rating, Review, Safeguard, Seat }
 import ./rules
@@ -201,5 +202,21 @@ pub State is saved_state.Stored {
       rules.withdrawals_are_final(before, after),
     )
     proved require kept_withdrawals
+
+    // The test in `invariants` reads only the rows that changed, and this is about every review.
+    if not tx.skips_proof {
+      proved require if on_file.every_review_has_lead(before) {
+        on_file.every_review_has_lead(after)
+      }
+    }
+  }
+
+  // These are true of the rows, whoever saved them. So a start tests the old rows against them too.
+  fn invariants(before: State, after: State, edit checks: saved_state.Checks) {
+    kept_leads =
+      checks.keeps_rule("a review always has a lead", rules.reviews_have_leads(before, after))
+    proved require kept_leads
   }
 }
+
+pub proof fn new_state_is_valid() { claim on_file.every_review_has_lead(State {}) }

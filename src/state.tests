@@ -259,3 +259,25 @@ test "a withdrawn safeguard takes no more changes" {
   withdrawn = Safeguard { ..changed, is_withdrawn: true, revision: 2 }
   expect broken_on_record(user_id, before, db => put_safeguard(edit db, 1, withdrawn)) == rule
 }
+
+test "a review always has a lead" {
+  rule = "a review always has a lead"
+  expect broken_by("nia", db => name_review(edit db, "stent", "Stent")) == rule
+  expect broken_by("nia", db => {
+    name_review(edit db, "stent", "Stent")
+    db.seats.put(("stent", "nia"), Seat { duties: Duties { lead: true } })
+  }) is none
+
+  // A lead of "pump" isn't one of "pum".
+  expect broken_by("lena", db => name_review(edit db, "pum", "Stent")) == rule
+}
+
+// Earlier rules refuse each of these changes too, so this asks the rule itself.
+test "a team that has lost its last lead is noticed" {
+  before = sample()
+  var after = copy before
+  after.seats.remove(("pump", "al"))
+  expect rules.reviews_have_leads(before, after)
+  seat(edit after, "lena", Duties { ..every_duty, lead: false })
+  expect not rules.reviews_have_leads(before, after)
+}

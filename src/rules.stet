@@ -4,7 +4,7 @@ import server/private_rows { Private }
 import ../share/duties { Duties }
 import ./state { State }
 import ./on_file
-import ./rows { Failure }
+import ./rows { EventKind, Failure }
 
 fn duties_of(db: State, review_id: Str, user_id: Str) -> Duties {
   db.seats.get((review_id, user_id))?.duties else Duties {}
@@ -204,4 +204,47 @@ pub fn changes_are_recorded(before: State, after: State) -> Bool {
 
 fn has_new_entry(before: State, after: State, review_id: Str) -> Bool {
   after.history.count_under(review_id) > before.history.count_under(review_id)
+}
+
+// A change that does several things needs an entry for each.
+pub fn entries_fit_failures(before: State, after: State) -> Bool {
+  after.failures.all_changes(before.failures, (key, old_row, new_row) => {
+    now = inside(new_row else return true)
+    was = inside(old_row else return adds_entry(before, after, key, :listed))
+    retirement: EventKind = if now.retired_for is none { :restored } else { :retired }
+    (now.details == was.details or adds_entry(before, after, key, :reworded))
+      and (now.retired_for == was.retired_for or adds_entry(before, after, key, retirement))
+  })
+}
+
+pub fn entries_fit_ratings(before: State, after: State) -> Bool {
+  after.ratings.all_changes(before.ratings, ((review_id, number, _), _, _) => {
+    adds_entry(before, after, (review_id, number), :rated)
+  })
+}
+
+pub fn entries_fit_safeguards(before: State, after: State) -> Bool {
+  after.safeguards.all_changes(before.safeguards, ((review_id, number, _), old_row, new_row) => {
+    about = (review_id, number)
+    now = inside(new_row else return true)
+    was = inside(old_row else return adds_entry(before, after, about, :proposed))
+    is_tested = now.last_test is not none and now.last_test != was.last_test
+    outcome: EventKind = if now.last_test?.outcome == :passed { :passed } else { :failed }
+    (now.details == was.details or adds_entry(before, after, about, :revised))
+      and (now.is_withdrawn == was.is_withdrawn or adds_entry(before, after, about, :withdrawn))
+      and (not is_tested or adds_entry(before, after, about, outcome))
+  })
+}
+
+// `about` is a failure's review and number.
+fn adds_entry(before: State, after: State, about: (Text, Int), kind: EventKind) -> Bool {
+  reader = private_rows.read_as(about.0)
+  added = after.history.total_change(before.history, stored => {
+    is_match = stored.read(reader) is some(entry)
+      and entry.event.failure == about.1
+      and entry.event.kind == kind
+    if is_match { 1 } else { 0 }
+  })
+
+  added > 0
 }

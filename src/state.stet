@@ -203,6 +203,24 @@ pub State is saved_state.Stored {
     )
     proved require kept_withdrawals
 
+    kept_failure_entries = tx.keeps_rule(
+      "the history says what was done to which failure",
+      rules.entries_fit_failures(before, after),
+    )
+    proved require kept_failure_entries
+
+    kept_rating_entries = tx.keeps_rule(
+      "the history says which failure was rated",
+      rules.entries_fit_ratings(before, after),
+    )
+    proved require kept_rating_entries
+
+    kept_safeguard_entries = tx.keeps_rule(
+      "the history says what was done to which failure's safeguard",
+      rules.entries_fit_safeguards(before, after),
+    )
+    proved require kept_safeguard_entries
+
     // The test in `invariants` reads only the rows that changed, and this is about every review.
     if not tx.skips_proof {
       proved require if on_file.every_review_has_lead(before) {

@@ -2,7 +2,7 @@
 // would notice if a rule were weakened or removed.
 import ../share/details { FailureDetails, RatingDetails, ReviewDetails, SafeguardDetails }
 import ../share/duties { Duties }
-import ./rows { Event, TestResult }
+import ./rows { Event, EventKind, TestResult }
 
 const every_duty = Duties { lead: true, reviewer: true, engineer: true, verifier: true }
 
@@ -55,6 +55,11 @@ fn write_entry(edit db: State, id: Str, author_id: Str) {
   db.history.put(("pump", id), Private("pump", Entry { at: Moment.epoch(), author_id, event }))
 }
 
+fn write_event(edit db: State, review_id: Str, author_id: Str, kind: EventKind, failure: Int?) {
+  entry = Entry { at: Moment.epoch(), author_id, event: Event { kind, summary: "did it", failure } }
+  db.history.insert((review_id, "entry {db.history.size()}"), Private(review_id, entry))
+}
+
 fn name_review(edit db: State, id: Str, product: Str) {
   db.reviews.put(id, Review { details: ReviewDetails { product } })
 }
@@ -75,11 +80,13 @@ fn broken_in(before: State, user_id: Str, role: Int, make_edit: fn(edit State)) 
   tx.broken_rule.map(rule => "{rule.text()}")
 }
 
-// The same, for an edit that comes with an entry in the history.
+// The same, for an edit that comes with every entry that the history could need.
 fn broken_on_record(user_id: Str, before: State = sample(), make_edit: fn(edit State)) -> Text? {
   broken_in(before, user_id, 0, db => {
     make_edit(edit db)
-    write_entry(edit db, "2", user_id)
+    for kind in EventKind.all {
+      for failure in [1, 2] { write_event(edit db, "pump", user_id, kind, failure) }
+    }
   })
 }
 
@@ -280,4 +287,71 @@ test "a team that has lost its last lead is noticed" {
   expect rules.reviews_have_leads(before, after)
   seat(edit after, "lena", Duties { ..every_duty, lead: false })
   expect not rules.reviews_have_leads(before, after)
+}
+
+// Expects an edit of failure `number` to pass with an entry of this kind about it, and to break
+// `rule` with any other entry.
+fn expect_entry(
+  rule: Str,
+  user_id: Str,
+  kind: EventKind,
+  number: Int,
+  take before: State = sample(),
+  make_edit: fn(edit State),
+) {
+  name_review(edit before, "stent", "Stent")
+  before.seats.put(("stent", user_id), Seat { duties: every_duty })
+  subjects: List<Int?> = [none, 1, 2]
+  for told in EventKind.all {
+    for about in subjects {
+      broken = broken_in(before, user_id, 0, db => {
+        make_edit(edit db)
+        write_event(edit db, "pump", user_id, told, about)
+        write_event(edit db, "stent", user_id, kind, number)  // Another review's doesn't count.
+      })
+
+      if told == kind and about == number { expect broken is none } else { expect broken == rule }
+    }
+  }
+}
+
+test "the history says what was done to which failure" {
+  rule = "the history says what was done to which failure"
+  reworded = Failure { ..leak, details: FailureDetails { title: "Drip" }, revision: 2 }
+  retired = Failure { ..leak, retired_for: "Same as F7" }
+  expect_entry(rule, "emil", :listed, 2, db => put_failure(edit db, 2, leak))
+  expect_entry(rule, "emil", :reworded, 1, db => put_failure(edit db, 1, reworded))
+  expect_entry(rule, "lena", :retired, 1, db => put_failure(edit db, 1, retired))
+
+  var before = sample()
+  put_failure(edit before, 1, retired)
+  expect_entry(rule, "lena", :restored, 1, before, db => put_failure(edit db, 1, leak))
+}
+
+test "the history says which failure was rated" {
+  rule = "the history says which failure was rated"
+  reviewer = each("rosa", "al")
+  expect_entry(rule, reviewer, :rated, 1, db => put_rating(edit db, reviewer, 3))
+}
+
+test "the history says what was done to which failure's safeguard" {
+  rule = "the history says what was done to which failure's safeguard"
+  failed_test = TestResult {
+    outcome: :failed,
+    evidence: "Wet",
+    verifier_id: "vera",
+    at: Moment.epoch(),
+  }
+
+  (user_id, kind, number, changed) = each(
+    ("al", EventKind.proposed, 9, seal("al", 1)),
+    ("al", EventKind.revised, 2, seal("al", 1)),
+    ("al", EventKind.withdrawn, 1, Safeguard { ..seal("al", 2), is_withdrawn: true }),
+    ("vera", EventKind.passed, 1, passed_by("vera", seal("al", 2))),
+    ("vera", EventKind.failed, 2, Safeguard { ..seal("al", 2), last_test: failed_test }),
+  )
+  expect_entry(rule, user_id, kind, 1, db => put_safeguard(edit db, number, Safeguard {
+    ..changed,
+    revision: 2,
+  }))
 }

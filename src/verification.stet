@@ -27,7 +27,7 @@ export mutation record(
     on_file.safeguard(old db, review_id, safeguard) is some(was)
       and was.revision == revision.value
       and on_file.safeguard(db, review_id, safeguard) is some(now)
-      and now.details == was.details
+      and now == Safeguard { ..was, last_test: now.last_test, revision: now.revision }
       and now.revision > was.revision
       and now.last_test is some(recorded)
       and (recorded.outcome, recorded.evidence) == (outcome, evidence)

@@ -26,6 +26,12 @@ pub fn Member.review_id(self) -> Text { @reader.owner }
 // Returns none if the row belongs to another review.
 pub fn Member.open<T: Copy + Owned>(self, stored: Private<T>) -> T? { stored.read(@reader) }
 
+// For a row that's saved under the member's review, and so belongs to it (`State.invariants`).
+// Skipping one that didn't could lower a score unnoticed.
+fn Member.open_own<T: Copy + Owned>(self, stored: Private<T>) -> T {
+  @open(stored) else panic("a row belongs to the review that it's saved under")
+}
+
 pub fn Member.check_duty(self, duty: Duty) {
   if not @duties.has(duty) {
     fail calls.forbidden("Only this review's {duty.name}s can do that, and you aren't one.")
@@ -88,7 +94,7 @@ const retired_refusal = "This failure has been retired. A lead can restore it."
 // Gives each failure with its number.
 pub fn failures(db: State, member: Member) -> List<(Int, Failure)> {
   listed = db.failures.all().under(member.review_id()).to_list()
-  listed.filter_map(((key, stored)) => (key.1, try member.open(stored)))
+  listed.map(((key, stored)) => (key.1, member.open_own(stored)))
 }
 
 pub fn failure(db: State, member: Member, number: Int) -> Failure {
@@ -134,7 +140,7 @@ table failure_rules(action: FailureAction, is_entitled: Bool, is_retired: Bool) 
 // Gives each of a failure's ratings with its reviewer's id.
 pub fn ratings(db: State, member: Member, number: Int) -> List<(Text, Rating)> {
   given = db.ratings.all().under((member.review_id(), number)).to_list()
-  given.filter_map(((key, stored)) => (key.2, try member.open(stored)))
+  given.map(((key, stored)) => (key.2, member.open_own(stored)))
 }
 
 pub fn own_rating(db: State, member: Member, number: Int) -> Rating? {
@@ -147,8 +153,8 @@ pub type SafeguardAction = revise | withdraw | verify
 
 pub fn safeguards(db: State, member: Member, number: Int) -> List<(SafeguardId, Safeguard)> {
   proposed = db.safeguards.all().under((member.review_id(), number)).to_list()
-  proposed.filter_map(((key, stored)) => {
-    (SafeguardId { failure: number, number: key.2 }, try member.open(stored))
+  proposed.map(((key, stored)) => {
+    (SafeguardId { failure: number, number: key.2 }, member.open_own(stored))
   })
 }
 

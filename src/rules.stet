@@ -14,6 +14,17 @@ fn inside<T: Copy + Owned>(stored: Private<T>) -> T {
   stored.read(private_rows.read_as(stored.owner)) else never
 }
 
+// A row with any other owner couldn't be read by its own team, and could be by another.
+pub fn reviews_own_their_rows(before: State, after: State) -> Bool {
+  after.join_requests.all_changes(before.join_requests, (key, _, now) => is_owned(now, key.0))
+    and after.failures.all_changes(before.failures, (key, _, now) => is_owned(now, key.0))
+    and after.ratings.all_changes(before.ratings, (key, _, now) => is_owned(now, key.0))
+    and after.safeguards.all_changes(before.safeguards, (key, _, now) => is_owned(now, key.0))
+    and after.history.all_changes(before.history, (key, _, now) => is_owned(now, key.0))
+}
+
+fn is_owned<T>(row: Private<T>?, review_id: Str) -> Bool { row is none or row?.owner == review_id }
+
 // ## Teams
 
 pub fn only_leads_run_reviews(before: State, after: State, user_id: Str) -> Bool {

@@ -231,6 +231,12 @@ pub State is saved_state.Stored {
 
   // These are true of the rows, whoever saved them. So a start tests the old rows against them too.
   fn invariants(before: State, after: State, edit checks: saved_state.Checks) {
+    kept_owners = checks.keeps_rule(
+      "a private row belongs to the review that it's saved under",
+      rules.reviews_own_their_rows(before, after),
+    )
+    proved require kept_owners
+
     kept_leads =
       checks.keeps_rule("a review always has a lead", rules.reviews_have_leads(before, after))
     proved require kept_leads

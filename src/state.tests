@@ -355,3 +355,26 @@ test "the history says what was done to which failure's safeguard" {
     revision: 2,
   }))
 }
+
+test "a private row belongs to the review that it's saved under" {
+  rule = "a private row belongs to the review that it's saved under"
+  rating = Rating { details: RatingDetails { seriousness: 5, likelihood: 5 }, failure_revision: 1 }
+  entry = Entry {
+    at: Moment.epoch(),
+    author_id: "al",
+    event: Event { kind: :team, summary: "did it" },
+  }
+
+  (owner, which) = (each("pump", "stent"), each(0..5))
+  broken = broken_on_record("al", db => match which {
+    0 => db.join_requests.put(("pump", "al"), Private(owner, JoinRequest {
+      email: "al@example.com",
+    }))
+    1 => db.failures.put(("pump", 2), Private(owner, Failure { ..leak, author_id: "al" }))
+    2 => db.ratings.put(("pump", 1, "al"), Private(owner, rating))
+    3 => db.safeguards.put(("pump", 1, 9), Private(owner, seal("al", 1)))
+    else => db.history.put(("pump", "2"), Private(owner, entry))
+  })
+
+  if owner == "pump" { expect broken is none } else { expect broken == rule }
+}

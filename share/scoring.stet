@@ -64,15 +64,7 @@ fn middle_likelihood(opinions: [Opinion]) -> Level {
 // Returns none if nobody has rated the failure, since a low score would pass for a safe one.
 pub fn assess(opinions: [Opinion], promises: [Promise]) -> Risk? {
   claim (result is none) == opinions.is_empty()
-  claim if result is some(risk) {
-    is_highest_seriousness(opinions, risk.seriousness)
-      and is_middle_likelihood(opinions, risk.likelihood(:panel))
-      and is_lowest(risk, :proven, promises)
-      and is_lowest(risk, :promised, promises)
-      and every basis: Basis {
-        risk.score(basis) == risk.seriousness * risk.likelihood(basis)
-      }
-  }
+  claim if result is some(risk) { follows_from(risk, opinions, promises) }
 
   panel = try panel_opinion(opinions)
   proven_likelihood = lowered(panel.likelihood, promises, :verified)
@@ -102,6 +94,16 @@ fn lowered(start: Level, promises: [Promise], status: Status) -> Level {
 }
 
 // ## What the claims mean
+
+pub spec fn follows_from(risk: Risk, opinions: [Opinion], promises: [Promise]) -> Bool {
+  is_highest_seriousness(opinions, risk.seriousness)
+    and is_middle_likelihood(opinions, risk.likelihood(:panel))
+    and is_lowest(risk, :proven, promises)
+    and is_lowest(risk, :promised, promises)
+    and every basis: Basis {
+      risk.score(basis) == risk.seriousness * risk.likelihood(basis)
+    }
+}
 
 spec fn is_highest_seriousness(opinions: [Opinion], level: Level) -> Bool {
   (any opinion in opinions { opinion.seriousness == level })

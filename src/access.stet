@@ -5,6 +5,7 @@ import server/backend { User }
 import server/private_rows { Private, Reader }
 import ../share/codes { SafeguardId }
 import ../share/duties { Duties, Duty }
+import ./on_file
 import ./rows { Failure, JoinRequest, Rating, Review, Safeguard, Seat }
 import ./state { State }
 
@@ -139,7 +140,15 @@ table failure_rules(action: FailureAction, is_entitled: Bool, is_retired: Bool) 
 
 // Gives each of a failure's ratings with its reviewer's id.
 pub fn ratings(db: State, member: Member, number: Int) -> List<(Text, Rating)> {
+  spec saved = on_file.rating_rows(db, member.review_id(), number)
+  claim result == saved.map(((key, stored)) => (key.2, on_file.inside(stored)))
+
   given = db.ratings.all().under((member.review_id(), number)).to_list()
+  proof on_file.walk_is_complete(
+    db.ratings.entries(),
+    given,
+    key => key.0 == member.review_id() and key.1 == number,
+  )
   given.map(((key, stored)) => (key.2, member.open_own(stored)))
 }
 
@@ -152,7 +161,17 @@ pub fn own_rating(db: State, member: Member, number: Int) -> Rating? {
 pub type SafeguardAction = revise | withdraw | verify
 
 pub fn safeguards(db: State, member: Member, number: Int) -> List<(SafeguardId, Safeguard)> {
+  spec saved = on_file.safeguard_rows(db, member.review_id(), number)
+  claim result == saved.map(
+    ((key, stored)) => (SafeguardId { failure: key.1, number: key.2 }, on_file.inside(stored))
+  )
+
   proposed = db.safeguards.all().under((member.review_id(), number)).to_list()
+  proof on_file.walk_is_complete(
+    db.safeguards.entries(),
+    proposed,
+    key => key.0 == member.review_id() and key.1 == number,
+  )
   proposed.map(((key, stored)) => {
     (SafeguardId { failure: number, number: key.2 }, member.open_own(stored))
   })

@@ -2,6 +2,7 @@
 // no code with access.stet, so a slip there can't hide in a claim.
 import server/private_rows { Private }
 import ../share/codes { SafeguardId }
+import ../share/scoring { Opinion, Promise, Risk }
 import ./rows { Failure, Rating, Safeguard }
 import ./state { State }
 
@@ -15,6 +16,42 @@ pub spec fn rating(db: State, review_id: Text, number: Int, reviewer_id: Text) -
 
 pub spec fn safeguard(db: State, review_id: Text, id: SafeguardId) -> Safeguard? {
   inside(try db.safeguards.row((review_id, id.failure, id.number)))
+}
+
+pub spec fn rating_rows(
+  db: State,
+  review_id: Text,
+  number: Int,
+) -> [((Text, Int, Text), Private<Rating>)] {
+  db.ratings.entries().filter(((key, _)) => key.0 == review_id and key.1 == number)
+}
+
+pub spec fn safeguard_rows(
+  db: State,
+  review_id: Text,
+  number: Int,
+) -> [((Text, Int, Int), Private<Safeguard>)] {
+  db.safeguards.entries().filter(((key, _)) => key.0 == review_id and key.1 == number)
+}
+
+pub spec fn opinions(db: State, review_id: Text, number: Int) -> [Opinion] {
+  rating_rows(db, review_id, number).map(((_, stored)) => {
+    details = inside(stored).details
+    Opinion { seriousness: details.seriousness, likelihood: details.likelihood }
+  })
+}
+
+pub spec fn promises(db: State, review_id: Text, number: Int) -> [Promise] {
+  safeguard_rows(db, review_id, number).map(((_, stored)) => {
+    Promise { likelihood: inside(stored).details.likelihood, status: inside(stored).status() }
+  })
+}
+
+// `risk` comes from all of this failure's saved ratings and safeguards, and from no others.
+pub spec fn has_risk(db: State, review_id: Text, number: Int, risk: Risk?) -> Bool {
+  panel = opinions(db, review_id, number)
+  known = risk else return panel.size == 0
+  scoring.follows_from(known, panel, promises(db, review_id, number))
 }
 
 pub spec fn has_lead(db: State, review_id: Text) -> Bool {
@@ -32,6 +69,35 @@ pub spec fn every_review_has_lead(db: State) -> Bool {
   }
 }
 
-spec fn inside<T: Copy + Owned>(stored: Private<T>) -> T {
+pub spec fn inside<T: Copy + Owned>(stored: Private<T>) -> T {
   stored.read(private_rows.read_as(stored.owner)) else never
+}
+
+// The store says which rows a walk gives, and that they're in order. So they're this very list.
+pub proof fn walk_is_complete<K: Ordered + Equal + Exact, V: Exact>(
+  entries: [(K, V)],
+  walked: [(K, V)],
+  is_wanted: fn(K) -> Bool,
+) {
+  require entries.strictly_sorted((a, b) => a.0 < b.0), walked.strictly_sorted((a, b) => a.0 < b.0)
+  require every row in walked {
+    is_wanted(row.0) and any entry in entries { entry.0 == row.0 }
+  }
+
+  require every entry in entries {
+    if is_wanted(entry.0) {
+      any row in walked { row.0 == entry.0 }
+    }
+  }
+
+  require every row in walked {
+    every entry in entries {
+      if entry.0 == row.0 { identical(entry, row) }
+    }
+  }
+
+  spec wanted = entries.filter(((key, _)) => is_wanted(key))
+  claim identical(walked, wanted)
+
+  same_members_sorted(walked, wanted, (a, b) => a.0 < b.0)
 }

@@ -1,9 +1,12 @@
 // Scores are never saved. They're worked out from the rows each time, so they can't go stale.
 import ../share/scoring { Opinion, Promise, Risk }
 import ./access { Member }
+import ./on_file
 import ./state { State }
 
 pub fn of_failure(db: State, member: Member, number: Int) -> Risk? {
+  claim on_file.has_risk(db, member.review_id(), number, result)
+
   opinions = access.ratings(db, member, number).map(((_, rating)) => {
     Opinion { seriousness: rating.details.seriousness, likelihood: rating.details.likelihood }
   })
@@ -12,5 +15,7 @@ pub fn of_failure(db: State, member: Member, number: Int) -> Risk? {
     Promise { likelihood: safeguard.details.likelihood, status: safeguard.status() }
   })
 
+  prove opinions == on_file.opinions(db, member.review_id(), number)
+  prove promises == on_file.promises(db, member.review_id(), number)
   scoring.assess(opinions, promises)
 }

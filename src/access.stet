@@ -94,7 +94,11 @@ const retired_refusal = "This failure has been retired. A lead can restore it."
 
 // Gives each failure with its number.
 pub fn failures(db: State, member: Member) -> List<(Int, Failure)> {
+  spec saved = on_file.failure_rows(db, member.review_id())
+  claim result == saved.map(((key, stored)) => (key.1, on_file.inside(stored)))
+
   listed = db.failures.all().under(member.review_id()).to_list()
+  proof on_file.walk_is_complete(db.failures.entries(), listed, key => key.0 == member.review_id())
   listed.map(((key, stored)) => (key.1, member.open_own(stored)))
 }
 

@@ -18,6 +18,10 @@ pub spec fn safeguard(db: State, review_id: Text, id: SafeguardId) -> Safeguard?
   inside(try db.safeguards.row((review_id, id.failure, id.number)))
 }
 
+pub spec fn failure_rows(db: State, review_id: Text) -> [((Text, Int), Private<Failure>)] {
+  db.failures.entries().filter(((key, _)) => key.0 == review_id)
+}
+
 pub spec fn rating_rows(
   db: State,
   review_id: Text,
@@ -49,6 +53,12 @@ pub spec fn promises(db: State, review_id: Text, number: Int) -> [Promise] {
 
 // `risk` comes from all of this failure's saved ratings and safeguards, and from no others.
 pub spec fn has_risk(db: State, review_id: Text, number: Int, risk: Risk?) -> Bool {
+  opaque
+
+  claim if result {
+    (risk is none) == (rating_rows(db, review_id, number).size == 0)
+  }
+
   panel = opinions(db, review_id, number)
   known = risk else return panel.size == 0
   scoring.follows_from(known, panel, promises(db, review_id, number))

@@ -5,6 +5,7 @@ import ../share/details { FailureDetails, Outcome, RatingDetails, SafeguardDetai
 import ../share/scoring { Risk, Status }
 import ./access { FailureAction, Member, SafeguardAction }
 import ./account
+import ./on_file
 import ./risks
 import ./rows { Failure }
 import ./state { State }
@@ -50,14 +51,20 @@ pub data Dossier {
 }
 
 export query list(user: User, db: State, review_id: Text) -> List<FailureSummary> {
+  claim if succeeds { is_register(result, db, review_id) }
+
   summaries(db, access.enter(db, user, review_id))
 }
 
 pub fn summaries(db: State, member: Member) -> List<FailureSummary> {
+  claim is_register(result, db, member.review_id())
+
   access.failures(db, member).map(((number, failure)) => summarize(db, member, number, failure))
 }
 
 export query dossier(user: User, db: State, review_id: Text, number: Int) -> Dossier {
+  claim if succeeds { on_file.has_risk(db, review_id, number, result.summary.risk) }
+
   member = access.enter(db, user, review_id)
   compile(db, member, number, access.failure(db, member, number))
 }
@@ -77,6 +84,8 @@ fn compile(db: State, member: Member, number: Int, failure: Failure) -> Dossier 
 }
 
 fn summarize(db: State, member: Member, number: Int, failure: Failure) -> FailureSummary {
+  claim is_summary(result, db, member.review_id(), number, failure)
+
   FailureSummary {
     number,
     details: failure.details,
@@ -118,4 +127,26 @@ fn shown_safeguards(
     is_mine: saved.author_id == member.id,
     allowed: SafeguardAction.all.filter(it => member.safeguard_refusal(failure, saved, it) is none),
   })
+}
+
+// ## What the claims mean
+
+pub spec fn is_register(listed: [FailureSummary], db: State, review_id: Text) -> Bool {
+  saved = on_file.failure_rows(db, review_id)
+  listed.size == saved.size and every i, (key, stored) in saved {
+    is_summary(listed[i], db, review_id, key.1, on_file.inside(stored))
+  }
+}
+
+pub spec fn is_summary(
+  summary: FailureSummary,
+  db: State,
+  review_id: Text,
+  number: Int,
+  saved: Failure,
+) -> Bool {
+  summary.number == number
+    and summary.details == saved.details
+    and (summary.retired_for is none) == (saved.retired_for is none)
+    and on_file.has_risk(db, review_id, number, summary.risk)
 }

@@ -116,6 +116,15 @@ spec fn is_middle_likelihood(opinions: [Opinion], level: Level) -> Bool {
     and 2 * opinions.count(opinion => opinion.likelihood <= level) > opinions.size
 }
 
+// A level is below the middle just when at least half of the panel is above it.
+pub proof fn below_the_middle(opinions: [Opinion], middle: Level, level: Level) {
+  require is_middle_likelihood(opinions, middle)
+  spec above = opinions.count(opinion => opinion.likelihood > level)
+  claim (level < middle) == (2 * above >= opinions.size)
+
+  prove above + opinions.count(opinion => opinion.likelihood <= level) == opinions.size
+}
+
 // The likelihood is the lowest among the panel's and those of the safeguards that count.
 spec fn is_lowest(risk: Risk, basis: Basis, promises: [Promise]) -> Bool {
   (level, panel) = (risk.likelihood(basis), risk.likelihood(:panel))

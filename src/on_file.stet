@@ -64,6 +64,12 @@ pub spec fn has_risk(db: State, review_id: Text, number: Int, risk: Risk?) -> Bo
   scoring.follows_from(known, panel, promises(db, review_id, number))
 }
 
+// A likelihood is below the panel's if at least half of the panel expects worse.
+pub spec fn is_below_panel(db: State, review_id: Text, number: Int, likelihood: Int) -> Bool {
+  panel = opinions(db, review_id, number)
+  panel.size > 0 and 2 * panel.count(opinion => opinion.likelihood > likelihood) >= panel.size
+}
+
 pub spec fn has_lead(db: State, review_id: Text) -> Bool {
   // This lets a proof go from the seat of the lead who made a change.
   claim every key: (Text, Text) {

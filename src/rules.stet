@@ -179,15 +179,21 @@ pub fn withdrawals_are_final(before: State, after: State) -> Bool {
   after.safeguards.all_old_rows(before.safeguards, was => not inside(was).is_withdrawn)
 }
 
-// A likelihood is below the panel's if at least half of the panel expects worse.
 pub fn promises_are_lower(before: State, after: State) -> Bool {
   after.safeguards.all_changes(before.safeguards, ((review_id, failure, _), old_row, new_row) => {
     promised = inside(new_row else return true).details.likelihood
     if old_row is some(was) and inside(was).details.likelihood == promised { return true }
-    panel = after.ratings.all().under((review_id, failure)).values()
-    expect_worse = panel.count(rating => inside(rating).details.likelihood > promised)
-    expect_worse > 0 and 2 * expect_worse >= panel.size
+    is_below_panel(after, review_id, failure, promised)
   })
+}
+
+fn is_below_panel(db: State, review_id: Text, failure: Int, promised: Int) -> Bool {
+  claim result == on_file.is_below_panel(db, review_id, failure, promised)
+
+  panel = db.ratings.all().under((review_id, failure)).to_list()
+  proof on_file.walk_is_complete(db.ratings.entries(), panel, key => key.0 == review_id and key.1 == failure)
+  expect_worse = panel.count(((_, rating)) => inside(rating).details.likelihood > promised)
+  expect_worse > 0 and 2 * expect_worse >= panel.size
 }
 
 // ## The history

@@ -5,8 +5,10 @@ import server/private_rows { Private }
 import ../share/codes { SafeguardId }
 import ../share/details { SafeguardDetails }
 import ../share/scales { Level, Scale }
+import ../share/scoring
 import ./access { Member }
 import ./history
+import ./on_file
 import ./risks
 import ./rows { Event, EventKind, Safeguard }
 import ./state { State }
@@ -82,8 +84,15 @@ export mutation withdraw(
 }
 
 fn check_is_lower(db: State, member: Member, failure: Int, promised: Level) {
+  claim succeeds == on_file.is_below_panel(db, member.review_id(), failure, promised)
+
   risk = risks.of_failure(db, member, failure) else fail calls.invalid(
     "The panel has to rate this failure first, so that there's a likelihood to lower."
+  )
+  proof scoring.below_the_middle(
+    on_file.opinions(db, member.review_id(), failure),
+    risk.panel_likelihood,
+    promised,
   )
   if promised >= risk.panel_likelihood {
     panel = Scale.likelihood.named(risk.panel_likelihood)

@@ -150,10 +150,11 @@ pub State is saved_state.Stored {
     )
     proved require kept_safeguards
 
-    tx.guard_rule(
+    kept_promises = tx.keeps_rule(
       "a safeguard promises less than the panel expects",
       rules.promises_are_lower(before, after),
     )
+    proved require kept_promises
 
     kept_independence = tx.keeps_rule(
       "a test is recorded only by a verifier who isn't the safeguard's author",

@@ -186,6 +186,19 @@ test "a safeguard promises less than the panel expects" {
   expect broken_by_saving("al", each(1, 9), seal("al", 4)) == rule
 }
 
+test "a promise has to be below the middle of a panel, or its higher middle" {
+  rule = "a safeguard promises less than the panel expects"
+  panels: List<(List<Int>, Int)> = [([1, 2], 2), ([5, 1, 2], 4), ([3, 3, 3], 3), ([5], 5)]
+  for (beside_rosas_4, middle) in panels {
+    var before = sample()
+    for i, likelihood in beside_rosas_4 { put_rating(edit before, "reviewer {i}", likelihood) }
+    expect broken_on_record("al", before, db => put_safeguard(edit db, 9, seal("al", middle - 1)))
+      is none
+    expect broken_on_record("al", before, db => put_safeguard(edit db, 9, seal("al", middle)))
+      == rule
+  }
+}
+
 test "a test is recorded only by a verifier who isn't the safeguard's author" {
   rule = "a test is recorded only by a verifier who isn't the safeguard's author"
   expect broken_by_saving("vera", 1, passed_by("vera", seal("al", 2))) is none

@@ -16,6 +16,7 @@ pub check Member { reader: Reader, pub readonly id: Text, pub readonly duties: D
 pub fn enter(db: State, user: User, review_id: Str) -> Member {
   claim succeeds == db.seats.has((review_id, user.id))
   claim if succeeds { result.reader.owner == review_id and result.id == user.id }
+  claim if succeeds { db.seats.row((review_id, user.id))?.duties == result.duties }
 
   seat = db.seats.get((review_id, user.id))
     else fail calls.not_found("There's no such review, or you aren't on its team.")

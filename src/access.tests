@@ -1,11 +1,11 @@
 import calls { Edit, Seen }
 import server/access_test { Customer }
-import server/scenarios { TestClient, anonymous }
+import server/scenarios { TestClient, anonymous, checkpoint }
 import server/two_worlds
 import ../share/codes { SafeguardId }
 import ../share/details { FailureDetails, RatingDetails, ReviewDetails, SafeguardDetails }
 import ../share/duties { Duties }
-import ./account { joined, signed_in }
+import ./account { joined, mailed_code, signed_in }
 import ./crew { Crew, clamp, every_duty, recruit }
 import ./failures
 import ./main { play }
@@ -59,6 +59,28 @@ test "no admin, applicant or former member can tell what a team has done" with s
     })
 
     for outsider in outsiders { try_edits(outsider, crew.id) }
+    reset_a_password(anonymous())
+  })
+}
+
+test "only a review's leads can tell who has asked to join it" with scenarios {
+  set_time_limit(5m)
+  two_worlds.run(play, worlds => {
+    (lena, nia) = (joined("Lena"), joined("Nia"))
+    id = lena.send(Server.reviews.start(ReviewDetails { product: "Infusion pump" }))
+    al = recruit(lena, id, "Al", Duties { ..every_duty, lead: false })
+    _ = worlds.secretly(
+      owner: lena,
+      outsiders: [copy al],
+      () => nia.post_call(Server.team.ask_to_join(id)),
+    )
+
+    rating: RatingDetails? = RatingDetails { seriousness: 5, likelihood: 4 }
+    number = al.send(Server.failures.add(id, FailureDetails { title: "Free flow" }))
+    _ = al.send(Server.ratings.rate(id, number, Seen.of(1), Edit.of(none, rating)))
+    _ = al.send(Server.safeguards.propose(id, number, clamp(2)))
+    try_edits(al, id)
+    reset_a_password(al)
   })
 }
 
@@ -71,6 +93,14 @@ fn try_edits(outsider: TestClient, review_id: Str) {
   _ = outsider.post_call(
     Server.safeguards.revise(review_id, safeguard, Edit.of(clamp(2), clamp(1)))
   )
+}
+
+// two_worlds only varies a call that it has seen work, and this one takes a mailed code.
+fn reset_a_password(outsider: TestClient) {
+  _ = joined("pat")
+  since = checkpoint()
+  outsider.send(Server.reset.send_link("pat@example.com"))
+  outsider.send(Server.reset.set_password(mailed_code("pat", since), "another-password"))
 }
 
 // List what a lower role may use after `except`, so that a route that's added later is refused too.

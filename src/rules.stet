@@ -64,6 +64,12 @@ pub fn only_own_join_requests(before: State, after: State, user_id: Str) -> Bool
   })
 }
 
+pub fn only_leads_answer_requests(before: State, after: State, user_id: Str) -> Bool {
+  after.join_requests.all_changes(before.join_requests, ((review_id, person_id), _, _) => {
+    person_id == user_id or duties_of(before, review_id, user_id).lead
+  })
+}
+
 // ## Failures
 
 pub fn failures_are_looked_after(before: State, after: State, user_id: Str) -> Bool {

@@ -222,6 +222,12 @@ pub State is saved_state.Stored {
     )
     proved require kept_safeguard_entries
 
+    kept_answers = tx.keeps_rule(
+      "only a lead can answer someone's request to join",
+      rules.only_leads_answer_requests(before, after, user_id),
+    )
+    proved require kept_answers
+
     // The test in `invariants` reads only the rows that changed, and this is about every review.
     if not tx.skips_proof {
       proved require if on_file.every_review_has_lead(before) {

@@ -135,6 +135,22 @@ test "nobody can ask to join in someone else's name" {
   expect broken_by("lena", db => db.join_requests.put(("pump", "nia"), request)) == rule
 }
 
+test "only a lead can answer someone's request to join" {
+  rule = "only a lead can answer someone's request to join"
+  var before = sample()
+  before.join_requests.put(("pump", "nia"), Private("pump", JoinRequest {
+    email: "nia@example.com",
+  }))
+
+  expect broken_in(before, "lena", 0, db => db.join_requests.remove(("pump", "nia"))) is none
+  expect broken_in(
+    before,
+    each("rosa", "mal"),
+    Role.admin.rank(),
+    db => db.join_requests.remove(("pump", "nia")),
+  ) == rule
+}
+
 test "failures are changed only by those who may, and are never deleted" {
   rule = "failures are changed only by those who may, and are never deleted"
   reworded = Failure { ..leak, details: FailureDetails { title: "Drip" }, revision: 2 }

@@ -119,6 +119,7 @@ spec fn is_middle_likelihood(opinions: [Opinion], level: Level) -> Bool {
 // A level is below the middle just when at least half of the panel is above it.
 pub proof fn below_the_middle(opinions: [Opinion], middle: Level, level: Level) {
   require is_middle_likelihood(opinions, middle)
+
   spec above = opinions.count(opinion => opinion.likelihood > level)
   claim (level < middle) == (2 * above >= opinions.size)
 

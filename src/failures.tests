@@ -1,3 +1,4 @@
+import sim
 import tasks
 import test_tabs { css }
 import server/scenarios
@@ -84,13 +85,16 @@ test "a failure isn't reworded or retired from a screen that's out of date" {
   })
 }
 
-test "failures that are listed at the same moment get different numbers" {
+// A scene is long, so without a seed its race would be tried in only about ten orders.
+test "failures that are listed at the same moment get different numbers" (_seed: sim.Seed) {
   play(() => {
-    simulate(only: [], () => {
-      crew = Crew()
-      people = [copy crew.lena, copy crew.rosa, copy crew.emil]
-      adding = Server.failures.add(crew.id, FailureDetails { title: "Leak" })
-      expect tasks.map_index(3, i => people[i].send(adding)).sorted() == [1, 2, 3]
-    })
+    crew = Crew()
+    people = [copy crew.lena, copy crew.rosa, copy crew.emil]
+    numbers = simulate(only: [], () => tasks.map_index(3, i => {
+      people[i].send(Server.failures.add(crew.id, FailureDetails { title: "Leak {i}" }))
+    }))
+
+    expect numbers.sorted() == [1, 2, 3]
+    for i, number in numbers { expect crew.summary(number).details.title == "Leak {i}" }
   })
 }

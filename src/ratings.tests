@@ -1,3 +1,4 @@
+import sim
 import tasks
 import test_tabs { css }
 import server/scenarios
@@ -97,7 +98,7 @@ test "a level that's off the scale is refused, even without the page" {
   })
 }
 
-test "reviewers who rate at the same moment all count" {
+test "reviewers who rate at the same moment all count" (_seed: sim.Seed) {
   play(() => {
     simulate(only: [], () => {
       crew = Crew()

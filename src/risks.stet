@@ -10,7 +10,8 @@ pub fn of_failure(db: State, member: Member, number: Int) -> Risk? {
   // Nobody is told that a failure has been made safer, unless one of its own safeguards has passed.
   claim if result is some(risk) and risk.score(:proven) < risk.score(:panel) {
     any (_, stored) in on_file.safeguard_rows(db, member.review_id(), number) {
-      on_file.inside(stored).last_test?.outcome == :passed and not on_file.inside(stored).is_withdrawn
+      on_file.inside(stored).last_test?.outcome == :passed
+        and not on_file.inside(stored).is_withdrawn
     }
   }
 

@@ -197,7 +197,11 @@ fn is_below_panel(db: State, review_id: Text, failure: Int, promised: Int) -> Bo
   claim result == on_file.is_below_panel(db, review_id, failure, promised)
 
   panel = db.ratings.all().under((review_id, failure)).to_list()
-  proof on_file.walk_is_complete(db.ratings.entries(), panel, key => key.0 == review_id and key.1 == failure)
+  proof on_file.walk_is_complete(
+    db.ratings.entries(),
+    panel,
+    key => key.0 == review_id and key.1 == failure,
+  )
   expect_worse = panel.count(((_, rating)) => inside(rating).details.likelihood > promised)
   expect_worse > 0 and 2 * expect_worse >= panel.size
 }

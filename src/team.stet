@@ -22,7 +22,9 @@ pub type Standing = outside | waiting | on_team
 pub data Door { product: Text, standing: Standing }
 
 export query roster(user: User, db: State, review_id: Text) -> Roster {
-  claim if succeeds and result.applicants.size > 0 { db.seats.row((review_id, user.id))?.duties.lead == true }
+  claim if succeeds and result.applicants.size > 0 {
+    db.seats.row((review_id, user.id))?.duties.lead == true
+  }
 
   member = access.enter(db, user, review_id)
   team = access.team(db, member).map(((id, seat)) => {

@@ -1,3 +1,4 @@
+import sim
 import tasks
 import test_tabs { css }
 import server/scenarios { becomes_true }
@@ -82,7 +83,7 @@ test "a lead can't step down or leave by themselves" {
   })
 }
 
-test "when two leads remove each other at once, one is left" {
+test "when two leads remove each other at once, one is left" (_seed: sim.Seed) {
   play(() => {
     simulate(only: [], () => {
       crew = Crew()
@@ -90,6 +91,9 @@ test "when two leads remove each other at once, one is left" {
       rivals = [crew.teammate("Liv").id, crew.teammate("Lena").id]
       replies = tasks.map_index(2, i => leads[i].post_call(Server.team.remove(crew.id, rivals[i])))
       expect replies.map(reply => reply.status()).sorted() == [200, 404]
+      winner = leads[if replies[0].status() == 200 { 0 } else { 1 }]
+      left = winner.send(Server.team.roster(crew.id)).team.filter(it => it.duties.lead)
+      expect left.map(it => it.is_me) == [true]
     })
   })
 }

@@ -1,4 +1,5 @@
 import calls { Edit }
+import sim
 import tasks
 import test_tabs { css }
 import server/scenarios { becomes_true, kill, start, wait }
@@ -149,19 +150,22 @@ test "a late pass or withdrawal doesn't bury a failed test that its sender never
   })
 }
 
-test "when an edit races a pass, the edited safeguard is never left verified" {
+test "when an edit races a pass, the edited safeguard is never left verified" (_seed: sim.Seed) {
   play(() => {
     simulate(only: [], () => {
       (crew, id) = with_promise()
       passing = crew.result(id, :passed)
       editing = Server.safeguards.revise(crew.id, id, Edit.of(clamp(2), clamp(1)))
-      _ = tasks.map_index(2, i => if i == 0 {
+      replies = tasks.map_index(2, i => if i == 0 {
         crew.vera.post_call(passing)
       } else {
         crew.emil.post_call(editing)
       })
 
-      expect crew.scores(1) == [20, 20, 5]
+      expect crew.scores(1) == [20, 20, 5] and replies[1].status() == 200
+      was_first = replies[0].status() == 200
+      expect was_first or replies[0].text_at("code") == "changed_elsewhere"
+      expect crew.safeguard(id).revision == if was_first { 3 } else { 2 }
     })
   })
 }

@@ -1,0 +1,225 @@
+// Sends generated calls to the real server, several at a time, and compares it with model.tests. A
+// server that refused everything would keep `State.rules`, but wouldn't pass this.
+import calls { Edit, Seen }
+import tasks
+import server/scenarios { Reply, TestClient }
+import ../share/details { FailureDetails, RatingDetails, ReviewDetails }
+import ../share/duties { Duties }
+import ../share/scoring { Basis, Risk }
+import ./account { joined }
+import ./crew { clamp, every_duty, recruit }
+import ./failures
+import ./history
+import ./main { play }
+import ./model { Act, FailureStep, Fault, Model, Person, SafeguardStep }
+import ./rankings
+import ./ratings
+import ./register { Dossier, ShownSafeguard }
+import ./reviews
+import ./safeguards
+import ./team { Teammate }
+import ./verification
+
+with scenarios
+
+// A round's calls are all made from the same screen, and sent at the same moment.
+type Round = List<Act> where 1 <= it.size <= 3
+type Rounds = List<Round> where it.size <= 10  // So the history fits on one page.
+
+// The lists of people are in the order of Person, which is that of their names.
+data Room { id: Text, people: List<TestClient> }
+data Screen { team: List<Teammate>, dossiers: List<Dossier> }
+
+// Each of two failures has a rating, and a safeguard each by Ann and Bo. Only Ann leads.
+fn set_up() -> (Room, Model) {
+  ann = joined("ann")
+  id = ann.send(Server.reviews.start(ReviewDetails { product: "Infusion pump" }))
+  worker = Duties { ..every_duty, lead: false }
+  room = Room {
+    id,
+    people: [copy ann, recruit(ann, id, "bo", worker), recruit(ann, id, "cy", worker)],
+  }
+
+  var plain = Model {
+    duties: [Duties { lead: true }, worker, worker],
+    history: ["ann settings 0", "ann team 0", "ann team 0"],
+  }
+
+  var acts: List<Act> = [Act { person: :ann, step: :assign(:ann, every_duty) }]
+  for at in 0..2 {
+    acts.push(Act { person: :bo, step: :list(:leak) })
+    acts.push(Act { person: :cy, step: :on_failure(at, :rate(at + 2, 4)) })
+    acts.push(Act { person: :ann, step: :on_failure(at, :propose(2)) })
+    acts.push(Act { person: :bo, step: :on_failure(at, :propose(3)) })
+  }
+
+  for act in acts { room.play_round([copy act], edit plain) }
+  (room, plain)
+}
+
+// Expects the replies, and all that the team then sees, to fit some order of the acts.
+fn Room.play_round(self, acts: [Act], edit plain: Model) {
+  screen = @screen()
+  statuses = tasks.map_index(acts.size, i => @send(acts[i], screen).status())
+  expect statuses.all(status => status < 500)  // `State.rules` shouldn't have to stop anything.
+  found = (statuses.map(status => status == 200), @describe())
+
+  seen = copy plain
+  var accepted = List.filled(acts.size, false)
+  for order in [[2, 1, 0], [2, 0, 1], [1, 2, 0], [1, 0, 2], [0, 2, 1], [0, 1, 2]] {
+    plain = copy seen
+    for i in order.filter(it => it < acts.size) { accepted[i] = plain.apply(acts[i], seen) }
+    if found == (accepted, describe_model(plain)) { break }
+  }
+
+  expect found == (accepted, describe_model(plain))
+}
+
+fn Room.screen(self) -> Screen {
+  ann = @people[0]
+  listed = ann.send(Server.register.list(@id))
+  Screen {
+    team: ann.send(Server.team.roster(@id)).team,
+    dossiers: listed.map(it => ann.send(Server.register.dossier(@id, it.number))),
+  }
+}
+
+fn Room.send(self, act: Act, screen: Screen) -> Reply {
+  client = @people[Int(act.person)]
+  match act.step {
+    :list(wording) =>
+      client.post_call(Server.failures.add(@id, FailureDetails { title: wording.name }))
+    :assign(other, duties) => {
+      teammate = screen.team[Int(other)]
+      client.post_call(Server.team.set_duties(@id, teammate.id, Edit.of(teammate.duties, duties)))
+    }
+    :on_failure(at, step) => @send_to_failure(act.person, screen.dossiers[at], step)
+    :on_safeguard(at, which, step) =>
+      @send_to_safeguard(client, screen.dossiers[at].safeguards[which], step)
+  }
+}
+
+fn Room.send_to_failure(self, person: Person, dossier: Dossier, step: FailureStep) -> Reply {
+  (client, number, was) = (@people[Int(person)], dossier.summary.number, dossier.summary.details)
+  match step {
+    :reword(wording) => {
+      change = Edit.of(was, FailureDetails { title: wording.name })
+      client.post_call(Server.failures.reword(@id, number, change))
+    }
+    :retire => client.post_call(Server.failures.retire(@id, number, Seen.of(was), "Designed out"))
+    :restore => client.post_call(Server.failures.restore(@id, number))
+    :rate(seriousness, likelihood) => {
+      earlier = dossier.ratings.first_where(it => it.reviewer == person.name)?.details
+      change = Edit.of(earlier, some(RatingDetails { seriousness, likelihood }))
+      client.post_call(Server.ratings.rate(@id, number, Seen.of(dossier.summary.revision), change))
+    }
+    :propose(level) => client.post_call(Server.safeguards.propose(@id, number, clamp(level)))
+  }
+}
+
+fn Room.send_to_safeguard(
+  self,
+  client: TestClient,
+  shown: ShownSafeguard,
+  step: SafeguardStep,
+) -> Reply {
+  seen = Seen.of(shown.revision)
+  match step {
+    :revise(level) => {
+      change = Edit.of(shown.details, clamp(level))
+      client.post_call(Server.safeguards.revise(@id, shown.id, change))
+    }
+    :withdraw => client.post_call(Server.safeguards.withdraw(@id, shown.id, seen))
+    :record(outcome) =>
+      client.post_call(Server.verification.record(@id, shown.id, seen, outcome, "Report 7"))
+  }
+}
+
+// ## What the team sees, as lines that can be compared
+
+fn Room.describe(self) -> List<Text> {
+  (ann, screen) = (@people[0], @screen())
+  var lines = screen.team.map(teammate => teammate.duties.describe())
+  for dossier in screen.dossiers {
+    summary = dossier.summary
+    lines.push("{summary.details.title} by {dossier.author}: {figures(scores(summary.risk))}")
+    if summary.retired_for is not none { lines.push("retired") }
+    for it in dossier.ratings.sorted_by(rating => copy rating.reviewer) {
+      lines.push("{it.reviewer}: {it.details.seriousness} {it.details.likelihood} {it.is_outdated}")
+    }
+
+    for it in dossier.safeguards {
+      lines.push("{it.author} promises {it.details.likelihood}: {it.status.name}")
+      if it.last_test is some(done) { lines.push("{done.outcome.name} by {done.verifier}") }
+    }
+  }
+
+  for it in ann.send(Server.rankings.standings(@id)).scored {
+    lines.push("ranked {it.number}: {figures(scores(it.risk))}")
+  }
+
+  entries = ann.send(Server.history.list(@id, none)).entries
+  lines + entries.map(it => "{it.author} {it.event.kind.name} {it.event.failure else 0}")
+}
+
+fn describe_model(plain: Model) -> List<Text> {
+  var lines = plain.duties.map(duties => duties.describe()) + plain.faults.flat_map(describe_fault)
+  for at, fault in plain.faults {
+    if fault.is_retired or fault.scores().is_empty() { continue }
+    lines.push("ranked {at + 1}: {figures(fault.scores())}")
+  }
+
+  lines + plain.history.reversed()
+}
+
+fn describe_fault(fault: Fault) -> List<Text> {
+  var lines: List<Text> = ["{fault.wording.name} by {fault.author.name}: {figures(fault.scores())}"]
+  if fault.is_retired { lines.push("retired") }
+  for person in Person.all {
+    vote = fault.votes[Int(person)] else continue
+    lines.push("{person.name}: {vote.seriousness} {vote.likelihood} {vote.is_outdated}")
+  }
+
+  for fix in fault.fixes {
+    lines.push("{fix.author.name} promises {fix.likelihood}: {fix.status()}")
+    if fix.last_test is some((outcome, person)) { lines.push("{outcome.name} by {person.name}") }
+  }
+
+  lines
+}
+
+fn scores(risk: Risk?) -> List<Int> { Basis.all.filter_map(basis => risk?.score(basis)) }
+
+fn figures(numbers: [Int]) -> Text { numbers.map(number => "{number}").join(" ") }
+
+test "the server agrees with a plain model, even when people act at once" (rounds: Rounds) {
+  set_time_limit(3m)
+  play(() => {
+    (room, start) = set_up()
+    var plain = start
+    for round in rounds { room.play_round(round, edit plain) }
+  })
+}
+
+// Each of these would be accepted by itself, and most could spoil another.
+const rivals: List<Act> = [
+  Act { person: :cy, step: :on_safeguard(0, 1, :record(:passed)) },
+  Act { person: :ann, step: :on_safeguard(0, 1, :record(:failed)) },
+  Act { person: :bo, step: :on_safeguard(0, 1, :revise(2)) },
+  Act { person: :ann, step: :on_safeguard(0, 1, :withdraw) },
+  Act { person: :bo, step: :on_failure(0, :propose(3)) },
+  Act { person: :cy, step: :on_failure(0, :rate(5, 2)) },
+  Act { person: :bo, step: :on_failure(0, :reword(:rust)) },
+  Act { person: :ann, step: :on_failure(0, :retire) },
+  Act { person: :ann, step: :assign(:cy, Duties {}) },
+]
+
+test "any two rival acts end as if one had come first" {
+  set_time_limit(3m)
+  pair = [copy rivals[each(0..rivals.size)], copy rivals[each(0..rivals.size)]]
+  play(() => {
+    (room, start) = set_up()
+    var plain = start
+    room.play_round(pair, edit plain)
+  })
+}

@@ -1,10 +1,13 @@
-import calls { Edit }
+import calls { Edit, Seen }
 import test_tabs { css }
 import server/scenarios
 import ../share/details { ReviewDetails }
 import ./account { joined }
+import ./crew { Crew, clamp }
+import ./failures
 import ./main { play }
 import ./reviews
+import ./safeguards
 
 test "the older entries start where the newest fifty end" with scenarios, test_tabs {
   play(() => {
@@ -20,5 +23,39 @@ test "the older entries start where the newest fifty end" with scenarios, test_t
     expect newest.size == 50 and newest[49].starts_with("Product: v2 ")
     tab.click("Older entries")
     expect tab.texts(css(".summary")) == ["ann changed the settings", "ann started the review"]
+  })
+}
+
+// The rules cover an entry's kind and its failure. Only its words say which safeguard it's about.
+test "each entry says what was done, in the words of its day" with scenarios {
+  play(() => {
+    crew = Crew()
+    for title in ["Glare", "Rust"] { _ = crew.list(title) }
+    number = crew.list_rated("Leak", 5, 4)
+    (first, second) = (crew.propose(number, 3), crew.propose(number, 2))
+    crew.verify(second, :failed)
+    crew.revise(second, clamp(1))
+    crew.verify(second, :passed)
+    crew.lena.send(Server.safeguards.withdraw(crew.id, first, Seen.of(1)))
+    crew.reword(number, "Drip")
+    seen = Seen.of(crew.summary(number).details)
+    crew.lena.send(Server.failures.retire(crew.id, number, seen, "Designed out"))
+    crew.lena.send(Server.failures.restore(crew.id, number))
+
+    design = "Safeguard: Spring clamp\nTest: Open the door 500 times\nExpected likelihood:"
+    entries = crew.rosa.send(Server.history.of_failure(crew.id, number)).reversed()
+    expect entries.map(it => "{it.author} {it.event.summary} ({it.event.detail})") == [
+      "Emil listed F3 (Failure: Leak)",
+      "Rosa rated F3: seriousness 5, likelihood 4 ()",
+      "Emil proposed S3.1 ({design} 3 Occasional)",
+      "Emil proposed S3.2 ({design} 2 Remote)",
+      "Vera recorded that S3.2 failed its test (Report 7)",
+      "Emil edited S3.2, which cancelled its test result ({design} 1 Improbable)",
+      "Vera recorded that S3.2 passed its test (Report 7)",
+      "Lena withdrew S3.1 ()",
+      "Emil reworded F3 (Failure: Drip)",
+      "Lena retired F3 (Designed out)",
+      "Lena restored F3 ()",
+    ]
   })
 }

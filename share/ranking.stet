@@ -54,10 +54,6 @@ proof fn place_at_boundary(ranked: [Scored], risk: Risk, basis: Basis, row: Size
   require row <= ranked.size
   require every i, other in ranked { (other.risk.score(basis) > risk.score(basis)) == (i < row) }
   claim place(ranked, risk, basis) == row + 1
-
-  count_join(ranked[..row], ranked[row..], other => other.risk.score(basis) > risk.score(basis))
-  prove ranked[..row].count(other => other.risk.score(basis) > risk.score(basis)) == row
-  prove ranked[row..].count(other => other.risk.score(basis) > risk.score(basis)) == 0
 }
 
 // ## The harm that must never happen

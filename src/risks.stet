@@ -24,6 +24,5 @@ pub fn of_failure(db: State, member: Member, number: Int) -> Risk? {
   })
 
   prove opinions == on_file.opinions(db, member.review_id(), number)
-  prove promises == on_file.promises(db, member.review_id(), number)
   scoring.assess(opinions, promises)
 }

@@ -31,6 +31,7 @@ Each review is of one product, and has its own team. A person can have several d
 - A promise that nobody has verified never lowers proven risk.
 - Promised risk also counts the safeguards that are waiting for a test. It's never above proven risk.
 - No safeguard ever lowers seriousness.
+- Each ranking has every failure that's rated and isn't retired.
 
 ### Safeguards
 - A safeguard has to promise a lower likelihood than the panel's, when that promise is made or changed.
@@ -38,11 +39,14 @@ Each review is of one product, and has its own team. A person can have several d
 - Only its author can edit a safeguard, so nobody verifies words that they wrote.
 - Editing a safeguard cancels its verification. Nothing else removes a test result, except a newer test.
 - A result is recorded only for the safeguard as the verifier saw it, and only in the verifier's own name.
+- A withdrawn safeguard takes no more changes, so it can't be brought back.
 
 ### The record
 - Nobody outside a review's team can see or change what's in it.
 - Each reviewer has one rating of a failure. Nobody else can change it, and nobody can remove it.
+- A rating is recorded only for the failure's wording as the reviewer saw it.
 - Failures and safeguards are never deleted.
+- A retired failure, with its ratings and safeguards, takes no changes until it's restored.
 - Every change to a failure, a rating or a safeguard is in the history, in the name of whoever made it. The history is never changed.
 - A review always has a lead.
 
@@ -53,8 +57,8 @@ Each review is of one product, and has its own team. A person can have several d
 - Each review has a highest acceptable score, which is 9 unless a lead chooses another. A failure is over the limit when its proven score is above that.
 - A safeguard needs a test plan, and a result needs evidence. A safeguard can be tested again, and its latest result decides.
 - Saving a safeguard without changing it isn't an edit.
-- A withdrawn safeguard counts in neither ranking, and can't be brought back.
-- Retiring a failure takes a reason. It then leaves the rankings and the totals, and takes no changes until it's restored. It stays in the register and the spreadsheet.
+- A withdrawn safeguard counts in neither ranking.
+- Retiring a failure takes a reason. It then leaves the rankings and the totals. It stays in the register and the spreadsheet.
 - When someone leaves the team or loses a duty, their ratings, safeguards and test results still count.
 - Only another lead can relieve a lead. An admin can't appoint one, so a review's only lead is urged to name a second.
 - Only a review's leads see the email address of someone who asks to join. Someone who is declined or removed can ask again.

@@ -14,34 +14,49 @@ It needs no settings and no data. Create an account with the code that `stet run
 
 ## What's proved
 
-For every change that the server can make (src/rules.stet):
+For every change that the server can make (src/rules.stet). Each is also checked as the change is saved.
 - A test result is recorded only by a verifier who isn't the safeguard's author, and only in their own name.
 - Only its author can edit a safeguard. That cancels its test result, and nothing else removes one but a newer test.
+- When a promise is made or changed, it's below the panel's likelihood.
+- A safeguard's revision goes up with every change. A failure's goes up when it's reworded, and only then.
+- A withdrawn safeguard never changes again. Nor do a retired failure, its ratings and its safeguards, until it's restored.
 - Only its reviewer can change a rating. No rating, failure or safeguard is ever deleted.
-- Once a review has been started, only a lead can change its team or its settings, or retire a failure. No lead can step down by themselves.
-- Each change to a failure, a rating or a safeguard adds to that review's history, in the name of whoever made it, and no entry is ever changed. What an entry says is only tested.
+- Every review has a lead, from the change that starts it. After that, only a lead can change its team or its settings, answer a request to join, or retire a failure. No lead can step down by themselves.
+- Each change to a failure, a rating or a safeguard adds an entry to that review's history, of the right kind, about that failure, and in the name of whoever made it. No entry is ever changed. An entry's words, which say which safeguard it's about, are only tested.
+- Each private row belongs to the review that it's saved under.
 
-For any ratings and safeguards (share/scoring.stet and share/ranking.stet):
+Those proofs don't cover rows that another release saved. Before a new build starts on such rows, it checks two things of them: that each review has a lead, and that each private row belongs to its review.
+
+For what people submit (src/verification.stet and src/ratings.stet):
+- A result is accepted only if it names the safeguard's current revision, and it's saved with the outcome and evidence that were sent. A rating is accepted only if it names the failure's current revision.
+
+That the page sends the revision that the person saw is only tested.
+
+For the scores (share/scoring.stet, src/risks.stet and src/register.stet):
 - A score is the highest seriousness times a likelihood, and the panel's likelihood is the middle one. No safeguard lowers seriousness.
 - Proven risk takes the lowest likelihood among the panel's and the verified safeguards'. Promised risk also counts the untested ones, and is never higher.
-- With no verified safeguard, proven risk is never below the panel's score.
-- A ranking has each failure that it's given once, with the highest score first.
+- The scores that the server sends for the rankings, the register and a failure's own screen come from all of that failure's saved ratings and safeguards, and no others.
+- Proven risk is below the panel's score only if one of that failure's safeguards passed its latest test, and isn't withdrawn.
 
-Finding the ratings, safeguards and failures to give to those functions is only tested, and so is showing their answers.
+For the rankings (src/rankings.stet and share/ranking.stet):
+- The server refuses them to everyone outside the team, and to nobody on it.
+- They have each failure that's rated and isn't retired, once, and no others.
+- The highest score comes first, then the more serious failure, and then the one with the lower number.
+- A failure's place is the number of its row, unless it ties with the row above and shares that one's place.
 
-It's also proved that a query can look inside a review's saved failures, ratings, safeguards and history only on behalf of someone on its team. The proofs take Stet's store on trust.
+It's also proved that a query can look inside a review's saved failures, ratings, safeguards and history only on behalf of someone on its team, and that the team's roster shows its applicants only to a lead. The proofs take Stet's store and sign-in on trust, and say nothing of a call that panics, which saves nothing.
 
 ## What's only tested
-- That a safeguard promises less than the panel expects. This is also checked on every change.
-- Every screen, with its rankings, maps and totals, and the spreadsheet, against answers worked out by hand.
-- That people can do what their duties allow, and are told why when they can't.
-- Screens that are out of date, people acting at once, lost replies, crashes and restarts.
-- That no reply tells an applicant, a former member or an admin what a team has done.
+- Every screen, with its rankings, maps, totals and to-do list, and the spreadsheet, against answers worked out by hand. No proof covers how the page shows what it's sent.
+- That people can do what their duties allow, that what they entered is what's saved, and that they're told why when they can't. Generated calls, up to three at once, are compared with a plain model of a review (src/model_check.tests).
+- Screens that are out of date, lost replies, crashes and restarts.
+- People acting at once. With `--thorough`, four races are each tried under 128 seeds, which is a sample of their orders.
+- That no reply tells an applicant, a former member or an admin what a team has done, or tells a teammate who isn't a lead that someone has asked to join.
 
 The app knows accounts, and not people. Someone whose second account is let in could verify their own work, so a lead is shown each newcomer's confirmed email address.
 
 ## The code
-- src/ is the server. Start with rows.stet and state.stet for what's saved, and access.stet for who may do what.
+- src/ is the server. Start with rows.stet and state.stet for what's saved, and access.stet for who may do what. on_file.stet has the terms in which claims speak of saved rows.
 - share/ has the scoring and the types that both sides use, and site/ is the page.
 - saved/ records the layout of the saved types. Run `stet accept` after changing them.
 

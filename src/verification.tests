@@ -224,3 +224,25 @@ test "a retired failure takes no rating, safeguard or result until it's restored
     expect crew.scores(1) == [20, 10, 10]
   })
 }
+
+test "a pass doesn't lower the score of what its failure is later reworded into" {
+  play(() => {
+    crew = Crew()
+    id = crew.propose(crew.list_rated("Label peels", 1, 4), 1)
+    crew.verify(id, :passed)
+    crew.reword(1, "Battery fire")
+    crew.rate(crew.rosa, 1, 5, 5)
+    expect crew.scores(1) == [25, 25, 5]
+    crew.verify(id, :passed)
+    expect crew.scores(1) == [25, 5, 5]
+  })
+}
+
+test "a late pass doesn't land on a failure that was reworded while it was on its way" {
+  play(() => {
+    (crew, id) = with_promise()
+    late_pass = crew.result(id, :passed)
+    crew.reword(1, "Battery fire")
+    expect crew.vera.send(late_pass) fails e and e.code == "changed_elsewhere"
+  })
+}

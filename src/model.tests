@@ -27,6 +27,7 @@ pub data Fix {
   author: Person,
   likelihood: Level,
   last_test: (Outcome, Person)? = none,
+  is_test_outdated: Bool = false,
   is_withdrawn: Bool = false,
   changes: Int = 0,
 }
@@ -53,6 +54,7 @@ pub fn Model.apply(edit self, act: Act, seen: Model) -> Bool {
     :assign(other, given) => (@assign(person, other, given, seen), 0)
     :on_failure(at, step) => (@faults[at].apply(person, duties, step, seen.faults[at]), at + 1)
     :on_safeguard(at, _, _) if @faults[at].is_retired => return false
+    :on_safeguard(at, _, _) if @faults[at].rewordings != seen.faults[at].rewordings => return false
     :on_safeguard(at, which, step) => {
       (panel, was) = (@faults[at].middle() else 0, seen.faults[at].fixes[which])
       (@faults[at].fixes[which].apply(person, duties, step, panel, was), at + 1)
@@ -125,6 +127,8 @@ fn Fault.reword(edit self, wording: Wording) {
   for edit given in @votes {
     if edit given is some(vote) { vote.is_outdated = true }
   }
+
+  for edit fix in @fixes { fix.is_test_outdated = true }
 }
 
 fn Fix.apply(
@@ -155,6 +159,7 @@ fn Fix.apply(
     :record(outcome) => {
       if not duties.verifier or person == @author or @changes != seen.changes { return :refused }
       @last_test = (outcome, person)
+      @is_test_outdated = false
       outcome.name
     }
   }
@@ -175,7 +180,7 @@ fn Fault.middle(self) -> Int? {
 pub fn Fix.status(self) -> Text {
   if @is_withdrawn { return "withdrawn" }
   (outcome, _) = @last_test else return "promised"
-  if outcome is :passed { "verified" } else { "failed" }
+  if outcome is :failed { "failed" } else if @is_test_outdated { "promised" } else { "verified" }
 }
 
 // The panel's score, the proven one and the promised one.

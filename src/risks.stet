@@ -7,10 +7,13 @@ import ./state { State }
 pub fn of_failure(db: State, member: Member, number: Int) -> Risk? {
   claim on_file.has_risk(db, member.review_id(), number, result)
 
-  // Nobody is told that a failure has been made safer, unless one of its own safeguards has passed.
+  // Nobody is told that a failure has been made safer, unless one of its own safeguards has passed
+  // a test against the words that they're reading.
   claim if result is some(risk) and risk.score(:proven) < risk.score(:panel) {
     any (_, stored) in on_file.safeguard_rows(db, member.review_id(), number) {
-      on_file.inside(stored).last_test?.outcome == :passed
+      on_file.inside(stored).last_test is some(done)
+        and done.outcome is :passed
+        and on_file.failure(db, member.review_id(), number)?.revision == done.failure_revision
         and not on_file.inside(stored).is_withdrawn
     }
   }

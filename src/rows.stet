@@ -23,7 +23,15 @@ pub data Failure {
 
 pub data Rating { details: RatingDetails, failure_revision: Int }
 
-pub data TestResult { outcome: Outcome, evidence: Explanation, verifier_id: Text, at: Moment }
+// A result that was saved without a `failure_revision` is taken to be for the first wording, so that
+// it's never credited to later words.
+pub data TestResult {
+  outcome: Outcome,
+  evidence: Explanation,
+  verifier_id: Text,
+  at: Moment,
+  failure_revision: Int = 1,
+}
 
 // `revision` goes up with every change, so a screen that's out of date can always be told.
 pub data Safeguard {

@@ -157,6 +157,15 @@ pub fn only_others_verify(before: State, after: State, user_id: Str) -> Bool {
   })
 }
 
+pub fn results_are_of_current_words(before: State, after: State) -> Bool {
+  after.safeguards.all_changes(before.safeguards, ((review_id, number, _), old_row, new_row) => {
+    recorded = inside(new_row else return true).last_test else return true
+    if old_row is some(was) and inside(was).last_test == recorded { return true }
+    after.failures.get((review_id, number)) is some(against)
+      and inside(against).revision == recorded.failure_revision
+  })
+}
+
 pub fn edits_cancel_tests(before: State, after: State) -> Bool {
   after.safeguards.all_changes(before.safeguards, (_, old_row, new_row) => {
     (some(was), some(now)) = (old_row, new_row) else return true

@@ -192,6 +192,12 @@ pub State is saved_state.Stored {
     )
     proved require kept_rated_words
 
+    kept_tested_words = tx.keeps_rule(
+      "a test result is for its failure as that's now worded",
+      rules.results_are_of_current_words(before, after),
+    )
+    proved require kept_tested_words
+
     kept_retirements = tx.keeps_rule(
       "a retired failure takes no changes until it's restored",
       rules.retired_failures_are_closed(before, after),

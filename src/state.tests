@@ -264,6 +264,25 @@ test "a rating is of its failure as that's now worded" {
     == rule
 }
 
+test "a test result is for its failure as that's now worded" {
+  rule = "a test result is for its failure as that's now worded"
+  var before = sample()
+  put_failure(edit before, 1, Failure { ..leak, revision: 2 })
+  for failure_revision in [1, 2, 3] {
+    last_test = TestResult {
+      outcome: :passed,
+      evidence: "Dry",
+      verifier_id: "vera",
+      at: Moment.epoch(),
+      failure_revision,
+    }
+
+    tested = Safeguard { ..seal("al", 2), last_test, revision: 2 }
+    broken = broken_on_record("vera", before, db => put_safeguard(edit db, 1, tested))
+    if failure_revision == 2 { expect broken is none } else { expect broken == rule }
+  }
+}
+
 test "a retired failure takes no changes until it's restored" {
   rule = "a retired failure takes no changes until it's restored"
   retired = Failure { ..leak, retired_for: "Same as F7" }

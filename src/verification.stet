@@ -33,10 +33,12 @@ export mutation record(
       and (recorded.outcome, recorded.evidence) == (outcome, evidence)
   }
 
-  saved = access.safeguard_for(db, access.enter(db, user, review_id), safeguard, :verify)
+  member = access.enter(db, user, review_id)
+  saved = access.safeguard_for(db, member, safeguard, :verify)
+  failure_revision = access.failure(db, member, safeguard.failure).revision
   revision.check_unchanged(saved.revision)
 
-  last_test = TestResult { outcome, evidence, verifier_id: user.id, at: tx.now }
+  last_test = TestResult { outcome, evidence, verifier_id: user.id, at: tx.now, failure_revision }
   tested = Safeguard { ..saved, last_test, revision: saved.revision + 1 }
   db.safeguards.put(safeguard.key(review_id), Private(review_id, tested))
   history.record(edit db, edit tx, review_id, event(safeguard, outcome, evidence))

@@ -6,7 +6,7 @@ Where the brief can be read in two ways, the app takes the one that shows more r
 1. **Does a safeguard whose test failed count in the ranking that assumes every promise holds?** Here it doesn't, since that promise is known not to hold. It counts again once it's edited, or passes a new test.
 2. **What's the middle likelihood of an even number of ratings?** Here it's the higher of the two in the middle.
 3. **What are the scales?** Here both run from 1 to 5, so a score runs from 1 to 25.
-4. **Should rewording a failure cancel its ratings and verifications?** Here they stand, since cancelling them would take the failure off both rankings. Its reviewers are asked to confirm their ratings.
+4. **Should rewording a failure cancel its ratings and verifications?** Here its ratings stand, since cancelling them would take it off both rankings, and its reviewers are asked to confirm them. Until they do, the rankings show the old words' score with no mark. Its passed tests stop counting, even for a corrected typo, until a verifier records them again. Its failed tests stand.
 
 ## Rules that must always hold
 
@@ -29,6 +29,7 @@ Each review is of one product, and has its own team. A person can have several d
 - The panel's likelihood is the middle one of its reviewers'.
 - Proven risk uses the lowest likelihood among the panel's and those of the verified safeguards.
 - A promise that nobody has verified never lowers proven risk.
+- A safeguard is verified only while its failure is worded as it was for the test.
 - Promised risk also counts the safeguards that are waiting for a test. It's never above proven risk.
 - No safeguard ever lowers seriousness.
 - Each ranking has every failure that's rated and isn't retired.
@@ -38,7 +39,7 @@ Each review is of one product, and has its own team. A person can have several d
 - Nobody can verify their own safeguard, whatever duties they have.
 - Only its author can edit a safeguard, so nobody verifies words that they wrote.
 - Editing a safeguard cancels its verification. Nothing else removes a test result, except a newer test.
-- A result is recorded only for the safeguard as the verifier saw it, and only in the verifier's own name.
+- A result is recorded only for the safeguard and its failure as the verifier saw them, and only in the verifier's own name.
 - A withdrawn safeguard takes no more changes, so it can't be brought back.
 
 ### The record
@@ -56,6 +57,7 @@ Each review is of one product, and has its own team. A person can have several d
 - Equal scores share a place in a ranking. The more serious failure is shown first, and then the one that was listed first.
 - Each review has a highest acceptable score, which is 9 unless a lead chooses another. A failure is over the limit when its proven score is above that.
 - A safeguard needs a test plan, and a result needs evidence. A safeguard can be tested again, and its latest result decides.
+- A result that was saved before results named their wording is taken to be for its failure's first. So if that failure has ever been reworded, a pass has to be recorded again.
 - Saving a safeguard without changing it isn't an edit.
 - A withdrawn safeguard counts in neither ranking.
 - Retiring a failure takes a reason. It then leaves the rankings and the totals. It stays in the register and the spreadsheet.

@@ -15,7 +15,7 @@ It needs no settings and no data. Create an account with the code that `stet run
 ## What's proved
 
 For every change that the server can make (src/rules.stet). Each is also checked as the change is saved.
-- A test result is recorded only by a verifier who isn't the safeguard's author, and only in their own name.
+- A test result is recorded only by a verifier who isn't the safeguard's author, only in their own name, and for its failure's current wording.
 - Only its author can edit a safeguard. That cancels its test result, and nothing else removes one but a newer test.
 - When a promise is made or changed, it's below the panel's likelihood.
 - A safeguard's revision goes up with every change. A failure's goes up when it's reworded, and only then.
@@ -28,7 +28,7 @@ For every change that the server can make (src/rules.stet). Each is also checked
 Those proofs don't cover rows that another release saved. Before a new build starts on such rows, it checks two things of them: that each review has a lead, and that each private row belongs to its review.
 
 For what people submit (src/verification.stet and src/ratings.stet):
-- A result is accepted only if it names the safeguard's current revision, and it's saved with the outcome and evidence that were sent. A rating is accepted only if it names the failure's current revision.
+- A result is accepted only if it names the current revisions of the safeguard and its failure, and it's saved with the outcome and evidence that were sent. A rating is accepted only if it names the failure's current revision.
 
 That the page sends the revision that the person saw is only tested.
 
@@ -36,7 +36,7 @@ For the scores (share/scoring.stet, src/risks.stet and src/register.stet):
 - A score is the highest seriousness times a likelihood, and the panel's likelihood is the middle one. No safeguard lowers seriousness.
 - Proven risk takes the lowest likelihood among the panel's and the verified safeguards'. Promised risk also counts the untested ones, and is never higher.
 - The scores that the server sends for the rankings, the register and a failure's own screen come from all of that failure's saved ratings and safeguards, and no others.
-- Proven risk is below the panel's score only if one of that failure's safeguards passed its latest test, and isn't withdrawn.
+- Proven risk is below the panel's score only if one of that failure's safeguards passed its latest test, against the failure's current wording, and isn't withdrawn.
 
 For the rankings (src/rankings.stet and share/ranking.stet):
 - The server refuses them to everyone outside the team, and to nobody on it.

@@ -8,3 +8,6 @@ pub data SafeguardId { failure: Int, number: Int }
 pub fn SafeguardId.code(self) -> Text { "S{@failure}.{@number}" }
 
 pub fn SafeguardId.key(self, review_id: Str) -> (Text, Int, Int) { (review_id, @failure, @number) }
+
+// Says just how a safeguard and its failure's wording stood when someone looked at them.
+pub data Revisions { failure: Int, safeguard: Int }

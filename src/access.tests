@@ -6,7 +6,7 @@ import ../share/codes { SafeguardId }
 import ../share/details { FailureDetails, RatingDetails, ReviewDetails, SafeguardDetails }
 import ../share/duties { Duties }
 import ./account { joined, mailed_code, signed_in }
-import ./crew { Crew, clamp, every_duty, recruit }
+import ./crew { Crew, as_proposed, clamp, every_duty, recruit }
 import ./failures
 import ./main { play }
 import ./people { invited }
@@ -152,7 +152,7 @@ fn work_on_failure(lead: TestClient, colleague: TestClient, id: Str, name: Str) 
   seal = SafeguardDetails { title: "{name} seal", test_plan: "{name} soak", likelihood: 2 }
   safeguard = lead.send(Server.safeguards.propose(id, number, seal))
   _ = lead.send(Server.safeguards.revise(id, safeguard, Edit.of(seal, seal)))
-  colleague.send(Server.verification.record(id, safeguard, Seen.of(1), :passed, "{name} report"))
+  colleague.send(Server.verification.record(id, safeguard, as_proposed(), :passed, "{name} report"))
   spare = lead.send(Server.safeguards.propose(id, number, seal))
-  lead.send(Server.safeguards.withdraw(id, spare, Seen.of(1)))
+  lead.send(Server.safeguards.withdraw(id, spare, as_proposed()))
 }

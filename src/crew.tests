@@ -2,7 +2,7 @@
 import calls { Edit, ExportCall, Seen }
 import test_tabs { BrowserTab }
 import server/scenarios { TestClient }
-import ../share/codes { SafeguardId }
+import ../share/codes { Revisions, SafeguardId }
 import ../share/details { FailureDetails, Outcome, RatingDetails, ReviewDetails, SafeguardDetails }
 import ../share/duties { Duties }
 import ../share/scoring { Basis }
@@ -105,9 +105,14 @@ pub fn Crew.safeguard(self, id: SafeguardId) -> ShownSafeguard {
   @dossier(@lena, id.failure).safeguards[id.number - 1]
 }
 
+pub fn Crew.seen(self, id: SafeguardId) -> Seen<Revisions> { Seen.of(@safeguard(id).revisions) }
+
+// What's seen of a safeguard that has just been proposed, against a failure's first wording.
+pub fn as_proposed() -> Seen<Revisions> { Seen.of(Revisions { failure: 1, safeguard: 1 }) }
+
 // The call that would record a test of the safeguard as it is now.
 pub fn Crew.result(self, id: SafeguardId, outcome: Outcome) -> ExportCall<()> {
-  Server.verification.record(@id, id, Seen.of(@safeguard(id).revision), outcome, "Report 7")
+  Server.verification.record(@id, id, @seen(id), outcome, "Report 7")
 }
 
 pub fn Crew.verify(self, id: SafeguardId, outcome: Outcome) { @vera.send(@result(id, outcome)) }

@@ -36,7 +36,7 @@ test "each entry says what was done, in the words of its day" with scenarios {
     crew.verify(second, :failed)
     crew.revise(second, clamp(1))
     crew.verify(second, :passed)
-    crew.lena.send(Server.safeguards.withdraw(crew.id, first, Seen.of(1)))
+    crew.lena.send(Server.safeguards.withdraw(crew.id, first, crew.seen(first)))
     crew.reword(number, "Drip")
     seen = Seen.of(crew.summary(number).details)
     crew.lena.send(Server.failures.retire(crew.id, number, seen, "Designed out"))

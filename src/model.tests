@@ -54,7 +54,8 @@ pub fn Model.apply(edit self, act: Act, seen: Model) -> Bool {
     :assign(other, given) => (@assign(person, other, given, seen), 0)
     :on_failure(at, step) => (@faults[at].apply(person, duties, step, seen.faults[at]), at + 1)
     :on_safeguard(at, _, _) if @faults[at].is_retired => return false
-    :on_safeguard(at, _, _) if @faults[at].rewordings != seen.faults[at].rewordings => return false
+    :on_safeguard(at, _, :withdraw | :record(_))
+      if @faults[at].rewordings != seen.faults[at].rewordings => return false
     :on_safeguard(at, which, step) => {
       (panel, was) = (@faults[at].middle() else 0, seen.faults[at].fixes[which])
       (@faults[at].fixes[which].apply(person, duties, step, panel, was), at + 1)

@@ -123,7 +123,7 @@ fn Room.send_to_safeguard(
   shown: ShownSafeguard,
   step: SafeguardStep,
 ) -> Reply {
-  seen = Seen.of(shown.revision)
+  seen = Seen.of(shown.revisions)
   match step {
     :revise(level) => {
       change = Edit.of(shown.details, clamp(level))

@@ -45,14 +45,17 @@ pub spec fn opinions(db: State, review_id: Text, number: Int) -> [Opinion] {
   })
 }
 
-pub spec fn promises(db: State, review_id: Text, number: Int) -> [Promise] {
+pub spec fn promises(db: State, review_id: Text, number: Int, against: Failure) -> [Promise] {
   safeguard_rows(db, review_id, number).map(((_, stored)) => {
-    Promise { likelihood: inside(stored).details.likelihood, status: inside(stored).status() }
+    Promise {
+      likelihood: inside(stored).details.likelihood,
+      status: inside(stored).status(against),
+    }
   })
 }
 
 // `risk` comes from all of this failure's saved ratings and safeguards, and from no others.
-pub spec fn has_risk(db: State, review_id: Text, number: Int, risk: Risk?) -> Bool {
+pub spec fn has_risk(db: State, review_id: Text, number: Int, saved: Failure, risk: Risk?) -> Bool {
   opaque
 
   claim if result {
@@ -61,7 +64,7 @@ pub spec fn has_risk(db: State, review_id: Text, number: Int, risk: Risk?) -> Bo
 
   panel = opinions(db, review_id, number)
   known = risk else return panel.size == 0
-  scoring.follows_from(known, panel, promises(db, review_id, number))
+  scoring.follows_from(known, panel, promises(db, review_id, number, saved))
 }
 
 // A likelihood is below the panel's if at least half of the panel expects worse.

@@ -66,7 +66,7 @@ spec fn are_open_risks(scored: [Scored], db: State, review_id: Text) -> Bool {
     on_file.failure(db, review_id, shown.number) is some(saved)
       and saved.retired_for is none
       and saved.details.title == shown.title
-      and on_file.has_risk(db, review_id, shown.number, shown.risk)
+      and on_file.has_risk(db, review_id, shown.number, saved, shown.risk)
   }
 
   none_is_missing = every (key, stored) in on_file.failure_rows(db, review_id) {

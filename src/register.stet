@@ -1,6 +1,6 @@
 // What the page is told about a review's failures.
 import server/backend { User }
-import ../share/codes { SafeguardId }
+import ../share/codes { Revisions, SafeguardId }
 import ../share/details { FailureDetails, Outcome, RatingDetails, SafeguardDetails }
 import ../share/scoring { Risk, Status }
 import ./access { FailureAction, Member, SafeguardAction }
@@ -19,7 +19,7 @@ pub data FailureSummary {
   safeguards: List<Status>,
 }
 
-// `is_outdated` says that the failure has been reworded since.
+// Here and in a test, `is_outdated` says that the failure has been reworded since.
 pub data ShownRating {
   key reviewer_id: Text,
   reviewer: Text,
@@ -28,13 +28,19 @@ pub data ShownRating {
   is_outdated: Bool,
 }
 
-pub data ShownTest { outcome: Outcome, evidence: Text, verifier: Text, at: Moment }
+pub data ShownTest {
+  outcome: Outcome,
+  evidence: Text,
+  verifier: Text,
+  at: Moment,
+  is_outdated: Bool,
+}
 
 pub data ShownSafeguard {
   id: SafeguardId,
   details: SafeguardDetails,
   author: Text,
-  revision: Int,
+  revisions: Revisions,
   status: Status,
   last_test: ShownTest?,
   is_mine: Bool,
@@ -63,7 +69,10 @@ pub fn summaries(db: State, member: Member) -> List<FailureSummary> {
 }
 
 export query dossier(user: User, db: State, review_id: Text, number: Int) -> Dossier {
-  claim if succeeds { on_file.has_risk(db, review_id, number, result.summary.risk) }
+  claim if succeeds {
+    on_file.failure(db, review_id, number) is some(saved)
+      and is_summary(result.summary, db, review_id, number, saved)
+  }
 
   member = access.enter(db, user, review_id)
   compile(db, member, number, access.failure(db, member, number))
@@ -91,8 +100,8 @@ fn summarize(db: State, member: Member, number: Int, failure: Failure) -> Failur
     details: failure.details,
     revision: failure.revision,
     retired_for: failure.retired_for,
-    risk: risks.of_failure(db, member, number),
-    safeguards: access.safeguards(db, member, number).map(((_, saved)) => saved.status()),
+    risk: risks.of_failure(db, member, number, failure),
+    safeguards: access.safeguards(db, member, number).map(((_, saved)) => saved.status(failure)),
   }
 }
 
@@ -116,13 +125,14 @@ fn shown_safeguards(
     id,
     details: saved.details,
     author: account.name_of(db, saved.author_id),
-    revision: saved.revision,
-    status: saved.status(),
+    revisions: Revisions { failure: failure.revision, safeguard: saved.revision },
+    status: saved.status(failure),
     last_test: saved.last_test.map(it => ShownTest {
       outcome: it.outcome,
       evidence: it.evidence,
       verifier: account.name_of(db, it.verifier_id),
       at: it.at,
+      is_outdated: it.failure_revision != failure.revision,
     }),
     is_mine: saved.author_id == member.id,
     allowed: SafeguardAction.all.filter(it => member.safeguard_refusal(failure, saved, it) is none),
@@ -148,5 +158,5 @@ pub spec fn is_summary(
   summary.number == number
     and summary.details == saved.details
     and (summary.retired_for is none) == (saved.retired_for is none)
-    and on_file.has_risk(db, review_id, number, summary.risk)
+    and on_file.has_risk(db, review_id, number, saved, summary.risk)
 }

@@ -2,10 +2,11 @@
 import ../share/scoring { Opinion, Promise, Risk }
 import ./access { Member }
 import ./on_file
+import ./rows { Failure }
 import ./state { State }
 
-pub fn of_failure(db: State, member: Member, number: Int) -> Risk? {
-  claim on_file.has_risk(db, member.review_id(), number, result)
+pub fn of_failure(db: State, member: Member, number: Int, failure: Failure) -> Risk? {
+  claim on_file.has_risk(db, member.review_id(), number, failure, result)
 
   // Nobody is told that a failure has been made safer, unless one of its own safeguards has passed
   // a test against the words that they're reading.
@@ -13,7 +14,7 @@ pub fn of_failure(db: State, member: Member, number: Int) -> Risk? {
     any (_, stored) in on_file.safeguard_rows(db, member.review_id(), number) {
       on_file.inside(stored).last_test is some(done)
         and done.outcome is :passed
-        and on_file.failure(db, member.review_id(), number)?.revision == done.failure_revision
+        and done.failure_revision == failure.revision
         and not on_file.inside(stored).is_withdrawn
     }
   }
@@ -23,7 +24,7 @@ pub fn of_failure(db: State, member: Member, number: Int) -> Risk? {
   })
 
   promises = access.safeguards(db, member, number).map(((_, safeguard)) => {
-    Promise { likelihood: safeguard.details.likelihood, status: safeguard.status() }
+    Promise { likelihood: safeguard.details.likelihood, status: safeguard.status(failure) }
   })
 
   prove opinions == on_file.opinions(db, member.review_id(), number)

@@ -23,8 +23,8 @@ pub data Failure {
 
 pub data Rating { details: RatingDetails, failure_revision: Int }
 
-// A result that was saved without a `failure_revision` is taken to be for the first wording, so that
-// it's never credited to later words.
+// A result that was saved without a `failure_revision` is taken to be for the first wording, so
+// that it's never credited to later words.
 pub data TestResult {
   outcome: Outcome,
   evidence: Explanation,
@@ -42,15 +42,21 @@ pub data Safeguard {
   last_test: TestResult? = none,
 }
 
-pub fn Safeguard.status(self) -> Status {
-  claim (result is :verified) == (not @is_withdrawn and @last_test?.outcome == :passed)
-  claim (result is :promised) == (not @is_withdrawn and @last_test is none)
+// A pass vouches only for the words that its verifier read, so a rewording leaves it waiting for
+// another. A failed test stands, or a rewording would bring its promise back.
+pub fn Safeguard.status(self, against: Failure) -> Status {
+  spec is_current = @last_test?.failure_revision == against.revision
+  spec has_passed = @last_test?.outcome == :passed
+  claim (result is :verified) == (not @is_withdrawn and has_passed and is_current)
+  claim (result is :promised)
+    == (not @is_withdrawn and (@last_test is none or (has_passed and not is_current)))
 
   if @is_withdrawn { return :withdrawn }
-  match @last_test?.outcome {
-    none => :promised
-    some(:passed) => :verified
-    some(:failed) => :failed
+  done = @last_test else return :promised
+  match done.outcome {
+    :passed if done.failure_revision == against.revision => :verified
+    :passed => :promised
+    :failed => :failed
   }
 }
 

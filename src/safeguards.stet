@@ -2,7 +2,7 @@
 import calls { Edit, Seen }
 import server/backend { Tx, User }
 import server/private_rows { Private }
-import ../share/codes { SafeguardId }
+import ../share/codes { Revisions, SafeguardId }
 import ../share/details { SafeguardDetails }
 import ../share/scales { Level, Scale }
 import ../share/scoring
@@ -10,7 +10,7 @@ import ./access { Member }
 import ./history
 import ./on_file
 import ./risks
-import ./rows { Event, EventKind, Safeguard }
+import ./rows { Event, EventKind, Failure, Safeguard }
 import ./state { State }
 
 export mutation propose(
@@ -22,8 +22,8 @@ export mutation propose(
   details: SafeguardDetails,
 ) -> SafeguardId {
   member = access.enter(db, user, review_id)
-  _ = access.failure_for(db, member, failure, :propose)
-  check_is_lower(db, member, failure, details.likelihood)
+  against = access.failure_for(db, member, failure, :propose)
+  check_is_lower(db, member, failure, against, details.likelihood)
   id = SafeguardId { failure, number: db.safeguards.count_under((review_id, failure)) + 1 }
   db.safeguards.insert(
     id.key(review_id),
@@ -51,7 +51,8 @@ export mutation revise(
   details = change.over(saved.details)
   if details == saved.details { return details }
   if details.likelihood != saved.details.likelihood {
-    check_is_lower(db, member, safeguard.failure, details.likelihood)
+    against = access.failure(db, member, safeguard.failure)
+    check_is_lower(db, member, safeguard.failure, against, details.likelihood)
   }
 
   revised = Safeguard { ..saved, details, last_test: none, revision: saved.revision + 1 }
@@ -73,20 +74,22 @@ export mutation withdraw(
   edit tx: Tx,
   review_id: Text,
   safeguard: SafeguardId,
-  revision: Seen<Int>,
+  seen: Seen<Revisions>,
 ) {
-  saved = access.safeguard_for(db, access.enter(db, user, review_id), safeguard, :withdraw)
-  revision.check_unchanged(saved.revision)
+  member = access.enter(db, user, review_id)
+  saved = access.safeguard_for(db, member, safeguard, :withdraw)
+  against = access.failure(db, member, safeguard.failure)
+  seen.check_unchanged(Revisions { failure: against.revision, safeguard: saved.revision })
   withdrawn = Safeguard { ..saved, is_withdrawn: true, revision: saved.revision + 1 }
   summary = "withdrew {safeguard.code()}"
   db.safeguards.put(safeguard.key(review_id), Private(review_id, withdrawn))
   history.record(edit db, edit tx, review_id, event(:withdrawn, safeguard, summary, ""))
 }
 
-fn check_is_lower(db: State, member: Member, failure: Int, promised: Level) {
+fn check_is_lower(db: State, member: Member, failure: Int, against: Failure, promised: Level) {
   claim succeeds == on_file.is_below_panel(db, member.review_id(), failure, promised)
 
-  risk = risks.of_failure(db, member, failure) else fail calls.invalid(
+  risk = risks.of_failure(db, member, failure, against) else fail calls.invalid(
     "The panel has to rate this failure first, so that there's a likelihood to lower."
   )
   proof scoring.below_the_middle(

@@ -2,7 +2,7 @@
 import calls { Seen }
 import server/backend { Tx, User }
 import server/private_rows { Private }
-import ../share/codes { SafeguardId }
+import ../share/codes { Revisions, SafeguardId }
 import ../share/details { Explanation, Outcome }
 import ./access
 import ./history
@@ -10,8 +10,8 @@ import ./on_file
 import ./rows { Event, Safeguard, TestResult }
 import ./state { State }
 
-// A new result takes the place of an earlier one, which stays in the history. `revision` is the
-// safeguard's as the verifier saw it, so a result can't land on a design that they didn't test, or
+// A new result takes the place of an earlier one, which stays in the history. `seen` is what
+// the verifier saw, so a result can't land on a design or a failure that they didn't test, or
 // replace a result that they haven't read.
 export mutation record(
   user: User,
@@ -19,13 +19,14 @@ export mutation record(
   edit tx: Tx,
   review_id: Text,
   safeguard: SafeguardId,
-  revision: Seen<Int>,
+  seen: Seen<Revisions>,
   outcome: Outcome,
   evidence: Explanation,
 ) {
   claim if succeeds {
     on_file.safeguard(old db, review_id, safeguard) is some(was)
-      and was.revision == revision.value
+      and was.revision == seen.value.safeguard
+      and on_file.failure(db, review_id, safeguard.failure)?.revision == seen.value.failure
       and on_file.safeguard(db, review_id, safeguard) is some(now)
       and now == Safeguard { ..was, last_test: now.last_test, revision: now.revision }
       and now.revision > was.revision
@@ -36,7 +37,7 @@ export mutation record(
   member = access.enter(db, user, review_id)
   saved = access.safeguard_for(db, member, safeguard, :verify)
   failure_revision = access.failure(db, member, safeguard.failure).revision
-  revision.check_unchanged(saved.revision)
+  seen.check_unchanged(Revisions { failure: failure_revision, safeguard: saved.revision })
 
   last_test = TestResult { outcome, evidence, verifier_id: user.id, at: tx.now, failure_revision }
   tested = Safeguard { ..saved, last_test, revision: saved.revision + 1 }

@@ -5,7 +5,8 @@ import test_tabs { css }
 import server/scenarios { becomes_true, kill, start, wait }
 import ../share/details { SafeguardDetails }
 import ../share/duties { Duties }
-import ./crew { Crew, clamp, every_duty }
+import ./agenda
+import ./crew { Crew, as_proposed, clamp, every_duty }
 import ./main { play }
 import ./safeguards
 import ./failures
@@ -90,7 +91,7 @@ test "the latest test decides, and a failed safeguard counts in neither score" {
     expect crew.scores(1) == [20, 20, 15]
     crew.verify(id, :passed)
     expect crew.scores(1) == [20, 15, 15]
-    crew.emil.send(Server.safeguards.withdraw(crew.id, id, Seen.of(crew.safeguard(id).revision)))
+    crew.emil.send(Server.safeguards.withdraw(crew.id, id, crew.seen(id)))
     expect crew.scores(1) == [20, 20, 20]
   })
 }
@@ -145,7 +146,7 @@ test "a late pass or withdrawal doesn't bury a failed test that its sender never
     late_pass = crew.result(id, :passed)
     crew.add("Vik", Duties { verifier: true }).send(crew.result(id, :failed))
     expect crew.vera.send(late_pass) fails e and e.code == "changed_elsewhere"
-    expect crew.emil.send(Server.safeguards.withdraw(crew.id, id, Seen.of(1))) fails e
+    expect crew.emil.send(Server.safeguards.withdraw(crew.id, id, as_proposed())) fails e
       and e.code == "changed_elsewhere"
   })
 }
@@ -165,7 +166,7 @@ test "when an edit races a pass, the edited safeguard is never left verified" (_
       expect crew.scores(1) == [20, 20, 5] and replies[1].status() == 200
       was_first = replies[0].status() == 200
       expect was_first or replies[0].text_at("code") == "changed_elsewhere"
-      expect crew.safeguard(id).revision == if was_first { 3 } else { 2 }
+      expect crew.safeguard(id).revisions.safeguard == if was_first { 3 } else { 2 }
     })
   })
 }
@@ -181,7 +182,7 @@ test "a result is recorded once, whatever the network does" with test_tabs {
     lab.click("Record result")
     wait(45s)
     expect lab.is_visible("Verified") and not lab.is_visible("Record result")
-    expect crew.safeguard(id).revision == 2
+    expect crew.safeguard(id).revisions.safeguard == 2
   })
 }
 
@@ -244,5 +245,30 @@ test "a late pass doesn't land on a failure that was reworded while it was on it
     late_pass = crew.result(id, :passed)
     crew.reword(1, "Battery fire")
     expect crew.vera.send(late_pass) fails e and e.code == "changed_elsewhere"
+  })
+}
+
+test "a verifier is asked to test again after a rewording, and is shown the new words"
+    with test_tabs {
+  play(() => {
+    (crew, id) = with_promise()
+    crew.verify(id, :passed)
+    crew.verify(crew.propose(1, 1), :failed)
+    crew.reword(1, "Battery fire")
+    expect crew.scores(1) == [20, 20, 10]  // The failed test still stands.
+    expect crew.vera.send(Server.agenda.mine(crew.id)).jobs.map(job => copy job.code) == ["S1.1"]
+    expect crew.vera.get("/worksheets/{crew.id}")
+      .contains("Awaiting test (tested before its failure was reworded),Vera,Report 7")
+
+    lab = crew.open(crew.vera, "/failures/1")
+    caveat = "Tested before the failure was reworded"
+    expect lab.texts(css(".safeguard .badge")) == ["Awaiting test", caveat, "Test failed", caveat]
+    lab.click("Record a test of S1.1")
+    expect lab.has_text(css("dialog"), "Battery fire")
+    lab.click("Passed")
+    lab.type("Evidence", "No fire")
+    lab.click("Record result")
+    expect lab.texts(css(".safeguard .badge")) == ["Verified", "Test failed", caveat]
+    expect crew.scores(1) == [20, 10, 10]
   })
 }

@@ -78,6 +78,12 @@ fn score_cells(failure: FailureSummary) -> List<Text> {
 
 fn safeguard_cells(safeguard: ShownSafeguard) -> List<Text> {
   (details, last_test) = (safeguard.details, safeguard.last_test)
+  caveat = if last_test?.is_outdated == true {
+    " (tested before its failure was reworded)"
+  } else {
+    ""
+  }
+
   [
     safeguard.id.code(),
     details.title,
@@ -85,7 +91,7 @@ fn safeguard_cells(safeguard: ShownSafeguard) -> List<Text> {
     details.test_plan,
     "{details.likelihood}",
     safeguard.author,
-    safeguard.status.label,
+    "{safeguard.status.label}{caveat}",
     last_test?.verifier else "",
     last_test?.evidence else "",
     if last_test is some(done) { "{done.at}" } else { "" },

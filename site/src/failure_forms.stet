@@ -39,7 +39,7 @@ pub view RewordForm(review_id: Text, failure: FailureSummary, on.close) {
       }
     >
       <p class="muted">
-        "Its ratings and safeguards stay. If you mean a different failure, list a new one."
+        "Its ratings and safeguards stay, but any that's verified will have to be verified again. If you mean a different failure, list a new one."
       </p>
       <FailureFields draft={edit @draft}/>
       <FormButtons submit="Save" on.cancel={on.close()}/>

@@ -1,11 +1,11 @@
 // One failure, with all that the team has said and done about it.
 import icons { Icon }
 import ../../share/codes { failure_code }
-import ../../share/details { FailureDetails }
 import ../../src/failures
 import ../../src/history
 import ../../src/register { Dossier }
 import ../../src/reviews
+import ./failure_facts { CauseAndHarm }
 import ./failure_forms { RetireForm, RewordForm }
 import ./panel { Panel }
 import ./review_layout { ReviewLayout }
@@ -77,16 +77,4 @@ view Heading(review_id: Text, dossier: Dossier) {
   if @is_retiring {
     <RetireForm review_id={review_id} failure={@failure} on.close={@is_retiring = false}/>
   }
-}
-
-view CauseAndHarm(details: FailureDetails) {
-  if details.cause.is_blank() and details.harm.is_blank() { return }
-  <dl class="columns facts">
-    if not details.cause.is_blank() {
-      <div><dt>"Cause"</dt><dd class="typed">{details.cause}</dd></div>
-    }
-    if not details.harm.is_blank() {
-      <div><dt>"Harm"</dt><dd class="typed">{details.harm}</dd></div>
-    }
-  </dl>
 }

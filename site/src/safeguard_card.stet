@@ -2,6 +2,7 @@
 import calls
 import locale
 import widgets/dialog
+import ../../share/details { FailureDetails }
 import ../../share/scales { Level, Scale }
 import ../../share/scoring { Risk }
 import ../../src/register { ShownSafeguard, ShownTest }
@@ -10,7 +11,12 @@ import ./badges { StatusBadge }
 import ./safeguard_forms { RevisionForm }
 import ./test_form { TestForm }
 
-pub view SafeguardCard(review_id: Text, safeguard: ShownSafeguard, risk: Risk) {
+pub view SafeguardCard(
+  review_id: Text,
+  safeguard: ShownSafeguard,
+  against: FailureDetails,
+  risk: Risk,
+) {
   live details = safeguard.details
 
   <article class="card stack safeguard" class.withdrawn={safeguard.status is :withdrawn}>
@@ -33,7 +39,7 @@ pub view SafeguardCard(review_id: Text, safeguard: ShownSafeguard, risk: Risk) {
     if safeguard.is_mine and safeguard.status is :promised {
       <small class="muted">"This is your safeguard, so someone else has to verify it."</small>
     }
-    <Actions review_id={review_id} safeguard={safeguard} risk={risk}/>
+    <Actions review_id={review_id} safeguard={safeguard} against={against} risk={risk}/>
   </article>
 }
 
@@ -44,16 +50,19 @@ fn expectation(likelihood: Level, risk: Risk) -> Text {
 }
 
 view TestReport(report: ShownTest) {
-  <div class="result outcome-{report.outcome.name}">
+  <div class="result outcome-{report.outcome.name}" class.outdated={report.is_outdated}>
     <p class="typed">{report.evidence}</p>
     <small class="muted">
       "{report.verifier} recorded that it {report.outcome.name} · {locale.date_time(report.at)}"
     </small>
+    if report.is_outdated {
+      <p><span class="badge warning">"Tested before the failure was reworded"</span></p>
+    }
   </div>
 }
 
-view Actions(review_id: Text, safeguard: ShownSafeguard, risk: Risk) {
-  live decision = calls.deciding_on(safeguard.revision)
+view Actions(review_id: Text, safeguard: ShownSafeguard, against: FailureDetails, risk: Risk) {
+  live decision = calls.deciding_on(safeguard.revisions)
   live code = safeguard.id.code()
   var is_revising = false
   var is_testing = false
@@ -100,6 +109,7 @@ view Actions(review_id: Text, safeguard: ShownSafeguard, risk: Risk) {
     <TestForm
       review_id={review_id}
       safeguard={safeguard}
+      against={against}
       seen={@decision.seen}
       on.close={@is_testing = false}
     />

@@ -22,7 +22,12 @@ pub view SafeguardList(review_id: Text, dossier: Dossier) {
     if dossier.safeguards.is_empty() { <p class="empty">{why_none(@risk)}</p> }
     if @risk is some(risk) {
       for safeguard in dossier.safeguards key safeguard.id.number {
-        <SafeguardCard review_id={review_id} safeguard={safeguard} risk={risk}/>
+        <SafeguardCard
+          review_id={review_id}
+          safeguard={safeguard}
+          against={dossier.summary.details}
+          risk={risk}
+        />
       }
       if @is_proposing {
         <ProposalForm

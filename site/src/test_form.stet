@@ -1,13 +1,21 @@
 // The form in which a verifier records a test.
 import calls { Seen }
-import ../../share/details { Outcome }
+import ../../share/codes { Revisions }
+import ../../share/details { FailureDetails, Outcome }
 import ../../share/scales { Scale }
 import ../../src/register { ShownSafeguard }
 import ../../src/verification
+import ./failure_facts { FailureFacts }
 import ./form_parts { FormButtons, FormDialog }
 import ./layout { LongField }
 
-pub view TestForm(review_id: Text, safeguard: ShownSafeguard, seen: Seen<Int>, on.close) {
+pub view TestForm(
+  review_id: Text,
+  safeguard: ShownSafeguard,
+  against: FailureDetails,
+  seen: Seen<Revisions>,
+  on.close,
+) {
   live details = safeguard.details
 
   <FormDialog title="Test of “{@details.title}”" on.close={on.close()}>
@@ -17,6 +25,7 @@ pub view TestForm(review_id: Text, safeguard: ShownSafeguard, seen: Seen<Int>, o
         on.close()
       }
     >
+      <FailureFacts details={against}/>
       <dl class="stack facts">
         if not @details.design.is_blank() {
           <div><dt>"How it works"</dt><dd class="typed">{@details.design}</dd></div>

@@ -1,7 +1,7 @@
 import sim
 import tasks
 import test_tabs { css }
-import server/scenarios
+import server/scenarios { wait }
 import ../share/duties { Duties }
 import ./crew { Crew }
 import ./main { play }
@@ -107,5 +107,20 @@ test "reviewers who rate at the same moment all count" (_seed: sim.Seed) {
       _ = tasks.map_index(3, i => crew.rate(panel[i], number, i + 2, i + 1))
       expect crew.scores(number) == [8, 8, 8] and crew.dossier(crew.lena, number).ratings.size == 3
     })
+  })
+}
+
+test "a reviewer is stopped if the failure was reworded while their screen stood open"
+    with test_tabs {
+  play(() => {
+    crew = Crew()
+    tab = crew.open(crew.rosa, "/failures/{crew.list("Label peels")}")
+    crew.reword(1, "Battery fire")
+    wait(15s)
+    tab.click("Rate this failure")
+    tab.click("1 Negligible")
+    tab.click("2 Remote")
+    tab.click("Save rating")
+    expect crew.scores(1).is_empty() and tab.has_text(css("dialog"), "changed since")
   })
 }

@@ -1,0 +1,97 @@
+// Each decision that's made on a failure's screen, against each change that should give its maker
+// pause. No proof covers what the page sends as seen, so give a new decision a case here.
+import test_tabs { BrowserTab, css }
+import server/scenarios { wait }
+import ../share/codes { SafeguardId }
+import ./crew { Crew, clamp }
+import ./history
+import ./main { play }
+
+with scenarios
+
+type Decision = rate | retire | record | withdraw
+type Change = reworded | edited
+type Timing = before_the_form | in_the_form | on_the_way
+
+const safeguard = SafeguardId { failure: 1, number: 1 }
+
+table depends_on(decision: Decision, change: Change) -> Bool {
+  _                    | :reworded => true
+  :record or :withdraw | :edited   => true
+  _                    | _         => false
+}
+
+fn Decision.open_screen(self, crew: Crew) -> BrowserTab {
+  match self {
+    :rate => crew.open(crew.rosa, "/failures/1")
+    :record => crew.open(crew.vera, "/failures/1")
+    :retire | :withdraw => crew.open(crew.lena, "/failures/1")
+  }
+}
+
+// Does all but the last press, and returns that button's label.
+fn Decision.prepare(self, tab: BrowserTab) -> Text {
+  match self {
+    :rate => {
+      tab.click(css("button", showing: "my rating"))
+      tab.click("1 Negligible")
+      "Save rating"
+    }
+    :retire => {
+      tab.click("Retire")
+      tab.type("Why does it no longer apply?", "Harmless")
+      "Retire it"
+    }
+    :record => {
+      tab.click("Record a test of S1.1")
+      tab.click("Passed")
+      tab.type("Evidence", "No flow")
+      "Record result"
+    }
+    :withdraw => {
+      tab.click("Withdraw S1.1")
+      "Withdraw it"
+    }
+  }
+}
+
+fn Change.make(self, crew: Crew) {
+  match self {
+    :reworded => crew.reword(1, "Battery fire")
+    :edited => crew.revise(safeguard, clamp(1))
+  }
+}
+
+fn entry_count(crew: Crew) -> Int { crew.lena.send(Server.history.of_failure(crew.id, 1)).size }
+
+test "a decision is stopped once by a change that bears on it, and by no other" with test_tabs {
+  set_time_limit(3m)
+  decision = Decision.all[each(0..Decision.all.size)]
+  change = Change.all[each(0..Change.all.size)]
+  timing = Timing.all[each(0..Timing.all.size)]
+  play(() => {
+    crew = Crew()
+    _ = crew.propose(crew.list_rated("Free flow", 5, 4), 2)
+    tab = decision.open_screen(crew)
+    with_change = entry_count(crew) + 1
+
+    if timing is :before_the_form { change.make(crew) }
+    wait(15s)
+    last_press = decision.prepare(tab)
+    if timing is :in_the_form { change.make(crew) }
+    wait(15s)
+    if timing is :on_the_way { tab.set_network(:late_request(1s)) }
+    tab.click(last_press)
+    if timing is :on_the_way { change.make(crew) }
+    tab.set_network(:ok)
+    wait(15s)
+
+    if depends_on(decision, change) {
+      expect entry_count(crew) == with_change and tab.screen().contains("changed since")
+      if not tab.is_visible(last_press) { _ = decision.prepare(tab) }
+      tab.click(last_press)
+    }
+
+    expect entry_count(crew) == with_change + 1
+  })
+}

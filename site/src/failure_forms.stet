@@ -1,5 +1,5 @@
 // The forms that list, reword and retire a failure.
-import calls
+import calls { Seen }
 import editing { Draft }
 import router
 import ../../share/details { FailureDetails }
@@ -62,13 +62,16 @@ view FailureFields(edit draft: Draft<FailureDetails>) {
   />
 }
 
-pub view RetireForm(review_id: Text, failure: FailureSummary, on.close) {
-  live decision = calls.deciding_on(failure.details)
-
+pub view RetireForm(
+  review_id: Text,
+  failure: FailureSummary,
+  seen: Seen<FailureDetails>,
+  on.close,
+) {
   <FormDialog title="Retire “{failure.details.title}”?" on.close={on.close()}>
     <form
       on.submit={
-        await Server.failures.retire(review_id, failure.number, @decision.seen, form)
+        await Server.failures.retire(review_id, failure.number, seen, form)
         on.close()
       }
     >

@@ -1,4 +1,5 @@
 // One failure, with all that the team has said and done about it.
+import calls
 import icons { Icon }
 import ../../share/codes { failure_code }
 import ../../src/failures
@@ -43,6 +44,7 @@ view FailureScreen(
 
 view Heading(review_id: Text, dossier: Dossier) {
   live failure = dossier.summary
+  live decision = calls.deciding_on(dossier.summary.details)
   var is_rewording = false
   var is_retiring = false
 
@@ -75,6 +77,11 @@ view Heading(review_id: Text, dossier: Dossier) {
     <RewordForm review_id={review_id} failure={@failure} on.close={@is_rewording = false}/>
   }
   if @is_retiring {
-    <RetireForm review_id={review_id} failure={@failure} on.close={@is_retiring = false}/>
+    <RetireForm
+      review_id={review_id}
+      failure={@failure}
+      seen={@decision.seen}
+      on.close={@is_retiring = false}
+    />
   }
 }

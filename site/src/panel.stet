@@ -1,5 +1,6 @@
 // What the reviewers think of one failure.
 import avatar { Avatar }
+import calls
 import ../../share/scales { Level, Scale, levels }
 import ../../src/register { Dossier, ShownRating }
 import ./rating_form { RatingForm }
@@ -7,6 +8,7 @@ import ./rating_form { RatingForm }
 pub view Panel(review_id: Text, dossier: Dossier) {
   live ratings = dossier.ratings
   live mine = @ratings.first_where(rating => rating.is_mine)
+  live decision = calls.deciding_on(dossier.summary.revision)
   var is_rating = false
 
   <section class="stack">
@@ -48,6 +50,7 @@ pub view Panel(review_id: Text, dossier: Dossier) {
         review_id={review_id}
         failure={dossier.summary}
         mine={@mine?.details}
+        seen={@decision.seen}
         on.close={@is_rating = false}
       />
     }

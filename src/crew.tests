@@ -63,6 +63,13 @@ pub fn Crew.reword(self, number: Int, title: Str) {
   _ = @emil.send(Server.failures.reword(@id, number, change))
 }
 
+// The calls that would retire and restore the failure as it is now.
+pub fn Crew.retiring(self, number: Int, reason: Str) -> ExportCall<()> {
+  Server.failures.retire(@id, number, Seen.of(@summary(number).details), reason)
+}
+
+pub fn Crew.restoring(self, number: Int) -> ExportCall<()> { Server.failures.restore(@id, number) }
+
 pub fn Crew.dossier(self, person: TestClient, number: Int) -> Dossier {
   person.send(Server.register.dossier(@id, number))
 }

@@ -1,7 +1,7 @@
 import sim
 import tasks
 import test_tabs { css }
-import server/scenarios
+import server/scenarios { wait }
 import ../share/duties { Duties }
 import ./crew { Crew }
 import ./main { play }
@@ -96,5 +96,32 @@ test "failures that are listed at the same moment get different numbers" (_seed:
 
     expect numbers.sorted() == [1, 2, 3]
     for i, number in numbers { expect crew.summary(number).details.title == "Leak {i}" }
+  })
+}
+
+test "a failure isn't retired over a rating that the lead never saw" with test_tabs {
+  play(() => {
+    crew = Crew()
+    tab = crew.open(crew.lena, "/failures/{crew.list_rated("Leak", 1, 1)}")
+    tab.click("Retire")
+    tab.type("Why does it no longer apply?", "Harmless")
+    crew.rate(crew.rosa, 1, 5, 5)
+    wait(15s)
+    tab.click("Retire it")
+    expect crew.summary(1).retired_for is none
+  })
+}
+
+test "a late retirement or restoration doesn't undo a newer one" {
+  play(() => {
+    crew = Crew()
+    liv = crew.add("Liv", Duties { lead: true })
+    late_retiring = crew.retiring(crew.list("Leak"), "Harmless")
+    liv.send(crew.retiring(1, "Same as F7"))
+    late_restoring = crew.restoring(1)
+    liv.send(crew.restoring(1))
+    expect crew.lena.send(late_retiring) fails e and e.code == "changed_elsewhere"
+    liv.send(crew.retiring(1, "Designed out"))
+    expect crew.lena.send(late_restoring) fails e and e.code == "changed_elsewhere"
   })
 }

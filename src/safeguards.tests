@@ -1,5 +1,5 @@
 import test_tabs { css }
-import server/scenarios
+import server/scenarios { wait }
 import ./crew { Crew, clamp, every_duty }
 import ./main { play }
 
@@ -72,5 +72,20 @@ test "only an engineer proposes, only the author edits, and a lead can also with
     expect crew.vera.send(withdrawing) fails e and e.kind is :forbidden
     crew.lena.send(withdrawing)
     expect crew.emil.send(revising) fails e and e.message == "This safeguard has been withdrawn."
+  })
+}
+
+test "an edit doesn't cancel a failed test that its author never saw" with test_tabs {
+  play(() => {
+    crew = Crew()
+    id = crew.propose(crew.list_rated("Free flow", 5, 4), 1)
+    tab = crew.open(crew.emil, "/failures/1")
+    tab.click("Edit S1.1")
+    tab.type("Safeguard", "Spring clamp.")
+    crew.verify(id, :failed)
+    wait(15s)
+    tab.click("Save")
+    expect crew.scores(1) == [20, 20, 20]
+    expect tab.has_text(css("dialog .alert"), "failed") and tab.has_text(css("dialog"), "Report 7")
   })
 }

@@ -1,29 +1,33 @@
 // Each decision that's made on a failure's screen, against each change that should give its maker
 // pause. No proof covers what the page sends as seen, so give a new decision a case here.
 import test_tabs { BrowserTab, css }
-import server/scenarios { wait }
+import server/scenarios { TestClient, wait }
 import ../share/codes { SafeguardId }
+import ../share/duties { Duties }
 import ./crew { Crew, clamp }
 import ./history
 import ./main { play }
 
 with scenarios
 
-type Decision = rate | retire | record | withdraw
-type Change = reworded | edited
+type Decision = rate | retire | revise | record | withdraw
+type Change = reworded | rated | edited | failed
 type Timing = before_the_form | in_the_form | on_the_way
 
 const safeguard = SafeguardId { failure: 1, number: 1 }
 
 table depends_on(decision: Decision, change: Change) -> Bool {
-  _                    | :reworded => true
-  :record or :withdraw | :edited   => true
-  _                    | _         => false
+  _       | :reworded => true
+  :retire | _         => true
+  :rate   | _         => false
+  _       | :rated    => false
+  _       | _         => true
 }
 
 fn Decision.open_screen(self, crew: Crew) -> BrowserTab {
   match self {
     :rate => crew.open(crew.rosa, "/failures/1")
+    :revise => crew.open(crew.emil, "/failures/1")
     :record => crew.open(crew.vera, "/failures/1")
     :retire | :withdraw => crew.open(crew.lena, "/failures/1")
   }
@@ -42,6 +46,11 @@ fn Decision.prepare(self, tab: BrowserTab) -> Text {
       tab.type("Why does it no longer apply?", "Harmless")
       "Retire it"
     }
+    :revise => {
+      tab.click("Edit S1.1")
+      tab.type("Safeguard", "Steel clamp")
+      "Save"
+    }
     :record => {
       tab.click("Record a test of S1.1")
       tab.click("Passed")
@@ -55,10 +64,12 @@ fn Decision.prepare(self, tab: BrowserTab) -> Text {
   }
 }
 
-fn Change.make(self, crew: Crew) {
+fn Change.make(self, crew: Crew, raj: TestClient) {
   match self {
     :reworded => crew.reword(1, "Battery fire")
+    :rated => crew.rate(raj, 1, 5, 5)
     :edited => crew.revise(safeguard, clamp(1))
+    :failed => crew.verify(safeguard, :failed)
   }
 }
 
@@ -71,18 +82,19 @@ test "a decision is stopped once by a change that bears on it, and by no other" 
   timing = Timing.all[each(0..Timing.all.size)]
   play(() => {
     crew = Crew()
+    raj = crew.add("Raj", Duties { reviewer: true })
     _ = crew.propose(crew.list_rated("Free flow", 5, 4), 2)
     tab = decision.open_screen(crew)
     with_change = entry_count(crew) + 1
 
-    if timing is :before_the_form { change.make(crew) }
+    if timing is :before_the_form { change.make(crew, raj) }
     wait(15s)
     last_press = decision.prepare(tab)
-    if timing is :in_the_form { change.make(crew) }
+    if timing is :in_the_form { change.make(crew, raj) }
     wait(15s)
     if timing is :on_the_way { tab.set_network(:late_request(1s)) }
     tab.click(last_press)
-    if timing is :on_the_way { change.make(crew) }
+    if timing is :on_the_way { change.make(crew, raj) }
     tab.set_network(:ok)
     wait(15s)
 

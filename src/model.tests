@@ -36,6 +36,7 @@ pub data Fault {
   author: Person,
   wording: Wording,
   rewordings: Int = 0,
+  changes: Int = 0,  // to it, its votes or its fixes
   is_retired: Bool = false,
   votes: List<Vote?> = [none, none, none],  // by person
   fixes: List<Fix> = [],
@@ -48,22 +49,37 @@ type Effect = refused | unchanged | done(Text)
 
 // Returns whether the act is accepted. `seen` is what was on its person's screen.
 pub fn Model.apply(edit self, act: Act, seen: Model) -> Bool {
+  if @is_out_of_date(act.step, seen) { return false }
   (person, duties) = (act.person, @duties[Int(act.person)])
   (effect, number) = match act.step {
     :list(wording) => (@list(person, duties, wording), @faults.size)
     :assign(other, given) => (@assign(person, other, given, seen), 0)
     :on_failure(at, step) => (@faults[at].apply(person, duties, step, seen.faults[at]), at + 1)
     :on_safeguard(at, _, _) if @faults[at].is_retired => return false
-    :on_safeguard(at, _, :withdraw | :record(_))
-      if @faults[at].rewordings != seen.faults[at].rewordings => return false
     :on_safeguard(at, which, step) => {
-      (panel, was) = (@faults[at].middle() else 0, seen.faults[at].fixes[which])
-      (@faults[at].fixes[which].apply(person, duties, step, panel, was), at + 1)
+      panel = @faults[at].middle() else 0
+      (@faults[at].fixes[which].apply(person, duties, step, panel), at + 1)
     }
   }
 
-  if effect is :done(kind) { @history.push("{person.name} {kind} {number}") }
+  if effect is :done(kind) {
+    @history.push("{person.name} {kind} {number}")
+    if number > 0 { @faults[number - 1].changes += 1 }
+  }
+
   effect is not :refused
+}
+
+// Nobody settles the fate of a failure or a safeguard without having seen all that was done to it.
+fn Model.is_out_of_date(self, step: Step, seen: Model) -> Bool {
+  match step {
+    :on_failure(at, :retire | :restore) => @faults[at].changes != seen.faults[at].changes
+    :on_safeguard(at, which, _) => {
+      (now, was) = (@faults[at], seen.faults[at])
+      now.rewordings != was.rewordings or now.fixes[which].changes != was.fixes[which].changes
+    }
+    else => false
+  }
 }
 
 fn Model.list(edit self, author: Person, duties: Duties, wording: Wording) -> Effect {
@@ -97,7 +113,7 @@ fn Fault.apply(
       :done("reworded")
     }
     :retire => {
-      if not duties.lead or @wording != seen.wording { return :refused }
+      if not duties.lead { return :refused }
       @is_retired = true
       :done("retired")
     }
@@ -138,14 +154,12 @@ fn Fix.apply(
   duties: Duties,
   step: SafeguardStep,
   panel: Int,
-  seen: Fix,
 ) -> Effect {
   if @is_withdrawn { return :refused }
   is_own = person == @author and duties.engineer
   kind: Text = match step {
     :revise(likelihood) => {
       if not is_own { return :refused }
-      if @likelihood != seen.likelihood { return :refused }
       if @likelihood == likelihood { return :unchanged }
       if likelihood >= panel { return :refused }
       @likelihood = likelihood
@@ -153,12 +167,12 @@ fn Fix.apply(
       "revised"
     }
     :withdraw => {
-      if not (is_own or duties.lead) or @changes != seen.changes { return :refused }
+      if not (is_own or duties.lead) { return :refused }
       @is_withdrawn = true
       "withdrawn"
     }
     :record(outcome) => {
-      if not duties.verifier or person == @author or @changes != seen.changes { return :refused }
+      if not duties.verifier or person == @author { return :refused }
       @last_test = (outcome, person)
       @is_test_outdated = false
       outcome.name

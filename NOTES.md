@@ -40,12 +40,14 @@ Each review is of one product, and has its own team. A person can have several d
 - Only its author can edit a safeguard, so nobody verifies words that they wrote.
 - Editing a safeguard cancels its verification. Nothing else removes a test result, except a newer test.
 - A result is recorded only for the safeguard and its failure as the verifier saw them, and only in the verifier's own name.
+- A safeguard is edited or withdrawn only by someone who has seen its latest result, and its failure's wording.
 - A withdrawn safeguard takes no more changes, so it can't be brought back.
 
 ### The record
 - Nobody outside a review's team can see or change what's in it.
 - Each reviewer has one rating of a failure. Nobody else can change it, and nobody can remove it.
 - A rating is recorded only for the failure's wording as the reviewer saw it.
+- A failure is retired or restored only by a lead who has seen all that's been done to it.
 - Failures and safeguards are never deleted.
 - A retired failure, with its ratings and safeguards, takes no changes until it's restored.
 - Every change to a failure, a rating or a safeguard is in the history, in the name of whoever made it. The history is never changed.

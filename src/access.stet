@@ -1,9 +1,9 @@
 // Who may see and do what. Queries and mutations get their rows from these functions, and don't
 // test the user themselves.
-import calls
+import calls { Seen }
 import server/backend { User }
 import server/private_rows { Private, Reader }
-import ../share/codes { SafeguardId }
+import ../share/codes { Revisions, SafeguardId }
 import ../share/duties { Duties, Duty }
 import ./on_file
 import ./rows { Failure, JoinRequest, Rating, Review, Safeguard, Seat }
@@ -182,13 +182,19 @@ pub fn safeguards(db: State, member: Member, number: Int) -> List<(SafeguardId, 
   })
 }
 
-// Returns the safeguard if the member may do `action` to it.
+// Returns the safeguard if the member may do `action` to it, and has seen it as it is.
 pub fn safeguard_for(
   db: State,
   member: Member,
   id: SafeguardId,
+  seen: Seen<Revisions>,
   action: SafeguardAction,
 ) -> Safeguard {
+  claim if succeeds {
+    on_file.safeguard(db, member.review_id(), id)?.revision == seen.value.safeguard
+      and on_file.failure(db, member.review_id(), id.failure)?.revision == seen.value.failure
+  }
+
   against = failure(db, member, id.failure)
   stored = db.safeguards.get(id.key(member.review_id()))
     else fail calls.not_found("This failure has no such safeguard.")
@@ -197,6 +203,7 @@ pub fn safeguard_for(
     fail calls.forbidden(reason)
   }
 
+  seen.check_unchanged(Revisions { failure: against.revision, safeguard: saved.revision })
   saved
 }
 

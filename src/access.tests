@@ -91,7 +91,7 @@ fn try_edits(outsider: TestClient, review_id: Str) {
   _ = outsider.post_call(Server.reset.set_password("a-guess", "another-password"))
   safeguard = SafeguardId { failure: 1, number: 1 }
   _ = outsider.post_call(
-    Server.safeguards.revise(review_id, safeguard, Edit.of(clamp(2), clamp(1)))
+    Server.safeguards.revise(review_id, safeguard, as_proposed(), Edit.of(clamp(2), clamp(1)))
   )
 }
 
@@ -144,14 +144,14 @@ fn work_on_failure(lead: TestClient, colleague: TestClient, id: Str, name: Str) 
   details = FailureDetails { title: "{name} leak" }
   number = lead.send(Server.failures.add(id, details))
   _ = lead.send(Server.failures.reword(id, number, Edit.of(details, details)))
-  lead.send(Server.failures.retire(id, number, Seen.of(details), "{name} duplicate"))
-  lead.send(Server.failures.restore(id, number))
+  lead.send(Server.failures.retire(id, number, Seen.of(1), "{name} duplicate"))
+  lead.send(Server.failures.restore(id, number, Seen.of(2)))
   rating: RatingDetails? = RatingDetails { seriousness: 5, likelihood: 4, reason: "{name} reason" }
   _ = lead.send(Server.ratings.rate(id, number, Seen.of(1), Edit.of(none, rating)))
 
   seal = SafeguardDetails { title: "{name} seal", test_plan: "{name} soak", likelihood: 2 }
   safeguard = lead.send(Server.safeguards.propose(id, number, seal))
-  _ = lead.send(Server.safeguards.revise(id, safeguard, Edit.of(seal, seal)))
+  _ = lead.send(Server.safeguards.revise(id, safeguard, as_proposed(), Edit.of(seal, seal)))
   colleague.send(Server.verification.record(id, safeguard, as_proposed(), :passed, "{name} report"))
   spare = lead.send(Server.safeguards.propose(id, number, seal))
   lead.send(Server.safeguards.withdraw(id, spare, as_proposed()))

@@ -65,10 +65,12 @@ pub fn Crew.reword(self, number: Int, title: Str) {
 
 // The calls that would retire and restore the failure as it is now.
 pub fn Crew.retiring(self, number: Int, reason: Str) -> ExportCall<()> {
-  Server.failures.retire(@id, number, Seen.of(@summary(number).details), reason)
+  Server.failures.retire(@id, number, Seen.of(@dossier(@lena, number).change_count), reason)
 }
 
-pub fn Crew.restoring(self, number: Int) -> ExportCall<()> { Server.failures.restore(@id, number) }
+pub fn Crew.restoring(self, number: Int) -> ExportCall<()> {
+  Server.failures.restore(@id, number, Seen.of(@dossier(@lena, number).change_count))
+}
 
 pub fn Crew.dossier(self, person: TestClient, number: Int) -> Dossier {
   person.send(Server.register.dossier(@id, number))
@@ -105,7 +107,9 @@ pub fn Crew.propose(self, number: Int, likelihood: Int) -> SafeguardId {
 }
 
 pub fn Crew.revise(self, id: SafeguardId, details: SafeguardDetails) {
-  _ = @emil.send(Server.safeguards.revise(@id, id, Edit.of(@safeguard(id).details, details)))
+  _ = @emil.send(
+    Server.safeguards.revise(@id, id, @seen(id), Edit.of(@safeguard(id).details, details))
+  )
 }
 
 pub fn Crew.safeguard(self, id: SafeguardId) -> ShownSafeguard {
@@ -144,8 +148,6 @@ pub fn busy_crew() -> Crew {
   _ = crew.list_rated("Leak", 3, 3)
   _ = crew.list("Rust")
   _ = crew.propose(crew.list_rated("Old clamp", 5, 5), 1)
-  crew.lena.send(
-    Server.failures.retire(crew.id, 7, Seen.of(crew.summary(7).details), "Designed out")
-  )
+  crew.lena.send(crew.retiring(7, "Designed out"))
   crew
 }

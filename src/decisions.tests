@@ -75,7 +75,7 @@ fn Change.make(self, crew: Crew, raj: TestClient) {
 
 fn entry_count(crew: Crew) -> Int { crew.lena.send(Server.history.of_failure(crew.id, 1)).size }
 
-test "a decision is stopped once by a change that bears on it, and by no other" with test_tabs {
+test "a decision is held up by a change that bears on it, and by no other" with test_tabs {
   set_time_limit(3m)
   decision = Decision.all[each(0..Decision.all.size)]
   change = Change.all[each(0..Change.all.size)]
@@ -100,6 +100,14 @@ test "a decision is stopped once by a change that bears on it, and by no other" 
 
     if depends_on(decision, change) {
       expect entry_count(crew) == with_change and tab.screen().contains("changed since")
+
+      // A form that has merged in its author's edit from another tab stops a save to say that too.
+      if decision is :revise and change is :edited and timing is :in_the_form {
+        tab.click(last_press)
+        expect entry_count(crew) == with_change
+        wait(1s)
+      }
+
       if not tab.is_visible(last_press) { _ = decision.prepare(tab) }
       tab.click(last_press)
     }

@@ -54,17 +54,27 @@ export mutation retire(
   edit tx: Tx,
   review_id: Text,
   number: Int,
-  seen: Seen<FailureDetails>,
+  change_count: Seen<Int>,
   reason: Explanation,
 ) {
-  saved = access.failure_for(db, access.enter(db, user, review_id), number, :retire)
-  seen.check_unchanged(saved.details)
+  member = access.enter(db, user, review_id)
+  saved = access.failure_for(db, member, number, :retire)
+  change_count.check_unchanged(history.change_count(db, member, number))
   db.failures.put((review_id, number), Private(review_id, Failure { ..saved, retired_for: reason }))
   history.record(edit db, edit tx, review_id, event(:retired, number, reason))
 }
 
-export mutation restore(user: User, edit db: State, edit tx: Tx, review_id: Text, number: Int) {
-  saved = access.failure_for(db, access.enter(db, user, review_id), number, :restore)
+export mutation restore(
+  user: User,
+  edit db: State,
+  edit tx: Tx,
+  review_id: Text,
+  number: Int,
+  change_count: Seen<Int>,
+) {
+  member = access.enter(db, user, review_id)
+  saved = access.failure_for(db, member, number, :restore)
+  change_count.check_unchanged(history.change_count(db, member, number))
   db.failures.put((review_id, number), Private(review_id, Failure { ..saved, retired_for: none }))
   history.record(edit db, edit tx, review_id, event(:restored, number, ""))
 }

@@ -52,12 +52,12 @@ test "only its author or a lead rewords a failure, and only a lead retires one" 
     crew = Crew()
     was = crew.summary(crew.list("Free flow")).details
     rewording = Server.failures.reword(crew.id, 1, Edit.of(was, FailureDetails { title: "Drip" }))
-    retiring = Server.failures.retire(crew.id, 1, Seen.of(was), "Inconvenient")
+    retiring = crew.retiring(1, "Inconvenient")
     expect crew.rosa.send(rewording) fails e and e.kind is :forbidden
     expect crew.emil.send(retiring) fails e and e.kind is :forbidden
     crew.lena.send(retiring)
     expect crew.emil.send(rewording) fails e and e.message.contains("retired")
-    expect crew.emil.send(Server.failures.restore(crew.id, 1)) fails e and e.kind is :forbidden
+    expect crew.emil.send(crew.restoring(1)) fails e and e.kind is :forbidden
   })
 }
 
@@ -77,9 +77,9 @@ test "a failure isn't reworded or retired from a screen that's out of date" {
   play(() => {
     crew = Crew()
     was = crew.summary(crew.list("Free flow")).details
+    retiring = crew.retiring(1, "Same as F7")
     crew.reword(1, "Overdose")
     rewording = Server.failures.reword(crew.id, 1, Edit.of(was, FailureDetails { title: "Drip" }))
-    retiring = Server.failures.retire(crew.id, 1, Seen.of(was), "Same as F7")
     expect crew.lena.send(rewording) fails e and e.code == "changed_elsewhere"
     expect crew.lena.send(retiring) fails e and e.code == "changed_elsewhere"
   })

@@ -33,6 +33,12 @@ export query of_failure(user: User, db: State, review_id: Text, number: Int) -> 
   newest_first.to_list().filter_map(((key, stored)) => shown(db, member, key.1, stored))
 }
 
+// Every change to a failure, its ratings or its safeguards adds an entry about it. So while this
+// count stays the same, so does all of that.
+pub fn change_count(db: State, member: Member, number: Int) -> Int {
+  db.history.count_by(it => it.failure, (member.review_id(), number))
+}
+
 fn shown(db: State, member: Member, id: Str, stored: Private<Entry>) -> ShownEntry? {
   entry = try member.open(stored)
   ShownEntry { id, at: entry.at, author: account.name_of(db, entry.author_id), event: entry.event }

@@ -4,7 +4,6 @@ import server/scenarios
 import ../share/details { ReviewDetails }
 import ./account { joined }
 import ./crew { Crew, clamp }
-import ./failures
 import ./main { play }
 import ./reviews
 import ./safeguards
@@ -38,9 +37,8 @@ test "each entry says what was done, in the words of its day" with scenarios {
     crew.verify(second, :passed)
     crew.lena.send(Server.safeguards.withdraw(crew.id, first, crew.seen(first)))
     crew.reword(number, "Drip")
-    seen = Seen.of(crew.summary(number).details)
-    crew.lena.send(Server.failures.retire(crew.id, number, seen, "Designed out"))
-    crew.lena.send(Server.failures.restore(crew.id, number))
+    crew.lena.send(crew.retiring(number, "Designed out"))
+    crew.lena.send(crew.restoring(number))
 
     design = "Safeguard: Spring clamp\nTest: Open the door 500 times\nExpected likelihood:"
     entries = crew.rosa.send(Server.history.of_failure(crew.id, number)).reversed()

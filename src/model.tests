@@ -148,13 +148,7 @@ fn Fault.reword(edit self, wording: Wording) {
   for edit fix in @fixes { fix.is_test_outdated = true }
 }
 
-fn Fix.apply(
-  edit self,
-  person: Person,
-  duties: Duties,
-  step: SafeguardStep,
-  panel: Int,
-) -> Effect {
+fn Fix.apply(edit self, person: Person, duties: Duties, step: SafeguardStep, panel: Int) -> Effect {
   if @is_withdrawn { return :refused }
   is_own = person == @author and duties.engineer
   kind: Text = match step {

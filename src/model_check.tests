@@ -101,13 +101,14 @@ fn Room.send(self, act: Act, screen: Screen) -> Reply {
 
 fn Room.send_to_failure(self, person: Person, dossier: Dossier, step: FailureStep) -> Reply {
   (client, number, was) = (@people[Int(person)], dossier.summary.number, dossier.summary.details)
+  seen = Seen.of(dossier.change_count)
   match step {
     :reword(wording) => {
       change = Edit.of(was, FailureDetails { title: wording.name })
       client.post_call(Server.failures.reword(@id, number, change))
     }
-    :retire => client.post_call(Server.failures.retire(@id, number, Seen.of(was), "Designed out"))
-    :restore => client.post_call(Server.failures.restore(@id, number))
+    :retire => client.post_call(Server.failures.retire(@id, number, seen, "Designed out"))
+    :restore => client.post_call(Server.failures.restore(@id, number, seen))
     :rate(seriousness, likelihood) => {
       earlier = dossier.ratings.first_where(it => it.reviewer == person.name)?.details
       change = Edit.of(earlier, some(RatingDetails { seriousness, likelihood }))
@@ -127,7 +128,7 @@ fn Room.send_to_safeguard(
   match step {
     :revise(level) => {
       change = Edit.of(shown.details, clamp(level))
-      client.post_call(Server.safeguards.revise(@id, shown.id, change))
+      client.post_call(Server.safeguards.revise(@id, shown.id, seen, change))
     }
     :withdraw => client.post_call(Server.safeguards.withdraw(@id, shown.id, seen))
     :record(outcome) =>

@@ -5,6 +5,7 @@ import ../share/details { FailureDetails, Outcome, RatingDetails, SafeguardDetai
 import ../share/scoring { Risk, Status }
 import ./access { FailureAction, Member, SafeguardAction }
 import ./account
+import ./history
 import ./on_file
 import ./risks
 import ./rows { Failure }
@@ -51,6 +52,7 @@ pub data ShownSafeguard {
 pub data Dossier {
   summary: FailureSummary,
   author: Text,
+  change_count: Int,
   allowed: List<FailureAction>,
   ratings: List<ShownRating>,
   safeguards: List<ShownSafeguard>,
@@ -86,6 +88,7 @@ fn compile(db: State, member: Member, number: Int, failure: Failure) -> Dossier 
   Dossier {
     summary: summarize(db, member, number, failure),
     author: account.name_of(db, failure.author_id),
+    change_count: history.change_count(db, member, number),
     allowed: FailureAction.all.filter(action => member.failure_refusal(failure, action) is none),
     ratings: shown_ratings(db, member, number, failure),
     safeguards: shown_safeguards(db, member, number, failure),

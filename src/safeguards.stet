@@ -38,16 +38,18 @@ export mutation propose(
   id
 }
 
+// `seen` keeps an edit from cancelling a test result that its author hasn't read.
 export mutation revise(
   user: User,
   edit db: State,
   edit tx: Tx,
   review_id: Text,
   safeguard: SafeguardId,
+  seen: Seen<Revisions>,
   change: Edit<SafeguardDetails>,
 ) -> SafeguardDetails {
   member = access.enter(db, user, review_id)
-  saved = access.safeguard_for(db, member, safeguard, :revise)
+  saved = access.safeguard_for(db, member, safeguard, seen, :revise)
   details = change.over(saved.details)
   if details == saved.details { return details }
   if details.likelihood != saved.details.likelihood {
@@ -76,10 +78,7 @@ export mutation withdraw(
   safeguard: SafeguardId,
   seen: Seen<Revisions>,
 ) {
-  member = access.enter(db, user, review_id)
-  saved = access.safeguard_for(db, member, safeguard, :withdraw)
-  against = access.failure(db, member, safeguard.failure)
-  seen.check_unchanged(Revisions { failure: against.revision, safeguard: saved.revision })
+  saved = access.safeguard_for(db, access.enter(db, user, review_id), safeguard, seen, :withdraw)
   withdrawn = Safeguard { ..saved, is_withdrawn: true, revision: saved.revision + 1 }
   summary = "withdrew {safeguard.code()}"
   db.safeguards.put(safeguard.key(review_id), Private(review_id, withdrawn))

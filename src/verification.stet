@@ -30,14 +30,17 @@ export mutation record(
       and on_file.safeguard(db, review_id, safeguard) is some(now)
       and now == Safeguard { ..was, last_test: now.last_test, revision: now.revision }
       and now.revision > was.revision
+      and was.author_id != user.id
+      and db.seats.row((review_id, user.id))?.duties.verifier == true
       and now.last_test is some(recorded)
       and (recorded.outcome, recorded.evidence) == (outcome, evidence)
+      and (recorded.verifier_id, recorded.at) == (user.id, tx.now)
+      and recorded.failure_revision == seen.value.failure
   }
 
   member = access.enter(db, user, review_id)
-  saved = access.safeguard_for(db, member, safeguard, :verify)
+  saved = access.safeguard_for(db, member, safeguard, seen, :verify)
   failure_revision = access.failure(db, member, safeguard.failure).revision
-  seen.check_unchanged(Revisions { failure: failure_revision, safeguard: saved.revision })
 
   last_test = TestResult { outcome, evidence, verifier_id: user.id, at: tx.now, failure_revision }
   tested = Safeguard { ..saved, last_test, revision: saved.revision + 1 }

@@ -9,7 +9,6 @@ import ./agenda
 import ./crew { Crew, as_proposed, clamp, every_duty }
 import ./main { play }
 import ./safeguards
-import ./failures
 
 with scenarios
 
@@ -39,6 +38,8 @@ test "a passed test lowers proven risk, and an edit puts it back" with test_tabs
     desk.click("Edit S1.1")
     expect desk.has_text(css("dialog .alert"), "cancels its verification")
     desk.type("Safeguard", "Cheaper clamp")
+    desk.click("Save")  // The pass came while his screen was open, so he's stopped once.
+    expect desk.has_text(css("dialog"), "changed since") and crew.scores(1) == [20, 10, 10]
     desk.click("Save")
     expect desk.texts(css(".workings .score")) == ["20", "20", "10"]
     expect crew.lena.send(Server.history.of_failure(crew.id, 1))[..2]
@@ -156,17 +157,19 @@ test "when an edit races a pass, the edited safeguard is never left verified" (_
     simulate(only: [], () => {
       (crew, id) = with_promise()
       passing = crew.result(id, :passed)
-      editing = Server.safeguards.revise(crew.id, id, Edit.of(clamp(2), clamp(1)))
+      editing = Server.safeguards.revise(crew.id, id, crew.seen(id), Edit.of(clamp(2), clamp(1)))
       replies = tasks.map_index(2, i => if i == 0 {
         crew.vera.post_call(passing)
       } else {
         crew.emil.post_call(editing)
       })
 
-      expect crew.scores(1) == [20, 20, 5] and replies[1].status() == 200
-      was_first = replies[0].status() == 200
-      expect was_first or replies[0].text_at("code") == "changed_elsewhere"
-      expect crew.safeguard(id).revisions.safeguard == if was_first { 3 } else { 2 }
+      is_passed = replies[0].status() == 200
+      (winner, loser) = if is_passed { (0, 1) } else { (1, 0) }
+      expect replies[winner].status() == 200
+        and replies[loser].text_at("code") == "changed_elsewhere"
+      expect crew.scores(1) == if is_passed { [20, 10, 10] } else { [20, 20, 5] }
+      expect crew.safeguard(id).revisions.safeguard == 2
     })
   })
 }
@@ -215,12 +218,12 @@ test "a result and its entry in the history are saved once, through crashes and 
 test "a retired failure takes no rating, safeguard or result until it's restored" {
   play(() => {
     (crew, id) = with_promise()
-    crew.lena.send(Server.failures.retire(crew.id, 1, Seen.of(crew.summary(1).details), "Gone"))
+    crew.lena.send(crew.retiring(1, "Gone"))
     expect crew.rate(crew.rosa, 1, 1, 1) fails e and e.message.contains("retired")
     expect crew.propose(1, 1) fails e and e.message.contains("retired")
     expect crew.revise(id, clamp(1)) fails e and e.message.contains("retired")
     expect crew.verify(id, :passed) fails e and e.message.contains("retired")
-    crew.lena.send(Server.failures.restore(crew.id, 1))
+    crew.lena.send(crew.restoring(1))
     crew.verify(id, :passed)
     expect crew.scores(1) == [20, 10, 10]
   })

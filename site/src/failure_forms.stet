@@ -62,12 +62,7 @@ view FailureFields(edit draft: Draft<FailureDetails>) {
   />
 }
 
-pub view RetireForm(
-  review_id: Text,
-  failure: FailureSummary,
-  seen: Seen<FailureDetails>,
-  on.close,
-) {
+pub view RetireForm(review_id: Text, failure: FailureSummary, seen: Seen<Int>, on.close) {
   <FormDialog title="Retire “{failure.details.title}”?" on.close={on.close()}>
     <form
       on.submit={

@@ -44,7 +44,7 @@ view FailureScreen(
 
 view Heading(review_id: Text, dossier: Dossier) {
   live failure = dossier.summary
-  live decision = calls.deciding_on(dossier.summary.details)
+  live decision = calls.deciding_on(dossier.change_count)
   var is_rewording = false
   var is_retiring = false
 
@@ -68,7 +68,7 @@ view Heading(review_id: Text, dossier: Dossier) {
       </button>
     }
     if dossier.allowed.has(:restore) {
-      <button on.click={await Server.failures.restore(review_id, @failure.number)}>
+      <button on.click={await Server.failures.restore(review_id, @failure.number, @decision.seen)}>
         "Restore"
       </button>
     }

@@ -1,15 +1,15 @@
 // One safeguard, with the buttons that the user may press.
 import calls
-import locale
 import widgets/dialog
 import ../../share/details { FailureDetails }
 import ../../share/scales { Level, Scale }
 import ../../share/scoring { Risk }
-import ../../src/register { ShownSafeguard, ShownTest }
+import ../../src/register { ShownSafeguard }
 import ../../src/safeguards
 import ./badges { StatusBadge }
 import ./safeguard_forms { RevisionForm }
 import ./test_form { TestForm }
+import ./test_report { TestReport }
 
 pub view SafeguardCard(
   review_id: Text,
@@ -47,18 +47,6 @@ fn expectation(likelihood: Level, risk: Risk) -> Text {
   level = Scale.likelihood.named(likelihood)
   if likelihood >= risk.panel_likelihood { return "{level}, which is no longer below the panel's" }
   "{level}, for a score of {risk.seriousness * likelihood}"
-}
-
-view TestReport(report: ShownTest) {
-  <div class="result outcome-{report.outcome.name}" class.outdated={report.is_outdated}>
-    <p class="typed">{report.evidence}</p>
-    <small class="muted">
-      "{report.verifier} recorded that it {report.outcome.name} · {locale.date_time(report.at)}"
-    </small>
-    if report.is_outdated {
-      <p><span class="badge warning">"Tested before the failure was reworded"</span></p>
-    }
-  </div>
 }
 
 view Actions(review_id: Text, safeguard: ShownSafeguard, against: FailureDetails, risk: Risk) {
@@ -119,6 +107,7 @@ view Actions(review_id: Text, safeguard: ShownSafeguard, against: FailureDetails
       review_id={review_id}
       safeguard={safeguard}
       risk={risk}
+      seen={@decision.seen}
       on.close={@is_revising = false}
     />
   }

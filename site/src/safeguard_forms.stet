@@ -1,11 +1,14 @@
 // The forms in which an engineer describes a safeguard.
+import calls { Seen }
 import editing { Draft }
+import ../../share/codes { Revisions }
 import ../../share/details { SafeguardDetails }
 import ../../share/scoring { Risk }
 import ../../src/register { ShownSafeguard }
 import ../../src/safeguards
 import ./form_parts { FormButtons, FormDialog, LevelPicker }
 import ./layout { Field, LongField }
+import ./test_report { TestReport }
 
 pub view ProposalForm(review_id: Text, failure: Int, risk: Risk, on.close) {
   var draft = Draft<SafeguardDetails>.blank()
@@ -25,7 +28,13 @@ pub view ProposalForm(review_id: Text, failure: Int, risk: Risk, on.close) {
   </FormDialog>
 }
 
-pub view RevisionForm(review_id: Text, safeguard: ShownSafeguard, risk: Risk, on.close) {
+pub view RevisionForm(
+  review_id: Text,
+  safeguard: ShownSafeguard,
+  risk: Risk,
+  seen: Seen<Revisions>,
+  on.close,
+) {
   var draft = Draft.of(safeguard.details)
 
   <FormDialog title="Edit this safeguard" on.close={on.close()}>
@@ -33,7 +42,7 @@ pub view RevisionForm(review_id: Text, safeguard: ShownSafeguard, risk: Risk, on
       edits={edit @draft}
       key={safeguard.id.number}
       on.submit={
-        await Server.safeguards.revise(review_id, safeguard.id, form)
+        await Server.safeguards.revise(review_id, safeguard.id, seen, form)
         on.close()
       }
     >
@@ -42,6 +51,12 @@ pub view RevisionForm(review_id: Text, safeguard: ShownSafeguard, risk: Risk, on
           "Any change cancels its verification, and it will have to be tested again."
         </p>
       }
+      if safeguard.status is :failed {
+        <p class="alert warning">
+          "Its test failed. Any change cancels that result, and it will count as a promise again."
+        </p>
+      }
+      if safeguard.last_test is some(last_test) { <TestReport report={last_test}/> }
       <SafeguardFields draft={edit @draft} risk={risk}/>
       <FormButtons submit="Save" on.cancel={on.close()}/>
     </form>

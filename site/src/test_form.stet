@@ -8,6 +8,7 @@ import ../../src/verification
 import ./failure_facts { FailureFacts }
 import ./form_parts { FormButtons, FormDialog }
 import ./layout { LongField }
+import ./test_report { TestReport }
 
 pub view TestForm(
   review_id: Text,
@@ -35,6 +36,7 @@ pub view TestForm(
         </div>
         <div><dt>"Test"</dt><dd class="typed">{@details.test_plan}</dd></div>
       </dl>
+      if safeguard.last_test is some(last_test) { <TestReport report={last_test}/> }
       <fieldset name="outcome" class="choices">
         <legend>"Outcome"</legend>
         <OutcomeChoice outcome={:passed} label="Passed" effect="It will count toward proven risk"/>

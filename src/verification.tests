@@ -275,3 +275,16 @@ test "a verifier is asked to test again after a rewording, and is shown the new 
     expect crew.scores(1) == [20, 10, 10]
   })
 }
+
+test "a slip onto Escape doesn't lose a verifier's evidence" with test_tabs {
+  play(() => {
+    (crew, _) = with_promise()
+    lab = crew.open(crew.vera, "/failures/1")
+    lab.click("Record a test of S1.1")
+    lab.type("Evidence", "No flow in 500 openings")
+    lab.press("escape")
+    expect lab.is_visible("Discard what you've entered?")
+    lab.click("Keep editing")
+    expect lab.value("Evidence") == "No flow in 500 openings"
+  })
+}

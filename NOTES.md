@@ -61,6 +61,7 @@ Each review is of one product, and has its own team. A person can have several d
 - A safeguard needs a test plan, and a result needs evidence. A safeguard can be tested again, and its latest result decides.
 - A result that was saved before results named their wording is taken to be for its failure's first. So if that failure has ever been reworded, a pass has to be recorded again.
 - Saving a safeguard without changing it isn't an edit.
+- Escape asks before it closes a form in which anything has been entered. Cancel doesn't ask.
 - A withdrawn safeguard counts in neither ranking.
 - Retiring a failure takes a reason. It then leaves the rankings and the totals. It stays in the register and the spreadsheet.
 - When someone leaves the team or loses a duty, their ratings, safeguards and test results still count.

@@ -3,9 +3,30 @@ import editing { Draft }
 import widgets/dialog
 import ../../share/scales { Level, Scale, levels }
 
-// A click outside doesn't close this, so a slip of the hand can't hide a long entry.
+// A click outside doesn't close this, and Escape asks first, so a slip of the hand can't lose a
+// long entry.
 pub view FormDialog(title: Str, on.close, children: view()) {
-  <dialog.AlertDialog class="form-dialog" aria-label={title} on.close={on.close()}>
+  var is_touched = false
+
+  action escape() {
+    skip if running
+
+    may_close = not @is_touched
+      or await dialog.confirm(
+        "Discard what you've entered?",
+        accept: "Discard",
+        decline: "Keep editing",
+        is_destructive: true,
+      )
+    if may_close { await on.close() }
+  }
+
+  <dialog.AlertDialog
+    class="form-dialog"
+    aria-label={title}
+    on.input={@is_touched = true}
+    on.close={escape()}
+  >
     <h2>{title}</h2>
     children()
   </dialog.AlertDialog>

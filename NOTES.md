@@ -50,7 +50,7 @@ Each review is of one product, and has its own team. A person can have several d
 - A failure is retired or restored only by a lead who has seen all that's been done to it.
 - Failures and safeguards are never deleted.
 - A retired failure, with its ratings and safeguards, takes no changes until it's restored.
-- Every change to a failure, a rating or a safeguard is in the history, in the name of whoever made it. The history is never changed.
+- Every change to the team, the settings, a failure, a rating or a safeguard is in the history, with its time and the name of whoever made it. The history is never changed.
 - A review always has a lead.
 
 ## Other rules that a user would notice

@@ -22,7 +22,7 @@ For every change that the server can make (src/rules.stet). Each is also checked
 - A withdrawn safeguard never changes again. Nor do a retired failure, its ratings and its safeguards, until it's restored.
 - Only its reviewer can change a rating. No rating, failure or safeguard is ever deleted.
 - Every review has a lead, from the change that starts it. After that, only a lead can change its team or its settings, answer a request to join, or retire a failure. No lead can step down by themselves.
-- Each change to a failure, a rating or a safeguard adds an entry to that review's history, of the right kind, about that failure, and in the name of whoever made it. No entry is ever changed. An entry's words, which say which safeguard it's about, are only tested.
+- Each change to the team, the settings, a failure, a rating or a safeguard adds an entry to that review's history. It's of the right kind, about the right failure, and has the time and the account that made it. No entry is ever changed. An entry's words, which say which safeguard or teammate it's about, are only tested, and so is that there's no entry for what didn't happen.
 - Each private row belongs to the review that it's saved under.
 
 Those proofs don't cover rows that another release saved. Before a new build starts on such rows, it checks two things of them: that each review has a lead, and that each private row belongs to its review.

@@ -2,11 +2,13 @@ import calls { Edit, Seen }
 import test_tabs { css }
 import server/scenarios
 import ../share/details { ReviewDetails }
+import ../share/duties { Duties }
 import ./account { joined }
 import ./crew { Crew, clamp }
 import ./main { play }
 import ./reviews
 import ./safeguards
+import ./team
 
 test "the older entries start where the newest fifty end" with scenarios, test_tabs {
   play(() => {
@@ -54,6 +56,20 @@ test "each entry says what was done, in the words of its day" with scenarios {
       "Emil reworded F3 (Failure: Drip)",
       "Lena retired F3 (Designed out)",
       "Lena restored F3 ()",
+    ]
+  })
+}
+
+test "an entry about the team says whose place changed, and to what" with scenarios {
+  play(() => {
+    crew = Crew()
+    crew.assign("Emil", Duties { engineer: true, verifier: true })
+    crew.lena.send(Server.team.remove(crew.id, crew.teammate("Vera").id))
+    entries = crew.rosa.send(Server.history.list(crew.id, none)).entries[..3].reversed()
+    expect entries.map(it => "{it.author} {it.event.summary} ({it.event.detail})") == [
+      "Lena added Vera to the team (Verifier)",
+      "Lena changed the duties of Emil (Engineer, Verifier)",
+      "Lena removed Vera from the team ()",
     ]
   })
 }

@@ -226,6 +226,13 @@ pub fn history_only_grows(before: State, after: State, user_id: Str) -> Bool {
   })
 }
 
+pub fn entries_are_dated(before: State, after: State, now: Moment) -> Bool {
+  after.history.all_changes(
+    before.history,
+    (_, _, new_row) => inside(new_row else return true).at == now,
+  )
+}
+
 pub fn changes_are_recorded(before: State, after: State) -> Bool {
   after.failures.all_changes(before.failures, (key, _, _) => has_new_entry(before, after, key.0))
     and after.ratings.all_changes(
@@ -240,6 +247,16 @@ pub fn changes_are_recorded(before: State, after: State) -> Bool {
 
 fn has_new_entry(before: State, after: State, review_id: Str) -> Bool {
   after.history.count_under(review_id) > before.history.count_under(review_id)
+}
+
+// The entry that starts a review also stands for its founder's seat.
+pub fn entries_fit_reviews(before: State, after: State) -> Bool {
+  after.reviews.all_changes(before.reviews, (review_id, _, _) => {
+    adds_entry_about(before, after, review_id, none, :settings)
+  })
+    and after.seats.all_changes(before.seats, ((review_id, _), _, _) => {
+      not before.reviews.has(review_id) or adds_entry_about(before, after, review_id, none, :team)
+    })
 }
 
 // A change that does several things needs an entry for each.
@@ -274,10 +291,20 @@ pub fn entries_fit_safeguards(before: State, after: State) -> Bool {
 
 // `about` is a failure's review and number.
 fn adds_entry(before: State, after: State, about: (Text, Int), kind: EventKind) -> Bool {
-  reader = private_rows.read_as(about.0)
+  adds_entry_about(before, after, about.0, about.1, kind)
+}
+
+fn adds_entry_about(
+  before: State,
+  after: State,
+  review_id: Str,
+  failure: Int?,
+  kind: EventKind,
+) -> Bool {
+  reader = private_rows.read_as(review_id)
   added = after.history.total_change(before.history, stored => {
     is_match = stored.read(reader) is some(entry)
-      and entry.event.failure == about.1
+      and entry.event.failure == failure
       and entry.event.kind == kind
     if is_match { 1 } else { 0 }
   })

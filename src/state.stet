@@ -234,6 +234,19 @@ pub State is saved_state.Stored {
     )
     proved require kept_answers
 
+    kept_review_entries = tx.keeps_rule(
+      "the history says when the team or the settings were changed",
+      rules.entries_fit_reviews(before, after),
+    )
+    proved require kept_review_entries
+
+    now = tx.now
+    kept_dates = tx.keeps_rule(
+      "an entry has the time of its change",
+      rules.entries_are_dated(before, after, now),
+    )
+    proved require kept_dates
+
     // The test in `invariants` reads only the rows that changed, and this is about every review.
     if not tx.skips_proof {
       proved require if on_file.every_review_has_lead(before) {

@@ -80,12 +80,15 @@ fn broken_in(before: State, user_id: Str, role: Int, make_edit: fn(edit State)) 
   tx.broken_rule.map(rule => "{rule.text()}")
 }
 
-// The same, for an edit that comes with every entry that the history could need.
+// What an entry can be about: the review itself, or one of two failures.
+const subjects: List<Int?> = [none, 1, 2]
+
+// Like `broken_by`, for an edit that comes with every entry that the history could need.
 fn broken_on_record(user_id: Str, before: State = sample(), make_edit: fn(edit State)) -> Text? {
   broken_in(before, user_id, 0, db => {
     make_edit(edit db)
     for kind in EventKind.all {
-      for failure in [1, 2] { write_event(edit db, "pump", user_id, kind, failure) }
+      for failure in subjects { write_event(edit db, "pump", user_id, kind, failure) }
     }
   })
 }
@@ -99,14 +102,14 @@ test "only staff can set someone else's name" {
 
 test "only a lead can change a review's settings" {
   rule = "only a lead can change a review's settings"
-  expect broken_by("lena", db => name_review(edit db, "pump", "Pump 2")) is none
+  expect broken_on_record("lena", db => name_review(edit db, "pump", "Pump 2")) is none
   expect broken_by(each("rosa", "mal"), db => name_review(edit db, "pump", "Pump 2")) == rule
   expect broken_by("lena", db => db.reviews.remove("pump")) == rule
 }
 
 test "only a lead can choose the team" {
   rule = "only a lead can choose the team"
-  expect broken_by("lena", db => seat(edit db, "mal", Duties {})) is none
+  expect broken_on_record("lena", db => seat(edit db, "mal", Duties {})) is none
   expect broken_by("mal", Role.admin.rank(), db => seat(edit db, "mal", Duties {})) == rule
   expect broken_by("emil", db => seat(edit db, "emil", every_duty)) == rule
   expect broken_by("emil", db => db.seats.remove(("pump", "vera"))) == rule
@@ -123,7 +126,7 @@ test "the history is only added to, by a team member in their own name" {
 
 test "a lead can't step down by themselves" {
   rule = "a lead can't step down by themselves"
-  expect broken_by("al", db => seat(edit db, "lena", Duties {})) is none
+  expect broken_on_record("al", db => seat(edit db, "lena", Duties {})) is none
   expect broken_by("lena", db => seat(edit db, "lena", Duties {})) == rule
   expect broken_by("lena", db => db.seats.remove(("pump", "lena"))) == rule
 }
@@ -315,16 +318,23 @@ test "a withdrawn safeguard takes no more changes" {
   expect broken_on_record(user_id, before, db => put_safeguard(edit db, 1, withdrawn)) == rule
 }
 
+// The founder is seated beforehand, since earlier rules would refuse them any seat but a lead's.
+fn broken_by_founding(user_id: Str, review_id: Str, duties: Duties) -> Text? {
+  var before = sample()
+  before.seats.put((review_id, user_id), Seat { duties })
+  broken_in(before, user_id, 0, db => {
+    name_review(edit db, review_id, "Stent")
+    write_event(edit db, review_id, user_id, :settings, none)
+  })
+}
+
 test "a review always has a lead" {
   rule = "a review always has a lead"
-  expect broken_by("nia", db => name_review(edit db, "stent", "Stent")) == rule
-  expect broken_by("nia", db => {
-    name_review(edit db, "stent", "Stent")
-    db.seats.put(("stent", "nia"), Seat { duties: Duties { lead: true } })
-  }) is none
+  expect broken_by_founding("nia", "stent", Duties {}) == rule
+  expect broken_by_founding("nia", "stent", Duties { lead: true }) is none
 
   // A lead of "pump" isn't one of "pum".
-  expect broken_by("lena", db => name_review(edit db, "pum", "Stent")) == rule
+  expect broken_by_founding("lena", "pum", Duties {}) == rule
 }
 
 // Earlier rules refuse each of these changes too, so this asks the rule itself.
@@ -337,19 +347,18 @@ test "a team that has lost its last lead is noticed" {
   expect not rules.reviews_have_leads(before, after)
 }
 
-// Expects an edit of failure `number` to pass with an entry of this kind about it, and to break
-// `rule` with any other entry.
+// Expects an edit of failure `number`, or else of the review, to pass with an entry of this kind
+// about it, and to break `rule` with any other entry.
 fn expect_entry(
   rule: Str,
   user_id: Str,
   kind: EventKind,
-  number: Int,
+  number: Int?,
   take before: State = sample(),
   make_edit: fn(edit State),
 ) {
   name_review(edit before, "stent", "Stent")
   before.seats.put(("stent", user_id), Seat { duties: every_duty })
-  subjects: List<Int?> = [none, 1, 2]
   for told in EventKind.all {
     for about in subjects {
       broken = broken_in(before, user_id, 0, db => {
@@ -361,6 +370,21 @@ fn expect_entry(
       if told == kind and about == number { expect broken is none } else { expect broken == rule }
     }
   }
+}
+
+test "the history says when the team or the settings were changed" {
+  rule = "the history says when the team or the settings were changed"
+  expect_entry(rule, "lena", :settings, none, db => name_review(edit db, "pump", "Pump 2"))
+  expect_entry(rule, "lena", :team, none, db => seat(edit db, "nia", Duties {}))
+  expect_entry(rule, "lena", :team, none, db => seat(edit db, "emil", every_duty))
+  expect_entry(rule, "lena", :team, none, db => db.seats.remove(("pump", "vera")))
+}
+
+test "an entry has the time of its change" {
+  rule = "an entry has the time of its change"
+  event = Event { kind: :team, summary: "did it" }
+  entry = Private("pump", Entry { at: Moment.epoch() + each(-1ms, 1ms), author_id: "al", event })
+  expect broken_by("al", db => db.history.put(("pump", "2"), entry)) == rule
 }
 
 test "the history says what was done to which failure" {

@@ -3,10 +3,18 @@
 ## Open questions about the spec
 Where the brief can be read in two ways, the app takes the one that shows more risk.
 
-1. **Does a safeguard whose test failed count in the ranking that assumes every promise holds?** Here it doesn't, since that promise is known not to hold. It counts again once it's edited, or passes a new test.
+1. **Does a safeguard whose test failed count in the ranking that assumes every promise holds?** Here it doesn't, since that promise is known not to hold. It counts again once it's edited, even by adding a space, or passes a new test.
 2. **What's the middle likelihood of an even number of ratings?** Here it's the higher of the two in the middle.
 3. **What are the scales?** Here both run from 1 to 5, so a score runs from 1 to 25.
 4. **Should rewording a failure cancel its ratings and verifications?** Here its ratings stand, since cancelling them would take it off both rankings, and its reviewers are asked to confirm them. Until they do, the rankings show the old words' score with no mark. Its passed tests stop counting, even for a corrected typo, until a verifier records them again. Its failed tests stand.
+
+The brief is silent on these, and each lets some harm through today. They need an answer before a release.
+
+5. **Should anyone be able to create an account, with no limit on what they save?** Here they can. One account can fill 1 GB of memory in about 15 seconds. Nothing can be deleted, so no team can add anything until the server has more. The alternative is to invite everyone (share/joining.stet). A quota alone wouldn't do, since accounts are free.
+6. **Should the team see who is behind a name?** Here only a lead sees an email address, and only until they answer. So a lead who is also an engineer can let in a second account of their own, named after a real verifier, and verify their own safeguard in that name. The alternative is to show every teammate's address, on the team and in the history.
+7. **May one person hold duties that lower risk with no test?** Here they may. An engineer who is a reviewer votes on the likelihood that they're trying to lower. A lead alone can add reviewers, raise the limit or retire a failure. It's all in the history. The alternatives are to keep those duties apart, or to need a second lead's consent.
+8. **What happens when a review's only lead leaves?** Here their account is disabled and they're still its lead, so nobody can change the team. A disabled lead also counts as a second one, which hides the advice to name another. The alternative is to let an admin appoint a lead, which would give admins a way in.
+9. **Should a review's link ever stop working?** Here it never does, so someone who was removed can still read the product's name, even a new one, and keep asking to join. The alternative is a link that a lead can replace.
 
 ## Rules that must always hold
 

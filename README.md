@@ -21,7 +21,7 @@ For every change that the server can make (src/rules.stet). Each is also checked
 - A safeguard's revision goes up with every change. A failure's goes up when it's reworded, and only then.
 - A withdrawn safeguard never changes again. Nor do a retired failure, its ratings and its safeguards, until it's restored.
 - Only its reviewer can change a rating. No rating, failure or safeguard is ever deleted.
-- Every review has a lead, from the change that starts it. After that, only a lead can change its team or its settings, answer a request to join, or retire a failure. No lead can step down by themselves.
+- Every review has a lead, from the change that starts it, though that lead's account may be disabled. After that, only a lead can change its team or its settings, answer a request to join, or retire a failure. No lead can step down by themselves.
 - Each change to the team, the settings, a failure, a rating or a safeguard adds an entry to that review's history. It's of the right kind, about the right failure, and has the time and the account that made it. No entry is ever changed. An entry's words, which say which safeguard or teammate it's about, are only tested, and so is that there's no entry for what didn't happen.
 - Each private row belongs to the review that it's saved under.
 
@@ -30,7 +30,7 @@ Those proofs don't cover rows that another release saved. Before a new build sta
 For what people submit (src/verification.stet and src/ratings.stet):
 - A result is accepted only if it names the current revisions of the safeguard and its failure, and it's saved with the outcome and evidence that were sent. A rating is accepted only if it names the failure's current revision.
 
-That the page sends the revision that the person saw is only tested.
+It's only tested that the page sends the revisions that the person saw (src/decisions.tests), and that an edit, a withdrawal, a retirement or a restoration is refused if it's out of date.
 
 For the scores (share/scoring.stet, src/risks.stet and src/register.stet):
 - A score is the highest seriousness times a likelihood, and the panel's likelihood is the middle one. No safeguard lowers seriousness.
@@ -53,7 +53,7 @@ It's also proved that a query can look inside a review's saved failures, ratings
 - People acting at once. With `--thorough`, four races are each tried under 128 seeds, which is a sample of their orders.
 - That no reply tells an applicant, a former member or an admin what a team has done, or tells a teammate who isn't a lead that someone has asked to join.
 
-The app knows accounts, and not people. Someone whose second account is let in could verify their own work, so a lead is shown each newcomer's confirmed email address.
+The app knows accounts, and not people. Someone whose second account is let in could verify their own work, so a lead is shown each newcomer's confirmed email address. That's no check on a lead's own second account.
 
 ## The code
 - src/ is the server. Start with rows.stet and state.stet for what's saved, and access.stet for who may do what. on_file.stet has the terms in which claims speak of saved rows.
@@ -75,4 +75,4 @@ For a hosting service, run `stet release --verify --target x86_64-linux-gnu` and
 - ADMIN_EMAIL and ADMIN_PASSWORD add an admin. Use an address that's yours, since its mail can reset the password. If no admin can sign in, a new address adds another.
 - SMTP is the mail relay's HOST:PORT, and SMTP_LOGIN is user:password@HOST if it needs a login. MAIL_FROM is the sender's address, and SITE_URL is where a mail's links lead.
 
-Anyone can create an account, unless share/joining.stet says otherwise. Staff can invite and disable members. Admins also give those roles, and can demote or disable each other.
+Anyone can create an account, unless share/joining.stet says otherwise, and any account can fill the server's memory. So turn that off if strangers can reach it. Staff can invite and disable members. Admins also give those roles, and can demote or disable each other.

@@ -18,7 +18,7 @@ import ./team
 import ./verification
 import ./worksheet
 
-// To keep one user from filling the server, add `calls_per_tenant` (`stet doc OVERLOAD`).
+// Nothing limits how much one account can save, which is an open question in NOTES.md.
 pub fn config() -> http.Config {
   http.Config {
     logged_params: ["id"],  // The log shows each mutation's id, so it mustn't be a secret.

@@ -2,15 +2,29 @@
 
 A design risk review for medical device teams, in which a promised fix lowers a score only after someone else has verified it.
 
-The team lists the ways that a product could fail. Reviewers rate each one, engineers propose safeguards, and verifiers record their tests. Everyone sees two rankings side by side: what's proven today, and what would be true if every promise held. There are also risk maps, a to-do list for each person, a history and a spreadsheet to download. NOTES.md has the rules, and the questions that the brief left open.
+The team lists the ways that a product could fail. Reviewers rate each one, engineers propose safeguards, and verifiers record their tests. Everyone sees two rankings side by side: what's proven today, and what would be true if every promise held. There are also risk maps, a to-do list for each person, a history and a spreadsheet to download. NOTES.md has the rules.
 
 ## Starting it
 
-    stet run --watch    # serves it at http://127.0.0.1:8081, and needs Node 22.15 or later
-    stet test           # runs the tests, and with --scripts also opens the built page in Chromium
-    stet prove          # proves the claims
+Accounts are by invitation, so a new server needs an admin first. You'll need Node 22.15 or later.
 
-It needs no settings and no data. Create an account with the code that `stet run` prints in place of mail, and start a review. Its Team screen gives out duties, and has the link by which colleagues ask to join. You'll need a second account to verify anything. A built server sends no mail until SMTP is set, and `SMTP=log` makes it print the mail too.
+1. Start the server with the admin's address and password, and wait for it to print `ready 8080`:
+
+       ADMIN_EMAIL=you@example.com ADMIN_PASSWORD=choose-a-password stet run
+
+2. Open http://127.0.0.1:8080, and sign in with those two.
+3. Press People. Under "Invite someone", enter Ann and ann@example.com, and press Invite. Do the same for Vera and vera@example.com.
+4. No mail is sent yet, so the server prints each invitation, with a link like `http://127.0.0.1:8080/reset#…`. Open Ann's, choose a password of at least 8 characters, and press "Set password". Press "Sign in with it", which signs the admin out, and sign in as ann@example.com.
+5. Press "Start a review", and name a product. Its Team screen has the link by which colleagues ask to join.
+6. In a private window, do step 4 for Vera. Then open the review's link there, and press "Ask to join". On Ann's Team screen, press "Let in", and give Vera her duties.
+
+An invited account has no quota. One could fill the server's memory, which would stop every team from adding anything, and nothing can be deleted. So invite only people whom you trust. Accounts that people once created for themselves still work, so look through People, and disable any that you don't know.
+
+To work on the code:
+
+    stet run --watch    # serves it at http://127.0.0.1:8081, and takes each edit
+    stet test           # runs the tests, and with --scripts also runs the built server, which needs Python 3
+    stet prove          # proves the claims
 
 ## What's proved
 
@@ -72,7 +86,7 @@ For a hosting service, run `stet release --verify --target x86_64-linux-gnu` and
 - HOST=0.0.0.0 serves other machines, and PORT is 8080 by default. HOSTS lists the names that people call it by, separated by commas, such as notes.example.com or a router's nas.lan or nas.fritz.box. The server refuses any other, apart from an address or a local name such as localhost.
 - STET_BEHIND_PROXY=https says that a proxy in front of it handles TLS. With no proxy, as on a local network, set it to `none`. Passwords and cookies then travel unencrypted.
 - DATA is the folder that it saves in, which has to be on a disk that lasts. After the first start, set DATA_THERE=1, so that it won't start empty if that disk is missing. Back it up with `out/backup --from FOLDER --to NEW_FOLDER`, and never with cp.
-- ADMIN_EMAIL and ADMIN_PASSWORD add an admin. Use an address that's yours, since its mail can reset the password. If no admin can sign in, a new address adds another.
-- SMTP is the mail relay's HOST:PORT, and SMTP_LOGIN is user:password@HOST if it needs a login. MAIL_FROM is the sender's address, and SITE_URL is where a mail's links lead.
+- ADMIN_EMAIL and ADMIN_PASSWORD add an admin, without whom nobody can be invited. Use an address that's yours, since its mail can reset the password. If no admin can sign in, a new address adds another.
+- SMTP is the mail relay's HOST:PORT, and SMTP_LOGIN is user:password@HOST if it needs a login. MAIL_FROM is the sender's address, and SITE_URL is where a mail's links lead. A built server can't invite anyone until those are set. To try it without mail, `SMTP=log` prints each message.
 
-Anyone can create an account, unless share/joining.stet says otherwise, and any account can fill the server's memory. So turn that off if strangers can reach it. Staff can invite and disable members. Admins also give those roles, and can demote or disable each other.
+Nobody can create an account uninvited. Staff can invite and disable members. Admins also give those roles, and can demote or disable each other.

@@ -89,6 +89,7 @@ fn try_edits(outsider: TestClient, review_id: Str) {
   rating: RatingDetails? = RatingDetails { seriousness: 1, likelihood: 1 }
   _ = outsider.post_call(Server.ratings.rate(review_id, 2, Seen.of(1), Edit.of(none, rating)))
   _ = outsider.post_call(Server.reset.set_password("a-guess", "another-password"))
+  _ = outsider.post_call(Server.failures.retire(review_id, 1, Seen.of(3), "Designed out"))
   safeguard = SafeguardId { failure: 1, number: 1 }
   _ = outsider.post_call(
     Server.safeguards.revise(review_id, safeguard, as_proposed(), Edit.of(clamp(2), clamp(1)))

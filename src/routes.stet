@@ -18,7 +18,7 @@ import ./team
 import ./verification
 import ./worksheet
 
-// Nothing limits how much one account can save, which is an open question in NOTES.md.
+// Nothing limits how much one account can save, which is why accounts are by invitation.
 pub fn config() -> http.Config {
   http.Config {
     logged_params: ["id"],  // The log shows each mutation's id, so it mustn't be a secret.

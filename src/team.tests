@@ -14,7 +14,7 @@ test "a newcomer asks to join by the link, and a lead lets them in" with test_ta
     door = joined("Nia").open_tab("/join/{crew.id}")
     door.click("Ask to join")
     office = crew.open(crew.lena, "/team")
-    expect office.is_visible("Nia@example.com")
+    expect office.is_visible("nia@example.com")
     office.click("Let Nia in")
     office.click("Verifier")
     office.click("Add to the team")

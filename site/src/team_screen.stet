@@ -59,6 +59,7 @@ view JoinLink(review_id: Text) {
     <h2>"Invite a colleague"</h2>
     <p class="muted">
       "Send them this link. They'll see only the product's name until a lead lets them in."
+      " If they have no account yet, ask this site's admin to invite them first."
     </p>
     <div class="input">
       <input aria-label="Link to join" readonly value={@link}/>

@@ -1,0 +1,28 @@
+#!/usr/bin/env python3
+"""Starts on data that commit bdc7a50 saved, when everyone made their own account.
+
+Ann leads "Pump" and is its engineer, and Raj is its reviewer. It had two verifiers named Vera. The
+one at ann2@example.com passed S1.1, and was then removed. F2 was reworded after it was rated.
+"""
+import csv
+import pathlib
+import tarfile
+
+from served import server, signed_in
+
+with tarfile.open(pathlib.Path(__file__).with_name("earlier_data.tar.gz")) as archive:
+    archive.extractall()
+
+with server(DATA_THERE="1"):
+    raj = signed_in("raj@example.com")
+    [listed] = raj.call("reviews/mine")
+    review_id = listed["review"]["id"]
+    rows = list(csv.DictReader(raj.get(f"/worksheets/{review_id}").splitlines()))
+
+    def column(heading):
+        return [row[heading] for row in rows]
+
+    assert column("No.") == ["F1", "F1", "F2", "F3"]
+    assert column("Panel's score") == ["20", "20", "2", ""]
+    assert column("Proven score") == ["10", "10", "2", ""]
+    assert column("Promised score") == ["5", "5", "2", ""]

@@ -57,10 +57,10 @@ pub fn review(db: State, member: Member) -> Review {
   db.reviews.get(member.review_id()) else panic("a review is saved with its first seat")
 }
 
-// A review's id can't be guessed, so whoever has it was given its link.
-pub fn product_behind_link(db: State, review_id: Str) -> Text {
-  db.reviews.get(review_id)?.details.product
-    else fail calls.not_found("That link doesn't lead to a review.")
+// A review's id can't be guessed, so whoever has it was given its link. That lets them ask to join,
+// and shows them nothing.
+pub fn check_link(db: State, review_id: Str) {
+  if not db.reviews.has(review_id) { fail calls.not_found("That link doesn't lead to a review.") }
 }
 
 // Gives each seat with its person's id.

@@ -63,6 +63,28 @@ test "no admin, applicant or former member can tell what a team has done" with s
   })
 }
 
+test "no admin, applicant or former member can tell a product's name, or who is on its team"
+    with scenarios {
+  set_time_limit(5m)
+  two_worlds.run(play, worlds => {
+    (crew, nia) = (Crew(), joined("Nia"))
+    _ = crew.propose(crew.list_rated("Free flow", 5, 4), 2)
+    nia.send(Server.team.ask_to_join(crew.id))
+    crew.lena.send(Server.team.remove(crew.id, crew.teammate("Rosa").id))
+    outsiders = [nia, copy crew.rosa, signed_in("admin"), anonymous()]
+    pump = ReviewDetails { product: "Infusion pump" }
+    renaming = Edit.of(pump, ReviewDetails { product: "Secret pump 2" })
+    removal = Server.team.remove(crew.id, crew.teammate("Vera").id)
+    _ = worlds.secretly(owner: crew.lena, outsiders: outsiders, () => {
+      _ = crew.lena.send(Server.reviews.update(crew.id, renaming))
+      crew.lena.post_call(removal)
+    })
+
+    for outsider in outsiders { try_edits(outsider, crew.id) }
+    reset_a_password(anonymous())
+  })
+}
+
 test "only a review's leads can tell who has asked to join it" with scenarios {
   set_time_limit(5m)
   two_worlds.run(play, worlds => {

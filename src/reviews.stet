@@ -25,6 +25,8 @@ export query mine(user: User, db: State) -> List<ListedReview> {
 }
 
 export query one(user: User, db: State, review_id: Text) -> ShownReview {
+  claim succeeds == db.seats.has((review_id, user.id))
+
   shown(db, access.enter(db, user, review_id))
 }
 

@@ -16,12 +16,11 @@ pub data Applicant { key id: Text, name: Text, email: Text }
 // `applicants` is empty for all but the leads.
 pub data Roster { team: List<Teammate>, applicants: List<Applicant>, may_change: Bool }
 
-pub type Standing = outside | waiting | on_team
-
-// All that a review's link shows to someone who isn't on its team.
-pub data Door { product: Text, standing: Standing }
+// All that a review's link shows.
+pub type Standing = outside | waiting | on_team(product: Text)
 
 export query roster(user: User, db: State, review_id: Text) -> Roster {
+  claim succeeds == db.seats.has((review_id, user.id))
   claim if succeeds and result.applicants.size > 0 {
     db.seats.row((review_id, user.id))?.duties.lead == true
   }
@@ -42,17 +41,23 @@ export query roster(user: User, db: State, review_id: Text) -> Roster {
   }
 }
 
-export query door(user: User, db: State, review_id: Text) -> Door {
-  product = access.product_behind_link(db, review_id)
-  if db.seats.has((review_id, user.id)) { return Door { product, standing: :on_team } }
-  Door {
-    product,
-    standing: if db.join_requests.has((review_id, user.id)) { :waiting } else { :outside },
+export query door(user: User, db: State, review_id: Text) -> Standing {
+  // What an outsider is told depends on nothing but the link, and whether they've asked.
+  claim succeeds == db.reviews.has(review_id)
+  claim if succeeds and not db.seats.has((review_id, user.id)) {
+    if db.join_requests.has((review_id, user.id)) { result is :waiting } else { result is :outside }
   }
+
+  access.check_link(db, review_id)
+  if db.seats.has((review_id, user.id)) {
+    return :on_team(access.review(db, access.enter(db, user, review_id)).details.product)
+  }
+
+  if db.join_requests.has((review_id, user.id)) { :waiting } else { :outside }
 }
 
 export mutation ask_to_join(user: User, edit db: State, edit tx: Tx, review_id: Text) {
-  _ = access.product_behind_link(db, review_id)
+  access.check_link(db, review_id)
   if db.seats.has((review_id, user.id)) { return }
   email = tx.members.get(user.id)?.name else fail calls.not_found()
   db.join_requests.put((review_id, user.id), Private(review_id, JoinRequest { email }))

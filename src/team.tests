@@ -1,10 +1,12 @@
 import sim
 import tasks
 import test_tabs { css }
-import server/scenarios { becomes_true }
+import server/scenarios { becomes_true, wait }
+import ../share/details { ReviewDetails }
 import ./account { joined }
-import ./crew { Crew, every_duty }
+import ./crew { Crew, every_duty, recruit }
 import ./main { play }
+import ./reviews
 
 with scenarios
 
@@ -22,6 +24,35 @@ test "a newcomer asks to join by the link, and a lead lets them in" with test_ta
     expect office.texts(css(".team .badge"))
       == ["Engineer", "Lead", "Verifier", "Reviewer", "Verifier"]
     expect becomes_true(15s, () => door.is_visible("Open the review"))
+  })
+}
+
+test "someone who was removed learns neither of the product's names until they're let in again"
+    with test_tabs {
+  play(() => {
+    (ann, pump) = (joined("Ann"), ReviewDetails { product: "Pump" })
+    id = ann.send(Server.reviews.start(pump))
+    cy = recruit(ann, id, "Cy", Duties { reviewer: true })
+    paths: List<Text> = ["/join/{id}", "/", "/reviews/{id}", "/reviews/{id}/team"]
+    left_open = paths[..3].map(path => cy.open_tab(path))
+    expect left_open.all(tab => tab.screen().contains("Pump"))
+
+    cy_id = ann.send(Server.team.roster(id)).team[1].id
+    ann.send(Server.team.remove(id, cy_id))
+    renaming = Edit.of(pump, ReviewDetails { product: "Secret pump 2" })
+    _ = ann.send(Server.reviews.update(id, renaming))
+    wait(15s)
+    door = cy.open_tab("/join/{id}")
+    var told =
+      [door.screen(), cy.post_call(Server.team.door(id)).body] + left_open.map(it => it.screen())
+    door.click("Ask to join")
+    expect door.has_text(css("main"), "You've asked to join.")
+    told += [door.screen(), cy.post_call(Server.team.door(id)).body]
+    told += paths.map(path => cy.get(path).body)
+    expect not told.any(text => text.contains("Pump") or text.contains("Secret"))
+
+    ann.send(Server.team.admit(id, cy_id, Duties {}))
+    expect becomes_true(15s, () => door.texts(css("h1")) == ["Secret pump 2"])
   })
 }
 
@@ -66,7 +97,7 @@ test "only a lead sees who is waiting, or changes the team" {
     expect crew.emil.send(promotion) fails e and e.kind is :forbidden
 
     crew.lena.send(Server.team.decline(crew.id, nia_id))
-    expect nia.send(Server.team.door(crew.id)).standing is :outside
+    expect nia.send(Server.team.door(crew.id)) is :outside
     expect crew.lena.send(Server.team.admit(crew.id, nia_id, every_duty)) fails e
       and e.kind is :not_found
   })

@@ -58,7 +58,7 @@ view JoinLink(review_id: Text) {
   <section class="stack">
     <h2>"Invite a colleague"</h2>
     <p class="muted">
-      "Send them this link. They'll see only the product's name until a lead lets them in."
+      "Send them this link. They'll see nothing of the review until a lead lets them in."
       " If they have no account yet, ask this site's admin to invite them first."
     </p>
     <div class="input">

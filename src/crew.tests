@@ -98,6 +98,14 @@ pub fn Crew.scores(self, number: Int) -> List<Int> {
   Basis.all.map(basis => risk.score(basis))
 }
 
+// The worksheet's cells under a heading. This only suits cells that have no comma in them.
+pub fn Crew.column(self, heading: Str) -> List<Text> {
+  lines = @lena.get("/worksheets/{@id}").body.lines().map(line => Text(line))
+  rows = lines.map(line => line.split(',').list().map(cell => Text(cell)))
+  at = rows[0].find_where(cell => cell == heading) else panic("no such heading")
+  rows[1..].map(row => copy row[at])
+}
+
 pub fn clamp(likelihood: Int) -> SafeguardDetails {
   SafeguardDetails { title: "Spring clamp", test_plan: "Open the door 500 times", likelihood }
 }

@@ -181,6 +181,8 @@ pub fn Fault.levels_of(self, person: Person) -> (Level, Level)? {
   @votes[Int(person)].map(vote => (vote.seriousness, vote.likelihood))
 }
 
+pub fn Fault.outdated_count(self) -> Int { @votes.count(vote => vote?.is_outdated == true) }
+
 fn Fault.middle(self) -> Int? {
   sorted = @votes.filter_map(vote => vote?.likelihood).sorted()
   sorted.get(sorted.size / 2)

@@ -144,6 +144,7 @@ fn Room.describe(self) -> List<Text> {
   for dossier in screen.dossiers {
     summary = dossier.summary
     lines.push("{summary.details.title} by {dossier.author}: {figures(scores(summary.risk))}")
+    lines.push("{summary.outdated_count} for earlier wording")
     if summary.retired_for is not none { lines.push("retired") }
     for it in dossier.ratings.sorted_by(rating => copy rating.reviewer) {
       lines.push("{it.reviewer}: {it.details.seriousness} {it.details.likelihood} {it.is_outdated}")
@@ -156,7 +157,7 @@ fn Room.describe(self) -> List<Text> {
   }
 
   for it in ann.send(Server.rankings.standings(@id)).scored {
-    lines.push("ranked {it.number}: {figures(scores(it.risk))}")
+    lines.push("ranked {it.number}: {figures(scores(it.risk))}, marked {it.is_outdated}")
   }
 
   entries = ann.send(Server.history.list(@id, none)).entries
@@ -167,7 +168,7 @@ fn describe_model(plain: Model) -> List<Text> {
   var lines = plain.duties.map(duties => duties.describe()) + plain.faults.flat_map(describe_fault)
   for at, fault in plain.faults {
     if fault.is_retired or fault.scores().is_empty() { continue }
-    lines.push("ranked {at + 1}: {figures(fault.scores())}")
+    lines.push("ranked {at + 1}: {figures(fault.scores())}, marked {fault.outdated_count() > 0}")
   }
 
   lines + plain.history.reversed()
@@ -175,6 +176,7 @@ fn describe_model(plain: Model) -> List<Text> {
 
 fn describe_fault(fault: Fault) -> List<Text> {
   var lines: List<Text> = ["{fault.wording.name} by {fault.author.name}: {figures(fault.scores())}"]
+  lines.push("{fault.outdated_count()} for earlier wording")
   if fault.is_retired { lines.push("retired") }
   for person in Person.all {
     vote = fault.votes[Int(person)] else continue

@@ -67,6 +67,12 @@ pub spec fn has_risk(db: State, review_id: Text, number: Int, saved: Failure, ri
   scoring.follows_from(known, panel, promises(db, review_id, number, saved))
 }
 
+// How many of a failure's ratings were given for other words than today's, whoever gave them.
+pub spec fn outdated_count(db: State, review_id: Text, number: Int, saved: Failure) -> Int {
+  rating_rows(db, review_id, number)
+    .count(((_, stored)) => inside(stored).failure_revision != saved.revision)
+}
+
 // A likelihood is below the panel's if at least half of the panel expects worse.
 pub spec fn is_below_panel(db: State, review_id: Text, number: Int, likelihood: Int) -> Bool {
   panel = opinions(db, review_id, number)

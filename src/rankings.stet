@@ -39,7 +39,8 @@ fn with_scores(failures: [FailureSummary]) -> List<Scored> {
   claim every shown in result {
     any failure in failures {
       (failure.number, failure.details.title, failure.risk)
-        == (shown.number, shown.title, some(shown.risk))
+          == (shown.number, shown.title, some(shown.risk))
+        and shown.is_outdated == (failure.outdated_count > 0)
     }
   }
 
@@ -55,18 +56,21 @@ fn with_scores(failures: [FailureSummary]) -> List<Scored> {
     number: it.number,
     title: it.details.title,
     risk: try it.risk,
+    is_outdated: it.outdated_count > 0,
   })
 }
 
 // ## What the claims mean
 
-// `scored` has each failure that's rated and isn't retired, once, with its risk, and no others.
+// `scored` has each failure that's rated and isn't retired, once, with its risk and its mark, and
+// no others.
 spec fn are_open_risks(scored: [Scored], db: State, review_id: Text) -> Bool {
   are_real = every shown in scored {
     on_file.failure(db, review_id, shown.number) is some(saved)
       and saved.retired_for is none
       and saved.details.title == shown.title
       and on_file.has_risk(db, review_id, shown.number, saved, shown.risk)
+      and shown.is_outdated == (on_file.outdated_count(db, review_id, shown.number, saved) > 0)
   }
 
   none_is_missing = every (key, stored) in on_file.failure_rows(db, review_id) {

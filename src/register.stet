@@ -11,12 +11,14 @@ import ./risks
 import ./rows { Failure }
 import ./state { State }
 
+// `outdated_count` is how many of its ratings are for an earlier wording.
 pub data FailureSummary {
   key number: Int,
   details: FailureDetails,
   revision: Int,
   retired_for: Text?,
   risk: Risk?,
+  outdated_count: Int,
   safeguards: List<Status>,
 }
 
@@ -98,12 +100,14 @@ fn compile(db: State, member: Member, number: Int, failure: Failure) -> Dossier 
 fn summarize(db: State, member: Member, number: Int, failure: Failure) -> FailureSummary {
   claim is_summary(result, db, member.review_id(), number, failure)
 
+  ratings = access.ratings(db, member, number)
   FailureSummary {
     number,
     details: failure.details,
     revision: failure.revision,
     retired_for: failure.retired_for,
     risk: risks.of_failure(db, member, number, failure),
+    outdated_count: ratings.count(((_, rating)) => rating.failure_revision != failure.revision),
     safeguards: access.safeguards(db, member, number).map(((_, saved)) => saved.status(failure)),
   }
 }
@@ -162,4 +166,5 @@ pub spec fn is_summary(
     and summary.details == saved.details
     and (summary.retired_for is none) == (saved.retired_for is none)
     and on_file.has_risk(db, review_id, number, saved, summary.risk)
+    and summary.outdated_count == on_file.outdated_count(db, review_id, number, saved)
 }

@@ -19,7 +19,7 @@ const failure_headings: List<Text> = [
 
 const score_headings: List<Text> = [
   "Seriousness", "Panel's likelihood", "Panel's score", "Proven likelihood", "Proven score",
-  "Promised likelihood", "Promised score",
+  "Promised likelihood", "Promised score", "Ratings for earlier wording",
 ]
 
 const safeguard_headings: List<Text> = [
@@ -73,6 +73,7 @@ fn score_cells(failure: FailureSummary) -> List<Text> {
     cells.push("{risk.score(basis)}")
   }
 
+  cells.push("{failure.outdated_count}")
   cells
 }
 

@@ -26,3 +26,4 @@ with server(DATA_THERE="1"):
     assert column("Panel's score") == ["20", "20", "2", ""]
     assert column("Proven score") == ["10", "10", "2", ""]
     assert column("Promised score") == ["5", "5", "2", ""]
+    assert column("Ratings for earlier wording") == ["0", "0", "1", ""]

@@ -28,6 +28,11 @@ pub view Score(risk: Risk, basis: Basis, limit: Int) {
   </span>
 }
 
+// For a failure whose score rests, at least in part, on ratings of words that it no longer has.
+pub view OutdatedMark() {
+  <span class="badge warning outdated-mark">"Rated for earlier wording"</span>
+}
+
 pub view StatusBadge(status: Status) {
   <span
     class="badge"

@@ -31,6 +31,13 @@ view FailureScreen(
     </p>
   }
   <CauseAndHarm details={@failure.details}/>
+  if @failure.outdated_count > 0 {
+    <p class="alert warning outdated-count">
+      "{@failure.outdated_count} of {@dossier.ratings.size.with_noun("rating", "ratings")} "
+      if @failure.outdated_count == 1 { "is" } else { "are" }
+      " for earlier wording"
+    </p>
+  }
   if @failure.risk is some(risk) { <Workings risk={risk} limit={@review.details.limit}/> }
   <div class="columns">
     <Panel review_id={review_id} dossier={@dossier}/>

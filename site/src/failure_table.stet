@@ -5,7 +5,7 @@ import ../../share/codes { failure_code }
 import ../../share/scoring { Risk, Status }
 import ../../share/verdict { Verdict }
 import ../../src/register { FailureSummary }
-import ./badges { Score }
+import ./badges { OutdatedMark, Score }
 
 // What the table sorts and searches by.
 data Line {
@@ -18,6 +18,7 @@ data Line {
   promised: Int?,
   standing: Text,
   risk: Risk?,
+  is_outdated: Bool,
 }
 
 Line is fields.Fields
@@ -34,6 +35,7 @@ fn Line.new(failure: FailureSummary, limit: Int) -> Line {
     promised: risk?.score(:promised),
     standing: Verdict.on(failure.risk, limit, is_retired: failure.retired_for is not none).label,
     risk,
+    is_outdated: failure.outdated_count > 0,
   }
 }
 
@@ -66,9 +68,10 @@ pub view FailureTable(review_id: Text, failures: List<FailureSummary>, limit: In
     view cell(line, field) {
       match field {
         "number" => <span class="code">{line.code}</span>
-        "title" => <a class="row-link" href="/reviews/{review_id}/failures/{line.number}">
-          {line.title}
-        </a>
+        "title" => {
+          <a class="row-link" href="/reviews/{review_id}/failures/{line.number}">{line.title}</a>
+          if line.is_outdated { " " <OutdatedMark/> }
+        }
         "safeguards" => <span class="progress muted">{line.safeguards}</span>
         "proven" => if line.risk is some(risk) {
           <Score risk={risk} basis={:proven} limit={limit}/>

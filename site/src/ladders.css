@@ -8,7 +8,7 @@ li { display: grid; margin: 0; padding-block: 3px; break-inside: avoid }
 
 a {
   display: grid;
-  grid-template: "place title score" "place sum score" / 1.25rem minmax(0, 1fr) auto;
+  grid-template: "place title score" "place sum score" "place mark score" / 1.25rem minmax(0, 1fr) auto;
   column-gap: .6rem;
   align-content: center;
   align-items: center;
@@ -23,6 +23,7 @@ a {
 .basis-promised a { border-style: dashed; background: none }
 .ladders a.traced { border-color: var(--primary); background: color-mix(in srgb, var(--primary) 7%, var(--card)) }
 a :global(.score) { grid-area: score }
+a :global(.outdated-mark) { grid-area: mark; justify-self: start; margin-top: .15rem; white-space: normal }
 .place { grid-area: place; color: var(--muted-foreground); font-variant-numeric: tabular-nums; text-align: center }
 .title { grid-area: title; display: -webkit-box; -webkit-box-orient: vertical; -webkit-line-clamp: 3; overflow: hidden; overflow-wrap: anywhere; font-weight: 500 }
 small { grid-area: sum; color: var(--muted-foreground) }
@@ -34,7 +35,7 @@ path.on-promise { stroke: var(--unproven); stroke-width: 2px; stroke-dasharray: 
 path.traced { stroke: var(--primary); stroke-width: 3px }
 
 @media (width < 40rem) {
-  a { --score-size: 1.75rem; grid-template: "title title title" 1fr "place sum score" / auto minmax(0, 1fr) auto; gap: .25rem .4rem; padding: .45rem .5rem; font-size: .85rem }
+  a { --score-size: 1.75rem; grid-template: "title title title" 1fr "mark mark mark" "place sum score" / auto minmax(0, 1fr) auto; gap: .25rem .4rem; padding: .45rem .5rem; font-size: .85rem }
   .title { align-self: start }
   .place { font-weight: 650; color: inherit }
 }

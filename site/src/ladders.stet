@@ -2,7 +2,7 @@
 import ../../share/codes { failure_code }
 import ../../share/ranking { Scored }
 import ../../share/scoring { Basis, Risk }
-import ./badges { Score }
+import ./badges { OutdatedMark, Score }
 
 pub view Ladders(review_id: Text, failures: List<Scored>, limit: Int) {
   live proven = ranking.worst_first(failures, :proven)
@@ -58,6 +58,7 @@ view Ladder(review_id: Text, basis: Basis, failures: List<Scored>, limit: Int, e
             "{failure_code(failure.number)} · {risk.seriousness} × {risk.likelihood(basis)}"
             <Reduction risk={risk} basis={basis}/>
           </small>
+          if failure.is_outdated { <OutdatedMark/> }
           <Score risk={risk} basis={basis} limit={limit}/>
         </a>
       </li>

@@ -4,7 +4,8 @@ import ../share/codes { failure_code }
 import ../share/scoring { Risk }
 import ./access { Member }
 import ./account
-import ./register { Dossier, FailureSummary }
+import ./register { FailureSummary }
+import ./rows { Failure }
 import ./state { State }
 
 pub type Need = verify | rate | confirm | rework | propose
@@ -28,38 +29,53 @@ pub fn agenda_for(db: State, member: Member) -> Agenda {
 // Gives the jobs on the riskiest failures first.
 fn jobs_for(db: State, member: Member) -> List<Job> {
   limit = access.review(db, member).details.limit
-  var dossiers = register.dossiers(db, member)
-  dossiers.sort_by(dossier => -(dossier.summary.risk?.score(:proven) else 0))
-  dossiers.flat_map(dossier => failure_jobs(dossier, limit) + safeguard_jobs(dossier))
+  var listed = access.failures(db, member)
+    .map(((number, saved)) => { (register.summarize(db, member, number, saved), saved) })
+
+  listed.sort_by(((failure, _)) => -(failure.risk?.score(:proven) else 0))
+  listed.flat_map(((failure, saved)) => {
+    failure_jobs(db, member, failure, saved, limit) + safeguard_jobs(db, member, failure, saved)
+  })
 }
 
-fn failure_jobs(dossier: Dossier, limit: Int) -> List<Job> {
-  failure = dossier.summary
+fn failure_jobs(
+  db: State,
+  member: Member,
+  failure: FailureSummary,
+  saved: Failure,
+  limit: Int,
+) -> List<Job> {
   var needs = List<Need>()
-  if dossier.allowed.has(:rate) {
-    own_rating = dossier.ratings.first_where(rating => rating.is_mine)
-    if own_rating is none { needs.push(:rate) }
-    if own_rating?.is_outdated == true { needs.push(:confirm) }
+  if member.failure_refusal(saved, :rate) is none {
+    match access.own_rating(db, member, failure.number) {
+      none => needs.push(:rate)
+      some(own) => if own.failure_revision != saved.revision { needs.push(:confirm) }
+    }
   }
 
   // Below a likelihood of 1 there's nothing left to promise, however high the score still is.
   could_be_helped =
     failure.risk is some(risk) and risk.is_over(limit, :promised) and risk.promised_likelihood > 1
-  if could_be_helped and dossier.allowed.has(:propose) { needs.push(:propose) }
+  if could_be_helped and member.failure_refusal(saved, :propose) is none { needs.push(:propose) }
 
   code = failure_code(failure.number)
   needs.map(need => Job(need, code, failure.details.title, failure))
 }
 
-fn safeguard_jobs(dossier: Dossier) -> List<Job> {
-  dossier.safeguards.filter_map(safeguard => {
-    need: Need = match safeguard.status {
-      :promised if safeguard.allowed.has(:verify) => :verify
-      :failed if safeguard.allowed.has(:revise) => :rework
+fn safeguard_jobs(
+  db: State,
+  member: Member,
+  failure: FailureSummary,
+  against: Failure,
+) -> List<Job> {
+  access.safeguards(db, member, failure.number).filter_map(((id, saved)) => {
+    need: Need = match saved.status(against) {
+      :promised if member.safeguard_refusal(against, saved, :verify) is none => :verify
+      :failed if member.safeguard_refusal(against, saved, :revise) is none => :rework
       else => return none
     }
 
-    Job(need, safeguard.id.code(), safeguard.details.title, dossier.summary)
+    Job(need, id.code(), saved.details.title, failure)
   })
 }
 

@@ -97,7 +97,7 @@ fn compile(db: State, member: Member, number: Int, failure: Failure) -> Dossier 
   }
 }
 
-fn summarize(db: State, member: Member, number: Int, failure: Failure) -> FailureSummary {
+pub fn summarize(db: State, member: Member, number: Int, failure: Failure) -> FailureSummary {
   claim is_summary(result, db, member.review_id(), number, failure)
 
   ratings = access.ratings(db, member, number)

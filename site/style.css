@@ -25,6 +25,8 @@ fieldset[name=code] { display: contents }
 
 .signed-in-as { flex-wrap: nowrap; justify-content: space-between }
 .signed-in-as a { flex-wrap: nowrap; min-width: 0; color: inherit; text-decoration: none }
+.who bdi { font-weight: 600 }
+.who, .email { overflow-wrap: anywhere }
 .duties { --gap: .3rem }
 .short-form { max-width: 28rem }
 .form-dialog { width: 38rem }

@@ -25,7 +25,8 @@ test "someone lists a failure, rewords it, and finds it in the register" with te
     tab.type("What could fail?", "Air goes undetected")
     tab.click("Save")
     tab.click("History of F1 (2)")
-    expect tab.texts(css(".summary")) == ["Emil reworded F1", "Emil listed F1"]
+    expect tab.texts(css(".summary"))
+      == ["Emil (emil@example.com) reworded F1", "Emil (emil@example.com) listed F1"]
     tab.click("History")
     tab.click(css(".timeline li:first-child a"))
     expect tab.texts(css("h1")) == ["Air goes undetected"]

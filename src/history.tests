@@ -23,7 +23,8 @@ test "the older entries start where the newest fifty end" with scenarios, test_t
     newest = tab.texts(css(".detail"))
     expect newest.size == 50 and newest[49].starts_with("Product: v2 ")
     tab.click("Older entries")
-    expect tab.texts(css(".summary")) == ["ann changed the settings", "ann started the review"]
+    expect tab.texts(css(".summary"))
+      == ["ann (ann@example.com) changed the settings", "ann (ann@example.com) started the review"]
   })
 }
 
@@ -44,7 +45,7 @@ test "each entry says what was done, in the words of its day" with scenarios {
 
     design = "Safeguard: Spring clamp\nTest: Open the door 500 times\nExpected likelihood:"
     entries = crew.rosa.send(Server.history.of_failure(crew.id, number)).reversed()
-    expect entries.map(it => "{it.author} {it.event.summary} ({it.event.detail})") == [
+    expect entries.map(it => "{it.author.name} {it.event.summary} ({it.event.detail})") == [
       "Emil listed F3 (Failure: Leak)",
       "Rosa rated F3: seriousness 5, likelihood 4 ()",
       "Emil proposed S3.1 ({design} 3 Occasional)",
@@ -66,10 +67,10 @@ test "an entry about the team says whose place changed, and to what" with scenar
     crew.assign("Emil", Duties { engineer: true, verifier: true })
     crew.lena.send(Server.team.remove(crew.id, crew.teammate("Vera").id))
     entries = crew.rosa.send(Server.history.list(crew.id, none)).entries[..3].reversed()
-    expect entries.map(it => "{it.author} {it.event.summary} ({it.event.detail})") == [
-      "Lena added Vera to the team (Verifier)",
-      "Lena changed the duties of Emil (Engineer, Verifier)",
-      "Lena removed Vera from the team ()",
+    expect entries.map(it => "{it.author.name} {it.event.summary} ({it.event.detail})") == [
+      "Lena added Vera (vera@example.com) to the team (Verifier)",
+      "Lena changed the duties of Emil (emil@example.com) (Engineer, Verifier)",
+      "Lena removed Vera (vera@example.com) from the team ()",
     ]
   })
 }

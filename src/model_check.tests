@@ -6,7 +6,7 @@ import server/scenarios { Reply, TestClient }
 import ../share/details { FailureDetails, RatingDetails, ReviewDetails }
 import ../share/duties { Duties }
 import ../share/scoring { Basis, Risk }
-import ./account { joined }
+import ./account { Identity, address, joined }
 import ./crew { clamp, every_duty, recruit }
 import ./failures
 import ./history
@@ -161,7 +161,7 @@ fn Room.describe(self) -> List<Text> {
   }
 
   entries = ann.send(Server.history.list(@id, none)).entries
-  lines + entries.map(it => "{it.author} {it.event.kind.name} {it.event.failure else 0}")
+  lines + entries.map(it => "{named(it.author)} {it.event.kind.name} {it.event.failure else 0}")
 }
 
 fn describe_model(plain: Model) -> List<Text> {
@@ -189,6 +189,12 @@ fn describe_fault(fault: Fault) -> List<Text> {
   }
 
   lines
+}
+
+// Returns the person's name, and expects it to come with their own address.
+fn named(person: Identity) -> Text {
+  expect person.email == address(person.name)
+  person.name
 }
 
 fn scores(risk: Risk?) -> List<Int> { Basis.all.filter_map(basis => risk?.score(basis)) }

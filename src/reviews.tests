@@ -45,7 +45,8 @@ test "a lead changes the limit, and the history has it as it was and as it is" w
     tab.type("Highest acceptable score", "12")
     tab.click("Save")
     tab.click("History")
-    expect tab.texts(css(".summary")) == ["ann changed the settings", "ann started the review"]
+    expect tab.texts(css(".summary"))
+      == ["ann (ann@example.com) changed the settings", "ann (ann@example.com) started the review"]
     expect tab.texts(css(".detail"))
       == ["Product: Pump Highest acceptable score: 12", "Product: Pump Highest acceptable score: 9"]
   })

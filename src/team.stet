@@ -1,16 +1,18 @@
 // Who is on a review's team. People ask to join by its link, and a lead lets them in. So nobody
-// needs a directory of accounts, and an email address is only shown to those whom its owner asked.
+// needs a directory of accounts, and an email address is only shown to a team that its owner asked
+// to join.
 import calls { Edit }
-import server/backend { Tx, User }
+import server/backend { Request, Tx, User }
+import server/members { Members }
 import server/private_rows { Private }
 import ../share/duties { Duties }
 import ./access
-import ./account
+import ./account { Identity }
 import ./history
 import ./rows { Event, JoinRequest, Seat }
-import ./state { State }
+import ./state { State, database }
 
-pub data Teammate { key id: Text, name: Text, duties: Duties, is_me: Bool }
+pub data Teammate { key id: Text, name: Text, email: Text, duties: Duties, is_me: Bool }
 pub data Applicant { key id: Text, name: Text, email: Text }
 
 // `applicants` is empty for all but the leads.
@@ -19,7 +21,12 @@ pub data Roster { team: List<Teammate>, applicants: List<Applicant>, may_change:
 // All that a review's link shows.
 pub type Standing = outside | waiting | on_team(product: Text)
 
-export query roster(user: User, db: State, review_id: Text) -> Roster {
+export query roster(user: User, request: Request, review_id: Text) -> Roster {
+  accounts = database.members()
+  database.read(request, db => roster_for(db, accounts, user, review_id))
+}
+
+fn roster_for(db: State, accounts: Members, user: User, review_id: Text) -> Roster {
   claim succeeds == db.seats.has((review_id, user.id))
   claim if succeeds and result.applicants.size > 0 {
     db.seats.row((review_id, user.id))?.duties.lead == true
@@ -27,7 +34,8 @@ export query roster(user: User, db: State, review_id: Text) -> Roster {
 
   member = access.enter(db, user, review_id)
   team = access.team(db, member).map(((id, seat)) => {
-    Teammate { id, name: account.name_of(db, id), duties: seat.duties, is_me: id == member.id }
+    Identity { name, email } = account.identify(db, accounts, id)
+    Teammate { id, name, email, duties: seat.duties, is_me: id == member.id }
   })
 
   applicants = access.join_requests(db, member).map(((id, request)) => {
@@ -78,7 +86,7 @@ export mutation admit(
 
   db.join_requests.remove((review_id, person_id))
   db.seats.put((review_id, person_id), Seat { duties })
-  event = team_event("added {account.name_of(db, person_id)} to the team", duties.describe())
+  event = team_event("added {mention(db, tx.members, person_id)} to the team", duties.describe())
   history.record(edit db, edit tx, review_id, event)
 }
 
@@ -102,7 +110,8 @@ export mutation set_duties(
   if not duties.lead { member.check_not_stepping_down(person_id) }
   if duties != seat.duties {
     db.seats.put((review_id, person_id), Seat { duties })
-    event = team_event("changed the duties of {account.name_of(db, person_id)}", duties.describe())
+    event =
+      team_event("changed the duties of {mention(db, tx.members, person_id)}", duties.describe())
     history.record(edit db, edit tx, review_id, event)
   }
 
@@ -116,8 +125,13 @@ export mutation remove(user: User, edit db: State, edit tx: Tx, review_id: Text,
   member.check_not_stepping_down(person_id)
   db.seats.remove((review_id, person_id))
   tx.withhold_stored_responses(person_id)
-  event = team_event("removed {account.name_of(db, person_id)} from the team", "")
+  event = team_event("removed {mention(db, tx.members, person_id)} from the team", "")
   history.record(edit db, edit tx, review_id, event)
+}
+
+fn mention(db: State, accounts: Members, person_id: Str) -> Text {
+  person = account.identify(db, accounts, person_id)
+  "{person.name} ({person.email})"
 }
 
 fn team_event(summary: Str, detail: Str) -> Event { Event { kind: :team, summary, detail } }

@@ -14,7 +14,9 @@ test "a newcomer asks to join by the link, and a lead lets them in" with test_ta
   play(() => {
     crew = Crew()
     door = joined("Nia").open_tab("/join/{crew.id}")
+    expect door.has_text(css("main"), "The whole team will see your address")
     door.click("Ask to join")
+    expect not crew.open(crew.rosa, "/team").screen().contains("nia@")
     office = crew.open(crew.lena, "/team")
     expect office.is_visible("nia@example.com")
     office.click("Let Nia in")
@@ -24,6 +26,10 @@ test "a newcomer asks to join by the link, and a lead lets them in" with test_ta
     expect office.texts(css(".team .badge"))
       == ["Engineer", "Lead", "Verifier", "Reviewer", "Verifier"]
     expect becomes_true(15s, () => door.is_visible("Open the review"))
+    expect crew.open(crew.rosa, "/team").texts(css(".team .email")) == [
+      "emil@example.com", "lena@example.com", "nia@example.com", "rosa@example.com",
+      "vera@example.com",
+    ]
   })
 }
 

@@ -15,7 +15,9 @@ view JoinScreen(review_id: Text) at "/join/{review_id}" in HomeLayout {
     </hgroup>
     match @standing {
       :outside => {
-        <p>"Its leads will see your name and email address, and can then let you in."</p>
+        <p>
+          "Its leads will see your name and email address, and can then let you in. The whole team will see your address once you're in."
+        </p>
         <button class="primary" on.click={await Server.team.ask_to_join(review_id)}>
           "Ask to join"
         </button>

@@ -121,6 +121,7 @@ view TeammateRow(review_id: Text, teammate: Teammate, may_change: Bool) {
       <p class="name">
         {teammate.name} if teammate.is_me { " (you)" }
       </p>
+      <p class="email muted">{teammate.email}</p>
       <DutyBadges duties={teammate.duties}/>
     </div>
     if may_change and not teammate.is_me {

@@ -4,6 +4,7 @@ import locale
 import ../../share/codes { failure_code }
 import ../../src/history { ShownEntry }
 import ../../src/rows { EventKind }
+import ./who { Who }
 
 // With a `review_id`, each entry links to the failure that it's about.
 pub view Timeline(entries: [ShownEntry], review_id: Text? = none) {
@@ -12,7 +13,7 @@ pub view Timeline(entries: [ShownEntry], review_id: Text? = none) {
       <li>
         <span class="mark kind-{entry.event.kind.name}"><KindIcon kind={entry.event.kind}/></span>
         <div>
-          <p class="summary"><strong>{entry.author}</strong>" {entry.event.summary}"</p>
+          <p class="summary"><Who person={entry.author}/>" {entry.event.summary}"</p>
           if not entry.event.detail.is_blank() {
             <p class="detail typed muted">{entry.event.detail}</p>
           }

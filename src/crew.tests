@@ -1,5 +1,6 @@
 // A review with a team, from which most scenes start.
 import calls { Edit, ExportCall, Seen }
+import csv
 import test_tabs { BrowserTab }
 import server/scenarios { TestClient }
 import ../share/codes { Revisions, SafeguardId }
@@ -98,10 +99,14 @@ pub fn Crew.scores(self, number: Int) -> List<Int> {
   Basis.all.map(basis => risk.score(basis))
 }
 
-// The worksheet's cells under a heading. This only suits cells that have no comma in them.
+pub fn cells_of(sheet: Str) -> List<List<Text>> {
+  var reader = csv.reader(sheet, ',')
+  reader.read_all()
+}
+
+// The worksheet's cells under a heading.
 pub fn Crew.column(self, heading: Str) -> List<Text> {
-  lines = @lena.get("/worksheets/{@id}").body.lines().map(line => Text(line))
-  rows = lines.map(line => line.split(',').list().map(cell => Text(cell)))
+  rows = cells_of(@lena.get("/worksheets/{@id}").body)
   at = rows[0].find_where(cell => cell == heading) else panic("no such heading")
   rows[1..].map(row => copy row[at])
 }

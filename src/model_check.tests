@@ -110,7 +110,7 @@ fn Room.send_to_failure(self, person: Person, dossier: Dossier, step: FailureSte
     :retire => client.post_call(Server.failures.retire(@id, number, seen, "Designed out"))
     :restore => client.post_call(Server.failures.restore(@id, number, seen))
     :rate(seriousness, likelihood) => {
-      earlier = dossier.ratings.first_where(it => it.reviewer == person.name)?.details
+      earlier = dossier.ratings.first_where(it => it.reviewer.name == person.name)?.details
       change = Edit.of(earlier, some(RatingDetails { seriousness, likelihood }))
       client.post_call(Server.ratings.rate(@id, number, Seen.of(dossier.summary.revision), change))
     }
@@ -146,13 +146,15 @@ fn Room.describe(self) -> List<Text> {
     lines.push("{summary.details.title} by {dossier.author}: {figures(scores(summary.risk))}")
     lines.push("{summary.outdated_count} for earlier wording")
     if summary.retired_for is not none { lines.push("retired") }
-    for it in dossier.ratings.sorted_by(rating => copy rating.reviewer) {
-      lines.push("{it.reviewer}: {it.details.seriousness} {it.details.likelihood} {it.is_outdated}")
+    for it in dossier.ratings.sorted_by(rating => copy rating.reviewer.name) {
+      lines.push(
+        "{named(it.reviewer)}: {it.details.seriousness} {it.details.likelihood} {it.is_outdated}"
+      )
     }
 
     for it in dossier.safeguards {
-      lines.push("{it.author} promises {it.details.likelihood}: {it.status.name}")
-      if it.last_test is some(done) { lines.push("{done.outcome.name} by {done.verifier}") }
+      lines.push("{named(it.author)} promises {it.details.likelihood}: {it.status.name}")
+      if it.last_test is some(done) { lines.push("{done.outcome.name} by {named(done.verifier)}") }
     }
   }
 

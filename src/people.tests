@@ -6,10 +6,11 @@ import ./people
 import ./reset
 import ./roles { Role }
 
-// Returns someone whom the admin has invited, and their account's id.
-pub fn invited(name: Str, role: Role = :member) -> (TestClient, Text) {
+// Returns someone whom the admin has invited, and their account's id. Their address is made from
+// `name`, and others know them by that too, unless they have an `alias`.
+pub fn invited(name: Str, role: Role = :member, alias: Str? = none) -> (TestClient, Text) {
   (admin, since) = (signed_in("admin"), checkpoint())
-  admin.send(Server.people.invite(name, address(name), role))
+  admin.send(Server.people.invite(alias else name, address(name), role))
   anonymous().send(Server.reset.set_password(mailed_code(name, since), "a-password"))
   (signed_in(name), id_of(admin, name))
 }

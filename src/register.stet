@@ -1,15 +1,16 @@
 // What the page is told about a review's failures.
-import server/backend { User }
+import server/backend { Request, User }
+import server/members { Members }
 import ../share/codes { Revisions, SafeguardId }
 import ../share/details { FailureDetails, Outcome, RatingDetails, SafeguardDetails }
 import ../share/scoring { Risk, Status }
 import ./access { FailureAction, Member, SafeguardAction }
-import ./account
+import ./account { Identity }
 import ./history
 import ./on_file
 import ./risks
 import ./rows { Failure }
-import ./state { State }
+import ./state { State, database }
 
 // `outdated_count` is how many of its ratings are for an earlier wording.
 pub data FailureSummary {
@@ -25,7 +26,7 @@ pub data FailureSummary {
 // Here and in a test, `is_outdated` says that the failure has been reworded since.
 pub data ShownRating {
   key reviewer_id: Text,
-  reviewer: Text,
+  reviewer: Identity,
   details: RatingDetails,
   is_mine: Bool,
   is_outdated: Bool,
@@ -34,7 +35,7 @@ pub data ShownRating {
 pub data ShownTest {
   outcome: Outcome,
   evidence: Text,
-  verifier: Text,
+  verifier: Identity,
   at: Moment,
   is_outdated: Bool,
 }
@@ -42,7 +43,7 @@ pub data ShownTest {
 pub data ShownSafeguard {
   id: SafeguardId,
   details: SafeguardDetails,
-  author: Text,
+  author: Identity,
   revisions: Revisions,
   status: Status,
   last_test: ShownTest?,
@@ -72,28 +73,34 @@ pub fn summaries(db: State, member: Member) -> List<FailureSummary> {
   access.failures(db, member).map(((number, failure)) => summarize(db, member, number, failure))
 }
 
-export query dossier(user: User, db: State, review_id: Text, number: Int) -> Dossier {
+export query dossier(user: User, request: Request, review_id: Text, number: Int) -> Dossier {
+  accounts = database.members()
+  database.read(request, db => dossier_for(db, accounts, user, review_id, number))
+}
+
+fn dossier_for(db: State, accounts: Members, user: User, review_id: Text, number: Int) -> Dossier {
   claim if succeeds {
     on_file.failure(db, review_id, number) is some(saved)
       and is_summary(result.summary, db, review_id, number, saved)
   }
 
   member = access.enter(db, user, review_id)
-  compile(db, member, number, access.failure(db, member, number))
+  compile(db, accounts, member, number, access.failure(db, member, number))
 }
 
-pub fn dossiers(db: State, member: Member) -> List<Dossier> {
-  access.failures(db, member).map(((number, failure)) => compile(db, member, number, failure))
+pub fn dossiers(db: State, accounts: Members, member: Member) -> List<Dossier> {
+  access.failures(db, member)
+    .map(((number, failure)) => compile(db, accounts, member, number, failure))
 }
 
-fn compile(db: State, member: Member, number: Int, failure: Failure) -> Dossier {
+fn compile(db: State, accounts: Members, member: Member, number: Int, failure: Failure) -> Dossier {
   Dossier {
     summary: summarize(db, member, number, failure),
     author: account.name_of(db, failure.author_id),
     change_count: history.change_count(db, member, number),
     allowed: FailureAction.all.filter(action => member.failure_refusal(failure, action) is none),
-    ratings: shown_ratings(db, member, number, failure),
-    safeguards: shown_safeguards(db, member, number, failure),
+    ratings: shown_ratings(db, accounts, member, number, failure),
+    safeguards: shown_safeguards(db, accounts, member, number, failure),
   }
 }
 
@@ -112,10 +119,16 @@ pub fn summarize(db: State, member: Member, number: Int, failure: Failure) -> Fa
   }
 }
 
-fn shown_ratings(db: State, member: Member, number: Int, failure: Failure) -> List<ShownRating> {
+fn shown_ratings(
+  db: State,
+  accounts: Members,
+  member: Member,
+  number: Int,
+  failure: Failure,
+) -> List<ShownRating> {
   access.ratings(db, member, number).map(((reviewer_id, rating)) => ShownRating {
     reviewer_id,
-    reviewer: account.name_of(db, reviewer_id),
+    reviewer: account.identify(db, accounts, reviewer_id),
     details: rating.details,
     is_mine: reviewer_id == member.id,
     is_outdated: rating.failure_revision != failure.revision,
@@ -124,6 +137,7 @@ fn shown_ratings(db: State, member: Member, number: Int, failure: Failure) -> Li
 
 fn shown_safeguards(
   db: State,
+  accounts: Members,
   member: Member,
   number: Int,
   failure: Failure,
@@ -131,13 +145,13 @@ fn shown_safeguards(
   access.safeguards(db, member, number).map(((id, saved)) => ShownSafeguard {
     id,
     details: saved.details,
-    author: account.name_of(db, saved.author_id),
+    author: account.identify(db, accounts, saved.author_id),
     revisions: Revisions { failure: failure.revision, safeguard: saved.revision },
     status: saved.status(failure),
     last_test: saved.last_test.map(it => ShownTest {
       outcome: it.outcome,
       evidence: it.evidence,
-      verifier: account.name_of(db, it.verifier_id),
+      verifier: account.identify(db, accounts, it.verifier_id),
       at: it.at,
       is_outdated: it.failure_revision != failure.revision,
     }),

@@ -6,7 +6,7 @@ import server/scenarios { becomes_true, kill, start, wait }
 import ../share/details { SafeguardDetails }
 import ../share/duties { Duties }
 import ./agenda
-import ./crew { Crew, as_proposed, clamp, every_duty }
+import ./crew { Crew, as_proposed, clamp, every_duty, cells_of }
 import ./main { play }
 import ./safeguards
 
@@ -260,8 +260,11 @@ test "a verifier is asked to test again after a rewording, and is shown the new 
     crew.reword(1, "Battery fire")
     expect crew.scores(1) == [20, 20, 10]  // The failed test still stands.
     expect crew.vera.send(Server.agenda.mine(crew.id)).jobs.map(job => copy job.code) == ["S1.1"]
-    expect crew.vera.get("/worksheets/{crew.id}")
-      .contains("Awaiting test (tested before its failure was reworded),Vera,Report 7")
+    expect cells_of(crew.vera.get("/worksheets/{crew.id}").body)[1]
+      .join(",")
+      .contains(
+        "Awaiting test (tested before its failure was reworded),Vera,vera@example.com,Report 7"
+      )
 
     lab = crew.open(crew.vera, "/failures/1")
     caveat = "Tested before the failure was reworded"

@@ -4,6 +4,7 @@ import csv
 import error
 import server/backend { User }
 import server/http { Request }
+import server/members { Members }
 import server/sheets
 import server/verbs { Verbs }
 import ../share/codes { failure_code }
@@ -23,24 +24,35 @@ const score_headings: List<Text> = [
 ]
 
 const safeguard_headings: List<Text> = [
-  "Safeguard no.", "Safeguard", "Design", "Test", "Expected likelihood", "Engineer", "Status",
-  "Verifier", "Evidence", "Tested at",
+  "Safeguard no.",
+  "Safeguard",
+  "Design",
+  "Test",
+  "Expected likelihood",
+  "Engineer",
+  "Engineer's email",
+  "Status",
+  "Verifier",
+  "Verifier's email",
+  "Evidence",
+  "Tested at",
 ]
 
 pub fn add_download(edit router: backend.Router) {
   router.read("GET /worksheets/:review_id", (user: User, request: Request, review_id: Text) => {
+    accounts = database.members()
     database.read(request, db => {
       member = access.enter(db, user, review_id) catch _ { fail error.not_found() }
-      sheets.download("risk-worksheet.csv", write(db, member))
+      sheets.download("risk-worksheet.csv", write(db, accounts, member))
     })
   })
 }
 
-fn write(db: State, member: Member) -> csv.Writer {
+fn write(db: State, accounts: Members, member: Member) -> csv.Writer {
   limit = access.review(db, member).details.limit
   var sheet = csv.Writer.for_people(',')
   sheet.write_row(failure_headings + score_headings + safeguard_headings)
-  for dossier in register.dossiers(db, member) {
+  for dossier in register.dossiers(db, accounts, member) {
     start = failure_cells(dossier.summary, limit) + score_cells(dossier.summary)
     if dossier.safeguards.is_empty() { sheet.write_row(start + blanks(safeguard_headings)) }
     for safeguard in dossier.safeguards {
@@ -91,9 +103,11 @@ fn safeguard_cells(safeguard: ShownSafeguard) -> List<Text> {
     details.design,
     details.test_plan,
     "{details.likelihood}",
-    safeguard.author,
+    safeguard.author.name,
+    safeguard.author.email,
     "{safeguard.status.label}{caveat}",
-    last_test?.verifier else "",
+    last_test?.verifier.name else "",
+    last_test?.verifier.email else "",
     last_test?.evidence else "",
     if last_test is some(done) { "{done.at}" } else { "" },
   ]

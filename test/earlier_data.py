@@ -27,3 +27,12 @@ with server(DATA_THERE="1"):
     assert column("Proven score") == ["10", "10", "2", ""]
     assert column("Promised score") == ["5", "5", "2", ""]
     assert column("Ratings for earlier wording") == ["0", "0", "1", ""]
+    assert column("Engineer's email") == ["ann@example.com", "ann@example.com", "", ""]
+    assert column("Verifier") == ["Vera", "", "", ""]
+    assert column("Verifier's email") == ["ann2@example.com", "", "", ""]
+
+    dossier = raj.call("register/dossier", review_id=review_id, number=1)
+    double = {"name": "Vera", "email": "ann2@example.com"}
+    assert dossier["ratings"][0]["reviewer"]["email"] == "raj@example.com"
+    assert dossier["safeguards"][0]["last_test"]["verifier"] == double
+    assert raj.call("history/of_failure", review_id=review_id, number=1)[0]["author"] == double

@@ -4,6 +4,7 @@ import calls
 import ../../share/scales { Level, Scale, levels }
 import ../../src/register { Dossier, ShownRating }
 import ./rating_form { RatingForm }
+import ./who { Who }
 
 pub view Panel(review_id: Text, dossier: Dossier) {
   live ratings = dossier.ratings
@@ -89,10 +90,10 @@ view RatingRow(rating: ShownRating) {
   live details = rating.details
 
   <li class="rating">
-    <Avatar name={rating.reviewer}/>
+    <Avatar name={rating.reviewer.name}/>
     <div>
       <p class="row">
-        <strong>{rating.reviewer}</strong>
+        <Who person={rating.reviewer}/>
         <span class="levels end">
           "{Scale.seriousness.named(@details.seriousness)} · {Scale.likelihood.named(@details.likelihood)}"
         </span>

@@ -10,6 +10,7 @@ import ./badges { StatusBadge }
 import ./safeguard_forms { RevisionForm }
 import ./test_form { TestForm }
 import ./test_report { TestReport }
+import ./who { Who }
 
 pub view SafeguardCard(
   review_id: Text,
@@ -23,7 +24,9 @@ pub view SafeguardCard(
     <div class="heading">
       <div>
         <h3>{@details.title}</h3>
-        <small class="muted">"{safeguard.id.code()} · Proposed by {safeguard.author}"</small>
+        <small class="muted">
+          "{safeguard.id.code()} · Proposed by " <Who person={safeguard.author}/>
+        </small>
       </div>
       <StatusBadge status={safeguard.status}/>
     </div>

@@ -9,6 +9,7 @@ import ../share/duties { Duties }
 import ../share/scoring { Basis }
 import ./account { joined }
 import ./failures
+import ./people
 import ./ratings
 import ./register { Dossier, FailureSummary, ShownSafeguard }
 import ./reviews
@@ -48,6 +49,11 @@ pub fn Crew.teammate(self, name: Str) -> team.Teammate {
 pub fn Crew.assign(self, name: Str, duties: Duties) {
   teammate = @teammate(name)
   _ = @lena.send(Server.team.set_duties(@id, teammate.id, Edit.of(teammate.duties, duties)))
+}
+
+// The call by which an admin would disable or enable a teammate's account.
+pub fn Crew.disabling(self, name: Str, is_disabled: Bool = true) -> ExportCall<()> {
+  Server.people.set_disabled(@teammate(name).id, is_disabled)
 }
 
 pub fn Crew.open(self, person: TestClient, screen: Str) -> BrowserTab {

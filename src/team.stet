@@ -12,7 +12,15 @@ import ./history
 import ./rows { Event, JoinRequest, Seat }
 import ./state { State, database }
 
-pub data Teammate { key id: Text, name: Text, email: Text, duties: Duties, is_me: Bool }
+pub data Teammate {
+  key id: Text,
+  name: Text,
+  email: Text,
+  duties: Duties,
+  is_me: Bool,
+  is_disabled: Bool,
+}
+
 pub data Applicant { key id: Text, name: Text, email: Text }
 
 // `applicants` is empty for all but the leads.
@@ -35,7 +43,14 @@ fn roster_for(db: State, accounts: Members, user: User, review_id: Text) -> Rost
   member = access.enter(db, user, review_id)
   team = access.team(db, member).map(((id, seat)) => {
     Identity { name, email } = account.identify(db, accounts, id)
-    Teammate { id, name, email, duties: seat.duties, is_me: id == member.id }
+    Teammate {
+      id,
+      name,
+      email,
+      duties: seat.duties,
+      is_me: id == member.id,
+      is_disabled: account.is_disabled(accounts, id),
+    }
   })
 
   applicants = access.join_requests(db, member).map(((id, request)) => {

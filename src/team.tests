@@ -3,7 +3,7 @@ import tasks
 import test_tabs { css }
 import server/scenarios { becomes_true, wait }
 import ../share/details { ReviewDetails }
-import ./account { joined }
+import ./account { joined, signed_in }
 import ./crew { Crew, every_duty, recruit }
 import ./main { play }
 import ./reviews
@@ -80,6 +80,24 @@ test "a lead changes duties, is told of one that nobody has, and removes someone
     office.click("Save")
     expect crew.teammate("Lena").duties == Duties { lead: true, verifier: true }
     expect office.count(css(".alert")) == 0
+  })
+}
+
+test "a disabled account is marked, and doesn't count as a second lead" with test_tabs {
+  play(() => {
+    (crew, admin) = (Crew(), signed_in("admin"))
+    crew.assign("Vera", Duties { lead: true, verifier: true })
+    (office, advice) = (crew.open(crew.lena, "/team"), "Make someone else one too")
+    expect not office.screen().contains(advice) and not office.screen().contains("Disabled")
+
+    admin.send(crew.disabling("Vera"))
+    expect becomes_true(15s, () => office.screen().contains(advice))
+    expect crew.open(crew.rosa, "/team").texts(css(".team .name"))
+      == ["Emil", "Lena", "Rosa (you)", "Vera Disabled"]
+
+    admin.send(crew.disabling("Vera", false))
+    expect becomes_true(15s, () => not office.screen().contains(advice))
+    expect not office.screen().contains("Disabled")
   })
 }
 

@@ -13,6 +13,7 @@ import ./team_forms { AdmitForm, DutiesForm }
 view TeamScreen(review_id: Text) at "/reviews/{review_id}/team" in ReviewLayout {
   live roster = await Server.team.roster(review_id)
   live unfilled = Duty.all.filter(duty => not @roster.team.any(it => it.duties.has(duty)))
+  live leads = @roster.team.filter(it => it.duties.lead)
 
   <title>"Team"</title>
   <header>
@@ -41,9 +42,10 @@ view TeamScreen(review_id: Text) at "/reviews/{review_id}/team" in ReviewLayout 
       <TeammateRow review_id={review_id} teammate={teammate} may_change={@roster.may_change}/>
     }
   </ul>
-  if @roster.may_change and @roster.team.count(it => it.duties.lead) == 1 {
+  if @roster.may_change and @leads.count(it => not it.is_disabled) == 1 {
     <p class="muted">
-      "You're the only lead. Make someone else one too, since only a lead can change the team."
+      if @leads.size == 1 { "You're the only lead." } else { "You're the only lead who can sign in." }
+      " Make someone else one too, since only a lead can change the team."
     </p>
   }
   <JoinLink review_id={review_id}/>
@@ -120,6 +122,7 @@ view TeammateRow(review_id: Text, teammate: Teammate, may_change: Bool) {
     <div>
       <p class="name">
         {teammate.name} if teammate.is_me { " (you)" }
+        if teammate.is_disabled { " " <span class="status danger">"Disabled"</span> }
       </p>
       <p class="email muted">{teammate.email}</p>
       <DutyBadges duties={teammate.duties}/>

@@ -2,9 +2,11 @@
 // test the user themselves.
 import calls { Seen }
 import server/backend { User }
+import server/members { Members }
 import server/private_rows { Private, Reader }
 import ../share/codes { Revisions, SafeguardId }
 import ../share/duties { Duties, Duty }
+import ./account
 import ./on_file
 import ./rows { Failure, JoinRequest, Rating, Review, Safeguard, Seat }
 import ./state { State }
@@ -85,6 +87,21 @@ pub fn Member.check_not_stepping_down(self, person_id: Str) {
   if person_id == @id {
     fail calls.forbidden("A review always needs a lead, so only another lead can relieve you.")
   }
+}
+
+// Returns why the member may not make themselves a lead, or none if they may.
+pub fn takeover_refusal(db: State, accounts: Members, member: Member) -> Str? {
+  if member.duties.is_empty() {
+    return "You're an observer here, so you can't take over as lead."
+  }
+
+  has_working_lead =
+    team(db, member).any(((id, seat)) => seat.duties.lead and not account.is_disabled(accounts, id))
+  if has_working_lead {
+    return "This review has a lead whose account works, so you can't take over."
+  }
+
+  none
 }
 
 // ## Failures

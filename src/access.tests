@@ -140,6 +140,7 @@ fn set_up_users(name: Str) -> Customer {
   ((clerk, _), (leaver, leaver_id)) =
     (invited("clerk-{name}", :staff), invited("left-{name}", :staff))
   colleague = hold_review(user, name)
+  inherit_review(user, admin, name)
   Customer {
     people: [user, colleague],
     staff: [copy admin, copy clerk],  // They may see every user's data.
@@ -161,6 +162,16 @@ fn hold_review(lead: TestClient, name: Str) -> TestClient {
 
   work_on_failure(lead, colleague, id, name)
   colleague
+}
+
+fn inherit_review(heir: TestClient, admin: TestClient, name: Str) {
+  (founder, founder_id) = invited("founder-{name}")
+  id = founder.send(Server.reviews.start(ReviewDetails { product: "{name} stent" }))
+  heir.send(Server.team.ask_to_join(id))
+  heir_id = founder.send(Server.team.roster(id)).applicants[0].id
+  founder.send(Server.team.admit(id, heir_id, Duties { reviewer: true }))
+  admin.send(Server.people.set_disabled(founder_id, true))
+  heir.send(Server.team.take_over(id))
 }
 
 fn work_on_failure(lead: TestClient, colleague: TestClient, id: Str, name: Str) {

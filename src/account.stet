@@ -23,7 +23,9 @@ pub fn identify(db: State, accounts: Members, user_id: Str) -> Identity {
   Identity { name: name_of(db, user_id), email: found.name }
 }
 
-pub fn is_disabled(accounts: Members, user_id: Str) -> Bool { accounts.get(user_id)?.disabled == true }
+pub fn is_disabled(accounts: Members, user_id: Str) -> Bool {
+  accounts.get(user_id)?.disabled == true
+}
 
 export query my_name(user: User, db: State) -> Text { name_of(db, user.id) }
 

@@ -1,10 +1,11 @@
 // The tests that `State.rules` puts each change through. Each compares the data before and after a
 // change that `user_id` made. They share no code with access.stet, so a slip there can't hide here.
+import server/members { Members }
 import server/private_rows { Private }
 import ../share/duties { Duties }
 import ./state { State }
 import ./on_file
-import ./rows { EventKind, Failure }
+import ./rows { EventKind, Failure, Seat }
 
 fn duties_of(db: State, review_id: Str, user_id: Str) -> Duties {
   db.seats.get((review_id, user_id))?.duties else Duties {}
@@ -33,14 +34,33 @@ pub fn only_leads_run_reviews(before: State, after: State, user_id: Str) -> Bool
   })
 }
 
-pub fn only_leads_choose_teams(before: State, after: State, user_id: Str) -> Bool {
-  after.seats.all_changes(before.seats, ((review_id, person_id), _, _) => {
+pub fn only_leads_choose_teams(
+  before: State,
+  after: State,
+  accounts: Members,
+  user_id: Str,
+) -> Bool {
+  after.seats.all_changes(before.seats, ((review_id, person_id), was, now) => {
     is_founder = person_id == user_id and not before.reviews.has(review_id)
-    is_founder or duties_of(before, review_id, user_id).lead
+    is_founder
+      or duties_of(before, review_id, user_id).lead
+      or (person_id == user_id
+        and adds_lead_to_duties(was, now)
+        and are_leads_disabled(before, accounts, review_id))
   })
 }
 
-// Only a lead can change the team, and they're still one afterward, so a lead is always left.
+fn adds_lead_to_duties(was: Seat?, now: Seat?) -> Bool {
+  held = was?.duties else return false
+  not held.is_empty() and now?.duties == Duties { ..held, lead: true }
+}
+
+fn are_leads_disabled(db: State, accounts: Members, review_id: Text) -> Bool {
+  seats = db.seats.all().under(review_id).to_list()
+  seats.all(((key, seat)) => not seat.duties.lead or accounts.get(key.1)?.disabled == true)
+}
+
+// Whoever changes the team is a lead afterward, so a lead is always left.
 pub fn lead_stays(before: State, after: State, user_id: Str) -> Bool {
   after.seats.all_changes(before.seats, ((_, person_id), _, now) => {
     person_id != user_id or now?.duties.lead == true

@@ -103,8 +103,8 @@ pub State is saved_state.Stored {
     proved require kept_settings
 
     kept_teams = tx.keeps_rule(
-      "only a lead can choose the team",
-      rules.only_leads_choose_teams(before, after, user_id),
+      "only a lead can choose the team, but for a takeover while every lead is disabled",
+      rules.only_leads_choose_teams(before, after, tx.members, user_id),
     )
     proved require kept_teams
 

@@ -107,12 +107,55 @@ test "only a lead can change a review's settings" {
   expect broken_by("lena", db => db.reviews.remove("pump")) == rule
 }
 
+const team_rule = "only a lead can choose the team, but for a takeover while every lead is disabled"
+
 test "only a lead can choose the team" {
-  rule = "only a lead can choose the team"
+  rule = team_rule
   expect broken_on_record("lena", db => seat(edit db, "mal", Duties {})) is none
   expect broken_by("mal", Role.admin.rank(), db => seat(edit db, "mal", Duties {})) == rule
   expect broken_by("emil", db => seat(edit db, "emil", every_duty)) == rule
   expect broken_by("emil", db => db.seats.remove(("pump", "vera"))) == rule
+}
+
+// The leads are Lena and Al, Olu is an observer, and the first `disabled_count` leads are disabled.
+fn broken_by_takeover(user_id: Str, disabled_count: Int, make_edit: fn(edit State)) -> Text? {
+  var before = sample(), tx = saved_state.fake_tx(user_id, Moment.epoch(), Role.admin.rank())
+  seat(edit before, "olu", Duties {})
+  for i, name in ["lena", "al"] {
+    lead = members.add_account(edit tx, name, members.no_password(), database) catch _ {
+      panic("taken")
+    }
+
+    seat(edit before, lead.id, Duties { lead: true })
+    before.seats.remove(("pump", name))
+    if i < disabled_count {
+      members.disable(edit tx, lead.id, members.allowed_by_app(), database) catch _ {
+        panic("missing")
+      }
+    }
+  }
+
+  var after = copy before
+  make_edit(edit after)
+  write_event(edit after, "pump", user_id, :team, none)
+  saved_state.run_rules(before, after, edit tx)
+  tx.broken_rule.map(rule => "{rule.text()}")
+}
+
+test "a takeover needs a duty and no working lead, and adds nothing but lead to one's own seat" {
+  (lead, promoted) = (Duties { lead: true }, Duties { lead: true, reviewer: true })
+  expect broken_by_takeover("rosa", 2, db => seat(edit db, "rosa", promoted)) is none
+  expect broken_by_takeover("rosa", each(0, 1), db => seat(edit db, "rosa", promoted)) == team_rule
+  for name in ["olu", "mal", "rosa"] {
+    expect broken_by_takeover(name, 2, db => seat(edit db, name, lead)) == team_rule
+  }
+
+  expect broken_by_takeover("rosa", 2, db => seat(edit db, "rosa", every_duty)) == team_rule
+  expect broken_by_takeover("emil", 2, db => seat(edit db, "rosa", promoted)) == team_rule
+  expect broken_by_takeover("rosa", 2, db => {
+    seat(edit db, "rosa", promoted)
+    db.seats.remove(("pump", "vera"))
+  }) == team_rule
 }
 
 test "the history is only added to, by a team member in their own name" {

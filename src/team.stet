@@ -24,7 +24,12 @@ pub data Teammate {
 pub data Applicant { key id: Text, name: Text, email: Text }
 
 // `applicants` is empty for all but the leads.
-pub data Roster { team: List<Teammate>, applicants: List<Applicant>, may_change: Bool }
+pub data Roster {
+  team: List<Teammate>,
+  applicants: List<Applicant>,
+  may_change: Bool,
+  may_take_over: Bool,
+}
 
 // All that a review's link shows.
 pub type Standing = outside | waiting | on_team(product: Text)
@@ -61,6 +66,7 @@ fn roster_for(db: State, accounts: Members, user: User, review_id: Text) -> Rost
     team: team.sorted_by(it => it.name.lower_ascii()),
     applicants,
     may_change: member.duties.lead,
+    may_take_over: access.takeover_refusal(db, accounts, member) is none,
   }
 }
 
@@ -141,6 +147,21 @@ export mutation remove(user: User, edit db: State, edit tx: Tx, review_id: Text,
   db.seats.remove((review_id, person_id))
   tx.withhold_stored_responses(person_id)
   event = team_event("removed {mention(db, tx.members, person_id)} from the team", "")
+  history.record(edit db, edit tx, review_id, event)
+}
+
+// So that a review outlives its leads. The accounts are read in this change, so it can't slip past
+// a lead who has just been enabled, or a teammate who has just taken over.
+export mutation take_over(user: User, edit db: State, edit tx: Tx, review_id: Text) {
+  member = access.enter(db, user, review_id)
+  if access.takeover_refusal(db, tx.members, member) is some(reason) {
+    fail calls.forbidden(reason)
+  }
+
+  duties = Duties { ..member.duties, lead: true }
+  db.seats.put((review_id, user.id), Seat { duties })
+  event =
+    team_event("took over as lead, since every lead's account was disabled", duties.describe())
   history.record(edit db, edit tx, review_id, event)
 }
 

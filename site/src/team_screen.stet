@@ -22,6 +22,18 @@ view TeamScreen(review_id: Text) at "/reviews/{review_id}/team" in ReviewLayout 
       <p>"A person can have several duties, but can never verify their own safeguard."</p>
     </hgroup>
   </header>
+  if @roster.may_take_over {
+    <div class="card stack">
+      <p>
+        "Every lead's account is disabled, so nobody can change this team. If you take over, you'll keep your other duties, and the history will show it."
+      </p>
+      <div class="row">
+        <button class="primary" on.click={await Server.team.take_over(review_id)}>
+          "Take over as lead"
+        </button>
+      </div>
+    </div>
+  }
   if not @unfilled.is_empty() {
     <p class="alert warning">
       "This team has no {@unfilled.map(duty => Text(duty.name)).join(" or ")} yet."
@@ -44,7 +56,11 @@ view TeamScreen(review_id: Text) at "/reviews/{review_id}/team" in ReviewLayout 
   </ul>
   if @roster.may_change and @leads.count(it => not it.is_disabled) == 1 {
     <p class="muted">
-      if @leads.size == 1 { "You're the only lead." } else { "You're the only lead who can sign in." }
+      if @leads.size == 1 {
+        "You're the only lead."
+      } else {
+        "You're the only lead who can sign in."
+      }
       " Make someone else one too, since only a lead can change the team."
     </p>
   }
@@ -122,7 +138,7 @@ view TeammateRow(review_id: Text, teammate: Teammate, may_change: Bool) {
     <div>
       <p class="name">
         {teammate.name} if teammate.is_me { " (you)" }
-        if teammate.is_disabled { " " <span class="status danger">"Disabled"</span> }
+        if teammate.is_disabled { " " <span class="badge danger">"Disabled"</span> }
       </p>
       <p class="email muted">{teammate.email}</p>
       <DutyBadges duties={teammate.duties}/>

@@ -16,6 +16,8 @@ pub type FailureStep = reword(Wording) | retire | restore | rate(Level, Level) |
 pub type Step =
   | list(Wording)
   | assign(Person, Duties)
+  | take_over
+  | set_disabled(Bool)  // An admin does this to the act's person.
   | on_failure(Position, FailureStep)
   | on_safeguard(Position, Position, SafeguardStep)
 
@@ -42,18 +44,32 @@ pub data Fault {
   fixes: List<Fix> = [],
 }
 
-pub data Model { duties: List<Duties>, faults: List<Fault> = [], history: List<Text> = [] }
+// Disabling an account signs its owner out, and enabling it doesn't sign them in.
+pub type Access = signed_in | signed_out | disabled
+
+pub data Model {
+  duties: List<Duties>,
+  access: List<Access> = [:signed_in, :signed_in, :signed_in],
+  faults: List<Fault> = [],
+  history: List<Text> = [],
+}
 
 // What a step came to. `done` has the kind of its entry in the history.
 type Effect = refused | unchanged | done(Text)
 
 // Returns whether the act is accepted. `seen` is what was on its person's screen.
 pub fn Model.apply(edit self, act: Act, seen: Model) -> Bool {
+  if @access[Int(act.person)] is not :signed_in and act.step is not :set_disabled(_) {
+    return false
+  }
+
   if @is_out_of_date(act.step, seen) { return false }
   (person, duties) = (act.person, @duties[Int(act.person)])
   (effect, number) = match act.step {
     :list(wording) => (@list(person, duties, wording), @faults.size)
     :assign(other, given) => (@assign(person, other, given, seen), 0)
+    :take_over => (@take_over(person), 0)
+    :set_disabled(is_disabled) => (@set_disabled(person, is_disabled), 0)
     :on_failure(at, step) => (@faults[at].apply(person, duties, step, seen.faults[at]), at + 1)
     :on_safeguard(at, _, _) if @faults[at].is_retired => return false
     :on_safeguard(at, which, step) => {
@@ -94,6 +110,28 @@ fn Model.assign(edit self, person: Person, other: Person, given: Duties, seen: M
   if @duties[Int(other)] == given { return :unchanged }
   @duties[Int(other)] = given
   :done("team")
+}
+
+pub fn Model.may_take_over(self, person: Person) -> Bool {
+  leads = Person.all.filter(it => @duties[Int(it)].lead)
+  @duties[Int(person)] != Duties {} and leads.all(it => @access[Int(it)] is :disabled)
+}
+
+fn Model.take_over(edit self, person: Person) -> Effect {
+  if not @may_take_over(person) { return :refused }
+  @duties[Int(person)].lead = true
+  :done("team")
+}
+
+// An account isn't part of the review, so this isn't in its history.
+fn Model.set_disabled(edit self, person: Person, is_disabled: Bool) -> Effect {
+  if is_disabled {
+    @access[Int(person)] = :disabled
+  } else if @access[Int(person)] is :disabled {
+    @access[Int(person)] = :signed_out
+  }
+
+  :unchanged
 }
 
 fn Fault.apply(

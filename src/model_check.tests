@@ -6,12 +6,13 @@ import server/scenarios { Reply, TestClient }
 import ../share/details { FailureDetails, RatingDetails, ReviewDetails }
 import ../share/duties { Duties }
 import ../share/scoring { Basis, Risk }
-import ./account { Identity, address, joined }
+import ./account { Identity, address, joined, signed_in }
 import ./crew { clamp, every_duty, recruit }
 import ./failures
 import ./history
 import ./main { play }
 import ./model { Act, FailureStep, Fault, Model, Person, SafeguardStep }
+import ./people
 import ./rankings
 import ./ratings
 import ./register { Dossier, ShownSafeguard }
@@ -26,8 +27,9 @@ with scenarios
 type Round = List<Act> where 1 <= it.size <= 3
 type Rounds = List<Round> where it.size <= 10  // So the history fits on one page.
 
-// The lists of people are in the order of Person, which is that of their names.
-data Room { id: Text, people: List<TestClient> }
+// The lists of people are in the order of Person, which is that of their names. The observer comes
+// after them, and reads the screens, since any of the others may be disabled.
+data Room { id: Text, people: List<TestClient>, observer: TestClient, admin: TestClient }
 data Screen { team: List<Teammate>, dossiers: List<Dossier> }
 
 // Each of two failures has a rating, and a safeguard each by Ann and Bo. Only Ann leads.
@@ -35,14 +37,16 @@ fn set_up() -> (Room, Model) {
   ann = joined("ann")
   id = ann.send(Server.reviews.start(ReviewDetails { product: "Infusion pump" }))
   worker = Duties { ..every_duty, lead: false }
-  room = Room {
+  var room = Room {
     id,
     people: [copy ann, recruit(ann, id, "bo", worker), recruit(ann, id, "cy", worker)],
+    observer: recruit(ann, id, "di", Duties {}),
+    admin: signed_in("admin"),
   }
 
   var plain = Model {
     duties: [Duties { lead: true }, worker, worker],
-    history: ["ann settings 0", "ann team 0", "ann team 0"],
+    history: ["ann settings 0", "ann team 0", "ann team 0", "ann team 0"],
   }
 
   var acts: List<Act> = [Act { person: :ann, step: :assign(:ann, every_duty) }]
@@ -58,7 +62,7 @@ fn set_up() -> (Room, Model) {
 }
 
 // Expects the replies, and all that the team then sees, to fit some order of the acts.
-fn Room.play_round(self, acts: [Act], edit plain: Model) {
+fn Room.play_round(edit self, acts: [Act], edit plain: Model) {
   screen = @screen()
   statuses = tasks.map_index(acts.size, i => @send(acts[i], screen).status())
   expect statuses.all(status => status < 500)  // `State.rules` shouldn't have to stop anything.
@@ -73,14 +77,19 @@ fn Room.play_round(self, acts: [Act], edit plain: Model) {
   }
 
   expect found == (accepted, describe_model(plain))
+  for i, person in Person.all {
+    if plain.access[i] is :disabled { continue }
+    if plain.access[i] is :signed_out { @people[i] = signed_in(person.name) }
+    plain.access[i] = :signed_in
+    expect @people[i].send(Server.team.roster(@id)).may_take_over == plain.may_take_over(person)
+  }
 }
 
 fn Room.screen(self) -> Screen {
-  ann = @people[0]
-  listed = ann.send(Server.register.list(@id))
+  listed = @observer.send(Server.register.list(@id))
   Screen {
-    team: ann.send(Server.team.roster(@id)).team,
-    dossiers: listed.map(it => ann.send(Server.register.dossier(@id, it.number))),
+    team: @observer.send(Server.team.roster(@id)).team.filter(it => not it.is_me),
+    dossiers: listed.map(it => @observer.send(Server.register.dossier(@id, it.number))),
   }
 }
 
@@ -93,6 +102,9 @@ fn Room.send(self, act: Act, screen: Screen) -> Reply {
       teammate = screen.team[Int(other)]
       client.post_call(Server.team.set_duties(@id, teammate.id, Edit.of(teammate.duties, duties)))
     }
+    :take_over => client.post_call(Server.team.take_over(@id))
+    :set_disabled(is_disabled) =>
+      @admin.post_call(Server.people.set_disabled(screen.team[Int(act.person)].id, is_disabled))
     :on_failure(at, step) => @send_to_failure(act.person, screen.dossiers[at], step)
     :on_safeguard(at, which, step) =>
       @send_to_safeguard(client, screen.dossiers[at].safeguards[which], step)
@@ -139,8 +151,8 @@ fn Room.send_to_safeguard(
 // ## What the team sees, as lines that can be compared
 
 fn Room.describe(self) -> List<Text> {
-  (ann, screen) = (@people[0], @screen())
-  var lines = screen.team.map(teammate => teammate.duties.describe())
+  screen = @screen()
+  var lines = screen.team.map(it => "{it.duties.describe()}, disabled {it.is_disabled}")
   for dossier in screen.dossiers {
     summary = dossier.summary
     lines.push("{summary.details.title} by {dossier.author}: {figures(scores(summary.risk))}")
@@ -158,16 +170,19 @@ fn Room.describe(self) -> List<Text> {
     }
   }
 
-  for it in ann.send(Server.rankings.standings(@id)).scored {
+  for it in @observer.send(Server.rankings.standings(@id)).scored {
     lines.push("ranked {it.number}: {figures(scores(it.risk))}, marked {it.is_outdated}")
   }
 
-  entries = ann.send(Server.history.list(@id, none)).entries
+  entries = @observer.send(Server.history.list(@id, none)).entries
   lines + entries.map(it => "{named(it.author)} {it.event.kind.name} {it.event.failure else 0}")
 }
 
 fn describe_model(plain: Model) -> List<Text> {
-  var lines = plain.duties.map(duties => duties.describe()) + plain.faults.flat_map(describe_fault)
+  var lines = Person.all.map(
+    it => "{plain.duties[Int(it)].describe()}, disabled {plain.access[Int(it)] is :disabled}"
+  )
+  lines += plain.faults.flat_map(describe_fault)
   for at, fault in plain.faults {
     if fault.is_retired or fault.scores().is_empty() { continue }
     lines.push("ranked {at + 1}: {figures(fault.scores())}, marked {fault.outdated_count() > 0}")
@@ -206,8 +221,8 @@ fn figures(numbers: [Int]) -> Text { numbers.map(number => "{number}").join(" ")
 test "the server agrees with a plain model, even when people act at once" (rounds: Rounds) {
   set_time_limit(3m)
   play(() => {
-    (room, start) = set_up()
-    var plain = start
+    (new_room, start) = set_up()
+    var room = new_room, plain = start
     for round in rounds { room.play_round(round, edit plain) }
   })
 }
@@ -229,8 +244,29 @@ test "any two rival acts end as if one had come first" {
   set_time_limit(3m)
   pair = [copy rivals[each(0..rivals.size)], copy rivals[each(0..rivals.size)]]
   play(() => {
-    (room, start) = set_up()
-    var plain = start
+    (new_room, start) = set_up()
+    var room = new_room, plain = start
     room.play_round(pair, edit plain)
+  })
+}
+
+// For a review whose only lead, Ann, is disabled.
+const heirs: List<Act> = [
+  Act { person: :bo, step: :take_over },
+  Act { person: :cy, step: :take_over },
+  Act { person: :ann, step: :set_disabled(false) },
+  Act { person: :bo, step: :set_disabled(true) },
+  Act { person: :bo, step: :assign(:cy, Duties {}) },
+]
+
+test "a takeover and any two of its rivals end as if they had come one by one" {
+  set_time_limit(3m)
+  acts = [copy heirs[each(0..heirs.size)], copy heirs[each(0..heirs.size)], copy heirs[0]]
+  play(() => {
+    (new_room, start) = set_up()
+    var room = new_room, plain = start
+    room.play_round([Act { person: :ann, step: :set_disabled(true) }], edit plain)
+    room.play_round(acts, edit plain)
+    room.play_round([copy heirs[1]], edit plain)
   })
 }

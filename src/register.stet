@@ -113,7 +113,7 @@ pub fn summarize(db: State, member: Member, number: Int, failure: Failure) -> Fa
     details: failure.details,
     revision: failure.revision,
     retired_for: failure.retired_for,
-    risk: risks.of_failure(db, member, number, failure),
+    risk: risks.of_failure(db, member, number, failure, ratings),
     outdated_count: ratings.count(((_, rating)) => rating.failure_revision != failure.revision),
     safeguards: access.safeguards(db, member, number).map(((_, saved)) => saved.status(failure)),
   }

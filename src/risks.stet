@@ -2,10 +2,19 @@
 import ../share/scoring { Opinion, Promise, Risk }
 import ./access { Member }
 import ./on_file
-import ./rows { Failure }
+import ./rows { Failure, Rating }
 import ./state { State }
 
-pub fn of_failure(db: State, member: Member, number: Int, failure: Failure) -> Risk? {
+// The caller passes `ratings`, so that one who needs them too doesn't read them twice.
+pub fn of_failure(
+  db: State,
+  member: Member,
+  number: Int,
+  failure: Failure,
+  ratings: [(Text, Rating)],
+) -> Risk? {
+  proved require ratings == on_file.rating_rows(db, member.review_id(), number)
+    .map(((key, stored)) => (key.2, on_file.inside(stored)))
   claim on_file.has_risk(db, member.review_id(), number, failure, result)
 
   // Nobody is told that a failure has been made safer, unless one of its own safeguards has passed
@@ -19,7 +28,7 @@ pub fn of_failure(db: State, member: Member, number: Int, failure: Failure) -> R
     }
   }
 
-  opinions = access.ratings(db, member, number).map(((_, rating)) => {
+  opinions = ratings.map(((_, rating)) => {
     Opinion { seriousness: rating.details.seriousness, likelihood: rating.details.likelihood }
   })
 

@@ -88,7 +88,8 @@ export mutation withdraw(
 fn check_is_lower(db: State, member: Member, failure: Int, against: Failure, promised: Level) {
   claim succeeds == on_file.is_below_panel(db, member.review_id(), failure, promised)
 
-  risk = risks.of_failure(db, member, failure, against) else fail calls.invalid(
+  ratings = access.ratings(db, member, failure)
+  risk = risks.of_failure(db, member, failure, against, ratings) else fail calls.invalid(
     "The panel has to rate this failure first, so that there's a likelihood to lower."
   )
   proof scoring.below_the_middle(

@@ -67,7 +67,12 @@ pub fn check_link(db: State, review_id: Str) {
 
 // Gives each seat with its person's id.
 pub fn team(db: State, member: Member) -> List<(Text, Seat)> {
-  db.seats.all().under(member.review_id()).map(row => (row.key().1, row.value()))
+  spec saved = db.seats.entries().filter(((key, _)) => key.0 == member.review_id())
+  claim result == saved.map(((key, seat)) => (key.1, seat))
+
+  seated = db.seats.all().under(member.review_id()).to_list()
+  proof on_file.walk_is_complete(db.seats.entries(), seated, key => key.0 == member.review_id())
+  seated.map(((key, seat)) => (key.1, seat))
 }
 
 // Gives each request with its person's id. Only a lead sees them.
@@ -91,6 +96,9 @@ pub fn Member.check_not_stepping_down(self, person_id: Str) {
 
 // Returns why the member may not make themselves a lead, or none if they may.
 pub fn takeover_refusal(db: State, accounts: Members, member: Member) -> Str? {
+  claim (result is none)
+    == (member.duties != Duties {} and on_file.are_leads_disabled(db, accounts, member.review_id()))
+
   if member.duties.is_empty() {
     return "You're an observer here, so you can't take over as lead."
   }

@@ -1,7 +1,9 @@
 // What's saved under a key, for claims to speak of. These read the tables for themselves, and share
 // no code with access.stet, so a slip there can't hide in a claim.
+import server/members { Members }
 import server/private_rows { Private }
 import ../share/codes { SafeguardId }
+import ../share/duties { Duties }
 import ../share/scoring { Opinion, Promise, Risk }
 import ./rows { Failure, Rating, Safeguard }
 import ./state { State }
@@ -86,6 +88,18 @@ pub spec fn has_lead(db: State, review_id: Text) -> Bool {
   }
 
   any (key, seat) in db.seats.entries() { key.0 == review_id and seat.duties.lead }
+}
+
+pub spec fn are_leads_disabled(db: State, accounts: Members, review_id: Text) -> Bool {
+  every (key, seat) in db.seats.entries() {
+    if key.0 == review_id and seat.duties.lead { accounts.get(key.1)?.disabled == true }
+  }
+}
+
+pub spec fn may_take_over(db: State, accounts: Members, review_id: Text, user_id: Text) -> Bool {
+  db.seats.row((review_id, user_id)) is some(seat)
+    and seat.duties != Duties {}
+    and are_leads_disabled(db, accounts, review_id)
 }
 
 pub spec fn every_review_has_lead(db: State) -> Bool {

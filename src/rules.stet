@@ -56,6 +56,8 @@ fn adds_lead_to_duties(was: Seat?, now: Seat?) -> Bool {
 }
 
 fn are_leads_disabled(db: State, accounts: Members, review_id: Text) -> Bool {
+  claim result == on_file.are_leads_disabled(db, accounts, review_id)
+
   seats = db.seats.all().under(review_id).to_list()
   seats.all(((key, seat)) => not seat.duties.lead or accounts.get(key.1)?.disabled == true)
 }

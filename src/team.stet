@@ -9,6 +9,7 @@ import ../share/duties { Duties }
 import ./access
 import ./account { Identity }
 import ./history
+import ./on_file
 import ./rows { Event, JoinRequest, Seat }
 import ./state { State, database }
 
@@ -41,6 +42,10 @@ export query roster(user: User, request: Request, review_id: Text) -> Roster {
 
 fn roster_for(db: State, accounts: Members, user: User, review_id: Text) -> Roster {
   claim succeeds == db.seats.has((review_id, user.id))
+  claim if succeeds {
+    result.may_take_over == on_file.may_take_over(db, accounts, review_id, user.id)
+  }
+
   claim if succeeds and result.applicants.size > 0 {
     db.seats.row((review_id, user.id))?.duties.lead == true
   }
@@ -153,6 +158,13 @@ export mutation remove(user: User, edit db: State, edit tx: Tx, review_id: Text,
 // So that a review outlives its leads. The accounts are read in this change, so it can't slip past
 // a lead who has just been enabled, or a teammate who has just taken over.
 export mutation take_over(user: User, edit db: State, edit tx: Tx, review_id: Text) {
+  claim succeeds == on_file.may_take_over(old db, old tx.members, review_id, user.id)
+  claim if succeeds {
+    db.seats.differs_only_at(old db.seats, (review_id, user.id))
+      and (old db).seats.row((review_id, user.id)) is some(was)
+      and db.seats.row((review_id, user.id))?.duties == Duties { ..was.duties, lead: true }
+  }
+
   member = access.enter(db, user, review_id)
   if access.takeover_refusal(db, tx.members, member) is some(reason) {
     fail calls.forbidden(reason)

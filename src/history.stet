@@ -4,6 +4,7 @@ import server/members { Members }
 import server/private_rows { Private }
 import ./access { Member }
 import ./account { Identity }
+import ./on_file
 import ./rows { Entry, Event }
 import ./state { State, database }
 
@@ -26,13 +27,19 @@ export query list(user: User, request: Request, review_id: Text, before: Text?) 
 }
 
 fn page_for(db: State, accounts: Members, member: Member, before: Text?) -> HistoryPage {
+  claim if succeeds {
+    every told in result.entries { credits_maker(told, db, accounts, member.review_id()) }
+  }
+
   newest_first = db.history.all().under(member.review_id()).reversed()
-  page = newest_first.page(
-    before else "",
-    page_size,
-    (key, stored) => shown(db, accounts, member, key.1, stored),
-  )
-  HistoryPage { entries: page.items, next: page.next }
+  page =
+    newest_first.page(before else "", page_size, (key, stored) => some((copy key, copy stored)))
+  prove every (key, stored) in page.items {
+    db.history.row(key) is some(saved) and identical(saved, stored)
+  }
+
+  entries = page.items.filter_map(((key, stored)) => shown(db, accounts, member, key.1, stored))
+  HistoryPage { entries, next: page.next }
 }
 
 export query of_failure(
@@ -49,6 +56,8 @@ export query of_failure(
 }
 
 fn entries_about(db: State, accounts: Members, member: Member, number: Int) -> List<ShownEntry> {
+  claim every told in result { credits_maker(told, db, accounts, member.review_id()) }
+
   newest_first = db.history.all_with_key(it => it.failure, (member.review_id(), number)).reversed()
   newest_first.to_list().filter_map(((key, stored)) => shown(db, accounts, member, key.1, stored))
 }
@@ -81,4 +90,16 @@ pub fn describe(fields: [(Text, Text)]) -> Text {
     .filter(((_, text)) => not text.is_blank())
     .map(((label, text)) => "{label}: {text}")
     .join("\n")
+}
+
+// ## What the claims mean
+
+// The entry is one of this review's, with the address of the account that made it.
+spec fn credits_maker(told: ShownEntry, db: State, accounts: Members, review_id: Text) -> Bool {
+  any key: (Text, Text) {
+    db.history.row(key) is some(stored)
+      and (stored.owner, key.1) == (review_id, told.id)
+      and told.event == on_file.inside(stored).event
+      and told.author.email == accounts.get(on_file.inside(stored).author_id)?.name
+  }
 }

@@ -9,7 +9,7 @@ import ./account { Identity }
 import ./history
 import ./on_file
 import ./risks
-import ./rows { Failure }
+import ./rows { Failure, Safeguard }
 import ./state { State, database }
 
 // `outdated_count` is how many of its ratings are for an earlier wording.
@@ -84,16 +84,24 @@ fn dossier_for(db: State, accounts: Members, user: User, review_id: Text, number
       and is_summary(result.summary, db, review_id, number, saved)
   }
 
+  claim if succeeds {
+    db.seats.has((review_id, user.id)) and credits_makers(result, db, accounts, review_id)
+  }
+
   member = access.enter(db, user, review_id)
   compile(db, accounts, member, number, access.failure(db, member, number))
 }
 
 pub fn dossiers(db: State, accounts: Members, member: Member) -> List<Dossier> {
+  claim every shown in result { credits_makers(shown, db, accounts, member.review_id()) }
+
   access.failures(db, member)
     .map(((number, failure)) => compile(db, accounts, member, number, failure))
 }
 
 fn compile(db: State, accounts: Members, member: Member, number: Int, failure: Failure) -> Dossier {
+  claim credits_makers(result, db, accounts, member.review_id())
+
   Dossier {
     summary: summarize(db, member, number, failure),
     author: account.name_of(db, failure.author_id),
@@ -166,6 +174,32 @@ pub spec fn is_register(listed: [FailureSummary], db: State, review_id: Text) ->
   saved = on_file.failure_rows(db, review_id)
   listed.size == saved.size and every i, (key, stored) in saved {
     is_summary(listed[i], db, review_id, key.1, on_file.inside(stored))
+  }
+}
+
+// Each of the failure's ratings, safeguards and results is there, with the address of the account
+// that it's saved as the work of.
+spec fn credits_makers(shown: Dossier, db: State, accounts: Members, review_id: Text) -> Bool {
+  ratings = on_file.rating_rows(db, review_id, shown.summary.number)
+  credits_reviewers = shown.ratings.size == ratings.size and every i, (key, stored) in ratings {
+    shown.ratings[i].details == on_file.inside(stored).details
+      and shown.ratings[i].reviewer.email == accounts.get(key.2)?.name
+  }
+
+  safeguards = on_file.safeguard_rows(db, review_id, shown.summary.number)
+  credits_reviewers
+    and shown.safeguards.size == safeguards.size
+    and every i, (key, stored) in safeguards {
+      shown.safeguards[i].id.number == key.2
+        and credits_safeguard(shown.safeguards[i], on_file.inside(stored), accounts)
+    }
+}
+
+spec fn credits_safeguard(shown: ShownSafeguard, saved: Safeguard, accounts: Members) -> Bool {
+  shown.author.email == accounts.get(saved.author_id)?.name and match saved.last_test {
+    some(done) =>
+      shown.last_test is some(told) and told.verifier.email == accounts.get(done.verifier_id)?.name
+    none => shown.last_test is none
   }
 }
 

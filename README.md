@@ -35,7 +35,8 @@ For every change that the server can make (src/rules.stet). Each is also checked
 - A safeguard's revision goes up with every change. A failure's goes up when it's reworded, and only then.
 - A withdrawn safeguard never changes again. Nor do a retired failure, its ratings and its safeguards, until it's restored.
 - Only its reviewer can change a rating. No rating, failure or safeguard is ever deleted.
-- Every review has a lead, from the change that starts it, though that lead's account may be disabled. After that, only a lead can change its team or its settings, answer a request to join, or retire a failure. No lead can step down by themselves.
+- Every review has a lead, from the change that starts it, though that lead's account may be disabled. After that, only a lead can change its settings, answer a request to join, or retire a failure. No lead can step down by themselves.
+- Only a lead can change the team, except that a teammate with a duty can add lead to their own duties while every lead's account is disabled.
 - Each change to the team, the settings, a failure, a rating or a safeguard adds an entry to that review's history. It's of the right kind, about the right failure, and has the time and the account that made it. No entry is ever changed. An entry's words, which say which safeguard or teammate it's about, are only tested, and so is that there's no entry for what didn't happen.
 - Each private row belongs to the review that it's saved under.
 
@@ -46,10 +47,21 @@ For what people submit (src/verification.stet and src/ratings.stet):
 
 It's only tested that the page sends the revisions that the person saw (src/decisions.tests), and that an edit, a withdrawal, a retirement or a restoration is refused if it's out of date.
 
+For the team (src/team.stet and src/reviews.stet):
+- "Take over as lead" is offered to, and accepted from, just those teammates who have a duty, and just while every lead's account is disabled. It keeps their other duties, and changes nobody else's.
+- A review's link tells someone outside its team only that it leads to a review, and whether they're waiting. The roster, and the review's name and settings, are refused to everyone outside the team, and to nobody on it.
+
+For who did what (src/register.stet and src/history.stet):
+- A failure's screen is sent each of its ratings, safeguards and latest test results with the address of the account that made it. The worksheet is written from the same.
+- Each history entry that's sent has the address of the account that made it.
+
+It's only tested that each address lands in the right place on the page and in the worksheet, and that the Team screen's addresses and marks are right. The roster, a failure's screen and the history are proved from the saved rows and accounts onward, and the two lines that fetch those for each are only tested.
+
 For the scores (share/scoring.stet, src/risks.stet and src/register.stet):
 - A score is the highest seriousness times a likelihood, and the panel's likelihood is the middle one. No safeguard lowers seriousness.
 - Proven risk takes the lowest likelihood among the panel's and the verified safeguards'. Promised risk also counts the untested ones, and is never higher.
 - The scores that the server sends for the rankings, the register and a failure's own screen come from all of that failure's saved ratings and safeguards, and no others.
+- The count of ratings for earlier wording that's sent for the register and a failure's screen takes in all of that failure's ratings, whoever gave them. A failure is marked for the rankings just when that count is above 0.
 - Proven risk is below the panel's score only if one of that failure's safeguards passed its latest test, against the failure's current wording, and isn't withdrawn.
 
 For the rankings (src/rankings.stet and share/ranking.stet):
@@ -64,10 +76,14 @@ It's also proved that a query can look inside a review's saved failures, ratings
 - Every screen, with its rankings, maps, totals and to-do list, and the spreadsheet, against answers worked out by hand. No proof covers how the page shows what it's sent.
 - That people can do what their duties allow, that what they entered is what's saved, and that they're told why when they can't. Generated calls, up to three at once, are compared with a plain model of a review (src/model_check.tests).
 - Screens that are out of date, lost replies, crashes and restarts.
-- People acting at once. With `--thorough`, four races are each tried under 128 seeds, which is a sample of their orders.
-- That no reply tells an applicant, a former member or an admin what a team has done, or tells a teammate who isn't a lead that someone has asked to join.
+- People acting at once. With `--thorough`, five races are each tried under 128 seeds, which is a sample of their orders.
+- That no reply at all tells an applicant, a former member or an admin a product's name, who is on its team or what they've done, or tells a teammate who isn't a lead that someone has asked to join.
+- That nobody can create an account uninvited. A script follows the steps above against the built server, and another starts it on data that the last release saved.
 
-The app knows accounts, and not people. Someone whose second account is let in could verify their own work, so a lead is shown each newcomer's confirmed email address. That's no check on a lead's own second account.
+## What a team has to watch for itself
+- **One person's duties can lower a score with no test.** Small teams have to share duties, so the app allows any mix. An engineer who is also a reviewer votes on the likelihood that they're trying to lower. A lead alone can add reviewers, become one, raise the limit or retire a failure. The history shows each of those, and who did it.
+- **The app knows accounts, and not people.** Someone whose second account is let in can still verify their own work, under any name. The whole team sees the email address behind each name, so go by the address.
+- **Whoever can disable accounts can open the door to a takeover.** If staff or an admin disable every lead of a review, any teammate with a duty can take over as its lead. That includes whoever disabled them, if they have a duty on that team. The history shows the takeover, but not who disabled the accounts. A lead who is enabled again is still a lead, unless the new one has relieved them.
 
 ## The code
 - src/ is the server. Start with rows.stet and state.stet for what's saved, and access.stet for who may do what. on_file.stet has the terms in which claims speak of saved rows.

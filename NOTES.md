@@ -11,12 +11,13 @@ Each review is of one product, and has its own team. A person can have several d
 | Person | May |
 |-|-|
 | Anyone with an account | Start a review, which they then lead. Ask to join one whose link they have, and see that they're waiting |
-| Anyone on the team | See everything in the review |
+| Anyone on the team | See everything in the review, and each of its baselines |
 | Anyone with a duty | List a failure, and reword one that they listed. Take over as lead while every lead's account is disabled |
 | A reviewer | Rate a failure, and change their own rating |
 | An engineer | Propose a safeguard, and edit or withdraw their own |
 | A verifier | Record whether the test of someone else's safeguard passed |
-| A lead | Choose the team and its duties, change the review's settings, reword, retire or restore any failure, and withdraw any safeguard |
+| An approver | Sign or decline the open request for sign-off, unless they made it or made an acceptance that stands in it |
+| A lead | Choose the team and its duties, change the review's settings, reword, retire or restore any failure, withdraw any safeguard, accept a risk, revoke any acceptance, and ask for sign-off |
 | Staff and admins | Invite people and manage accounts. That gives them no way into a review whose team they aren't on |
 
 - Nobody can create an account uninvited. One that its owner created before that rule still works.
@@ -44,6 +45,21 @@ Each review is of one product, and has its own team. A person can have several d
 - A safeguard is edited or withdrawn only by someone who has seen its latest result, and its failure's wording.
 - A withdrawn safeguard takes no more changes, so it can't be brought back.
 
+### Accepted risks
+- Only a failure that's over the limit on its proven score can be accepted, and only with a reason.
+- It's accepted only by a lead who has seen all that's been done to it, its ratings, its safeguards and the limit.
+- Accepting a risk never changes a score or a place in a ranking.
+- An acceptance lapses when its failure is reworded or retired, when that failure's seriousness or proven likelihood changes, or when the limit changes. It outlasts its lead's leaving.
+- An acceptance that has lapsed or been revoked never stands again, even if what changed is changed back.
+
+### Sign-off and baselines
+- A lead can ask for sign-off only while there's a failure that isn't retired, and each such failure has a rating for its current wording, and is within the limit on its proven score or is accepted.
+- A review has at most one open request. A new one replaces it.
+- Any change to the settings, a failure, a rating, a safeguard, a result or an acceptance makes the open request lapse for good. A change to the team doesn't.
+- An approver answers only the request that they saw, and a request is answered only once.
+- Every baseline takes two accounts: nobody signs their own request, or a risk that they accepted.
+- A signed baseline never changes, and is exactly the review that its approver was asked to sign.
+
 ### The record
 - Nobody outside a review's team can change what's in it.
 - Every rating, safeguard, test result and history entry shows the team the address of the account that made it, even if its owner has left or it was saved before this rule.
@@ -52,7 +68,7 @@ Each review is of one product, and has its own team. A person can have several d
 - A failure is retired or restored only by a lead who has seen all that's been done to it.
 - Failures and safeguards are never deleted.
 - A retired failure, with its ratings and safeguards, takes no changes until it's restored.
-- Every change to the team, the settings, a failure, a rating or a safeguard is in the history, with its time and the name of whoever made it. The history is never changed.
+- Every change to the team, the settings, a failure, a rating or a safeguard is in the history, with its time and the name of whoever made it. So is accepting, revoking, asking for sign-off, declining and signing. The history is never changed.
 - A review always has a lead, though their account may be disabled.
 
 ## Other rules that a user would notice
@@ -68,6 +84,18 @@ Each review is of one product, and has its own team. A person can have several d
 - Escape asks before it closes a form in which anything has been entered. Cancel doesn't ask.
 - A withdrawn safeguard counts in neither ranking.
 - Retiring a failure takes a reason. It then leaves the rankings and the totals. It stays in the register and the spreadsheet.
+- An accepted failure's standing is "Accepted". It's marked in both rankings, and still counts as over the limit in the totals, which also say how many are accepted. Engineers aren't asked for a new safeguard for it, but its other jobs stay on the to-do lists.
+- A failure's screen shows its latest acceptance, with who made it, when and why, and says if it has been revoked or why it lapsed. A lapse has no entry of its own in the history.
+- An acceptance that stands has to be revoked before anyone can make another, and a lead revokes only the one that they saw.
+- The worksheet ends with "Accepted by", an address, and "Reason for acceptance". Both are blank unless the failure is accepted now.
+- The reason for accepting a risk or declining a request has up to 2,000 characters, and a request's name up to 120. None can be blank.
+- The Baselines screen names each failure that stands in the way of a request, and why. It also says if the latest request has lapsed or was declined.
+- While a request is open, that screen shows the whole team the limit, each accepted and retired failure with its reason, what changed since the last baseline, and who may sign, or that nobody may. An approver whose account is disabled doesn't count there.
+- An open request is on the to-do list of each person who may sign it.
+- Saving something without changing it leaves a request open. Confirming a rating after a rewording is a change.
+- Baselines are numbered B1, B2 and so on, in the order in which they were signed. Two can have the same name, or the same contents.
+- A baseline shows who asked and who signed, with addresses and times, and the settings, both rankings and every failure as they were. Its worksheet is that day's, with "Baseline" (as "B1 Design freeze"), "Signed by" (an address) and "Signed at" at the end of each row.
+- Comparing a baseline with today shows the settings that differ, and then, by number, each failure that's new or whose wording, proven score, promised score or standing differs. What was changed and then changed back doesn't differ. A retired failure keeps its scores there, as it does in the worksheet.
 - When someone leaves the team or loses a duty, their ratings, safeguards and test results still count.
 - One person may hold any mix of duties, even those that lower a score with no test.
 - Only another lead can relieve a lead. An admin can't appoint one, so a review's only lead is urged to name a second. A lead whose account is disabled doesn't count as that second one.

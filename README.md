@@ -92,7 +92,7 @@ It's also proved that a query can look inside a review's saved failures, ratings
 
 The page uses Stet's look, data table, dialogs, toasts, tooltips, icons and avatars. It leaves out three parts that might fit:
 - The rankings are plain lists and not data tables or panes, since the lines between them need a fixed order and rows of one height. The risk maps are charts, and so aren't data tables either.
-- Duties are checkboxes and not a MultiSelect, since there are only four and each needs a line of explanation.
+- Duties are checkboxes and not a MultiSelect, since there are only five and each needs a line of explanation.
 - The history has no diff view, since each entry is meant to be read by itself, with the whole wording of its day.
 
 ## Putting it online

@@ -17,7 +17,7 @@ import ./safeguards
 import ./team
 import ./verification
 
-pub const every_duty = Duties { lead: true, reviewer: true, engineer: true, verifier: true }
+pub const every_duty = Duties { lead: true, reviewer: true, engineer: true, verifier: true, approver: true }
 
 // `id` is the review's, and each person's initial is that of their duty.
 pub data Crew { id: Text, lena: TestClient, rosa: TestClient, emil: TestClient, vera: TestClient }

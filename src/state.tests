@@ -4,7 +4,13 @@ import ../share/details { FailureDetails, RatingDetails, ReviewDetails, Safeguar
 import ../share/duties { Duties }
 import ./rows { Event, EventKind, TestResult }
 
-const every_duty = Duties { lead: true, reviewer: true, engineer: true, verifier: true }
+const every_duty = Duties {
+  lead: true,
+  reviewer: true,
+  engineer: true,
+  verifier: true,
+  approver: true,
+}
 
 // Each person's initial is that of their duty, and Al has them all.
 fn sample() -> State {

@@ -2,9 +2,10 @@ import sim
 import tasks
 import test_tabs { css }
 import server/scenarios { becomes_true, wait }
-import ../share/details { ReviewDetails }
+import ../share/details { FailureDetails, ReviewDetails }
 import ./account { joined, signed_in }
 import ./crew { Crew, every_duty, recruit }
+import ./failures
 import ./main { play }
 import ./reviews
 
@@ -69,7 +70,7 @@ test "a lead changes duties, is told of one that nobody has, and removes someone
     expect office.has_text(css("main"), "You're the only lead.")
     office.click("Remove Vera")
     office.click("Remove from the team")
-    expect office.texts(css(".alert")) == ["This team has no verifier yet."]
+    expect office.texts(css(".alert")) == ["This team has no verifier or approver yet."]
     expect becomes_true(
       15s,
       () => watching.is_visible("There's no such review, or you aren't on its team."),
@@ -77,9 +78,24 @@ test "a lead changes duties, is told of one that nobody has, and removes someone
 
     office.click("Change the duties of Lena")
     office.click("Verifier")
+    office.click("Approver")
     office.click("Save")
-    expect crew.teammate("Lena").duties == Duties { lead: true, verifier: true }
+    expect crew.teammate("Lena").duties == Duties { lead: true, verifier: true, approver: true }
     expect office.count(css(".alert")) == 0
+  })
+}
+
+test "an approver can do what anyone with a duty can" {
+  play(() => {
+    crew = Crew()
+    quinn = crew.add("Quinn", Duties { approver: true })
+    (leak, drip) = (FailureDetails { title: "Leak" }, FailureDetails { title: "Drip" })
+    expect quinn.send(Server.failures.add(crew.id, leak)) == 1
+    expect quinn.send(Server.failures.reword(crew.id, 1, Edit.of(leak, drip))) == drip
+    expect crew.dossier(quinn, 1).allowed == [:reword]
+    signed_in("admin").send(crew.disabling("Lena"))
+    quinn.send(Server.team.take_over(crew.id))
+    expect quinn.send(Server.reviews.one(crew.id)).my_duties.describe() == "Lead, Approver"
   })
 }
 

@@ -43,6 +43,7 @@ view DutyFields(edit draft: Draft<Duties>) {
     <DutyBox duty={:reviewer} is_held={edit @draft.reviewer}/>
     <DutyBox duty={:engineer} is_held={edit @draft.engineer}/>
     <DutyBox duty={:verifier} is_held={edit @draft.verifier}/>
+    <DutyBox duty={:approver} is_held={edit @draft.approver}/>
   </div>
   <small class="muted">
     "Someone with no duty is an observer, who sees everything and changes nothing."

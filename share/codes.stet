@@ -11,3 +11,6 @@ pub fn SafeguardId.key(self, review_id: Str) -> (Text, Int, Int) { (review_id, @
 
 // Says just how a safeguard and its failure's wording stood when someone looked at them.
 pub data Revisions { failure: Int, safeguard: Int }
+
+// Says just how a failure, its ratings, its safeguards and the limit stood when a lead looked.
+pub data Grounds { change_count: Int, limit_revision: Int }

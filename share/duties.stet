@@ -27,7 +27,9 @@ pub fn Duties.has(self, duty: Duty) -> Bool {
   }
 }
 
-pub fn Duties.is_empty(self) -> Bool { not (@lead or @reviewer or @engineer or @verifier or @approver) }
+pub fn Duties.is_empty(self) -> Bool {
+  not (@lead or @reviewer or @engineer or @verifier or @approver)
+}
 
 pub fn Duties.list(self) -> List<Duty> { Duty.all.filter(duty => @has(duty)) }
 

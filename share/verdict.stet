@@ -3,16 +3,21 @@ import ./scoring { Risk }
 
 pub table Verdict | label: Str {
   over            | "Over limit"
+  accepted        | "Accepted"
   within          | "Within limit"
   unrated         | "Not rated"
   retired         | "Retired"
 }
 
-pub fn Verdict.on(risk: Risk?, limit: Int, is_retired: Bool) -> Verdict {
+pub fn Verdict.on(risk: Risk?, limit: Int, is_retired: Bool, is_accepted: Bool) -> Verdict {
   claim (result is :within)
     == (not is_retired and risk is some(known) and known.score(:proven) <= limit)
+  claim (result is :over | :accepted)
+    == (not is_retired and risk is some(known) and known.score(:proven) > limit)
+  claim if result is :over | :accepted { (result is :accepted) == is_accepted }
 
   if is_retired { return :retired }
   rated = risk else return :unrated
-  if rated.is_over(limit, :proven) { :over } else { :within }
+  if not rated.is_over(limit, :proven) { return :within }
+  if is_accepted { :accepted } else { :over }
 }

@@ -7,7 +7,11 @@ const risk = Risk {
 }
 
 test "a proven score at the limit is within it, and a promise doesn't bring one within it" {
-  expect Verdict.on(risk, 12, is_retired: false) is :within
-  expect Verdict.on(risk, 11, is_retired: false) is :over
-  expect Verdict.on(none, 25, is_retired: false) is :unrated
+  expect Verdict.on(risk, 12, is_retired: false, is_accepted: false) is :within
+  expect Verdict.on(risk, 11, is_retired: false, is_accepted: false) is :over
+  expect Verdict.on(none, 25, is_retired: false, is_accepted: false) is :unrated
+}
+
+test "an accepted failure has a standing of its own" {
+  expect Verdict.on(risk, 11, is_retired: false, is_accepted: true) is :accepted
 }

@@ -8,7 +8,7 @@ import ../share/codes { Revisions, SafeguardId }
 import ../share/duties { Duties, Duty }
 import ./account
 import ./on_file
-import ./rows { Failure, JoinRequest, Rating, Review, Safeguard, Seat }
+import ./rows { Acceptance, Failure, JoinRequest, Rating, Review, Safeguard, Seat }
 import ./state { State }
 
 // Someone who is on a review's team. Only `enter` makes one, and a review's private rows can't be
@@ -114,7 +114,7 @@ pub fn takeover_refusal(db: State, accounts: Members, member: Member) -> Str? {
 
 // ## Failures
 
-pub type FailureAction = reword | retire | restore | rate | propose
+pub type FailureAction = reword | retire | restore | rate | propose | accept | revoke
 
 const retired_refusal = "This failure has been retired. A lead can restore it."
 
@@ -146,7 +146,7 @@ pub fn failure_for(db: State, member: Member, number: Int, action: FailureAction
 pub fn Member.failure_refusal(self, saved: Failure, action: FailureAction) -> Str? {
   is_entitled = match action {
     :reword => @duties.lead or (saved.author_id == @id and not @duties.is_empty())
-    :retire | :restore => @duties.lead
+    :retire | :restore | :accept | :revoke => @duties.lead
     :rate => @duties.reviewer
     :propose => @duties.engineer
   }
@@ -160,6 +160,7 @@ table failure_rules(action: FailureAction, is_entitled: Bool, is_retired: Bool) 
   :retire or :restore | false | _     => "Only a lead can retire or restore a failure."
   :rate               | false | _     => "Only a reviewer can rate a failure."
   :propose            | false | _     => "Only an engineer can propose a safeguard."
+  :accept or :revoke  | false | _     => "Only a lead can accept a risk, or revoke its acceptance."
   :restore            | _     | true  => none
   :restore            | _     | false => "This failure isn't retired."
   _                   | _     | true  => retired_refusal
@@ -259,4 +260,16 @@ pub fn Member.safeguard_refusal(
     :revise => "Only the engineer who proposed a safeguard can edit it."
     :withdraw => "Only a lead, or the engineer who proposed a safeguard, can withdraw it."
   }
+}
+
+// ## Acceptances
+
+// The failure's latest acceptance, whether or not it stands.
+pub fn acceptance(db: State, member: Member, number: Int) -> Acceptance? {
+  member.open_own(try db.acceptances.get((member.review_id(), number)))
+}
+
+pub fn standing_acceptance(db: State, member: Member, number: Int) -> Acceptance? {
+  latest = try acceptance(db, member, number)
+  if latest.ending(review(db, member)) is none { latest } else { none }
 }

@@ -2,15 +2,17 @@ import calls { Edit, Seen }
 import server/access_test { Customer }
 import server/scenarios { TestClient, anonymous, checkpoint }
 import server/two_worlds
-import ../share/codes { SafeguardId }
+import ../share/codes { Grounds, SafeguardId }
 import ../share/details { FailureDetails, RatingDetails, ReviewDetails, SafeguardDetails }
 import ../share/duties { Duties }
+import ./acceptances
 import ./account { joined, mailed_code, signed_in }
 import ./crew { Crew, as_proposed, clamp, every_duty, recruit }
 import ./failures
 import ./main { play }
 import ./people { invited }
 import ./ratings
+import ./register
 import ./reset
 import ./reviews
 import ./safeguards
@@ -116,6 +118,10 @@ fn try_edits(outsider: TestClient, review_id: Str) {
   _ = outsider.post_call(
     Server.safeguards.revise(review_id, safeguard, as_proposed(), Edit.of(clamp(2), clamp(1)))
   )
+
+  grounds = Seen.of(Grounds { change_count: 3, limit_revision: 1 })
+  _ = outsider.post_call(Server.acceptances.accept(review_id, 1, grounds, "Worth it"))
+  _ = outsider.post_call(Server.acceptances.revoke(review_id, 1, Seen.of("a-guess")))
 }
 
 // two_worlds only varies a call that it has seen work, and this one takes a mailed code.
@@ -161,6 +167,7 @@ fn hold_review(lead: TestClient, name: Str) -> TestClient {
   }
 
   work_on_failure(lead, colleague, id, name)
+  close_gate(lead, id, name)
   colleague
 }
 
@@ -189,4 +196,18 @@ fn work_on_failure(lead: TestClient, colleague: TestClient, id: Str, name: Str) 
   colleague.send(Server.verification.record(id, safeguard, as_proposed(), :passed, "{name} report"))
   spare = lead.send(Server.safeguards.propose(id, number, seal))
   lead.send(Server.safeguards.withdraw(id, spare, as_proposed()))
+}
+
+// The review's one failure has a proven score of 10.
+fn close_gate(lead: TestClient, id: Str, name: Str) {
+  accept(lead, id, name)
+  acceptance = lead.send(Server.register.dossier(id, 1)).acceptance else never
+  lead.send(Server.acceptances.revoke(id, 1, Seen.of(acceptance.id)))
+  accept(lead, id, name)
+}
+
+fn accept(lead: TestClient, id: Str, name: Str) {
+  change_count = lead.send(Server.register.dossier(id, 1)).change_count
+  seen = Seen.of(Grounds { change_count, limit_revision: 1 })
+  lead.send(Server.acceptances.accept(id, 1, seen, "{name} benefit"))
 }

@@ -1,10 +1,11 @@
 // Joining, signing in, and a user's own account.
 import calls
-import server/backend { Password, Session, User }
+import server/backend { Password, Session, Tx, User }
 import server/members { Members }
 import ../share/joining { anyone_may_join }
 import ./account_mail
 import ./roles { Role }
+import ./rows { Signature }
 import ./state { database, State }
 
 pub type UserName = state.UserName
@@ -21,6 +22,11 @@ pub fn identify(db: State, accounts: Members, user_id: Str) -> Identity {
 
   found = accounts.get(user_id) else panic("an account that has been used is never removed")
   Identity { name: name_of(db, user_id), email: found.name }
+}
+
+// The signature of whoever is making this change.
+pub fn signature(db: State, tx: Tx) -> Signature {
+  Signature { account_id: tx.user_id, person: identify(db, tx.members, tx.user_id), at: tx.now }
 }
 
 pub fn is_disabled(accounts: Members, user_id: Str) -> Bool {

@@ -3,10 +3,11 @@ import calls { Edit, ExportCall, Seen }
 import csv
 import test_tabs { BrowserTab }
 import server/scenarios { TestClient }
-import ../share/codes { Revisions, SafeguardId }
+import ../share/codes { Grounds, Revisions, SafeguardId }
 import ../share/details { FailureDetails, Outcome, RatingDetails, ReviewDetails, SafeguardDetails }
 import ../share/duties { Duties }
 import ../share/scoring { Basis }
+import ./acceptances
 import ./account { joined }
 import ./failures
 import ./people
@@ -17,7 +18,13 @@ import ./safeguards
 import ./team
 import ./verification
 
-pub const every_duty = Duties { lead: true, reviewer: true, engineer: true, verifier: true, approver: true }
+pub const every_duty = Duties {
+  lead: true,
+  reviewer: true,
+  engineer: true,
+  verifier: true,
+  approver: true,
+}
 
 // `id` is the review's, and each person's initial is that of their duty.
 pub data Crew { id: Text, lena: TestClient, rosa: TestClient, emil: TestClient, vera: TestClient }
@@ -146,6 +153,47 @@ pub fn Crew.result(self, id: SafeguardId, outcome: Outcome) -> ExportCall<()> {
 }
 
 pub fn Crew.verify(self, id: SafeguardId, outcome: Outcome) { @vera.send(@result(id, outcome)) }
+
+pub fn Crew.change_settings(self, details: ReviewDetails) {
+  saved = @lena.send(Server.reviews.one(@id)).details
+  _ = @lena.send(Server.reviews.update(@id, Edit.of(saved, details)))
+}
+
+pub fn Crew.set_limit(self, limit: Int) {
+  @change_settings(ReviewDetails { ..@lena.send(Server.reviews.one(@id)).details, limit })
+}
+
+pub fn Crew.grounds(self, number: Int) -> Seen<Grounds> {
+  Seen.of(Grounds {
+    change_count: @dossier(@lena, number).change_count,
+    limit_revision: @lena.send(Server.reviews.one(@id)).limit_revision,
+  })
+}
+
+// The calls that would accept the failure as it is now, and revoke its latest acceptance.
+pub fn Crew.accepting(self, number: Int) -> ExportCall<()> {
+  Server.acceptances.accept(@id, number, @grounds(number), "The benefit outweighs it")
+}
+
+pub fn Crew.revoking(self, number: Int) -> ExportCall<()> {
+  Server.acceptances.revoke(@id, number, Seen.of(@dossier(@lena, number).acceptance?.id else ""))
+}
+
+pub fn Crew.accept(self, number: Int) { @lena.send(@accepting(number)) }
+
+pub fn Crew.standing(self, number: Int) -> Text {
+  @summary(number).verdict(@lena.send(Server.reviews.one(@id)).details.limit).label
+}
+
+// A review whose limit is 9. F1 is rated 5 × 4, and S1.1, which promises 3, has passed, so its
+// proven score is 15. F2 is rated 3 × 3, and F3 isn't rated.
+pub fn stuck_crew() -> Crew {
+  crew = Crew()
+  crew.verify(crew.propose(crew.list_rated("Free flow", 5, 4), 3), :passed)
+  _ = crew.list_rated("Leak", 3, 3)
+  _ = crew.list("Rust")
+  crew
+}
 
 // A review with a failure of each kind. Its limit is 9, and its scores, worked out by hand, are:
 //

@@ -5,6 +5,7 @@ import server/private_rows { Private }
 import ../share/codes { failure_code }
 import ../share/details { Explanation, FailureDetails }
 import ./access
+import ./changes
 import ./history
 import ./rows { Event, EventKind, Failure }
 import ./state { State }
@@ -17,14 +18,15 @@ export mutation add(
   review_id: Text,
   details: FailureDetails,
 ) -> Int {
-  access.enter(db, user, review_id).check_takes_part()
+  member = access.enter(db, user, review_id)
+  member.check_takes_part()
   number = db.failures.count_under(review_id) + 1
   db.failures.insert((review_id, number), Private(review_id, Failure {
     details,
     author_id: user.id,
   }))
 
-  history.record(edit db, edit tx, review_id, event(:listed, number, describe(details)))
+  changes.record(edit db, edit tx, member, event(:listed, number, describe(details)))
   number
 }
 
@@ -36,12 +38,13 @@ export mutation reword(
   number: Int,
   change: Edit<FailureDetails>,
 ) -> FailureDetails {
-  saved = access.failure_for(db, access.enter(db, user, review_id), number, :reword)
+  member = access.enter(db, user, review_id)
+  saved = access.failure_for(db, member, number, :reword)
   details = change.over(saved.details)
   if details != saved.details {
     reworded = Failure { ..saved, details, revision: saved.revision + 1 }
     db.failures.put((review_id, number), Private(review_id, reworded))
-    history.record(edit db, edit tx, review_id, event(:reworded, number, describe(details)))
+    changes.record(edit db, edit tx, member, event(:reworded, number, describe(details)))
   }
 
   details
@@ -61,7 +64,7 @@ export mutation retire(
   saved = access.failure_for(db, member, number, :retire)
   change_count.check_unchanged(history.change_count(db, member, number))
   db.failures.put((review_id, number), Private(review_id, Failure { ..saved, retired_for: reason }))
-  history.record(edit db, edit tx, review_id, event(:retired, number, reason))
+  changes.record(edit db, edit tx, member, event(:retired, number, reason))
 }
 
 export mutation restore(
@@ -76,7 +79,7 @@ export mutation restore(
   saved = access.failure_for(db, member, number, :restore)
   change_count.check_unchanged(history.change_count(db, member, number))
   db.failures.put((review_id, number), Private(review_id, Failure { ..saved, retired_for: none }))
-  history.record(edit db, edit tx, review_id, event(:restored, number, ""))
+  changes.record(edit db, edit tx, member, event(:restored, number, ""))
 }
 
 fn event(kind: EventKind, number: Int, detail: Str) -> Event {

@@ -62,8 +62,8 @@ fn entries_about(db: State, accounts: Members, member: Member, number: Int) -> L
   newest_first.to_list().filter_map(((key, stored)) => shown(db, accounts, member, key.1, stored))
 }
 
-// Every change to a failure, its ratings or its safeguards adds an entry about it. So while this
-// count stays the same, so does all of that.
+// Every change to a failure, its ratings or its safeguards adds an entry about it, as accepting and
+// revoking do. So while this count stays the same, so does all of that.
 pub fn change_count(db: State, member: Member, number: Int) -> Int {
   db.history.count_by(it => it.failure, (member.review_id(), number))
 }

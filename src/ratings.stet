@@ -5,7 +5,7 @@ import server/private_rows { Private }
 import ../share/codes { failure_code }
 import ../share/details { RatingDetails }
 import ./access
-import ./history
+import ./changes
 import ./on_file
 import ./rows { Event, Rating }
 import ./state { State }
@@ -36,7 +36,7 @@ export mutation rate(
   rating = Rating { details, failure_revision: failure.revision }
   if earlier != rating {
     db.ratings.put((review_id, number, user.id), Private(review_id, rating))
-    history.record(edit db, edit tx, review_id, event(number, details))
+    changes.record(edit db, edit tx, member, event(number, details))
   }
 
   details

@@ -4,12 +4,13 @@ import server/members { Members }
 import ../share/codes { Revisions, SafeguardId }
 import ../share/details { FailureDetails, Outcome, RatingDetails, SafeguardDetails }
 import ../share/scoring { Risk, Status }
+import ../share/verdict { Verdict }
 import ./access { FailureAction, Member, SafeguardAction }
 import ./account { Identity }
 import ./history
 import ./on_file
 import ./risks
-import ./rows { Failure, Safeguard }
+import ./rows { Ending, Failure, Safeguard }
 import ./state { State, database }
 
 // `outdated_count` is how many of its ratings are for an earlier wording.
@@ -20,7 +21,12 @@ pub data FailureSummary {
   retired_for: Text?,
   risk: Risk?,
   outdated_count: Int,
+  is_accepted: Bool,
   safeguards: List<Status>,
+}
+
+pub fn FailureSummary.verdict(self, limit: Int) -> Verdict {
+  Verdict.on(@risk, limit, is_retired: @retired_for is not none, is_accepted: @is_accepted)
 }
 
 // Here and in a test, `is_outdated` says that the failure has been reworded since.
@@ -51,6 +57,9 @@ pub data ShownSafeguard {
   allowed: List<SafeguardAction>,
 }
 
+// `ending` is none while the acceptance stands.
+pub data ShownAcceptance { id: Text, reason: Text, lead: Identity, at: Moment, ending: Ending? }
+
 // All that's known of one failure. `allowed` is what the user may do to it.
 pub data Dossier {
   summary: FailureSummary,
@@ -59,6 +68,7 @@ pub data Dossier {
   allowed: List<FailureAction>,
   ratings: List<ShownRating>,
   safeguards: List<ShownSafeguard>,
+  acceptance: ShownAcceptance?,
 }
 
 export query list(user: User, db: State, review_id: Text) -> List<FailureSummary> {
@@ -109,6 +119,13 @@ fn compile(db: State, accounts: Members, member: Member, number: Int, failure: F
     allowed: FailureAction.all.filter(action => member.failure_refusal(failure, action) is none),
     ratings: shown_ratings(db, accounts, member, number, failure),
     safeguards: shown_safeguards(db, accounts, member, number, failure),
+    acceptance: access.acceptance(db, member, number).map(it => ShownAcceptance {
+      id: it.id,
+      reason: it.reason,
+      lead: it.lead.person,
+      at: it.lead.at,
+      ending: it.ending(access.review(db, member)),
+    }),
   }
 }
 
@@ -123,6 +140,7 @@ pub fn summarize(db: State, member: Member, number: Int, failure: Failure) -> Fa
     retired_for: failure.retired_for,
     risk: risks.of_failure(db, member, number, failure, ratings),
     outdated_count: ratings.count(((_, rating)) => rating.failure_revision != failure.revision),
+    is_accepted: access.standing_acceptance(db, member, number) is not none,
     safeguards: access.safeguards(db, member, number).map(((_, saved)) => saved.status(failure)),
   }
 }

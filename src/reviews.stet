@@ -5,12 +5,18 @@ import ../share/details { ReviewDetails }
 import ../share/duties { Duties }
 import ./access { Member }
 import ./agenda
+import ./changes
 import ./history
 import ./rankings
 import ./rows { Event, Review, Seat }
 import ./state { State }
 
-pub data ShownReview { key id: Text, details: ReviewDetails, my_duties: Duties }
+pub data ShownReview {
+  key id: Text,
+  details: ReviewDetails,
+  limit_revision: Int,
+  my_duties: Duties,
+}
 
 pub data ListedReview {
   review: ShownReview,
@@ -31,8 +37,8 @@ export query one(user: User, db: State, review_id: Text) -> ShownReview {
 }
 
 fn shown(db: State, member: Member) -> ShownReview {
-  details = access.review(db, member).details
-  ShownReview { id: member.review_id(), details, my_duties: member.duties }
+  Review { details, limit_revision } = access.review(db, member)
+  ShownReview { id: member.review_id(), details, limit_revision, my_duties: member.duties }
 }
 
 fn listed(db: State, member: Member) -> ListedReview {
@@ -66,8 +72,9 @@ export mutation update(
   saved = access.review(db, member)
   details = change.over(saved.details)
   if details != saved.details {
-    db.reviews.put(review_id, Review { details })
-    history.record(edit db, edit tx, review_id, event("changed the settings", details))
+    limit_revision = saved.limit_revision + if details.limit == saved.details.limit { 0 } else { 1 }
+    db.reviews.put(review_id, Review { details, limit_revision })
+    changes.record(edit db, edit tx, member, event("changed the settings", details))
   }
 
   details

@@ -3,9 +3,12 @@ import ../share/details {
   Explanation, FailureDetails, Outcome, RatingDetails, ReviewDetails, SafeguardDetails,
 }
 import ../share/duties { Duties }
+import ../share/scales { Level }
 import ../share/scoring { Status }
+import ./account { Identity }
 
-pub data Review { details: ReviewDetails }
+// `limit_revision` goes up each time that the limit changes, even back to an earlier one.
+pub data Review { details: ReviewDetails, limit_revision: Int = 1 }
 
 // A person's place on a review's team.
 pub data Seat { duties: Duties }
@@ -60,6 +63,32 @@ pub fn Safeguard.status(self, against: Failure) -> Status {
   }
 }
 
+// Who put their name to something, and when.
+pub data Signature { account_id: Text, person: Identity, at: Moment }
+
+pub type Ending = revoked | reworded | retired | rescored | limit_changed
+
+// A lead's word that the team will live with a failure as it was then worded and scored, under the
+// limit of that day. `likelihood` is the proven one.
+pub data Acceptance {
+  id: Text,
+  reason: Explanation,
+  lead: Signature,
+  failure_revision: Int,
+  seriousness: Level,
+  likelihood: Level,
+  limit_revision: Int,
+  ended: Ending? = none,
+}
+
+// Returns none while the acceptance stands. A new limit ends all of a review's acceptances at once,
+// so that isn't saved in each.
+pub fn Acceptance.ending(self, review: Review) -> Ending? {
+  claim (result is none) == (@ended is none and @limit_revision == review.limit_revision)
+
+  if @ended is none and @limit_revision != review.limit_revision { :limit_changed } else { @ended }
+}
+
 pub type EventKind =
   | settings
   | team
@@ -73,6 +102,8 @@ pub type EventKind =
   | withdrawn
   | passed
   | failed
+  | accepted
+  | revoked
 
 // Something that was done, in the words of that day, so that later edits don't alter it. `summary`
 // follows a person's name, as in "started the review".

@@ -21,6 +21,7 @@ pub fn reviews_own_their_rows(before: State, after: State) -> Bool {
     and after.failures.all_changes(before.failures, (key, _, now) => is_owned(now, key.0))
     and after.ratings.all_changes(before.ratings, (key, _, now) => is_owned(now, key.0))
     and after.safeguards.all_changes(before.safeguards, (key, _, now) => is_owned(now, key.0))
+    and after.acceptances.all_changes(before.acceptances, (key, _, now) => is_owned(now, key.0))
     and after.history.all_changes(before.history, (key, _, now) => is_owned(now, key.0))
 }
 

@@ -7,6 +7,7 @@ import ../share/details { SafeguardDetails }
 import ../share/scales { Level, Scale }
 import ../share/scoring
 import ./access { Member }
+import ./changes
 import ./history
 import ./on_file
 import ./risks
@@ -29,10 +30,10 @@ export mutation propose(
     id.key(review_id),
     Private(review_id, Safeguard { details, author_id: user.id }),
   )
-  history.record(
+  changes.record(
     edit db,
     edit tx,
-    review_id,
+    member,
     event(:proposed, id, "proposed {id.code()}", describe(details)),
   )
   id
@@ -61,12 +62,7 @@ export mutation revise(
   effect = if saved.last_test is none { "" } else { ", which cancelled its test result" }
   summary = "edited {safeguard.code()}{effect}"
   db.safeguards.put(safeguard.key(review_id), Private(review_id, revised))
-  history.record(
-    edit db,
-    edit tx,
-    review_id,
-    event(:revised, safeguard, summary, describe(details)),
-  )
+  changes.record(edit db, edit tx, member, event(:revised, safeguard, summary, describe(details)))
   details
 }
 
@@ -78,11 +74,12 @@ export mutation withdraw(
   safeguard: SafeguardId,
   seen: Seen<Revisions>,
 ) {
-  saved = access.safeguard_for(db, access.enter(db, user, review_id), safeguard, seen, :withdraw)
+  member = access.enter(db, user, review_id)
+  saved = access.safeguard_for(db, member, safeguard, seen, :withdraw)
   withdrawn = Safeguard { ..saved, is_withdrawn: true, revision: saved.revision + 1 }
   summary = "withdrew {safeguard.code()}"
   db.safeguards.put(safeguard.key(review_id), Private(review_id, withdrawn))
-  history.record(edit db, edit tx, review_id, event(:withdrawn, safeguard, summary, ""))
+  changes.record(edit db, edit tx, member, event(:withdrawn, safeguard, summary, ""))
 }
 
 fn check_is_lower(db: State, member: Member, failure: Int, against: Failure, promised: Level) {

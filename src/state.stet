@@ -6,7 +6,7 @@ import server/saved_state
 import server/store
 import ./on_file
 import ./roles { Role }
-import ./rows { Entry, Failure, JoinRequest, Rating, Review, Safeguard, Seat }
+import ./rows { Acceptance, Entry, Failure, JoinRequest, Rating, Review, Safeguard, Seat }
 import ./rules
 
 // A form shows the message that follows each `where`.
@@ -32,6 +32,9 @@ pub type State {
 
   // By review, failure and number.
   pub safeguards: store.Table<(Text, Int, Int), Private<Safeguard>> = store.Table(),
+
+  // Each failure's latest, by review and failure.
+  pub acceptances: store.Table<(Text, Int), Private<Acceptance>> = store.Table(),
 
   // By review and id.
   pub history: store.Table<(Text, Text), Private<Entry>, store.InMemory, EntryIndexes> =
@@ -85,6 +88,7 @@ pub State is saved_state.Stored {
       failures: _,
       ratings: _,
       safeguards: _,
+      acceptances: _,
       history: _,
     } = after
 

@@ -5,7 +5,7 @@ import server/private_rows { Private }
 import ../share/codes { Revisions, SafeguardId }
 import ../share/details { Explanation, Outcome }
 import ./access
-import ./history
+import ./changes
 import ./on_file
 import ./rows { Event, Safeguard, TestResult }
 import ./state { State }
@@ -45,7 +45,7 @@ export mutation record(
   last_test = TestResult { outcome, evidence, verifier_id: user.id, at: tx.now, failure_revision }
   tested = Safeguard { ..saved, last_test, revision: saved.revision + 1 }
   db.safeguards.put(safeguard.key(review_id), Private(review_id, tested))
-  history.record(edit db, edit tx, review_id, event(safeguard, outcome, evidence))
+  changes.record(edit db, edit tx, member, event(safeguard, outcome, evidence))
 }
 
 fn event(id: SafeguardId, outcome: Outcome, evidence: Str) -> Event {

@@ -9,6 +9,7 @@ import ./agenda
 import ./crew { Crew, as_proposed, clamp, every_duty, cells_of }
 import ./main { play }
 import ./safeguards
+import ./history
 
 with scenarios
 

@@ -9,7 +9,6 @@ import server/sheets
 import server/verbs { Verbs }
 import ../share/codes { failure_code }
 import ../share/scoring { Basis }
-import ../share/verdict { Verdict }
 import ./access { Member }
 import ./register { FailureSummary, ShownSafeguard }
 import ./state { State, database }
@@ -65,14 +64,13 @@ fn write(db: State, accounts: Members, member: Member) -> csv.Writer {
 
 fn failure_cells(failure: FailureSummary, limit: Int) -> List<Text> {
   details = failure.details
-  verdict = Verdict.on(failure.risk, limit, is_retired: failure.retired_for is not none)
   [
     failure_code(failure.number),
     details.title,
     details.component,
     details.cause,
     details.harm,
-    verdict.label,
+    failure.verdict(limit).label,
     "{limit}",
   ]
 }

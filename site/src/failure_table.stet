@@ -24,7 +24,8 @@ data Line {
 Line is fields.Fields
 
 fn Line.new(failure: FailureSummary, limit: Int) -> Line {
-  risk = if failure.retired_for is none { failure.risk } else { none }
+  is_retired = failure.retired_for is not none
+  risk = if is_retired { none } else { failure.risk }
   Line {
     number: failure.number,
     code: failure_code(failure.number),
@@ -33,7 +34,12 @@ fn Line.new(failure: FailureSummary, limit: Int) -> Line {
     safeguards: progress(failure.safeguards),
     proven: risk?.score(:proven),
     promised: risk?.score(:promised),
-    standing: Verdict.on(failure.risk, limit, is_retired: failure.retired_for is not none).label,
+    standing: Verdict.on(
+      failure.risk,
+      limit,
+      is_retired: is_retired,
+      is_accepted: failure.is_accepted,
+    ).label,
     risk,
     is_outdated: failure.outdated_count > 0,
   }

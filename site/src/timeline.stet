@@ -42,5 +42,7 @@ view KindIcon(kind: EventKind) {
     :withdrawn => <Icon name={icons.shield_off}/>
     :passed => <Icon name={icons.shield_check}/>
     :failed => <Icon name={icons.shield_x}/>
+    :accepted => <Icon name={icons.stamp}/>
+    :revoked => <Icon name={icons.undo_2}/>
   }
 }

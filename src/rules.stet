@@ -3,9 +3,10 @@
 import server/members { Members }
 import server/private_rows { Private }
 import ../share/duties { Duties }
+import ../share/scoring { Opinion, Promise }
 import ./state { State }
 import ./on_file
-import ./rows { EventKind, Failure, Seat }
+import ./rows { Acceptance, EventKind, Failure, Seat, Signature }
 
 fn duties_of(db: State, review_id: Str, user_id: Str) -> Duties {
   db.seats.get((review_id, user_id))?.duties else Duties {}
@@ -13,6 +14,10 @@ fn duties_of(db: State, review_id: Str, user_id: Str) -> Duties {
 
 fn inside<T: Copy + Owned>(stored: Private<T>) -> T {
   stored.read(private_rows.read_as(stored.owner)) else never
+}
+
+fn is_signed_by(signature: Signature, user_id: Str, at: Moment) -> Bool {
+  signature.account_id == user_id and signature.at == at
 }
 
 // A row with any other owner couldn't be read by its own team, and could be by another.
@@ -238,6 +243,90 @@ fn is_below_panel(db: State, review_id: Text, failure: Int, promised: Int) -> Bo
   expect_worse > 0 and 2 * expect_worse >= panel.size
 }
 
+// ## Acceptances
+
+// So an acceptance that was made under one limit never stands under a later one.
+pub fn limit_changes_raise_revision(before: State, after: State) -> Bool {
+  after.reviews.all_changes(before.reviews, (_, old_row, new_row) => {
+    (some(was), some(now)) = (old_row, new_row) else return true
+    if now.details.limit == was.details.limit {
+      now.limit_revision == was.limit_revision
+    } else {
+      now.limit_revision > was.limit_revision
+    }
+  })
+}
+
+pub fn only_leads_accept(
+  before: State,
+  after: State,
+  user_id: Str,
+  at: Moment,
+) -> Bool {
+  after.acceptances.all_changes(before.acceptances, ((review_id, number), _, new_row) => {
+    now = inside(new_row else return true)
+    if now.ended is not none { return true }
+    is_signed_by(now.lead, user_id, at)
+      and duties_of(before, review_id, user_id).lead
+      and standing_acceptance(before, review_id, number) is none
+      and after.reviews.get(review_id) is some(review)
+      and now.limit_revision == review.limit_revision
+      and now.seriousness * now.likelihood > review.details.limit
+  })
+}
+
+pub fn acceptances_only_end(before: State, after: State, user_id: Str) -> Bool {
+  after.acceptances.all_changes(before.acceptances, ((review_id, number), _, new_row) => {
+    now = inside(new_row else return false)
+    ended = now.ended else return true
+    standing_acceptance(before, review_id, number) == Acceptance { ..now, ended: none }
+      and (ended is not :revoked or duties_of(before, review_id, user_id).lead)
+  })
+}
+
+pub fn outdated_acceptances_lapse(before: State, after: State) -> Bool {
+  after.acceptances.all_changes(before.acceptances, (key, _, _) => is_current(after, key.0, key.1))
+    and after.failures.all_changes(before.failures, (key, _, _) => is_current(after, key.0, key.1))
+    and after.ratings.all_changes(before.ratings, (key, _, _) => is_current(after, key.0, key.1))
+    and after.safeguards.all_changes(
+      before.safeguards,
+      (key, _, _) => is_current(after, key.0, key.1),
+    )
+}
+
+// If an acceptance of this failure stands, the failure is worded and scored as it was accepted.
+fn is_current(db: State, review_id: Text, number: Int) -> Bool {
+  accepted = standing_acceptance(db, review_id, number) else return true
+  failure = inside(db.failures.get((review_id, number)) else return false)
+  opinions = db.ratings.all().under((review_id, number)).to_list().map(((_, stored)) => {
+    details = inside(stored).details
+    Opinion { seriousness: details.seriousness, likelihood: details.likelihood }
+  })
+
+  promises = db.safeguards.all().under((review_id, number)).to_list().map(((_, stored)) => {
+    Promise {
+      likelihood: inside(stored).details.likelihood,
+      status: inside(stored).status(failure),
+    }
+  })
+
+  failure.retired_for is none
+    and failure.revision == accepted.failure_revision
+    and scoring.assess(opinions, promises) is some(risk)
+    and risk.seriousness == accepted.seriousness
+    and risk.proven_likelihood == accepted.likelihood
+}
+
+fn standing_acceptance(db: State, review_id: Str, number: Int) -> Acceptance? {
+  latest = inside(try db.acceptances.get((review_id, number)))
+  review = try db.reviews.get(review_id)
+  if latest.ended is none and latest.limit_revision == review.limit_revision {
+    latest
+  } else {
+    none
+  }
+}
+
 // ## The history
 
 pub fn history_only_grows(before: State, after: State, user_id: Str) -> Bool {
@@ -309,6 +398,17 @@ pub fn entries_fit_safeguards(before: State, after: State) -> Bool {
     (now.details == was.details or adds_entry(before, after, about, :revised))
       and (now.is_withdrawn == was.is_withdrawn or adds_entry(before, after, about, :withdrawn))
       and (not is_tested or adds_entry(before, after, about, outcome))
+  })
+}
+
+// A lapse is nobody's doing, so it has no entry.
+pub fn entries_fit_acceptances(before: State, after: State) -> Bool {
+  after.acceptances.all_changes(before.acceptances, (key, _, new_row) => {
+    match inside(new_row else return true).ended {
+      none => adds_entry(before, after, key, :accepted)
+      some(:revoked) => adds_entry(before, after, key, :revoked)
+      else => true
+    }
   })
 }
 

@@ -251,6 +251,36 @@ pub State is saved_state.Stored {
     )
     proved require kept_dates
 
+    kept_limit_revisions = tx.keeps_rule(
+      "the limit's revision goes up when the limit changes, and only then",
+      rules.limit_changes_raise_revision(before, after),
+    )
+    proved require kept_limit_revisions
+
+    kept_accepting = tx.keeps_rule(
+      "a risk over the limit is accepted by a lead in their own name, while no acceptance stands",
+      rules.only_leads_accept(before, after, user_id, now),
+    )
+    proved require kept_accepting
+
+    kept_endings = tx.keeps_rule(
+      "an acceptance is never edited or deleted, ends once, and is revoked only by a lead",
+      rules.acceptances_only_end(before, after, user_id),
+    )
+    proved require kept_endings
+
+    kept_lapses = tx.keeps_rule(
+      "an acceptance stands only while its failure is worded and scored as it was",
+      rules.outdated_acceptances_lapse(before, after),
+    )
+    proved require kept_lapses
+
+    kept_acceptance_entries = tx.keeps_rule(
+      "the history says which risk was accepted, or had that revoked",
+      rules.entries_fit_acceptances(before, after),
+    )
+    proved require kept_acceptance_entries
+
     // The test in `invariants` reads only the rows that changed, and this is about every review.
     if not tx.skips_proof {
       proved require if on_file.every_review_has_lead(before) {

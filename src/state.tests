@@ -2,7 +2,8 @@
 // would notice if a rule were weakened or removed.
 import ../share/details { FailureDetails, RatingDetails, ReviewDetails, SafeguardDetails }
 import ../share/duties { Duties }
-import ./rows { Event, EventKind, TestResult }
+import ./account { Identity }
+import ./rows { Ending, Event, EventKind, Signature, TestResult }
 
 const every_duty = Duties {
   lead: true,
@@ -477,6 +478,124 @@ test "the history says what was done to which failure's safeguard" {
   }))
 }
 
+fn signature_of(account_id: Str) -> Signature {
+  Signature { account_id, person: Identity { name: "", email: "" }, at: Moment.epoch() }
+}
+
+// The sample's failure is rated 5 × 4, and its second safeguard has been verified at 2.
+fn acceptance_by(lead_id: Str) -> Acceptance {
+  Acceptance {
+    id: "first",
+    reason: "Worth it",
+    lead: signature_of(lead_id),
+    failure_revision: 1,
+    seriousness: 5,
+    likelihood: 2,
+    limit_revision: 1,
+  }
+}
+
+fn put_acceptance(edit db: State, acceptance: Acceptance) {
+  db.acceptances.put(("pump", 1), Private("pump", acceptance))
+}
+
+fn end_acceptance(edit db: State, ended: Ending) {
+  put_acceptance(edit db, Acceptance { ..acceptance_by("lena"), ended })
+}
+
+fn accepted_sample() -> State {
+  var db = sample()
+  put_acceptance(edit db, acceptance_by("lena"))
+  db
+}
+
+fn set_limit(edit db: State, limit: Int, limit_revision: Int) {
+  db.reviews.put("pump", Review {
+    details: ReviewDetails { product: "Pump", limit },
+    limit_revision,
+  })
+}
+
+test "the limit's revision goes up when the limit changes, and only then" {
+  rule = "the limit's revision goes up when the limit changes, and only then"
+  expect broken_on_record("lena", db => set_limit(edit db, 10, 2)) is none
+  expect broken_on_record("lena", db => set_limit(edit db, 10, each(0, 1))) == rule
+  expect broken_on_record("lena", db => set_limit(edit db, 9, each(0, 2))) == rule
+}
+
+test "a risk over the limit is accepted by a lead in their own name, while no acceptance stands" {
+  rule = "a risk over the limit is accepted by a lead in their own name, while no acceptance stands"
+  own = acceptance_by("lena")
+  expect broken_on_record("lena", db => put_acceptance(edit db, own)) is none
+  expect broken_on_record("al", db => put_acceptance(edit db, own)) == rule
+  expect broken_on_record("rosa", db => put_acceptance(edit db, acceptance_by("rosa"))) == rule
+  expect broken_on_record(
+    "al",
+    accepted_sample(),
+    db => put_acceptance(edit db, acceptance_by("al")),
+  ) == rule
+  for wrong in [
+    Acceptance { ..own, limit_revision: 2 },
+    Acceptance { ..own, lead: Signature { ..own.lead, at: Moment.epoch() + 1ms } },
+  ] {
+    expect broken_on_record("lena", db => put_acceptance(edit db, wrong)) == rule
+  }
+
+  var lenient = sample()
+  set_limit(edit lenient, 10, 1)
+  expect broken_on_record("lena", lenient, db => put_acceptance(edit db, own)) == rule
+}
+
+test "an acceptance is never edited or deleted, ends once, and is revoked only by a lead" {
+  rule = "an acceptance is never edited or deleted, ends once, and is revoked only by a lead"
+  var before = accepted_sample()
+  edited = Acceptance { ..acceptance_by("lena"), reason: "Cheaper", ended: :revoked }
+  expect broken_on_record("al", before, db => end_acceptance(edit db, :revoked)) is none
+  expect broken_on_record("rosa", before, db => end_acceptance(edit db, :revoked)) == rule
+  expect broken_on_record("lena", before, db => put_acceptance(edit db, edited)) == rule
+  expect broken_on_record("lena", before, db => db.acceptances.remove(("pump", 1))) == rule
+  end_acceptance(edit before, :rescored)
+  expect broken_on_record("lena", before, db => end_acceptance(edit db, :revoked)) == rule
+}
+
+test "an acceptance stands only while its failure is worded and scored as it was" {
+  rule = "an acceptance stands only while its failure is worded and scored as it was"
+  expect broken_on_record("rosa", accepted_sample(), db => put_rating(edit db, "rosa", 5)) is none
+  mistaken = Acceptance { ..acceptance_by("lena"), seriousness: 4, likelihood: 3 }
+  expect broken_on_record("lena", db => put_acceptance(edit db, mistaken)) == rule
+
+  (which, is_ended) = (each(0..4), each(false, true))
+  broken = broken_on_record(if which == 0 { "rosa" } else { "al" }, accepted_sample(), db => {
+    match which {
+      0 => put_rating(edit db, "rosa", 1)
+      1 => put_safeguard(edit db, 2, Safeguard { ..seal("al", 1), revision: 2 })
+      2 => put_failure(edit db, 1, Failure { ..leak, retired_for: "Same as F7" })
+      else => put_failure(edit db, 1, Failure {
+        ..leak,
+        details: FailureDetails { title: "Drip" },
+        revision: 2,
+      })
+    }
+
+    if is_ended { end_acceptance(edit db, :rescored) }
+  })
+
+  if is_ended { expect broken is none } else { expect broken == rule }
+}
+
+test "the history says which risk was accepted, or had that revoked" {
+  rule = "the history says which risk was accepted, or had that revoked"
+  expect_entry(rule, "lena", :accepted, 1, db => put_acceptance(edit db, acceptance_by("lena")))
+  expect_entry(
+    rule,
+    "lena",
+    :revoked,
+    1,
+    accepted_sample(),
+    db => end_acceptance(edit db, :revoked),
+  )
+}
+
 test "a private row belongs to the review that it's saved under" {
   rule = "a private row belongs to the review that it's saved under"
   rating = Rating { details: RatingDetails { seriousness: 5, likelihood: 5 }, failure_revision: 1 }
@@ -486,7 +605,7 @@ test "a private row belongs to the review that it's saved under" {
     event: Event { kind: :team, summary: "did it" },
   }
 
-  (owner, which) = (each("pump", "stent"), each(0..5))
+  (owner, which) = (each("pump", "stent"), each(0..6))
   broken = broken_on_record("al", db => match which {
     0 => db.join_requests.put(("pump", "al"), Private(owner, JoinRequest {
       email: "al@example.com",
@@ -494,6 +613,7 @@ test "a private row belongs to the review that it's saved under" {
     1 => db.failures.put(("pump", 2), Private(owner, Failure { ..leak, author_id: "al" }))
     2 => db.ratings.put(("pump", 1, "al"), Private(owner, rating))
     3 => db.safeguards.put(("pump", 1, 9), Private(owner, seal("al", 1)))
+    4 => db.acceptances.put(("pump", 1), Private(owner, acceptance_by("al")))
     else => db.history.put(("pump", "2"), Private(owner, entry))
   })
 

@@ -3,7 +3,7 @@ import ./scoring { Basis, Risk }
 
 // A failure that has been rated, and isn't retired. It's outdated if any of its ratings is for an
 // earlier wording.
-pub data Scored { key number: Int, title: Text, risk: Risk, is_outdated: Bool }
+pub data Scored { key number: Int, title: Text, risk: Risk, is_outdated: Bool, is_accepted: Bool }
 
 // Of two failures with the same score, the more serious comes first, and then the one listed first.
 pub fn worst_first(failures: [Scored], basis: Basis) -> List<Scored> {

@@ -6,7 +6,7 @@ fn scored(number: Int, seriousness: Int, proven: Int, promised: Int) -> Scored {
     promised_likelihood: promised,
   }
 
-  Scored { number, title: "Leak", risk, is_outdated: false }
+  Scored { number, title: "Leak", risk, is_outdated: false, is_accepted: false }
 }
 
 // Each row's place and its failure's number, from the top.

@@ -1,8 +1,10 @@
-import server/scenarios
+import test_tabs { css }
+import server/scenarios { wait }
 import ../share/codes { SafeguardId }
 import ../share/details { ReviewDetails, SafeguardDetails }
 import ../share/duties { Duties }
 import ./account { joined, signed_in }
+import ./agenda
 import ./crew { Crew, clamp, every_duty, stuck_crew }
 import ./main { play }
 import ./safeguards
@@ -132,5 +134,94 @@ test "an acceptance outlasts its lead, and another lead revokes only the one tha
       "lee@example.com accepted F1 at a proven score of 15 (The benefit outweighs it)",
       "lee@example.com revoked the acceptance of F1 ()",
     ]
+  })
+}
+
+test "an accepted risk keeps its place, is marked everywhere, and needs no new safeguard"
+    with test_tabs {
+  play(() => {
+    crew = stuck_crew()
+    expect crew.emil.send(Server.agenda.mine(crew.id)).jobs.map(job => job.failure) == [1]
+    expect not crew.open(crew.rosa, "/failures/1").is_visible("Accept this risk")
+    for number in [2, 3] {
+      expect not crew.open(crew.lena, "/failures/{number}").is_visible("Accept this risk")
+    }
+
+    tab = crew.open(crew.lena, "/failures/1")
+    tab.click("Accept this risk")
+    expect tab.texts(css(".at-stake"))
+      == ["5 Catastrophic × 3 Occasional is 15, and the limit is 9"]
+    tab.type("Why is this risk acceptable?", "  ")
+    tab.click("Accept it")
+    expect crew.standing(1) == "Over limit" and tab.screen().contains("Fill this in")
+    tab.type("Why is this risk acceptable?", "No pump does better")
+    tab.click("Accept it")
+    expect tab.texts(css(".acceptance p")) == ["Accepted", "No pump does better"]
+    expect tab.has_text(
+      css(".acceptance small"),
+      "Accepted by Lena (lena@example.com) · Mar 1, 2027",
+    )
+
+    crew.rate(crew.rosa, 3, 2, 2)
+    tab.click("Rankings")
+    for basis in ["proven", "promised"] {
+      expect tab.texts(css(".basis-{basis} .score")) == ["15", "9", "4"]
+      expect tab.texts(css(".basis-{basis} li:first-child .accepted-mark")) == ["Accepted"]
+    }
+
+    expect tab.count(css(".accepted-mark")) == 2
+    expect tab.texts(css(".stats dd")) == ["1", "1 accepted", "1", "0", "0"]
+    tab.click("Failures")
+    expect tab.texts(css("td .status")) == ["Accepted", "Within limit", "Within limit"]
+    tab.visit("/")
+    expect tab.texts(css(".review-card .status")) == ["1 over the limit", "1 accepted"]
+    expect crew.emil.send(Server.agenda.mine(crew.id)).jobs.is_empty()
+    expect crew.column("Accepted by") == ["lena@example.com", "", ""]
+    expect crew.column("Reason for acceptance") == ["No pump does better", "", ""]
+  })
+}
+
+test "a failure's screen says why its acceptance ended, and the worksheet drops it" with test_tabs {
+  play(() => {
+    crew = stuck_crew()
+    _ = crew.propose(1, 2)
+    crew.accept(1)
+    expect crew.column("Accepted by") == ["lena@example.com", "lena@example.com", "", ""]
+    expect not crew.open(crew.rosa, "/failures/1").is_visible("Revoke acceptance")
+    tab = crew.open(crew.lena, "/failures/1")
+    tab.click("Revoke acceptance")
+    tab.click("Revoke it")
+    expect tab.is_visible("This acceptance was revoked.") and tab.is_visible("Accept this risk")
+
+    crew.accept(1)
+    crew.set_limit(10)
+    tab.reload()
+    expect tab.is_visible("This acceptance lapsed when the limit changed.")
+    expect tab.count(css(".accepted-mark")) == 0
+    expect crew.column("Accepted by") + crew.column("Reason for acceptance")
+      == List.filled(8, Text(""))
+  })
+}
+
+test "a lead's screen holds up a decision once the limit or the acceptance has changed"
+    with test_tabs {
+  play(() => {
+    crew = stuck_crew()
+    lee = crew.add("Lee", Duties { lead: true })
+    tab = crew.open(lee, "/failures/1")
+    tab.click("Accept this risk")
+    tab.type("Why is this risk acceptable?", "Worth it")
+    crew.set_limit(8)
+    wait(15s)
+    tab.click("Accept it")
+    expect crew.standing(1) == "Over limit" and tab.screen().contains("changed since")
+    tab.click("Accept it")
+
+    tab.click("Revoke acceptance")
+    crew.lena.send(crew.revoking(1))
+    crew.accept(1)
+    wait(15s)
+    tab.click("Revoke it")
+    expect crew.standing(1) == "Accepted" and tab.screen().contains("changed since")
   })
 }

@@ -56,7 +56,11 @@ fn failure_jobs(
   // Below a likelihood of 1 there's nothing left to promise, however high the score still is.
   could_be_helped =
     failure.risk is some(risk) and risk.is_over(limit, :promised) and risk.promised_likelihood > 1
-  if could_be_helped and member.failure_refusal(saved, :propose) is none { needs.push(:propose) }
+  if could_be_helped
+      and not failure.is_accepted
+      and member.failure_refusal(saved, :propose) is none {
+    needs.push(:propose)
+  }
 
   code = failure_code(failure.number)
   needs.map(need => Job(need, code, failure.details.title, failure))

@@ -10,18 +10,18 @@ import ./main { play }
 
 with scenarios
 
-type Decision = rate | retire | revise | record | withdraw
+type Decision = rate | retire | revise | record | withdraw | accept
 type Change = reworded | rated | edited | failed
 type Timing = before_the_form | in_the_form | on_the_way
 
 const safeguard = SafeguardId { failure: 1, number: 1 }
 
 table depends_on(decision: Decision, change: Change) -> Bool {
-  _       | :reworded => true
-  :retire | _         => true
-  :rate   | _         => false
-  _       | :rated    => false
-  _       | _         => true
+  _                  | :reworded => true
+  :retire or :accept | _         => true
+  :rate              | _         => false
+  _                  | :rated    => false
+  _                  | _         => true
 }
 
 fn Decision.open_screen(self, crew: Crew) -> BrowserTab {
@@ -29,7 +29,7 @@ fn Decision.open_screen(self, crew: Crew) -> BrowserTab {
     :rate => crew.open(crew.rosa, "/failures/1")
     :revise => crew.open(crew.emil, "/failures/1")
     :record => crew.open(crew.vera, "/failures/1")
-    :retire | :withdraw => crew.open(crew.lena, "/failures/1")
+    :retire | :withdraw | :accept => crew.open(crew.lena, "/failures/1")
   }
 }
 
@@ -60,6 +60,11 @@ fn Decision.prepare(self, tab: BrowserTab) -> Text {
     :withdraw => {
       tab.click("Withdraw S1.1")
       "Withdraw it"
+    }
+    :accept => {
+      tab.click("Accept this risk")
+      tab.type("Why is this risk acceptable?", "Worth it")
+      "Accept it"
     }
   }
 }

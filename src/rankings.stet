@@ -57,6 +57,7 @@ fn with_scores(failures: [FailureSummary]) -> List<Scored> {
     title: it.details.title,
     risk: try it.risk,
     is_outdated: it.outdated_count > 0,
+    is_accepted: it.is_accepted,
   })
 }
 

@@ -33,9 +33,12 @@ test "the totals leave out what's retired, and follow a test as it's recorded" w
   play(() => {
     crew = busy_crew()
     tab = crew.open(crew.rosa, "")
-    expect tab.texts(css(".stats dd")) == ["2", "1", "2", "1"]
+    expect tab.texts(css(".stats dd")) == ["2", "0 accepted", "1", "2", "1"]
     crew.verify(SafeguardId { failure: 3, number: 1 }, :passed)
-    expect becomes_true(15s, () => tab.texts(css(".stats dd")) == ["2", "1", "1", "1"])
+    expect becomes_true(
+      15s,
+      () => tab.texts(css(".stats dd")) == ["2", "0 accepted", "1", "1", "1"],
+    )
     expect tab.texts(css(".basis-proven .score")) == ["12", "12", "9", "5", "5"]
   })
 }
@@ -45,7 +48,7 @@ test "a review with no ratings has no rankings, and says so" with test_tabs {
     crew = Crew()
     _ = crew.list("Leak")
     tab = crew.open(crew.rosa, "")
-    expect tab.texts(css(".stats dd")) == ["0", "0", "0", "1"]
+    expect tab.texts(css(".stats dd")) == ["0", "0 accepted", "0", "0", "1"]
     expect tab.count(css(".score")) == 0
       and tab.has_text(css(".empty"), "once a reviewer has rated")
   })
@@ -88,7 +91,7 @@ test "a new limit changes what's over it on every screen" with test_tabs {
     tab.click("Settings")
     tab.type("Highest acceptable score", "12")
     tab.click("Save")
-    expect tab.texts(css(".stats dd")) == ["1", "0", "2", "1"]
+    expect tab.texts(css(".stats dd")) == ["1", "0 accepted", "0", "2", "1"]
     expect tab.texts(css(".score.over")) == ["20"] and tab.texts(css(".too-high a")) == ["F3"]
     tab.click("Failures")
     expect tab.texts(css(".score.over")) == ["20"]

@@ -22,6 +22,7 @@ pub data ListedReview {
   review: ShownReview,
   failure_count: Int,
   over_count: Int,
+  accepted_count: Int,
   unrated_count: Int,
   to_do_count: Int,
 }
@@ -46,6 +47,7 @@ fn listed(db: State, member: Member) -> ListedReview {
   ListedReview {
     failure_count: standings.scored.size + standings.unrated_count,
     over_count: standings.scored.count(it => it.risk.is_over(review.details.limit, :proven)),
+    accepted_count: standings.scored.count(it => it.is_accepted),
     unrated_count: standings.unrated_count,
     to_do_count: agenda.agenda_for(db, member).size,
     review,

@@ -10,7 +10,7 @@ import server/verbs { Verbs }
 import ../share/codes { failure_code }
 import ../share/scoring { Basis }
 import ./access { Member }
-import ./register { FailureSummary, ShownSafeguard }
+import ./register { FailureSummary, ShownAcceptance, ShownSafeguard }
 import ./state { State, database }
 
 const failure_headings: List<Text> = [
@@ -37,6 +37,8 @@ const safeguard_headings: List<Text> = [
   "Tested at",
 ]
 
+const acceptance_headings: List<Text> = ["Accepted by", "Reason for acceptance"]
+
 pub fn add_download(edit router: backend.Router) {
   router.read("GET /worksheets/:review_id", (user: User, request: Request, review_id: Text) => {
     accounts = database.members()
@@ -50,12 +52,13 @@ pub fn add_download(edit router: backend.Router) {
 fn write(db: State, accounts: Members, member: Member) -> csv.Writer {
   limit = access.review(db, member).details.limit
   var sheet = csv.Writer.for_people(',')
-  sheet.write_row(failure_headings + score_headings + safeguard_headings)
+  sheet.write_row(failure_headings + score_headings + safeguard_headings + acceptance_headings)
   for dossier in register.dossiers(db, accounts, member) {
     start = failure_cells(dossier.summary, limit) + score_cells(dossier.summary)
-    if dossier.safeguards.is_empty() { sheet.write_row(start + blanks(safeguard_headings)) }
+    end = acceptance_cells(dossier.acceptance)
+    if dossier.safeguards.is_empty() { sheet.write_row(start + blanks(safeguard_headings) + end) }
     for safeguard in dossier.safeguards {
-      sheet.write_row((copy start) + safeguard_cells(safeguard))
+      sheet.write_row((copy start) + safeguard_cells(safeguard) + (copy end))
     }
   }
 
@@ -109,6 +112,13 @@ fn safeguard_cells(safeguard: ShownSafeguard) -> List<Text> {
     last_test?.evidence else "",
     if last_test is some(done) { "{done.at}" } else { "" },
   ]
+}
+
+fn acceptance_cells(latest: ShownAcceptance?) -> List<Text> {
+  match latest {
+    some(acceptance) if acceptance.ending is none => [acceptance.lead.email, acceptance.reason]
+    else => blanks(acceptance_headings)
+  }
 }
 
 fn blanks(headings: [Text]) -> List<Text> { List.filled(headings.size, Text("")) }

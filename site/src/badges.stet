@@ -33,6 +33,8 @@ pub view OutdatedMark() {
   <span class="badge warning outdated-mark">"Rated for earlier wording"</span>
 }
 
+pub view AcceptedMark() { <span class="badge primary accepted-mark">"Accepted"</span> }
+
 pub view StatusBadge(status: Status) {
   <span
     class="badge"

@@ -6,6 +6,7 @@ import ../../src/failures
 import ../../src/history
 import ../../src/register { Dossier }
 import ../../src/reviews
+import ./acceptance_card { AcceptanceButtons, AcceptanceCard }
 import ./failure_facts { CauseAndHarm }
 import ./failure_forms { RetireForm, RewordForm }
 import ./panel { Panel }
@@ -39,6 +40,8 @@ view FailureScreen(
     </p>
   }
   if @failure.risk is some(risk) { <Workings risk={risk} limit={@review.details.limit}/> }
+  if @dossier.acceptance is some(acceptance) { <AcceptanceCard acceptance={acceptance}/> }
+  <AcceptanceButtons review={@review} dossier={@dossier}/>
   <div class="columns">
     <Panel review_id={review_id} dossier={@dossier}/>
     <SafeguardList review_id={review_id} dossier={@dossier}/>

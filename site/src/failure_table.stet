@@ -88,6 +88,7 @@ pub view FailureTable(review_id: Text, failures: List<FailureSummary>, limit: In
         "standing" => <span
           class="status"
           class.danger={line.standing == Verdict.over.label}
+          class.primary={line.standing == Verdict.accepted.label}
           class.success={line.standing == Verdict.within.label}
         >
           {line.standing}

@@ -37,6 +37,9 @@ view ReviewCard(listed: ListedReview) {
       if listed.over_count > 0 {
         <span class="status danger">"{listed.over_count} over the limit"</span>
       }
+      if listed.accepted_count > 0 {
+        <span class="status">"{listed.accepted_count} accepted"</span>
+      }
       if listed.unrated_count > 0 {
         <span class="status">"{listed.unrated_count} not rated"</span>
       }

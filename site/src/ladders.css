@@ -23,7 +23,8 @@ a {
 .basis-promised a { border-style: dashed; background: none }
 .ladders a.traced { border-color: var(--primary); background: color-mix(in srgb, var(--primary) 7%, var(--card)) }
 a :global(.score) { grid-area: score }
-a :global(.outdated-mark) { grid-area: mark; justify-self: start; margin-top: .15rem; white-space: normal }
+.marks { grid-area: mark; display: flex; flex-wrap: wrap; gap: .25rem; margin-top: .15rem }
+.marks :global(.badge) { white-space: normal }
 .place { grid-area: place; color: var(--muted-foreground); font-variant-numeric: tabular-nums; text-align: center }
 .title { grid-area: title; display: -webkit-box; -webkit-box-orient: vertical; -webkit-line-clamp: 3; overflow: hidden; overflow-wrap: anywhere; font-weight: 500 }
 small { grid-area: sum; color: var(--muted-foreground) }

@@ -2,7 +2,7 @@
 import ../../share/codes { failure_code }
 import ../../share/ranking { Scored }
 import ../../share/scoring { Basis, Risk }
-import ./badges { OutdatedMark, Score }
+import ./badges { AcceptedMark, OutdatedMark, Score }
 
 pub view Ladders(review_id: Text, failures: List<Scored>, limit: Int) {
   live proven = ranking.worst_first(failures, :proven)
@@ -58,7 +58,12 @@ view Ladder(review_id: Text, basis: Basis, failures: List<Scored>, limit: Int, e
             "{failure_code(failure.number)} · {risk.seriousness} × {risk.likelihood(basis)}"
             <Reduction risk={risk} basis={basis}/>
           </small>
-          if failure.is_outdated { <OutdatedMark/> }
+          if failure.is_accepted or failure.is_outdated {
+            <span class="marks">
+              if failure.is_accepted { <AcceptedMark/> }
+              if failure.is_outdated { <OutdatedMark/> }
+            </span>
+          }
           <Score risk={risk} basis={basis} limit={limit}/>
         </a>
       </li>

@@ -48,6 +48,7 @@ view Totals(standings: Standings, limit: Int) {
     <div>
       <dt>"Over the limit of {limit} today"</dt>
       <dd class.danger={@over_today > 0}>"{@over_today}"</dd>
+      <dd>"{standings.scored.count(failure => failure.is_accepted)} accepted"</dd>
     </div>
     <div><dt>"Over even if promises hold"</dt><dd>"{@over_anyway}"</dd></div>
     <div><dt>"Safeguards awaiting a test"</dt><dd>"{standings.untested_count}"</dd></div>

@@ -8,7 +8,7 @@ import ../share/codes { Revisions, SafeguardId }
 import ../share/duties { Duties, Duty }
 import ./account
 import ./on_file
-import ./rows { Acceptance, Failure, JoinRequest, Rating, Review, Safeguard, Seat }
+import ./rows { Acceptance, Failure, JoinRequest, Rating, Review, Safeguard, Seat, SignOffRequest }
 import ./state { State }
 
 // Someone who is on a review's team. Only `enter` makes one, and a review's private rows can't be
@@ -272,4 +272,16 @@ pub fn acceptance(db: State, member: Member, number: Int) -> Acceptance? {
 pub fn standing_acceptance(db: State, member: Member, number: Int) -> Acceptance? {
   latest = try acceptance(db, member, number)
   if latest.ending(review(db, member)) is none { latest } else { none }
+}
+
+// ## Sign-off
+
+// The review's latest request, whether or not it's open.
+pub fn request(db: State, member: Member) -> SignOffRequest? {
+  member.open_own(try db.sign_offs.get(member.review_id()))
+}
+
+pub fn open_request(db: State, member: Member) -> SignOffRequest? {
+  latest = try request(db, member)
+  if latest.state is :open { latest } else { none }
 }

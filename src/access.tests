@@ -16,6 +16,7 @@ import ./register
 import ./reset
 import ./reviews
 import ./safeguards
+import ./sign_off
 import ./team
 import ./verification
 
@@ -204,6 +205,7 @@ fn close_gate(lead: TestClient, id: Str, name: Str) {
   acceptance = lead.send(Server.register.dossier(id, 1)).acceptance else never
   lead.send(Server.acceptances.revoke(id, 1, Seen.of(acceptance.id)))
   accept(lead, id, name)
+  lead.send(Server.sign_off.ask(id, "{name} freeze"))
 }
 
 fn accept(lead: TestClient, id: Str, name: Str) {

@@ -15,6 +15,7 @@ import ./ratings
 import ./register { Dossier, FailureSummary, ShownSafeguard }
 import ./reviews
 import ./safeguards
+import ./sign_off
 import ./team
 import ./verification
 
@@ -194,6 +195,18 @@ pub fn stuck_crew() -> Crew {
   _ = crew.list("Rust")
   crew
 }
+
+// The same, once F1 has been accepted and F3 rated 2 × 2.
+pub fn ready_crew() -> Crew {
+  crew = stuck_crew()
+  crew.accept(1)
+  crew.rate(crew.rosa, 3, 2, 2)
+  crew
+}
+
+pub fn Crew.ask(self, name: Str = "Design freeze") { @lena.send(Server.sign_off.ask(@id, name)) }
+
+pub fn Crew.request(self) -> sign_off.ShownRequest? { @lena.send(Server.sign_off.gate(@id)).request }
 
 // A review with a failure of each kind. Its limit is 9, and its scores, worked out by hand, are:
 //

@@ -20,6 +20,7 @@ pub data FailureSummary {
   revision: Int,
   retired_for: Text?,
   risk: Risk?,
+  rating_count: Int,
   outdated_count: Int,
   is_accepted: Bool,
   safeguards: List<Status>,
@@ -139,6 +140,7 @@ pub fn summarize(db: State, member: Member, number: Int, failure: Failure) -> Fa
     revision: failure.revision,
     retired_for: failure.retired_for,
     risk: risks.of_failure(db, member, number, failure, ratings),
+    rating_count: ratings.size,
     outdated_count: ratings.count(((_, rating)) => rating.failure_revision != failure.revision),
     is_accepted: access.standing_acceptance(db, member, number) is not none,
     safeguards: access.safeguards(db, member, number).map(((_, saved)) => saved.status(failure)),

@@ -14,6 +14,7 @@ import ./register
 import ./reset
 import ./reviews
 import ./safeguards
+import ./sign_off
 import ./state { database }
 import ./team
 import ./verification
@@ -40,6 +41,7 @@ pub fn add(edit router: backend.Router) {
   reset.add_routes(edit router)
   reviews.add_routes(edit router)
   safeguards.add_routes(edit router)
+  sign_off.add_routes(edit router)
   team.add_routes(edit router)
   verification.add_routes(edit router)
   worksheet.add_download(edit router)

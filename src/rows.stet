@@ -1,6 +1,6 @@
 // The rows that the server saves. state.stet has their tables.
 import ../share/details {
-  Explanation, FailureDetails, Outcome, RatingDetails, ReviewDetails, SafeguardDetails,
+  Explanation, FailureDetails, Outcome, RatingDetails, ReviewDetails, SafeguardDetails, Title,
 }
 import ../share/duties { Duties }
 import ../share/scales { Level }
@@ -89,6 +89,11 @@ pub fn Acceptance.ending(self, review: Review) -> Ending? {
   if @ended is none and @limit_revision != review.limit_revision { :limit_changed } else { @ended }
 }
 
+pub type RequestState = open | lapsed
+
+// A lead's request that the review be signed as it stands. It's open only until that changes.
+pub data SignOffRequest { id: Text, name: Title, lead: Signature, state: RequestState = :open }
+
 pub type EventKind =
   | settings
   | team
@@ -104,6 +109,7 @@ pub type EventKind =
   | failed
   | accepted
   | revoked
+  | asked
 
 // Something that was done, in the words of that day, so that later edits don't alter it. `summary`
 // follows a person's name, as in "started the review".

@@ -6,7 +6,7 @@ import ../share/duties { Duties }
 import ../share/scoring { Opinion, Promise }
 import ./state { State }
 import ./on_file
-import ./rows { Acceptance, EventKind, Failure, Seat, Signature }
+import ./rows { Acceptance, EventKind, Failure, Seat, SignOffRequest, Signature }
 
 fn duties_of(db: State, review_id: Str, user_id: Str) -> Duties {
   db.seats.get((review_id, user_id))?.duties else Duties {}
@@ -27,6 +27,7 @@ pub fn reviews_own_their_rows(before: State, after: State) -> Bool {
     and after.ratings.all_changes(before.ratings, (key, _, now) => is_owned(now, key.0))
     and after.safeguards.all_changes(before.safeguards, (key, _, now) => is_owned(now, key.0))
     and after.acceptances.all_changes(before.acceptances, (key, _, now) => is_owned(now, key.0))
+    and after.sign_offs.all_changes(before.sign_offs, (key, _, now) => is_owned(now, key))
     and after.history.all_changes(before.history, (key, _, now) => is_owned(now, key.0))
 }
 
@@ -327,6 +328,39 @@ fn standing_acceptance(db: State, review_id: Str, number: Int) -> Acceptance? {
   }
 }
 
+// ## Sign-off
+
+pub fn only_leads_ask(before: State, after: State, user_id: Str, at: Moment) -> Bool {
+  after.sign_offs.all_changes(before.sign_offs, (review_id, _, new_row) => {
+    now = inside(new_row else return true)
+    now.state is not :open
+      or (is_signed_by(now.lead, user_id, at) and duties_of(before, review_id, user_id).lead)
+  })
+}
+
+pub fn requests_only_close(before: State, after: State) -> Bool {
+  after.sign_offs.all_changes(before.sign_offs, (review_id, _, new_row) => {
+    now = inside(new_row else return false)
+    now.state is :open or open_request(before, review_id) == SignOffRequest { ..now, state: :open }
+  })
+}
+
+// So while a request is open, its review is just as it was when that was made.
+pub fn changes_close_requests(before: State, after: State) -> Bool {
+  after.reviews.all_changes(before.reviews, (key, was, _) => was is none or is_closed(after, key))
+    and after.failures.all_changes(before.failures, (key, _, _) => is_closed(after, key.0))
+    and after.ratings.all_changes(before.ratings, (key, _, _) => is_closed(after, key.0))
+    and after.safeguards.all_changes(before.safeguards, (key, _, _) => is_closed(after, key.0))
+    and after.acceptances.all_changes(before.acceptances, (key, _, _) => is_closed(after, key.0))
+}
+
+fn is_closed(db: State, review_id: Str) -> Bool { open_request(db, review_id) is none }
+
+fn open_request(db: State, review_id: Str) -> SignOffRequest? {
+  latest = inside(try db.sign_offs.get(review_id))
+  if latest.state is :open { latest } else { none }
+}
+
 // ## The history
 
 pub fn history_only_grows(before: State, after: State, user_id: Str) -> Bool {
@@ -408,6 +442,15 @@ pub fn entries_fit_acceptances(before: State, after: State) -> Bool {
       none => adds_entry(before, after, key, :accepted)
       some(:revoked) => adds_entry(before, after, key, :revoked)
       else => true
+    }
+  })
+}
+
+pub fn entries_fit_requests(before: State, after: State) -> Bool {
+  after.sign_offs.all_changes(before.sign_offs, (review_id, _, new_row) => {
+    match inside(new_row else return true).state {
+      :open => adds_entry_about(before, after, review_id, none, :asked)
+      :lapsed => true
     }
   })
 }

@@ -6,7 +6,9 @@ import server/saved_state
 import server/store
 import ./on_file
 import ./roles { Role }
-import ./rows { Acceptance, Entry, Failure, JoinRequest, Rating, Review, Safeguard, Seat }
+import ./rows {
+  Acceptance, Entry, Failure, JoinRequest, Rating, Review, Safeguard, Seat, SignOffRequest,
+}
 import ./rules
 
 // A form shows the message that follows each `where`.
@@ -35,6 +37,9 @@ pub type State {
 
   // Each failure's latest, by review and failure.
   pub acceptances: store.Table<(Text, Int), Private<Acceptance>> = store.Table(),
+
+  // Each review's latest, by review.
+  pub sign_offs: store.Table<Text, Private<SignOffRequest>> = store.Table(),
 
   // By review and id.
   pub history: store.Table<(Text, Text), Private<Entry>, store.InMemory, EntryIndexes> =
@@ -89,6 +94,7 @@ pub State is saved_state.Stored {
       ratings: _,
       safeguards: _,
       acceptances: _,
+      sign_offs: _,
       history: _,
     } = after
 
@@ -280,6 +286,30 @@ pub State is saved_state.Stored {
       rules.entries_fit_acceptances(before, after),
     )
     proved require kept_acceptance_entries
+
+    kept_asking = tx.keeps_rule(
+      "only a lead asks for sign-off, in their own name",
+      rules.only_leads_ask(before, after, user_id, now),
+    )
+    proved require kept_asking
+
+    kept_closings = tx.keeps_rule(
+      "a request for sign-off is never edited or deleted, and closes once",
+      rules.requests_only_close(before, after),
+    )
+    proved require kept_closings
+
+    kept_reviews_still = tx.keeps_rule(
+      "a request for sign-off is open only until its review changes",
+      rules.changes_close_requests(before, after),
+    )
+    proved require kept_reviews_still
+
+    kept_request_entries = tx.keeps_rule(
+      "the history says when sign-off was asked for, declined or given",
+      rules.entries_fit_requests(before, after),
+    )
+    proved require kept_request_entries
 
     // The test in `invariants` reads only the rows that changed, and this is about every review.
     if not tx.skips_proof {

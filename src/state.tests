@@ -3,7 +3,7 @@
 import ../share/details { FailureDetails, RatingDetails, ReviewDetails, SafeguardDetails }
 import ../share/duties { Duties }
 import ./account { Identity }
-import ./rows { Ending, Event, EventKind, Signature, TestResult }
+import ./rows { Ending, Event, EventKind, RequestState, Signature, TestResult }
 
 const every_duty = Duties {
   lead: true,
@@ -596,6 +596,62 @@ test "the history says which risk was accepted, or had that revoked" {
   )
 }
 
+fn request_by(lead_id: Str, state: RequestState = :open) -> SignOffRequest {
+  SignOffRequest { id: "first", name: "Freeze", lead: signature_of(lead_id), state }
+}
+
+fn put_request(edit db: State, request: SignOffRequest) {
+  db.sign_offs.put("pump", Private("pump", request))
+}
+
+// Lena has accepted the failure, and asked for sign-off.
+fn asked_sample() -> State {
+  var db = accepted_sample()
+  put_request(edit db, request_by("lena"))
+  db
+}
+
+test "only a lead asks for sign-off, in their own name" {
+  rule = "only a lead asks for sign-off, in their own name"
+  expect broken_on_record("lena", db => put_request(edit db, request_by("lena"))) is none
+  expect broken_on_record("al", db => put_request(edit db, request_by("lena"))) == rule
+  expect broken_on_record("rosa", db => put_request(edit db, request_by("rosa"))) == rule
+}
+
+test "a request for sign-off is never edited or deleted, and closes once" {
+  rule = "a request for sign-off is never edited or deleted, and closes once"
+  lapsed = request_by("lena", :lapsed)
+  renamed = SignOffRequest { ..lapsed, name: "Thaw" }
+  expect broken_on_record("rosa", asked_sample(), db => put_request(edit db, lapsed)) is none
+  expect broken_on_record("lena", asked_sample(), db => put_request(edit db, renamed)) == rule
+  expect broken_on_record("lena", asked_sample(), db => db.sign_offs.remove("pump")) == rule
+  expect broken_on_record("lena", db => put_request(edit db, lapsed)) == rule
+}
+
+test "a request for sign-off is open only until its review changes" {
+  rule = "a request for sign-off is open only until its review changes"
+  expect broken_on_record("al", asked_sample(), db => seat(edit db, "nia", every_duty)) is none
+  (which, is_closed) = (each(0..5), each(false, true))
+  broken = broken_on_record("al", asked_sample(), db => {
+    match which {
+      0 => name_review(edit db, "pump", "Pump 2")
+      1 => put_failure(edit db, 2, Failure { ..leak, author_id: "al" })
+      2 => put_rating(edit db, "al", 4)
+      3 => put_safeguard(edit db, 9, seal("al", 1))
+      else => end_acceptance(edit db, :revoked)
+    }
+
+    if is_closed { put_request(edit db, request_by("lena", :lapsed)) }
+  })
+
+  if is_closed { expect broken is none } else { expect broken == rule }
+}
+
+test "the history says when sign-off was asked for, declined or given" {
+  rule = "the history says when sign-off was asked for, declined or given"
+  expect_entry(rule, "lena", :asked, none, db => put_request(edit db, request_by("lena")))
+}
+
 test "a private row belongs to the review that it's saved under" {
   rule = "a private row belongs to the review that it's saved under"
   rating = Rating { details: RatingDetails { seriousness: 5, likelihood: 5 }, failure_revision: 1 }
@@ -605,7 +661,7 @@ test "a private row belongs to the review that it's saved under" {
     event: Event { kind: :team, summary: "did it" },
   }
 
-  (owner, which) = (each("pump", "stent"), each(0..6))
+  (owner, which) = (each("pump", "stent"), each(0..7))
   broken = broken_on_record("al", db => match which {
     0 => db.join_requests.put(("pump", "al"), Private(owner, JoinRequest {
       email: "al@example.com",
@@ -614,6 +670,7 @@ test "a private row belongs to the review that it's saved under" {
     2 => db.ratings.put(("pump", 1, "al"), Private(owner, rating))
     3 => db.safeguards.put(("pump", 1, 9), Private(owner, seal("al", 1)))
     4 => db.acceptances.put(("pump", 1), Private(owner, acceptance_by("al")))
+    5 => db.sign_offs.put("pump", Private(owner, request_by("al")))
     else => db.history.put(("pump", "2"), Private(owner, entry))
   })
 

@@ -4,6 +4,7 @@ import calls { CallError }
 import site
 import ./account_screen
 import ./agenda_screen
+import ./baselines_screen
 import ./failure_screen
 import ./failures_screen
 import ./history_screen

@@ -44,5 +44,6 @@ view KindIcon(kind: EventKind) {
     :failed => <Icon name={icons.shield_x}/>
     :accepted => <Icon name={icons.stamp}/>
     :revoked => <Icon name={icons.undo_2}/>
+    :asked => <Icon name={icons.send}/>
   }
 }

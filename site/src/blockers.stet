@@ -1,0 +1,43 @@
+// The failures that stand in the way of sign-off.
+import fields
+import extra/data_table
+import ../../share/codes { failure_code }
+import ../../src/sign_off { Blocker, Obstacle }
+
+table explain(obstacle: Obstacle) -> Str {
+  :unrated    => "Nobody has rated it."
+  :outdated   => "It has no rating for its current wording."
+  :over_limit => "It's over the limit, and isn't accepted."
+}
+
+data Line { number: Int, title: Text, why: Text }
+
+Line is fields.Fields
+
+pub view Blockers(review_id: Text, blockers: List<Blocker>) {
+  live columns = [
+    data_table.column("number", "No.", cell_class: "card-top"),
+    data_table.column("title", "Failure", cell_class: "wrap"),
+    data_table.column("why", "Why", cell_class: "wrap"),
+  ]
+  live lines = blockers.map(it => Line {
+    number: it.number,
+    title: it.title,
+    why: it.obstacles.map(obstacle => Text(explain(obstacle))).join(" "),
+  })
+  live table = data_table.table(@lines, line => "{line.number}", @columns, default_sort: "number")
+
+  <section class="stack blockers">
+    <h2>"{blockers.size.with_noun("failure stands", "failures stand")} in the way of sign-off"</h2>
+    <data_table.Table table={@table} label="Failures that stand in the way">
+      view cell(line, field) {
+        match field {
+          "number" => <span class="code">{failure_code(line.number)}</span>
+          "title" => <a class="row-link" href="/reviews/{review_id}/failures/{line.number}">{line.title}</a>
+          else => <span class="why">{line.why}</span>
+        }
+      }
+    </data_table.Table>
+    if @table.page_count > 1 { <data_table.Footer table={@table}/> }
+  </section>
+}

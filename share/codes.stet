@@ -2,6 +2,8 @@
 
 pub fn failure_code(number: Int) -> Text { "F{number}" }
 
+pub fn baseline_code(number: Int) -> Text { "B{number}" }
+
 // Each failure's safeguards are numbered from 1.
 pub data SafeguardId { failure: Int, number: Int }
 

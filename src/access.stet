@@ -269,6 +269,15 @@ pub fn acceptance(db: State, member: Member, number: Int) -> Acceptance? {
   member.open_own(try db.acceptances.get((member.review_id(), number)))
 }
 
+// The id of the lead behind each acceptance that stands.
+pub fn accepting_leads(db: State, member: Member) -> List<Text> {
+  current = review(db, member)
+  db.acceptances.all().under(member.review_id()).to_list().filter_map(((_, stored)) => {
+    latest = member.open_own(stored)
+    if latest.ending(current) is none { some(latest.lead.account_id) } else { none }
+  })
+}
+
 pub fn standing_acceptance(db: State, member: Member, number: Int) -> Acceptance? {
   latest = try acceptance(db, member, number)
   if latest.ending(review(db, member)) is none { latest } else { none }
@@ -284,4 +293,36 @@ pub fn request(db: State, member: Member) -> SignOffRequest? {
 pub fn open_request(db: State, member: Member) -> SignOffRequest? {
   latest = try request(db, member)
   if latest.state is :open { latest } else { none }
+}
+
+// Returns the open request if the member may sign or decline it, and `seen` is its id.
+pub fn request_to_answer(db: State, member: Member, seen: Seen<Text>) -> SignOffRequest {
+  member.check_duty(:approver)
+  open = open_request(db, member)
+    else fail calls.invalid("That request is no longer open. It has lapsed or been answered.")
+  seen.check_unchanged(open.id)
+  if answer_refusal(open, accepting_leads(db, member), member.id, member.duties) is some(reason) {
+    fail calls.forbidden(reason)
+  }
+
+  open
+}
+
+// Returns why a teammate may not answer the open request, or none if they may.
+pub fn answer_refusal(
+  open: SignOffRequest,
+  accepting: [Text],
+  person_id: Text,
+  duties: Duties,
+) -> Str? {
+  if not duties.approver { return "Only an approver can sign or decline a request." }
+  if open.lead.account_id == person_id {
+    return "You made this request, so another approver has to answer it."
+  }
+
+  if accepting.has(person_id) {
+    return "You accepted a risk in this review, so another approver has to answer."
+  }
+
+  none
 }

@@ -7,6 +7,7 @@ import ../share/details { FailureDetails, RatingDetails, ReviewDetails, Safeguar
 import ../share/duties { Duties }
 import ./acceptances
 import ./account { joined, mailed_code, signed_in }
+import ./approval
 import ./crew { Crew, as_proposed, clamp, every_duty, recruit }
 import ./failures
 import ./main { play }
@@ -123,6 +124,8 @@ fn try_edits(outsider: TestClient, review_id: Str) {
   grounds = Seen.of(Grounds { change_count: 3, limit_revision: 1 })
   _ = outsider.post_call(Server.acceptances.accept(review_id, 1, grounds, "Worth it"))
   _ = outsider.post_call(Server.acceptances.revoke(review_id, 1, Seen.of("a-guess")))
+  _ = outsider.post_call(Server.approval.sign(review_id, Seen.of("a-guess")))
+  _ = outsider.post_call(Server.approval.decline(review_id, Seen.of("a-guess"), "No"))
 }
 
 // two_worlds only varies a call that it has seen work, and this one takes a mailed code.
@@ -168,7 +171,7 @@ fn hold_review(lead: TestClient, name: Str) -> TestClient {
   }
 
   work_on_failure(lead, colleague, id, name)
-  close_gate(lead, id, name)
+  close_gate(lead, colleague, id, name)
   colleague
 }
 
@@ -200,12 +203,19 @@ fn work_on_failure(lead: TestClient, colleague: TestClient, id: Str, name: Str) 
 }
 
 // The review's one failure has a proven score of 10.
-fn close_gate(lead: TestClient, id: Str, name: Str) {
+fn close_gate(lead: TestClient, approver: TestClient, id: Str, name: Str) {
   accept(lead, id, name)
   acceptance = lead.send(Server.register.dossier(id, 1)).acceptance else never
   lead.send(Server.acceptances.revoke(id, 1, Seen.of(acceptance.id)))
   accept(lead, id, name)
+  approver.send(Server.approval.decline(id, ask(lead, id, name), "{name} doubt"))
+  _ = approver.send(Server.approval.sign(id, ask(lead, id, name)))
+  _ = ask(lead, id, name)
+}
+
+fn ask(lead: TestClient, id: Str, name: Str) -> Seen<Text> {
   lead.send(Server.sign_off.ask(id, "{name} freeze"))
+  Seen.of(lead.send(Server.sign_off.gate(id)).request?.id else never)
 }
 
 fn accept(lead: TestClient, id: Str, name: Str) {

@@ -9,6 +9,7 @@ import ../share/duties { Duties }
 import ../share/scoring { Basis }
 import ./acceptances
 import ./account { joined }
+import ./approval
 import ./failures
 import ./people
 import ./ratings
@@ -207,6 +208,17 @@ pub fn ready_crew() -> Crew {
 pub fn Crew.ask(self, name: Str = "Design freeze") { @lena.send(Server.sign_off.ask(@id, name)) }
 
 pub fn Crew.request(self) -> sign_off.ShownRequest? { @lena.send(Server.sign_off.gate(@id)).request }
+
+// The calls that would sign and decline the latest request.
+pub fn Crew.signing(self) -> ExportCall<Int> {
+  Server.approval.sign(@id, Seen.of(@request()?.id else ""))
+}
+
+pub fn Crew.declining(self, reason: Str) -> ExportCall<()> {
+  Server.approval.decline(@id, Seen.of(@request()?.id else ""), reason)
+}
+
+pub fn Crew.add_approver(self) -> TestClient { @add("Quinn", Duties { approver: true }) }
 
 // A review with a failure of each kind. Its limit is 9, and its scores, worked out by hand, are:
 //

@@ -5,6 +5,7 @@ import ./acceptances
 import ./account
 import ./account_mail
 import ./agenda
+import ./approval
 import ./failures
 import ./history
 import ./people
@@ -32,6 +33,7 @@ pub fn add(edit router: backend.Router) {
   acceptances.add_routes(edit router)
   account.add_routes(edit router)
   agenda.add_routes(edit router)
+  approval.add_routes(edit router)
   failures.add_routes(edit router)
   history.add_routes(edit router)
   people.add_routes(edit router)

@@ -1,10 +1,11 @@
 // The rows that the server saves. state.stet has their tables.
+import ../share/codes { SafeguardId }
 import ../share/details {
   Explanation, FailureDetails, Outcome, RatingDetails, ReviewDetails, SafeguardDetails, Title,
 }
 import ../share/duties { Duties }
 import ../share/scales { Level }
-import ../share/scoring { Status }
+import ../share/scoring { Risk, Status }
 import ./account { Identity }
 
 // `limit_revision` goes up each time that the limit changes, even back to an earlier one.
@@ -89,10 +90,26 @@ pub fn Acceptance.ending(self, review: Review) -> Ending? {
   if @ended is none and @limit_revision != review.limit_revision { :limit_changed } else { @ended }
 }
 
-pub type RequestState = open | lapsed
+pub type RequestState = open | lapsed | declined(approver: Signature, reason: Explanation) | signed
 
 // A lead's request that the review be signed as it stands. It's open only until that changes.
 pub data SignOffRequest { id: Text, name: Title, lead: Signature, state: RequestState = :open }
+
+// A request that `lead` made, and `approver` signed.
+pub data Baseline { name: Title, lead: Signature, approver: Signature }
+
+// A failure's rows as they were signed. Its risk is saved too, so no later scoring can alter it.
+pub data FiledFailure {
+  number: Int,
+  failure: Failure,
+  ratings: List<(Text, Rating)>,
+  safeguards: List<(SafeguardId, Safeguard)>,
+  acceptance: Acceptance?,
+  risk: Risk?,
+}
+
+// All that a baseline holds. `people` has everyone whose work is in it, by id.
+pub data Snapshot { review: Review, failures: List<FiledFailure>, people: Map<Text, Identity> }
 
 pub type EventKind =
   | settings
@@ -110,6 +127,8 @@ pub type EventKind =
   | accepted
   | revoked
   | asked
+  | declined
+  | signed
 
 // Something that was done, in the words of that day, so that later edits don't alter it. `summary`
 // follows a person's name, as in "started the review".

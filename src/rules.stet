@@ -28,6 +28,8 @@ pub fn reviews_own_their_rows(before: State, after: State) -> Bool {
     and after.safeguards.all_changes(before.safeguards, (key, _, now) => is_owned(now, key.0))
     and after.acceptances.all_changes(before.acceptances, (key, _, now) => is_owned(now, key.0))
     and after.sign_offs.all_changes(before.sign_offs, (key, _, now) => is_owned(now, key))
+    and after.baselines.all_changes(before.baselines, (key, _, now) => is_owned(now, key.0))
+    and after.snapshots.all_changes(before.snapshots, (key, _, now) => is_owned(now, key.0))
     and after.history.all_changes(before.history, (key, _, now) => is_owned(now, key.0))
 }
 
@@ -354,6 +356,44 @@ pub fn changes_close_requests(before: State, after: State) -> Bool {
     and after.acceptances.all_changes(before.acceptances, (key, _, _) => is_closed(after, key.0))
 }
 
+pub fn only_others_answer(before: State, after: State, user_id: Str, at: Moment) -> Bool {
+  after.sign_offs.all_changes(before.sign_offs, (review_id, _, new_row) => {
+    now = inside(new_row else return true)
+    if now.state is :open | :lapsed { return true }
+    if now.state is :declined(approver, _) and not is_signed_by(approver, user_id, at) { return false }
+    duties_of(before, review_id, user_id).approver
+      and now.lead.account_id != user_id
+      and not has_accepted(before, review_id, user_id)
+  })
+}
+
+fn has_accepted(db: State, review_id: Text, user_id: Str) -> Bool {
+  numbers = db.acceptances.all().under(review_id).keys().map(key => key.1)
+  numbers.any(number => standing_acceptance(db, review_id, number)?.lead.account_id == user_id)
+}
+
+pub fn baselines_are_final(before: State, after: State) -> Bool {
+  after.baselines.all_old_rows(before.baselines, _ => false)
+    and after.snapshots.all_old_rows(before.snapshots, _ => false)
+}
+
+pub fn baselines_come_from_requests(before: State, after: State, user_id: Str, at: Moment) -> Bool {
+  are_signed = after.baselines.all_changes(before.baselines, (key, _, new_row) => {
+    signed = inside(new_row else return true)
+    open_request(before, key.0) is some(asked)
+      and (signed.name, signed.lead) == (asked.name, asked.lead)
+      and is_signed_by(signed.approver, user_id, at)
+      and after.sign_offs.get(key.0) is some(answered)
+      and inside(answered).state is :signed
+      and key.1 == before.baselines.count_under(key.0) + 1
+      and after.snapshots.has(key)
+  })
+
+  are_signed and after.snapshots.all_changes(before.snapshots, (key, _, _) => {
+    after.baselines.has(key) and not before.baselines.has(key)
+  })
+}
+
 fn is_closed(db: State, review_id: Str) -> Bool { open_request(db, review_id) is none }
 
 fn open_request(db: State, review_id: Str) -> SignOffRequest? {
@@ -451,6 +491,8 @@ pub fn entries_fit_requests(before: State, after: State) -> Bool {
     match inside(new_row else return true).state {
       :open => adds_entry_about(before, after, review_id, none, :asked)
       :lapsed => true
+      :declined(_, _) => adds_entry_about(before, after, review_id, none, :declined)
+      :signed => adds_entry_about(before, after, review_id, none, :signed)
     }
   })
 }

@@ -79,7 +79,7 @@ pub fn lapse(edit db: State, member: Member) {
   if access.open_request(db, member) is some(request) { close(edit db, member, request, :lapsed) }
 }
 
-fn close(edit db: State, member: Member, request: SignOffRequest, state: RequestState) {
+pub fn close(edit db: State, member: Member, request: SignOffRequest, state: RequestState) {
   review_id = member.review_id()
   db.sign_offs.put(review_id, Private(review_id, SignOffRequest { ..request, state }))
 }

@@ -7,7 +7,8 @@ import server/store
 import ./on_file
 import ./roles { Role }
 import ./rows {
-  Acceptance, Entry, Failure, JoinRequest, Rating, Review, Safeguard, Seat, SignOffRequest,
+  Acceptance, Baseline, Entry, Failure, JoinRequest, Rating, Review, Safeguard, Seat,
+  SignOffRequest, Snapshot,
 }
 import ./rules
 
@@ -40,6 +41,10 @@ pub type State {
 
   // Each review's latest, by review.
   pub sign_offs: store.Table<Text, Private<SignOffRequest>> = store.Table(),
+
+  // By review and number. A snapshot is large, so it's kept apart from its baseline's signatures.
+  pub baselines: store.Table<(Text, Int), Private<Baseline>> = store.Table(),
+  pub snapshots: store.Table<(Text, Int), Private<Snapshot>> = store.Table(),
 
   // By review and id.
   pub history: store.Table<(Text, Text), Private<Entry>, store.InMemory, EntryIndexes> =
@@ -95,6 +100,8 @@ pub State is saved_state.Stored {
       safeguards: _,
       acceptances: _,
       sign_offs: _,
+      baselines: _,
+      snapshots: _,
       history: _,
     } = after
 
@@ -310,6 +317,22 @@ pub State is saved_state.Stored {
       rules.entries_fit_requests(before, after),
     )
     proved require kept_request_entries
+
+    kept_two_accounts = tx.keeps_rule(
+      "a request is answered only by an approver who neither made it nor accepted a risk in it",
+      rules.only_others_answer(before, after, user_id, now),
+    )
+    proved require kept_two_accounts
+
+    kept_baselines =
+      tx.keeps_rule("a signed baseline never changes", rules.baselines_are_final(before, after))
+    proved require kept_baselines
+
+    kept_signings = tx.keeps_rule(
+      "a baseline is made only by signing the open request, and takes the next number",
+      rules.baselines_come_from_requests(before, after, user_id, now),
+    )
+    proved require kept_signings
 
     // The test in `invariants` reads only the rows that changed, and this is about every review.
     if not tx.skips_proof {

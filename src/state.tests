@@ -650,6 +650,93 @@ test "a request for sign-off is open only until its review changes" {
 test "the history says when sign-off was asked for, declined or given" {
   rule = "the history says when sign-off was asked for, declined or given"
   expect_entry(rule, "lena", :asked, none, db => put_request(edit db, request_by("lena")))
+  expect_entry(rule, "al", :signed, none, asked_sample(), db => sign(edit db, "al"))
+  expect_entry(rule, "al", :declined, none, asked_sample(), db => decline(edit db, "al"))
+}
+
+fn put_baseline(
+  edit db: State,
+  number: Int,
+  approver_id: Str,
+  name: Str = "Freeze",
+  owner: Str = "pump",
+) {
+  baseline = Baseline { name, lead: signature_of("lena"), approver: signature_of(approver_id) }
+  db.baselines.put(("pump", number), Private(owner, baseline))
+}
+
+fn put_snapshot(edit db: State, number: Int, product: Str = "Infusion pump", owner: Str = "pump") {
+  review = Review { details: ReviewDetails { product } }
+  db.snapshots.put(("pump", number), Private(owner, Snapshot {
+    review,
+    failures: [],
+    people: Map(),
+  }))
+}
+
+fn sign(edit db: State, approver_id: Str, number: Int = 1) {
+  put_request(edit db, request_by("lena", :signed))
+  put_baseline(edit db, number, approver_id)
+  put_snapshot(edit db, number)
+}
+
+fn decline(edit db: State, approver_id: Str) {
+  put_request(edit db, request_by("lena", :declined(signature_of(approver_id), "No")))
+}
+
+test "a request is answered only by an approver who neither made it nor accepted a risk in it" {
+  rule = "a request is answered only by an approver who neither made it nor accepted a risk in it"
+  var before = asked_sample()
+  for name in ["lena", "quinn"] { seat(edit before, name, every_duty) }
+  put_acceptance(edit before, acceptance_by("al"))
+  (name, is_signing) = (each("quinn", "lena", "al", "vera"), each(false, true))
+  broken = broken_on_record(name, before, db => {
+    if is_signing { sign(edit db, name) } else { decline(edit db, name) }
+  })
+
+  if name == "quinn" { expect broken is none } else { expect broken == rule }
+  expect broken_on_record("quinn", before, db => decline(edit db, "al")) == rule
+}
+
+test "a signed baseline never changes" {
+  rule = "a signed baseline never changes"
+  var before = asked_sample()
+  sign(edit before, "al")
+  which = each(0..4)
+  expect broken_on_record("al", before, db => match which {
+    0 => put_baseline(edit db, 1, "al", name: "Thaw")
+    1 => put_snapshot(edit db, 1, product: "Pump 2")
+    2 => db.baselines.remove(("pump", 1))
+    else => db.snapshots.remove(("pump", 1))
+  }) == rule
+}
+
+test "a baseline is made only by signing the open request, and takes the next number" {
+  rule = "a baseline is made only by signing the open request, and takes the next number"
+  expect broken_on_record("al", asked_sample(), db => sign(edit db, "al", number: 2)) == rule
+  which = each(0..5)
+  expect broken_on_record("al", asked_sample(), db => {
+    sign(edit db, "al")
+    match which {
+      0 => put_baseline(edit db, 1, "al", name: "Thaw")
+      1 => put_baseline(edit db, 1, "vera")
+      2 => put_request(edit db, request_by("lena"))
+      3 => db.snapshots.remove(("pump", 1))
+      else => put_snapshot(edit db, 2)
+    }
+  }) == rule
+}
+
+test "a baseline and its snapshot belong to the review that they're saved under" {
+  is_snapshot = each(false, true)
+  expect broken_on_record("al", asked_sample(), db => {
+    sign(edit db, "al")
+    if is_snapshot {
+      put_snapshot(edit db, 1, owner: "stent")
+    } else {
+      put_baseline(edit db, 1, "al", owner: "stent")
+    }
+  }) == "a private row belongs to the review that it's saved under"
 }
 
 test "a private row belongs to the review that it's saved under" {

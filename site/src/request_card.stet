@@ -15,5 +15,11 @@ pub view RequestCard(gate: Gate) {
     :lapsed => <p class="alert warning typed">
       "The request to sign “{request.name}” has lapsed, since the review changed after it was made."
     </p>
+    :declined(approver, reason) => <div class="alert warning">
+      <p class="typed">
+        <Who person={approver.person}/>" declined to sign “{request.name}”. The reason given: {reason}"
+      </p>
+    </div>
+    :signed => {}
   }
 }

@@ -45,5 +45,7 @@ view KindIcon(kind: EventKind) {
     :accepted => <Icon name={icons.stamp}/>
     :revoked => <Icon name={icons.undo_2}/>
     :asked => <Icon name={icons.send}/>
+    :declined => <Icon name={icons.circle_x}/>
+    :signed => <Icon name={icons.signature}/>
   }
 }

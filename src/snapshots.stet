@@ -1,0 +1,37 @@
+// Copies a review's rows for a baseline.
+import server/members { Members }
+import ./access { Member }
+import ./account { Identity }
+import ./risks
+import ./rows { Failure, FiledFailure, Snapshot }
+import ./state { State }
+
+pub fn of_review(db: State, accounts: Members, member: Member) -> Snapshot {
+  failures = access.failures(db, member).map(((number, failure)) => file(db, member, number, failure))
+  var people = Map<Text, Identity>()
+  for id in failures.flat_map(makers) {
+    if not people.has(id) { people[id] = account.identify(db, accounts, id) }
+  }
+
+  Snapshot { review: access.review(db, member), failures, people }
+}
+
+fn file(db: State, member: Member, number: Int, failure: Failure) -> FiledFailure {
+  ratings = access.ratings(db, member, number)
+  FiledFailure {
+    number,
+    risk: risks.of_failure(db, member, number, failure, ratings),
+    failure,
+    ratings,
+    safeguards: access.safeguards(db, member, number),
+    acceptance: access.acceptance(db, member, number),
+  }
+}
+
+// The ids of those who listed the failure, rated it, and proposed or tested its safeguards.
+fn makers(filed: FiledFailure) -> List<Text> {
+  [filed.failure.author_id]
+    + filed.ratings.map(((reviewer_id, _)) => reviewer_id)
+    + filed.safeguards.map(((_, safeguard)) => safeguard.author_id)
+    + filed.safeguards.filter_map(((_, safeguard)) => safeguard.last_test?.verifier_id)
+}

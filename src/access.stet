@@ -8,7 +8,10 @@ import ../share/codes { Revisions, SafeguardId }
 import ../share/duties { Duties, Duty }
 import ./account
 import ./on_file
-import ./rows { Acceptance, Failure, JoinRequest, Rating, Review, Safeguard, Seat, SignOffRequest }
+import ./rows {
+  Acceptance, Baseline, Failure, JoinRequest, Rating, Review, Safeguard, Seat, SignOffRequest,
+  Snapshot,
+}
 import ./state { State }
 
 // Someone who is on a review's team. Only `enter` makes one, and a review's private rows can't be
@@ -325,4 +328,26 @@ pub fn answer_refusal(
   }
 
   none
+}
+
+// ## Baselines
+
+const no_such_baseline = "This review has no such baseline."
+
+// Gives each baseline with its number.
+pub fn baselines(db: State, member: Member) -> List<(Int, Baseline)> {
+  signed = db.baselines.all().under(member.review_id()).to_list()
+  signed.map(((key, stored)) => (key.1, member.open_own(stored)))
+}
+
+pub fn baseline(db: State, member: Member, number: Int) -> Baseline {
+  member.open_own(
+    db.baselines.get((member.review_id(), number)) else fail calls.not_found(no_such_baseline)
+  )
+}
+
+pub fn snapshot(db: State, member: Member, number: Int) -> Snapshot {
+  member.open_own(
+    db.snapshots.get((member.review_id(), number)) else fail calls.not_found(no_such_baseline)
+  )
 }

@@ -8,7 +8,8 @@ import ../share/duties { Duties }
 import ./acceptances
 import ./account { joined, mailed_code, signed_in }
 import ./approval
-import ./crew { Crew, as_proposed, clamp, every_duty, recruit }
+import ./baselines
+import ./crew { Crew, as_proposed, clamp, every_duty, ready_crew, recruit }
 import ./failures
 import ./main { play }
 import ./people { invited }
@@ -89,6 +90,25 @@ test "no admin, applicant or former member can tell a product's name, or who is 
   })
 }
 
+test "no admin or former approver can tell that a baseline has been signed" with scenarios {
+  set_time_limit(5m)
+  two_worlds.run(play, worlds => {
+    crew = ready_crew()
+    quinn = crew.freeze()
+    crew.lena.send(Server.team.remove(crew.id, crew.teammate("Quinn").id))
+    crew.assign("Vera", Duties { approver: true })
+    crew.ask("Pilot build")
+    (outsiders, signing) = ([quinn, signed_in("admin")], crew.signing())
+    _ = worlds.secretly(owner: crew.vera, outsiders: outsiders, () => crew.vera.post_call(signing))
+    for outsider in outsiders {
+      try_edits(outsider, crew.id)
+      _ = outsider.post_call(Server.baselines.failure(crew.id, 2, 1))
+    }
+
+    reset_a_password(anonymous())
+  })
+}
+
 test "only a review's leads can tell who has asked to join it" with scenarios {
   set_time_limit(5m)
   two_worlds.run(play, worlds => {
@@ -106,6 +126,9 @@ test "only a review's leads can tell who has asked to join it" with scenarios {
     _ = al.send(Server.ratings.rate(id, number, Seen.of(1), Edit.of(none, rating)))
     _ = al.send(Server.safeguards.propose(id, number, clamp(2)))
     try_edits(al, id)
+    accept(lena, id, "Lena")
+    al.send(Server.approval.decline(id, ask(lena, id, "Lena"), "No"))
+    _ = al.send(Server.approval.sign(id, ask(lena, id, "Lena")))
     reset_a_password(al)
   })
 }
@@ -124,6 +147,7 @@ fn try_edits(outsider: TestClient, review_id: Str) {
   grounds = Seen.of(Grounds { change_count: 3, limit_revision: 1 })
   _ = outsider.post_call(Server.acceptances.accept(review_id, 1, grounds, "Worth it"))
   _ = outsider.post_call(Server.acceptances.revoke(review_id, 1, Seen.of("a-guess")))
+  _ = outsider.post_call(Server.sign_off.ask(review_id, "Freeze"))
   _ = outsider.post_call(Server.approval.sign(review_id, Seen.of("a-guess")))
   _ = outsider.post_call(Server.approval.decline(review_id, Seen.of("a-guess"), "No"))
 }

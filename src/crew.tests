@@ -121,7 +121,11 @@ pub fn cells_of(sheet: Str) -> List<List<Text>> {
 
 // The worksheet's cells under a heading.
 pub fn Crew.column(self, heading: Str) -> List<Text> {
-  rows = cells_of(@lena.get("/worksheets/{@id}").body)
+  column_of(@lena.get("/worksheets/{@id}").body, heading)
+}
+
+pub fn column_of(sheet: Str, heading: Str) -> List<Text> {
+  rows = cells_of(sheet)
   at = rows[0].find_where(cell => cell == heading) else panic("no such heading")
   rows[1..].map(row => copy row[at])
 }
@@ -219,6 +223,14 @@ pub fn Crew.declining(self, reason: Str) -> ExportCall<()> {
 }
 
 pub fn Crew.add_approver(self) -> TestClient { @add("Quinn", Duties { approver: true }) }
+
+// Has Lena ask for "Design freeze", and a new approver sign it. Returns that approver, Quinn.
+pub fn Crew.freeze(self) -> TestClient {
+  quinn = @add_approver()
+  @ask()
+  _ = quinn.send(@signing())
+  quinn
+}
 
 // A review with a failure of each kind. Its limit is 9, and its scores, worked out by hand, are:
 //

@@ -28,6 +28,11 @@ pub fn standings_for(db: State, member: Member) -> Standings {
 
   open = listed.filter(failure => failure.retired_for is none)
   prove open.strictly_sorted((a, b) => a.number < b.number)
+  Standings(open)
+}
+
+// `open` has no retired failure.
+pub fn Standings.new(open: [FailureSummary]) -> Standings {
   Standings {
     scored: with_scores(open),
     unrated_count: open.count(failure => failure.risk is none),

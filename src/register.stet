@@ -10,7 +10,7 @@ import ./account { Identity }
 import ./history
 import ./on_file
 import ./risks
-import ./rows { Ending, Failure, Safeguard }
+import ./rows { Acceptance, Ending, Failure, Rating, Review, Safeguard }
 import ./state { State, database }
 
 // `outdated_count` is how many of its ratings are for an earlier wording.
@@ -120,13 +120,8 @@ fn compile(db: State, accounts: Members, member: Member, number: Int, failure: F
     allowed: FailureAction.all.filter(action => member.failure_refusal(failure, action) is none),
     ratings: shown_ratings(db, accounts, member, number, failure),
     safeguards: shown_safeguards(db, accounts, member, number, failure),
-    acceptance: access.acceptance(db, member, number).map(it => ShownAcceptance {
-      id: it.id,
-      reason: it.reason,
-      lead: it.lead.person,
-      at: it.lead.at,
-      ending: it.ending(access.review(db, member)),
-    }),
+    acceptance: access.acceptance(db, member, number)
+      .map(latest => ShownAcceptance(latest, access.review(db, member))),
   }
 }
 
@@ -134,17 +129,9 @@ pub fn summarize(db: State, member: Member, number: Int, failure: Failure) -> Fa
   claim is_summary(result, db, member.review_id(), number, failure)
 
   ratings = access.ratings(db, member, number)
-  FailureSummary {
-    number,
-    details: failure.details,
-    revision: failure.revision,
-    retired_for: failure.retired_for,
-    risk: risks.of_failure(db, member, number, failure, ratings),
-    rating_count: ratings.size,
-    outdated_count: ratings.count(((_, rating)) => rating.failure_revision != failure.revision),
-    is_accepted: access.standing_acceptance(db, member, number) is not none,
-    safeguards: access.safeguards(db, member, number).map(((_, saved)) => saved.status(failure)),
-  }
+  risk = risks.of_failure(db, member, number, failure, ratings)
+  is_accepted = access.standing_acceptance(db, member, number) is not none
+  FailureSummary(number, failure, risk, ratings, access.safeguards(db, member, number), is_accepted)
 }
 
 fn shown_ratings(
@@ -155,11 +142,8 @@ fn shown_ratings(
   failure: Failure,
 ) -> List<ShownRating> {
   access.ratings(db, member, number).map(((reviewer_id, rating)) => ShownRating {
-    reviewer_id,
-    reviewer: account.identify(db, accounts, reviewer_id),
-    details: rating.details,
+    ..ShownRating(reviewer_id, account.identify(db, accounts, reviewer_id), rating, failure),
     is_mine: reviewer_id == member.id,
-    is_outdated: rating.failure_revision != failure.revision,
   })
 }
 
@@ -171,21 +155,77 @@ fn shown_safeguards(
   failure: Failure,
 ) -> List<ShownSafeguard> {
   access.safeguards(db, member, number).map(((id, saved)) => ShownSafeguard {
+    ..ShownSafeguard(id, saved, failure, person_id => account.identify(db, accounts, person_id)),
+    is_mine: saved.author_id == member.id,
+    allowed: SafeguardAction.all.filter(it => member.safeguard_refusal(failure, saved, it) is none),
+  })
+}
+
+// ## Rows as anyone would see them, whether they're today's or a baseline's
+
+pub fn FailureSummary.new(
+  number: Int,
+  failure: Failure,
+  risk: Risk?,
+  ratings: [(Text, Rating)],
+  safeguards: [(SafeguardId, Safeguard)],
+  is_accepted: Bool,
+) -> FailureSummary {
+  FailureSummary {
+    number,
+    details: failure.details,
+    revision: failure.revision,
+    retired_for: failure.retired_for,
+    risk,
+    rating_count: ratings.size,
+    outdated_count: ratings.count(((_, rating)) => rating.failure_revision != failure.revision),
+    is_accepted,
+    safeguards: safeguards.map(((_, saved)) => saved.status(failure)),
+  }
+}
+
+pub fn ShownRating.new(reviewer_id: Str, take reviewer: Identity, rating: Rating, failure: Failure) -> ShownRating {
+  ShownRating {
+    reviewer_id,
+    reviewer,
+    details: rating.details,
+    is_mine: false,
+    is_outdated: rating.failure_revision != failure.revision,
+  }
+}
+
+pub fn ShownSafeguard.new(
+  id: SafeguardId,
+  saved: Safeguard,
+  failure: Failure,
+  identify: fn(Str) -> Identity,
+) -> ShownSafeguard {
+  ShownSafeguard {
     id,
     details: saved.details,
-    author: account.identify(db, accounts, saved.author_id),
+    author: identify(saved.author_id),
     revisions: Revisions { failure: failure.revision, safeguard: saved.revision },
     status: saved.status(failure),
     last_test: saved.last_test.map(it => ShownTest {
       outcome: it.outcome,
       evidence: it.evidence,
-      verifier: account.identify(db, accounts, it.verifier_id),
+      verifier: identify(it.verifier_id),
       at: it.at,
       is_outdated: it.failure_revision != failure.revision,
     }),
-    is_mine: saved.author_id == member.id,
-    allowed: SafeguardAction.all.filter(it => member.safeguard_refusal(failure, saved, it) is none),
-  })
+    is_mine: false,
+    allowed: [],
+  }
+}
+
+pub fn ShownAcceptance.new(saved: Acceptance, review: Review) -> ShownAcceptance {
+  ShownAcceptance {
+    id: saved.id,
+    reason: saved.reason,
+    lead: saved.lead.person,
+    at: saved.lead.at,
+    ending: saved.ending(review),
+  }
 }
 
 // ## What the claims mean

@@ -6,6 +6,7 @@ import ./account
 import ./account_mail
 import ./agenda
 import ./approval
+import ./baselines
 import ./failures
 import ./history
 import ./people
@@ -34,6 +35,7 @@ pub fn add(edit router: backend.Router) {
   account.add_routes(edit router)
   agenda.add_routes(edit router)
   approval.add_routes(edit router)
+  baselines.add_routes(edit router)
   failures.add_routes(edit router)
   history.add_routes(edit router)
   people.add_routes(edit router)
@@ -46,7 +48,7 @@ pub fn add(edit router: backend.Router) {
   sign_off.add_routes(edit router)
   team.add_routes(edit router)
   verification.add_routes(edit router)
-  worksheet.add_download(edit router)
+  worksheet.add_downloads(edit router)
   backend.add_sign_out(edit router, database)
   router.background(() => account_mail.send_codes(database))
   router.background(() => account_mail.send_links(database))

@@ -4,13 +4,13 @@ import csv
 import error
 import server/backend { User }
 import server/http { Request }
-import server/members { Members }
 import server/sheets
 import server/verbs { Verbs }
-import ../share/codes { failure_code }
+import ../share/codes { baseline_code, failure_code }
 import ../share/scoring { Basis }
 import ./access { Member }
-import ./register { FailureSummary, ShownAcceptance, ShownSafeguard }
+import ./baselines { ShownBaseline }
+import ./register { Dossier, FailureSummary, ShownAcceptance, ShownSafeguard }
 import ./state { State, database }
 
 const failure_headings: List<Text> = [
@@ -39,23 +39,46 @@ const safeguard_headings: List<Text> = [
 
 const acceptance_headings: List<Text> = ["Accepted by", "Reason for acceptance"]
 
-pub fn add_download(edit router: backend.Router) {
+const baseline_headings: List<Text> = ["Baseline", "Signed by", "Signed at"]
+
+pub fn add_downloads(edit router: backend.Router) {
   router.read("GET /worksheets/:review_id", (user: User, request: Request, review_id: Text) => {
     accounts = database.members()
     database.read(request, db => {
       member = access.enter(db, user, review_id) catch _ { fail error.not_found() }
-      sheets.download("risk-worksheet.csv", write(db, accounts, member))
+      limit = access.review(db, member).details.limit
+      sheets.download("risk-worksheet.csv", write(register.dossiers(db, accounts, member), limit))
     })
   })
+
+  router.read(
+    "GET /worksheets/:review_id/:number",
+    (user: User, request: Request, review_id: Text, number: Int) => {
+      database.read(request, db => {
+        sheet = write_baseline(db, access.enter(db, user, review_id), number) catch _ {
+          fail error.not_found()
+        }
+
+        sheets.download("risk-worksheet-{baseline_code(number)}.csv", sheet)
+      })
+    },
+  )
 }
 
-fn write(db: State, accounts: Members, member: Member) -> csv.Writer {
-  limit = access.review(db, member).details.limit
+fn write_baseline(db: State, member: Member, number: Int) -> csv.Writer {
+  (baseline, snapshot) = (baselines.shown(db, member, number), access.snapshot(db, member, number))
+  dossiers = snapshot.failures.map(filed => baselines.dossier(snapshot, filed))
+  write(dossiers, snapshot.review.details.limit, baseline: baseline)
+}
+
+fn write(dossiers: [Dossier], limit: Int, baseline: ShownBaseline? = none) -> csv.Writer {
+  var headings = failure_headings + score_headings + safeguard_headings + acceptance_headings
+  if baseline is not none { headings += baseline_headings }
   var sheet = csv.Writer.for_people(',')
-  sheet.write_row(failure_headings + score_headings + safeguard_headings + acceptance_headings)
-  for dossier in register.dossiers(db, accounts, member) {
+  sheet.write_row(headings)
+  for dossier in dossiers {
     start = failure_cells(dossier.summary, limit) + score_cells(dossier.summary)
-    end = acceptance_cells(dossier.acceptance)
+    end = acceptance_cells(dossier.acceptance) + baseline_cells(baseline)
     if dossier.safeguards.is_empty() { sheet.write_row(start + blanks(safeguard_headings) + end) }
     for safeguard in dossier.safeguards {
       sheet.write_row((copy start) + safeguard_cells(safeguard) + (copy end))
@@ -119,6 +142,11 @@ fn acceptance_cells(latest: ShownAcceptance?) -> List<Text> {
     some(acceptance) if acceptance.ending is none => [acceptance.lead.email, acceptance.reason]
     else => blanks(acceptance_headings)
   }
+}
+
+fn baseline_cells(baseline: ShownBaseline?) -> List<Text> {
+  signed = baseline else return []
+  ["{baseline_code(signed.number)} {signed.name}", signed.approver.email, "{signed.signed_at}"]
 }
 
 fn blanks(headings: [Text]) -> List<Text> { List.filled(headings.size, Text("")) }

@@ -1,3 +1,4 @@
+import test_tabs { css }
 import server/scenarios { anonymous, kill, start, wait }
 import ../share/codes { SafeguardId }
 import ../share/details { ReviewDetails }
@@ -96,5 +97,69 @@ test "a baseline is the same after more work, another baseline and a restart" {
 
     expect anonymous().get("/worksheets/{crew.id}/1").status() == 401
     expect crew.lena.get("/worksheets/{crew.id}/3").status() == 404
+  })
+}
+
+test "the team opens a baseline, and sees everything as it was" with test_tabs {
+  play(() => {
+    crew = ready_crew()
+    expect crew.open(crew.rosa, "/baselines").is_visible("Nothing has been signed yet.")
+    quinn = crew.add_approver()
+    crew.ask()
+    wait(24h)
+    _ = quinn.send(crew.signing())
+    move_on(crew)
+    crew.lena.send(Server.team.remove(crew.id, crew.teammate("Quinn").id))
+
+    tab = crew.open(crew.lena, "/baselines")
+    tab.click("B1 Design freeze")
+    facts = tab.texts(css(".signed-facts dd"))
+    expect facts[0].starts_with("Lena (lena@example.com) · Mar 1, 2027")
+    expect facts[1].starts_with("Quinn (quinn@example.com) · Mar 2, 2027")
+    expect facts[2..] == ["Infusion pump", "9"]
+    expect tab.texts(css(".stats dd")) == ["1", "1 accepted", "1", "0", "0"]
+    for basis in ["proven", "promised"] {
+      expect tab.texts(css(".basis-{basis} .title")) == ["Free flow", "Leak", "Rust"]
+      expect tab.texts(css(".basis-{basis} .score")) == ["15", "9", "4"]
+    }
+
+    expect tab.count(css(".accepted-mark")) == 2
+    expect tab.texts(css("td .status")) == ["Accepted", "Within limit", "Within limit"]
+    expect tab.attribute("Download worksheet", "href") == "/worksheets/{crew.id}/1"
+    expect tab.attribute(css("td a", text: "Leak"), "href")
+      == "/reviews/{crew.id}/baselines/1/failures/2"
+
+    tab.click(css(".basis-proven li:first-child a"))
+    expect tab.texts(css("h1")) == ["Free flow"]
+      and tab.texts(css(".score.over")) == ["20", "15", "15"]
+    expect tab.texts(css(".safeguard .badge")) == ["Verified"]
+    expect tab.has_text(css(".safeguard"), "Vera (vera@example.com) recorded that it passed")
+    expect tab.has_text(css(".rating"), "Rosa (rosa@example.com)")
+    expect tab.texts(css(".acceptance p")) == ["Accepted", "The benefit outweighs it"]
+    expect tab.count(css("main button")) == 0
+    tab.click("See it as it is now")
+    expect tab.texts(css("h1")) == ["Siphoning"]
+  })
+}
+
+test "one rating of the current wording is enough, and the baseline marks the others"
+    with test_tabs {
+  play(() => {
+    crew = ready_crew()
+    crew.reword(2, "Drip")
+    crew.lena.send(Server.team.remove(crew.id, crew.teammate("Rosa").id))
+    expect crew.ask() fails e and e.message.starts_with("1 failure stands in the way")
+    expect crew.open(crew.emil, "/baselines").texts(css(".blockers td"))
+      == ["F2", "Drip", "It has no rating for its current wording."]
+
+    crew.rate(crew.add("Nia", Duties { reviewer: true }), 2, 3, 2)
+    expect crew.scores(2) == [9, 9, 9]
+    _ = crew.freeze()
+    tab = crew.open(crew.emil, "/baselines/1")
+    expect tab.count(css("li:nth-child(2) .outdated-mark")) == 2
+      and tab.count(css(".outdated-mark")) == 3
+    tab.click(css("td a", text: "Drip"))
+    expect tab.is_visible("1 of 2 ratings is for earlier wording")
+    expect column_of(sheet_of(crew, 1), "Ratings for earlier wording") == ["0", "1", "0"]
   })
 }

@@ -14,6 +14,7 @@ import ./layout { Layout }
 import ./people_screen
 import ./rankings_screen
 import ./reset_screens
+import ./signed_screens
 import ./team_screen
 import ./welcome { Welcome }
 

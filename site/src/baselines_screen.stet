@@ -1,13 +1,18 @@
-// Where a review stands on its way to being signed.
+// A review's baselines, and where it stands on its way to the next.
+import locale
+import ../../src/baselines
 import ../../src/sign_off
 import ./blockers { Blockers }
 import ./form_parts { FormButtons, FormDialog }
 import ./layout { Field }
 import ./request_card { RequestCard }
 import ./review_layout { ReviewLayout }
+import ./signed_screens { title_of }
+import ./who { Who }
 
 view BaselinesScreen(review_id: Text) at "/reviews/{review_id}/baselines" in ReviewLayout {
   live gate = await Server.sign_off.gate(review_id)
+  live signed = await Server.baselines.list(review_id)
   live is_ready = @gate.readiness.has_failures and @gate.readiness.blockers.is_empty()
   live is_open = @gate.request?.state == :open
   var is_asking = false
@@ -29,6 +34,22 @@ view BaselinesScreen(review_id: Text) at "/reviews/{review_id}/baselines" in Rev
   } else if not @is_open {
     <p class="alert success">"Nothing stands in the way, so a lead can ask for sign-off."</p>
   }
+  <section class="stack">
+    <h2>"Signed baselines"</h2>
+    if @signed.is_empty() { <p class="empty">"Nothing has been signed yet."</p> }
+    <ul class="list baselines">
+      for baseline in @signed {
+        <li>
+          <div>
+            <a class="typed" href="/reviews/{review_id}/baselines/{baseline.number}">{title_of(baseline)}</a>
+            <small>
+              "Signed by " <Who person={baseline.approver}/>" · {locale.date_time(baseline.signed_at)}"
+            </small>
+          </div>
+        </li>
+      }
+    </ul>
+  </section>
   if @is_asking {
     <AskForm review_id={review_id} is_replacing={@is_open} on.close={@is_asking = false}/>
   }

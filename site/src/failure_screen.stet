@@ -25,7 +25,20 @@ view FailureScreen(
   live failure = @dossier.summary
 
   <title>"{failure_code(number)}: {@failure.details.title}"</title>
-  <Heading review_id={review_id} dossier={@dossier}/>
+  <FailureHeading review_id={review_id} dossier={@dossier}/>
+  <FailureBody review_id={review_id} dossier={@dossier} limit={@review.details.limit}>
+    <AcceptanceButtons review={@review} dossier={@dossier}/>
+  </FailureBody>
+  <details>
+    <summary>"History of {failure_code(number)} ({@entries.size})"</summary>
+    <Timeline entries={@entries}/>
+  </details>
+}
+
+// `children` go under the scores and the acceptance.
+pub view FailureBody(review_id: Text, dossier: Dossier, limit: Int, children: view() = view() {}) {
+  live failure = dossier.summary
+
   if @failure.retired_for is some(reason) {
     <p class="alert warning typed">
       "This failure is retired, so it's in neither ranking. The reason given: {reason}"
@@ -34,25 +47,21 @@ view FailureScreen(
   <CauseAndHarm details={@failure.details}/>
   if @failure.outdated_count > 0 {
     <p class="alert warning outdated-count">
-      "{@failure.outdated_count} of {@dossier.ratings.size.with_noun("rating", "ratings")} "
+      "{@failure.outdated_count} of {dossier.ratings.size.with_noun("rating", "ratings")} "
       if @failure.outdated_count == 1 { "is" } else { "are" }
       " for earlier wording"
     </p>
   }
-  if @failure.risk is some(risk) { <Workings risk={risk} limit={@review.details.limit}/> }
-  if @dossier.acceptance is some(acceptance) { <AcceptanceCard acceptance={acceptance}/> }
-  <AcceptanceButtons review={@review} dossier={@dossier}/>
+  if @failure.risk is some(risk) { <Workings risk={risk} limit={limit}/> }
+  if dossier.acceptance is some(acceptance) { <AcceptanceCard acceptance={acceptance}/> }
+  children()
   <div class="columns">
-    <Panel review_id={review_id} dossier={@dossier}/>
-    <SafeguardList review_id={review_id} dossier={@dossier}/>
+    <Panel review_id={review_id} dossier={dossier}/>
+    <SafeguardList review_id={review_id} dossier={dossier}/>
   </div>
-  <details>
-    <summary>"History of {failure_code(number)} ({@entries.size})"</summary>
-    <Timeline entries={@entries}/>
-  </details>
 }
 
-view Heading(review_id: Text, dossier: Dossier) {
+pub view FailureHeading(review_id: Text, dossier: Dossier) {
   live failure = dossier.summary
   live decision = calls.deciding_on(dossier.change_count)
   var is_rewording = false

@@ -6,6 +6,7 @@ import ../../share/scoring { Risk, Status }
 import ../../share/verdict { Verdict }
 import ../../src/register { FailureSummary }
 import ./badges { OutdatedMark, Score }
+import ./links
 
 // What the table sorts and searches by.
 data Line {
@@ -57,7 +58,7 @@ fn progress(safeguards: [Status]) -> Text {
   if parts.is_empty() { "None" } else { parts.join(", ") }
 }
 
-pub view FailureTable(review_id: Text, failures: List<FailureSummary>, limit: Int) {
+pub view FailureTable(review_id: Text, failures: List<FailureSummary>, limit: Int, baseline: Int? = none) {
   live columns = [
     data_table.column("number", "No.", cell_class: "card-top", also_shows: ["code"]),
     data_table.column("title", "Failure", cell_class: "wrap"),
@@ -75,7 +76,7 @@ pub view FailureTable(review_id: Text, failures: List<FailureSummary>, limit: In
       match field {
         "number" => <span class="code">{line.code}</span>
         "title" => {
-          <a class="row-link" href="/reviews/{review_id}/failures/{line.number}">{line.title}</a>
+          <a class="row-link" href={links.to_failure(review_id, baseline, line.number)}>{line.title}</a>
           if line.is_outdated { " " <OutdatedMark/> }
         }
         "safeguards" => <span class="progress muted">{line.safeguards}</span>

@@ -3,8 +3,9 @@ import ../../share/codes { failure_code }
 import ../../share/ranking { Scored }
 import ../../share/scoring { Basis, Risk }
 import ./badges { AcceptedMark, OutdatedMark, Score }
+import ./links
 
-pub view Ladders(review_id: Text, failures: List<Scored>, limit: Int) {
+pub view Ladders(review_id: Text, failures: List<Scored>, limit: Int, baseline: Int? = none) {
   live proven = ranking.worst_first(failures, :proven)
   live promised = ranking.worst_first(failures, :promised)
 
@@ -14,6 +15,7 @@ pub view Ladders(review_id: Text, failures: List<Scored>, limit: Int) {
   <div class="ladders">
     <Ladder
       review_id={review_id}
+      baseline={baseline}
       basis={:proven}
       failures={@proven}
       limit={limit}
@@ -22,6 +24,7 @@ pub view Ladders(review_id: Text, failures: List<Scored>, limit: Int) {
     <Lines proven={@proven} promised={@promised} traced={@traced}/>
     <Ladder
       review_id={review_id}
+      baseline={baseline}
       basis={:promised}
       failures={@promised}
       limit={limit}
@@ -33,7 +36,7 @@ pub view Ladders(review_id: Text, failures: List<Scored>, limit: Int) {
   </div>
 }
 
-view Ladder(review_id: Text, basis: Basis, failures: List<Scored>, limit: Int, edit traced: Int?) {
+view Ladder(review_id: Text, baseline: Int?, basis: Basis, failures: List<Scored>, limit: Int, edit traced: Int?) {
   <hgroup class="basis-{basis.name}">
     <h2>{basis.label}</h2>
     <p>
@@ -45,7 +48,7 @@ view Ladder(review_id: Text, basis: Basis, failures: List<Scored>, limit: Int, e
       risk = failure.risk
       <li>
         <a
-          href="/reviews/{review_id}/failures/{failure.number}"
+          href={links.to_failure(review_id, baseline, failure.number)}
           class.traced={@traced == failure.number}
           on.pointerenter={@traced = failure.number}
           on.pointerleave={@traced = none}

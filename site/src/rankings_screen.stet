@@ -40,7 +40,7 @@ view RankingsScreen(review_id: Text) at "/reviews/{review_id}" in ReviewLayout {
   }
 }
 
-view Totals(standings: Standings, limit: Int) {
+pub view Totals(standings: Standings, limit: Int) {
   live over_today = standings.scored.count(failure => failure.risk.is_over(limit, :proven))
   live over_anyway = standings.scored.count(failure => failure.risk.is_over(limit, :promised))
 

@@ -1,0 +1,74 @@
+// A baseline, and each of its failures, as they were signed.
+import icons { Icon }
+import locale
+import ../../share/codes { baseline_code, failure_code }
+import ../../src/baselines { ShownBaseline }
+import ./failure_screen { FailureBody, FailureHeading }
+import ./failure_table { FailureTable }
+import ./ladders { Ladders }
+import ./rankings_screen { Totals }
+import ./review_layout { ReviewLayout }
+import ./who { Who }
+
+pub fn title_of(baseline: ShownBaseline) -> Text { "{baseline_code(baseline.number)} {baseline.name}" }
+
+view SignedReviewScreen(
+  review_id: Text,
+  number: Int,
+) at "/reviews/{review_id}/baselines/{number}" in ReviewLayout {
+  live signed = await Server.baselines.one(review_id, number)
+  live baseline = @signed.baseline
+  live settings = @signed.settings
+
+  <title>{title_of(@baseline)}</title>
+  <header>
+    <hgroup>
+      <h1>{title_of(@baseline)}</h1>
+      <p>"The review as it was signed. Here, “today” means that day."</p>
+    </hgroup>
+    <a class="button ghost" href="/worksheets/{review_id}/{number}" download>
+      <Icon name={icons.download}/>"Download worksheet"
+    </a>
+  </header>
+  <dl class="card facts signed-facts">
+    <div>
+      <dt>"Asked for by"</dt>
+      <dd><Who person={@baseline.lead}/>" · {locale.date_time(@baseline.asked_at)}"</dd>
+    </div>
+    <div>
+      <dt>"Signed by"</dt>
+      <dd><Who person={@baseline.approver}/>" · {locale.date_time(@baseline.signed_at)}"</dd>
+    </div>
+    <div><dt>"Product"</dt><dd class="typed">{@settings.product}</dd></div>
+    <div><dt>"Highest acceptable score"</dt><dd>"{@settings.limit}"</dd></div>
+    if not @settings.scope.is_blank() {
+      <div class="scope"><dt>"Scope"</dt><dd class="typed">{@settings.scope}</dd></div>
+    }
+  </dl>
+  <Totals standings={@signed.standings} limit={@settings.limit}/>
+  <Ladders review_id={review_id} failures={@signed.standings.scored} limit={@settings.limit} baseline={number}/>
+  <section class="stack">
+    <h2>"Every failure"</h2>
+    <FailureTable review_id={review_id} failures={@signed.failures} limit={@settings.limit} baseline={number}/>
+  </section>
+}
+
+view SignedFailureScreen(
+  review_id: Text,
+  number: Int,
+  failure: Int,
+) at "/reviews/{review_id}/baselines/{number}/failures/{failure}" in ReviewLayout {
+  live signed = await Server.baselines.failure(review_id, number, failure)
+
+  <title>"{failure_code(failure)} in {title_of(@signed.baseline)}"</title>
+  <FailureHeading review_id={review_id} dossier={@signed.dossier}/>
+  <div class="alert as-signed">
+    <p class="typed">
+      "This is {failure_code(failure)} as it was signed in "
+      <a href="/reviews/{review_id}/baselines/{number}">{title_of(@signed.baseline)}</a>
+      ", when the limit was {@signed.limit}. "
+      <a href="/reviews/{review_id}/failures/{failure}">"See it as it is now"</a>
+    </p>
+  </div>
+  <FailureBody review_id={review_id} dossier={@signed.dossier} limit={@signed.limit}/>
+}

@@ -4,6 +4,7 @@ import ../share/codes { SafeguardId }
 import ../share/details { ReviewDetails }
 import ../share/duties { Duties }
 import ./account { signed_in }
+import ./comparison
 import ./crew { Crew, busy_crew, cells_of, column_of, ready_crew }
 import ./main { play }
 import ./safeguards
@@ -92,6 +93,8 @@ test "a baseline is the same after more work, another baseline and a restart" {
       expect outsider.send(whole) fails e and e.kind is :not_found
       expect outsider.send(first) fails e and e.kind is :not_found
       expect outsider.send(Server.baselines.list(crew.id)) fails e and e.kind is :not_found
+      expect outsider.send(Server.comparison.with_today(crew.id, 1)) fails e
+        and e.kind is :not_found
       expect outsider.get("/worksheets/{crew.id}/1").status() == 404
     }
 

@@ -7,6 +7,7 @@ import ./account_mail
 import ./agenda
 import ./approval
 import ./baselines
+import ./comparison
 import ./failures
 import ./history
 import ./people
@@ -36,6 +37,7 @@ pub fn add(edit router: backend.Router) {
   agenda.add_routes(edit router)
   approval.add_routes(edit router)
   baselines.add_routes(edit router)
+  comparison.add_routes(edit router)
   failures.add_routes(edit router)
   history.add_routes(edit router)
   people.add_routes(edit router)

@@ -3,6 +3,8 @@ import icons { Icon }
 import locale
 import ../../share/codes { baseline_code, failure_code }
 import ../../src/baselines { ShownBaseline }
+import ../../src/comparison
+import ./differences { Differences }
 import ./failure_screen { FailureBody, FailureHeading }
 import ./failure_table { FailureTable }
 import ./ladders { Ladders }
@@ -29,6 +31,7 @@ view SignedReviewScreen(
     <a class="button ghost" href="/worksheets/{review_id}/{number}" download>
       <Icon name={icons.download}/>"Download worksheet"
     </a>
+    <a class="button" href="/reviews/{review_id}/baselines/{number}/changes">"Compare with today"</a>
   </header>
   <dl class="card facts signed-facts">
     <div>
@@ -71,4 +74,23 @@ view SignedFailureScreen(
     </p>
   </div>
   <FailureBody review_id={review_id} dossier={@signed.dossier} limit={@signed.limit}/>
+}
+
+view ComparisonScreen(
+  review_id: Text,
+  number: Int,
+) at "/reviews/{review_id}/baselines/{number}/changes" in ReviewLayout {
+  live compared = await Server.comparison.with_today(review_id, number)
+
+  <title>"What changed since {baseline_code(number)}"</title>
+  <header>
+    <hgroup>
+      <h1>"What changed since {baseline_code(number)}"</h1>
+      <p class="typed">
+        <a href="/reviews/{review_id}/baselines/{number}">{title_of(@compared.baseline)}</a>
+        ", compared with today."
+      </p>
+    </hgroup>
+  </header>
+  <Differences review_id={review_id} comparison={@compared}/>
 }

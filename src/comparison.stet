@@ -1,0 +1,58 @@
+// What differs between a baseline and today.
+import server/backend { User }
+import ../share/details { FailureDetails, ReviewDetails }
+import ../share/verdict { Verdict }
+import ./access { Member }
+import ./baselines { ShownBaseline }
+import ./register { FailureSummary }
+import ./state { State }
+
+// All of a failure that's compared. It has no scores if it isn't rated.
+pub data Outline { wording: FailureDetails, proven: Int?, promised: Int?, verdict: Verdict }
+
+// `was` is none for a failure that's new.
+pub data Difference { key number: Int, was: Outline?, now: Outline }
+
+pub data Comparison {
+  baseline: ShownBaseline,
+  old_settings: ReviewDetails,
+  settings: ReviewDetails,
+  differences: List<Difference>,
+}
+
+export query with_today(user: User, db: State, review_id: Text, number: Int) -> Comparison {
+  member = access.enter(db, user, review_id)
+  compare(db, member, number, register.summaries(db, member))
+}
+
+// `today` is the whole register.
+pub fn compare(db: State, member: Member, number: Int, today: [FailureSummary]) -> Comparison {
+  snapshot = access.snapshot(db, member, number)
+  (old_settings, settings) = (snapshot.review.details, access.review(db, member).details)
+  signed = Map.of(baselines.summaries(snapshot), it => (it.number, outline(it, old_settings.limit)))
+  Comparison {
+    baseline: baselines.shown(db, member, number),
+    differences: differences(signed, today, settings.limit),
+    old_settings,
+    settings,
+  }
+}
+
+fn differences(signed: Map<Int, Outline>, today: [FailureSummary], limit: Int) -> List<Difference> {
+  today
+    .map(it => Difference {
+      number: it.number,
+      was: signed.get(it.number),
+      now: outline(it, limit),
+    })
+    .filter(it => it.was != it.now)
+}
+
+fn outline(failure: FailureSummary, limit: Int) -> Outline {
+  Outline {
+    wording: failure.details,
+    proven: failure.risk?.score(:proven),
+    promised: failure.risk?.score(:promised),
+    verdict: failure.verdict(limit),
+  }
+}

@@ -1,0 +1,78 @@
+import calls { Edit }
+import test_tabs { BrowserTab, css }
+import server/scenarios
+import ../share/codes { SafeguardId }
+import ./crew { ready_crew }
+import ./failures
+import ./main { play }
+
+with scenarios
+
+pub fn differing_rows(tab: BrowserTab) -> List<Text> {
+  tab.texts(css(".differences td")).chunks(5).map(row => row.join(" | "))
+}
+
+test "a comparison has the settings and the failures that differ, and no others" with test_tabs {
+  play(() => {
+    crew = ready_crew()
+    _ = crew.freeze()
+    tab = crew.open(crew.rosa, "/baselines/1")
+    tab.click("Compare with today")
+    expect tab.is_visible("Nothing differs from B1.")
+
+    crew.set_limit(15)
+    crew.lena.send(crew.retiring(3, "Designed out"))
+    _ = crew.list("Glare")
+    tab.reload()
+    expect not tab.is_visible("Nothing differs from B1.")
+    expect tab.texts(css(".settings dt")) == ["Highest acceptable score"]
+    expect tab.texts(css(".settings dd")) == ["9 → 15"]
+    expect differing_rows(tab) == [
+      "F1 | Free flow | 15 | 15 | Accepted → Within limit",
+      "F3 | Rust | 4 | 4 | Within limit → Retired",
+      "F4 | Glare New | – | – | Not rated",
+    ]
+  })
+}
+
+test "one score or one part of the wording is enough to differ, but not a change that's undone"
+    with test_tabs {
+  play(() => {
+    crew = ready_crew()
+    _ = crew.propose(crew.list_rated("Glare", 2, 4), 1)
+    _ = crew.freeze()
+    for title in ["Drip", "Leak"] { crew.reword(2, title) }
+    for likelihood in [1, 2] { crew.rate(crew.rosa, 3, 2, likelihood) }
+    tab = crew.open(crew.rosa, "/baselines/1/changes")
+    expect tab.is_visible("Nothing differs from B1.")
+
+    _ = crew.propose(1, 1)
+    harmful = FailureDetails { title: "Leak", harm: "Underdose" }
+    _ = crew.lena.send(
+      Server.failures.reword(crew.id, 2, Edit.of(crew.summary(2).details, harmful))
+    )
+    crew.verify(SafeguardId { failure: 4, number: 1 }, :passed)
+    tab.reload()
+    expect tab.count(css(".settings")) == 0
+    expect differing_rows(tab) == [
+      "F1 | Free flow | 15 | 15 → 5 | Accepted",
+      "F2 | Leak Harm (blank) → Underdose | 9 | 9 | Within limit",
+      "F4 | Glare | 8 → 2 | 2 | Within limit",
+    ]
+  })
+}
+
+test "each baseline is compared by itself, and a change of settings alone is a difference"
+    with test_tabs {
+  play(() => {
+    crew = ready_crew()
+    quinn = crew.freeze()
+    crew.change_settings(ReviewDetails { product: "Pump 2", scope: "At home" })
+    crew.ask("Pilot build")
+    _ = quinn.send(crew.signing())
+    expect crew.open(quinn, "/baselines/2/changes").is_visible("Nothing differs from B2.")
+    tab = crew.open(quinn, "/baselines/1/changes")
+    expect tab.texts(css(".settings dd")) == ["Infusion pump → Pump 2", "(blank) → At home"]
+    expect tab.count(css(".empty")) == 0 and differing_rows(tab).is_empty()
+  })
+}

@@ -311,6 +311,13 @@ pub fn request_to_answer(db: State, member: Member, seen: Seen<Text>) -> SignOff
   open
 }
 
+// Returns the open request if the member may sign or decline it.
+pub fn request_awaiting(db: State, member: Member) -> SignOffRequest? {
+  open = try open_request(db, member)
+  refusal = answer_refusal(open, accepting_leads(db, member), member.id, member.duties)
+  if refusal is none { open } else { none }
+}
+
 // Returns why a teammate may not answer the open request, or none if they may.
 pub fn answer_refusal(
   open: SignOffRequest,

@@ -13,8 +13,9 @@ pub type Need = verify | rate | confirm | rework | propose
 // `code` and `title` are those of the failure or the safeguard that needs work.
 pub data Job { need: Need, code: Text, title: Text, failure: Int, failure_title: Text, risk: Risk? }
 
-// `applicants` has the names of those who are waiting to join, and `size` counts both lists.
-pub data Agenda { jobs: List<Job>, applicants: List<Text>, size: Int }
+// `applicants` has the names of those who are waiting to join, and `sign_off` that of a request
+// which the user may sign. `size` counts them all.
+pub data Agenda { jobs: List<Job>, applicants: List<Text>, sign_off: Text?, size: Int }
 
 export query mine(user: User, db: State, review_id: Text) -> Agenda {
   agenda_for(db, access.enter(db, user, review_id))
@@ -23,7 +24,9 @@ export query mine(user: User, db: State, review_id: Text) -> Agenda {
 pub fn agenda_for(db: State, member: Member) -> Agenda {
   jobs = jobs_for(db, member)
   applicants = access.join_requests(db, member).map(((id, _)) => account.name_of(db, id))
-  Agenda { size: jobs.size + applicants.size, jobs, applicants }
+  sign_off: Text? = access.request_awaiting(db, member)?.name
+  size = jobs.size + applicants.size + if sign_off is none { 0 } else { 1 }
+  Agenda { jobs, applicants, sign_off, size }
 }
 
 // Gives the jobs on the riskiest failures first.

@@ -5,6 +5,7 @@ import server/private_rows { Private }
 import ../share/details { Title }
 import ./access { Member }
 import ./account { Identity }
+import ./briefings { Briefing }
 import ./history
 import ./register { FailureSummary }
 import ./rows { Event, RequestState, SignOffRequest }
@@ -19,8 +20,15 @@ pub data Readiness { has_failures: Bool, blockers: List<Blocker> }
 
 pub data ShownRequest { id: Text, name: Text, lead: Identity, at: Moment, state: RequestState }
 
-// `request` is the latest.
-pub data Gate { readiness: Readiness, request: ShownRequest?, may_ask: Bool }
+// `request` is the latest. While that's open there's a `briefing`, which comes in the same reply so
+// that it can't be for another request.
+pub data Gate {
+  readiness: Readiness,
+  request: ShownRequest?,
+  briefing: Briefing?,
+  may_ask: Bool,
+  may_answer: Bool,
+}
 
 export query gate(user: User, db: State, review_id: Text) -> Gate {
   member = access.enter(db, user, review_id)
@@ -32,12 +40,19 @@ export query gate(user: User, db: State, review_id: Text) -> Gate {
     state: it.state,
   })
 
-  Gate { readiness: readiness(db, member), request, may_ask: member.duties.lead }
+  listed = register.summaries(db, member)
+  is_open = request?.state == :open
+  Gate {
+    readiness: readiness(listed, access.review(db, member).details.limit),
+    request,
+    briefing: if is_open { some(briefings.of_review(db, member, listed)) } else { none },
+    may_ask: member.duties.lead,
+    may_answer: access.request_awaiting(db, member) is not none,
+  }
 }
 
-fn readiness(db: State, member: Member) -> Readiness {
-  limit = access.review(db, member).details.limit
-  open = register.summaries(db, member).filter(failure => failure.retired_for is none)
+fn readiness(listed: [FailureSummary], limit: Int) -> Readiness {
+  open = listed.filter(failure => failure.retired_for is none)
   blockers = open.filter_map(failure => blocker(failure, limit))
   Readiness { has_failures: not open.is_empty(), blockers }
 }
@@ -59,7 +74,8 @@ fn blocker(failure: FailureSummary, limit: Int) -> Blocker? {
 export mutation ask(user: User, edit db: State, edit tx: Tx, review_id: Text, name: Title) {
   member = access.enter(db, user, review_id)
   member.check_duty(:lead)
-  Readiness { has_failures, blockers } = readiness(db, member)
+  limit = access.review(db, member).details.limit
+  Readiness { has_failures, blockers } = readiness(register.summaries(db, member), limit)
   if not has_failures {
     fail calls.invalid("There's nothing to sign until there's a failure that isn't retired.")
   }

@@ -21,6 +21,12 @@ view AgendaScreen(review_id: Text) at "/reviews/{review_id}/to-do" in ReviewLayo
     <hgroup><h1>"To do"</h1><p>"What this review needs from you, riskiest first."</p></hgroup>
   </header>
   if @mine.size == 0 { <p class="empty">"Nothing is waiting for you."</p> }
+  if @mine.sign_off is some(name) {
+    <section class="stack">
+      <h2>"Sign or decline this request"</h2>
+      <ul class="list"><li><a href="/reviews/{review_id}/baselines">{name}</a></li></ul>
+    </section>
+  }
   if not @mine.applicants.is_empty() {
     <section class="stack">
       <h2>"Answer these people"</h2>

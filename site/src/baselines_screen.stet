@@ -1,5 +1,6 @@
 // A review's baselines, and where it stands on its way to the next.
 import locale
+import ../../src/approval
 import ../../src/baselines
 import ../../src/sign_off
 import ./blockers { Blockers }
@@ -12,6 +13,7 @@ import ./who { Who }
 
 view BaselinesScreen(review_id: Text) at "/reviews/{review_id}/baselines" in ReviewLayout {
   live gate = await Server.sign_off.gate(review_id)
+  live signers = await Server.approval.signers(review_id)
   live signed = await Server.baselines.list(review_id)
   live is_ready = @gate.readiness.has_failures and @gate.readiness.blockers.is_empty()
   live is_open = @gate.request?.state == :open
@@ -26,7 +28,7 @@ view BaselinesScreen(review_id: Text) at "/reviews/{review_id}/baselines" in Rev
       </button>
     }
   </header>
-  <RequestCard gate={@gate}/>
+  <RequestCard review_id={review_id} gate={@gate} signers={@signers}/>
   if not @gate.readiness.has_failures {
     <p class="alert">"There's nothing to sign until there's a failure that isn't retired."</p>
   } else if not @is_ready {

@@ -1,0 +1,54 @@
+// What an approver has to know before they sign.
+import ../../share/codes { failure_code }
+import ../../src/briefings { Briefing }
+import ./badges { Score }
+import ./differences { Differences }
+import ./signed_screens { title_of }
+import ./who { Who }
+
+pub view BriefingNotes(review_id: Text, briefing: Briefing) {
+  <p class="limit">"The highest acceptable score is " <strong>"{briefing.limit}"</strong>"."</p>
+  <div class="stack part accepted">
+    <h3>"Accepted over the limit"</h3>
+    if briefing.accepted.is_empty() { <p class="muted">"No risk has been accepted."</p> }
+    <ul class="list">
+      for accepted in briefing.accepted {
+        <li>
+          <Score risk={accepted.risk} basis={:proven} limit={briefing.limit}/>
+          <div>
+            <FailureLink review_id={review_id} number={accepted.number} title={accepted.title}/>
+            <p class="typed">{accepted.reason}</p>
+            <small>"Accepted by " <Who person={accepted.lead}/></small>
+          </div>
+        </li>
+      }
+    </ul>
+  </div>
+  <div class="stack part retired">
+    <h3>"Retired"</h3>
+    if briefing.retired.is_empty() { <p class="muted">"No failure has been retired."</p> }
+    <ul class="list">
+      for retired in briefing.retired {
+        <li>
+          <div>
+            <FailureLink review_id={review_id} number={retired.number} title={retired.title}/>
+            <p class="typed">{retired.reason}</p>
+          </div>
+        </li>
+      }
+    </ul>
+  </div>
+  <div class="stack part">
+    if briefing.changes is some(changes) {
+      <h3>"What changed since {title_of(changes.baseline)}"</h3>
+      <Differences review_id={review_id} comparison={changes}/>
+    } else {
+      <h3>"What changed"</h3>
+      <p class="muted">"This would be the first baseline, so there's nothing to compare it with."</p>
+    }
+  </div>
+}
+
+view FailureLink(review_id: Text, number: Int, title: Str) {
+  <a class="typed" href="/reviews/{review_id}/failures/{number}">"{failure_code(number)} {title}"</a>
+}

@@ -27,6 +27,7 @@ fieldset[name=code] { display: contents }
 .signed-in-as a { flex-wrap: nowrap; min-width: 0; color: inherit; text-decoration: none }
 .who bdi { font-weight: 600 }
 .who, .email { overflow-wrap: anywhere }
+.list small:has(.who) { white-space: normal }  /* The look would cut the address short. */
 .duties { --gap: .3rem }
 .short-form { max-width: 28rem }
 .form-dialog { width: 38rem }

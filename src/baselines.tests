@@ -153,7 +153,7 @@ test "one rating of the current wording is enough, and the baseline marks the ot
     crew.lena.send(Server.team.remove(crew.id, crew.teammate("Rosa").id))
     expect crew.ask() fails e and e.message.starts_with("1 failure stands in the way")
     expect crew.open(crew.emil, "/baselines").texts(css(".blockers td"))
-      == ["F2", "Drip", "It has no rating for its current wording."]
+      == ["F2 Drip", "It has no rating for its current wording."]
 
     crew.rate(crew.add("Nia", Duties { reviewer: true }), 2, 3, 2)
     expect crew.scores(2) == [9, 9, 9]

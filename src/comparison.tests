@@ -9,7 +9,7 @@ import ./main { play }
 with scenarios
 
 pub fn differing_rows(tab: BrowserTab) -> List<Text> {
-  tab.texts(css(".differences td")).chunks(5).map(row => row.join(" | "))
+  tab.texts(css(".differences td")).chunks(4).map(row => row.join(" | "))
 }
 
 test "a comparison has the settings and the failures that differ, and no others" with test_tabs {
@@ -28,9 +28,9 @@ test "a comparison has the settings and the failures that differ, and no others"
     expect tab.texts(css(".settings dt")) == ["Highest acceptable score"]
     expect tab.texts(css(".settings dd")) == ["9 → 15"]
     expect differing_rows(tab) == [
-      "F1 | Free flow | 15 | 15 | Accepted → Within limit",
-      "F3 | Rust | 4 | 4 | Within limit → Retired",
-      "F4 | Glare New | – | – | Not rated",
+      "F1 Free flow | 15 | 15 | Accepted → Within limit",
+      "F3 Rust | 4 | 4 | Within limit → Retired",
+      "F4 Glare New | – | – | Not rated",
     ]
   })
 }
@@ -55,9 +55,9 @@ test "one score or one part of the wording is enough to differ, but not a change
     tab.reload()
     expect tab.count(css(".settings")) == 0
     expect differing_rows(tab) == [
-      "F1 | Free flow | 15 | 15 → 5 | Accepted",
-      "F2 | Leak Harm (blank) → Underdose | 9 | 9 | Within limit",
-      "F4 | Glare | 8 → 2 | 2 | Within limit",
+      "F1 Free flow | 15 | 15 → 5 | Accepted",
+      "F2 Leak Harm (blank) → Underdose | 9 | 9 | Within limit",
+      "F4 Glare | 8 → 2 | 2 | Within limit",
     ]
   })
 }

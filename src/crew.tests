@@ -211,7 +211,9 @@ pub fn ready_crew() -> Crew {
 
 pub fn Crew.ask(self, name: Str = "Design freeze") { @lena.send(Server.sign_off.ask(@id, name)) }
 
-pub fn Crew.request(self) -> sign_off.ShownRequest? { @lena.send(Server.sign_off.gate(@id)).request }
+pub fn Crew.request(self) -> sign_off.ShownRequest? {
+  @lena.send(Server.sign_off.gate(@id)).request
+}
 
 // The calls that would sign and decline the latest request.
 pub fn Crew.signing(self) -> ExportCall<Int> {

@@ -184,7 +184,12 @@ pub fn FailureSummary.new(
   }
 }
 
-pub fn ShownRating.new(reviewer_id: Str, take reviewer: Identity, rating: Rating, failure: Failure) -> ShownRating {
+pub fn ShownRating.new(
+  reviewer_id: Str,
+  take reviewer: Identity,
+  rating: Rating,
+  failure: Failure,
+) -> ShownRating {
   ShownRating {
     reviewer_id,
     reviewer,

@@ -260,12 +260,7 @@ pub fn limit_changes_raise_revision(before: State, after: State) -> Bool {
   })
 }
 
-pub fn only_leads_accept(
-  before: State,
-  after: State,
-  user_id: Str,
-  at: Moment,
-) -> Bool {
+pub fn only_leads_accept(before: State, after: State, user_id: Str, at: Moment) -> Bool {
   after.acceptances.all_changes(before.acceptances, ((review_id, number), _, new_row) => {
     now = inside(new_row else return true)
     if now.ended is not none { return true }
@@ -360,7 +355,10 @@ pub fn only_others_answer(before: State, after: State, user_id: Str, at: Moment)
   after.sign_offs.all_changes(before.sign_offs, (review_id, _, new_row) => {
     now = inside(new_row else return true)
     if now.state is :open | :lapsed { return true }
-    if now.state is :declined(approver, _) and not is_signed_by(approver, user_id, at) { return false }
+    if now.state is :declined(approver, _) and not is_signed_by(approver, user_id, at) {
+      return false
+    }
+
     duties_of(before, review_id, user_id).approver
       and now.lead.account_id != user_id
       and not has_accepted(before, review_id, user_id)

@@ -7,7 +7,8 @@ import ./rows { Failure, FiledFailure, Snapshot }
 import ./state { State }
 
 pub fn of_review(db: State, accounts: Members, member: Member) -> Snapshot {
-  failures = access.failures(db, member).map(((number, failure)) => file(db, member, number, failure))
+  failures =
+    access.failures(db, member).map(((number, failure)) => file(db, member, number, failure))
   var people = Map<Text, Identity>()
   for id in failures.flat_map(makers) {
     if not people.has(id) { people[id] = account.identify(db, accounts, id) }

@@ -43,6 +43,7 @@ pub view AcceptanceButtons(review: ShownReview, dossier: Dossier) {
     change_count: dossier.change_count,
     limit_revision: review.limit_revision,
   })
+
   live revoking = calls.deciding_on(Text(dossier.acceptance?.id else ""))
   var is_accepting = false
 
@@ -55,7 +56,9 @@ pub view AcceptanceButtons(review: ShownReview, dossier: Dossier) {
       accept: "Revoke it",
       is_destructive: true,
     )
-    if is_sure { await Server.acceptances.revoke(review.id, @failure.number, @revoking.seen) }
+    if is_sure {
+      await Server.acceptances.revoke(review.id, @failure.number, @revoking.seen)
+    }
   }
 
   if @failure.is_accepted {

@@ -21,7 +21,9 @@ view BaselinesScreen(review_id: Text) at "/reviews/{review_id}/baselines" in Rev
 
   <title>"Baselines"</title>
   <header>
-    <hgroup><h1>"Baselines"</h1><p>"The review as it stood each time that it was signed."</p></hgroup>
+    <hgroup>
+      <h1>"Baselines"</h1><p>"The review as it stood each time that it was signed."</p>
+    </hgroup>
     if @gate.may_ask {
       <button class.primary={not @is_open} disabled={not @is_ready} on.click={@is_asking = true}>
         "Ask for sign-off"
@@ -43,9 +45,13 @@ view BaselinesScreen(review_id: Text) at "/reviews/{review_id}/baselines" in Rev
       for baseline in @signed {
         <li>
           <div>
-            <a class="typed" href="/reviews/{review_id}/baselines/{baseline.number}">{title_of(baseline)}</a>
+            <a class="typed" href="/reviews/{review_id}/baselines/{baseline.number}">
+              {title_of(baseline)}
+            </a>
             <small>
-              "Signed by " <Who person={baseline.approver}/>" · {locale.date_time(baseline.signed_at)}"
+              "Signed by "
+              <Who person={baseline.approver}/>
+              " · {locale.date_time(baseline.signed_at)}"
             </small>
           </div>
         </li>
@@ -65,11 +71,19 @@ view AskForm(review_id: Text, is_replacing: Bool, on.close) {
         on.close()
       }
     >
-      if is_replacing { <p class="alert warning">"This replaces the request that's open."</p> }
+      if is_replacing {
+        <p class="alert warning">"This replaces the request that's open."</p>
+      }
       <p class="muted">
         "Work can go on meanwhile, but the request lapses if anything changes, apart from the team."
       </p>
-      <Field label="Name of the baseline" name="name" placeholder="Design freeze" required autofocus/>
+      <Field
+        label="Name of the baseline"
+        name="name"
+        placeholder="Design freeze"
+        required
+        autofocus
+      />
       <FormButtons submit="Ask" on.cancel={on.close()}/>
     </form>
   </FormDialog>

@@ -16,24 +16,26 @@ Line is fields.Fields
 
 pub view Blockers(review_id: Text, blockers: List<Blocker>) {
   live columns = [
-    data_table.column("number", "No.", cell_class: "card-top"),
-    data_table.column("title", "Failure", cell_class: "wrap"),
-    data_table.column("why", "Why", cell_class: "wrap"),
+    data_table.column("title", "Failure", sortable: false, cell_class: "wrap"),
+    data_table.column("why", "Why", sortable: false, cell_class: "wrap"),
   ]
   live lines = blockers.map(it => Line {
     number: it.number,
     title: it.title,
     why: it.obstacles.map(obstacle => Text(explain(obstacle))).join(" "),
   })
-  live table = data_table.table(@lines, line => "{line.number}", @columns, default_sort: "number")
+
+  live table = data_table.table(@lines, line => "{line.number}", @columns)
 
   <section class="stack blockers">
     <h2>"{blockers.size.with_noun("failure stands", "failures stand")} in the way of sign-off"</h2>
     <data_table.Table table={@table} label="Failures that stand in the way">
       view cell(line, field) {
         match field {
-          "number" => <span class="code">{failure_code(line.number)}</span>
-          "title" => <a class="row-link" href="/reviews/{review_id}/failures/{line.number}">{line.title}</a>
+          "title" => {
+            <span class="code">{failure_code(line.number)}</span>" "
+            <a class="row-link" href="/reviews/{review_id}/failures/{line.number}">{line.title}</a>
+          }
           else => <span class="why">{line.why}</span>
         }
       }

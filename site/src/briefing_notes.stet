@@ -44,11 +44,15 @@ pub view BriefingNotes(review_id: Text, briefing: Briefing) {
       <Differences review_id={review_id} comparison={changes}/>
     } else {
       <h3>"What changed"</h3>
-      <p class="muted">"This would be the first baseline, so there's nothing to compare it with."</p>
+      <p class="muted">
+        "This would be the first baseline, so there's nothing to compare it with."
+      </p>
     }
   </div>
 }
 
 view FailureLink(review_id: Text, number: Int, title: Str) {
-  <a class="typed" href="/reviews/{review_id}/failures/{number}">"{failure_code(number)} {title}"</a>
+  <a class="typed" href="/reviews/{review_id}/failures/{number}">
+    "{failure_code(number)} {title}"
+  </a>
 }

@@ -47,7 +47,9 @@ view Changes(changes: List<Change>) {
   </dl>
 }
 
-fn or_blank(text: Str) -> Text { if text.is_blank() { "(blank)" } else { text } }
+fn or_blank(text: Str) -> Text {
+  if text.is_blank() { "(blank)" } else { text }
+}
 
 data Line {
   number: Int,
@@ -75,13 +77,17 @@ fn Line.new(difference: Difference) -> Line {
   }
 }
 
-fn figure(score: Int?) -> Text { if score is some(known) { "{known}" } else { "–" } }
+fn figure(score: Int?) -> Text {
+  if score is some(known) { "{known}" } else { "–" }
+}
 
-fn from_to(was: Str, now: Str) -> Text { if was == now { now } else { "{was} → {now}" } }
+fn from_to(was: Str, now: Str) -> Text {
+  if was == now { now } else { "{was} → {now}" }
+}
 
 fn rewordings(was: FailureDetails, now: FailureDetails) -> List<Change> {
   changed([
-    ("Failure", was.title, now.title),
+    ("What could fail", was.title, now.title),
     ("Part", was.component, now.component),
     ("Cause", was.cause, now.cause),
     ("Harm", was.harm, now.harm),
@@ -90,7 +96,6 @@ fn rewordings(was: FailureDetails, now: FailureDetails) -> List<Change> {
 
 view FailureDifferences(review_id: Text, differences: List<Difference>) {
   live columns = [
-    data_table.column("number", "No.", sortable: false, cell_class: "card-top"),
     data_table.column("title", "Failure", sortable: false, cell_class: "wrap"),
     data_table.column("proven", "Proven", sortable: false),
     data_table.column("promised", "Promised", sortable: false),
@@ -102,11 +107,15 @@ view FailureDifferences(review_id: Text, differences: List<Difference>) {
   <data_table.Table table={@table} label="Failures that differ">
     view cell(line, field) {
       match field {
-        "number" => <span class="code">{failure_code(line.number)}</span>
         "title" => {
-          <a href="/reviews/{review_id}/failures/{line.number}">{line.title}</a>
-          if line.is_new { " " <span class="badge primary">"New"</span> }
-          <Changes changes={line.rewordings}/>
+          <div class="wording">
+            <p>
+              <span class="code">{failure_code(line.number)}</span>" "
+              <a class="typed" href="/reviews/{review_id}/failures/{line.number}">{line.title}</a>
+              if line.is_new { " " <span class="badge primary">"New"</span> }
+            </p>
+            <Changes changes={line.rewordings}/>
+          </div>
         }
         else => "{@table.cell_text(line, field)}"
       }

@@ -58,7 +58,12 @@ fn progress(safeguards: [Status]) -> Text {
   if parts.is_empty() { "None" } else { parts.join(", ") }
 }
 
-pub view FailureTable(review_id: Text, failures: List<FailureSummary>, limit: Int, baseline: Int? = none) {
+pub view FailureTable(
+  review_id: Text,
+  failures: List<FailureSummary>,
+  limit: Int,
+  baseline: Int? = none,
+) {
   live columns = [
     data_table.column("number", "No.", cell_class: "card-top", also_shows: ["code"]),
     data_table.column("title", "Failure", cell_class: "wrap"),
@@ -76,7 +81,9 @@ pub view FailureTable(review_id: Text, failures: List<FailureSummary>, limit: In
       match field {
         "number" => <span class="code">{line.code}</span>
         "title" => {
-          <a class="row-link" href={links.to_failure(review_id, baseline, line.number)}>{line.title}</a>
+          <a class="row-link" href={links.to_failure(review_id, baseline, line.number)}>
+            {line.title}
+          </a>
           if line.is_outdated { " " <OutdatedMark/> }
         }
         "safeguards" => <span class="progress muted">{line.safeguards}</span>

@@ -36,7 +36,14 @@ pub view Ladders(review_id: Text, failures: List<Scored>, limit: Int, baseline: 
   </div>
 }
 
-view Ladder(review_id: Text, baseline: Int?, basis: Basis, failures: List<Scored>, limit: Int, edit traced: Int?) {
+view Ladder(
+  review_id: Text,
+  baseline: Int?,
+  basis: Basis,
+  failures: List<Scored>,
+  limit: Int,
+  edit traced: Int?,
+) {
   <hgroup class="basis-{basis.name}">
     <h2>{basis.label}</h2>
     <p>

@@ -27,13 +27,16 @@ pub view RequestCard(review_id: Text, gate: Gate, signers: List<Identity>) {
   }
 
   request = gate.request else return
+
   match request.state {
     :open => <article class="card stack request">
       <hgroup>
         <h2>"“{request.name}” is waiting for a signature"</h2>
         <p>"Asked for by " <Who person={request.lead}/>" · {locale.date_time(request.at)}"</p>
       </hgroup>
-      if gate.briefing is some(briefing) { <BriefingNotes review_id={review_id} briefing={briefing}/> }
+      if gate.briefing is some(briefing) {
+        <BriefingNotes review_id={review_id} briefing={briefing}/>
+      }
       <Signers signers={signers}/>
       if gate.may_answer {
         <div class="row">
@@ -54,7 +57,12 @@ pub view RequestCard(review_id: Text, gate: Gate, signers: List<Identity>) {
     :signed => {}
   }
   if @is_declining {
-    <DeclineForm review_id={review_id} name={request.name} seen={@decision.seen} on.close={@is_declining = false}/>
+    <DeclineForm
+      review_id={review_id}
+      name={request.name}
+      seen={@decision.seen}
+      on.close={@is_declining = false}
+    />
   }
 }
 

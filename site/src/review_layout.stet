@@ -32,7 +32,10 @@ pub view ReviewLayout(review_id: Text, children: view()) at "/reviews/{review_id
           <Icon name={icons.list_checks}/>"To do"
           if @to_do.size > 0 { <span class="badge primary end">"{@to_do.size}"</span> }
         </a>
-        <a href="/reviews/{review_id}/baselines" aria-current={if @section == "baselines" { "page" }}>
+        <a
+          href="/reviews/{review_id}/baselines"
+          aria-current={if @section == "baselines" { "page" }}
+        >
           <Icon name={icons.signature}/>"Baselines"
         </a>
         <a href="/reviews/{review_id}/team" aria-current={if @section == "team" { "page" }}>

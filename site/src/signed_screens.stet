@@ -12,7 +12,9 @@ import ./rankings_screen { Totals }
 import ./review_layout { ReviewLayout }
 import ./who { Who }
 
-pub fn title_of(baseline: ShownBaseline) -> Text { "{baseline_code(baseline.number)} {baseline.name}" }
+pub fn title_of(baseline: ShownBaseline) -> Text {
+  "{baseline_code(baseline.number)} {baseline.name}"
+}
 
 view SignedReviewScreen(
   review_id: Text,
@@ -31,7 +33,9 @@ view SignedReviewScreen(
     <a class="button ghost" href="/worksheets/{review_id}/{number}" download>
       <Icon name={icons.download}/>"Download worksheet"
     </a>
-    <a class="button" href="/reviews/{review_id}/baselines/{number}/changes">"Compare with today"</a>
+    <a class="button" href="/reviews/{review_id}/baselines/{number}/changes">
+      "Compare with today"
+    </a>
   </header>
   <dl class="card facts signed-facts">
     <div>
@@ -49,10 +53,20 @@ view SignedReviewScreen(
     }
   </dl>
   <Totals standings={@signed.standings} limit={@settings.limit}/>
-  <Ladders review_id={review_id} failures={@signed.standings.scored} limit={@settings.limit} baseline={number}/>
+  <Ladders
+    review_id={review_id}
+    failures={@signed.standings.scored}
+    limit={@settings.limit}
+    baseline={number}
+  />
   <section class="stack">
     <h2>"Every failure"</h2>
-    <FailureTable review_id={review_id} failures={@signed.failures} limit={@settings.limit} baseline={number}/>
+    <FailureTable
+      review_id={review_id}
+      failures={@signed.failures}
+      limit={@settings.limit}
+      baseline={number}
+    />
   </section>
 }
 

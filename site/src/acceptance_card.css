@@ -1,0 +1,1 @@
+.acceptance { --gap: .5rem }

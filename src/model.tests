@@ -8,16 +8,21 @@ import ../share/scales { Level }
 pub type Person = ann | bo | cy
 pub type Wording = leak | rust
 pub type Position = Int where 0 <= it <= 1
+pub type Bar = Int where 7 <= it <= 12  // a limit
 
 pub type SafeguardStep = revise(Level) | withdraw | record(Outcome)
 
-pub type FailureStep = reword(Wording) | retire | restore | rate(Level, Level) | propose(Level)
+pub type FailureStep = reword(Wording) | retire | restore | rate(Level, Level) | propose(Level) | accept | revoke
 
 pub type Step =
   | list(Wording)
   | assign(Person, Duties)
   | take_over
   | set_disabled(Bool)  // An admin does this to the act's person.
+  | set_limit(Bar)
+  | ask
+  | sign
+  | decline
   | on_failure(Position, FailureStep)
   | on_safeguard(Position, Position, SafeguardStep)
 
@@ -42,16 +47,25 @@ pub data Fault {
   is_retired: Bool = false,
   votes: List<Vote?> = [none, none, none],  // by person
   fixes: List<Fix> = [],
+  accepted_by: Person? = none,
+  acceptances: Int = 0,
 }
 
 // Disabling an account signs its owner out, and enabling it doesn't sign them in.
 pub type Access = signed_in | signed_out | disabled
+
+pub data Signed { asker: Person, signer: Person, limit: Int, faults: List<Fault> }
 
 pub data Model {
   duties: List<Duties>,
   access: List<Access> = [:signed_in, :signed_in, :signed_in],
   faults: List<Fault> = [],
   history: List<Text> = [],
+  limit: Int = 9,
+  limit_changes: Int = 0,
+  asker: Person? = none,  // while their request is open
+  requests: Int = 0,
+  baselines: List<Signed> = [],
 }
 
 // What a step came to. `done` has the kind of its entry in the history.
@@ -65,12 +79,16 @@ pub fn Model.apply(edit self, act: Act, seen: Model) -> Bool {
 
   if @is_out_of_date(act.step, seen) { return false }
   (person, duties) = (act.person, @duties[Int(act.person)])
+  before = copy self
   (effect, number) = match act.step {
     :list(wording) => (@list(person, duties, wording), @faults.size)
     :assign(other, given) => (@assign(person, other, given, seen), 0)
     :take_over => (@take_over(person), 0)
     :set_disabled(is_disabled) => (@set_disabled(person, is_disabled), 0)
-    :on_failure(at, step) => (@faults[at].apply(person, duties, step, seen.faults[at]), at + 1)
+    :set_limit(limit) => (@set_limit(duties, limit), 0)
+    :ask => (@ask(person), 0)
+    :sign | :decline => (@answer(person, is_signing: act.step is :sign), 0)
+    :on_failure(at, step) => (@faults[at].apply(person, duties, step, seen.faults[at], @limit), at + 1)
     :on_safeguard(at, _, _) if @faults[at].is_retired => return false
     :on_safeguard(at, which, step) => {
       panel = @faults[at].middle() else 0
@@ -83,13 +101,29 @@ pub fn Model.apply(edit self, act: Act, seen: Model) -> Bool {
     if number > 0 { @faults[number - 1].changes += 1 }
   }
 
+  for at, was in before.faults {
+    if @limit != before.limit or @faults[at].terms() != was.terms() { @faults[at].accepted_by = none }
+  }
+
+  if @limit != before.limit or @faults != before.faults { @asker = none }
   effect is not :refused
+}
+
+// What an acceptance rests on, apart from the limit. With one seriousness, the proven score tells
+// the proven likelihood.
+fn Fault.terms(self) -> (Int, Bool, Int?, Int?) {
+  (@rewordings, @is_retired, @votes.filter_map(vote => vote?.seriousness).max(), @scores().get(1))
 }
 
 // Nobody settles the fate of a failure or a safeguard without having seen all that was done to it.
 fn Model.is_out_of_date(self, step: Step, seen: Model) -> Bool {
   match step {
     :on_failure(at, :retire | :restore) => @faults[at].changes != seen.faults[at].changes
+    :on_failure(at, :accept) =>
+      @faults[at].changes != seen.faults[at].changes or @limit_changes != seen.limit_changes
+    :on_failure(at, :revoke) => @faults[at].acceptances != seen.faults[at].acceptances
+    :set_limit(_) => @limit != seen.limit
+    :sign | :decline => @requests != seen.requests
     :on_safeguard(at, which, _) => {
       (now, was) = (@faults[at], seen.faults[at])
       now.rewordings != was.rewordings or now.fixes[which].changes != was.fixes[which].changes
@@ -134,12 +168,56 @@ fn Model.set_disabled(edit self, person: Person, is_disabled: Bool) -> Effect {
   :unchanged
 }
 
+fn Model.set_limit(edit self, duties: Duties, limit: Int) -> Effect {
+  if not duties.lead { return :refused }
+  if limit == @limit { return :unchanged }
+  @limit = limit
+  @limit_changes += 1
+  :done("settings")
+}
+
+fn Model.ask(edit self, person: Person) -> Effect {
+  if not @duties[Int(person)].lead or @faults.all(it => it.is_retired) { return :refused }
+  if @faults.any(it => it.is_in_the_way(@limit)) { return :refused }
+  @asker = person
+  @requests += 1
+  :done("asked")
+}
+
+pub fn Fault.is_in_the_way(self, limit: Int) -> Bool {
+  is_rated = @votes.any(vote => vote?.is_outdated == false)
+  not @is_retired and (not is_rated or @standing(limit) == "over")
+}
+
+pub fn Fault.standing(self, limit: Int) -> Text {
+  if @is_retired { return "retired" }
+  if @accepted_by is not none { return "accepted" }
+  proven = @scores().get(1) else return "unrated"
+  if proven > limit { "over" } else { "within" }
+}
+
+pub fn Model.may_answer(self, person: Person) -> Bool {
+  @duties[Int(person)].approver
+    and @asker is some(asker)
+    and asker != person
+    and @faults.all(it => it.accepted_by != person)
+}
+
+fn Model.answer(edit self, signer: Person, is_signing: Bool) -> Effect {
+  if not @may_answer(signer) { return :refused }
+  asker = @asker.take() else never
+  if not is_signing { return :done("declined") }
+  @baselines.push(Signed { asker, signer, limit: @limit, faults: copy @faults })
+  :done("signed")
+}
+
 fn Fault.apply(
   edit self,
   person: Person,
   duties: Duties,
   step: FailureStep,
   seen: Fault,
+  limit: Int,
 ) -> Effect {
   if @is_retired != (step is :restore) { return :refused }
   match step {
@@ -172,6 +250,17 @@ fn Fault.apply(
       if not duties.engineer or likelihood >= (@middle() else 0) { return :refused }
       @fixes.push(Fix { author: person, likelihood })
       :done("proposed")
+    }
+    :accept => {
+      if not duties.lead or @standing(limit) != "over" { return :refused }
+      @accepted_by = person
+      @acceptances += 1
+      :done("accepted")
+    }
+    :revoke => {
+      if not duties.lead or @accepted_by is none { return :refused }
+      @accepted_by = none
+      :done("revoked")
     }
   }
 }

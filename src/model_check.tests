@@ -3,10 +3,16 @@
 import calls { Edit, Seen }
 import tasks
 import server/scenarios { Reply, TestClient }
+import ../share/codes { Grounds }
 import ../share/details { FailureDetails, RatingDetails, ReviewDetails }
 import ../share/duties { Duties }
 import ../share/scoring { Basis, Risk }
+import ./acceptances
 import ./account { Identity, address, joined, signed_in }
+import ./agenda
+import ./approval
+import ./baselines
+import ./comparison
 import ./crew { clamp, every_duty, recruit }
 import ./failures
 import ./history
@@ -16,8 +22,9 @@ import ./people
 import ./rankings
 import ./ratings
 import ./register { Dossier, ShownSafeguard }
-import ./reviews
+import ./reviews { ShownReview }
 import ./safeguards
+import ./sign_off { Gate }
 import ./team { Teammate }
 import ./verification
 
@@ -30,7 +37,7 @@ type Rounds = List<Round> where it.size <= 10  // So the history fits on one pag
 // The lists of people are in the order of Person, which is that of their names. The observer comes
 // after them, and reads the screens, since any of the others may be disabled.
 data Room { id: Text, people: List<TestClient>, observer: TestClient, admin: TestClient }
-data Screen { team: List<Teammate>, dossiers: List<Dossier> }
+data Screen { team: List<Teammate>, dossiers: List<Dossier>, review: ShownReview, gate: Gate }
 
 // Each of two failures has a rating, and a safeguard each by Ann and Bo. Only Ann leads.
 fn set_up() -> (Room, Model) {
@@ -82,6 +89,8 @@ fn Room.play_round(edit self, acts: [Act], edit plain: Model) {
     if plain.access[i] is :signed_out { @people[i] = signed_in(person.name) }
     plain.access[i] = :signed_in
     expect @people[i].send(Server.team.roster(@id)).may_take_over == plain.may_take_over(person)
+    expect (@people[i].send(Server.agenda.mine(@id)).sign_off is not none)
+      == plain.may_answer(person)
   }
 }
 
@@ -90,11 +99,13 @@ fn Room.screen(self) -> Screen {
   Screen {
     team: @observer.send(Server.team.roster(@id)).team.filter(it => not it.is_me),
     dossiers: listed.map(it => @observer.send(Server.register.dossier(@id, it.number))),
+    review: @observer.send(Server.reviews.one(@id)),
+    gate: @observer.send(Server.sign_off.gate(@id)),
   }
 }
 
 fn Room.send(self, act: Act, screen: Screen) -> Reply {
-  client = @people[Int(act.person)]
+  (client, request) = (@people[Int(act.person)], Seen.of(Text(screen.gate.request?.id else "")))
   match act.step {
     :list(wording) =>
       client.post_call(Server.failures.add(@id, FailureDetails { title: wording.name }))
@@ -105,13 +116,26 @@ fn Room.send(self, act: Act, screen: Screen) -> Reply {
     :take_over => client.post_call(Server.team.take_over(@id))
     :set_disabled(is_disabled) =>
       @admin.post_call(Server.people.set_disabled(screen.team[Int(act.person)].id, is_disabled))
-    :on_failure(at, step) => @send_to_failure(act.person, screen.dossiers[at], step)
+    :set_limit(limit) => {
+      was = screen.review.details
+      client.post_call(Server.reviews.update(@id, Edit.of(was, ReviewDetails { ..was, limit })))
+    }
+    :ask => client.post_call(Server.sign_off.ask(@id, "Design freeze"))
+    :sign => client.post_call(Server.approval.sign(@id, request))
+    :decline => client.post_call(Server.approval.decline(@id, request, "Not yet"))
+    :on_failure(at, step) => @send_to_failure(act.person, screen.review, screen.dossiers[at], step)
     :on_safeguard(at, which, step) =>
       @send_to_safeguard(client, screen.dossiers[at].safeguards[which], step)
   }
 }
 
-fn Room.send_to_failure(self, person: Person, dossier: Dossier, step: FailureStep) -> Reply {
+fn Room.send_to_failure(
+  self,
+  person: Person,
+  review: ShownReview,
+  dossier: Dossier,
+  step: FailureStep,
+) -> Reply {
   (client, number, was) = (@people[Int(person)], dossier.summary.number, dossier.summary.details)
   seen = Seen.of(dossier.change_count)
   match step {
@@ -127,6 +151,17 @@ fn Room.send_to_failure(self, person: Person, dossier: Dossier, step: FailureSte
       client.post_call(Server.ratings.rate(@id, number, Seen.of(dossier.summary.revision), change))
     }
     :propose(level) => client.post_call(Server.safeguards.propose(@id, number, clamp(level)))
+    :accept => {
+      grounds = Grounds {
+        change_count: dossier.change_count,
+        limit_revision: review.limit_revision,
+      }
+
+      client.post_call(Server.acceptances.accept(@id, number, Seen.of(grounds), "Worth it"))
+    }
+    :revoke => client.post_call(
+      Server.acceptances.revoke(@id, number, Seen.of(dossier.acceptance?.id else ""))
+    )
   }
 }
 
@@ -153,48 +188,108 @@ fn Room.send_to_safeguard(
 fn Room.describe(self) -> List<Text> {
   screen = @screen()
   var lines = screen.team.map(it => "{it.duties.describe()}, disabled {it.is_disabled}")
-  for dossier in screen.dossiers {
-    summary = dossier.summary
-    lines.push("{summary.details.title} by {dossier.author}: {figures(scores(summary.risk))}")
-    lines.push("{summary.outdated_count} for earlier wording")
-    if summary.retired_for is not none { lines.push("retired") }
-    for it in dossier.ratings.sorted_by(rating => copy rating.reviewer.name) {
-      lines.push(
-        "{named(it.reviewer)}: {it.details.seriousness} {it.details.likelihood} {it.is_outdated}"
-      )
-    }
-
-    for it in dossier.safeguards {
-      lines.push("{named(it.author)} promises {it.details.likelihood}: {it.status.name}")
-      if it.last_test is some(done) { lines.push("{done.outcome.name} by {named(done.verifier)}") }
-    }
-  }
-
+  lines += screen.dossiers.flat_map(it => describe_dossier(it, screen.review.details.limit))
+  lines += @describe_gate(screen.gate)
   for it in @observer.send(Server.rankings.standings(@id)).scored {
-    lines.push("ranked {it.number}: {figures(scores(it.risk))}, marked {it.is_outdated}")
+    lines.push(
+      "ranked {it.number}: {figures(scores(it.risk))}, marked {it.is_outdated} {it.is_accepted}"
+    )
   }
 
   entries = @observer.send(Server.history.list(@id, none)).entries
   lines + entries.map(it => "{named(it.author)} {it.event.kind.name} {it.event.failure else 0}")
 }
 
+fn Room.describe_gate(self, gate: Gate) -> List<Text> {
+  var lines = gate.readiness.blockers.map(it => "{it.number} is in the way")
+  if gate.request is some(it) and it.state is :open { lines.push("asked by {named(it.lead)}") }
+  lines += @observer.send(Server.approval.signers(@id)).map(it => "{named(it)} may sign").sorted()
+  for it in @observer.send(Server.baselines.list(@id)).reversed() {
+    signed = @observer.send(Server.baselines.one(@id, it.number))
+    lines.push("B{it.number}: {named(it.lead)}, {named(it.approver)}, {signed.settings.limit}")
+    for failure in signed.failures {
+      filed = @observer.send(Server.baselines.failure(@id, it.number, failure.number))
+      lines += describe_dossier(filed.dossier, filed.limit)
+    }
+
+    compared = @observer.send(Server.comparison.with_today(@id, it.number))
+    lines += compared.differences.map(difference => "{difference.number} differs")
+  }
+
+  lines
+}
+
+fn describe_dossier(dossier: Dossier, limit: Int) -> List<Text> {
+  summary = dossier.summary
+  var lines = List<Text>()
+  lines.push("{summary.details.title} by {dossier.author}: {figures(scores(summary.risk))}")
+  lines.push("{summary.outdated_count} for earlier wording")
+  lines.push(summary.verdict(limit).name)
+  if dossier.acceptance is some(it) and it.ending is none {
+    lines.push("accepted by {named(it.lead)}")
+  }
+
+  for it in dossier.ratings.sorted_by(rating => copy rating.reviewer.name) {
+    lines.push(
+      "{named(it.reviewer)}: {it.details.seriousness} {it.details.likelihood} {it.is_outdated}"
+    )
+  }
+
+  for it in dossier.safeguards {
+    lines.push("{named(it.author)} promises {it.details.likelihood}: {it.status.name}")
+    if it.last_test is some(done) { lines.push("{done.outcome.name} by {named(done.verifier)}") }
+  }
+
+  lines
+}
+
 fn describe_model(plain: Model) -> List<Text> {
   var lines = Person.all.map(
     it => "{plain.duties[Int(it)].describe()}, disabled {plain.access[Int(it)] is :disabled}"
   )
-  lines += plain.faults.flat_map(describe_fault)
+  lines += plain.faults.flat_map(it => describe_fault(it, plain.limit))
+  lines += describe_sign_off(plain)
   for at, fault in plain.faults {
     if fault.is_retired or fault.scores().is_empty() { continue }
-    lines.push("ranked {at + 1}: {figures(fault.scores())}, marked {fault.outdated_count() > 0}")
+    marks = "{fault.outdated_count() > 0} {fault.accepted_by is not none}"
+    lines.push("ranked {at + 1}: {figures(fault.scores())}, marked {marks}")
   }
 
   lines + plain.history.reversed()
 }
 
-fn describe_fault(fault: Fault) -> List<Text> {
+fn describe_sign_off(plain: Model) -> List<Text> {
+  var lines = List<Text>()
+  for at, fault in plain.faults {
+    if fault.is_in_the_way(plain.limit) { lines.push("{at + 1} is in the way") }
+  }
+
+  if plain.asker is some(asker) { lines.push("asked by {asker.name}") }
+  for it in Person.all {
+    if plain.may_answer(it) and plain.access[Int(it)] is not :disabled {
+      lines.push("{it.name} may sign")
+    }
+  }
+
+  for i, signed in plain.baselines {
+    lines.push("B{i + 1}: {signed.asker.name}, {signed.signer.name}, {signed.limit}")
+    lines += signed.faults.flat_map(it => describe_fault(it, signed.limit))
+    for at, now in plain.faults {
+      is_same = signed.faults.get(at) is some(was)
+        and (was.wording, was.standing(signed.limit)) == (now.wording, now.standing(plain.limit))
+        and (was.scores().get(1), was.scores().get(2)) == (now.scores().get(1), now.scores().get(2))
+      if not is_same { lines.push("{at + 1} differs") }
+    }
+  }
+
+  lines
+}
+
+fn describe_fault(fault: Fault, limit: Int) -> List<Text> {
   var lines: List<Text> = ["{fault.wording.name} by {fault.author.name}: {figures(fault.scores())}"]
   lines.push("{fault.outdated_count()} for earlier wording")
-  if fault.is_retired { lines.push("retired") }
+  lines.push(fault.standing(limit))
+  if fault.accepted_by is some(lead) { lines.push("accepted by {lead.name}") }
   for person in Person.all {
     vote = fault.votes[Int(person)] else continue
     lines.push("{person.name}: {vote.seriousness} {vote.likelihood} {vote.is_outdated}")
@@ -224,6 +319,80 @@ test "the server agrees with a plain model, even when people act at once" (round
     (new_room, start) = set_up()
     var room = new_room, plain = start
     for round in rounds { room.play_round(round, edit plain) }
+  })
+}
+
+// Bo, who is now a lead too, has accepted the second failure. Cy has signed a first request of
+// Ann's, and she has asked again.
+fn set_up_gate() -> (Room, Model) {
+  (new_room, start) = set_up()
+  var room = new_room, plain = start
+  for act in [
+    Act { person: :ann, step: :assign(:bo, every_duty) },
+    Act { person: :bo, step: :on_failure(1, :accept) },
+    Act { person: :ann, step: :ask },
+    Act { person: :cy, step: :sign },
+    Act { person: :ann, step: :ask },
+  ] {
+    room.play_round([copy act], edit plain)
+  }
+
+  expect plain.baselines.size == 1 and plain.asker == :ann
+  (room, plain)
+}
+
+test "it still agrees once a risk is accepted, a baseline signed and a request open" (
+  rounds: Rounds,
+) {
+  set_time_limit(3m)
+  play(() => {
+    (new_room, start) = set_up_gate()
+    var room = new_room, plain = start
+    for round in rounds { room.play_round(round, edit plain) }
+  })
+}
+
+const gate_rivals: List<Act> = [
+  Act { person: :cy, step: :sign },
+  Act { person: :cy, step: :decline },
+  Act { person: :bo, step: :ask },
+  Act { person: :ann, step: :on_failure(1, :revoke) },
+  Act { person: :ann, step: :set_limit(7) },
+  Act { person: :cy, step: :on_safeguard(1, 1, :record(:passed)) },
+  Act { person: :bo, step: :on_failure(0, :rate(3, 4)) },
+  Act { person: :ann, step: :assign(:cy, Duties {}) },
+]
+
+test "a signature and any two of its rivals end as if they had come one by one" {
+  set_time_limit(3m)
+  first = each(0..gate_rivals.size)
+  acts = [
+    copy gate_rivals[first],
+    copy gate_rivals[0],
+    copy gate_rivals[each(first..gate_rivals.size)],
+  ]
+  play(() => {
+    (new_room, start) = set_up_gate()
+    var room = new_room, plain = start
+    room.play_round(acts, edit plain)
+  })
+}
+
+test "an acceptance and a change that bears on it end as if one had come first" {
+  set_time_limit(3m)
+  accepting = Act { person: :ann, step: :on_failure(1, :accept) }
+  rival = each(
+    copy accepting,
+    Act { person: :ann, step: :set_limit(7) },
+    Act { person: :cy, step: :on_failure(1, :rate(4, 3)) },
+    Act { person: :bo, step: :on_failure(1, :reword(:rust)) },
+    Act { person: :cy, step: :on_safeguard(1, 1, :record(:passed)) },
+  )
+  acts = if each(false, true) { [accepting, rival] } else { [rival, accepting] }
+  play(() => {
+    (new_room, start) = set_up()
+    var room = new_room, plain = start
+    room.play_round(acts, edit plain)
   })
 }
 

@@ -12,7 +12,14 @@ pub type Bar = Int where 7 <= it <= 12  // a limit
 
 pub type SafeguardStep = revise(Level) | withdraw | record(Outcome)
 
-pub type FailureStep = reword(Wording) | retire | restore | rate(Level, Level) | propose(Level) | accept | revoke
+pub type FailureStep =
+  | reword(Wording)
+  | retire
+  | restore
+  | rate(Level, Level)
+  | propose(Level)
+  | accept
+  | revoke
 
 pub type Step =
   | list(Wording)
@@ -88,7 +95,8 @@ pub fn Model.apply(edit self, act: Act, seen: Model) -> Bool {
     :set_limit(limit) => (@set_limit(duties, limit), 0)
     :ask => (@ask(person), 0)
     :sign | :decline => (@answer(person, is_signing: act.step is :sign), 0)
-    :on_failure(at, step) => (@faults[at].apply(person, duties, step, seen.faults[at], @limit), at + 1)
+    :on_failure(at, step) =>
+      (@faults[at].apply(person, duties, step, seen.faults[at], @limit), at + 1)
     :on_safeguard(at, _, _) if @faults[at].is_retired => return false
     :on_safeguard(at, which, step) => {
       panel = @faults[at].middle() else 0
@@ -102,7 +110,9 @@ pub fn Model.apply(edit self, act: Act, seen: Model) -> Bool {
   }
 
   for at, was in before.faults {
-    if @limit != before.limit or @faults[at].terms() != was.terms() { @faults[at].accepted_by = none }
+    if @limit != before.limit or @faults[at].terms() != was.terms() {
+      @faults[at].accepted_by = none
+    }
   }
 
   if @limit != before.limit or @faults != before.faults { @asker = none }

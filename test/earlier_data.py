@@ -36,3 +36,13 @@ with server(DATA_THERE="1"):
     assert dossier["ratings"][0]["reviewer"]["email"] == "raj@example.com"
     assert dossier["safeguards"][0]["last_test"]["verifier"] == double
     assert raj.call("history/of_failure", review_id=review_id, number=1)[0]["author"] == double
+
+    team = raj.call("team/roster", review_id=review_id)["team"]
+    duties = [(it["name"], [duty for duty, held in it["duties"].items() if held]) for it in team]
+    assert duties == [("Ann", ["lead", "engineer"]), ("Raj", ["reviewer"]), ("Vera", ["verifier"])]
+    assert column("Standing") == ["Over limit", "Over limit", "Within limit", "Not rated"]
+    assert column("Accepted by") == ["", "", "", ""] and "acceptance" not in dossier
+    assert raj.call("baselines/list", review_id=review_id) == []
+    gate = raj.call("sign_off/gate", review_id=review_id)
+    obstacles = [it["obstacles"] for it in gate["readiness"]["blockers"]]
+    assert "request" not in gate and obstacles == [["over_limit"], ["outdated"], ["unrated"]]

@@ -1,18 +1,13 @@
 #!/usr/bin/env python3
 """Follows README.md from an empty server to a first admin and two invited colleagues."""
-from served import PASSWORD, URL, Client, server, signed_in, wait_for
+from served import PASSWORD, Client, invited, server, signed_in
 
 with server(ADMIN_EMAIL="you@example.com", ADMIN_PASSWORD=PASSWORD, SMTP="log"):
     stranger = dict(name="Mal", email="mal@example.com", password=PASSWORD, code=None)
     assert Client().refusal("account/join", **stranger) == 403
 
     admin = signed_in("you@example.com")
-    for name, email in [("Ann", "ann@example.com"), ("Vera", "vera@example.com")]:
-        admin.call("people/invite", name=name, email=email, role="member")
-        code = wait_for(rf'(?s)to "{email}".*?{URL}/reset#(\w+)')[1]
-        Client().call("reset/set_password", code=code, password=PASSWORD)
-
-    ann, vera = signed_in("ann@example.com"), signed_in("vera@example.com")
+    ann, vera = invited(admin, "Ann", "ann@example.com"), invited(admin, "Vera", "vera@example.com")
     review_id = ann.call("reviews/start", details=dict(product="Pump", scope="", limit=9))
     vera.call("team/ask_to_join", review_id=review_id)
     [applicant] = ann.call("team/roster", review_id=review_id)["applicants"]

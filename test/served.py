@@ -61,6 +61,14 @@ class Client:
             return error.code
 
 
+def invited(admin, name, email):
+    """Takes a server that was started with SMTP=log."""
+    admin.call("people/invite", name=name, email=email, role="member")
+    code = wait_for(rf'(?s)to "{email}".*?{URL}/reset#(\w+)')[1]
+    Client().call("reset/set_password", code=code, password=PASSWORD)
+    return signed_in(email)
+
+
 def signed_in(email):
     client = Client()
     client.call("account/sign_in", email=email, password=PASSWORD)

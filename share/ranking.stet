@@ -64,3 +64,13 @@ pub proof fn riskier_is_placed_higher(failures: [Scored], basis: Basis, i: Size,
   require i < failures.size and failures[i].risk.score(basis) > safer.score(basis)
   claim place(failures, failures[i].risk, basis) < place(failures, safer, basis)
 }
+
+// Accepting a risk can't move it, or any other, to a place where it would get less attention.
+pub proof fn marks_move_nothing(failures: [Scored], marked: [Scored], basis: Basis, risk: Risk) {
+  require marked.size == failures.size
+  require every i, failure in failures {
+    marked[i] == Scored { ..failure, is_accepted: marked[i].is_accepted }
+  }
+
+  claim place(marked, risk, basis) == place(failures, risk, basis)
+}

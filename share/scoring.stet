@@ -105,6 +105,50 @@ pub spec fn follows_from(risk: Risk, opinions: [Opinion], promises: [Promise]) -
     }
 }
 
+pub spec fn has_levels(
+  opinions: [Opinion],
+  promises: [Promise],
+  seriousness: Level,
+  proven: Level,
+) -> Bool {
+  opaque
+
+  any risk: Risk {
+    follows_from(risk, opinions, promises)
+      and risk.seriousness == seriousness
+      and risk.proven_likelihood == proven
+  }
+}
+
+// The same ratings and safeguards never give two different risks.
+pub proof fn risk_is_unique(opinions: [Opinion], promises: [Promise], one: Risk, other: Risk) {
+  require follows_from(one, opinions, promises), follows_from(other, opinions, promises)
+  claim one == other
+
+  below_the_middle(opinions, one.panel_likelihood, other.panel_likelihood)
+  below_the_middle(opinions, other.panel_likelihood, one.panel_likelihood)
+  below_the_middle(opinions, one.panel_likelihood, one.panel_likelihood)
+  below_the_middle(opinions, other.panel_likelihood, other.panel_likelihood)
+}
+
+pub proof fn levels_are_those_of(
+  opinions: [Opinion],
+  promises: [Promise],
+  risk: Risk,
+  seriousness: Level,
+  proven: Level,
+) {
+  require follows_from(risk, opinions, promises)
+  claim has_levels(opinions, promises, seriousness, proven)
+    == (risk.seriousness == seriousness and risk.proven_likelihood == proven)
+
+  prove every other: Risk {
+    if follows_from(other, opinions, promises) { other == risk }
+  } by {
+    if follows_from(other, opinions, promises) { risk_is_unique(opinions, promises, other, risk) }
+  }
+}
+
 spec fn is_highest_seriousness(opinions: [Opinion], level: Level) -> Bool {
   (any opinion in opinions { opinion.seriousness == level })
     and every opinion in opinions { opinion.seriousness <= level }

@@ -131,7 +131,7 @@ test "an acceptance outlasts its lead, and another lead revokes only the one tha
 
     entries = crew.rosa.send(Server.history.of_failure(crew.id, 1))
     expect entries[..2].map(it => "{it.author.email} {it.event.summary} ({it.event.detail})") == [
-      "lee@example.com accepted F1 at a proven score of 15 (The benefit outweighs it)",
+      "lee@example.com accepted F1 at seriousness 5, proven likelihood 3 (The benefit outweighs it)",
       "lee@example.com revoked the acceptance of F1 ()",
     ]
   })

@@ -224,6 +224,12 @@ pub fn safeguard_for(
       and on_file.failure(db, member.review_id(), id.failure)?.revision == seen.value.failure
   }
 
+  claim if succeeds {
+    on_file.safeguard(db, member.review_id(), id) == result
+      and on_file.failure(db, member.review_id(), id.failure) is some(against)
+      and member.safeguard_refusal(against, result, action) is none
+  }
+
   against = failure(db, member, id.failure)
   stored = db.safeguards.get(id.key(member.review_id()))
     else fail calls.not_found("This failure has no such safeguard.")
@@ -246,6 +252,13 @@ pub fn Member.safeguard_refusal(
     (result is none)
       == (@duties.verifier
         and saved.author_id != @id
+        and not saved.is_withdrawn
+        and against.retired_for is none)
+  }
+
+  claim if action is :revise | :withdraw {
+    (result is none)
+      == (((saved.author_id == @id and @duties.engineer) or (action is :withdraw and @duties.lead))
         and not saved.is_withdrawn
         and against.retired_for is none)
   }
@@ -274,14 +287,32 @@ pub fn acceptance(db: State, member: Member, number: Int) -> Acceptance? {
 
 // The id of the lead behind each acceptance that stands.
 pub fn accepting_leads(db: State, member: Member) -> List<Text> {
+  claim every id: Text {
+    result.has(id) == on_file.has_accepted(db, member.review_id(), id)
+  }
+
   current = review(db, member)
-  db.acceptances.all().under(member.review_id()).to_list().filter_map(((_, stored)) => {
+  given = db.acceptances.all().under(member.review_id()).to_list()
+  proof on_file.walk_is_complete(
+    db.acceptances.entries(),
+    given,
+    key => key.0 == member.review_id(),
+  )
+  prove every (key, stored) in given {
+    key.0 == member.review_id()
+      and db.acceptances.row(key) is some(saved)
+      and identical(saved, stored)
+  }
+
+  given.filter_map(((_, stored)) => {
     latest = member.open_own(stored)
     if latest.ending(current) is none { some(latest.lead.account_id) } else { none }
   })
 }
 
 pub fn standing_acceptance(db: State, member: Member, number: Int) -> Acceptance? {
+  claim result == on_file.standing_acceptance(db, member.review_id(), number)
+
   latest = try acceptance(db, member, number)
   if latest.ending(review(db, member)) is none { latest } else { none }
 }
@@ -300,6 +331,15 @@ pub fn open_request(db: State, member: Member) -> SignOffRequest? {
 
 // Returns the open request if the member may sign or decline it, and `seen` is its id.
 pub fn request_to_answer(db: State, member: Member, seen: Seen<Text>) -> SignOffRequest {
+  spec asked = on_file.open_request(db, member.review_id())
+  claim succeeds
+    == (member.duties.approver
+      and asked is some(open)
+      and open.id == seen.value
+      and open.lead.account_id != member.id
+      and not on_file.has_accepted(db, member.review_id(), member.id))
+  claim if succeeds { asked == result }
+
   member.check_duty(:approver)
   open = open_request(db, member)
     else fail calls.invalid("That request is no longer open. It has lapsed or been answered.")

@@ -4,6 +4,7 @@ import server/backend { Password, Session, Tx, User }
 import server/members { Members }
 import ../share/joining { anyone_may_join }
 import ./account_mail
+import ./on_file
 import ./roles { Role }
 import ./rows { Signature }
 import ./state { database, State }
@@ -26,6 +27,8 @@ pub fn identify(db: State, accounts: Members, user_id: Str) -> Identity {
 
 // The signature of whoever is making this change.
 pub fn signature(db: State, tx: Tx) -> Signature {
+  claim on_file.is_signature_of(result, tx.members, tx.user_id, tx.now)
+
   Signature { account_id: tx.user_id, person: identify(db, tx.members, tx.user_id), at: tx.now }
 }
 

@@ -7,6 +7,7 @@ import ../share/details { Explanation }
 import ./access
 import ./account { Identity }
 import ./history
+import ./on_file
 import ./rows { Baseline, Event }
 import ./sign_off
 import ./snapshots
@@ -37,6 +38,26 @@ export mutation sign(
   review_id: Text,
   seen: Seen<Text>,
 ) -> Int {
+  spec asked = on_file.open_request(old db, review_id)
+  claim succeeds == (on_file.may_answer(old db, review_id, user.id) and asked?.id == seen.value)
+  claim if succeeds {
+    db.snapshots.row((review_id, result)) is some(stored)
+      and on_file.is_copy(on_file.inside(stored), old db, review_id)
+  }
+
+  // A baseline takes two accounts, and has no risk that its own approver accepted.
+  claim if succeeds {
+    db.baselines.row((review_id, result)) is some(stored)
+      and on_file.is_signature_of(on_file.inside(stored).approver, tx.members, tx.user_id, tx.now)
+      and on_file.inside(stored).lead.account_id != user.id
+      and db.snapshots.row((review_id, result)) is some(contents)
+      and every filed in on_file.inside(contents).failures {
+        if filed.acceptance is some(it) and it.ending(on_file.inside(contents).review) is none {
+          it.lead.account_id != user.id
+        }
+      }
+  }
+
   member = access.enter(db, user, review_id)
   open = access.request_to_answer(db, member, seen)
   number = db.baselines.count_under(review_id) + 1
@@ -59,6 +80,9 @@ export mutation decline(
   seen: Seen<Text>,
   reason: Explanation,
 ) {
+  spec asked = on_file.open_request(old db, review_id)
+  claim succeeds == (on_file.may_answer(old db, review_id, user.id) and asked?.id == seen.value)
+
   member = access.enter(db, user, review_id)
   open = access.request_to_answer(db, member, seen)
   approver = account.signature(db, tx)

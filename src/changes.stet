@@ -1,4 +1,4 @@
-// What follows from a change to the settings, a failure, a rating, a safeguard or an acceptance.
+// What follows from a change to the settings, a failure, a rating or a safeguard.
 import server/backend { Tx }
 import ./acceptances
 import ./access { Member }

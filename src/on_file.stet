@@ -4,8 +4,11 @@ import server/members { Members }
 import server/private_rows { Private }
 import ../share/codes { SafeguardId }
 import ../share/duties { Duties }
+import ../share/scales { Level }
 import ../share/scoring { Opinion, Promise, Risk }
-import ./rows { Failure, Rating, Safeguard }
+import ./rows {
+  Acceptance, Failure, FiledFailure, Rating, Review, Safeguard, SignOffRequest, Signature, Snapshot,
+}
 import ./state { State }
 
 pub spec fn failure(db: State, review_id: Text, number: Int) -> Failure? {
@@ -79,6 +82,101 @@ pub spec fn outdated_count(db: State, review_id: Text, number: Int, saved: Failu
 pub spec fn is_below_panel(db: State, review_id: Text, number: Int, likelihood: Int) -> Bool {
   panel = opinions(db, review_id, number)
   panel.size > 0 and 2 * panel.count(opinion => opinion.likelihood > likelihood) >= panel.size
+}
+
+pub spec fn standing_acceptance(db: State, review_id: Text, number: Int) -> Acceptance? {
+  latest = inside(try db.acceptances.row((review_id, number)))
+  review = try db.reviews.row(review_id)
+  if latest.ended is none and latest.limit_revision == review.limit_revision {
+    latest
+  } else {
+    none
+  }
+}
+
+// The failure is worded and scored as it was when it was accepted, and isn't retired.
+pub spec fn is_as_accepted(db: State, review_id: Text, number: Int, accepted: Acceptance) -> Bool {
+  opaque
+
+  failure(db, review_id, number) is some(saved)
+    and saved.retired_for is none
+    and saved.revision == accepted.failure_revision
+    and scoring.has_levels(
+      opinions(db, review_id, number),
+      promises(db, review_id, number, saved),
+      accepted.seriousness,
+      accepted.likelihood,
+    )
+}
+
+// This is opaque since a product slows down every proof that can see it.
+pub spec fn is_over(seriousness: Level, likelihood: Level, review: Review) -> Bool {
+  opaque
+
+  seriousness * likelihood > review.details.limit
+}
+
+pub spec fn has_accepted(db: State, review_id: Text, user_id: Text) -> Bool {
+  any (key, _) in db.acceptances.entries() {
+    key.0 == review_id and standing_acceptance(db, review_id, key.1)?.lead.account_id == user_id
+  }
+}
+
+pub spec fn open_request(db: State, review_id: Text) -> SignOffRequest? {
+  latest = inside(try db.sign_offs.row(review_id))
+  if latest.state is :open { latest } else { none }
+}
+
+pub spec fn may_answer(db: State, review_id: Text, user_id: Text) -> Bool {
+  db.seats.row((review_id, user_id))?.duties.approver == true
+    and open_request(db, review_id) is some(open)
+    and open.lead.account_id != user_id
+    and not has_accepted(db, review_id, user_id)
+}
+
+pub spec fn is_signature_of(
+  signature: Signature,
+  accounts: Members,
+  user_id: Text,
+  at: Moment,
+) -> Bool {
+  signature.account_id == user_id
+    and accounts.get(user_id)?.name == signature.person.email
+    and signature.at == at
+}
+
+// The snapshot has the review's settings and each of its failures, and no others.
+pub spec fn is_copy(snapshot: Snapshot, db: State, review_id: Text) -> Bool {
+  saved = failure_rows(db, review_id)
+  db.reviews.row(review_id) == snapshot.review
+    and snapshot.failures.size == saved.size
+    and every i, (key, stored) in saved {
+      is_filed(snapshot.failures[i], db, review_id, key.1, inside(stored))
+    }
+}
+
+pub spec fn is_filed(
+  filed: FiledFailure,
+  db: State,
+  review_id: Text,
+  number: Int,
+  saved: Failure,
+) -> Bool {
+  filed.number == number
+    and filed.failure == saved
+    and filed.ratings
+      == rating_rows(db, review_id, number).map(((key, stored)) => (key.2, inside(stored)))
+    and filed.safeguards == safeguard_rows(db, review_id, number)
+      .map(((key, stored)) => (SafeguardId { failure: key.1, number: key.2 }, inside(stored)))
+    and filed.acceptance == db.acceptances.row((review_id, number)).map(stored => inside(stored))
+    and has_risk(db, review_id, number, saved, filed.risk)
+}
+
+// Everything that a score or a place is worked out from is the same in both.
+pub spec fn have_same_risks(before: State, after: State) -> Bool {
+  identical(before.failures, after.failures)
+    and identical(before.ratings, after.ratings)
+    and identical(before.safeguards, after.safeguards)
 }
 
 pub spec fn has_lead(db: State, review_id: Text) -> Bool {

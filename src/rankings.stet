@@ -46,6 +46,7 @@ fn with_scores(failures: [FailureSummary]) -> List<Scored> {
       (failure.number, failure.details.title, failure.risk)
           == (shown.number, shown.title, some(shown.risk))
         and shown.is_outdated == (failure.outdated_count > 0)
+        and shown.is_accepted == failure.is_accepted
     }
   }
 
@@ -68,7 +69,7 @@ fn with_scores(failures: [FailureSummary]) -> List<Scored> {
 
 // ## What the claims mean
 
-// `scored` has each failure that's rated and isn't retired, once, with its risk and its mark, and
+// `scored` has each failure that's rated and isn't retired, once, with its risk and its marks, and
 // no others.
 spec fn are_open_risks(scored: [Scored], db: State, review_id: Text) -> Bool {
   are_real = every shown in scored {
@@ -77,6 +78,8 @@ spec fn are_open_risks(scored: [Scored], db: State, review_id: Text) -> Bool {
       and saved.details.title == shown.title
       and on_file.has_risk(db, review_id, shown.number, saved, shown.risk)
       and shown.is_outdated == (on_file.outdated_count(db, review_id, shown.number, saved) > 0)
+      and shown.is_accepted
+        == (on_file.standing_acceptance(db, review_id, shown.number) is not none)
   }
 
   none_is_missing = every (key, stored) in on_file.failure_rows(db, review_id) {

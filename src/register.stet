@@ -279,5 +279,7 @@ pub spec fn is_summary(
     and summary.details == saved.details
     and (summary.retired_for is none) == (saved.retired_for is none)
     and on_file.has_risk(db, review_id, number, saved, summary.risk)
+    and summary.is_accepted == (on_file.standing_acceptance(db, review_id, number) is not none)
+    and summary.rating_count == on_file.rating_rows(db, review_id, number).size
     and summary.outdated_count == on_file.outdated_count(db, review_id, number, saved)
 }

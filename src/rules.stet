@@ -6,7 +6,7 @@ import ../share/duties { Duties }
 import ../share/scoring { Opinion, Promise }
 import ./state { State }
 import ./on_file
-import ./rows { Acceptance, EventKind, Failure, Seat, SignOffRequest, Signature }
+import ./rows { Acceptance, EventKind, Failure, Review, Seat, SignOffRequest, Signature }
 
 fn duties_of(db: State, review_id: Str, user_id: Str) -> Duties {
   db.seats.get((review_id, user_id))?.duties else Duties {}
@@ -269,8 +269,14 @@ pub fn only_leads_accept(before: State, after: State, user_id: Str, at: Moment) 
       and standing_acceptance(before, review_id, number) is none
       and after.reviews.get(review_id) is some(review)
       and now.limit_revision == review.limit_revision
-      and now.seriousness * now.likelihood > review.details.limit
+      and is_over_limit(now, review)
   })
+}
+
+fn is_over_limit(accepted: Acceptance, review: Review) -> Bool {
+  claim result == on_file.is_over(accepted.seriousness, accepted.likelihood, review)
+
+  accepted.seriousness * accepted.likelihood > review.details.limit
 }
 
 pub fn acceptances_only_end(before: State, after: State, user_id: Str) -> Bool {
@@ -294,23 +300,49 @@ pub fn outdated_acceptances_lapse(before: State, after: State) -> Bool {
 
 // If an acceptance of this failure stands, the failure is worded and scored as it was accepted.
 fn is_current(db: State, review_id: Text, number: Int) -> Bool {
+  claim result == match on_file.standing_acceptance(db, review_id, number) {
+    some(standing) => on_file.is_as_accepted(db, review_id, number, standing)
+    none => true
+  }
+
   accepted = standing_acceptance(db, review_id, number) else return true
   failure = inside(db.failures.get((review_id, number)) else return false)
-  opinions = db.ratings.all().under((review_id, number)).to_list().map(((_, stored)) => {
+  given = db.ratings.all().under((review_id, number)).to_list()
+  proof on_file.walk_is_complete(
+    db.ratings.entries(),
+    given,
+    key => key.0 == review_id and key.1 == number,
+  )
+  opinions = given.map(((_, stored)) => {
     details = inside(stored).details
     Opinion { seriousness: details.seriousness, likelihood: details.likelihood }
   })
 
-  promises = db.safeguards.all().under((review_id, number)).to_list().map(((_, stored)) => {
+  proposed = db.safeguards.all().under((review_id, number)).to_list()
+  proof on_file.walk_is_complete(
+    db.safeguards.entries(),
+    proposed,
+    key => key.0 == review_id and key.1 == number,
+  )
+  promises = proposed.map(((_, stored)) => {
     Promise {
       likelihood: inside(stored).details.likelihood,
       status: inside(stored).status(failure),
     }
   })
 
+  prove opinions == on_file.opinions(db, review_id, number)
+  prove promises == on_file.promises(db, review_id, number, failure)
+  risk = scoring.assess(opinions, promises) else return false
+  proof scoring.levels_are_those_of(
+    on_file.opinions(db, review_id, number),
+    on_file.promises(db, review_id, number, failure),
+    risk,
+    accepted.seriousness,
+    accepted.likelihood,
+  )
   failure.retired_for is none
     and failure.revision == accepted.failure_revision
-    and scoring.assess(opinions, promises) is some(risk)
     and risk.seriousness == accepted.seriousness
     and risk.proven_likelihood == accepted.likelihood
 }
@@ -365,7 +397,9 @@ pub fn only_others_answer(before: State, after: State, user_id: Str, at: Moment)
   })
 }
 
-fn has_accepted(db: State, review_id: Text, user_id: Str) -> Bool {
+fn has_accepted(db: State, review_id: Text, user_id: Text) -> Bool {
+  claim result == on_file.has_accepted(db, review_id, user_id)
+
   numbers = db.acceptances.all().under(review_id).keys().map(key => key.1)
   numbers.any(number => standing_acceptance(db, review_id, number)?.lead.account_id == user_id)
 }
@@ -476,11 +510,9 @@ pub fn entries_fit_safeguards(before: State, after: State) -> Bool {
 // A lapse is nobody's doing, so it has no entry.
 pub fn entries_fit_acceptances(before: State, after: State) -> Bool {
   after.acceptances.all_changes(before.acceptances, (key, _, new_row) => {
-    match inside(new_row else return true).ended {
-      none => adds_entry(before, after, key, :accepted)
-      some(:revoked) => adds_entry(before, after, key, :revoked)
-      else => true
-    }
+    ended = inside(new_row else return true).ended
+    if ended is not none and ended != :revoked { return true }
+    adds_entry(before, after, key, if ended is none { :accepted } else { :revoked })
   })
 }
 

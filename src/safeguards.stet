@@ -74,6 +74,18 @@ export mutation withdraw(
   safeguard: SafeguardId,
   seen: Seen<Revisions>,
 ) {
+  claim if succeeds {
+    db.safeguards.differs_only_at(
+      old db.safeguards,
+      (review_id, safeguard.failure, safeguard.number),
+    )
+      and on_file.safeguard(old db, review_id, safeguard) is some(was)
+      and on_file.safeguard(db, review_id, safeguard)
+        == Safeguard { ..was, is_withdrawn: true, revision: was.revision + 1 }
+      and db.seats.row((review_id, user.id)) is some(seat)
+      and (seat.duties.lead or (seat.duties.engineer and was.author_id == user.id))
+  }
+
   member = access.enter(db, user, review_id)
   saved = access.safeguard_for(db, member, safeguard, seen, :withdraw)
   withdrawn = Safeguard { ..saved, is_withdrawn: true, revision: saved.revision + 1 }

@@ -2,11 +2,15 @@
 import server/members { Members }
 import ./access { Member }
 import ./account { Identity }
+import ./on_file
 import ./risks
 import ./rows { Failure, FiledFailure, Snapshot }
 import ./state { State }
 
 pub fn of_review(db: State, accounts: Members, member: Member) -> Snapshot {
+  claim on_file.is_copy(result, db, member.review_id())
+  claim every id, person in result.people { accounts.get(id)?.name == person.email }
+
   failures =
     access.failures(db, member).map(((number, failure)) => file(db, member, number, failure))
   var people = Map<Text, Identity>()
@@ -18,6 +22,8 @@ pub fn of_review(db: State, accounts: Members, member: Member) -> Snapshot {
 }
 
 fn file(db: State, member: Member, number: Int, failure: Failure) -> FiledFailure {
+  claim on_file.is_filed(result, db, member.review_id(), number, failure)
+
   ratings = access.ratings(db, member, number)
   FiledFailure {
     number,

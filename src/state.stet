@@ -245,6 +245,12 @@ pub State is saved_state.Stored {
     )
     proved require kept_safeguard_entries
 
+    kept_acceptance_entries = tx.keeps_rule(
+      "the history says which risk was accepted, or had that revoked",
+      rules.entries_fit_acceptances(before, after),
+    )
+    proved require kept_acceptance_entries
+
     kept_answers = tx.keeps_rule(
       "only a lead can answer someone's request to join",
       rules.only_leads_answer_requests(before, after, user_id),
@@ -287,12 +293,6 @@ pub State is saved_state.Stored {
       rules.outdated_acceptances_lapse(before, after),
     )
     proved require kept_lapses
-
-    kept_acceptance_entries = tx.keeps_rule(
-      "the history says which risk was accepted, or had that revoked",
-      rules.entries_fit_acceptances(before, after),
-    )
-    proved require kept_acceptance_entries
 
     kept_asking = tx.keeps_rule(
       "only a lead asks for sign-off, in their own name",

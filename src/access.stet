@@ -353,6 +353,10 @@ pub fn request_to_answer(db: State, member: Member, seen: Seen<Text>) -> SignOff
 
 // Returns the open request if the member may sign or decline it.
 pub fn request_awaiting(db: State, member: Member) -> SignOffRequest? {
+  claim if db.seats.row((member.review_id(), member.id))?.duties == member.duties {
+    (result is not none) == on_file.may_answer(db, member.review_id(), member.id)
+  }
+
   open = try open_request(db, member)
   refusal = answer_refusal(open, accepting_leads(db, member), member.id, member.duties)
   if refusal is none { open } else { none }

@@ -5,6 +5,7 @@ import server/backend { User }
 import ../share/details { ReviewDetails }
 import ./access { Member }
 import ./account { Identity }
+import ./on_file
 import ./rankings { Standings }
 import ./register { Dossier, FailureSummary, ShownAcceptance, ShownRating, ShownSafeguard }
 import ./rows { Baseline, FiledFailure, Snapshot }
@@ -35,6 +36,13 @@ export query list(user: User, db: State, review_id: Text) -> List<ShownBaseline>
 }
 
 export query one(user: User, db: State, review_id: Text, number: Int) -> SignedReview {
+  claim if succeeds {
+    db.seats.has((review_id, user.id))
+      and db.snapshots.row((review_id, number)) is some(stored)
+      and result.settings == on_file.inside(stored).review.details
+      and are_as_filed(result.failures, on_file.inside(stored))
+  }
+
   member = access.enter(db, user, review_id)
   snapshot = access.snapshot(db, member, number)
   failures = summaries(snapshot)
@@ -80,6 +88,8 @@ fn ShownBaseline.new(number: Int, saved: Baseline) -> ShownBaseline {
 }
 
 pub fn summaries(snapshot: Snapshot) -> List<FailureSummary> {
+  claim are_as_filed(result, snapshot)
+
   snapshot.failures.map(filed => summary(snapshot, filed))
 }
 
@@ -108,4 +118,16 @@ pub fn dossier(snapshot: Snapshot, filed: FiledFailure) -> Dossier {
 
 fn identify(snapshot: Snapshot, person_id: Str) -> Identity {
   snapshot.people.get(person_id) else panic("a snapshot has everyone whose work is in it")
+}
+
+// ## What the claims mean
+
+spec fn are_as_filed(shown: [FailureSummary], snapshot: Snapshot) -> Bool {
+  shown.size == snapshot.failures.size and every i, filed in snapshot.failures {
+    (shown[i].number, shown[i].details, shown[i].risk)
+        == (filed.number, filed.failure.details, filed.risk)
+      and (shown[i].retired_for is none) == (filed.failure.retired_for is none)
+      and shown[i].is_accepted
+        == (filed.acceptance is some(it) and it.ending(snapshot.review) is none)
+  }
 }

@@ -3,6 +3,7 @@ import ../share/scoring { Risk }
 import ./access { Member }
 import ./account { Identity }
 import ./comparison { Comparison }
+import ./on_file
 import ./register { FailureSummary }
 import ./state { State }
 
@@ -20,6 +21,23 @@ pub data Briefing {
 
 // `listed` is the whole register.
 pub fn of_review(db: State, member: Member, listed: [FailureSummary]) -> Briefing {
+  // Nobody signs for an accepted risk or a retired failure that they weren't sent, with its reason.
+  claim if succeeds {
+    every failure in listed {
+      if on_file.standing_acceptance(db, member.review_id(), failure.number) is some(saved) {
+        any it in result.accepted { it.number == failure.number and it.reason == saved.reason }
+      }
+    }
+  }
+
+  claim if succeeds {
+    every failure in listed {
+      if failure.retired_for is some(reason) {
+        any it in result.retired { it.number == failure.number and it.reason == reason }
+      }
+    }
+  }
+
   accepted = listed.filter_map(it => {
     standing = try access.standing_acceptance(db, member, it.number)
     AcceptedRisk {

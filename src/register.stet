@@ -277,7 +277,7 @@ pub spec fn is_summary(
 ) -> Bool {
   summary.number == number
     and summary.details == saved.details
-    and (summary.retired_for is none) == (saved.retired_for is none)
+    and summary.retired_for == saved.retired_for
     and on_file.has_risk(db, review_id, number, saved, summary.risk)
     and summary.is_accepted == (on_file.standing_acceptance(db, review_id, number) is not none)
     and summary.rating_count == on_file.rating_rows(db, review_id, number).size

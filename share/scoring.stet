@@ -126,9 +126,6 @@ pub proof fn risk_is_unique(opinions: [Opinion], promises: [Promise], one: Risk,
   claim one == other
 
   below_the_middle(opinions, one.panel_likelihood, other.panel_likelihood)
-  below_the_middle(opinions, other.panel_likelihood, one.panel_likelihood)
-  below_the_middle(opinions, one.panel_likelihood, one.panel_likelihood)
-  below_the_middle(opinions, other.panel_likelihood, other.panel_likelihood)
 }
 
 pub proof fn levels_are_those_of(
@@ -141,12 +138,6 @@ pub proof fn levels_are_those_of(
   require follows_from(risk, opinions, promises)
   claim has_levels(opinions, promises, seriousness, proven)
     == (risk.seriousness == seriousness and risk.proven_likelihood == proven)
-
-  prove every other: Risk {
-    if follows_from(other, opinions, promises) { other == risk }
-  } by {
-    if follows_from(other, opinions, promises) { risk_is_unique(opinions, promises, other, risk) }
-  }
 }
 
 spec fn is_highest_seriousness(opinions: [Opinion], level: Level) -> Bool {

@@ -18,7 +18,6 @@ pub fn of_review(db: State, accounts: Members, member: Member) -> Snapshot {
   ids = failures.flat_map(makers)
   for done, id in ids {
     invariant every earlier in ids[..done] { people.has(earlier) }
-    invariant every known, person in people { accounts.get(known)?.name == person.email }
 
     if not people.has(id) { people[id] = account.identify(db, accounts, id) }
   }

@@ -91,6 +91,7 @@ Each review is of one product, and has its own team. A person can have several d
 - The reason for accepting a risk or declining a request has up to 2,000 characters, and a request's name up to 120. None can be blank.
 - The Baselines screen names each failure that stands in the way of a request, and why. It also says if the latest request has lapsed or was declined.
 - While a request is open, that screen shows the whole team the limit, each accepted and retired failure with its reason, what changed since the last baseline, and who may sign, or that nobody may. An approver whose account is disabled doesn't count there.
+- "Ask for sign-off" is grayed out while anything stands in the way.
 - An open request is on the to-do list of each person who may sign it.
 - Saving something without changing it leaves a request open. Confirming a rating after a rewording is a change.
 - Baselines are numbered B1, B2 and so on, in the order in which they were signed. Two can have the same name, or the same contents.

@@ -2,7 +2,7 @@
 
 A design risk review for medical device teams, in which a promised fix lowers a score only after someone else has verified it.
 
-The team lists the ways that a product could fail. Reviewers rate each one, engineers propose safeguards, and verifiers record their tests. Everyone sees two rankings side by side: what's proven today, and what would be true if every promise held. There are also risk maps, a to-do list for each person, a history and a spreadsheet to download. NOTES.md has the rules.
+The team lists the ways that a product could fail. Reviewers rate each one, engineers propose safeguards, and verifiers record their tests. Everyone sees two rankings side by side: what's proven today, and what would be true if every promise held. There are also risk maps, a to-do list for each person, a history and a spreadsheet to download. To close a design gate, a lead accepts the risks that remain and asks for sign-off. An approver then signs a baseline, which can be opened, downloaded and compared with today from then on. NOTES.md has the rules.
 
 ## Starting it
 
@@ -38,6 +38,12 @@ For every change that the server can make (src/rules.stet). Each is also checked
 - Every review has a lead, from the change that starts it, though that lead's account may be disabled. After that, only a lead can change its settings, answer a request to join, or retire a failure. No lead can step down by themselves.
 - Only a lead can change the team, except that a teammate with a duty can add lead to their own duties while every lead's account is disabled.
 - Each change to the team, the settings, a failure, a rating or a safeguard adds an entry to that review's history. It's of the right kind, about the right failure, and has the time and the account that made it. No entry is ever changed. An entry's words, which say which safeguard or teammate it's about, are only tested, and so is that there's no entry for what didn't happen.
+- Only a lead accepts a risk, in their own name, while its proven score is over the limit and no acceptance of it stands. Only a lead revokes one.
+- An acceptance stands only while its failure isn't retired, and has the wording, the seriousness and the proven likelihood that were accepted, and the limit hasn't changed since. It's never edited, and once it has ended it can only be replaced by a new one.
+- Only a lead asks for sign-off, in their own name. No request stays open through a change to the settings, a failure, a rating, a safeguard, a result or an acceptance, and one that has closed can only be replaced by a new one.
+- A request is signed or declined only while it's open, and only by an approver who made neither it nor an acceptance that stands.
+- A baseline is made only by signing the open request. It takes the next number, and what's saved for it never changes.
+- Accepting, revoking, asking, declining and signing each add an entry of their kind to the history.
 - Each private row belongs to the review that it's saved under.
 
 Those proofs don't cover rows that another release saved. Before a new build starts on such rows, it checks two things of them: that each review has a lead, and that each private row belongs to its review.
@@ -46,6 +52,20 @@ For what people submit (src/verification.stet and src/ratings.stet):
 - A result is accepted only if it names the current revisions of the safeguard and its failure, and it's saved with the outcome and evidence that were sent. A rating is accepted only if it names the failure's current revision.
 
 It's only tested that the page sends the revisions that the person saw (src/decisions.tests), and that an edit, a withdrawal, a retirement or a restoration is refused if it's out of date.
+
+For accepted risks (src/acceptances.stet and share/ranking.stet):
+- Accepting and revoking leave every failure, rating and safeguard as it was, and those are all that a score comes from. Marking a failure as accepted changes no place in a ranking.
+- A risk is accepted only if the call names the limit's current revision, and an acceptance is revoked only if the call names it. That a call is refused once the failure, its ratings or its safeguards have changed is only tested.
+- The register, the rankings and a failure's screen are told that a failure is accepted just while its acceptance stands.
+
+For sign-off (src/sign_off.stet, src/approval.stet and src/snapshots.stet):
+- A request is accepted from any lead just when there's a failure that isn't retired, and each such failure has a rating for its current wording, and is within the limit on its proven score or is accepted.
+- Signing and declining are accepted from just those who may, and just for the open request that the call names.
+- Signing saves the settings and every failure, with its ratings, safeguards, results, acceptance and scores, exactly as they stand. The request is still open then, so that's as they stood when it was made. It also saves the address of everyone who listed, rated, proposed or tested any of that.
+- A baseline's approver isn't the account that asked for it, or one whose acceptance stands in it.
+- A baseline's settings, and its failures' words, scores and whether they're accepted or retired, are sent as they were saved, and only to the team (src/baselines.stet).
+
+It's only tested which failures the Baselines screen names and why, whom it says may sign, and the rest of a baseline's screens, its worksheet and the comparison with today. The list for an approver is proved to have each accepted and retired failure in the register that it's given, with its reason (src/briefings.stet). That it reaches their screen is only tested.
 
 For the team (src/team.stet and src/reviews.stet):
 - "Take over as lead" is offered to, and accepted from, just those teammates who have a duty, and just while every lead's account is disabled. It keeps their other duties, and changes nobody else's.
@@ -70,19 +90,23 @@ For the rankings (src/rankings.stet and share/ranking.stet):
 - The highest score comes first, then the more serious failure, and then the one with the lower number.
 - A failure's place is the number of its row, unless it ties with the row above and shares that one's place.
 
-It's also proved that a query can look inside a review's saved failures, ratings, safeguards and history only on behalf of someone on its team, and that the team's roster shows its applicants only to a lead. The proofs take Stet's store and sign-in on trust, and say nothing of a call that panics, which saves nothing.
+It's also proved that a query can look inside a review's saved failures, ratings, safeguards, acceptances, requests, baselines and history only on behalf of someone on its team, and that the team's roster shows its applicants only to a lead. The proofs take Stet's store and sign-in on trust, and say nothing of a call that panics, which saves nothing.
 
 ## What's only tested
 - Every screen, with its rankings, maps, totals and to-do list, and the spreadsheet, against answers worked out by hand. No proof covers how the page shows what it's sent.
 - That people can do what their duties allow, that what they entered is what's saved, and that they're told why when they can't. Generated calls, up to three at once, are compared with a plain model of a review (src/model_check.tests).
 - Screens that are out of date, lost replies, crashes and restarts.
-- People acting at once. With `--thorough`, five races are each tried under 128 seeds, which is a sample of their orders.
+- People acting at once. With `--thorough`, six races are each tried under 128 seeds, which is a sample of their orders.
 - That no reply at all tells an applicant, a former member or an admin a product's name, who is on its team or what they've done, or tells a teammate who isn't a lead that someone has asked to join.
-- That nobody can create an account uninvited. A script follows the steps above against the built server, and another starts it on data that the last release saved.
+- That an acceptance or a request outlasts changes to the team, and whatever else shouldn't end it.
+- That a baseline's worksheet is the same, byte for byte, after later changes and a restart.
+- That the screens fit a phone was only seen in pictures.
+- That nobody can create an account uninvited. A script follows the steps above against the built server, another starts it on data that an earlier release saved, and a third signs 500 failures whose wording and reasons are as long as they may be.
 
 ## What a team has to watch for itself
 - **One person's duties can lower a score with no test.** Small teams have to share duties, so the app allows any mix. An engineer who is also a reviewer votes on the likelihood that they're trying to lower. A lead alone can add reviewers, become one, raise the limit or retire a failure. The history shows each of those, and who did it.
-- **The app knows accounts, and not people.** Someone whose second account is let in can still verify their own work, under any name. The whole team sees the email address behind each name, so go by the address.
+- **An approver may sign what they helped to score.** Only asking and accepting rule someone out. So an approver can sign a review in which they rated, verified or retired a failure, or raised the limit.
+- **The app knows accounts, and not people.** Someone whose second account is let in can still verify their own work or sign their own request, under any name. The whole team sees the email address behind each name, so go by the address.
 - **Whoever can disable accounts can open the door to a takeover.** If staff or an admin disable every lead of a review, any teammate with a duty can take over as its lead. That includes whoever disabled them, if they have a duty on that team. The history shows the takeover, but not who disabled the accounts. A lead who is enabled again is still a lead, unless the new one has relieved them.
 
 ## The code
@@ -90,10 +114,11 @@ It's also proved that a query can look inside a review's saved failures, ratings
 - share/ has the scoring and the types that both sides use, and site/ is the page.
 - saved/ records the layout of the saved types. Run `stet accept` after changing them.
 
-The page uses Stet's look, data table, dialogs, toasts, tooltips, icons and avatars. It leaves out three parts that might fit:
+The page uses Stet's look, data table, dialogs, toasts, tooltips, icons and avatars. It leaves out some parts that might fit:
+- The accepted and retired failures that an approver reads are plain lists, so that no reason is on a later page. So are the baselines.
 - The rankings are plain lists and not data tables or panes, since the lines between them need a fixed order and rows of one height. The risk maps are charts, and so aren't data tables either.
 - Duties are checkboxes and not a MultiSelect, since there are only five and each needs a line of explanation.
-- The history has no diff view, since each entry is meant to be read by itself, with the whole wording of its day.
+- The history has no diff view, since each entry is meant to be read by itself, with the whole wording of its day. Nor does the comparison with a baseline, which gives each old and new value whole, and is mostly about scores and standings.
 
 ## Putting it online
 Stet's pages are experimental, and `stet doc KNOWN.pages` lists their known bugs.
@@ -104,5 +129,7 @@ For a hosting service, run `stet release --verify --target x86_64-linux-gnu` and
 - DATA is the folder that it saves in, which has to be on a disk that lasts. After the first start, set DATA_THERE=1, so that it won't start empty if that disk is missing. Back it up with `out/backup --from FOLDER --to NEW_FOLDER`, and never with cp.
 - ADMIN_EMAIL and ADMIN_PASSWORD add an admin, without whom nobody can be invited. Use an address that's yours, since its mail can reset the password. If no admin can sign in, a new address adds another.
 - SMTP is the mail relay's HOST:PORT, and SMTP_LOGIN is user:password@HOST if it needs a login. MAIL_FROM is the sender's address, and SITE_URL is where a mail's links lead. A built server can't invite anyone until those are set. To try it without mail, `SMTP=log` prints each message.
+
+Each baseline is a whole copy of its review, which is kept in memory and saved in one change. A review with 36 MB of text was signed in a third of a second. One with 72 MB was over a request's memory limit, so signing was refused and nothing was saved.
 
 Nobody can create an account uninvited. Staff can invite and disable members. Admins also give those roles, and can demote or disable each other.

@@ -1,4 +1,5 @@
-// Scores are never saved. They're worked out from the rows each time, so they can't go stale.
+// Today's scores are never saved. They're worked out from the rows each time, so they can't go
+// stale.
 import ../share/scoring { Opinion, Promise, Risk }
 import ./access { Member }
 import ./on_file

@@ -100,11 +100,7 @@ test "no admin or former approver can tell that a baseline has been signed" with
     crew.ask("Pilot build")
     (outsiders, signing) = ([quinn, signed_in("admin")], crew.signing())
     _ = worlds.secretly(owner: crew.vera, outsiders: outsiders, () => crew.vera.post_call(signing))
-    for outsider in outsiders {
-      try_edits(outsider, crew.id)
-      _ = outsider.post_call(Server.baselines.failure(crew.id, 2, 1))
-    }
-
+    for outsider in outsiders { try_edits(outsider, crew.id) }
     reset_a_password(anonymous())
   })
 }
@@ -150,6 +146,9 @@ fn try_edits(outsider: TestClient, review_id: Str) {
   _ = outsider.post_call(Server.sign_off.ask(review_id, "Freeze"))
   _ = outsider.post_call(Server.approval.sign(review_id, Seen.of("a-guess")))
   _ = outsider.post_call(Server.approval.decline(review_id, Seen.of("a-guess"), "No"))
+  for number in [1, 2] {
+    _ = outsider.post_call(Server.baselines.failure(review_id, number, 1))
+  }
 }
 
 // two_worlds only varies a call that it has seen work, and this one takes a mailed code.

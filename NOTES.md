@@ -1,7 +1,8 @@
 # Notes
 
 ## Open questions about the spec
-There are none.
+- **May a safeguard be handed to whoever recorded its latest result?** For now it may, and the result stands, since they tested it while it was someone else's and wrote none of it. The worksheet then has one person as both engineer and verifier. They can't record another result while they have it.
+- **May an earlier engineer verify a safeguard that has been handed on?** For now, not if they proposed it or ever edited it, even if it has been rewritten since, because nobody verifies words that they wrote. One who only had it for a while may.
 
 ## Rules that must always hold
 
@@ -14,10 +15,10 @@ Each review is of one product, and has its own team. A person can have several d
 | Anyone on the team | See everything in the review, and each of its baselines |
 | Anyone with a duty | List a failure, and reword one that they listed. Take over as lead while every lead's account is disabled |
 | A reviewer | Rate a failure, and change their own rating |
-| An engineer | Propose a safeguard, and edit or withdraw their own |
-| A verifier | Record whether the test of someone else's safeguard passed |
+| An engineer | Propose a safeguard, and edit or withdraw those that they have now |
+| A verifier | Record whether the test of someone else's safeguard passed, unless they proposed or edited it |
 | An approver | Sign or decline the open request for sign-off, unless they made it or made an acceptance that stands in it |
-| A lead | Choose the team and its duties, change the review's settings, reword, retire or restore any failure, withdraw any safeguard, accept a risk, revoke any acceptance, and ask for sign-off |
+| A lead | Choose the team and its duties, change the review's settings, reword, retire or restore any failure, withdraw or hand over any safeguard, accept a risk, revoke any acceptance, and ask for sign-off |
 | Staff and admins | Invite people and manage accounts. That gives them no way into a review whose team they aren't on |
 
 - Nobody can create an account uninvited. One that its owner created before that rule still works.
@@ -38,11 +39,15 @@ Each review is of one product, and has its own team. A person can have several d
 
 ### Safeguards
 - A safeguard has to promise a lower likelihood than the panel's, when that promise is made or changed.
+- A safeguard's engineer is whoever proposed it, until it's handed over. Only its engineer can edit it.
 - Nobody can verify their own safeguard, whatever duties they have.
-- Only its author can edit a safeguard, so nobody verifies words that they wrote.
+- Nobody verifies words that they wrote. So whoever proposed or edited a safeguard can never verify it, whoever has it now.
+- Only a lead hands a safeguard over, and only to a teammate who has the engineer duty, whose account isn't disabled, and who doesn't have it now.
+- The record always shows who first proposed a safeguard.
+- Handing over isn't an edit. It keeps the safeguard's number, words, promise and latest result, and never changes a score or ends an acceptance.
 - Editing a safeguard cancels its verification. Nothing else removes a test result, except a newer test.
 - A result is recorded only for the safeguard and its failure as the verifier saw them, and only in the verifier's own name.
-- A safeguard is edited or withdrawn only by someone who has seen its latest result, and its failure's wording.
+- A safeguard is edited, withdrawn or handed over only by someone who has seen it as it is, with its latest result, its latest hand-over and its failure's wording.
 - A withdrawn safeguard takes no more changes, so it can't be brought back.
 
 ### Accepted risks
@@ -55,7 +60,7 @@ Each review is of one product, and has its own team. A person can have several d
 ### Sign-off and baselines
 - A lead can ask for sign-off only while there's a failure that isn't retired, and each such failure has a rating for its current wording, and is within the limit on its proven score or is accepted.
 - A review has at most one open request. A new one replaces it.
-- Any change to the settings, a failure, a rating, a safeguard, a result or an acceptance makes the open request lapse for good. A change to the team doesn't.
+- Any change to the settings, a failure, a rating, a safeguard, a result or an acceptance makes the open request lapse for good. So does a hand-over, since a baseline says who has each safeguard. A change to the team doesn't.
 - An approver answers only the request that they saw, and a request is answered only once.
 - Every baseline takes two accounts: nobody signs their own request, or a risk that they accepted.
 - A signed baseline never changes, and is exactly the review that its approver was asked to sign.
@@ -81,6 +86,9 @@ Each review is of one product, and has its own team. A person can have several d
 - A safeguard needs a test plan, and a result needs evidence. A safeguard can be tested again, and its latest result decides.
 - A result that was saved before results named their wording is taken to be for its failure's first. So if that failure has ever been reworded, a pass has to be recorded again.
 - Saving a safeguard without changing it isn't an edit.
+- A lead can hand a safeguard over at any time, to themselves too if they're an engineer, and on again or back. While its test has failed, it's on the to-do list of the engineer who has it.
+- A safeguard's card says "Proposed by", and adds "Now with" while someone else has it. The worksheet's "Engineer" and "Engineer's email" are those of whoever has it. A baseline shows who had it at signing.
+- A hand-over's entry in the history names the safeguard and both engineers, with their addresses.
 - Escape asks before it closes a form in which anything has been entered. Cancel doesn't ask.
 - A withdrawn safeguard counts in neither ranking.
 - Retiring a failure takes a reason. It then leaves the rankings and the totals. It stays in the register and the spreadsheet.
@@ -96,7 +104,8 @@ Each review is of one product, and has its own team. A person can have several d
 - Saving something without changing it leaves a request open. Confirming a rating after a rewording is a change.
 - Baselines are numbered B1, B2 and so on, in the order in which they were signed. Two can have the same name, or the same contents.
 - A baseline shows who asked and who signed, with addresses and times, and the settings, both rankings and every failure as they were. Its worksheet is that day's, with "Baseline" (as "B1 Design freeze"), "Signed by" (an address) and "Signed at" at the end of each row.
-- Comparing a baseline with today shows the settings that differ, and then, by number, each failure that's new or whose wording, proven score, promised score or standing differs. What was changed and then changed back doesn't differ. A retired failure keeps its scores there, as it does in the worksheet.
+- A baseline's screens say "Proven at signing" and "Over the limit of 9 at signing", where the others say "today".
+- Comparing a baseline with today shows the settings that differ, and then, by number, each failure that's new or whose wording, proven score, promised score or standing differs. What was changed and then changed back doesn't differ. A retired failure keeps its scores there, as it does in the worksheet. An empty comparison says "No setting, failure wording, score or standing differs from B1. Safeguards aren't compared."
 - When someone leaves the team or loses a duty, their ratings, safeguards and test results still count.
 - One person may hold any mix of duties, even those that lower a score with no test.
 - Only another lead can relieve a lead. An admin can't appoint one, so a review's only lead is urged to name a second. A lead whose account is disabled doesn't count as that second one.

@@ -2,7 +2,8 @@ import calls { Edit }
 import test_tabs { BrowserTab, css }
 import server/scenarios
 import ../share/codes { SafeguardId }
-import ./crew { ready_crew }
+import ../share/details { FailureDetails, ReviewDetails, SafeguardDetails }
+import ./crew { clamp, ready_crew }
 import ./failures
 import ./main { play }
 
@@ -12,19 +13,23 @@ pub fn differing_rows(tab: BrowserTab) -> List<Text> {
   tab.texts(css(".differences td")).chunks(4).map(row => row.join(" | "))
 }
 
+pub fn no_difference(code: Str) -> Text {
+  "No setting, failure wording, score or standing differs from {code}. Safeguards aren't compared."
+}
+
 test "a comparison has the settings and the failures that differ, and no others" with test_tabs {
   play(() => {
     crew = ready_crew()
     _ = crew.freeze()
     tab = crew.open(crew.rosa, "/baselines/1")
     tab.click("Compare with today")
-    expect tab.is_visible("Nothing differs from B1.")
+    expect tab.is_visible(no_difference("B1"))
 
     crew.set_limit(15)
     crew.lena.send(crew.retiring(3, "Designed out"))
     _ = crew.list("Glare")
     tab.reload()
-    expect not tab.is_visible("Nothing differs from B1.")
+    expect not tab.is_visible(no_difference("B1"))
     expect tab.texts(css(".settings dt")) == ["Highest acceptable score"]
     expect tab.texts(css(".settings dd")) == ["9 → 15"]
     expect differing_rows(tab) == [
@@ -44,7 +49,7 @@ test "one score or one part of the wording is enough to differ, but not a change
     for title in ["Drip", "Leak"] { crew.reword(2, title) }
     for likelihood in [1, 2] { crew.rate(crew.rosa, 3, 2, likelihood) }
     tab = crew.open(crew.rosa, "/baselines/1/changes")
-    expect tab.is_visible("Nothing differs from B1.")
+    expect tab.is_visible(no_difference("B1"))
 
     _ = crew.propose(1, 1)
     harmful = FailureDetails { title: "Leak", harm: "Underdose" }
@@ -70,9 +75,22 @@ test "each baseline is compared by itself, and a change of settings alone is a d
     crew.change_settings(ReviewDetails { product: "Pump 2", scope: "At home" })
     crew.ask("Pilot build")
     _ = quinn.send(crew.signing())
-    expect crew.open(quinn, "/baselines/2/changes").is_visible("Nothing differs from B2.")
+    expect crew.open(quinn, "/baselines/2/changes").is_visible(no_difference("B2"))
     tab = crew.open(quinn, "/baselines/1/changes")
     expect tab.texts(css(".settings dd")) == ["Infusion pump → Pump 2", "(blank) → At home"]
     expect tab.count(css(".empty")) == 0 and differing_rows(tab).is_empty()
+  })
+}
+
+test "an approver is told that a redesigned safeguard wouldn't show as a difference"
+    with test_tabs {
+  play(() => {
+    (crew, id) = (ready_crew(), SafeguardId { failure: 1, number: 1 })
+    quinn = crew.freeze()
+    crew.revise(id, SafeguardDetails { ..clamp(3), title: "Steel clamp" })
+    crew.verify(id, :passed)
+    crew.accept(1)
+    crew.ask("Pilot build")
+    expect crew.open(quinn, "/baselines").texts(css(".differences p")) == [no_difference("B1")]
   })
 }

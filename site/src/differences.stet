@@ -22,7 +22,9 @@ pub view Differences(review_id: Text, comparison: Comparison) {
 
   <div class="stack differences">
     if @settings.is_empty() and comparison.differences.is_empty() {
-      <p class="empty">"Nothing differs from {baseline_code(comparison.baseline.number)}."</p>
+      <p class="empty">
+        "No setting, failure wording, score or standing differs from {baseline_code(comparison.baseline.number)}. Safeguards aren't compared."
+      </p>
     }
     if not @settings.is_empty() {
       <div class="card settings"><Changes changes={@settings}/></div>

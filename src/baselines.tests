@@ -166,3 +166,24 @@ test "one rating of the current wording is enough, and the baseline marks the ot
     expect column_of(sheet_of(crew, 1), "Ratings for earlier wording") == ["0", "1", "0"]
   })
 }
+
+test "a baseline's screens say “at signing”, and the others “today”" with test_tabs {
+  play(() => {
+    crew = ready_crew()
+    _ = crew.freeze()
+    for (start, time) in [("/baselines/1", "at signing"), ("", "today")] {
+      tab = crew.open(crew.rosa, start)
+      expect tab.texts(css(".stats dt"))[0] == "Over the limit of 9 {time}"
+      expect tab.texts(css(".ladders h2")) == ["Proven {time}", "If every promise holds"]
+      expect tab.attribute(css("ol.basis-proven"), "aria-label") == "Proven {time}"
+      tab.click(css("ol.basis-proven li:first-child a"))
+      expect tab.texts(css(".workings h2"))
+        == ["Panel's rating", "Proven {time}", "If every promise holds"]
+    }
+
+    for screen in ["/baselines/1", "/baselines/1/failures/1"] {
+      shown = crew.open(crew.rosa, screen).screen()
+      expect not shown.replace("Compare with today", "").contains("today")
+    }
+  })
+}

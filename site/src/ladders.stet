@@ -44,13 +44,15 @@ view Ladder(
   limit: Int,
   edit traced: Int?,
 ) {
+  live heading = basis.heading(is_signed: baseline is not none)
+
   <hgroup class="basis-{basis.name}">
-    <h2>{basis.label}</h2>
+    <h2>{@heading}</h2>
     <p>
       if basis is :proven { "Counts only verified safeguards" } else { "Counts untested ones too" }
     </p>
   </hgroup>
-  <ol class="basis-{basis.name}" aria-label={basis.label}>
+  <ol class="basis-{basis.name}" aria-label={@heading}>
     for failure in failures {
       risk = failure.risk
       <li>

@@ -40,13 +40,13 @@ view RankingsScreen(review_id: Text) at "/reviews/{review_id}" in ReviewLayout {
   }
 }
 
-pub view Totals(standings: Standings, limit: Int) {
+pub view Totals(standings: Standings, limit: Int, is_signed: Bool = false) {
   live over_today = standings.scored.count(failure => failure.risk.is_over(limit, :proven))
   live over_anyway = standings.scored.count(failure => failure.risk.is_over(limit, :promised))
 
   <dl class="stats">
     <div>
-      <dt>"Over the limit of {limit} today"</dt>
+      <dt>"Over the limit of {limit} " if is_signed { "at signing" } else { "today" }</dt>
       <dd class.danger={@over_today > 0}>"{@over_today}"</dd>
       <dd>"{standings.scored.count(failure => failure.is_accepted)} accepted"</dd>
     </div>

@@ -28,7 +28,7 @@ view SignedReviewScreen(
   <header>
     <hgroup>
       <h1>{title_of(@baseline)}</h1>
-      <p>"The review as it was signed. Here, “today” means that day."</p>
+      <p>"The review as it was signed."</p>
     </hgroup>
     <a class="button ghost" href="/worksheets/{review_id}/{number}" download>
       <Icon name={icons.download}/>"Download worksheet"
@@ -52,7 +52,7 @@ view SignedReviewScreen(
       <div class="scope"><dt>"Scope"</dt><dd class="typed">{@settings.scope}</dd></div>
     }
   </dl>
-  <Totals standings={@signed.standings} limit={@settings.limit}/>
+  <Totals standings={@signed.standings} limit={@settings.limit} is_signed={true}/>
   <Ladders
     review_id={review_id}
     failures={@signed.standings.scored}
@@ -87,7 +87,7 @@ view SignedFailureScreen(
       <a href="/reviews/{review_id}/failures/{failure}">"See it as it is now"</a>
     </p>
   </div>
-  <FailureBody review_id={review_id} dossier={@signed.dossier} limit={@signed.limit}/>
+  <FailureBody review_id={review_id} dossier={@signed.dossier} limit={@signed.limit} is_signed={true}/>
 }
 
 view ComparisonScreen(

@@ -3,13 +3,13 @@ import ../../share/scales { Scale }
 import ../../share/scoring { Basis, Risk }
 import ./badges { Score }
 
-pub view Workings(risk: Risk, limit: Int) {
+pub view Workings(risk: Risk, limit: Int, is_signed: Bool) {
   <ol class="workings">
     for basis in Basis.all {
       <li class="card basis-{basis.name}">
         <Score risk={risk} basis={basis} limit={limit}/>
         <div>
-          <h2>{basis.label}</h2>
+          <h2>{basis.heading(is_signed)}</h2>
           <p class="formula">
             "{Scale.seriousness.named(risk.seriousness)} × {Scale.likelihood.named(risk.likelihood(basis))}"
           </p>

@@ -38,12 +38,15 @@ pub data TestResult {
 }
 
 // `revision` goes up with every change, so a screen that's out of date can always be told.
+// `author_id` is whoever proposed it, and `editor_ids` has everyone else who has ever edited it.
 pub data Safeguard {
   details: SafeguardDetails,
   author_id: Text,
   revision: Int = 1,
   is_withdrawn: Bool = false,
   last_test: TestResult? = none,
+  handed_to: Text? = none,
+  editor_ids: List<Text> = [],
 }
 
 // A pass vouches only for the words that its verifier read, so a rewording leaves it waiting for
@@ -129,6 +132,7 @@ pub type EventKind =
   | asked
   | declined
   | signed
+  | handed_over
 
 // Something that was done, in the words of that day, so that later edits don't alter it. `summary`
 // follows a person's name, as in "started the review".

@@ -6,7 +6,7 @@ import ../share/duties { Duties }
 import ../share/scoring { Opinion, Promise }
 import ./state { State }
 import ./on_file
-import ./rows { Acceptance, EventKind, Failure, Review, Seat, SignOffRequest, Signature }
+import ./rows { Acceptance, EventKind, Failure, Review, Safeguard, Seat, SignOffRequest, Signature }
 
 fn duties_of(db: State, review_id: Str, user_id: Str) -> Duties {
   db.seats.get((review_id, user_id))?.duties else Duties {}
@@ -165,25 +165,60 @@ pub fn ratings_are_of_current_words(before: State, after: State) -> Bool {
 
 // ## Safeguards
 
-pub fn safeguards_are_their_authors(before: State, after: State, user_id: Str) -> Bool {
+fn engineer_of(safeguard: Safeguard) -> Text { safeguard.handed_to else safeguard.author_id }
+
+fn is_writer(safeguard: Safeguard, user_id: Text) -> Bool {
+  safeguard.author_id == user_id or safeguard.editor_ids.has(user_id)
+}
+
+pub fn safeguards_are_their_engineers(before: State, after: State, user_id: Str) -> Bool {
   after.safeguards.all_changes(before.safeguards, (key, old_row, new_row) => {
     duties = duties_of(before, key.0, user_id)
     now = inside(new_row else return false)
-    is_own = now.author_id == user_id and duties.engineer
-    was = inside(old_row else return is_own)
+    is_proposal = now.author_id == user_id and now.handed_to is none and now.editor_ids.is_empty()
+    was = inside(old_row else return is_proposal and duties.engineer)
+    is_own = engineer_of(was) == user_id and duties.engineer
     now.author_id == was.author_id
       and (now.details == was.details or is_own)
       and (now.is_withdrawn == was.is_withdrawn or (now.is_withdrawn and (is_own or duties.lead)))
   })
 }
 
-pub fn only_others_verify(before: State, after: State, user_id: Str) -> Bool {
+pub fn only_leads_hand_over(before: State, after: State, accounts: Members, user_id: Str) -> Bool {
+  after.safeguards.all_changes(before.safeguards, (key, old_row, new_row) => {
+    (some(old_stored), some(new_stored)) = (old_row, new_row) else return true
+    (was, now) = (inside(old_stored), inside(new_stored))
+    if now.handed_to == was.handed_to { return true }
+    successor_id = engineer_of(now)
+    duties_of(before, key.0, user_id).lead
+      and successor_id != engineer_of(was)
+      and duties_of(before, key.0, successor_id).engineer
+      and accounts.get(successor_id)?.disabled != true
+      and now == Safeguard { ..was, handed_to: now.handed_to, revision: now.revision }
+  })
+}
+
+// So whoever wrote any of a safeguard's words is still known once it has been handed on.
+pub fn editors_are_remembered(before: State, after: State, user_id: Text) -> Bool {
+  after.safeguards.all_changes(before.safeguards, (_, old_row, new_row) => {
+    (some(old_stored), some(new_stored)) = (old_row, new_row) else return true
+    (was, now) = (inside(old_stored), inside(new_stored))
+    if now.details == was.details or is_writer(was, user_id) {
+      now.editor_ids == was.editor_ids
+    } else {
+      now.editor_ids == was.editor_ids + [user_id]
+    }
+  })
+}
+
+pub fn only_others_verify(before: State, after: State, user_id: Text) -> Bool {
   after.safeguards.all_changes(before.safeguards, (key, old_row, new_row) => {
     now = inside(new_row else return true)
     recorded = now.last_test else return true
     if old_row is some(was) and inside(was).last_test == recorded { return true }
     recorded.verifier_id == user_id
-      and now.author_id != user_id
+      and engineer_of(now) != user_id
+      and not is_writer(now, user_id)
       and duties_of(before, key.0, user_id).verifier
   })
 }
@@ -503,6 +538,7 @@ pub fn entries_fit_safeguards(before: State, after: State) -> Bool {
     outcome: EventKind = if now.last_test?.outcome == :passed { :passed } else { :failed }
     (now.details == was.details or adds_entry(before, after, about, :revised))
       and (now.is_withdrawn == was.is_withdrawn or adds_entry(before, after, about, :withdrawn))
+      and (now.handed_to == was.handed_to or adds_entry(before, after, about, :handed_over))
       and (not is_tested or adds_entry(before, after, about, outcome))
   })
 }

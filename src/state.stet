@@ -162,10 +162,22 @@ pub State is saved_state.Stored {
     proved require kept_ratings
 
     kept_safeguards = tx.keeps_rule(
-      "a safeguard is its author's work, and is never deleted",
-      rules.safeguards_are_their_authors(before, after, user_id),
+      "a safeguard is its engineer's work, keeps its author, and is never deleted",
+      rules.safeguards_are_their_engineers(before, after, user_id),
     )
     proved require kept_safeguards
+
+    kept_hand_overs = tx.keeps_rule(
+      "only a lead hands a safeguard over, as it is, to another engineer whose account works",
+      rules.only_leads_hand_over(before, after, tx.members, user_id),
+    )
+    proved require kept_hand_overs
+
+    kept_editors = tx.keeps_rule(
+      "a safeguard remembers everyone who has edited it",
+      rules.editors_are_remembered(before, after, user_id),
+    )
+    proved require kept_editors
 
     kept_promises = tx.keeps_rule(
       "a safeguard promises less than the panel expects",
@@ -174,7 +186,7 @@ pub State is saved_state.Stored {
     proved require kept_promises
 
     kept_independence = tx.keeps_rule(
-      "a test is recorded only by a verifier who isn't the safeguard's author",
+      "a test is recorded only by a verifier who neither has the safeguard nor wrote any of it",
       rules.only_others_verify(before, after, user_id),
     )
     proved require kept_independence

@@ -237,8 +237,8 @@ fn broken_by_saving(user_id: Str, number: Int, safeguard: Safeguard, revision: I
   }))
 }
 
-test "a safeguard is its author's work, and is never deleted" {
-  rule = "a safeguard is its author's work, and is never deleted"
+test "a safeguard is its engineer's work, keeps its author, and is never deleted" {
+  rule = "a safeguard is its engineer's work, keeps its author, and is never deleted"
   withdrawn = Safeguard { ..seal("al", 2), is_withdrawn: true }
   expect broken_by_saving("emil", 9, seal("emil", 1)) is none
   expect broken_by_saving("lena", 1, withdrawn) is none
@@ -247,6 +247,83 @@ test "a safeguard is its author's work, and is never deleted" {
   expect broken_by_saving("emil", each(1, 9), seal("al", 1)) == rule
   expect broken_by_saving(each("al", "emil"), 1, seal("emil", 2)) == rule
   expect broken_on_record("al", db => db.safeguards.remove(("pump", 1, 1))) == rule
+}
+
+// Al proposed this, and Emil has it.
+fn handed_seal(likelihood: Int = 2, editor_ids: List<Text> = []) -> Safeguard {
+  Safeguard { ..seal("al", likelihood), handed_to: "emil", editor_ids }
+}
+
+fn broken_by_replacing(user_id: Str, was: Safeguard, now: Safeguard) -> Text? {
+  var before = sample()
+  put_safeguard(edit before, 1, was)
+  seat(edit before, "al", Duties { ..every_duty, lead: false })
+  broken_on_record(user_id, before, db => put_safeguard(edit db, 1, Safeguard {
+    ..now,
+    revision: 2,
+  }))
+}
+
+test "once a safeguard is handed over, its author can't edit or withdraw it" {
+  rule = "a safeguard is its engineer's work, keeps its author, and is never deleted"
+  changed = each(handed_seal(1, ["emil"]), Safeguard { ..handed_seal(), is_withdrawn: true })
+  expect broken_by_replacing("emil", handed_seal(), changed) is none
+  expect broken_by_replacing("al", handed_seal(), changed) == rule
+  expect broken_by_replacing("lena", handed_seal(), seal("emil", 2)) == rule
+  expect broken_by_saving("al", 9, handed_seal()) == rule
+  expect broken_by_saving("al", 9, Safeguard { ..seal("al", 2), editor_ids: ["vera"] }) == rule
+}
+
+const hand_over_rule =
+  "only a lead hands a safeguard over, as it is, to another engineer whose account works"
+
+test "only a lead hands a safeguard over, as it is, to another engineer" {
+  expect broken_by_saving("lena", 1, handed_seal()) is none
+  for user_id in ["emil", "vera"] {
+    expect broken_by_saving(user_id, 1, handed_seal()) == hand_over_rule
+  }
+
+  expect broken_by_replacing("emil", handed_seal(), seal("al", 2)) == hand_over_rule
+  for successor_id in ["al", "rosa", "mal"] {
+    handed = Safeguard { ..seal("al", 2), handed_to: successor_id }
+    expect broken_by_saving("lena", 1, handed) == hand_over_rule
+  }
+
+  expect broken_by_saving("al", 1, handed_seal(1)) == hand_over_rule
+  expect broken_by_saving("lena", 2, passed_by("vera", handed_seal())) is none
+  expect broken_by_saving("lena", 2, handed_seal()) == hand_over_rule
+}
+
+test "a safeguard isn't handed to an engineer whose account is disabled" {
+  is_disabled = each(false, true)
+  var before = sample(), tx = saved_state.fake_tx("lena", Moment.epoch(), Role.admin.rank())
+  max = members.add_account(edit tx, "max", members.no_password(), database) catch _ {
+    panic("taken")
+  }
+
+  seat(edit before, max.id, Duties { engineer: true })
+  if is_disabled {
+    members.disable(edit tx, max.id, members.allowed_by_app(), database) catch _ {
+      panic("missing")
+    }
+  }
+
+  var after = copy before
+  put_safeguard(edit after, 1, Safeguard { ..seal("al", 2), handed_to: max.id, revision: 2 })
+  write_event(edit after, "pump", "lena", :handed_over, 1)
+  saved_state.run_rules(before, after, edit tx)
+  broken = tx.broken_rule.map(rule => "{rule.text()}")
+  if is_disabled { expect broken == hand_over_rule } else { expect broken is none }
+}
+
+test "a safeguard remembers everyone who has edited it" {
+  rule = "a safeguard remembers everyone who has edited it"
+  edited = handed_seal(2, ["max"])
+  expect broken_by_replacing("emil", edited, handed_seal(1, ["max", "emil"])) is none
+  expect broken_by_replacing("emil", edited, handed_seal(1, ["max"])) == rule
+  expect broken_by_replacing("emil", edited, handed_seal(1, ["emil"])) == rule
+  expect broken_by_replacing("lena", edited, handed_seal(2)) == rule
+  expect broken_by_replacing("lena", edited, handed_seal(2, ["max", "vera"])) == rule
 }
 
 test "a safeguard promises less than the panel expects" {
@@ -268,12 +345,23 @@ test "a promise has to be below the middle of a panel, or its higher middle" {
   }
 }
 
-test "a test is recorded only by a verifier who isn't the safeguard's author" {
-  rule = "a test is recorded only by a verifier who isn't the safeguard's author"
+test "a test is recorded only by a verifier who neither has the safeguard nor wrote any of it" {
+  rule = "a test is recorded only by a verifier who neither has the safeguard nor wrote any of it"
   expect broken_by_saving("vera", 1, passed_by("vera", seal("al", 2))) is none
   expect broken_by_saving("al", each(1, 2, 9), passed_by("al", seal("al", 2))) == rule
   expect broken_by_saving("al", each(1, 9), passed_by("vera", seal("al", 2))) == rule
   expect broken_by_saving(each("vera", "lena"), 1, passed_by("lena", seal("al", 2))) == rule
+}
+
+test "a hand-over doesn't let a safeguard's author, editors or new engineer verify it" {
+  rule = "a test is recorded only by a verifier who neither has the safeguard nor wrote any of it"
+  expect broken_by_replacing("vera", handed_seal(), passed_by("vera", handed_seal())) is none
+  (user_id, saved) = each(
+    ("al", handed_seal()),
+    ("vera", handed_seal(2, ["vera"])),
+    ("vera", Safeguard { ..seal("al", 2), handed_to: "vera" }),
+  )
+  expect broken_by_replacing(user_id, saved, passed_by(user_id, saved)) == rule
 }
 
 test "editing a safeguard cancels its verification" {
@@ -469,6 +557,7 @@ test "the history says what was done to which failure's safeguard" {
     ("al", EventKind.proposed, 9, seal("al", 1)),
     ("al", EventKind.revised, 2, seal("al", 1)),
     ("al", EventKind.withdrawn, 1, Safeguard { ..seal("al", 2), is_withdrawn: true }),
+    ("lena", EventKind.handed_over, 1, handed_seal()),
     ("vera", EventKind.passed, 1, passed_by("vera", seal("al", 2))),
     ("vera", EventKind.failed, 2, Safeguard { ..seal("al", 2), last_test: failed_test }),
   )

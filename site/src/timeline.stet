@@ -39,6 +39,7 @@ view KindIcon(kind: EventKind) {
     :restored => <Icon name={icons.archive_restore}/>
     :rated => <Icon name={icons.gauge}/>
     :proposed => <Icon name={icons.shield}/>
+    :handed_over => <Icon name={icons.arrow_right_left}/>
     :withdrawn => <Icon name={icons.shield_off}/>
     :passed => <Icon name={icons.shield_check}/>
     :failed => <Icon name={icons.shield_x}/>

@@ -192,7 +192,7 @@ pub fn own_rating(db: State, member: Member, number: Int) -> Rating? {
 
 // ## Safeguards
 
-pub type SafeguardAction = revise | withdraw | verify
+pub type SafeguardAction = revise | withdraw | verify | hand_over
 
 pub fn safeguards(db: State, member: Member, number: Int) -> List<(SafeguardId, Safeguard)> {
   spec saved = on_file.safeguard_rows(db, member.review_id(), number)
@@ -248,34 +248,62 @@ pub fn Member.safeguard_refusal(
   saved: Safeguard,
   action: SafeguardAction,
 ) -> Str? {
+  spec is_holder = (saved.handed_to else saved.author_id) == @id
   claim if action is :verify {
     (result is none)
       == (@duties.verifier
+        and not is_holder
         and saved.author_id != @id
+        and not saved.editor_ids.has(@id)
         and not saved.is_withdrawn
         and against.retired_for is none)
   }
 
   claim if action is :revise | :withdraw {
     (result is none)
-      == (((saved.author_id == @id and @duties.engineer) or (action is :withdraw and @duties.lead))
+      == (((is_holder and @duties.engineer) or (action is :withdraw and @duties.lead))
         and not saved.is_withdrawn
         and against.retired_for is none)
   }
 
+  claim if action is :hand_over {
+    (result is none) == (@duties.lead and not saved.is_withdrawn and against.retired_for is none)
+  }
+
   if against.retired_for is not none { return retired_refusal }
   if saved.is_withdrawn { return "This safeguard has been withdrawn." }
-  is_author = saved.author_id == @id
+  is_own = saved.engineer_id() == @id
   match action {
-    :verify if is_author => "You can't verify your own safeguard. Someone else has to test it."
+    :verify if is_own => "You can't verify your own safeguard. Someone else has to test it."
+    :verify if saved.is_written_by(@id) =>
+      "You can't verify a safeguard that you proposed or edited. Someone else has to test it."
     :verify if @duties.verifier => none
     :verify => "Only a verifier can record a test."
-    :revise | :withdraw if is_author and @duties.engineer => none
-    :withdraw if @duties.lead => none
-    :revise | :withdraw if is_author => "You're no longer an engineer on this review."
-    :revise => "Only the engineer who proposed a safeguard can edit it."
-    :withdraw => "Only a lead, or the engineer who proposed a safeguard, can withdraw it."
+    :revise | :withdraw if is_own and @duties.engineer => none
+    :withdraw | :hand_over if @duties.lead => none
+    :revise | :withdraw if is_own => "You're no longer an engineer on this review."
+    :revise => "Only the engineer who has a safeguard now can edit it."
+    :withdraw => "Only a lead, or the engineer who has a safeguard now, can withdraw it."
+    :hand_over => "Only a lead can hand a safeguard over."
   }
+}
+
+// Fails unless the safeguard may be handed to this person.
+pub fn check_successor(
+  db: State,
+  accounts: Members,
+  member: Member,
+  saved: Safeguard,
+  person_id: Text,
+) {
+  seat = db.seats.get((member.review_id(), person_id))
+    else fail calls.invalid("They aren't on this review's team.")
+  if person_id == saved.engineer_id() { fail calls.invalid("They already have this safeguard.") }
+  if not seat.duties.engineer {
+    fail calls.invalid("They aren't an engineer on this review.")
+  }
+
+  if account.is_disabled(accounts, person_id) { fail calls.invalid("Their account is disabled.") }
 }
 
 // ## Acceptances

@@ -140,6 +140,9 @@ fn try_edits(outsider: TestClient, review_id: Str) {
     Server.safeguards.revise(review_id, safeguard, as_proposed(), Edit.of(clamp(2), clamp(1)))
   )
 
+  _ = outsider.post_call(
+    Server.safeguards.hand_over(review_id, safeguard, as_proposed(), "a-guess")
+  )
   grounds = Seen.of(Grounds { change_count: 3, limit_revision: 1 })
   _ = outsider.post_call(Server.acceptances.accept(review_id, 1, grounds, "Worth it"))
   _ = outsider.post_call(Server.acceptances.revoke(review_id, 1, Seen.of("a-guess")))
@@ -223,6 +226,14 @@ fn work_on_failure(lead: TestClient, colleague: TestClient, id: Str, name: Str) 
   colleague.send(Server.verification.record(id, safeguard, as_proposed(), :passed, "{name} report"))
   spare = lead.send(Server.safeguards.propose(id, number, seal))
   lead.send(Server.safeguards.withdraw(id, spare, as_proposed()))
+  hand_over(lead, id, lead.send(Server.safeguards.propose(id, number, seal)))
+}
+
+// Gives a safeguard that has just been proposed to another engineer.
+fn hand_over(lead: TestClient, id: Str, safeguard: SafeguardId) {
+  team = lead.send(Server.team.roster(id)).team
+  successor = team.first_where(it => it.duties.engineer and not it.is_me) else never
+  lead.send(Server.safeguards.hand_over(id, safeguard, as_proposed(), successor.id))
 }
 
 // The review's one failure has a proven score of 10.

@@ -144,6 +144,11 @@ pub fn Crew.revise(self, id: SafeguardId, details: SafeguardDetails) {
   )
 }
 
+// The call that would hand the safeguard, as it is now, to a teammate.
+pub fn Crew.handing(self, id: SafeguardId, name: Str) -> ExportCall<()> {
+  Server.safeguards.hand_over(@id, id, @seen(id), @teammate(name).id)
+}
+
 pub fn Crew.safeguard(self, id: SafeguardId) -> ShownSafeguard {
   @dossier(@lena, id.failure).safeguards[id.number - 1]
 }

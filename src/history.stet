@@ -84,6 +84,12 @@ fn shown(
   }
 }
 
+// Names a person in an entry's words.
+pub fn mention(db: State, accounts: Members, person_id: Str) -> Text {
+  person = account.identify(db, accounts, person_id)
+  "{person.name} ({person.email})"
+}
+
 // Writes a line for each field that isn't blank, given its label and its text.
 pub fn describe(fields: [(Text, Text)]) -> Text {
   fields

@@ -156,7 +156,7 @@ fn shown_safeguards(
 ) -> List<ShownSafeguard> {
   access.safeguards(db, member, number).map(((id, saved)) => ShownSafeguard {
     ..ShownSafeguard(id, saved, failure, person_id => account.identify(db, accounts, person_id)),
-    is_mine: saved.author_id == member.id,
+    is_mine: saved.engineer_id() == member.id,
     allowed: SafeguardAction.all.filter(it => member.safeguard_refusal(failure, saved, it) is none),
   })
 }

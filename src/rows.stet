@@ -49,6 +49,13 @@ pub data Safeguard {
   editor_ids: List<Text> = [],
 }
 
+// Whoever has the safeguard now.
+pub fn Safeguard.engineer_id(self) -> Text { @handed_to else @author_id }
+
+pub fn Safeguard.is_written_by(self, person_id: Text) -> Bool {
+  @author_id == person_id or @editor_ids.has(person_id)
+}
+
 // A pass vouches only for the words that its verifier read, so a rewording leaves it waiting for
 // another. A failed test stands, or a rewording would bring its promise back.
 pub fn Safeguard.status(self, against: Failure) -> Status {

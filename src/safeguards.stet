@@ -1,4 +1,4 @@
-// Proposing, editing and withdrawing the safeguards against a failure.
+// Proposing, editing, withdrawing and handing over the safeguards against a failure.
 import calls { Edit, Seen }
 import server/backend { Tx, User }
 import server/private_rows { Private }
@@ -8,7 +8,7 @@ import ../share/scales { Level, Scale }
 import ../share/scoring
 import ./access { Member }
 import ./changes
-import ./history
+import ./history { mention }
 import ./on_file
 import ./risks
 import ./rows { Event, EventKind, Failure, Safeguard }
@@ -39,7 +39,7 @@ export mutation propose(
   id
 }
 
-// `seen` keeps an edit from cancelling a test result that its author hasn't read.
+// `seen` keeps an edit from cancelling a test result that its engineer hasn't read.
 export mutation revise(
   user: User,
   edit db: State,
@@ -58,7 +58,8 @@ export mutation revise(
     check_is_lower(db, member, safeguard.failure, against, details.likelihood)
   }
 
-  revised = Safeguard { ..saved, details, last_test: none, revision: saved.revision + 1 }
+  var revised = Safeguard { ..saved, details, last_test: none, revision: saved.revision + 1 }
+  if not saved.is_written_by(user.id) { revised.editor_ids.push(user.id) }
   effect = if saved.last_test is none { "" } else { ", which cancelled its test result" }
   summary = "edited {safeguard.code()}{effect}"
   db.safeguards.put(safeguard.key(review_id), Private(review_id, revised))
@@ -83,7 +84,8 @@ export mutation withdraw(
       and on_file.safeguard(db, review_id, safeguard)
         == Safeguard { ..was, is_withdrawn: true, revision: was.revision + 1 }
       and db.seats.row((review_id, user.id)) is some(seat)
-      and (seat.duties.lead or (seat.duties.engineer and was.author_id == user.id))
+      and (seat.duties.lead
+        or (seat.duties.engineer and (was.handed_to else was.author_id) == user.id))
   }
 
   member = access.enter(db, user, review_id)
@@ -92,6 +94,27 @@ export mutation withdraw(
   summary = "withdrew {safeguard.code()}"
   db.safeguards.put(safeguard.key(review_id), Private(review_id, withdrawn))
   changes.record(edit db, edit tx, member, event(:withdrawn, safeguard, summary, ""))
+}
+
+// The accounts are read in this change, so it can't slip past one that has just been disabled.
+export mutation hand_over(
+  user: User,
+  edit db: State,
+  edit tx: Tx,
+  review_id: Text,
+  safeguard: SafeguardId,
+  seen: Seen<Revisions>,
+  engineer_id: Text,
+) {
+  member = access.enter(db, user, review_id)
+  saved = access.safeguard_for(db, member, safeguard, seen, :hand_over)
+  access.check_successor(db, tx.members, member, saved, engineer_id)
+  handed = Safeguard { ..saved, handed_to: engineer_id, revision: saved.revision + 1 }
+  (giver, taker) =
+    (mention(db, tx.members, saved.engineer_id()), mention(db, tx.members, engineer_id))
+  summary = "handed {safeguard.code()} over from {giver} to {taker}"
+  db.safeguards.put(safeguard.key(review_id), Private(review_id, handed))
+  changes.record(edit db, edit tx, member, event(:handed_over, safeguard, summary, ""))
 }
 
 fn check_is_lower(db: State, member: Member, failure: Int, against: Failure, promised: Level) {

@@ -8,7 +8,7 @@ import server/private_rows { Private }
 import ../share/duties { Duties }
 import ./access
 import ./account { Identity }
-import ./history
+import ./history { mention }
 import ./on_file
 import ./rows { Event, JoinRequest, Seat }
 import ./state { State, database }
@@ -175,11 +175,6 @@ export mutation take_over(user: User, edit db: State, edit tx: Tx, review_id: Te
   event =
     team_event("took over as lead, since every lead's account was disabled", duties.describe())
   history.record(edit db, edit tx, review_id, event)
-}
-
-fn mention(db: State, accounts: Members, person_id: Str) -> Text {
-  person = account.identify(db, accounts, person_id)
-  "{person.name} ({person.email})"
 }
 
 fn team_event(summary: Str, detail: Str) -> Event { Event { kind: :team, summary, detail } }

@@ -31,6 +31,8 @@ export mutation record(
       and now == Safeguard { ..was, last_test: now.last_test, revision: now.revision }
       and now.revision > was.revision
       and was.author_id != user.id
+      and was.handed_to != user.id
+      and not was.editor_ids.has(user.id)
       and db.seats.row((review_id, user.id))?.duties.verifier == true
       and now.last_test is some(recorded)
       and (recorded.outcome, recorded.evidence) == (outcome, evidence)

@@ -1,0 +1,227 @@
+// Handing a safeguard over to another engineer.
+import calls { Edit, ExportCall }
+import sim
+import tasks
+import test_tabs { css }
+import server/scenarios { TestClient }
+import ../share/codes { SafeguardId }
+import ../share/details { ReviewDetails, SafeguardDetails }
+import ../share/duties { Duties }
+import ./account { joined, signed_in }
+import ./agenda
+import ./crew { Crew, clamp, recruit }
+import ./history
+import ./main { play }
+import ./reviews
+import ./safeguards
+import ./team
+
+with scenarios
+
+const id = SafeguardId { failure: 1, number: 1 }
+const engineer = Duties { engineer: true }
+const engineer_and_verifier = Duties { engineer: true, verifier: true }
+
+data Cast { crew: Crew, ann: TestClient, eve: TestClient, max: TestClient }
+
+// Ann leads, Raj reviews, Vera verifies, and Eve and Max are engineers. The limit is 9, F1 is rated
+// 5 × 4, and Eve has proposed S1.1, which promises 2.
+fn cast() -> Cast {
+  ann = joined("Ann")
+  review_id = ann.send(Server.reviews.start(ReviewDetails { product: "Infusion pump" }))
+  raj = recruit(ann, review_id, "Raj", Duties { reviewer: true })
+  eve = recruit(ann, review_id, "Eve", engineer)
+  vera = recruit(ann, review_id, "Vera", Duties { verifier: true })
+  crew = Crew { id: review_id, lena: ann, rosa: raj, emil: eve, vera }
+  max = crew.add("Max", engineer)
+  _ = crew.propose(crew.list_rated("Free flow", 5, 4), 2)
+  Cast { crew, ann, eve, max }
+}
+
+// The calls that would edit and withdraw S1.1 as it is now.
+fn editing(crew: Crew, likelihood: Int) -> ExportCall<SafeguardDetails> {
+  change = Edit.of(crew.safeguard(id).details, clamp(likelihood))
+  Server.safeguards.revise(crew.id, id, crew.seen(id), change)
+}
+
+fn withdrawing(crew: Crew) -> ExportCall<()> {
+  Server.safeguards.withdraw(crew.id, id, crew.seen(id))
+}
+
+// F1's history, oldest first.
+fn entries(crew: Crew) -> List<Text> {
+  told = crew.lena.send(Server.history.of_failure(crew.id, 1)).reversed()
+  told.map(it => "{it.author.name} {it.event.summary}")
+}
+
+fn hand_overs(crew: Crew) -> List<Text> { entries(crew).filter(it => it.contains(" handed ")) }
+
+fn jobs_of(crew: Crew, person: TestClient) -> List<Text> {
+  person.send(Server.agenda.mine(crew.id)).jobs.map(job => "{job.need.name} {job.code}")
+}
+
+const eve_to_max = "Ann handed S1.1 over from Eve (eve@example.com) to Max (max@example.com)"
+const not_yours = "Only the engineer who has a safeguard now can edit it."
+
+test "a colleague takes up the failed safeguard of an engineer who has left" {
+  play(() => {
+    Cast { crew, ann, max, .. } = cast()
+    crew.verify(id, :failed)
+    ann.send(Server.team.remove(crew.id, crew.teammate("Eve").id))
+    expect max.send(editing(crew, 1)) fails e and e.message == not_yours
+    expect crew.scores(1) == [20, 20, 20] and jobs_of(crew, max) == ["propose F1"]
+
+    earlier = entries(crew)
+    ann.send(crew.handing(id, "Max"))
+    expect crew.summary(1).safeguards == [:failed] and crew.scores(1) == [20, 20, 20]
+    expect jobs_of(crew, max) == ["propose F1", "rework S1.1"]
+    expect entries(crew) == earlier + [eve_to_max]
+
+    _ = max.send(editing(crew, 1))
+    expect crew.scores(1) == [20, 20, 5]
+    crew.verify(id, :passed)
+    expect crew.scores(1) == [20, 5, 5]
+  })
+}
+
+test "a hand-over keeps the pass and the acceptance, and moves the right to edit" {
+  play(() => {
+    Cast { crew, ann, eve, max } = cast()
+    crew.verify(id, :passed)
+    crew.accept(1)
+    was = crew.safeguard(id)
+    ann.send(crew.handing(id, "Max"))
+    now = crew.safeguard(id)
+    expect (now.details, now.status, now.last_test) == (was.details, :verified, was.last_test)
+    expect crew.standing(1) == "Accepted" and crew.scores(1) == [20, 10, 10]
+
+    expect eve.send(editing(crew, 1)) fails e and e.message == not_yours
+    expect eve.send(withdrawing(crew)) fails e and e.kind is :forbidden
+    _ = max.send(editing(crew, 1))
+    expect crew.standing(1) == "Over limit" and crew.scores(1) == [20, 20, 5]
+    max.send(withdrawing(crew))
+  })
+}
+
+test "a failed safeguard leaves its earlier engineer's to-do list, and a lead can take it" {
+  play(() => {
+    Cast { crew, ann, eve, .. } = cast()
+    crew.verify(id, :failed)
+    expect jobs_of(crew, eve) == ["propose F1", "rework S1.1"]
+    crew.assign("Ann", Duties { lead: true, engineer: true })
+    ann.send(crew.handing(id, "Ann"))
+    expect jobs_of(crew, eve) == ["propose F1"]
+    expect jobs_of(crew, ann) == ["propose F1", "rework S1.1"]
+  })
+}
+
+test "each refusal says why, and saves nothing" {
+  play(() => {
+    Cast { crew, ann, eve, max } = cast()
+    (admin, saved, earlier) = (signed_in("admin"), crew.safeguard(id), entries(crew))
+    for person in [copy eve, copy max, copy crew.vera] {
+      expect person.send(crew.handing(id, "Max")) fails e
+        and e.message == "Only a lead can hand a safeguard over."
+    }
+
+    expect admin.send(crew.handing(id, "Max")) fails e and e.kind is :not_found
+    expect ann.send(crew.handing(id, "Eve")) fails e
+      and e.message == "They already have this safeguard."
+    for name in ["Raj", "Ann"] {
+      expect ann.send(crew.handing(id, name)) fails e
+        and e.message == "They aren't an engineer on this review."
+    }
+
+    joined("Nia").send(Server.team.ask_to_join(crew.id))
+    for stranger_id in [copy ann.send(Server.team.roster(crew.id)).applicants[0].id, "nobody"] {
+      expect ann.send(Server.safeguards.hand_over(crew.id, id, crew.seen(id), stranger_id)) fails e
+        and e.message == "They aren't on this review's team."
+    }
+
+    admin.send(crew.disabling("Max"))
+    expect ann.send(crew.handing(id, "Max")) fails e and e.message == "Their account is disabled."
+    admin.send(crew.disabling("Max", is_disabled: false))
+    expect (crew.safeguard(id), entries(crew)) == (saved, earlier)
+
+    ann.send(crew.retiring(1, "Designed out"))
+    expect ann.send(crew.handing(id, "Max")) fails e and e.message.contains("has been retired")
+    ann.send(crew.restoring(1))
+    eve.send(withdrawing(crew))
+    expect ann.send(crew.handing(id, "Max")) fails e and e.message.contains("has been withdrawn")
+    expect entries(crew) == earlier + ["Ann retired F1", "Ann restored F1", "Eve withdrew S1.1"]
+  })
+}
+
+test "a hand-over that has been undone still outdates what was seen before it" {
+  play(() => {
+    Cast { crew, ann, eve, .. } = cast()
+    (late_hand_over, late_edit) = (crew.handing(id, "Max"), editing(crew, 1))
+    for name in ["Max", "Eve"] { ann.send(crew.handing(id, name)) }
+    expect ann.post_call(late_hand_over).text_at("code") == "changed_elsewhere"
+    expect eve.post_call(late_edit).text_at("code") == "changed_elsewhere"
+  })
+}
+
+test "of two leads who hand it over at once, one succeeds" (_seed: sim.Seed) {
+  set_time_limit(2m)
+  play(() => {
+    simulate(only: [], () => {
+      Cast { crew, ann, .. } = cast()
+      (lee, _) = (crew.add("Lee", Duties { lead: true }), crew.add("Noor", engineer))
+      (leads, handings) = ([ann, lee], [crew.handing(id, "Max"), crew.handing(id, "Noor")])
+      replies = tasks.map_index(2, i => leads[i].post_call(handings[i]))
+      (winner, loser) = if replies[0].status() == 200 { (0, 1) } else { (1, 0) }
+      expect replies[winner].status() == 200
+        and replies[loser].text_at("code") == "changed_elsewhere"
+      eve_to_noor = "Lee handed S1.1 over from Eve (eve@example.com) to Noor (noor@example.com)"
+      expect hand_overs(crew) == [if winner == 0 { eve_to_max } else { eve_to_noor }]
+    })
+  })
+}
+
+test "nobody verifies a safeguard that they have, proposed or edited" {
+  play(() => {
+    Cast { crew, ann, eve, max } = cast()
+    for name in ["Eve", "Max"] { crew.assign(name, engineer_and_verifier) }
+    noor = crew.add("Noor", engineer_and_verifier)
+    ann.send(crew.handing(id, "Max"))
+    expect max.send(crew.result(id, :passed)) fails e and e.message.contains("your own safeguard")
+    _ = max.send(editing(crew, 1))
+    ann.send(crew.handing(id, "Noor"))
+    for writer in [eve, max] {
+      expect writer.send(crew.result(id, :passed)) fails e
+        and e.message.contains("that you proposed or edited")
+      expect jobs_of(crew, writer).is_empty()
+    }
+
+    // Saving it unchanged isn't an edit, so Noor has written none of it.
+    _ = noor.send(editing(crew, 1))
+    ann.send(crew.handing(id, "Eve"))
+    noor.send(crew.result(id, :passed))
+    expect crew.scores(1) == [20, 5, 5]
+  })
+}
+
+test "a pass stands when its verifier is given the safeguard, but they can't record another" {
+  play(() => {
+    Cast { crew, ann, .. } = cast()
+    crew.assign("Vera", engineer_and_verifier)
+    crew.verify(id, :passed)
+    ann.send(crew.handing(id, "Vera"))
+    expect crew.scores(1) == [20, 10, 10]
+    expect crew.verify(id, :passed) fails e and e.message.contains("your own safeguard")
+  })
+}
+
+test "a hand-over makes the open request for sign-off lapse" {
+  play(() => {
+    Cast { crew, ann, .. } = cast()
+    quinn = crew.add_approver()
+    crew.accept(1)
+    crew.ask()
+    signing = crew.signing()
+    ann.send(crew.handing(id, "Max"))
+    expect crew.request()?.state == :lapsed and crew.standing(1) == "Accepted"
+    expect quinn.send(signing) fails e and e.message.contains("no longer open")
+  })
+}

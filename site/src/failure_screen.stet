@@ -36,7 +36,13 @@ view FailureScreen(
 }
 
 // `children` go under the scores and the acceptance.
-pub view FailureBody(review_id: Text, dossier: Dossier, limit: Int, is_signed: Bool = false, children: view() = view() {}) {
+pub view FailureBody(
+  review_id: Text,
+  dossier: Dossier,
+  limit: Int,
+  is_signed: Bool = false,
+  children: view() = view() {},
+) {
   live failure = dossier.summary
 
   if @failure.retired_for is some(reason) {
@@ -52,7 +58,9 @@ pub view FailureBody(review_id: Text, dossier: Dossier, limit: Int, is_signed: B
       " for earlier wording"
     </p>
   }
-  if @failure.risk is some(risk) { <Workings risk={risk} limit={limit} is_signed={is_signed}/> }
+  if @failure.risk is some(risk) {
+    <Workings risk={risk} limit={limit} is_signed={is_signed}/>
+  }
   if dossier.acceptance is some(acceptance) { <AcceptanceCard acceptance={acceptance}/> }
   children()
   <div class="columns">

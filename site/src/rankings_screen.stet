@@ -46,7 +46,9 @@ pub view Totals(standings: Standings, limit: Int, is_signed: Bool = false) {
 
   <dl class="stats">
     <div>
-      <dt>"Over the limit of {limit} " if is_signed { "at signing" } else { "today" }</dt>
+      <dt>
+        "Over the limit of {limit} " if is_signed { "at signing" } else { "today" }
+      </dt>
       <dd class.danger={@over_today > 0}>"{@over_today}"</dd>
       <dd>"{standings.scored.count(failure => failure.is_accepted)} accepted"</dd>
     </div>

@@ -87,7 +87,12 @@ view SignedFailureScreen(
       <a href="/reviews/{review_id}/failures/{failure}">"See it as it is now"</a>
     </p>
   </div>
-  <FailureBody review_id={review_id} dossier={@signed.dossier} limit={@signed.limit} is_signed={true}/>
+  <FailureBody
+    review_id={review_id}
+    dossier={@signed.dossier}
+    limit={@signed.limit}
+    is_signed={true}
+  />
 }
 
 view ComparisonScreen(

@@ -2,16 +2,18 @@
 import calls { Edit, ExportCall }
 import sim
 import tasks
-import test_tabs { css }
-import server/scenarios { TestClient }
+import test_tabs { BrowserTab, css }
+import server/scenarios { TestClient, kill, start }
 import ../share/codes { SafeguardId }
 import ../share/details { ReviewDetails, SafeguardDetails }
 import ../share/duties { Duties }
 import ./account { joined, signed_in }
 import ./agenda
-import ./crew { Crew, clamp, recruit }
+import ./comparison { no_difference }
+import ./crew { Crew, cells_of, clamp, column_of, recruit }
 import ./history
 import ./main { play }
+import ./people { invited }
 import ./reviews
 import ./safeguards
 import ./team
@@ -60,10 +62,14 @@ fn jobs_of(crew: Crew, person: TestClient) -> List<Text> {
   person.send(Server.agenda.mine(crew.id)).jobs.map(job => "{job.need.name} {job.code}")
 }
 
+fn byline(tab: BrowserTab) -> Text { tab.texts(css(".safeguard .heading small")).join("\n") }
+
+const with_eve = "S1.1 · Proposed by Eve (eve@example.com)"
+const with_max = "S1.1 · Proposed by Eve (eve@example.com) · Now with Max (max@example.com)"
 const eve_to_max = "Ann handed S1.1 over from Eve (eve@example.com) to Max (max@example.com)"
 const not_yours = "Only the engineer who has a safeguard now can edit it."
 
-test "a colleague takes up the failed safeguard of an engineer who has left" {
+test "a colleague takes up the failed safeguard of an engineer who has left" with test_tabs {
   play(() => {
     Cast { crew, ann, max, .. } = cast()
     crew.verify(id, :failed)
@@ -76,6 +82,7 @@ test "a colleague takes up the failed safeguard of an engineer who has left" {
     expect crew.summary(1).safeguards == [:failed] and crew.scores(1) == [20, 20, 20]
     expect jobs_of(crew, max) == ["propose F1", "rework S1.1"]
     expect entries(crew) == earlier + [eve_to_max]
+    expect byline(crew.open(max, "/failures/1")) == with_max
 
     _ = max.send(editing(crew, 1))
     expect crew.scores(1) == [20, 20, 5]
@@ -89,11 +96,14 @@ test "a hand-over keeps the pass and the acceptance, and moves the right to edit
     Cast { crew, ann, eve, max } = cast()
     crew.verify(id, :passed)
     crew.accept(1)
-    was = crew.safeguard(id)
+    (was, headings) = (crew.safeguard(id), copy cells_of(ann.get("/worksheets/{crew.id}").body)[0])
     ann.send(crew.handing(id, "Max"))
     now = crew.safeguard(id)
     expect (now.details, now.status, now.last_test) == (was.details, :verified, was.last_test)
     expect crew.standing(1) == "Accepted" and crew.scores(1) == [20, 10, 10]
+    expect cells_of(ann.get("/worksheets/{crew.id}").body)[0] == headings
+    expect crew.column("Engineer") == ["Max"]
+    expect crew.column("Engineer's email") == ["max@example.com"]
 
     expect eve.send(editing(crew, 1)) fails e and e.message == not_yours
     expect eve.send(withdrawing(crew)) fails e and e.kind is :forbidden
@@ -223,5 +233,42 @@ test "a hand-over makes the open request for sign-off lapse" {
     ann.send(crew.handing(id, "Max"))
     expect crew.request()?.state == :lapsed and crew.standing(1) == "Accepted"
     expect quinn.send(signing) fails e and e.message.contains("no longer open")
+  })
+}
+
+test "each baseline shows who had the safeguard when it was signed" with test_tabs {
+  play(() => {
+    Cast { crew, ann, .. } = cast()
+    crew.verify(id, :passed)
+    crew.accept(1)
+    quinn = crew.freeze()
+    first_sheet = ann.get("/worksheets/{crew.id}/1").body
+    ann.send(crew.handing(id, "Max"))
+
+    tab = crew.open(quinn, "/baselines/1/failures/1")
+    expect byline(tab) == with_eve and tab.is_visible("Proven at signing")
+    expect ann.get("/worksheets/{crew.id}/1").body == first_sheet
+    expect crew.open(quinn, "/baselines/1/changes").is_visible(no_difference("B1"))
+
+    crew.ask("Pilot build")
+    expect quinn.send(crew.signing()) == 2
+    kill()
+    start([])
+    expect byline(crew.open(quinn, "/failures/1")) == with_max
+    ann.send(crew.handing(id, "Eve"))
+    expect byline(crew.open(quinn, "/baselines/2/failures/1")) == with_max
+    expect column_of(ann.get("/worksheets/{crew.id}/2").body, "Engineer's email")
+      == ["max@example.com"]
+  })
+}
+
+test "an engineer who shares the author's name is still told apart" with test_tabs {
+  play(() => {
+    Cast { crew, ann, .. } = cast()
+    (double, double_id) = invited("eve2", alias: "Eve")
+    double.send(Server.team.ask_to_join(crew.id))
+    ann.send(Server.team.admit(crew.id, double_id, engineer))
+    ann.send(Server.safeguards.hand_over(crew.id, id, crew.seen(id), double_id))
+    expect byline(crew.open(ann, "/failures/1")) == "{with_eve} · Now with Eve (eve2@example.com)"
   })
 }

@@ -47,10 +47,12 @@ pub data ShownTest {
   is_outdated: Bool,
 }
 
+// `author` proposed it, and `engineer` has it now.
 pub data ShownSafeguard {
   id: SafeguardId,
   details: SafeguardDetails,
   author: Identity,
+  engineer: Identity,
   revisions: Revisions,
   status: Status,
   last_test: ShownTest?,
@@ -209,6 +211,7 @@ pub fn ShownSafeguard.new(
     id,
     details: saved.details,
     author: identify(saved.author_id),
+    engineer: identify(saved.engineer_id()),
     revisions: Revisions { failure: failure.revision, safeguard: saved.revision },
     status: saved.status(failure),
     last_test: saved.last_test.map(it => ShownTest {
@@ -261,7 +264,9 @@ spec fn credits_makers(shown: Dossier, db: State, accounts: Members, review_id: 
 }
 
 spec fn credits_safeguard(shown: ShownSafeguard, saved: Safeguard, accounts: Members) -> Bool {
-  shown.author.email == accounts.get(saved.author_id)?.name and match saved.last_test {
+  credits_engineers = shown.author.email == accounts.get(saved.author_id)?.name
+    and shown.engineer.email == accounts.get(saved.handed_to else saved.author_id)?.name
+  credits_engineers and match saved.last_test {
     some(done) =>
       shown.last_test is some(told) and told.verifier.email == accounts.get(done.verifier_id)?.name
     none => shown.last_test is none

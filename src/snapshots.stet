@@ -39,7 +39,7 @@ fn file(db: State, member: Member, number: Int, failure: Failure) -> FiledFailur
   }
 }
 
-// The ids of those who listed the failure, rated it, and proposed or tested its safeguards.
+// The ids of those who listed the failure, rated it, and proposed, have or tested its safeguards.
 fn makers(filed: FiledFailure) -> List<Text> {
   claim every id: Text {
     if is_maker(id, filed) { result.has(id) }
@@ -48,6 +48,7 @@ fn makers(filed: FiledFailure) -> List<Text> {
   [filed.failure.author_id]
     + filed.ratings.map(((reviewer_id, _)) => reviewer_id)
     + filed.safeguards.map(((_, safeguard)) => safeguard.author_id)
+    + filed.safeguards.map(((_, safeguard)) => safeguard.engineer_id())
     + filed.safeguards.filter_map(((_, safeguard)) => safeguard.last_test?.verifier_id)
 }
 
@@ -63,6 +64,6 @@ spec fn is_maker(id: Text, filed: FiledFailure) -> Bool {
   filed.failure.author_id == id
     or (any (reviewer_id, _) in filed.ratings { reviewer_id == id })
     or any (_, saved) in filed.safeguards {
-      saved.author_id == id or saved.last_test?.verifier_id == id
+      saved.author_id == id or saved.handed_to == id or saved.last_test?.verifier_id == id
     }
 }

@@ -127,8 +127,8 @@ fn safeguard_cells(safeguard: ShownSafeguard) -> List<Text> {
     details.design,
     details.test_plan,
     "{details.likelihood}",
-    safeguard.author.name,
-    safeguard.author.email,
+    safeguard.engineer.name,
+    safeguard.engineer.email,
     "{safeguard.status.label}{caveat}",
     last_test?.verifier.name else "",
     last_test?.verifier.email else "",

@@ -26,6 +26,9 @@ pub view SafeguardCard(
         <h3>{@details.title}</h3>
         <small class="muted">
           "{safeguard.id.code()} · Proposed by " <Who person={safeguard.author}/>
+          if safeguard.engineer != safeguard.author {
+            " · Now with " <Who person={safeguard.engineer}/>
+          }
         </small>
       </div>
       <StatusBadge status={safeguard.status}/>

@@ -10,8 +10,8 @@ import ./main { play }
 
 with scenarios
 
-type Decision = rate | retire | revise | record | withdraw | accept
-type Change = reworded | rated | edited | failed
+type Decision = rate | retire | revise | record | withdraw | accept | hand_over
+type Change = reworded | rated | edited | failed | handed_over
 type Timing = before_the_form | in_the_form | on_the_way
 
 const safeguard = SafeguardId { failure: 1, number: 1 }
@@ -29,7 +29,7 @@ fn Decision.open_screen(self, crew: Crew) -> BrowserTab {
     :rate => crew.open(crew.rosa, "/failures/1")
     :revise => crew.open(crew.emil, "/failures/1")
     :record => crew.open(crew.vera, "/failures/1")
-    :retire | :withdraw | :accept => crew.open(crew.lena, "/failures/1")
+    :retire | :withdraw | :accept | :hand_over => crew.open(crew.lena, "/failures/1")
   }
 }
 
@@ -66,6 +66,11 @@ fn Decision.prepare(self, tab: BrowserTab) -> Text {
       tab.type("Why is this risk acceptable?", "Worth it")
       "Accept it"
     }
+    :hand_over => {
+      tab.click("Hand over S1.1")
+      tab.click("Raj (raj@example.com)")
+      "Hand it over"
+    }
   }
 }
 
@@ -75,6 +80,9 @@ fn Change.make(self, crew: Crew, raj: TestClient) {
     :rated => crew.rate(raj, 1, 5, 5)
     :edited => crew.revise(safeguard, clamp(1))
     :failed => crew.verify(safeguard, :failed)
+
+    // It goes there and back, so that Emil can still edit it.
+    :handed_over => for name in ["Raj", "Emil"] { crew.lena.send(crew.handing(safeguard, name)) }
   }
 }
 
@@ -87,10 +95,10 @@ test "a decision is held up by a change that bears on it, and by no other" with 
   timing = Timing.all[each(0..Timing.all.size)]
   play(() => {
     crew = Crew()
-    raj = crew.add("Raj", Duties { reviewer: true })
+    raj = crew.add("Raj", Duties { reviewer: true, engineer: true })
     _ = crew.propose(crew.list_rated("Free flow", 5, 4), 2)
     tab = decision.open_screen(crew)
-    with_change = entry_count(crew) + 1
+    with_change = entry_count(crew) + if change is :handed_over { 2 } else { 1 }
 
     if timing is :before_the_form { change.make(crew, raj) }
     wait(15s)

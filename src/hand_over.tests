@@ -3,7 +3,7 @@ import calls { Edit, ExportCall }
 import sim
 import tasks
 import test_tabs { BrowserTab, css }
-import server/scenarios { TestClient, kill, start }
+import server/scenarios { TestClient, kill, start, wait }
 import ../share/codes { SafeguardId }
 import ../share/details { ReviewDetails, SafeguardDetails }
 import ../share/duties { Duties }
@@ -270,5 +270,67 @@ test "an engineer who shares the author's name is still told apart" with test_ta
     ann.send(Server.team.admit(crew.id, double_id, engineer))
     ann.send(Server.safeguards.hand_over(crew.id, id, crew.seen(id), double_id))
     expect byline(crew.open(ann, "/failures/1")) == "{with_eve} · Now with Eve (eve2@example.com)"
+  })
+}
+
+test "a lead who is stopped by an edit looks again, hands it over, and hands it back"
+    with test_tabs {
+  play(() => {
+    Cast { crew, ann, eve, max } = cast()
+    tab = crew.open(ann, "/failures/1")
+    tab.click("Hand over S1.1")
+    tab.click("Max (max@example.com)")
+    _ = eve.send(editing(crew, 1))
+    tab.click("Hand it over")
+    wait(15s)
+    expect hand_overs(crew).is_empty() and tab.has_text(css("dialog"), "changed since")
+    expect tab.has_text(css("dialog"), "1 Improbable")
+
+    bench = crew.open(eve, "/failures/1")
+    bench.click("Edit S1.1")
+    bench.type("Safeguard", "Steel clamp")
+    bench.set_network(:late_request(1s))
+    bench.click("Save")
+    tab.click("Hand it over")
+    wait(15s)
+    expect byline(tab) == with_max and bench.has_text(css("dialog"), not_yours)
+    expect crew.safeguard(id).details == clamp(1)
+
+    tab.click("Hand over S1.1")
+    expect tab.texts(css("dialog .holder")) == ["It's now with Max (max@example.com)"]
+    tab.click("Eve (eve@example.com)")
+    tab.click("Hand it over")
+    expect byline(tab) == with_eve
+    expect max.send(editing(crew, 2)) fails e and e.message == not_yours
+    _ = eve.send(editing(crew, 2))
+    expect hand_overs(crew)
+      == [eve_to_max, "Ann handed S1.1 over from Max (max@example.com) to Eve (eve@example.com)"]
+  })
+}
+
+test "only a lead has the button, and is offered just those who can take it" with test_tabs {
+  play(() => {
+    Cast { crew, ann, eve, max } = cast()
+    for person in [copy eve, max, copy crew.vera] {
+      expect not crew.open(person, "/failures/1").is_visible("Hand over S1.1")
+    }
+
+    crew.assign("Ann", Duties { lead: true, engineer: true })
+    tab = crew.open(ann, "/failures/1")
+    tab.click("Hand over S1.1")
+    expect tab.texts(css("dialog .choice")) == ["Ann (ann@example.com)", "Max (max@example.com)"]
+
+    crew.assign("Ann", Duties { lead: true })
+    signed_in("admin").send(crew.disabling("Max"))
+    wait(15s)
+    expect tab.count(css("dialog .choice")) == 0
+    expect tab.has_text(css("dialog"), "No other engineer can take it.")
+    tab.click("Hand it over")
+    expect hand_overs(crew).is_empty() and tab.has_text(css("dialog"), "This is required.")
+
+    tab.click("Cancel")
+    eve.send(withdrawing(crew))
+    wait(15s)
+    expect not tab.is_visible("Hand over S1.1")
   })
 }

@@ -7,6 +7,7 @@ import ../../share/scoring { Risk }
 import ../../src/register { ShownSafeguard }
 import ../../src/safeguards
 import ./badges { StatusBadge }
+import ./hand_over_form { HandOverForm }
 import ./safeguard_forms { RevisionForm }
 import ./test_form { TestForm }
 import ./test_report { TestReport }
@@ -60,6 +61,7 @@ view Actions(review_id: Text, safeguard: ShownSafeguard, against: FailureDetails
   live code = safeguard.id.code()
   var is_revising = false
   var is_testing = false
+  var is_handing_over = false
 
   action withdraw() {
     skip if running
@@ -92,6 +94,11 @@ view Actions(review_id: Text, safeguard: ShownSafeguard, against: FailureDetails
           "Edit"
         </button>
       }
+      if safeguard.allowed.has(:hand_over) {
+        <button class="small" aria-label="Hand over {@code}" on.click={@is_handing_over = true}>
+          "Hand over"
+        </button>
+      }
       if safeguard.allowed.has(:withdraw) {
         <button class="small ghost" aria-label="Withdraw {@code}" on.click={withdraw()}>
           "Withdraw"
@@ -106,6 +113,15 @@ view Actions(review_id: Text, safeguard: ShownSafeguard, against: FailureDetails
       against={against}
       seen={@decision.seen}
       on.close={@is_testing = false}
+    />
+  }
+  if @is_handing_over {
+    <HandOverForm
+      review_id={review_id}
+      safeguard={safeguard}
+      against={against}
+      seen={@decision.seen}
+      on.close={@is_handing_over = false}
     />
   }
   if @is_revising {

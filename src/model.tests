@@ -10,7 +10,7 @@ pub type Wording = leak | rust
 pub type Position = Int where 0 <= it <= 1
 pub type Bar = Int where 7 <= it <= 12  // a limit
 
-pub type SafeguardStep = revise(Level) | withdraw | record(Outcome)
+pub type SafeguardStep = revise(Level) | withdraw | record(Outcome) | hand_over(Person)
 
 pub type FailureStep =
   | reword(Wording)
@@ -39,6 +39,8 @@ pub data Vote { seriousness: Level, likelihood: Level, is_outdated: Bool = false
 
 pub data Fix {
   author: Person,
+  engineer: Person,
+  writers: List<Person>,  // once for its proposal, and once for each edit
   likelihood: Level,
   last_test: (Outcome, Person)? = none,
   is_test_outdated: Bool = false,
@@ -100,7 +102,9 @@ pub fn Model.apply(edit self, act: Act, seen: Model) -> Bool {
     :on_safeguard(at, _, _) if @faults[at].is_retired => return false
     :on_safeguard(at, which, step) => {
       panel = @faults[at].middle() else 0
-      (@faults[at].fixes[which].apply(person, duties, step, panel), at + 1)
+      engineers =
+        Person.all.filter(it => @duties[Int(it)].engineer and @access[Int(it)] is not :disabled)
+      (@faults[at].fixes[which].apply(person, duties, step, panel, engineers), at + 1)
     }
   }
 
@@ -258,7 +262,7 @@ fn Fault.apply(
     }
     :propose(likelihood) => {
       if not duties.engineer or likelihood >= (@middle() else 0) { return :refused }
-      @fixes.push(Fix { author: person, likelihood })
+      @fixes.push(Fix { author: person, engineer: person, writers: [person], likelihood })
       :done("proposed")
     }
     :accept => {
@@ -285,9 +289,17 @@ fn Fault.reword(edit self, wording: Wording) {
   for edit fix in @fixes { fix.is_test_outdated = true }
 }
 
-fn Fix.apply(edit self, person: Person, duties: Duties, step: SafeguardStep, panel: Int) -> Effect {
+// `engineers` leaves out any whose account is disabled.
+fn Fix.apply(
+  edit self,
+  person: Person,
+  duties: Duties,
+  step: SafeguardStep,
+  panel: Int,
+  engineers: [Person],
+) -> Effect {
   if @is_withdrawn { return :refused }
-  is_own = person == @author and duties.engineer
+  is_own = person == @engineer and duties.engineer
   kind: Text = match step {
     :revise(likelihood) => {
       if not is_own { return :refused }
@@ -295,6 +307,7 @@ fn Fix.apply(edit self, person: Person, duties: Duties, step: SafeguardStep, pan
       if likelihood >= panel { return :refused }
       @likelihood = likelihood
       @last_test = none
+      @writers.push(person)
       "revised"
     }
     :withdraw => {
@@ -303,10 +316,15 @@ fn Fix.apply(edit self, person: Person, duties: Duties, step: SafeguardStep, pan
       "withdrawn"
     }
     :record(outcome) => {
-      if not duties.verifier or person == @author { return :refused }
+      if not duties.verifier or person == @engineer or @writers.has(person) { return :refused }
       @last_test = (outcome, person)
       @is_test_outdated = false
       outcome.name
+    }
+    :hand_over(other) => {
+      if not duties.lead or other == @engineer or not engineers.has(other) { return :refused }
+      @engineer = other
+      "handed_over"
     }
   }
 

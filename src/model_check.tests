@@ -125,7 +125,7 @@ fn Room.send(self, act: Act, screen: Screen) -> Reply {
     :decline => client.post_call(Server.approval.decline(@id, request, "Not yet"))
     :on_failure(at, step) => @send_to_failure(act.person, screen.review, screen.dossiers[at], step)
     :on_safeguard(at, which, step) =>
-      @send_to_safeguard(client, screen.dossiers[at].safeguards[which], step)
+      @send_to_safeguard(client, screen.team, screen.dossiers[at].safeguards[which], step)
   }
 }
 
@@ -168,6 +168,7 @@ fn Room.send_to_failure(
 fn Room.send_to_safeguard(
   self,
   client: TestClient,
+  teammates: [Teammate],
   shown: ShownSafeguard,
   step: SafeguardStep,
 ) -> Reply {
@@ -180,6 +181,8 @@ fn Room.send_to_safeguard(
     :withdraw => client.post_call(Server.safeguards.withdraw(@id, shown.id, seen))
     :record(outcome) =>
       client.post_call(Server.verification.record(@id, shown.id, seen, outcome, "Report 7"))
+    :hand_over(other) =>
+      client.post_call(Server.safeguards.hand_over(@id, shown.id, seen, teammates[Int(other)].id))
   }
 }
 
@@ -237,6 +240,7 @@ fn describe_dossier(dossier: Dossier, limit: Int) -> List<Text> {
 
   for it in dossier.safeguards {
     lines.push("{named(it.author)} promises {it.details.likelihood}: {it.status.name}")
+    lines.push("with {named(it.engineer)}")
     if it.last_test is some(done) { lines.push("{done.outcome.name} by {named(done.verifier)}") }
   }
 
@@ -297,6 +301,7 @@ fn describe_fault(fault: Fault, limit: Int) -> List<Text> {
 
   for fix in fault.fixes {
     lines.push("{fix.author.name} promises {fix.likelihood}: {fix.status()}")
+    lines.push("with {fix.engineer.name}")
     if fix.last_test is some((outcome, person)) { lines.push("{outcome.name} by {person.name}") }
   }
 
@@ -361,6 +366,7 @@ const gate_rivals: List<Act> = [
   Act { person: :cy, step: :on_safeguard(1, 1, :record(:passed)) },
   Act { person: :bo, step: :on_failure(0, :rate(3, 4)) },
   Act { person: :ann, step: :assign(:cy, Duties {}) },
+  Act { person: :bo, step: :on_safeguard(1, 1, :hand_over(:cy)) },
 ]
 
 test "a signature and any two of its rivals end as if they had come one by one" {
@@ -387,6 +393,7 @@ test "an acceptance and a change that bears on it end as if one had come first" 
     Act { person: :cy, step: :on_failure(1, :rate(4, 3)) },
     Act { person: :bo, step: :on_failure(1, :reword(:rust)) },
     Act { person: :cy, step: :on_safeguard(1, 1, :record(:passed)) },
+    Act { person: :ann, step: :on_safeguard(1, 1, :hand_over(:cy)) },
   )
   acts = if each(false, true) { [accepting, rival] } else { [rival, accepting] }
   play(() => {
@@ -407,6 +414,8 @@ const rivals: List<Act> = [
   Act { person: :bo, step: :on_failure(0, :reword(:rust)) },
   Act { person: :ann, step: :on_failure(0, :retire) },
   Act { person: :ann, step: :assign(:cy, Duties {}) },
+  Act { person: :ann, step: :on_safeguard(0, 1, :hand_over(:cy)) },
+  Act { person: :cy, step: :set_disabled(true) },
 ]
 
 test "any two rival acts end as if one had come first" {
@@ -416,6 +425,22 @@ test "any two rival acts end as if one had come first" {
     (new_room, start) = set_up()
     var room = new_room, plain = start
     room.play_round(pair, edit plain)
+  })
+}
+
+// Only steps on one safeguard, so that it passes through several hands between its edits and tests.
+type Turns = List<(Person, SafeguardStep)> where it.size <= 6
+
+test "it agrees on who may edit and verify a safeguard that has changed hands" (turns: Turns) {
+  set_time_limit(3m)
+  play(() => {
+    (new_room, start) = set_up()
+    var room = new_room, plain = start
+    room.play_round([Act { person: :ann, step: :on_safeguard(0, 1, :hand_over(:cy)) }], edit plain)
+    for (person, step) in turns {
+      actor = if step is :hand_over(_) { Person.ann } else { person }
+      room.play_round([Act { person: actor, step: :on_safeguard(0, 1, step) }], edit plain)
+    }
   })
 }
 

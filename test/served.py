@@ -44,8 +44,11 @@ class Client:
         cookies = urllib.request.HTTPCookieProcessor(http.cookiejar.CookieJar())
         self.opener = urllib.request.build_opener(urllib.request.ProxyHandler({}), cookies)
 
+    def get_bytes(self, path):
+        return self.opener.open(URL + path, timeout=60).read()
+
     def get(self, path):
-        return self.opener.open(URL + path, timeout=60).read().decode("utf-8-sig")
+        return self.get_bytes(path).decode("utf-8-sig")
 
     def call(self, export, /, **arguments):
         body = json.dumps(arguments).encode()

@@ -296,6 +296,11 @@ pub fn check_successor(
   saved: Safeguard,
   person_id: Text,
 ) {
+  claim succeeds
+    == (db.seats.row((member.review_id(), person_id))?.duties.engineer == true
+      and accounts.get(person_id)?.disabled != true
+      and person_id != (saved.handed_to else saved.author_id))
+
   seat = db.seats.get((member.review_id(), person_id))
     else fail calls.invalid("They aren't on this review's team.")
   if person_id == saved.engineer_id() { fail calls.invalid("They already have this safeguard.") }

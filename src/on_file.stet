@@ -109,6 +109,13 @@ pub spec fn is_as_accepted(db: State, review_id: Text, number: Int, accepted: Ac
     )
 }
 
+pub spec fn has_no_outdated_acceptance(db: State, review_id: Text, number: Int) -> Bool {
+  opaque
+
+  standing = standing_acceptance(db, review_id, number) else return true
+  is_as_accepted(db, review_id, number, standing)
+}
+
 // This is opaque since a product slows down every proof that can see it.
 pub spec fn is_over(seriousness: Level, likelihood: Level, review: Review) -> Bool {
   opaque
@@ -177,6 +184,17 @@ pub spec fn have_same_risks(before: State, after: State) -> Bool {
   identical(before.failures, after.failures)
     and identical(before.ratings, after.ratings)
     and identical(before.safeguards, after.safeguards)
+}
+
+// The safeguards may differ, but not in anything that a score is worked out from.
+pub spec fn have_same_scores(before: State, after: State) -> Bool {
+  opaque
+
+  identical(before.failures, after.failures)
+    and identical(before.ratings, after.ratings)
+    and every review_id: Text, number: Int, against: Failure {
+      promises(before, review_id, number, against) == promises(after, review_id, number, against)
+    }
 }
 
 pub spec fn has_lead(db: State, review_id: Text) -> Bool {

@@ -538,8 +538,15 @@ pub fn entries_fit_safeguards(before: State, after: State) -> Bool {
     outcome: EventKind = if now.last_test?.outcome == :passed { :passed } else { :failed }
     (now.details == was.details or adds_entry(before, after, about, :revised))
       and (now.is_withdrawn == was.is_withdrawn or adds_entry(before, after, about, :withdrawn))
-      and (now.handed_to == was.handed_to or adds_entry(before, after, about, :handed_over))
       and (not is_tested or adds_entry(before, after, about, outcome))
+  })
+}
+
+pub fn entries_fit_hand_overs(before: State, after: State) -> Bool {
+  after.safeguards.all_changes(before.safeguards, ((review_id, number, _), old_row, new_row) => {
+    (some(was), some(now)) = (old_row, new_row) else return true
+    inside(now).handed_to == inside(was).handed_to
+      or adds_entry(before, after, (review_id, number), :handed_over)
   })
 }
 

@@ -1,6 +1,7 @@
 // Proposing, editing, withdrawing and handing over the safeguards against a failure.
 import calls { Edit, Seen }
 import server/backend { Tx, User }
+import server/members { Members }
 import server/private_rows { Private }
 import ../share/codes { Revisions, SafeguardId }
 import ../share/details { SafeguardDetails }
@@ -106,15 +107,38 @@ export mutation hand_over(
   seen: Seen<Revisions>,
   engineer_id: Text,
 ) {
+  claim if succeeds {
+    is_handed_over(old db, db, review_id, safeguard, seen.value, engineer_id)
+  }
+
+  claim if succeeds { on_file.have_same_scores(old db, db) }
+
+  // No acceptance ends, given that none is outdated already, which `State.rules` sees to.
+  claim if succeeds and on_file.has_no_outdated_acceptance(old db, review_id, safeguard.failure) {
+    identical(db.acceptances, old db.acceptances) and identical(db.reviews, old db.reviews)
+  }
+
   member = access.enter(db, user, review_id)
   saved = access.safeguard_for(db, member, safeguard, seen, :hand_over)
   access.check_successor(db, tx.members, member, saved, engineer_id)
   handed = Safeguard { ..saved, handed_to: engineer_id, revision: saved.revision + 1 }
-  (giver, taker) =
-    (mention(db, tx.members, saved.engineer_id()), mention(db, tx.members, engineer_id))
-  summary = "handed {safeguard.code()} over from {giver} to {taker}"
+  told = hand_over_event(db, tx.members, safeguard, saved.engineer_id(), engineer_id)
   db.safeguards.put(safeguard.key(review_id), Private(review_id, handed))
-  changes.record(edit db, edit tx, member, event(:handed_over, safeguard, summary, ""))
+  changes.record(edit db, edit tx, member, told)
+}
+
+// Its claim spares each proof of a rule from following the words.
+fn hand_over_event(
+  db: State,
+  accounts: Members,
+  id: SafeguardId,
+  giver_id: Str,
+  taker_id: Str,
+) -> Event {
+  claim result.kind is :handed_over and result.failure == id.failure
+
+  (giver, taker) = (mention(db, accounts, giver_id), mention(db, accounts, taker_id))
+  event(:handed_over, id, "handed {id.code()} over from {giver} to {taker}", "")
 }
 
 fn check_is_lower(db: State, member: Member, failure: Int, against: Failure, promised: Level) {
@@ -146,4 +170,25 @@ fn describe(details: SafeguardDetails) -> Text {
     ("Test", details.test_plan),
     ("Expected likelihood", Scale.likelihood.named(details.likelihood)),
   ])
+}
+
+// ## What the claims mean
+
+// The safeguard was as it had been seen, and only its engineer and its revision have changed.
+spec fn is_handed_over(
+  before: State,
+  after: State,
+  review_id: Text,
+  id: SafeguardId,
+  seen: Revisions,
+  engineer_id: Text,
+) -> Bool {
+  opaque
+
+  after.safeguards.differs_only_at(before.safeguards, (review_id, id.failure, id.number))
+    and on_file.safeguard(before, review_id, id) is some(was)
+    and on_file.safeguard(after, review_id, id)
+      == Safeguard { ..was, handed_to: engineer_id, revision: was.revision + 1 }
+    and was.revision == seen.safeguard
+    and on_file.failure(before, review_id, id.failure)?.revision == seen.failure
 }

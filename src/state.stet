@@ -257,6 +257,12 @@ pub State is saved_state.Stored {
     )
     proved require kept_safeguard_entries
 
+    kept_hand_over_entries = tx.keeps_rule(
+      "the history says which failure's safeguard was handed over",
+      rules.entries_fit_hand_overs(before, after),
+    )
+    proved require kept_hand_over_entries
+
     kept_acceptance_entries = tx.keeps_rule(
       "the history says which risk was accepted, or had that revoked",
       rules.entries_fit_acceptances(before, after),

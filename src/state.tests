@@ -557,7 +557,6 @@ test "the history says what was done to which failure's safeguard" {
     ("al", EventKind.proposed, 9, seal("al", 1)),
     ("al", EventKind.revised, 2, seal("al", 1)),
     ("al", EventKind.withdrawn, 1, Safeguard { ..seal("al", 2), is_withdrawn: true }),
-    ("lena", EventKind.handed_over, 1, handed_seal()),
     ("vera", EventKind.passed, 1, passed_by("vera", seal("al", 2))),
     ("vera", EventKind.failed, 2, Safeguard { ..seal("al", 2), last_test: failed_test }),
   )
@@ -565,6 +564,12 @@ test "the history says what was done to which failure's safeguard" {
     ..changed,
     revision: 2,
   }))
+}
+
+test "the history says which failure's safeguard was handed over" {
+  rule = "the history says which failure's safeguard was handed over"
+  handed = Safeguard { ..handed_seal(), revision: 2 }
+  expect_entry(rule, "lena", :handed_over, 1, db => put_safeguard(edit db, 1, handed))
 }
 
 fn signature_of(account_id: Str) -> Signature {

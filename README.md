@@ -2,7 +2,7 @@
 
 A design risk review for medical device teams, in which a promised fix lowers a score only after someone else has verified it.
 
-The team lists the ways that a product could fail. Reviewers rate each one, engineers propose safeguards, and verifiers record their tests. Everyone sees two rankings side by side: what's proven today, and what would be true if every promise held. There are also risk maps, a to-do list for each person, a history and a spreadsheet to download. To close a design gate, a lead accepts the risks that remain and asks for sign-off. An approver then signs a baseline, which can be opened, downloaded and compared with today from then on. NOTES.md has the rules.
+The team lists the ways that a product could fail. Reviewers rate each one, engineers propose safeguards, and verifiers record their tests. A lead can hand a safeguard over to another engineer. Everyone sees two rankings side by side: what's proven today, and what would be true if every promise held. There are also risk maps, a to-do list for each person, a history and a spreadsheet to download. To close a design gate, a lead accepts the risks that remain and asks for sign-off. An approver then signs a baseline, which can be opened, downloaded and compared with today from then on. NOTES.md has the rules.
 
 ## Starting it
 
@@ -29,8 +29,9 @@ To work on the code:
 ## What's proved
 
 For every change that the server can make (src/rules.stet). Each is also checked as the change is saved.
-- A test result is recorded only by a verifier who isn't the safeguard's author, only in their own name, and for its failure's current wording.
-- Only its author can edit a safeguard. That cancels its test result, and nothing else removes one but a newer test.
+- A test result is recorded only by a verifier who doesn't have the safeguard, didn't propose it and has never edited it. It's recorded only in their own name, and for its failure's current wording.
+- Only the engineer who has a safeguard can edit it. That cancels its test result, and nothing else removes one but a newer test.
+- Only a lead hands a safeguard over, and only to another of the team's engineers, whose account isn't disabled. That keeps its words, its promise and its latest result. Who proposed it never changes.
 - When a promise is made or changed, it's below the panel's likelihood.
 - A safeguard's revision goes up with every change. A failure's goes up when it's reworded, and only then.
 - A withdrawn safeguard never changes again. Nor do a retired failure, its ratings and its safeguards, until it's restored.
@@ -51,6 +52,13 @@ Those proofs don't cover rows that another release saved. Before a new build sta
 For what people submit (src/verification.stet and src/ratings.stet):
 - A result is accepted only if it names the current revisions of the safeguard and its failure, and it's saved with the outcome and evidence that were sent. A rating is accepted only if it names the failure's current revision.
 
+For hand-overs (src/safeguards.stet):
+- A hand-over is accepted only if it names the current revisions of the safeguard and its failure. It gives that safeguard to the engineer who was named, and changes no other.
+- It changes nothing that a score is worked out from.
+- It ends no acceptance. That proof takes it that the failure's acceptance wasn't already due to lapse, which the rules above see to for every change.
+
+It's only tested that a hand-over which should work does, whom its form offers, what each refusal says, and whose to-do list a safeguard is on.
+
 It's only tested that the page sends the revisions that the person saw (src/decisions.tests), and that an edit, a withdrawal, a retirement or a restoration is refused if it's out of date.
 
 For accepted risks (src/acceptances.stet and share/ranking.stet):
@@ -61,7 +69,7 @@ For accepted risks (src/acceptances.stet and share/ranking.stet):
 For sign-off (src/sign_off.stet, src/approval.stet and src/snapshots.stet):
 - A request is accepted from any lead just when there's a failure that isn't retired, and each such failure has a rating for its current wording, and is within the limit on its proven score or is accepted.
 - Signing and declining are accepted from just those who may, and just for the open request that the call names.
-- Signing saves the settings and every failure, with its ratings, safeguards, results, acceptance and scores, exactly as they stand. The request is still open then, so that's as they stood when it was made. It also saves the address of everyone who listed, rated, proposed or tested any of that.
+- Signing saves the settings and every failure, with its ratings, safeguards, results, acceptance and scores, exactly as they stand. The request is still open then, so that's as they stood when it was made. It also saves the address of everyone who listed, rated, proposed or tested any of that, or who has one of its safeguards.
 - A baseline's approver isn't the account that asked for it, or one whose acceptance stands in it.
 - A baseline's settings, and its failures' words, scores and whether they're accepted or retired, are sent as they were saved, and only to the team (src/baselines.stet).
 
@@ -72,7 +80,7 @@ For the team (src/team.stet and src/reviews.stet):
 - A review's link tells someone outside its team only that it leads to a review, and whether they're waiting. The roster, and the review's name and settings, are refused to everyone outside the team, and to nobody on it.
 
 For who did what (src/register.stet and src/history.stet):
-- A failure's screen is sent each of its ratings, safeguards and latest test results with the address of the account that made it. The worksheet is written from the same.
+- A failure's screen is sent each of its ratings, safeguards and latest test results with the address of the account that made it, and each safeguard with that of the engineer who has it too. The worksheet is written from the same.
 - Each history entry that's sent has the address of the account that made it.
 
 It's only tested that each address lands in the right place on the page and in the worksheet, and that the Team screen's addresses and marks are right. The roster, a failure's screen and the history are proved from the saved rows and accounts onward, and the two lines that fetch those for each are only tested.
@@ -96,16 +104,17 @@ It's also proved that a query can look inside a review's saved failures, ratings
 - Every screen, with its rankings, maps, totals and to-do list, and the spreadsheet, against answers worked out by hand. No proof covers how the page shows what it's sent.
 - That people can do what their duties allow, that what they entered is what's saved, and that they're told why when they can't. Generated calls, up to three at once, are compared with a plain model of a review (src/model_check.tests).
 - Screens that are out of date, lost replies, crashes and restarts.
-- People acting at once. With `--thorough`, six races are each tried under 128 seeds, which is a sample of their orders.
+- People acting at once. With `--thorough`, seven races are each tried under 128 seeds, which is a sample of their orders.
 - That no reply at all tells an applicant, a former member or an admin a product's name, who is on its team or what they've done, or tells a teammate who isn't a lead that someone has asked to join.
 - That an acceptance or a request outlasts changes to the team, and whatever else shouldn't end it.
-- That a baseline's worksheet is the same, byte for byte, after later changes and a restart.
+- That a baseline's worksheet is the same, byte for byte, after later changes and a restart, and for two baselines that the release before hand-overs signed.
 - That the screens fit a phone was only seen in pictures.
-- That nobody can create an account uninvited. A script follows the steps above against the built server, another starts it on data that an earlier release saved, and a third signs 500 failures whose wording and reasons are as long as they may be.
+- That nobody can create an account uninvited. A script follows the steps above against the built server, two start it on data that earlier releases saved, one signs 500 failures whose wording and reasons are as long as they may be, and one hands over 300 such safeguards.
 
 ## What a team has to watch for itself
 - **One person's duties can lower a score with no test.** Small teams have to share duties, so the app allows any mix. An engineer who is also a reviewer votes on the likelihood that they're trying to lower. A lead alone can add reviewers, become one, raise the limit or retire a failure. The history shows each of those, and who did it.
 - **An approver may sign what they helped to score.** Only asking and accepting rule someone out. So an approver can sign a review in which they rated, verified or retired a failure, or raised the limit.
+- **A hand-over can leave a safeguard with its own verifier, or with none.** A result stands if the safeguard is later handed to whoever recorded it, and the worksheet then names one person as both engineer and verifier. And since nobody verifies a safeguard that they have, proposed or edited, a small team can run out of people who may.
 - **The app knows accounts, and not people.** Someone whose second account is let in can still verify their own work or sign their own request, under any name. The whole team sees the email address behind each name, so go by the address.
 - **Whoever can disable accounts can open the door to a takeover.** If staff or an admin disable every lead of a review, any teammate with a duty can take over as its lead. That includes whoever disabled them, if they have a duty on that team. The history shows the takeover, but not who disabled the accounts. A lead who is enabled again is still a lead, unless the new one has relieved them.
 
@@ -118,6 +127,7 @@ The page uses Stet's look, data table, dialogs, toasts, tooltips, icons and avat
 - The accepted and retired failures that an approver reads are plain lists, so that no reason is on a later page. So are the baselines.
 - The rankings are plain lists and not data tables or panes, since the lines between them need a fixed order and rows of one height. The risk maps are charts, and so aren't data tables either.
 - Duties are checkboxes and not a MultiSelect, since there are only five and each needs a line of explanation.
+- A safeguard's new engineer is chosen with radio buttons and not a combobox, since a team has few engineers, and the lead should see each one's whole address.
 - The history has no diff view, since each entry is meant to be read by itself, with the whole wording of its day. Nor does the comparison with a baseline, which gives each old and new value whole, and is mostly about scores and standings.
 
 ## Putting it online

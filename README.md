@@ -28,80 +28,76 @@ To work on the code:
 
 ## What's proved
 
-For every change that the server can make (src/rules.stet). Each is also checked as the change is saved.
-- A test result is recorded only by a verifier who doesn't have the safeguard, didn't propose it and has never edited it. It's recorded only in their own name, and for its failure's current wording.
-- Only the engineer who has a safeguard can edit it. That cancels its test result, and nothing else removes one but a newer test.
-- Only a lead hands a safeguard over, and only to another of the team's engineers, whose account isn't disabled. That keeps its words, its promise and its latest result. Who proposed it never changes.
-- When a promise is made or changed, it's below the panel's likelihood.
-- A safeguard's revision goes up with every change. A failure's goes up when it's reworded, and only then.
-- A withdrawn safeguard never changes again. Nor do a retired failure, its ratings and its safeguards, until it's restored.
-- Only its reviewer can change a rating. No rating, failure or safeguard is ever deleted.
-- Every review has a lead, from the change that starts it, though that lead's account may be disabled. After that, only a lead can change its settings, answer a request to join, or retire a failure. No lead can step down by themselves.
-- Only a lead can change the team, except that a teammate with a duty can add lead to their own duties while every lead's account is disabled.
-- Each change to the team, the settings, a failure, a rating or a safeguard adds an entry to that review's history. It's of the right kind, about the right failure, and has the time and the account that made it. No entry is ever changed. An entry's words, which say which safeguard or teammate it's about, are only tested, and so is that there's no entry for what didn't happen.
-- Only a lead accepts a risk, in their own name, while its proven score is over the limit and no acceptance of it stands. Only a lead revokes one.
-- An acceptance stands only while its failure isn't retired, and has the wording, the seriousness and the proven likelihood that were accepted, and the limit hasn't changed since. It's never edited, and once it has ended it can only be replaced by a new one.
-- Only a lead asks for sign-off, in their own name. No request stays open through a change to the settings, a failure, a rating, a safeguard, a result or an acceptance, and one that has closed can only be replaced by a new one.
-- A request is signed or declined only while it's open, and only by an approver who made neither it nor an acceptance that stands.
-- A baseline is made only by signing the open request. It takes the next number, and what's saved for it never changes.
-- Accepting, revoking, asking, declining and signing each add an entry of their kind to the history.
-- Each private row belongs to the review that it's saved under.
+The rules below are proved of the server, and of the scoring and ranking that the page shares with it. Those on who may change what are in src/rules.stet, and are also checked as each change is saved. The other claims are beside their code.
 
-Those proofs don't cover rows that another release saved. Before a new build starts on such rows, it checks two things of them: that each review has a lead, and that each private row belongs to its review.
+These gaps apply to all of them:
+- No proof covers how the page shows what it's sent, or the worksheet.
+- Most rules say what can't happen. Unless one says otherwise, it's only tested that an allowed action works, and saves what was entered.
+- The proofs take Stet's store and sign-in on trust, and say nothing of a call that panics, which saves nothing.
+- They don't cover data that another release saved. A new build checks two things of that before it starts: that each review has a lead, and that nothing is filed under the wrong review.
 
-For what people submit (src/verification.stet and src/ratings.stet):
-- A result is accepted only if it names the current revisions of the safeguard and its failure, and it's saved with the outcome and evidence that were sent. A rating is accepted only if it names the failure's current revision.
-
-For hand-overs (src/safeguards.stet):
-- A hand-over is accepted only if it names the current revisions of the safeguard and its failure. It gives that safeguard to the engineer who was named, and changes no other.
-- It changes nothing that a score is worked out from.
-- It ends no acceptance. That proof takes it that the failure's acceptance wasn't already due to lapse, which the rules above see to for every change.
-
-It's only tested that a hand-over which should work does, whom its form offers, what each refusal says, and whose to-do list a safeguard is on.
-
-It's only tested that the page sends the revisions that the person saw (src/decisions.tests), and that an edit, a withdrawal, a retirement or a restoration is refused if it's out of date.
-
-For accepted risks (src/acceptances.stet and share/ranking.stet):
-- Accepting and revoking leave every failure, rating and safeguard as it was, and those are all that a score comes from. Marking a failure as accepted changes no place in a ranking.
-- A risk is accepted only if the call names the limit's current revision, and an acceptance is revoked only if the call names it. That a call is refused once the failure, its ratings or its safeguards have changed is only tested.
-- The register, the rankings and a failure's screen are told that a failure is accepted just while its acceptance stands.
-
-For sign-off (src/sign_off.stet, src/approval.stet and src/snapshots.stet):
-- A request is accepted from any lead just when there's a failure that isn't retired, and each such failure has a rating for its current wording, and is within the limit on its proven score or is accepted.
-- Signing and declining are accepted from just those who may, and just for the open request that the call names.
-- Signing saves the settings and every failure, with its ratings, safeguards, results, acceptance and scores, exactly as they stand. The request is still open then, so that's as they stood when it was made. It also saves the address of everyone who listed, rated, proposed or tested any of that, or who has one of its safeguards.
-- A baseline's approver isn't the account that asked for it, or one whose acceptance stands in it.
-- A baseline's settings, and its failures' words, scores and whether they're accepted or retired, are sent as they were saved, and only to the team (src/baselines.stet).
-
-It's only tested which failures the Baselines screen names and why, whom it says may sign, and the rest of a baseline's screens, its worksheet and the comparison with today. The list for an approver is proved to have each accepted and retired failure in the register that it's given, with its reason (src/briefings.stet). That it reaches their screen is only tested.
-
-For the team (src/team.stet and src/reviews.stet):
-- "Take over as lead" is offered to, and accepted from, just those teammates who have a duty, and just while every lead's account is disabled. It keeps their other duties, and changes nobody else's.
-- A review's link tells someone outside its team only that it leads to a review, and whether they're waiting. The roster, and the review's name and settings, are refused to everyone outside the team, and to nobody on it.
-
-For who did what (src/register.stet and src/history.stet):
-- A failure's screen is sent each of its ratings, safeguards and latest test results with the address of the account that made it, and each safeguard with that of the engineer who has it too. The worksheet is written from the same.
-- Each history entry that's sent has the address of the account that made it.
-
-It's only tested that each address lands in the right place on the page and in the worksheet, and that the Team screen's addresses and marks are right. The roster, a failure's screen and the history are proved from the saved rows and accounts onward, and the two lines that fetch those for each are only tested.
-
-For the scores (share/scoring.stet, src/risks.stet and src/register.stet):
+### Scores and rankings
 - A score is the highest seriousness times a likelihood, and the panel's likelihood is the middle one. No safeguard lowers seriousness.
 - Proven risk takes the lowest likelihood among the panel's and the verified safeguards'. Promised risk also counts the untested ones, and is never higher.
-- The scores that the server sends for the rankings, the register and a failure's own screen come from all of that failure's saved ratings and safeguards, and no others.
-- The count of ratings for earlier wording that's sent for the register and a failure's screen takes in all of that failure's ratings, whoever gave them. A failure is marked for the rankings just when that count is above 0.
 - Proven risk is below the panel's score only if one of that failure's safeguards passed its latest test, against the failure's current wording, and isn't withdrawn.
+- The scores in today's rankings, the register and a failure's screen come from all of that failure's ratings and safeguards, and no others.
+- The count of ratings for earlier wording takes in all of a failure's ratings, whoever gave them. The rankings mark just the failures that have such a rating.
+- Today's rankings have each failure that's rated and isn't retired, once, and no others.
+- The highest score comes first, then the more serious failure, and then the one with the lower number. Equal scores share a place, as in 1, 2, 2, 4.
 
-For the rankings (src/rankings.stet and share/ranking.stet):
-- The server refuses them to everyone outside the team, and to nobody on it.
-- They have each failure that's rated and isn't retired, once, and no others.
-- The highest score comes first, then the more serious failure, and then the one with the lower number.
-- A failure's place is the number of its row, unless it ties with the row above and shares that one's place.
+### Ratings, safeguards and tests
+- Only its reviewer can change a rating.
+- When a promise is made or changed, it's below the panel's likelihood.
+- Only the engineer who has a safeguard can edit it. That cancels its test result, and nothing else removes one but a newer test.
+- A test result is recorded only by a verifier who doesn't have the safeguard at the time, didn't propose it and has never edited it. It's saved in their own name, with the outcome and evidence that they sent, for the failure's current wording.
+- Only a lead hands a safeguard over, and only to another of the team's engineers, whose account isn't disabled. It goes to the one whom they chose.
+- A hand-over keeps the safeguard's words, promise and latest result. It changes no other safeguard and no score, and ends no acceptance.
+- Who proposed a safeguard never changes.
+- A withdrawn safeguard never changes again. Nor do a retired failure, its ratings and its safeguards, until it's restored.
+- No rating, failure or safeguard is ever deleted.
 
-It's also proved that a query can look inside a review's saved failures, ratings, safeguards, acceptances, requests, baselines and history only on behalf of someone on its team, and that the team's roster shows its applicants only to a lead. The proofs take Stet's store and sign-in on trust, and say nothing of a call that panics, which saves nothing.
+### Accepted risks
+- Only a lead accepts a risk, in their own name, while its proven score is over the limit and it isn't already accepted. Only a lead revokes an acceptance.
+- Accepting and revoking change no score, and no place in a ranking.
+- An acceptance ends when its failure is reworded or retired, or when its seriousness, its proven likelihood or the limit changes. It's never edited, and once it has ended it can only be replaced by a new one.
+- The register and today's rankings have a failure as accepted just while its acceptance stands. The acceptance on a failure's own screen, with its "Accepted" mark, is only tested.
+
+### Sign-off and baselines
+- Only a lead asks for sign-off, in their own name. Any lead can, just when the review is ready.
+- A review is ready when it has a failure that isn't retired, and each such failure has a rating for its current wording, and is accepted or within the limit on its proven score.
+- A request lapses at any change to the settings, a failure, a rating, a safeguard, a result or an acceptance. One that has closed can only be replaced by a new one.
+- Only an approver signs or declines a request, and only while it's open. Any approver can, unless they made the request or an acceptance that stands.
+- The approver's briefing lists each accepted and retired failure in the register, with its reason. That it's made from the whole register is only tested.
+- A baseline is made only by signing the open request. It takes the next number, and what's saved for it never changes.
+- It holds the settings and every failure, with its ratings, safeguards, results, acceptance and scores, exactly as they stood when the request was made. It also holds the address of everyone who listed, rated, proposed or tested any of that, or who has one of its safeguards.
+- A baseline's settings are sent as they were saved. So are the words, the scores and what's accepted or retired in its "Every failure" table. Its rankings, its totals, each failure's own screen and the comparison with today are only tested.
+
+### Out-of-date screens
+With each decision, the page says which version the person saw. That it says the right one is only tested (src/decisions.tests).
+- A rating is refused if the failure has been reworded since.
+- A test result or a hand-over is refused if the safeguard or the failure's wording has changed since.
+- Accepting a risk is refused if the limit has changed since. That it's refused once the failure, its ratings or its safeguards have changed is only tested.
+- Signing, declining and revoking act only on the request or acceptance that the page names. That a newer one can't pass for the one that it replaced is only tested.
+
+It's also only tested that an edit, a withdrawal, a retirement or a restoration is refused if it's out of date.
+
+### The team, and who sees what
+- Every review has a lead, though that lead's account may be disabled. No lead can step down by themselves.
+- Only a lead can change the settings, answer a request to join, or retire a failure. Only a lead can change the team, apart from a takeover.
+- "Take over as lead" is offered to, and works for, just those teammates who have a duty, and just while every lead's account is disabled. It keeps their other duties, and changes nobody else's.
+- Only a review's team can read its failures, ratings, safeguards, acceptances, requests, baselines and history.
+- The rankings, the Team screen and the review's name and settings are sent to anyone on the team who asks for them, and refused to everyone else. The Team screen lists applicants only for a lead. That no other reply gives away the name, the team or an applicant is only tested.
+- A review's link tells an outsider only that it leads to a review, and whether they're waiting.
+
+### Who did what
+- Each change to the team, the settings, a failure, a rating or a safeguard adds an entry to the history. The entry is of the right kind, about the right failure, and has the time and the account that made it. Accepting, revoking, asking for sign-off, declining and signing each add one too.
+- No entry is ever changed, and each is sent with the address of the account that made it. It's only tested that an entry's words name the right safeguard or teammate, that there's no entry for what didn't happen, and that the History screen leaves none out.
+- A failure's screen is sent each rating, safeguard and latest result with the address of the account that made it, and each safeguard with its current engineer's too. The rest of a safeguard's card, such as its words, its status and its test's outcome, is only tested.
 
 ## What's only tested
-- Every screen, with its rankings, maps, totals and to-do list, and the spreadsheet, against answers worked out by hand. No proof covers how the page shows what it's sent.
+- Every screen, with its rankings, maps, totals and to-do list, and the worksheet, against answers worked out by hand.
+- Whom the hand-over form offers, the Team screen's addresses and marks, which failures the Baselines screen says are in the way, and who it says may sign.
+- The few lines that fetch the saved data and the accounts for the Team screen, a failure's screen and the history.
 - That people can do what their duties allow, that what they entered is what's saved, and that they're told why when they can't. Generated calls, up to three at once, are compared with a plain model of a review (src/model_check.tests).
 - Screens that are out of date, lost replies, crashes and restarts.
 - People acting at once. With `--thorough`, seven races are each tried under 128 seeds, which is a sample of their orders.

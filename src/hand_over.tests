@@ -5,7 +5,7 @@ import tasks
 import test_tabs { BrowserTab, css }
 import server/scenarios { TestClient, kill, start, wait }
 import ../share/codes { SafeguardId }
-import ../share/details { ReviewDetails, SafeguardDetails }
+import ../share/details { Outcome, ReviewDetails, SafeguardDetails }
 import ../share/duties { Duties }
 import ./account { joined, signed_in }
 import ./agenda
@@ -212,14 +212,69 @@ test "nobody verifies a safeguard that they have, proposed or edited" {
   })
 }
 
-test "a pass stands when its verifier is given the safeguard, but they can't record another" {
+const own_pass =
+  "They passed this safeguard's test, so they can't have it while that pass verifies it."
+
+test "a verified safeguard isn't handed to whoever passed it, until someone else has" {
   play(() => {
     Cast { crew, ann, .. } = cast()
     crew.assign("Vera", engineer_and_verifier)
+    val = crew.add("Val", Duties { verifier: true })
     crew.verify(id, :passed)
+    earlier = entries(crew)
+    expect ann.send(crew.handing(id, "Vera")) fails e and e.message == own_pass
+    expect entries(crew) == earlier and crew.scores(1) == [20, 10, 10]
+
+    ann.send(crew.handing(id, "Max"))
+    expect ann.send(crew.handing(id, "Vera")) fails e and e.message == own_pass
+
+    val.send(crew.result(id, :passed))
     ann.send(crew.handing(id, "Vera"))
-    expect crew.scores(1) == [20, 10, 10]
+    expect crew.summary(1).safeguards == [:verified] and crew.scores(1) == [20, 10, 10]
+    expect (crew.column("Engineer"), crew.column("Verifier")) == (["Vera"], ["Val"])
     expect crew.verify(id, :passed) fails e and e.message.contains("your own safeguard")
+  })
+}
+
+test "a lead can't lend their safeguard out, pass it and take it back" {
+  play(() => {
+    Cast { crew, ann, .. } = cast()
+    crew.assign("Ann", Duties { ..engineer_and_verifier, lead: true })
+    for name in ["Ann", "Max"] { ann.send(crew.handing(id, name)) }
+    ann.send(crew.result(id, :passed))
+    expect ann.send(crew.handing(id, "Ann")) fails e and e.message == own_pass
+  })
+}
+
+test "a failed test, or a pass of earlier wording, keeps a safeguard from nobody" {
+  outcome = each(Outcome.failed, Outcome.passed)
+  play(() => {
+    Cast { crew, ann, .. } = cast()
+    crew.assign("Vera", engineer_and_verifier)
+    crew.verify(id, outcome)
+    if outcome is :passed { crew.reword(1, "Siphoning") }
+    ann.send(crew.handing(id, "Vera"))
+    expect crew.scores(1)[1] == 20
+    expect crew.verify(id, :passed) fails e and e.message.contains("your own safeguard")
+
+    // Going back to the words that she tested doesn't bring her pass back.
+    crew.reword(1, "Free flow")
+    expect crew.scores(1)[1] == 20
+  })
+}
+
+test "of a pass and a hand-over to its verifier at once, one succeeds" (_seed: sim.Seed) {
+  set_time_limit(2m)
+  play(() => {
+    simulate(only: [], () => {
+      Cast { crew, ann, .. } = cast()
+      crew.assign("Vera", engineer_and_verifier)
+      (people, acts) = ([copy crew.vera, ann], [crew.result(id, :passed), crew.handing(id, "Vera")])
+      worked = tasks.map_index(2, i => people[i].post_call(acts[i]).status() == 200)
+      expect worked[0] != worked[1]
+      expect (crew.safeguard(id).engineer.name, crew.scores(1)[1])
+        == if worked[0] { ("Eve", 10) } else { ("Vera", 20) }
+    })
   })
 }
 
@@ -332,5 +387,24 @@ test "only a lead has the button, and is offered just those who can take it" wit
     eve.send(withdrawing(crew))
     wait(15s)
     expect not tab.is_visible("Hand over S1.1")
+  })
+}
+
+test "the form says why it doesn't offer whoever passed the safeguard" with test_tabs {
+  play(() => {
+    Cast { crew, ann, .. } = cast()
+    crew.assign("Vera", engineer_and_verifier)
+    crew.verify(id, :passed)
+    tab = crew.open(ann, "/failures/1")
+    tab.click("Hand over S1.1")
+    expect tab.texts(css("dialog .choice")) == ["Max (max@example.com)"]
+    expect tab.texts(css("dialog .barred")) == [
+      "Vera (vera@example.com) passed its test, and so can't have it while that pass verifies it.",
+    ]
+
+    crew.reword(1, "Siphoning")
+    wait(15s)
+    expect tab.texts(css("dialog .choice")) == ["Max (max@example.com)", "Vera (vera@example.com)"]
+    expect tab.count(css("dialog .barred")) == 0
   })
 }

@@ -323,6 +323,7 @@ fn Fix.apply(
     }
     :hand_over(other) => {
       if not duties.lead or other == @engineer or not engineers.has(other) { return :refused }
+      if @status() == "verified" and @last_test == (Outcome.passed, other) { return :refused }
       @engineer = other
       "handed_over"
     }

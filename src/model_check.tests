@@ -4,7 +4,7 @@ import calls { Edit, Seen }
 import tasks
 import server/scenarios { Reply, TestClient }
 import ../share/codes { Grounds }
-import ../share/details { FailureDetails, RatingDetails, ReviewDetails }
+import ../share/details { FailureDetails, Outcome, RatingDetails, ReviewDetails }
 import ../share/duties { Duties }
 import ../share/scoring { Basis, Risk }
 import ./acceptances
@@ -440,6 +440,29 @@ test "it agrees on who may edit and verify a safeguard that has changed hands" (
     for (person, step) in turns {
       actor = if step is :hand_over(_) { Person.ann } else { person }
       room.play_round([Act { person: actor, step: :on_safeguard(0, 1, step) }], edit plain)
+    }
+  })
+}
+
+test "it agrees on who may be handed a safeguard that has been tested" {
+  set_time_limit(3m)
+  result = Act {
+    person: :cy,
+    step: :on_safeguard(0, 1, :record(each(Outcome.passed, Outcome.failed))),
+  }
+
+  meanwhile = each(
+    Act { person: :ann, step: :on_safeguard(0, 1, :hand_over(:ann)) },
+    Act { person: :ann, step: :on_safeguard(0, 1, :record(:passed)) },
+    Act { person: :bo, step: :on_safeguard(0, 1, :revise(2)) },
+    Act { person: :bo, step: :on_failure(0, :reword(:rust)) },
+  )
+  handing = Act { person: :ann, step: :on_safeguard(0, 1, :hand_over(each(Person.ann, Person.cy))) }
+  play(() => {
+    (new_room, start) = set_up()
+    var room = new_room, plain = start
+    for act in [copy result, copy meanwhile, copy handing] {
+      room.play_round([copy act], edit plain)
     }
   })
 }

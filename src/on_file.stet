@@ -78,6 +78,21 @@ pub spec fn outdated_count(db: State, review_id: Text, number: Int, saved: Failu
     .count(((_, stored)) => inside(stored).failure_revision != saved.revision)
 }
 
+// One of the failure's safeguards is verified by the pass of the engineer who has it.
+pub spec fn has_own_pass(db: State, review_id: Text, number: Int, saved: Failure) -> Bool {
+  any (_, stored) in safeguard_rows(db, review_id, number) {
+    is_verified_by(inside(stored), saved, inside(stored).handed_to else inside(stored).author_id)
+  }
+}
+
+pub spec fn is_verified_by(saved: Safeguard, against: Failure, person_id: Text) -> Bool {
+  not saved.is_withdrawn
+    and saved.last_test is some(done)
+    and done.outcome is :passed
+    and done.failure_revision == against.revision
+    and done.verifier_id == person_id
+}
+
 // A likelihood is below the panel's if at least half of the panel expects worse.
 pub spec fn is_below_panel(db: State, review_id: Text, number: Int, likelihood: Int) -> Bool {
   panel = opinions(db, review_id, number)

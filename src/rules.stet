@@ -223,6 +223,16 @@ pub fn only_others_verify(before: State, after: State, user_id: Text) -> Bool {
   })
 }
 
+// Whichever came first, the pass or the hand-over. An earlier release could save such a safeguard,
+// so this asks only about those that change.
+pub fn passes_stay_independent(before: State, after: State) -> Bool {
+  after.safeguards.all_changes(before.safeguards, ((review_id, number, _), _, new_row) => {
+    now = inside(new_row else return true)
+    against = inside(after.failures.get((review_id, number)) else return true)
+    now.status(against) is not :verified or now.last_test?.verifier_id != engineer_of(now)
+  })
+}
+
 pub fn results_are_of_current_words(before: State, after: State) -> Bool {
   after.safeguards.all_changes(before.safeguards, ((review_id, number, _), old_row, new_row) => {
     recorded = inside(new_row else return true).last_test else return true

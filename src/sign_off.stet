@@ -177,7 +177,9 @@ spec fn may_be_signed(db: State, review_id: Text, number: Int, saved: Failure, l
     on_file.has_risk(db, review_id, number, saved, risk) and risk.score(:proven) <= limit
   }
 
-  is_rated and (is_within or on_file.standing_acceptance(db, review_id, number) is not none)
+  is_rated
+    and (is_within or on_file.standing_acceptance(db, review_id, number) is not none)
+    and not on_file.has_own_pass(db, review_id, number, saved)
 }
 
 proof fn clear_means_signable(

@@ -191,6 +191,12 @@ pub State is saved_state.Stored {
     )
     proved require kept_independence
 
+    kept_passes = tx.keeps_rule(
+      "no change leaves a safeguard verified by the engineer who has it",
+      rules.passes_stay_independent(before, after),
+    )
+    proved require kept_passes
+
     kept_cancelling = tx.keeps_rule(
       "editing a safeguard cancels its verification",
       rules.edits_cancel_tests(before, after),

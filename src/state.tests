@@ -1,6 +1,6 @@
 // These tests break each rule in `State.rules` on purpose. The mutations never do, so nothing else
 // would notice if a rule were weakened or removed.
-import ../share/details { FailureDetails, RatingDetails, ReviewDetails, SafeguardDetails }
+import ../share/details { FailureDetails, Outcome, RatingDetails, ReviewDetails, SafeguardDetails }
 import ../share/duties { Duties }
 import ./account { Identity }
 import ./rows { Ending, Event, EventKind, RequestState, Signature, TestResult }
@@ -362,6 +362,31 @@ test "a hand-over doesn't let a safeguard's author, editors or new engineer veri
     ("vera", Safeguard { ..seal("al", 2), handed_to: "vera" }),
   )
   expect broken_by_replacing(user_id, saved, passed_by(user_id, saved)) == rule
+}
+
+test "no change leaves a safeguard verified by the engineer who has it" {
+  rule = "no change leaves a safeguard verified by the engineer who has it"
+  (outcome, failure_revision) = (each(Outcome.passed, Outcome.failed), each(1, 0))
+  last_test = TestResult {
+    outcome,
+    evidence: "Dry",
+    verifier_id: "emil",
+    at: Moment.epoch(),
+    failure_revision,
+  }
+
+  (with_al, with_emil) =
+    (Safeguard { ..seal("al", 2), last_test }, Safeguard { ..handed_seal(), last_test })
+  broken = broken_by_replacing("lena", with_al, with_emil)
+  if outcome is :passed and failure_revision == 1 {
+    expect broken == rule
+  } else {
+    expect broken is none
+  }
+
+  // One that's already so can be put right.
+  expect broken_by_replacing("lena", with_emil, with_al) is none
+  expect broken_by_replacing("vera", with_emil, passed_by("vera", with_emil)) is none
 }
 
 test "editing a safeguard cancels its verification" {

@@ -1,8 +1,7 @@
 # Notes
 
 ## Open questions about the spec
-- **May a safeguard be handed to whoever recorded its latest result?** For now it may, and the result stands, since they tested it while it was someone else's and wrote none of it. The worksheet then has one person as both engineer and verifier. They can't record another result while they have it.
-- **May an earlier engineer verify a safeguard that has been handed on?** For now, not if they proposed it or ever edited it, even if it has been rewritten since, because nobody verifies words that they wrote. One who only had it for a while may.
+None.
 
 ## Rules that must always hold
 
@@ -41,8 +40,9 @@ Each review is of one product, and has its own team. A person can have several d
 - A safeguard has to promise a lower likelihood than the panel's, when that promise is made or changed.
 - A safeguard's engineer is whoever proposed it, until it's handed over. Only its engineer can edit it.
 - Nobody can verify their own safeguard, whatever duties they have.
-- Nobody verifies words that they wrote. So whoever proposed or edited a safeguard can never verify it, whoever has it now.
+- Nobody verifies words that they wrote. So whoever proposed or edited a safeguard can never verify it, whoever has it now. Someone who only had it for a while may.
 - Only a lead hands a safeguard over, and only to a teammate who has the engineer duty, whose account isn't disabled, and who doesn't have it now.
+- Nobody is handed a safeguard that's verified by their own pass. A failed test, or a pass of earlier wording, doesn't count.
 - The record always shows who first proposed a safeguard.
 - Handing over isn't an edit. It keeps the safeguard's number, words, promise and latest result, and never changes a score or ends an acceptance.
 - Editing a safeguard cancels its verification. Nothing else removes a test result, except a newer test.
@@ -59,6 +59,7 @@ Each review is of one product, and has its own team. A person can have several d
 
 ### Sign-off and baselines
 - A lead can ask for sign-off only while there's a failure that isn't retired, and each such failure has a rating for its current wording, and is within the limit on its proven score or is accepted.
+- No new request rests on a safeguard that's verified by the engineer who has it. Its failure stands in the way, unless that's retired.
 - A review has at most one open request. A new one replaces it.
 - Any change to the settings, a failure, a rating, a safeguard, a result or an acceptance makes the open request lapse for good. So does a hand-over, since a baseline says who has each safeguard. A change to the team doesn't.
 - An approver answers only the request that they saw, and a request is answered only once.
@@ -87,6 +88,8 @@ Each review is of one product, and has its own team. A person can have several d
 - A result that was saved before results named their wording is taken to be for its failure's first. So if that failure has ever been reworded, a pass has to be recorded again.
 - Saving a safeguard without changing it isn't an edit.
 - A lead can hand a safeguard over at any time, to themselves too if they're an engineer, and on again or back. While its test has failed, it's on the to-do list of the engineer who has it.
+- While a safeguard is verified, the hand-over form leaves out its verifier, and says why.
+- A safeguard that was handed to its own verifier before that was refused keeps its result and its scores. It stops standing in the way once it's handed on, tested by someone else, edited or withdrawn. A request that was already open can still be signed.
 - A safeguard's card says "Proposed by", and adds "Now with" while someone else has it. The worksheet's "Engineer" and "Engineer's email" are those of whoever has it. A baseline shows who had it at signing.
 - A hand-over's entry in the history names the safeguard and both engineers, with their addresses.
 - Escape asks before it closes a form in which anything has been entered. Cancel doesn't ask.

@@ -51,6 +51,7 @@ These gaps apply to all of them:
 - Only the engineer who has a safeguard can edit it. That cancels its test result, and nothing else removes one but a newer test.
 - A test result is recorded only by a verifier who doesn't have the safeguard at the time, didn't propose it and has never edited it. It's saved in their own name, with the outcome and evidence that they sent, for the failure's current wording.
 - Only a lead hands a safeguard over, and only to another of the team's engineers, whose account isn't disabled. It goes to the one whom they chose.
+- No change leaves a safeguard verified by the engineer who has it. So nobody is handed one that their own pass verifies.
 - A hand-over keeps the safeguard's words, promise and latest result. It changes no other safeguard and no score, and ends no acceptance.
 - Who proposed a safeguard never changes.
 - A withdrawn safeguard never changes again. Nor do a retired failure, its ratings and its safeguards, until it's restored.
@@ -64,7 +65,7 @@ These gaps apply to all of them:
 
 ### Sign-off and baselines
 - Only a lead asks for sign-off, in their own name. Any lead can, just when the review is ready.
-- A review is ready when it has a failure that isn't retired, and each such failure has a rating for its current wording, and is accepted or within the limit on its proven score.
+- A review is ready when it has a failure that isn't retired, and each such failure has a rating for its current wording, is accepted or within the limit on its proven score, and has no safeguard that's verified by the engineer who has it.
 - A request lapses at any change to the settings, a failure, a rating, a safeguard, a result or an acceptance. One that has closed can only be replaced by a new one.
 - Only an approver signs or declines a request, and only while it's open. Any approver can, unless they made the request or an acceptance that stands.
 - The approver's briefing lists each accepted and retired failure in the register, with its reason. That it's made from the whole register is only tested.
@@ -100,17 +101,18 @@ It's also only tested that an edit, a withdrawal, a retirement or a restoration 
 - The few lines that fetch the saved data and the accounts for the Team screen, a failure's screen and the history.
 - That people can do what their duties allow, that what they entered is what's saved, and that they're told why when they can't. Generated calls, up to three at once, are compared with a plain model of a review (src/model_check.tests).
 - Screens that are out of date, lost replies, crashes and restarts.
-- People acting at once. With `--thorough`, seven races are each tried under 128 seeds, which is a sample of their orders.
+- People acting at once. With `--thorough`, eight races are each tried under 128 seeds, which is a sample of their orders.
 - That no reply at all tells an applicant, a former member or an admin a product's name, who is on its team or what they've done, or tells a teammate who isn't a lead that someone has asked to join.
 - That an acceptance or a request outlasts changes to the team, and whatever else shouldn't end it.
 - That a baseline's worksheet is the same, byte for byte, after later changes and a restart, and for two baselines that the release before hand-overs signed.
 - That the screens fit a phone was only seen in pictures.
-- That nobody can create an account uninvited. A script follows the steps above against the built server, two start it on data that earlier releases saved, one signs 500 failures whose wording and reasons are as long as they may be, and one hands over 300 such safeguards.
+- That nobody can create an account uninvited. A script follows the steps above against the built server, three start it on data that earlier releases saved, one signs 500 failures whose wording and reasons are as long as they may be, and one hands over 300 such safeguards.
 
 ## What a team has to watch for itself
 - **One person's duties can lower a score with no test.** Small teams have to share duties, so the app allows any mix. An engineer who is also a reviewer votes on the likelihood that they're trying to lower. A lead alone can add reviewers, become one, raise the limit or retire a failure. The history shows each of those, and who did it.
 - **An approver may sign what they helped to score.** Only asking and accepting rule someone out. So an approver can sign a review in which they rated, verified or retired a failure, or raised the limit.
-- **A hand-over can leave a safeguard with its own verifier, or with none.** A result stands if the safeguard is later handed to whoever recorded it, and the worksheet then names one person as both engineer and verifier. And since nobody verifies a safeguard that they have, proposed or edited, a small team can run out of people who may.
+- **A hand-over can leave a safeguard with nobody to verify it.** Nobody verifies a safeguard that they have, proposed or edited, so a small team can run out of people who may.
+- **An earlier release let a safeguard be handed to whoever passed it.** Such a safeguard still lowers proven risk, and stays as it is in any baseline. The Baselines screen names its failure, and no new request can be made until it's put right.
 - **The app knows accounts, and not people.** Someone whose second account is let in can still verify their own work or sign their own request, under any name. The whole team sees the email address behind each name, so go by the address.
 - **Whoever can disable accounts can open the door to a takeover.** If staff or an admin disable every lead of a review, any teammate with a duty can take over as its lead. That includes whoever disabled them, if they have a duty on that team. The history shows the takeover, but not who disabled the accounts. A lead who is enabled again is still a lead, unless the new one has relieved them.
 

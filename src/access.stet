@@ -293,13 +293,15 @@ pub fn check_successor(
   db: State,
   accounts: Members,
   member: Member,
+  against: Failure,
   saved: Safeguard,
   person_id: Text,
 ) {
   claim succeeds
     == (db.seats.row((member.review_id(), person_id))?.duties.engineer == true
       and accounts.get(person_id)?.disabled != true
-      and person_id != (saved.handed_to else saved.author_id))
+      and person_id != (saved.handed_to else saved.author_id)
+      and not on_file.is_verified_by(saved, against, person_id))
 
   seat = db.seats.get((member.review_id(), person_id))
     else fail calls.invalid("They aren't on this review's team.")
@@ -309,6 +311,11 @@ pub fn check_successor(
   }
 
   if account.is_disabled(accounts, person_id) { fail calls.invalid("Their account is disabled.") }
+  if saved.is_verified_by(against, person_id) {
+    fail calls.invalid(
+      "They passed this safeguard's test, so they can't have it while that pass verifies it."
+    )
+  }
 }
 
 // ## Acceptances

@@ -13,7 +13,8 @@ import ./risks
 import ./rows { Acceptance, Ending, Failure, Rating, Review, Safeguard }
 import ./state { State, database }
 
-// `outdated_count` is how many of its ratings are for an earlier wording.
+// `outdated_count` is how many of its ratings are for an earlier wording. `has_own_pass` says that
+// one of its safeguards is verified by the engineer who has it, which an earlier release allowed.
 pub data FailureSummary {
   key number: Int,
   details: FailureDetails,
@@ -24,6 +25,7 @@ pub data FailureSummary {
   outdated_count: Int,
   is_accepted: Bool,
   safeguards: List<Status>,
+  has_own_pass: Bool,
 }
 
 pub fn FailureSummary.verdict(self, limit: Int) -> Verdict {
@@ -183,6 +185,9 @@ pub fn FailureSummary.new(
     outdated_count: ratings.count(((_, rating)) => rating.failure_revision != failure.revision),
     is_accepted,
     safeguards: safeguards.map(((_, saved)) => saved.status(failure)),
+    has_own_pass: safeguards.any(
+      ((_, saved)) => saved.is_verified_by(failure, saved.engineer_id())
+    ),
   }
 }
 
@@ -287,4 +292,5 @@ pub spec fn is_summary(
     and summary.is_accepted == (on_file.standing_acceptance(db, review_id, number) is not none)
     and summary.rating_count == on_file.rating_rows(db, review_id, number).size
     and summary.outdated_count == on_file.outdated_count(db, review_id, number, saved)
+    and summary.has_own_pass == on_file.has_own_pass(db, review_id, number, saved)
 }

@@ -74,6 +74,10 @@ pub fn Safeguard.status(self, against: Failure) -> Status {
   }
 }
 
+pub fn Safeguard.is_verified_by(self, against: Failure, person_id: Text) -> Bool {
+  @status(against) is :verified and @last_test?.verifier_id == person_id
+}
+
 // Who put their name to something, and when.
 pub data Signature { account_id: Text, person: Identity, at: Moment }
 

@@ -120,7 +120,8 @@ export mutation hand_over(
 
   member = access.enter(db, user, review_id)
   saved = access.safeguard_for(db, member, safeguard, seen, :hand_over)
-  access.check_successor(db, tx.members, member, saved, engineer_id)
+  against = access.failure(db, member, safeguard.failure)
+  access.check_successor(db, tx.members, member, against, saved, engineer_id)
   handed = Safeguard { ..saved, handed_to: engineer_id, revision: saved.revision + 1 }
   told = hand_over_event(db, tx.members, safeguard, saved.engineer_id(), engineer_id)
   db.safeguards.put(safeguard.key(review_id), Private(review_id, handed))

@@ -13,7 +13,7 @@ import ./register { FailureSummary }
 import ./rows { Event, Failure, RequestState, SignOffRequest }
 import ./state { State }
 
-pub type Obstacle = unrated | outdated | over_limit
+pub type Obstacle = unrated | outdated | over_limit | own_pass
 
 pub data Blocker { key number: Int, title: Text, obstacles: List<Obstacle> }
 
@@ -74,6 +74,7 @@ fn blocker(failure: FailureSummary, limit: Int) -> Blocker? {
   }
 
   if failure.verdict(limit) is :over { obstacles.push(:over_limit) }
+  if failure.has_own_pass { obstacles.push(:own_pass) }
   if obstacles.is_empty() { return none }
   Blocker { number: failure.number, title: failure.details.title, obstacles }
 }
@@ -154,6 +155,7 @@ spec fn is_clear(failure: FailureSummary, limit: Int) -> Bool {
   failure.rating_count != 0
     and failure.outdated_count != failure.rating_count
     and (failure.is_accepted or not (failure.risk is some(risk) and risk.score(:proven) > limit))
+    and not failure.has_own_pass
 }
 
 spec fn is_ready(db: State, review_id: Text) -> Bool {

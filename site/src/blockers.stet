@@ -8,6 +8,7 @@ table explain(obstacle: Obstacle) -> Str {
   :unrated    => "Nobody has rated it."
   :outdated   => "It has no rating for its current wording."
   :over_limit => "It's over the limit, and isn't accepted."
+  :own_pass   => "One of its safeguards is now with the person who passed it. Hand that to another engineer, or have someone else test it."
 }
 
 data Line { number: Int, title: Text, why: Text }

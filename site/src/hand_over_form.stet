@@ -34,6 +34,12 @@ pub view HandOverForm(
           <Successors teammates={roster.team.filter(it => may_take(it, safeguard))}/>
         }
       </fieldset>
+      if verifier_of(safeguard) is some(verifier) {
+        <p class="barred">
+          <Who person={verifier}/>
+          " passed its test, and so can't have it while that pass verifies it."
+        </p>
+      }
       <small class="muted">
         "It keeps its words and its latest result. Its new engineer can't verify it, and nor can anyone who proposed or edited it. Any open request for sign-off will lapse."
       </small>
@@ -47,6 +53,11 @@ fn may_take(teammate: Teammate, safeguard: ShownSafeguard) -> Bool {
   teammate.duties.engineer
     and not teammate.is_disabled
     and teammate.email != safeguard.engineer.email
+    and teammate.email != verifier_of(safeguard)?.email
+}
+
+fn verifier_of(safeguard: ShownSafeguard) -> Identity? {
+  if safeguard.status is :verified { safeguard.last_test?.verifier } else { none }
 }
 
 view Successors(teammates: List<Teammate>) {

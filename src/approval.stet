@@ -31,15 +31,22 @@ export query signers(user: User, request: Request, review_id: Text) -> List<Iden
 
 // Returns the baseline's number. The request would have lapsed if the review had changed, so the
 // rows that are copied now are those that it was made for.
+//
+// `shown_outdated` has the failures that the page listed for their ratings of earlier wording. A
+// tab that has been open since an earlier release lists none, and doesn't send this.
 export mutation sign(
   user: User,
   edit db: State,
   edit tx: Tx,
   review_id: Text,
   seen: Seen<Text>,
+  shown_outdated: List<Int> = [],
 ) -> Int {
   spec asked = on_file.open_request(old db, review_id)
-  claim succeeds == (on_file.may_answer(old db, review_id, user.id) and asked?.id == seen.value)
+  claim succeeds
+    == (on_file.may_answer(old db, review_id, user.id)
+      and asked?.id == seen.value
+      and on_file.names_all_outdated(shown_outdated, old db, review_id))
   claim if succeeds {
     db.snapshots.row((review_id, result)) is some(stored)
       and on_file.is_copy(on_file.inside(stored), old db, review_id)

@@ -5,16 +5,29 @@ import ./account { Identity }
 import ./comparison { Comparison }
 import ./on_file
 import ./register { FailureSummary }
+import ./rows { Failure }
 import ./state { State }
 
 pub data AcceptedRisk { key number: Int, title: Text, risk: Risk, reason: Text, lead: Identity }
 
 pub data RetiredFailure { key number: Int, title: Text, reason: Text }
 
+// A failure that isn't retired, and has ratings for earlier wording. `current_risk` is what it
+// would have without those.
+pub data OutdatedFailure {
+  key number: Int,
+  title: Text,
+  outdated_count: Int,
+  rating_count: Int,
+  risk: Risk,
+  current_risk: Risk,
+}
+
 // `changes` are those since the last baseline, if there's been one.
 pub data Briefing {
   limit: Int,
   accepted: List<AcceptedRisk>,
+  outdated: List<OutdatedFailure>,
   retired: List<RetiredFailure>,
   changes: Comparison?,
 }
@@ -55,5 +68,36 @@ pub fn of_review(db: State, member: Member, listed: [FailureSummary]) -> Briefin
 
   last = db.baselines.count_under(member.review_id())
   changes = if last > 0 { some(comparison.compare(db, member, last, listed)) } else { none }
-  Briefing { limit: access.review(db, member).details.limit, accepted, retired, changes }
+  Briefing {
+    limit: access.review(db, member).details.limit,
+    accepted,
+    outdated: [],
+    retired,
+    changes,
+  }
+}
+
+// ## What the claims mean
+
+// Each saved failure whose score rests on other words is there, with its own counts and risks.
+pub spec fn has_all_outdated(shown: [OutdatedFailure], db: State, review_id: Text) -> Bool {
+  every (key, stored) in on_file.failure_rows(db, review_id) {
+    if on_file.rests_on_old_words(db, review_id, key.1, on_file.inside(stored)) {
+      any it in shown {
+        it.number == key.1 and is_as_saved(it, db, review_id, on_file.inside(stored))
+      }
+    }
+  }
+}
+
+spec fn is_as_saved(shown: OutdatedFailure, db: State, review_id: Text, saved: Failure) -> Bool {
+  shown.title == saved.details.title
+    and shown.outdated_count == on_file.outdated_count(db, review_id, shown.number, saved)
+    and shown.rating_count == on_file.rating_rows(db, review_id, shown.number).size
+    and on_file.has_risk(db, review_id, shown.number, saved, shown.risk)
+    and scoring.follows_from(
+      shown.current_risk,
+      on_file.current_opinions(db, review_id, shown.number, saved),
+      on_file.promises(db, review_id, shown.number, saved),
+    )
 }

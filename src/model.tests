@@ -339,6 +339,11 @@ pub fn Fault.levels_of(self, person: Person) -> (Level, Level)? {
 
 pub fn Fault.outdated_count(self) -> Int { @votes.count(vote => vote?.is_outdated == true) }
 
+// The proven score, if nobody had rated an earlier wording.
+pub fn Fault.current_score(self) -> Int? {
+  Fault { ..self, votes: @votes.filter(vote => vote?.is_outdated == false) }.scores().get(1)
+}
+
 fn Fault.middle(self) -> Int? {
   sorted = @votes.filter_map(vote => vote?.likelihood).sorted()
   sorted.get(sorted.size / 2)

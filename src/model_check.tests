@@ -6,6 +6,7 @@ import server/scenarios { Reply, TestClient }
 import ../share/codes { Grounds }
 import ../share/details { FailureDetails, Outcome, RatingDetails, ReviewDetails }
 import ../share/duties { Duties }
+import ../share/scales { Level }
 import ../share/scoring { Basis, Risk }
 import ./acceptances
 import ./account { Identity, address, joined, signed_in }
@@ -206,6 +207,13 @@ fn Room.describe(self) -> List<Text> {
 fn Room.describe_gate(self, gate: Gate) -> List<Text> {
   var lines = gate.readiness.blockers.map(it => "{it.number} is in the way")
   if gate.request is some(it) and it.state is :open { lines.push("asked by {named(it.lead)}") }
+  for it in gate.briefing?.outdated else [] {
+    counts = figures([it.outdated_count, it.rating_count])
+    lines.push(
+      "told of {it.number}: {counts}, {it.risk.score(:proven)} {it.current_risk.score(:proven)}"
+    )
+  }
+
   lines += @observer.send(Server.approval.signers(@id)).map(it => "{named(it)} may sign").sorted()
   for it in @observer.send(Server.baselines.list(@id)).reversed() {
     signed = @observer.send(Server.baselines.one(@id, it.number))
@@ -269,6 +277,12 @@ fn describe_sign_off(plain: Model) -> List<Text> {
   }
 
   if plain.asker is some(asker) { lines.push("asked by {asker.name}") }
+  for at, it in plain.faults {
+    if plain.asker is none or it.is_retired or it.outdated_count() == 0 { continue }
+    counts = figures([it.outdated_count(), it.votes.count(vote => vote is not none)])
+    lines.push("told of {at + 1}: {counts}, {it.scores()[1]} {it.current_score() else never}")
+  }
+
   for it in Person.all {
     if plain.may_answer(it) and plain.access[Int(it)] is not :disabled {
       lines.push("{it.name} may sign")
@@ -354,6 +368,35 @@ test "it still agrees once a risk is accepted, a baseline signed and a request o
     (new_room, start) = set_up_gate()
     var room = new_room, plain = start
     for round in rounds { room.play_round(round, edit plain) }
+  })
+}
+
+// Cy rated the first failure before it was reworded.
+test "it agrees on what an approver is told of ratings for earlier wording" (
+  earlier: (Level, Level),
+  current: (Level, Level),
+  is_verified: Bool,
+) {
+  set_time_limit(3m)
+  var acts: List<Act> = [
+    Act { person: :bo, step: :on_failure(0, :rate(earlier.0, earlier.1)) },
+    Act { person: :bo, step: :on_failure(0, :reword(:rust)) },
+    Act { person: :ann, step: :on_failure(0, :rate(current.0, current.1)) },
+    Act {
+      person: :cy,
+      step: :on_safeguard(0, 0, :record(if is_verified { :passed } else { :failed })),
+    },
+  ]
+  for at in 0..2 {
+    acts.push(Act { person: :ann, step: :on_failure(at, :accept) })
+  }
+
+  acts += [Act { person: :ann, step: :ask }, Act { person: :cy, step: :sign }]
+  play(() => {
+    (new_room, start) = set_up()
+    var room = new_room, plain = start
+    for act in acts { room.play_round([copy act], edit plain) }
+    expect plain.baselines.size == 1
   })
 }
 

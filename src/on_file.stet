@@ -78,6 +78,27 @@ pub spec fn outdated_count(db: State, review_id: Text, number: Int, saved: Failu
     .count(((_, stored)) => inside(stored).failure_revision != saved.revision)
 }
 
+// The failure isn't retired, and has a rating for earlier wording.
+pub spec fn rests_on_old_words(db: State, review_id: Text, number: Int, saved: Failure) -> Bool {
+  saved.retired_for is none and outdated_count(db, review_id, number, saved) > 0
+}
+
+pub spec fn names_all_outdated(numbers: [Int], db: State, review_id: Text) -> Bool {
+  every (key, stored) in failure_rows(db, review_id) {
+    if rests_on_old_words(db, review_id, key.1, inside(stored)) { numbers.has(key.1) }
+  }
+}
+
+// The opinions that were given for the failure as it's now worded.
+pub spec fn current_opinions(db: State, review_id: Text, number: Int, saved: Failure) -> [Opinion] {
+  rating_rows(db, review_id, number)
+    .filter(((_, stored)) => inside(stored).failure_revision == saved.revision)
+    .map(((_, stored)) => {
+      details = inside(stored).details
+      Opinion { seriousness: details.seriousness, likelihood: details.likelihood }
+    })
+}
+
 // One of the failure's safeguards is verified by the pass of the engineer who has it.
 pub spec fn has_own_pass(db: State, review_id: Text, number: Int, saved: Failure) -> Bool {
   any (_, stored) in safeguard_rows(db, review_id, number) {

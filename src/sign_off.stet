@@ -33,6 +33,11 @@ pub data Gate {
 }
 
 export query gate(user: User, db: State, review_id: Text) -> Gate {
+  // Nobody is sent an open request without each failure that has a rating for earlier wording.
+  claim if succeeds and result.request?.state == :open {
+    result.briefing is some(it) and briefings.has_all_outdated(it.outdated, db, review_id)
+  }
+
   member = access.enter(db, user, review_id)
   request = access.request(db, member).map(it => ShownRequest {
     id: it.id,

@@ -63,6 +63,7 @@ Each review is of one product, and has its own team. A person can have several d
 - A review has at most one open request. A new one replaces it.
 - Any change to the settings, a failure, a rating, a safeguard, a result or an acceptance makes the open request lapse for good. So does a hand-over, since a baseline says who has each safeguard. A change to the team doesn't.
 - An approver answers only the request that they saw, and a request is answered only once.
+- Nobody signs without being shown each failure that isn't retired and has a rating for earlier wording.
 - Every baseline takes two accounts: nobody signs their own request, or a risk that they accepted.
 - A signed baseline never changes, and is exactly the review that its approver was asked to sign.
 
@@ -102,6 +103,7 @@ Each review is of one product, and has its own team. A person can have several d
 - The reason for accepting a risk or declining a request has up to 2,000 characters, and a request's name up to 120. None can be blank.
 - The Baselines screen names each failure that stands in the way of a request, and why. It also says if the latest request has lapsed or was declined.
 - While a request is open, that screen shows the whole team the limit, each accepted and retired failure with its reason, what changed since the last baseline, and who may sign, or that nobody may. An approver whose account is disabled doesn't count there.
+- An open request also lists, by number, each failure that isn't retired and has a rating for earlier wording. It gives how many of its ratings those are, its proven score, and the proven score that the current wording's ratings alone would give, marked "Over the limit" if it is. That last score decides nothing. A page that didn't list them all, such as a tab left open from an earlier release, is asked to reload before it can sign.
 - "Ask for sign-off" is grayed out while anything stands in the way.
 - An open request is on the to-do list of each person who may sign it.
 - Saving something without changing it leaves a request open. Confirming a rating after a rewording is a change.

@@ -67,8 +67,9 @@ These gaps apply to all of them:
 - Only a lead asks for sign-off, in their own name. Any lead can, just when the review is ready.
 - A review is ready when it has a failure that isn't retired, and each such failure has a rating for its current wording, is accepted or within the limit on its proven score, and has no safeguard that's verified by the engineer who has it.
 - A request lapses at any change to the settings, a failure, a rating, a safeguard, a result or an acceptance. One that has closed can only be replaced by a new one.
-- Only an approver signs or declines a request, and only while it's open. Any approver can, unless they made the request or an acceptance that stands.
+- Only an approver signs or declines a request, and only while it's open. Any approver can, unless they made the request or an acceptance that stands, or their page is refused as below.
 - The approver's briefing lists each accepted and retired failure in the register, with its reason. That it's made from the whole register is only tested.
+- An open request is always sent with each failure that isn't retired and has a rating for earlier wording. That has the right counts, its proven score, and the one from its current wording's ratings alone. Signing is refused unless the page names them all as shown. It's only tested that the page does show them, in order and with no others.
 - A baseline is made only by signing the open request. It takes the next number, and what's saved for it never changes.
 - It holds the settings and every failure, with its ratings, safeguards, results, acceptance and scores, exactly as they stood when the request was made. It also holds the address of everyone who listed, rated, proposed or tested any of that, or who has one of its safeguards.
 - A baseline's settings are sent as they were saved. So are the words, the scores and what's accepted or retired in its "Every failure" table. Its rankings, its totals, each failure's own screen and the comparison with today are only tested.
@@ -122,7 +123,7 @@ It's also only tested that an edit, a withdrawal, a retirement or a restoration 
 - saved/ records the layout of the saved types. Run `stet accept` after changing them.
 
 The page uses Stet's look, data table, dialogs, toasts, tooltips, icons and avatars. It leaves out some parts that might fit:
-- The accepted and retired failures that an approver reads are plain lists, so that no reason is on a later page. So are the baselines.
+- The failures that an approver reads, whether accepted, retired or rated for earlier wording, are plain lists, so that none is on a later page. So are the baselines.
 - The rankings are plain lists and not data tables or panes, since the lines between them need a fixed order and rows of one height. The risk maps are charts, and so aren't data tables either.
 - Duties are checkboxes and not a MultiSelect, since there are only five and each needs a line of explanation.
 - A safeguard's new engineer is chosen with radio buttons and not a combobox, since a team has few engineers, and the lead should see each one's whole address.

@@ -5,6 +5,7 @@ import ./account { Identity }
 import ./comparison { Comparison }
 import ./on_file
 import ./register { FailureSummary }
+import ./risks
 import ./rows { Failure }
 import ./state { State }
 
@@ -51,6 +52,10 @@ pub fn of_review(db: State, member: Member, listed: [FailureSummary]) -> Briefin
     }
   }
 
+  claim if succeeds and register.is_register(listed, db, member.review_id()) {
+    has_all_outdated(result.outdated, db, member.review_id())
+  }
+
   accepted = listed.filter_map(it => {
     standing = try access.standing_acceptance(db, member, it.number)
     AcceptedRisk {
@@ -62,18 +67,37 @@ pub fn of_review(db: State, member: Member, listed: [FailureSummary]) -> Briefin
     }
   })
 
+  outdated = listed
+    .filter(it => it.retired_for is none and it.outdated_count > 0)
+    .map(it => OutdatedFailure(db, member, it))
+
   retired = listed.filter_map(it => {
     RetiredFailure { number: it.number, title: it.details.title, reason: try it.retired_for }
   })
 
   last = db.baselines.count_under(member.review_id())
   changes = if last > 0 { some(comparison.compare(db, member, last, listed)) } else { none }
-  Briefing {
-    limit: access.review(db, member).details.limit,
-    accepted,
-    outdated: [],
-    retired,
-    changes,
+  Briefing { limit: access.review(db, member).details.limit, accepted, outdated, retired, changes }
+}
+
+fn OutdatedFailure.new(db: State, member: Member, summary: FailureSummary) -> OutdatedFailure {
+  claim if succeeds {
+    result.number == summary.number
+      and on_file.failure(db, member.review_id(), summary.number) is some(saved)
+      and if register.is_summary(summary, db, member.review_id(), summary.number, saved) {
+        is_as_saved(result, db, member.review_id(), saved)
+      }
+  }
+
+  saved = access.failure(db, member, summary.number)
+  OutdatedFailure {
+    number: summary.number,
+    title: summary.details.title,
+    outdated_count: summary.outdated_count,
+    rating_count: summary.rating_count,
+    risk: summary.risk else panic("a failure with a rating has a risk"),
+    current_risk: risks.of_current_wording(db, member, summary.number, saved)
+      else panic("while a request is open, each failure has a rating for its current wording"),
   }
 }
 
@@ -91,6 +115,8 @@ pub spec fn has_all_outdated(shown: [OutdatedFailure], db: State, review_id: Tex
 }
 
 spec fn is_as_saved(shown: OutdatedFailure, db: State, review_id: Text, saved: Failure) -> Bool {
+  opaque
+
   shown.title == saved.details.title
     and shown.outdated_count == on_file.outdated_count(db, review_id, shown.number, saved)
     and shown.rating_count == on_file.rating_rows(db, review_id, shown.number).size

@@ -105,8 +105,14 @@ test "they're listed by number, and a score that's just at the limit isn't marke
 test "a page that didn't list them can't sign" {
   play(() => {
     (crew, quinn) = outvoted_crew()
-    signing = Server.approval.sign(crew.id, Seen.of(crew.request()?.id else ""))
-    expect quinn.send(signing) fails e and e.message.contains("Reload it")
+    seen = Seen.of(Text(crew.request()?.id else ""))
+    for signing in [
+      Server.approval.sign(crew.id, seen),
+      Server.approval.sign(crew.id, seen, shown_outdated: [1]),
+    ] {
+      expect quinn.send(signing) fails e and e.message.contains("Reload it")
+    }
+
     expect crew.request()?.state == :open
   })
 }

@@ -222,11 +222,17 @@ pub fn Crew.request(self) -> sign_off.ShownRequest? {
 
 // The calls that would sign and decline the latest request.
 pub fn Crew.signing(self) -> ExportCall<Int> {
-  Server.approval.sign(@id, Seen.of(@request()?.id else ""))
+  signing_at(@id, @lena.send(Server.sign_off.gate(@id)))
 }
 
 pub fn Crew.declining(self, reason: Str) -> ExportCall<()> {
   Server.approval.decline(@id, Seen.of(@request()?.id else ""), reason)
+}
+
+// The call that a page which shows this gate would sign with.
+pub fn signing_at(review_id: Str, gate: sign_off.Gate) -> ExportCall<Int> {
+  outdated = gate.briefing?.outdated.map(it => it.number) else []
+  Server.approval.sign(review_id, Seen.of(gate.request?.id else ""), shown_outdated: outdated)
 }
 
 pub fn Crew.add_approver(self) -> TestClient { @add("Quinn", Duties { approver: true }) }

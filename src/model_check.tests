@@ -14,7 +14,7 @@ import ./agenda
 import ./approval
 import ./baselines
 import ./comparison
-import ./crew { clamp, every_duty, recruit }
+import ./crew { clamp, every_duty, recruit, signing_at }
 import ./failures
 import ./history
 import ./main { play }
@@ -122,7 +122,7 @@ fn Room.send(self, act: Act, screen: Screen) -> Reply {
       client.post_call(Server.reviews.update(@id, Edit.of(was, ReviewDetails { ..was, limit })))
     }
     :ask => client.post_call(Server.sign_off.ask(@id, "Design freeze"))
-    :sign => client.post_call(Server.approval.sign(@id, request))
+    :sign => client.post_call(signing_at(@id, screen.gate))
     :decline => client.post_call(Server.approval.decline(@id, request, "Not yet"))
     :on_failure(at, step) => @send_to_failure(act.person, screen.review, screen.dossiers[at], step)
     :on_safeguard(at, which, step) =>

@@ -29,14 +29,37 @@ pub fn of_failure(
     }
   }
 
-  opinions = ratings.map(((_, rating)) => {
+  opinions = opinions_in(ratings)
+  prove opinions == on_file.opinions(db, member.review_id(), number)
+  scoring.assess(opinions, promises_of(db, member, number, failure))
+}
+
+// What the risk would be without the ratings for earlier wording. This is only ever shown to an
+// approver, and decides nothing.
+pub fn of_current_wording(db: State, member: Member, number: Int, failure: Failure) -> Risk? {
+  claim if result is some(risk) {
+    scoring.follows_from(
+      risk,
+      on_file.current_opinions(db, member.review_id(), number, failure),
+      on_file.promises(db, member.review_id(), number, failure),
+    )
+  }
+
+  current = access.ratings(db, member, number)
+    .filter(((_, rating)) => rating.failure_revision == failure.revision)
+  opinions = opinions_in(current)
+  prove opinions == on_file.current_opinions(db, member.review_id(), number, failure)
+  scoring.assess(opinions, promises_of(db, member, number, failure))
+}
+
+fn opinions_in(ratings: [(Text, Rating)]) -> List<Opinion> {
+  ratings.map(((_, rating)) => {
     Opinion { seriousness: rating.details.seriousness, likelihood: rating.details.likelihood }
   })
+}
 
-  promises = access.safeguards(db, member, number).map(((_, safeguard)) => {
+fn promises_of(db: State, member: Member, number: Int, failure: Failure) -> List<Promise> {
+  access.safeguards(db, member, number).map(((_, safeguard)) => {
     Promise { likelihood: safeguard.details.likelihood, status: safeguard.status(failure) }
   })
-
-  prove opinions == on_file.opinions(db, member.review_id(), number)
-  scoring.assess(opinions, promises)
 }

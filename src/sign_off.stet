@@ -33,6 +33,10 @@ pub data Gate {
 }
 
 export query gate(user: User, db: State, review_id: Text) -> Gate {
+  claim if succeeds {
+    (result.request?.state == :open) == (on_file.open_request(db, review_id) is not none)
+  }
+
   // Nobody is sent an open request without each failure that has a rating for earlier wording.
   claim if succeeds and result.request?.state == :open {
     result.briefing is some(it) and briefings.has_all_outdated(it.outdated, db, review_id)

@@ -89,8 +89,11 @@ for remedy in ["hand it over", "have it tested", "retire its failure"]:
             pump.call("acceptances/accept", number=2, seen=grounds, reason="Worth it")
         assert pump.may_ask() and pump.is_b1_as_written()
 
-# It holds up only a new request, so one that was already open can be signed.
+# It holds up only a new request, so one that was already open can be signed, once its approver has
+# been shown the ratings for earlier wording.
 with upgraded("Syringe") as syringe:
     assert not syringe.may_ask()
-    request = syringe.call("sign_off/gate")["request"]
-    assert syringe.call("approval/sign", by=signed_in("quinn@example.com"), seen=request["id"]) == 1
+    assert "F2 Air in the line 1 of 2 ratings is for earlier wording" in syringe.screen("/baselines")
+    quinn, seen = signed_in("quinn@example.com"), syringe.call("sign_off/gate")["request"]["id"]
+    assert quinn.refusal("approval/sign", review_id=syringe.id, seen=seen) == 400
+    assert syringe.call("approval/sign", by=quinn, seen=seen, shown_outdated=[2]) == 1

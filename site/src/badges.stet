@@ -33,6 +33,12 @@ pub view OutdatedMark() {
   <span class="badge warning outdated-mark">"Rated for earlier wording"</span>
 }
 
+pub view OutdatedCount(outdated: Int, total: Int) {
+  "{outdated} of {total.with_noun("rating", "ratings")} "
+  if outdated == 1 { "is" } else { "are" }
+  " for earlier wording"
+}
+
 pub view AcceptedMark() { <span class="badge primary accepted-mark">"Accepted"</span> }
 
 pub view StatusBadge(status: Status) {

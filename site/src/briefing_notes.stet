@@ -1,7 +1,7 @@
 // What an approver has to know before they sign.
 import ../../share/codes { failure_code }
-import ../../src/briefings { Briefing }
-import ./badges { Score }
+import ../../src/briefings { Briefing, OutdatedFailure }
+import ./badges { OutdatedCount, Score }
 import ./differences { Differences }
 import ./signed_screens { title_of }
 import ./who { Who }
@@ -21,6 +21,17 @@ pub view BriefingNotes(review_id: Text, briefing: Briefing) {
             <small>"Accepted by " <Who person={accepted.lead}/></small>
           </div>
         </li>
+      }
+    </ul>
+  </div>
+  <div class="stack part outdated">
+    <h3>"Rated for earlier wording"</h3>
+    if briefing.outdated.is_empty() {
+      <p class="muted">"Every rating that counts is for its failure's current wording."</p>
+    }
+    <ul class="list">
+      for failure in briefing.outdated {
+        <OutdatedRow review_id={review_id} failure={failure} limit={briefing.limit}/>
       }
     </ul>
   </div>
@@ -49,6 +60,23 @@ pub view BriefingNotes(review_id: Text, briefing: Briefing) {
       </p>
     }
   </div>
+}
+
+view OutdatedRow(review_id: Text, failure: OutdatedFailure, limit: Int) {
+  <li>
+    <Score risk={failure.risk} basis={:proven} limit={limit}/>
+    <div>
+      <FailureLink review_id={review_id} number={failure.number} title={failure.title}/>
+      <p><OutdatedCount outdated={failure.outdated_count} total={failure.rating_count}/></p>
+      <p>
+        "Its proven score is {failure.risk.score(:proven)}. The current wording's ratings alone would give "
+        <strong>"{failure.current_risk.score(:proven)}"</strong>"."
+        if failure.current_risk.is_over(limit, :proven) {
+          " " <span class="badge danger">"Over the limit"</span>
+        }
+      </p>
+    </div>
+  </li>
 }
 
 view FailureLink(review_id: Text, number: Int, title: Str) {

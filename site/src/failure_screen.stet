@@ -8,6 +8,7 @@ import ../../src/register { Dossier }
 import ../../src/reviews
 import ./acceptance_card { AcceptanceButtons, AcceptanceCard }
 import ./failure_facts { CauseAndHarm }
+import ./badges { OutdatedCount }
 import ./failure_forms { RetireForm, RewordForm }
 import ./panel { Panel }
 import ./review_layout { ReviewLayout }
@@ -53,9 +54,7 @@ pub view FailureBody(
   <CauseAndHarm details={@failure.details}/>
   if @failure.outdated_count > 0 {
     <p class="alert warning outdated-count">
-      "{@failure.outdated_count} of {dossier.ratings.size.with_noun("rating", "ratings")} "
-      if @failure.outdated_count == 1 { "is" } else { "are" }
-      " for earlier wording"
+      <OutdatedCount outdated={@failure.outdated_count} total={@failure.rating_count}/>
     </p>
   }
   if @failure.risk is some(risk) {

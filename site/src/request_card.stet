@@ -13,6 +13,7 @@ import ./who { Who }
 // Draw this even while no request is open, or a new one could pass for the one that was read.
 pub view RequestCard(review_id: Text, gate: Gate, signers: List<Identity>) {
   live decision = calls.deciding_on(Text(gate.request?.id else ""))
+  live outdated = gate.briefing?.outdated.map(it => it.number) else []
   var is_declining = false
 
   action sign(name: Text) {
@@ -23,7 +24,9 @@ pub view RequestCard(review_id: Text, gate: Gate, signers: List<Identity>) {
       detail: "The review as it stands will be saved as a baseline, with your name and address. This can't be undone.",
       accept: "Sign it",
     )
-    if is_sure { _ = await Server.approval.sign(review_id, @decision.seen) }
+    if is_sure {
+      _ = await Server.approval.sign(review_id, @decision.seen, shown_outdated: @outdated)
+    }
   }
 
   request = gate.request else return

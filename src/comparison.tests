@@ -3,7 +3,7 @@ import test_tabs { BrowserTab, css }
 import server/scenarios
 import ../share/codes { SafeguardId }
 import ../share/details { FailureDetails, ReviewDetails, SafeguardDetails }
-import ./crew { clamp, ready_crew }
+import ./crew { Crew, clamp, ready_crew }
 import ./failures
 import ./main { play }
 
@@ -64,6 +64,36 @@ test "one score or one part of the wording is enough to differ, but not a change
       "F2 Leak Harm (blank) → Underdose | 9 | 9 | Within limit",
       "F4 Glare | 8 → 2 | 2 | Within limit",
     ]
+  })
+}
+
+test "a panel's score or a seriousness differs, even if the proven and promised scores don't"
+    with test_tabs {
+  play(() => {
+    crew = Crew()
+    crew.verify(crew.propose(crew.list_rated("Free flow", 5, 4), 2), :passed)
+    crew.accept(1)
+    _ = crew.list_rated("Leak", 2, 4)
+    quinn = crew.freeze()
+    crew.rate(crew.rosa, 1, 5, 5)
+    crew.rate(crew.rosa, 2, 4, 2)
+    crew.ask("Pilot build")
+    for screen in ["/baselines", "/baselines/1/changes"] {
+      tab = crew.open(quinn, screen)
+      expect differing_rows(tab) == [
+        "F1 Free flow | 5 | 20 → 25 | 10 | 10 | Accepted",
+        "F2 Leak | 2 → 4 | 8 | 8 | 8 | Within limit",
+      ]
+      expect tab.texts(css(".differences th"))
+        == ["Failure", "Seriousness", "Panel's score", "Proven", "Promised", "Standing"]
+    }
+
+    crew.rate(crew.rosa, 1, 5, 4)
+    crew.rate(crew.rosa, 2, 2, 4)
+    crew.ask("Pilot build")
+    for screen in ["/baselines", "/baselines/1/changes"] {
+      expect crew.open(quinn, screen).is_visible(no_difference("B1"))
+    }
   })
 }
 

@@ -97,3 +97,25 @@ with upgraded("Syringe") as syringe:
     quinn, seen = signed_in("quinn@example.com"), syringe.call("sign_off/gate")["request"]["id"]
     assert quinn.refusal("approval/sign", review_id=syringe.id, seen=seen) == 400
     assert syringe.call("approval/sign", by=quinn, seen=seen, shown_outdated=[2]) == 1
+
+# A baseline that was signed back then is compared on seriousness and the panel's score too.
+with upgraded("Monitor") as monitor:
+    raj = signed_in("raj@example.com")
+
+    def rerate(number, seriousness, likelihood):
+        [was] = [it["details"] for it in monitor.dossier(number)["ratings"]]
+        change = dict(was=was, now=was | dict(seriousness=seriousness, likelihood=likelihood))
+        monitor.call("ratings/rate", by=raj, number=number, revision=1, change=change)
+
+    def comparisons():
+        assert monitor.may_ask()
+        return [monitor.screen("/baselines"), monitor.screen("/baselines/1/changes")]
+
+    rerate(1, 5, 5)
+    rerate(2, 4, 2)
+    rows = "F1 Free flow 5 20 → 25 10 10 Accepted F2 Leak 2 → 4 8 8 8 Within limit"
+    assert all(rows in it for it in comparisons())
+    rerate(1, 5, 4)
+    rerate(2, 2, 4)
+    assert all("score or standing differs from B1" in it for it in comparisons())
+    assert monitor.is_b1_as_written()

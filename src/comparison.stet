@@ -4,7 +4,9 @@ import ../share/details { FailureDetails, ReviewDetails }
 import ../share/verdict { Verdict }
 import ./access { Member }
 import ./baselines { ShownBaseline }
+import ./on_file
 import ./register { FailureSummary }
+import ./rows { Snapshot }
 import ./state { State }
 
 // All of a failure that's compared. It has no scores if it isn't rated.
@@ -27,6 +29,14 @@ export query with_today(user: User, db: State, review_id: Text, number: Int) -> 
 
 // `today` is the whole register.
 pub fn compare(db: State, member: Member, number: Int, today: [FailureSummary]) -> Comparison {
+  // Nobody is told that a failure is as it was signed while any level behind its scores differs.
+  claim if succeeds {
+    db.snapshots.row((member.review_id(), number)) is some(stored) and every now in today {
+      is_as_signed(now, on_file.inside(stored))
+        or any it in result.differences { it.number == now.number }
+    }
+  }
+
   snapshot = access.snapshot(db, member, number)
   (old_settings, settings) = (snapshot.review.details, access.review(db, member).details)
   signed = Map.of(baselines.summaries(snapshot), it => (it.number, outline(it, old_settings.limit)))
@@ -54,5 +64,13 @@ fn outline(failure: FailureSummary, limit: Int) -> Outline {
     proven: failure.risk?.score(:proven),
     promised: failure.risk?.score(:promised),
     verdict: failure.verdict(limit),
+  }
+}
+
+// ## What the claims mean
+
+spec fn is_as_signed(now: FailureSummary, snapshot: Snapshot) -> Bool {
+  any filed in snapshot.failures {
+    (filed.number, filed.failure.details, filed.risk) == (now.number, now.details, now.risk)
   }
 }

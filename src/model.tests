@@ -126,8 +126,10 @@ pub fn Model.apply(edit self, act: Act, seen: Model) -> Bool {
 // What an acceptance rests on, apart from the limit. With one seriousness, the proven score tells
 // the proven likelihood.
 fn Fault.terms(self) -> (Int, Bool, Int?, Int?) {
-  (@rewordings, @is_retired, @votes.filter_map(vote => vote?.seriousness).max(), @scores().get(1))
+  (@rewordings, @is_retired, @seriousness(), @scores().get(1))
 }
+
+pub fn Fault.seriousness(self) -> Int? { @votes.filter_map(vote => vote?.seriousness).max() }
 
 // Nobody settles the fate of a failure or a safeguard without having seen all that was done to it.
 fn Model.is_out_of_date(self, step: Step, seen: Model) -> Bool {
@@ -358,7 +360,7 @@ pub fn Fix.status(self) -> Text {
 // The panel's score, the proven one and the promised one.
 pub fn Fault.scores(self) -> List<Int> {
   middle = @middle() else return []
-  seriousness = @votes.filter_map(vote => vote?.seriousness).max() else never
+  seriousness = @seriousness() else never
   var proven = middle, promised = middle
   for fix in @fixes {
     if fix.status() == "verified" { proven = min(proven, fix.likelihood) }

@@ -295,7 +295,7 @@ fn describe_sign_off(plain: Model) -> List<Text> {
     for at, now in plain.faults {
       is_same = signed.faults.get(at) is some(was)
         and (was.wording, was.standing(signed.limit)) == (now.wording, now.standing(plain.limit))
-        and (was.scores().get(1), was.scores().get(2)) == (now.scores().get(1), now.scores().get(2))
+        and (was.seriousness(), was.scores()) == (now.seriousness(), now.scores())
       if not is_same { lines.push("{at + 1} differs") }
     }
   }
@@ -368,6 +368,24 @@ test "it still agrees once a risk is accepted, a baseline signed and a request o
     (new_room, start) = set_up_gate()
     var room = new_room, plain = start
     for round in rounds { room.play_round(round, edit plain) }
+  })
+}
+
+// The first failure was rated 2 × 4, and is signed with a verified safeguard that promises 2.
+test "it agrees on whether a new rating differs from a baseline" {
+  set_time_limit(3m)
+  rating = Act { person: :cy, step: :on_failure(0, :rate(each(1, 2, 4), each(1, 2, 4, 5))) }
+  play(() => {
+    (new_room, start) = set_up_gate()
+    var room = new_room, plain = start
+    for act in [
+      Act { person: :cy, step: :on_safeguard(0, 0, :record(:passed)) },
+      Act { person: :ann, step: :ask },
+      Act { person: :cy, step: :sign },
+      copy rating,
+    ] {
+      room.play_round([copy act], edit plain)
+    }
   })
 }
 

@@ -110,7 +110,7 @@ Each review is of one product, and has its own team. A person can have several d
 - Baselines are numbered B1, B2 and so on, in the order in which they were signed. Two can have the same name, or the same contents.
 - A baseline shows who asked and who signed, with addresses and times, and the settings, both rankings and every failure as they were. Its worksheet is that day's, with "Baseline" (as "B1 Design freeze"), "Signed by" (an address) and "Signed at" at the end of each row.
 - A baseline's screens say "Proven at signing" and "Over the limit of 9 at signing", where the others say "today".
-- Comparing a baseline with today shows the settings that differ, and then, by number, each failure that's new or whose wording, proven score, promised score or standing differs. What was changed and then changed back doesn't differ. A retired failure keeps its scores there, as it does in the worksheet. An empty comparison says "No setting, failure wording, score or standing differs from B1. Safeguards aren't compared."
+- Comparing a baseline with today shows the settings that differ, and then, by number, each failure that's new or whose wording, seriousness, panel's score, proven score, promised score or standing differs, with the old and new values. What was changed and then changed back doesn't differ. A retired failure keeps its scores there, as it does in the worksheet. An empty comparison says "No setting, failure wording, score or standing differs from B1. Safeguards aren't compared."
 - When someone leaves the team or loses a duty, their ratings, safeguards and test results still count.
 - One person may hold any mix of duties, even those that lower a score with no test.
 - Only another lead can relieve a lead. An admin can't appoint one, so a review's only lead is urged to name a second. A lead whose account is disabled doesn't count as that second one.

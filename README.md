@@ -72,7 +72,8 @@ These gaps apply to all of them:
 - An open request is always sent with each failure that isn't retired and has a rating for earlier wording. That has the right counts, its proven score, and the one from its current wording's ratings alone. Signing is refused unless the page names them all as shown. It's only tested that the page does show them, in order and with no others.
 - A baseline is made only by signing the open request. It takes the next number, and what's saved for it never changes.
 - It holds the settings and every failure, with its ratings, safeguards, results, acceptance and scores, exactly as they stood when the request was made. It also holds the address of everyone who listed, rated, proposed or tested any of that, or who has one of its safeguards.
-- A baseline's settings are sent as they were saved. So are the words, the scores and what's accepted or retired in its "Every failure" table. Its rankings, its totals, each failure's own screen and the comparison with today are only tested.
+- A baseline's settings are sent as they were saved. So are the words, the scores and what's accepted or retired in its "Every failure" table. Its rankings, its totals and each failure's own screen are only tested.
+- A comparison with today leaves out a failure only if the baseline has it with the same wording, seriousness and three scores. It's only tested that it's made from the whole register, that it has settings and standings, that its old and new values are right, and that it leaves out what's the same.
 
 ### Out-of-date screens
 With each decision, the page says which version the person saw. That it says the right one is only tested (src/decisions.tests).

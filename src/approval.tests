@@ -142,7 +142,7 @@ test "an approver goes from their to-do list to what they have to know, and sign
     expect tab.is_visible("What changed since B2 Pilot build")
       and tab.is_visible("No risk has been accepted.")
     expect tab.texts(css(".settings dd")) == ["9 → 15"]
-    expect differing_rows(tab) == ["F1 Free flow | 15 | 15 | Accepted → Within limit"]
+    expect differing_rows(tab) == ["F1 Free flow | 5 | 20 | 15 | 15 | Accepted → Within limit"]
   })
 }
 

@@ -1,6 +1,7 @@
 // What differs between a baseline and today.
 import server/backend { User }
 import ../share/details { FailureDetails, ReviewDetails }
+import ../share/scoring { Risk }
 import ../share/verdict { Verdict }
 import ./access { Member }
 import ./baselines { ShownBaseline }
@@ -9,8 +10,8 @@ import ./register { FailureSummary }
 import ./rows { Snapshot }
 import ./state { State }
 
-// All of a failure that's compared. It has no scores if it isn't rated.
-pub data Outline { wording: FailureDetails, proven: Int?, promised: Int?, verdict: Verdict }
+// All of a failure that's compared. It has no risk if it isn't rated.
+pub data Outline { wording: FailureDetails, risk: Risk?, verdict: Verdict }
 
 // `was` is none for a failure that's new.
 pub data Difference { key number: Int, was: Outline?, now: Outline }
@@ -59,12 +60,7 @@ fn differences(signed: Map<Int, Outline>, today: [FailureSummary], limit: Int) -
 }
 
 fn outline(failure: FailureSummary, limit: Int) -> Outline {
-  Outline {
-    wording: failure.details,
-    proven: failure.risk?.score(:proven),
-    promised: failure.risk?.score(:promised),
-    verdict: failure.verdict(limit),
-  }
+  Outline { wording: failure.details, risk: failure.risk, verdict: failure.verdict(limit) }
 }
 
 // ## What the claims mean

@@ -10,7 +10,7 @@ import ./main { play }
 with scenarios
 
 pub fn differing_rows(tab: BrowserTab) -> List<Text> {
-  tab.texts(css(".differences td")).chunks(4).map(row => row.join(" | "))
+  tab.texts(css(".differences td")).chunks(6).map(row => row.join(" | "))
 }
 
 pub fn no_difference(code: Str) -> Text {
@@ -33,9 +33,9 @@ test "a comparison has the settings and the failures that differ, and no others"
     expect tab.texts(css(".settings dt")) == ["Highest acceptable score"]
     expect tab.texts(css(".settings dd")) == ["9 → 15"]
     expect differing_rows(tab) == [
-      "F1 Free flow | 15 | 15 | Accepted → Within limit",
-      "F3 Rust | 4 | 4 | Within limit → Retired",
-      "F4 Glare New | – | – | Not rated",
+      "F1 Free flow | 5 | 20 | 15 | 15 | Accepted → Within limit",
+      "F3 Rust | 2 | 4 | 4 | 4 | Within limit → Retired",
+      "F4 Glare New | – | – | – | – | Not rated",
     ]
   })
 }
@@ -60,9 +60,9 @@ test "one score or one part of the wording is enough to differ, but not a change
     tab.reload()
     expect tab.count(css(".settings")) == 0
     expect differing_rows(tab) == [
-      "F1 Free flow | 15 | 15 → 5 | Accepted",
-      "F2 Leak Harm (blank) → Underdose | 9 | 9 | Within limit",
-      "F4 Glare | 8 → 2 | 2 | Within limit",
+      "F1 Free flow | 5 | 20 | 15 | 15 → 5 | Accepted",
+      "F2 Leak Harm (blank) → Underdose | 3 | 9 | 9 | 9 | Within limit",
+      "F4 Glare | 2 | 8 | 8 → 2 | 2 | Within limit",
     ]
   })
 }

@@ -56,6 +56,8 @@ fn or_blank(text: Str) -> Text {
 data Line {
   number: Int,
   title: Text,
+  seriousness: Text,
+  panel: Text,
   proven: Text,
   promised: Text,
   standing: Text,
@@ -71,13 +73,17 @@ fn Line.new(difference: Difference) -> Line {
   Line {
     number: difference.number,
     title: now.wording.title,
-    proven: from_to(figure(was.proven), figure(now.proven)),
-    promised: from_to(figure(was.promised), figure(now.promised)),
+    seriousness: figures(was.risk?.seriousness, now.risk?.seriousness),
+    panel: figures(was.risk?.score(:panel), now.risk?.score(:panel)),
+    proven: figures(was.risk?.score(:proven), now.risk?.score(:proven)),
+    promised: figures(was.risk?.score(:promised), now.risk?.score(:promised)),
     standing: from_to(was.verdict.label, now.verdict.label),
     is_new: difference.was is none,
     rewordings: rewordings(was.wording, now.wording),
   }
 }
+
+fn figures(was: Int?, now: Int?) -> Text { from_to(figure(was), figure(now)) }
 
 fn figure(score: Int?) -> Text {
   if score is some(known) { "{known}" } else { "–" }
@@ -99,6 +105,8 @@ fn rewordings(was: FailureDetails, now: FailureDetails) -> List<Change> {
 view FailureDifferences(review_id: Text, differences: List<Difference>) {
   live columns = [
     data_table.column("title", "Failure", sortable: false, cell_class: "wrap"),
+    data_table.column("seriousness", "Seriousness", sortable: false),
+    data_table.column("panel", "Panel's score", sortable: false),
     data_table.column("proven", "Proven", sortable: false),
     data_table.column("promised", "Promised", sortable: false),
     data_table.column("standing", "Standing", sortable: false),

@@ -119,3 +119,13 @@ with upgraded("Monitor") as monitor:
     rerate(2, 2, 4)
     assert all("score or standing differs from B1" in it for it in comparisons())
     assert monitor.is_b1_as_written()
+
+# An account with a Cyrillic letter in its address still does its duties, and is marked.
+with upgraded("Pump") as pump:
+    double, mark = "v\u0435ra@example.com", "Unusual letters in address"
+    pump.record_pass(double)
+    assert pump.dossier(1)["safeguards"][0]["last_test"]["verifier"]["email"] == double
+    people = text_of(signed_in("admin@example.com").get("/people"))
+    for screen in [people, pump.screen("/team"), Review("Monitor").screen("/team")]:
+        assert "vera@example.com" in screen
+        assert re.findall(rf"([^ (]+@[^ )]+)\)? {mark}", screen) == [double]

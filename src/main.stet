@@ -10,6 +10,7 @@ import server/compression
 import server/config
 import server/earlier_pages
 import server/http
+import server/password_reset
 import server/private_rows
 import server/saved_state
 import ./access
@@ -19,6 +20,9 @@ import ./state { database }
 
 // Only a member of a review's team, and the rules, can look inside its private rows.
 claim never uses private_rows.read_as except [access.enter, state.State.rules]
+
+// Nobody is invited at an address whose letters could pass for another's.
+claim before password_reset.invite(_, email, _, _) { email.is_ascii() }
 
 fn main() {
   system.private_file_modes()  // so that this machine's other users can't read what it saves

@@ -21,6 +21,7 @@ Each review is of one product, and has its own team. A person can have several d
 | Staff and admins | Invite people and manage accounts. That gives them no way into a review whose team they aren't on |
 
 - Nobody can create an account uninvited. One that its owner created before that rule still works.
+- Nobody is invited at an address that has a character outside ASCII. A name may have any.
 - Only a lead changes the team, except that a teammate with a duty may make themselves a lead while no lead's account works.
 - Nobody outside a review's team learns anything that's in it, not even its product's name or who is on it.
 
@@ -117,5 +118,6 @@ Each review is of one product, and has its own team. A person can have several d
 - The Team screen marks disabled accounts. A lead whose account is enabled again is still a lead.
 - "Take over as lead" adds lead to that teammate's own duties, changes nobody else's, and goes in the history. It's refused to observers, to everyone outside the team, and whenever any lead's account works.
 - The whole team sees each teammate's email address on the Team screen, and the join screen says so. The worksheet has the engineer's and the verifier's, each after that person's name.
+- An account whose address has a character outside ASCII still works. People and the Team screen, with its applicants, mark it "Unusual letters in address".
 - A history entry about a teammate gives that teammate's address too, unless it was saved before this rule.
 - Only a review's leads see who has asked to join, and their addresses. A review's link never stops working, so someone who is declined or removed can ask again.

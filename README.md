@@ -23,7 +23,7 @@ An invited account has no quota. One could fill the server's memory, which would
 To work on the code:
 
     stet run --watch    # serves it at http://127.0.0.1:8081, and takes each edit
-    stet test           # runs the tests, and with --scripts also runs the built server, which needs Python 3
+    stet test           # runs the tests, a few in Chromium, and with --scripts the built server, which needs Python 3
     stet prove          # proves the claims
 
 ## What's proved
@@ -90,6 +90,7 @@ It's also only tested that an edit, a withdrawal, a retirement or a restoration 
 - "Take over as lead" is offered to, and works for, just those teammates who have a duty, and just while every lead's account is disabled. It keeps their other duties, and changes nobody else's.
 - Only a review's team can read its failures, ratings, safeguards, acceptances, requests, baselines and history.
 - The rankings, the Team screen and the review's name and settings are sent to anyone on the team who asks for them, and refused to everyone else. The Team screen lists applicants only for a lead. That no other reply gives away the name, the team or an applicant is only tested.
+- Nobody is invited at an address that has a character outside ASCII. That the form sends it as it was typed is only tested.
 - A review's link tells an outsider only that it leads to a review, and whether they're waiting.
 
 ### Who did what
@@ -116,6 +117,7 @@ It's also only tested that an edit, a withdrawal, a retirement or a restoration 
 - **A hand-over can leave a safeguard with nobody to verify it.** Nobody verifies a safeguard that they have, proposed or edited, so a small team can run out of people who may.
 - **An earlier release let a safeguard be handed to whoever passed it.** Such a safeguard still lowers proven risk, and stays as it is in any baseline. The Baselines screen names its failure, and no new request can be made until it's put right.
 - **The app knows accounts, and not people.** Someone whose second account is let in can still verify their own work or sign their own request, under any name. The whole team sees the email address behind each name, so go by the address.
+- **Addresses can still look alike.** One with a character outside ASCII can't be invited, and an account that already has one is marked on People and the Team screen. But look-alikes within ASCII, such as "rn" for "m", aren't caught.
 - **Whoever can disable accounts can open the door to a takeover.** If staff or an admin disable every lead of a review, any teammate with a duty can take over as its lead. That includes whoever disabled them, if they have a duty on that team. The history shows the takeover, but not who disabled the accounts. A lead who is enabled again is still a lead, unless the new one has relieved them.
 
 ## The code

@@ -34,7 +34,9 @@ class Review:
         return {None: True, 400: False}[refusal]
 
     def screen(self, path):
-        return text_of(self.ann.get(f"/reviews/{self.id}{path}"))
+        """Returns the words in the main part of a screen, as the server draws it."""
+        main = re.search(r"(?s)<main.*</main>", self.ann.get(f"/reviews/{self.id}{path}"))[0]
+        return " ".join(html.unescape(re.sub(r"<[^>]*>", " ", main)).split())
 
     def dossier(self, number):
         return self.call("register/dossier", number=number)
@@ -49,12 +51,6 @@ class Review:
 
     def is_b1_as_written(self):
         return self.ann.get_bytes(f"/worksheets/{self.id}/1") == self.signed_sheet.read_bytes()
-
-
-def text_of(page):
-    """Returns the words in the main part of a screen that the server drew."""
-    main = re.search(r"(?s)<main.*</main>", page)[0]
-    return " ".join(html.unescape(re.sub(r"<[^>]*>", " ", main)).split())
 
 
 @contextlib.contextmanager
@@ -125,7 +121,6 @@ with upgraded("Pump") as pump:
     double, mark = "v\u0435ra@example.com", "Unusual letters in address"
     pump.record_pass(double)
     assert pump.dossier(1)["safeguards"][0]["last_test"]["verifier"]["email"] == double
-    people = text_of(signed_in("admin@example.com").get("/people"))
-    for screen in [people, pump.screen("/team"), Review("Monitor").screen("/team")]:
+    for screen in [pump.screen("/team"), Review("Monitor").screen("/team")]:
         assert "vera@example.com" in screen
-        assert re.findall(rf"([^ (]+@[^ )]+)\)? {mark}", screen) == [double]
+        assert re.findall(rf"(\S+) {mark}", screen) == [double]

@@ -41,6 +41,14 @@ pub view OutdatedCount(outdated: Int, total: Int) {
 
 pub view AcceptedMark() { <span class="badge primary accepted-mark">"Accepted"</span> }
 
+// Such an address can look just like another. It can't be invited, but an older account may have
+// it.
+pub view UnusualAddressMark(email: Str) {
+  if not email.is_ascii() {
+    " " <span class="badge warning unusual-mark">"Unusual letters in address"</span>
+  }
+}
+
 pub view StatusBadge(status: Status) {
   <span
     class="badge"

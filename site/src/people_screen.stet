@@ -2,6 +2,7 @@
 import ../../src/account
 import ../../src/people { Person }
 import ../../src/roles { Role }
+import ./badges { UnusualAddressMark }
 import ./layout { Field, HomeLayout }
 
 view PeopleScreen() at "/people" in HomeLayout {
@@ -22,7 +23,16 @@ view PeopleScreen() at "/people" in HomeLayout {
     }
   >
     <Field label="Their name" name="name" required autocomplete="off"/>
-    <Field label="Their email" name="email" type="email" required autocomplete="off"/>
+    // With type="email", a browser would turn a look-alike domain into ASCII, and get it invited.
+    <Field
+      label="Their email"
+      name="email"
+      inputmode="email"
+      required
+      autocomplete="off"
+      autocapitalize="none"
+      spellcheck="false"
+    />
     <label>
       "Their role"
       <select name="role">
@@ -42,6 +52,7 @@ view PersonRow(person: Person, is_admin: Bool) {
   <li tabindex="-1">
     <div>
       "{person.name} ({person.email})"
+      <UnusualAddressMark email={person.email}/>
       <small>
         {person.role.name}
         if person.is_invited { ", invited" }

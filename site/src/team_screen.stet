@@ -6,7 +6,7 @@ import widgets/dialog
 import widgets/toasts
 import ../../share/duties { Duty }
 import ../../src/team { Applicant, Teammate }
-import ./badges { DutyBadges }
+import ./badges { DutyBadges, UnusualAddressMark }
 import ./review_layout { ReviewLayout }
 import ./team_forms { AdmitForm, DutiesForm }
 
@@ -101,7 +101,9 @@ view ApplicantRow(review_id: Text, applicant: Applicant) {
 
   <li>
     <Avatar name={applicant.name}/>
-    <div>{applicant.name}<small>{applicant.email}</small></div>
+    <div>
+      {applicant.name}<small>{applicant.email}</small><UnusualAddressMark email={applicant.email}/>
+    </div>
     <button class="primary" aria-label="Let {applicant.name} in" on.click={@is_admitting = true}>
       "Let in"
     </button>
@@ -140,7 +142,10 @@ view TeammateRow(review_id: Text, teammate: Teammate, may_change: Bool) {
         {teammate.name} if teammate.is_me { " (you)" }
         if teammate.is_disabled { " " <span class="badge danger">"Disabled"</span> }
       </p>
-      <p class="email muted">{teammate.email}</p>
+      <p>
+        <span class="email muted">{teammate.email}</span>
+        <UnusualAddressMark email={teammate.email}/>
+      </p>
       <DutyBadges duties={teammate.duties}/>
     </div>
     if may_change and not teammate.is_me {

@@ -1,7 +1,7 @@
 import test_tabs
-import server/scenarios { anonymous }
+import server/scenarios { anonymous, kill, start }
 import ./account { joined, signed_in }
-import ./crew { Crew, busy_crew, cells_of }
+import ./crew { Crew, busy_crew, cells_of, column_of }
 import ./main { play }
 
 with scenarios
@@ -33,5 +33,35 @@ test "only the team can download it, and nothing typed in it runs as a formula" 
     expect joined("Mal").get("/worksheets/{crew.id}").status() == 404
     expect signed_in("admin").get("/worksheets/{crew.id}").status() == 404
     expect anonymous().get("/worksheets/{crew.id}").status() == 401
+  })
+}
+
+const retirement = "Reason for retiring"
+
+test "the worksheet says why a failure was retired, and a baseline's goes on saying so" {
+  play(() => {
+    crew = Crew()
+    crew.verify(crew.propose(crew.list_rated("Free flow", 5, 4), 2), :passed)
+    crew.accept(1)
+    crew.lena.send(crew.retiring(crew.list_rated("Frozen line", 5, 5), "Not sold in cold lands"))
+    _ = crew.freeze()
+    (today, signed) =
+      (crew.rosa.get("/worksheets/{crew.id}").body, crew.rosa.get("/worksheets/{crew.id}/1").body)
+    expect cells_of(today)[0].join(",").ends_with("Reason for acceptance,{retirement}")
+    expect cells_of(signed)[0]
+      .join(",")
+      .ends_with("Reason for acceptance,{retirement},Baseline,Signed by,Signed at")
+    for sheet in [today, copy signed] {
+      expect column_of(sheet, retirement) == ["", "Not sold in cold lands"]
+    }
+
+    crew.lena.send(crew.restoring(2))
+    kill()
+    start([])
+    expect crew.column(retirement) == ["", ""]
+    expect crew.rosa.get("/worksheets/{crew.id}/1").body == signed
+
+    crew.lena.send(crew.retiring(2, "- wear"))
+    expect crew.column(retirement) == ["", "'- wear"]
   })
 }

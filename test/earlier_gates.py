@@ -10,6 +10,7 @@ which promises 2. The archive also has each B1's worksheet as that release wrote
 A second Vera, whose address has a Cyrillic letter, verifies for Pump and has asked to join Monitor.
 """
 import contextlib
+import csv
 import html
 import pathlib
 import re
@@ -124,3 +125,14 @@ with upgraded("Pump") as pump:
     for screen in [pump.screen("/team"), Review("Monitor").screen("/team")]:
         assert "vera@example.com" in screen
         assert re.findall(rf"(\S+) {mark}", screen) == [double]
+
+# B1's worksheet gains no column, though today's has it, and so does the next baseline's.
+with upgraded("Pump") as pump:
+    pump.record_pass("val@example.com")
+    assert pump.may_ask()
+    seen = pump.call("sign_off/gate")["request"]["id"]
+    assert pump.call("approval/sign", by=signed_in("quinn@example.com"), seen=seen) == 2
+    assert pump.is_b1_as_written()
+    for path in ["", "/2"]:
+        rows = csv.DictReader(pump.ann.get(f"/worksheets/{pump.id}{path}").splitlines())
+        assert [row["Reason for retiring"] for row in rows] == ["", "Not sold in cold lands"]

@@ -1,8 +1,11 @@
+import csv
 import test_tabs
 import server/scenarios { anonymous, kill, start }
+import ./acceptances
 import ./account { joined, signed_in }
 import ./crew { Crew, busy_crew, cells_of, column_of }
 import ./main { play }
+import ./sign_off
 
 with scenarios
 
@@ -63,5 +66,53 @@ test "the worksheet says why a failure was retired, and a baseline's goes on say
 
     crew.lena.send(crew.retiring(2, "- wear"))
     expect crew.column(retirement) == ["", "'- wear"]
+  })
+}
+
+type Decision = accept | revoke | retire | restore
+
+const reasons: List<Text> = ["Same as “F7”, or \"F8\"", "=1+1", "Designed out:\n- wear"]
+
+// F1 has two rows and F2 one. Both are over the limit, so each is signed only with a reason.
+test "each row that's signed over the limit has the reason that the approver read, and no other" {
+  set_time_limit(2m)
+  decisions = [each(Decision.accept, Decision.retire), each(Decision.all), each(Decision.all)]
+  play(() => {
+    crew = Crew()
+    for title in ["Free flow", "Overdose"] { _ = crew.list_rated(title, 5, 4) }
+    for likelihood in [1, 2] { _ = crew.propose(1, likelihood) }
+    _ = crew.list_rated("Glare", 1, 1)
+    for i, decision in decisions {
+      _ = crew.lena.post_call(match decision {
+        :accept => Server.acceptances.accept(crew.id, 1, crew.grounds(1), reasons[i])
+        :revoke => crew.revoking(1)
+        :retire => crew.retiring(1, reasons[i])
+        :restore => crew.restoring(1)
+      })
+    }
+
+    for number in [1, 2] {
+      if crew.standing(number) == "Over limit" { crew.accept(number) }
+    }
+
+    quinn = crew.add_approver()
+    crew.ask()
+    briefing = quinn.send(Server.sign_off.gate(crew.id)).briefing else never
+    read = briefing.accepted.map(it => (it.number, it.reason))
+      + briefing.retired.map(it => (it.number, it.reason))
+    _ = quinn.send(crew.signing())
+    for path in ["", "/1"] {
+      rows = cells_of(quinn.get("/worksheets/{crew.id}{path}").body)
+      for row in rows[1..] {
+        var filed = List<Text>()
+        for at, cell in row {
+          if rows[0][at].starts_with("Reason for") and cell != "" {
+            filed.push(csv.unescape_formula(cell))
+          }
+        }
+
+        expect filed == read.filter(it => "F{it.0}" == row[0]).map(it => copy it.1)
+      }
+    }
   })
 }

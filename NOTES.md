@@ -66,7 +66,7 @@ Each review is of one product, and has its own team. A person can have several d
 - An approver answers only the request that they saw, and a request is answered only once.
 - Nobody signs without being shown each failure that isn't retired and has a rating for earlier wording.
 - Every baseline takes two accounts: nobody signs their own request, or a risk that they accepted.
-- A signed baseline never changes, and is exactly the review that its approver was asked to sign.
+- A signed baseline never changes, and is exactly the review that its approver was asked to sign. Its worksheet stays the same, byte for byte, in every later release.
 
 ### The record
 - Nobody outside a review's team can change what's in it.
@@ -100,7 +100,7 @@ Each review is of one product, and has its own team. A person can have several d
 - An accepted failure's standing is "Accepted". It's marked in both rankings, and still counts as over the limit in the totals, which also say how many are accepted. Engineers aren't asked for a new safeguard for it, but its other jobs stay on the to-do lists.
 - A failure's screen shows its latest acceptance, with who made it, when and why, and says if it has been revoked or why it lapsed. A lapse has no entry of its own in the history.
 - An acceptance that stands has to be revoked before anyone can make another, and a lead revokes only the one that they saw.
-- The worksheet ends with "Accepted by", an address, and "Reason for acceptance". Both are blank unless the failure is accepted now.
+- The worksheet ends with "Accepted by", an address, "Reason for acceptance" and "Reason for retiring". The first two are blank unless the failure is accepted now, and the last unless it's retired now. A baseline that was signed before that last column was added doesn't have it.
 - The reason for accepting a risk or declining a request has up to 2,000 characters, and a request's name up to 120. None can be blank.
 - The Baselines screen names each failure that stands in the way of a request, and why. It also says if the latest request has lapsed or was declined.
 - While a request is open, that screen shows the whole team the limit, each accepted and retired failure with its reason, what changed since the last baseline, and who may sign, or that nobody may. An approver whose account is disabled doesn't count there.

@@ -107,7 +107,7 @@ It's also only tested that an edit, a withdrawal, a retirement or a restoration 
 - People acting at once. With `--thorough`, eight races are each tried under 128 seeds, which is a sample of their orders.
 - That no reply at all tells an applicant, a former member or an admin a product's name, who is on its team or what they've done, or tells a teammate who isn't a lead that someone has asked to join.
 - That an acceptance or a request outlasts changes to the team, and whatever else shouldn't end it.
-- That a baseline's worksheet is the same, byte for byte, after later changes and a restart, and for two baselines that the release before hand-overs signed.
+- That a baseline's worksheet is the same, byte for byte, after later changes and a restart, and for four baselines that earlier releases signed.
 - That the screens fit a phone was only seen in pictures.
 - That nobody can create an account uninvited. A script follows the steps above against the built server, three start it on data that earlier releases saved, one signs 500 failures whose wording and reasons are as long as they may be, and one hands over 300 such safeguards.
 
@@ -118,6 +118,7 @@ It's also only tested that an edit, a withdrawal, a retirement or a restoration 
 - **An earlier release let a safeguard be handed to whoever passed it.** Such a safeguard still lowers proven risk, and stays as it is in any baseline. The Baselines screen names its failure, and no new request can be made until it's put right.
 - **The app knows accounts, and not people.** Someone whose second account is let in can still verify their own work or sign their own request, under any name. The whole team sees the email address behind each name, so go by the address.
 - **Addresses can still look alike.** One with a character outside ASCII can't be invited, and an account that already has one is marked on People and the Team screen. But look-alikes within ASCII, such as "rn" for "m", aren't caught.
+- **The worksheet adds an apostrophe to text that could run as a formula.** So "- wear" is written as "'- wear". That goes for =, @, + or - at the start of a cell, or after a line break, a tab, a comma or a semicolon in one, though not for a plain number such as -1.5. Some spreadsheets show the apostrophe. It isn't part of what was entered, and the app's screens don't have it.
 - **Whoever can disable accounts can open the door to a takeover.** If staff or an admin disable every lead of a review, any teammate with a duty can take over as its lead. That includes whoever disabled them, if they have a duty on that team. The history shows the takeover, but not who disabled the accounts. A lead who is enabled again is still a lead, unless the new one has relieved them.
 
 ## The code

@@ -34,7 +34,9 @@ test "a baseline's worksheet has the acceptance, and the signature on every row"
     sheet = sheet_of(crew, 1)
     expect cells_of(sheet)[0]
       .join(",")
-      .ends_with("Accepted by,Reason for acceptance,Baseline,Signed by,Signed at")
+      .ends_with(
+        "Accepted by,Reason for acceptance,Reason for retiring,Baseline,Signed by,Signed at"
+      )
     expect column_of(sheet, "Standing") == ["Accepted", "Within limit", "Within limit"]
     expect column_of(sheet, "Proven score") == ["15", "9", "4"]
     expect column_of(sheet, "Accepted by") == ["lena@example.com", "", ""]

@@ -122,8 +122,14 @@ pub data FiledFailure {
   risk: Risk?,
 }
 
-// All that a baseline holds. `people` has everyone whose work is in it, by id.
-pub data Snapshot { review: Review, failures: List<FiledFailure>, people: Map<Text, Identity> }
+// All that a baseline holds. `people` has everyone whose work is in it, by id. One that was signed
+// before worksheets had "Reason for retiring" goes without it, since its worksheet can't change.
+pub data Snapshot {
+  review: Review,
+  failures: List<FiledFailure>,
+  people: Map<Text, Identity>,
+  has_retirement_column: Bool = false,
+}
 
 pub type EventKind =
   | settings

@@ -22,7 +22,7 @@ pub fn of_review(db: State, accounts: Members, member: Member) -> Snapshot {
     if not people.has(id) { people[id] = account.identify(db, accounts, id) }
   }
 
-  Snapshot { review: access.review(db, member), failures, people }
+  Snapshot { review: access.review(db, member), failures, people, has_retirement_column: true }
 }
 
 fn file(db: State, member: Member, number: Int, failure: Failure) -> FiledFailure {

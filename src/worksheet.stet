@@ -68,17 +68,30 @@ pub fn add_downloads(edit router: backend.Router) {
 fn write_baseline(db: State, member: Member, number: Int) -> csv.Writer {
   (baseline, snapshot) = (baselines.shown(db, member, number), access.snapshot(db, member, number))
   dossiers = snapshot.failures.map(filed => baselines.dossier(snapshot, filed))
-  write(dossiers, snapshot.review.details.limit, baseline: baseline)
+  write(
+    dossiers,
+    snapshot.review.details.limit,
+    baseline: baseline,
+    has_retirement_column: snapshot.has_retirement_column,
+  )
 }
 
-fn write(dossiers: [Dossier], limit: Int, baseline: ShownBaseline? = none) -> csv.Writer {
+fn write(
+  dossiers: [Dossier],
+  limit: Int,
+  baseline: ShownBaseline? = none,
+  has_retirement_column: Bool = true,
+) -> csv.Writer {
   var headings = failure_headings + score_headings + safeguard_headings + acceptance_headings
+  if has_retirement_column { headings.push("Reason for retiring") }
   if baseline is not none { headings += baseline_headings }
   var sheet = csv.Writer.for_people(',')
   sheet.write_row(headings)
   for dossier in dossiers {
     start = failure_cells(dossier.summary, limit) + score_cells(dossier.summary)
-    end = acceptance_cells(dossier.acceptance) + baseline_cells(baseline)
+    var end = acceptance_cells(dossier.acceptance)
+    if has_retirement_column { end.push(dossier.summary.retired_for else "") }
+    end += baseline_cells(baseline)
     if dossier.safeguards.is_empty() { sheet.write_row(start + blanks(safeguard_headings) + end) }
     for safeguard in dossier.safeguards {
       sheet.write_row((copy start) + safeguard_cells(safeguard) + (copy end))

@@ -4,6 +4,7 @@
 Ann leads, and has accepted F1. Eve's S1.1 has passed, and Max's S1.2 failed between B1 and B2. The
 archive also has the three worksheets as that release wrote them.
 """
+import csv
 import pathlib
 import tarfile
 
@@ -27,7 +28,11 @@ with server(DATA_THERE="1"):
     def may_edit(person):
         return ["revise" in it["allowed"] for it in safeguards(person)]
 
-    assert is_as_written("today", "") and is_as_written("B1", "/1") and is_as_written("B2", "/2")
+    # Today's worksheet has since gained a last column, and the baselines' haven't.
+    headings, *rows = csv.reader(pathlib.Path("today.csv").read_text("utf-8-sig").splitlines())
+    today = list(csv.reader(ann.get(f"/worksheets/{review['review_id']}").splitlines()))
+    assert today == [headings + ["Reason for retiring"]] + [row + [""] for row in rows]
+    assert is_as_written("B1", "/1") and is_as_written("B2", "/2")
     signed = ann.call("baselines/failure", **review, number=1, failure=1)["dossier"]["safeguards"]
     for shown in [safeguards(ann), signed]:
         people = [(it["author"]["email"], it["engineer"]["email"]) for it in shown]

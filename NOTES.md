@@ -95,6 +95,7 @@ Each review is of one product, and has its own team. A person can have several d
 - A safeguard's card says "Proposed by", and adds "Now with" while someone else has it. The worksheet's "Engineer" and "Engineer's email" are those of whoever has it. A baseline shows who had it at signing.
 - A hand-over's entry in the history names the safeguard and both engineers, with their addresses.
 - Escape asks before it closes a form in which anything has been entered. Cancel doesn't ask.
+- A signed-in name that's too long for the sidebar or the top bar is cut short with an ellipsis.
 - A withdrawn safeguard counts in neither ranking.
 - Retiring a failure takes a reason. It then leaves the rankings and the totals. It stays in the register and the spreadsheet.
 - An accepted failure's standing is "Accepted". It's marked in both rankings, and still counts as over the limit in the totals, which also say how many are accepted. Engineers aren't asked for a new safeguard for it, but its other jobs stay on the to-do lists.

@@ -108,7 +108,7 @@ It's also only tested that an edit, a withdrawal, a retirement or a restoration 
 - That no reply at all tells an applicant, a former member or an admin a product's name, who is on its team or what they've done, or tells a teammate who isn't a lead that someone has asked to join.
 - That an acceptance or a request outlasts changes to the team, and whatever else shouldn't end it.
 - That a baseline's worksheet is the same, byte for byte, after later changes and a restart, and for four baselines that earlier releases signed.
-- That the screens fit a phone was only seen in pictures.
+- That the longest names stay inside the sidebar, clear of the sign-out button, and widen no screen. Otherwise, that the screens fit a phone was only seen in pictures.
 - That nobody can create an account uninvited. A script follows the steps above against the built server, three start it on data that earlier releases saved, one signs 500 failures whose wording and reasons are as long as they may be, and one hands over 300 such safeguards.
 
 ## What a team has to watch for itself

@@ -25,16 +25,18 @@ fieldset[name=code] { display: contents }
 
 .signed-in-as { flex-wrap: nowrap; justify-content: space-between }
 .signed-in-as a { flex-wrap: nowrap; min-width: 0; color: inherit; text-decoration: none }
+.signed-in-as .wide-only { max-width: 14rem; overflow: hidden; text-overflow: ellipsis; white-space: nowrap }
+.signed-in-as button { flex: none }
 .who bdi { font-weight: 600 }
 .who, .email { overflow-wrap: anywhere }
 .list small:has(.who) { white-space: normal }  /* The look would cut the address short. */
-.duties { --gap: .3rem }
+.duties { --gap: .3rem; flex-wrap: wrap }
 .short-form { max-width: 28rem }
 .form-dialog { width: 38rem }
 
 /* What someone has typed keeps its line breaks, and can't push the page wider. */
 .typed { white-space: pre-line; overflow-wrap: anywhere }
-h1, h2, h3 { overflow-wrap: anywhere }
+h1, h2, h3, hgroup > p { overflow-wrap: anywhere }
 
 /* Checkboxes and radio buttons that each have a line of explanation. */
 .choices { display: grid; gap: .35rem; align-content: start }

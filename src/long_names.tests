@@ -74,7 +74,7 @@ test "nor does it widen any other screen that shows it" {
       tab.visit(if screen == "/people" { screen } else { "/reviews/{crew.id}{screen}" })
       for width in [390, 1280] {
         tab.resize(width, 800)
-        if tab.overflows_horizontally(css("html, main, main li")) {
+        if tab.overflows_horizontally(css("html, main, main li > *")) {
           too_wide.push("{screen} at {width}")
         }
       }

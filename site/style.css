@@ -30,6 +30,7 @@ fieldset[name=code] { display: contents }
 .who bdi { font-weight: 600 }
 .who, .email { overflow-wrap: anywhere }
 .list small:has(.who) { white-space: normal }  /* The look would cut the address short. */
+.unusual-mark { height: auto; white-space: normal }
 .duties { --gap: .3rem; flex-wrap: wrap }
 .short-form { max-width: 28rem }
 .form-dialog { width: 38rem }

@@ -88,6 +88,8 @@ test "it's marked on People, as an applicant and on the team, and the real Vera 
     for tab in [people, team] {
       expect tab.texts(css(".unusual-mark")) == ["Unusual letters in address"]
       expect tab.has_text(marked, address(cyrillic_vera))
+      tab.resize(390, 800)
+      expect not tab.overflows_horizontally(css("main li > *"))
     }
 
     applicant = vera.send(Server.team.roster(id)).applicants[0]

@@ -109,7 +109,7 @@ It's also only tested that an edit, a withdrawal, a retirement or a restoration 
 - That an acceptance or a request outlasts changes to the team, and whatever else shouldn't end it.
 - That a baseline's worksheet is the same, byte for byte, after later changes and a restart, and for four baselines that earlier releases signed.
 - That the longest names stay inside the sidebar, clear of the sign-out button, and widen no screen. Otherwise, that the screens fit a phone was only seen in pictures.
-- That nobody can create an account uninvited. A script follows the steps above against the built server, three start it on data that earlier releases saved, one signs 500 failures whose wording and reasons are as long as they may be, and one hands over 300 such safeguards.
+- That nobody can create an account uninvited. A script follows the steps above against the built server, three start it on data that earlier releases saved, one signs 500 failures whose wording and reasons are as long as they may be, one does so for 500 that were reworded or retired, and one hands over 300 such safeguards.
 
 ## What a team has to watch for itself
 - **One person's duties can lower a score with no test.** Small teams have to share duties, so the app allows any mix. An engineer who is also a reviewer votes on the likelihood that they're trying to lower. A lead alone can add reviewers, become one, raise the limit or retire a failure. The history shows each of those, and who did it.

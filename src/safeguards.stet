@@ -59,8 +59,20 @@ export mutation revise(
     check_is_lower(db, member, safeguard.failure, against, details.likelihood)
   }
 
-  var revised = Safeguard { ..saved, details, last_test: none, revision: saved.revision + 1 }
-  if not saved.is_written_by(user.id) { revised.editor_ids.push(user.id) }
+  editor_ids = if saved.is_written_by(user.id) {
+    saved.editor_ids
+  } else {
+    saved.editor_ids + [user.id]
+  }
+
+  revised = Safeguard {
+    ..saved,
+    details,
+    last_test: none,
+    editor_ids,
+    revision: saved.revision + 1,
+  }
+
   effect = if saved.last_test is none { "" } else { ", which cancelled its test result" }
   summary = "edited {safeguard.code()}{effect}"
   db.safeguards.put(safeguard.key(review_id), Private(review_id, revised))

@@ -51,7 +51,7 @@ These gaps apply to all of them:
 - Only the engineer who has a safeguard can edit it. That cancels its test result, and nothing else removes one but a newer test.
 - A test result is recorded only by a verifier who doesn't have the safeguard at the time, didn't propose it and has never edited it. It's saved in their own name, with the outcome and evidence that they sent, for the failure's current wording.
 - Only a lead hands a safeguard over, and only to another of the team's engineers, whose account isn't disabled. It goes to the one whom they chose.
-- No change leaves a safeguard verified by the engineer who has it. So nobody is handed one that their own pass verifies.
+- No change to a safeguard leaves it verified by the engineer who has it. So nobody is handed one that their own pass verifies.
 - A hand-over keeps the safeguard's words, promise and latest result. It changes no other safeguard and no score, and ends no acceptance.
 - Who proposed a safeguard never changes.
 - A withdrawn safeguard never changes again. Nor do a retired failure, its ratings and its safeguards, until it's restored.
@@ -100,7 +100,7 @@ It's also only tested that an edit, a withdrawal, a retirement or a restoration 
 
 ## What's only tested
 - Every screen, with its rankings, maps, totals and to-do list, and the worksheet, against answers worked out by hand.
-- Whom the hand-over form offers, the Team screen's addresses and marks, which failures the Baselines screen says are in the way, and who it says may sign.
+- Whom the hand-over form offers, the Team screen's addresses, the marks there and on People, which failures the Baselines screen says are in the way, and who it says may sign.
 - The few lines that fetch the saved data and the accounts for the Team screen, a failure's screen and the history.
 - That people can do what their duties allow, that what they entered is what's saved, and that they're told why when they can't. Generated calls, up to three at once, are compared with a plain model of a review (src/model_check.tests).
 - Screens that are out of date, lost replies, crashes and restarts.
@@ -117,7 +117,7 @@ It's also only tested that an edit, a withdrawal, a retirement or a restoration 
 - **A hand-over can leave a safeguard with nobody to verify it.** Nobody verifies a safeguard that they have, proposed or edited, so a small team can run out of people who may.
 - **An earlier release let a safeguard be handed to whoever passed it.** Such a safeguard still lowers proven risk, and stays as it is in any baseline. The Baselines screen names its failure, and no new request can be made until it's put right.
 - **The app knows accounts, and not people.** Someone whose second account is let in can still verify their own work or sign their own request, under any name. The whole team sees the email address behind each name, so go by the address.
-- **Addresses can still look alike.** One with a character outside ASCII can't be invited, and an account that already has one is marked on People and the Team screen. But look-alikes within ASCII, such as "rn" for "m", aren't caught.
+- **Addresses can still look alike.** One with a character outside ASCII can't be invited, and an account that already has one is marked on People and the Team screen. But look-alikes within ASCII, such as "rn" for "m", aren't caught. A domain that's written as "xn--…" is ASCII too, so it's shown that way, with no mark.
 - **The worksheet adds an apostrophe to text that could run as a formula.** So "- wear" is written as "'- wear". That goes for =, @, + or - at the start of a cell, or after a line break, a tab, a comma or a semicolon in one, though not for a plain number such as -1.5. Some spreadsheets show the apostrophe. It isn't part of what was entered, and the app's screens don't have it.
 - **Whoever can disable accounts can open the door to a takeover.** If staff or an admin disable every lead of a review, any teammate with a duty can take over as its lead. That includes whoever disabled them, if they have a duty on that team. The history shows the takeover, but not who disabled the accounts. A lead who is enabled again is still a lead, unless the new one has relieved them.
 

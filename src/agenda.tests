@@ -68,3 +68,22 @@ test "engineers are asked for safeguards until one promises to meet the limit" {
     expect to_do(crew, crew.emil).is_empty()
   })
 }
+
+test "nobody is asked for a safeguard against a failure that's already least likely"
+    with test_tabs {
+  play(() => {
+    crew = Crew()
+    _ = crew.propose(crew.list_rated("Free flow", 5, 4), 2)
+    crew.set_limit(4)
+    _ = crew.list_rated("Overdose", 5, 1)
+    expect crew.standing(2) == "Over limit" and crew.scores(2) == [5, 5, 5]
+    expect to_do(crew, crew.emil) == ["propose F1"]
+
+    expect crew.open(crew.emil, "/failures/1").is_visible("Propose a safeguard")
+    tab = crew.open(crew.emil, "/failures/2")
+    expect not tab.is_visible("Propose a safeguard")
+    expect tab.is_visible(
+      "The panel already gives this the lowest likelihood, so no safeguard could lower it."
+    )
+  })
+}

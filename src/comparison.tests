@@ -124,3 +124,17 @@ test "an approver is told that a redesigned safeguard wouldn't show as a differe
     expect crew.open(quinn, "/baselines").texts(css(".differences p")) == [no_difference("B1")]
   })
 }
+
+test "a failure that was signed retired and unrated isn't new once it's restored" with test_tabs {
+  play(() => {
+    crew = Crew()
+    crew.verify(crew.propose(crew.list_rated("Free flow", 5, 4), 2), :passed)
+    crew.accept(1)
+    crew.lena.send(crew.retiring(crew.list("Leak"), "Designed out"))
+    _ = crew.freeze()
+    crew.lena.send(crew.restoring(2))
+    crew.rate(crew.rosa, 2, 2, 3)
+    expect differing_rows(crew.open(crew.rosa, "/baselines/1/changes"))
+      == ["F2 Leak | – → 2 | – → 6 | – → 6 | – → 6 | Retired → Within limit"]
+  })
+}

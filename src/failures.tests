@@ -35,6 +35,21 @@ test "someone lists a failure, rewords it, and finds it in the register" with te
   })
 }
 
+test "a part's name can have 40 letters, however many bytes they take" with test_tabs {
+  play(() => {
+    crew = Crew()
+    tab = crew.open(crew.emil, "/failures")
+    tab.click("List a failure")
+    tab.type("What could fail?", "Leak")
+    tab.type("Part of the product (optional)", "é".repeat(41))
+    tab.click("Add")
+    expect tab.is_visible("Keep this to 40 characters.") and crew.column("Part").is_empty()
+    tab.type("Part of the product (optional)", "é".repeat(40))
+    tab.click("Add")
+    expect crew.column("Part") == ["é".repeat(40)]
+  })
+}
+
 test "a lead retires a failure with a reason, and restores it" with test_tabs {
   play(() => {
     crew = Crew()

@@ -1,6 +1,6 @@
 import test_tabs { open_tab }
 import server/scenarios { TestClient, anonymous, checkpoint }
-import ./account { address, mailed_code, signed_in }
+import ./account { address, mailed_code, sign_in_by_form, signed_in }
 import ./main { play }
 import ./people
 import ./reset
@@ -37,6 +37,30 @@ test "an admin invites someone as staff, demotes them, and disables them"
     expect ann.send(Server.people.list()) fails e and e.kind is :forbidden
     office.click("Disable ann@example.com")
     expect ann.send(Server.people.list()) fails e and e.kind is :signed_out
+  })
+}
+
+test "a deleted invitation's link never works, even once its address is invited again"
+    with scenarios, test_tabs {
+  play(() => {
+    (admin, refusal) = (signed_in("admin"), "This link has been used or has expired.")
+    (inviting, before_first) = (Server.people.invite("Nia", address("Nia"), :member), checkpoint())
+    admin.send(inviting)
+    first = Server.reset.set_password(mailed_code("Nia", before_first), "a-password")
+    office = admin.open_tab("/people")
+    office.click("Delete nia@example.com")
+    expect not office.screen().contains("nia@example.com")
+    expect anonymous().send(first) fails e and e.message == refusal
+
+    before_second = checkpoint()
+    admin.send(inviting)
+    tab = open_tab("/reset#{mailed_code("Nia", before_second)}", browser: "Nia's")
+    expect anonymous().send(first) fails e and e.message == refusal
+    tab.type("Password", "her-password")
+    tab.click("Set password")
+    tab.click("Sign in with it")
+    sign_in_by_form(tab, "nia", "her-password")
+    expect tab.is_visible("Sign out")
   })
 }
 

@@ -124,3 +124,16 @@ test "a reviewer is stopped if the failure was reworded while their screen stood
     expect crew.scores(1).is_empty() and tab.has_text(css("dialog"), "changed since")
   })
 }
+
+test "a panel is split when it's two levels apart, and not when it's one" with test_tabs {
+  play(() => {
+    crew = Crew()
+    crew.rate(crew.add("Raj", Duties { reviewer: true }), crew.list("Free flow"), 5, 4)
+    _ = crew.propose(1, 2)
+    crew.rate(crew.rosa, 1, 3, 3)
+    tab = crew.open(crew.emil, "/failures/1")
+    expect tab.texts(css(".spread figcaption"))
+      == ["Seriousness The highest counts Split from 3 to 5", "Likelihood The middle counts"]
+    expect tab.texts(css(".workings .score")) == ["20", "20", "10"]
+  })
+}

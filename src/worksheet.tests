@@ -1,10 +1,14 @@
+import calls { Edit }
 import csv
-import test_tabs
+import test_tabs { css }
 import server/scenarios { anonymous, kill, start }
+import ../share/details { FailureDetails }
 import ./acceptances
 import ./account { joined, signed_in }
 import ./crew { Crew, busy_crew, cells_of, column_of }
+import ./failures
 import ./main { play }
+import ./safeguards
 import ./sign_off
 
 with scenarios
@@ -25,6 +29,59 @@ test "the worksheet has each failure's scores, and a row for each safeguard" wit
     expect rows[3]
       == "F3,Overdose,,,,Over limit,9,4,5,20,5,20,1,4,0,S3.1,{clamp},3,Emil,emil@example.com,Awaiting test,,,,,,,"
     expect rows[7].starts_with("F6,Rust,,,,Not rated,9,,,") and rows[8].contains("Retired")
+  })
+}
+
+test "a review with no failures has a worksheet of just its 30 headings" {
+  play(() => {
+    crew = Crew()
+    [headings] = cells_of(crew.rosa.get("/worksheets/{crew.id}").body) else panic("not one row")
+    expect headings.size == 30
+      and headings == [
+        "No.", "Failure", "Part", "Cause", "Harm", "Standing", "Limit", "Seriousness",
+        "Panel's likelihood", "Panel's score", "Proven likelihood", "Proven score",
+        "Promised likelihood", "Promised score", "Ratings for earlier wording", "Safeguard no.",
+        "Safeguard", "Design", "Test", "Expected likelihood", "Engineer", "Engineer's email",
+        "Status", "Verifier", "Verifier's email", "Evidence", "Tested at", "Accepted by",
+        "Reason for acceptance", "Reason for retiring",
+      ]
+  })
+}
+
+// F1 is rated 5 × 4. S1.1 promises 2 and has passed, S1.2 promises 1 and was withdrawn once it had
+// passed, S1.3 promises 1 and has failed, and S1.4 promises 3 and is untested.
+fn crew_with_each_status() -> Crew {
+  crew = Crew()
+  _ = crew.list_rated("Free flow", 5, 4)
+  ids = [2, 1, 1, 3].map(likelihood => crew.propose(1, likelihood))
+  for id in ids[..2] { crew.verify(id, :passed) }
+  crew.verify(ids[2], :failed)
+  crew.emil.send(Server.safeguards.withdraw(crew.id, ids[1], crew.seen(ids[1])))
+  crew
+}
+
+test "the register leaves out a withdrawn safeguard, and the worksheet keeps its test"
+    with test_tabs {
+  play(() => {
+    crew = crew_with_each_status()
+    tab = crew.open(crew.rosa, "/failures")
+    expect tab.texts(css("td .progress")) == ["1 verified, 1 untested, 1 failed"]
+    expect tab.texts(css("td .score")) == ["10", "10"]
+    expect crew.column("Status") == ["Verified", "Withdrawn", "Test failed", "Awaiting test"]
+    expect crew.column("Verifier") == ["Vera", "Vera", "Vera", ""]
+    expect crew.column("Evidence") == ["Report 7", "Report 7", "Report 7", ""]
+  })
+}
+
+test "after a rewording, each status that has a test says that it came before" {
+  play(() => {
+    crew = crew_with_each_status()
+    change = Edit.of(crew.summary(1).details, FailureDetails { title: "Siphoning" })
+    _ = crew.lena.send(Server.failures.reword(crew.id, 1, change))
+    expect crew.scores(1) == [20, 20, 10]
+    caveat = "(tested before its failure was reworded)"
+    expect crew.column("Status")
+      == ["Awaiting test {caveat}", "Withdrawn {caveat}", "Test failed {caveat}", "Awaiting test"]
   })
 }
 

@@ -6,7 +6,7 @@ import server/scenarios { TestClient }
 import ../share/codes { Grounds, Revisions, SafeguardId }
 import ../share/details { FailureDetails, Outcome, RatingDetails, ReviewDetails, SafeguardDetails }
 import ../share/duties { Duties }
-import ../share/scoring { Basis }
+import ../share/scoring { Basis, Risk }
 import ./acceptances
 import ./account { joined }
 import ./approval
@@ -28,8 +28,15 @@ pub const every_duty = Duties {
   approver: true,
 }
 
-// `id` is the review's, and each person's initial is that of their duty.
-pub data Crew { id: Text, lena: TestClient, rosa: TestClient, emil: TestClient, vera: TestClient }
+// `id` is the review's, and each person's initial is that of their duty. The fields are read-only,
+// so each is always the person whom it names. `add` brings in anyone else.
+pub type Crew {
+  pub readonly id: Text,
+  pub readonly lena: TestClient,
+  pub readonly rosa: TestClient,
+  pub readonly emil: TestClient,
+  pub readonly vera: TestClient,
+}
 
 pub fn Crew.new() -> Crew {
   lena = joined("Lena")
@@ -108,11 +115,10 @@ pub fn Crew.list_rated(self, title: Str, seriousness: Int, likelihood: Int) -> I
   number
 }
 
-// The panel's score, the proven one and the promised one.
-pub fn Crew.scores(self, number: Int) -> List<Int> {
-  risk = @summary(number).risk else return []
-  Basis.all.map(basis => risk.score(basis))
-}
+pub fn Crew.scores(self, number: Int) -> List<Int> { scores_of(@summary(number).risk) }
+
+// The panel's score, the proven one and the promised one, or none for a failure that isn't rated.
+pub fn scores_of(risk: Risk?) -> List<Int> { Basis.all.filter_map(basis => risk?.score(basis)) }
 
 pub fn cells_of(sheet: Str) -> List<List<Text>> {
   var reader = csv.reader(sheet, ',')

@@ -1,8 +1,9 @@
 // What every form in a dialog has to do. Give a new one that takes text a row here.
 import test_tabs { css }
 import server/scenarios
-import ./crew { Crew, every_duty }
+import ./crew { Crew, clamp, every_duty }
 import ./main { play }
+import ./safeguards
 
 with scenarios
 
@@ -23,7 +24,7 @@ test "Escape closes an untouched form, and loses text only when told to" with te
     crew = Crew()
     _ = crew.propose(crew.list_rated("Free flow", 5, 4), 2)
     al = crew.add("Al", every_duty)
-    _ = Crew { ..crew, emil: al }.propose(1, 1)
+    _ = al.send(Server.safeguards.propose(crew.id, 1, clamp(1)))
     tab = crew.open(al, chosen.screen)
     tab.click(chosen.opener)
     tab.press("escape")

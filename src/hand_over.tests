@@ -5,16 +5,15 @@ import tasks
 import test_tabs { BrowserTab, css }
 import server/scenarios { TestClient, kill, start, wait }
 import ../share/codes { SafeguardId }
-import ../share/details { Outcome, ReviewDetails, SafeguardDetails }
+import ../share/details { Outcome, SafeguardDetails }
 import ../share/duties { Duties }
 import ./account { joined, signed_in }
 import ./agenda
 import ./comparison { no_difference }
-import ./crew { Crew, cells_of, clamp, column_of, recruit }
+import ./crew { Crew, cells_of, clamp, column_of }
 import ./history
 import ./main { play }
 import ./people { invited }
-import ./reviews
 import ./safeguards
 import ./team
 
@@ -24,20 +23,13 @@ const id = SafeguardId { failure: 1, number: 1 }
 const engineer = Duties { engineer: true }
 const engineer_and_verifier = Duties { engineer: true, verifier: true }
 
-data Cast { crew: Crew, ann: TestClient, eve: TestClient, max: TestClient }
-
-// Ann leads, Raj reviews, Vera verifies, and Eve and Max are engineers. The limit is 9, F1 is rated
-// 5 × 4, and Eve has proposed S1.1, which promises 2.
-fn cast() -> Cast {
-  ann = joined("Ann")
-  review_id = ann.send(Server.reviews.start(ReviewDetails { product: "Infusion pump" }))
-  raj = recruit(ann, review_id, "Raj", Duties { reviewer: true })
-  eve = recruit(ann, review_id, "Eve", engineer)
-  vera = recruit(ann, review_id, "Vera", Duties { verifier: true })
-  crew = Crew { id: review_id, lena: ann, rosa: raj, emil: eve, vera }
+// Emil has proposed S1.1, which promises 2, against F1, which is rated 5 × 4. Returns Max too, who
+// is a second engineer.
+fn crew_and_max() -> (Crew, TestClient) {
+  crew = Crew()
   max = crew.add("Max", engineer)
   _ = crew.propose(crew.list_rated("Free flow", 5, 4), 2)
-  Cast { crew, ann, eve, max }
+  (crew, max)
 }
 
 // The calls that would edit and withdraw S1.1 as it is now.
@@ -64,24 +56,24 @@ fn jobs_of(crew: Crew, person: TestClient) -> List<Text> {
 
 fn byline(tab: BrowserTab) -> Text { tab.texts(css(".safeguard .heading small")).join("\n") }
 
-const with_eve = "S1.1 · Proposed by Eve (eve@example.com)"
-const with_max = "S1.1 · Proposed by Eve (eve@example.com) · Now with Max (max@example.com)"
-const eve_to_max = "Ann handed S1.1 over from Eve (eve@example.com) to Max (max@example.com)"
+const with_emil = "S1.1 · Proposed by Emil (emil@example.com)"
+const with_max = "S1.1 · Proposed by Emil (emil@example.com) · Now with Max (max@example.com)"
+const emil_to_max = "Lena handed S1.1 over from Emil (emil@example.com) to Max (max@example.com)"
 const not_yours = "Only the engineer who has a safeguard now can edit it."
 
 test "a colleague takes up the failed safeguard of an engineer who has left" with test_tabs {
   play(() => {
-    Cast { crew, ann, max, .. } = cast()
+    (crew, max) = crew_and_max()
     crew.verify(id, :failed)
-    ann.send(Server.team.remove(crew.id, crew.teammate("Eve").id))
+    crew.lena.send(Server.team.remove(crew.id, crew.teammate("Emil").id))
     expect max.send(editing(crew, 1)) fails e and e.message == not_yours
     expect crew.scores(1) == [20, 20, 20] and jobs_of(crew, max) == ["propose F1"]
 
     earlier = entries(crew)
-    ann.send(crew.handing(id, "Max"))
+    crew.lena.send(crew.handing(id, "Max"))
     expect crew.summary(1).safeguards == [:failed] and crew.scores(1) == [20, 20, 20]
     expect jobs_of(crew, max) == ["propose F1", "rework S1.1"]
-    expect entries(crew) == earlier + [eve_to_max]
+    expect entries(crew) == earlier + [emil_to_max]
     expect byline(crew.open(max, "/failures/1")) == with_max
 
     _ = max.send(editing(crew, 1))
@@ -93,20 +85,21 @@ test "a colleague takes up the failed safeguard of an engineer who has left" wit
 
 test "a hand-over keeps the pass and the acceptance, and moves the right to edit" {
   play(() => {
-    Cast { crew, ann, eve, max } = cast()
+    (crew, max) = crew_and_max()
     crew.verify(id, :passed)
     crew.accept(1)
-    (was, headings) = (crew.safeguard(id), copy cells_of(ann.get("/worksheets/{crew.id}").body)[0])
-    ann.send(crew.handing(id, "Max"))
+    (was, headings) =
+      (crew.safeguard(id), copy cells_of(crew.lena.get("/worksheets/{crew.id}").body)[0])
+    crew.lena.send(crew.handing(id, "Max"))
     now = crew.safeguard(id)
     expect (now.details, now.status, now.last_test) == (was.details, :verified, was.last_test)
     expect crew.standing(1) == "Accepted" and crew.scores(1) == [20, 10, 10]
-    expect cells_of(ann.get("/worksheets/{crew.id}").body)[0] == headings
+    expect cells_of(crew.lena.get("/worksheets/{crew.id}").body)[0] == headings
     expect crew.column("Engineer") == ["Max"]
     expect crew.column("Engineer's email") == ["max@example.com"]
 
-    expect eve.send(editing(crew, 1)) fails e and e.message == not_yours
-    expect eve.send(withdrawing(crew)) fails e and e.kind is :forbidden
+    expect crew.emil.send(editing(crew, 1)) fails e and e.message == not_yours
+    expect crew.emil.send(withdrawing(crew)) fails e and e.kind is :forbidden
     _ = max.send(editing(crew, 1))
     expect crew.standing(1) == "Over limit" and crew.scores(1) == [20, 20, 5]
     max.send(withdrawing(crew))
@@ -115,60 +108,67 @@ test "a hand-over keeps the pass and the acceptance, and moves the right to edit
 
 test "a failed safeguard leaves its earlier engineer's to-do list, and a lead can take it" {
   play(() => {
-    Cast { crew, ann, eve, .. } = cast()
+    (crew, _) = crew_and_max()
     crew.verify(id, :failed)
-    expect jobs_of(crew, eve) == ["propose F1", "rework S1.1"]
-    crew.assign("Ann", Duties { lead: true, engineer: true })
-    ann.send(crew.handing(id, "Ann"))
-    expect jobs_of(crew, eve) == ["propose F1"]
-    expect jobs_of(crew, ann) == ["propose F1", "rework S1.1"]
+    expect jobs_of(crew, crew.emil) == ["propose F1", "rework S1.1"]
+    crew.assign("Lena", Duties { lead: true, engineer: true })
+    crew.lena.send(crew.handing(id, "Lena"))
+    expect jobs_of(crew, crew.emil) == ["propose F1"]
+    expect jobs_of(crew, crew.lena) == ["propose F1", "rework S1.1"]
   })
 }
 
 test "each refusal says why, and saves nothing" {
   play(() => {
-    Cast { crew, ann, eve, max } = cast()
+    (crew, max) = crew_and_max()
     (admin, saved, earlier) = (signed_in("admin"), crew.safeguard(id), entries(crew))
-    for person in [copy eve, copy max, copy crew.vera] {
+    for person in [copy crew.emil, copy max, copy crew.vera] {
       expect person.send(crew.handing(id, "Max")) fails e
         and e.message == "Only a lead can hand a safeguard over."
     }
 
     expect admin.send(crew.handing(id, "Max")) fails e and e.kind is :not_found
-    expect ann.send(crew.handing(id, "Eve")) fails e
+    expect crew.lena.send(crew.handing(id, "Emil")) fails e
       and e.message == "They already have this safeguard."
-    for name in ["Raj", "Ann"] {
-      expect ann.send(crew.handing(id, name)) fails e
+    for name in ["Rosa", "Lena"] {
+      expect crew.lena.send(crew.handing(id, name)) fails e
         and e.message == "They aren't an engineer on this review."
     }
 
     joined("Nia").send(Server.team.ask_to_join(crew.id))
-    for stranger_id in [copy ann.send(Server.team.roster(crew.id)).applicants[0].id, "nobody"] {
-      expect ann.send(Server.safeguards.hand_over(crew.id, id, crew.seen(id), stranger_id)) fails e
-        and e.message == "They aren't on this review's team."
+    for stranger_id in [
+      copy crew.lena.send(Server.team.roster(crew.id)).applicants[0].id,
+      "nobody",
+    ] {
+      expect crew.lena.send(
+        Server.safeguards.hand_over(crew.id, id, crew.seen(id), stranger_id)
+      ) fails e and e.message == "They aren't on this review's team."
     }
 
     admin.send(crew.disabling("Max"))
-    expect ann.send(crew.handing(id, "Max")) fails e and e.message == "Their account is disabled."
+    expect crew.lena.send(crew.handing(id, "Max")) fails e
+      and e.message == "Their account is disabled."
     admin.send(crew.disabling("Max", is_disabled: false))
     expect (crew.safeguard(id), entries(crew)) == (saved, earlier)
 
-    ann.send(crew.retiring(1, "Designed out"))
-    expect ann.send(crew.handing(id, "Max")) fails e and e.message.contains("has been retired")
-    ann.send(crew.restoring(1))
-    eve.send(withdrawing(crew))
-    expect ann.send(crew.handing(id, "Max")) fails e and e.message.contains("has been withdrawn")
-    expect entries(crew) == earlier + ["Ann retired F1", "Ann restored F1", "Eve withdrew S1.1"]
+    crew.lena.send(crew.retiring(1, "Designed out"))
+    expect crew.lena.send(crew.handing(id, "Max")) fails e
+      and e.message.contains("has been retired")
+    crew.lena.send(crew.restoring(1))
+    crew.emil.send(withdrawing(crew))
+    expect crew.lena.send(crew.handing(id, "Max")) fails e
+      and e.message.contains("has been withdrawn")
+    expect entries(crew) == earlier + ["Lena retired F1", "Lena restored F1", "Emil withdrew S1.1"]
   })
 }
 
 test "a hand-over that has been undone still outdates what was seen before it" {
   play(() => {
-    Cast { crew, ann, eve, .. } = cast()
+    (crew, _) = crew_and_max()
     (late_hand_over, late_edit) = (crew.handing(id, "Max"), editing(crew, 1))
-    for name in ["Max", "Eve"] { ann.send(crew.handing(id, name)) }
-    expect ann.post_call(late_hand_over).text_at("code") == "changed_elsewhere"
-    expect eve.post_call(late_edit).text_at("code") == "changed_elsewhere"
+    for name in ["Max", "Emil"] { crew.lena.send(crew.handing(id, name)) }
+    expect crew.lena.post_call(late_hand_over).text_at("code") == "changed_elsewhere"
+    expect crew.emil.post_call(late_edit).text_at("code") == "changed_elsewhere"
   })
 }
 
@@ -176,29 +176,30 @@ test "of two leads who hand it over at once, one succeeds" (_seed: sim.Seed) {
   set_time_limit(2m)
   play(() => {
     simulate(only: [], () => {
-      Cast { crew, ann, .. } = cast()
+      (crew, _) = crew_and_max()
       (lee, _) = (crew.add("Lee", Duties { lead: true }), crew.add("Noor", engineer))
-      (leads, handings) = ([ann, lee], [crew.handing(id, "Max"), crew.handing(id, "Noor")])
+      (leads, handings) =
+        ([copy crew.lena, lee], [crew.handing(id, "Max"), crew.handing(id, "Noor")])
       replies = tasks.map_index(2, i => leads[i].post_call(handings[i]))
       (winner, loser) = if replies[0].status() == 200 { (0, 1) } else { (1, 0) }
       expect replies[winner].status() == 200
         and replies[loser].text_at("code") == "changed_elsewhere"
-      eve_to_noor = "Lee handed S1.1 over from Eve (eve@example.com) to Noor (noor@example.com)"
-      expect hand_overs(crew) == [if winner == 0 { eve_to_max } else { eve_to_noor }]
+      emil_to_noor = "Lee handed S1.1 over from Emil (emil@example.com) to Noor (noor@example.com)"
+      expect hand_overs(crew) == [if winner == 0 { emil_to_max } else { emil_to_noor }]
     })
   })
 }
 
 test "nobody verifies a safeguard that they have, proposed or edited" {
   play(() => {
-    Cast { crew, ann, eve, max } = cast()
-    for name in ["Eve", "Max"] { crew.assign(name, engineer_and_verifier) }
+    (crew, max) = crew_and_max()
+    for name in ["Emil", "Max"] { crew.assign(name, engineer_and_verifier) }
     noor = crew.add("Noor", engineer_and_verifier)
-    ann.send(crew.handing(id, "Max"))
+    crew.lena.send(crew.handing(id, "Max"))
     expect max.send(crew.result(id, :passed)) fails e and e.message.contains("your own safeguard")
     _ = max.send(editing(crew, 1))
-    ann.send(crew.handing(id, "Noor"))
-    for writer in [eve, max] {
+    crew.lena.send(crew.handing(id, "Noor"))
+    for writer in [copy crew.emil, max] {
       expect writer.send(crew.result(id, :passed)) fails e
         and e.message.contains("that you proposed or edited")
       expect jobs_of(crew, writer).is_empty()
@@ -206,7 +207,7 @@ test "nobody verifies a safeguard that they have, proposed or edited" {
 
     // Saving it unchanged isn't an edit, so Noor has written none of it.
     _ = noor.send(editing(crew, 1))
-    ann.send(crew.handing(id, "Eve"))
+    crew.lena.send(crew.handing(id, "Emil"))
     noor.send(crew.result(id, :passed))
     expect crew.scores(1) == [20, 5, 5]
   })
@@ -217,19 +218,19 @@ const own_pass =
 
 test "a verified safeguard isn't handed to whoever passed it, until someone else has" {
   play(() => {
-    Cast { crew, ann, .. } = cast()
+    (crew, _) = crew_and_max()
     crew.assign("Vera", engineer_and_verifier)
     val = crew.add("Val", Duties { verifier: true })
     crew.verify(id, :passed)
     earlier = entries(crew)
-    expect ann.send(crew.handing(id, "Vera")) fails e and e.message == own_pass
+    expect crew.lena.send(crew.handing(id, "Vera")) fails e and e.message == own_pass
     expect entries(crew) == earlier and crew.scores(1) == [20, 10, 10]
 
-    ann.send(crew.handing(id, "Max"))
-    expect ann.send(crew.handing(id, "Vera")) fails e and e.message == own_pass
+    crew.lena.send(crew.handing(id, "Max"))
+    expect crew.lena.send(crew.handing(id, "Vera")) fails e and e.message == own_pass
 
     val.send(crew.result(id, :passed))
-    ann.send(crew.handing(id, "Vera"))
+    crew.lena.send(crew.handing(id, "Vera"))
     expect crew.summary(1).safeguards == [:verified] and crew.scores(1) == [20, 10, 10]
     expect (crew.column("Engineer"), crew.column("Verifier")) == (["Vera"], ["Val"])
     expect crew.verify(id, :passed) fails e and e.message.contains("your own safeguard")
@@ -238,22 +239,22 @@ test "a verified safeguard isn't handed to whoever passed it, until someone else
 
 test "a lead can't lend their safeguard out, pass it and take it back" {
   play(() => {
-    Cast { crew, ann, .. } = cast()
-    crew.assign("Ann", Duties { ..engineer_and_verifier, lead: true })
-    for name in ["Ann", "Max"] { ann.send(crew.handing(id, name)) }
-    ann.send(crew.result(id, :passed))
-    expect ann.send(crew.handing(id, "Ann")) fails e and e.message == own_pass
+    (crew, _) = crew_and_max()
+    crew.assign("Lena", Duties { ..engineer_and_verifier, lead: true })
+    for name in ["Lena", "Max"] { crew.lena.send(crew.handing(id, name)) }
+    crew.lena.send(crew.result(id, :passed))
+    expect crew.lena.send(crew.handing(id, "Lena")) fails e and e.message == own_pass
   })
 }
 
 test "a failed test, or a pass of earlier wording, keeps a safeguard from nobody" {
   outcome = each(Outcome.failed, Outcome.passed)
   play(() => {
-    Cast { crew, ann, .. } = cast()
+    (crew, _) = crew_and_max()
     crew.assign("Vera", engineer_and_verifier)
     crew.verify(id, outcome)
     if outcome is :passed { crew.reword(1, "Siphoning") }
-    ann.send(crew.handing(id, "Vera"))
+    crew.lena.send(crew.handing(id, "Vera"))
     expect crew.scores(1)[1] == 20
     expect crew.verify(id, :passed) fails e and e.message.contains("your own safeguard")
 
@@ -267,25 +268,26 @@ test "of a pass and a hand-over to its verifier at once, one succeeds" (_seed: s
   set_time_limit(2m)
   play(() => {
     simulate(only: [], () => {
-      Cast { crew, ann, .. } = cast()
+      (crew, _) = crew_and_max()
       crew.assign("Vera", engineer_and_verifier)
-      (people, acts) = ([copy crew.vera, ann], [crew.result(id, :passed), crew.handing(id, "Vera")])
+      (people, acts) =
+        ([copy crew.vera, copy crew.lena], [crew.result(id, :passed), crew.handing(id, "Vera")])
       worked = tasks.map_index(2, i => people[i].post_call(acts[i]).status() == 200)
       expect worked[0] != worked[1]
       expect (crew.safeguard(id).engineer.name, crew.scores(1)[1])
-        == if worked[0] { ("Eve", 10) } else { ("Vera", 20) }
+        == if worked[0] { ("Emil", 10) } else { ("Vera", 20) }
     })
   })
 }
 
 test "a hand-over makes the open request for sign-off lapse" {
   play(() => {
-    Cast { crew, ann, .. } = cast()
+    (crew, _) = crew_and_max()
     quinn = crew.add_approver()
     crew.accept(1)
     crew.ask()
     signing = crew.signing()
-    ann.send(crew.handing(id, "Max"))
+    crew.lena.send(crew.handing(id, "Max"))
     expect crew.request()?.state == :lapsed and crew.standing(1) == "Accepted"
     expect quinn.send(signing) fails e and e.message.contains("no longer open")
   })
@@ -293,16 +295,16 @@ test "a hand-over makes the open request for sign-off lapse" {
 
 test "each baseline shows who had the safeguard when it was signed" with test_tabs {
   play(() => {
-    Cast { crew, ann, .. } = cast()
+    (crew, _) = crew_and_max()
     crew.verify(id, :passed)
     crew.accept(1)
     quinn = crew.freeze()
-    first_sheet = ann.get("/worksheets/{crew.id}/1").body
-    ann.send(crew.handing(id, "Max"))
+    first_sheet = crew.lena.get("/worksheets/{crew.id}/1").body
+    crew.lena.send(crew.handing(id, "Max"))
 
     tab = crew.open(quinn, "/baselines/1/failures/1")
-    expect byline(tab) == with_eve and tab.is_visible("Proven at signing")
-    expect ann.get("/worksheets/{crew.id}/1").body == first_sheet
+    expect byline(tab) == with_emil and tab.is_visible("Proven at signing")
+    expect crew.lena.get("/worksheets/{crew.id}/1").body == first_sheet
     expect crew.open(quinn, "/baselines/1/changes").is_visible(no_difference("B1"))
 
     crew.ask("Pilot build")
@@ -310,38 +312,39 @@ test "each baseline shows who had the safeguard when it was signed" with test_ta
     kill()
     start([])
     expect byline(crew.open(quinn, "/failures/1")) == with_max
-    ann.send(crew.handing(id, "Eve"))
+    crew.lena.send(crew.handing(id, "Emil"))
     expect byline(crew.open(quinn, "/baselines/2/failures/1")) == with_max
-    expect column_of(ann.get("/worksheets/{crew.id}/2").body, "Engineer's email")
+    expect column_of(crew.lena.get("/worksheets/{crew.id}/2").body, "Engineer's email")
       == ["max@example.com"]
   })
 }
 
 test "an engineer who shares the author's name is still told apart" with test_tabs {
   play(() => {
-    Cast { crew, ann, .. } = cast()
-    (double, double_id) = invited("eve2", alias: "Eve")
+    (crew, _) = crew_and_max()
+    (double, double_id) = invited("emil2", alias: "Emil")
     double.send(Server.team.ask_to_join(crew.id))
-    ann.send(Server.team.admit(crew.id, double_id, engineer))
-    ann.send(Server.safeguards.hand_over(crew.id, id, crew.seen(id), double_id))
-    expect byline(crew.open(ann, "/failures/1")) == "{with_eve} · Now with Eve (eve2@example.com)"
+    crew.lena.send(Server.team.admit(crew.id, double_id, engineer))
+    crew.lena.send(Server.safeguards.hand_over(crew.id, id, crew.seen(id), double_id))
+    expect byline(crew.open(crew.lena, "/failures/1"))
+      == "{with_emil} · Now with Emil (emil2@example.com)"
   })
 }
 
 test "a lead who is stopped by an edit looks again, hands it over, and hands it back"
     with test_tabs {
   play(() => {
-    Cast { crew, ann, eve, max } = cast()
-    tab = crew.open(ann, "/failures/1")
+    (crew, max) = crew_and_max()
+    tab = crew.open(crew.lena, "/failures/1")
     tab.click("Hand over S1.1")
     tab.click("Max (max@example.com)")
-    _ = eve.send(editing(crew, 1))
+    _ = crew.emil.send(editing(crew, 1))
     tab.click("Hand it over")
     wait(15s)
     expect hand_overs(crew).is_empty() and tab.has_text(css("dialog"), "changed since")
     expect tab.has_text(css("dialog"), "1 Improbable")
 
-    bench = crew.open(eve, "/failures/1")
+    bench = crew.open(crew.emil, "/failures/1")
     bench.click("Edit S1.1")
     bench.type("Safeguard", "Steel clamp")
     bench.set_network(:late_request(1s))
@@ -353,29 +356,31 @@ test "a lead who is stopped by an edit looks again, hands it over, and hands it 
 
     tab.click("Hand over S1.1")
     expect tab.texts(css("dialog .holder")) == ["It's now with Max (max@example.com)"]
-    tab.click("Eve (eve@example.com)")
+    tab.click("Emil (emil@example.com)")
     tab.click("Hand it over")
-    expect byline(tab) == with_eve
+    expect byline(tab) == with_emil
     expect max.send(editing(crew, 2)) fails e and e.message == not_yours
-    _ = eve.send(editing(crew, 2))
-    expect hand_overs(crew)
-      == [eve_to_max, "Ann handed S1.1 over from Max (max@example.com) to Eve (eve@example.com)"]
+    _ = crew.emil.send(editing(crew, 2))
+    expect hand_overs(crew) == [
+      emil_to_max,
+      "Lena handed S1.1 over from Max (max@example.com) to Emil (emil@example.com)",
+    ]
   })
 }
 
 test "only a lead has the button, and is offered just those who can take it" with test_tabs {
   play(() => {
-    Cast { crew, ann, eve, max } = cast()
-    for person in [copy eve, max, copy crew.vera] {
+    (crew, max) = crew_and_max()
+    for person in [copy crew.emil, max, copy crew.vera] {
       expect not crew.open(person, "/failures/1").is_visible("Hand over S1.1")
     }
 
-    crew.assign("Ann", Duties { lead: true, engineer: true })
-    tab = crew.open(ann, "/failures/1")
+    crew.assign("Lena", Duties { lead: true, engineer: true })
+    tab = crew.open(crew.lena, "/failures/1")
     tab.click("Hand over S1.1")
-    expect tab.texts(css("dialog .choice")) == ["Ann (ann@example.com)", "Max (max@example.com)"]
+    expect tab.texts(css("dialog .choice")) == ["Lena (lena@example.com)", "Max (max@example.com)"]
 
-    crew.assign("Ann", Duties { lead: true })
+    crew.assign("Lena", Duties { lead: true })
     signed_in("admin").send(crew.disabling("Max"))
     wait(15s)
     expect tab.count(css("dialog .choice")) == 0
@@ -384,7 +389,7 @@ test "only a lead has the button, and is offered just those who can take it" wit
     expect hand_overs(crew).is_empty() and tab.has_text(css("dialog"), "This is required.")
 
     tab.click("Cancel")
-    eve.send(withdrawing(crew))
+    crew.emil.send(withdrawing(crew))
     wait(15s)
     expect not tab.is_visible("Hand over S1.1")
   })
@@ -392,10 +397,10 @@ test "only a lead has the button, and is offered just those who can take it" wit
 
 test "the form says why it doesn't offer whoever passed the safeguard" with test_tabs {
   play(() => {
-    Cast { crew, ann, .. } = cast()
+    (crew, _) = crew_and_max()
     crew.assign("Vera", engineer_and_verifier)
     crew.verify(id, :passed)
-    tab = crew.open(ann, "/failures/1")
+    tab = crew.open(crew.lena, "/failures/1")
     tab.click("Hand over S1.1")
     expect tab.texts(css("dialog .choice")) == ["Max (max@example.com)"]
     expect tab.texts(css("dialog .barred")) == [

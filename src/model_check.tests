@@ -7,14 +7,13 @@ import ../share/codes { Grounds }
 import ../share/details { FailureDetails, Outcome, RatingDetails, ReviewDetails }
 import ../share/duties { Duties }
 import ../share/scales { Level }
-import ../share/scoring { Basis, Risk }
 import ./acceptances
 import ./account { Identity, address, joined, signed_in }
 import ./agenda
 import ./approval
 import ./baselines
 import ./comparison
-import ./crew { clamp, every_duty, recruit, signing_at }
+import ./crew { clamp, every_duty, recruit, scores_of, signing_at }
 import ./failures
 import ./history
 import ./main { play }
@@ -196,7 +195,7 @@ fn Room.describe(self) -> List<Text> {
   lines += @describe_gate(screen.gate)
   for it in @observer.send(Server.rankings.standings(@id)).scored {
     lines.push(
-      "ranked {it.number}: {figures(scores(it.risk))}, marked {it.is_outdated} {it.is_accepted}"
+      "ranked {it.number}: {figures(scores_of(it.risk))}, marked {it.is_outdated} {it.is_accepted}"
     )
   }
 
@@ -233,7 +232,7 @@ fn Room.describe_gate(self, gate: Gate) -> List<Text> {
 fn describe_dossier(dossier: Dossier, limit: Int) -> List<Text> {
   summary = dossier.summary
   var lines = List<Text>()
-  lines.push("{summary.details.title} by {dossier.author}: {figures(scores(summary.risk))}")
+  lines.push("{summary.details.title} by {dossier.author}: {figures(scores_of(summary.risk))}")
   lines.push("{summary.outdated_count} for earlier wording")
   lines.push(summary.verdict(limit).name)
   if dossier.acceptance is some(it) and it.ending is none {
@@ -327,8 +326,6 @@ fn named(person: Identity) -> Text {
   expect person.email == address(person.name)
   person.name
 }
-
-fn scores(risk: Risk?) -> List<Int> { Basis.all.filter_map(basis => risk?.score(basis)) }
 
 fn figures(numbers: [Int]) -> Text { numbers.map(number => "{number}").join(" ") }
 

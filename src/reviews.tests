@@ -1,8 +1,13 @@
+import calls { Seen }
 import test_tabs { css, open_tab }
 import server/scenarios
+import ../share/details { FailureDetails, RatingDetails }
 import ./account { join_by_form, joined }
-import ./crew { Crew, every_duty, recruit }
+import ./crew { Crew, every_duty, recruit, scores_of }
+import ./failures
 import ./main { play }
+import ./ratings
+import ./register
 
 with scenarios
 
@@ -56,14 +61,13 @@ test "duties in one review give nobody a say in another, and their scores don't 
   play(() => {
     crew = Crew()
     _ = crew.propose(crew.list_rated("Free flow", 5, 4), 2)
-    other = Crew {
-      ..crew,
-      id: crew.emil.send(Server.reviews.start(ReviewDetails { product: "Dock" })),
-      lena: crew.emil,
-    }
-
-    other.rate(recruit(crew.emil, other.id, "Al", every_duty), other.list("Loose plug"), 2, 3)
-    expect crew.scores(1) == [20, 20, 10] and other.scores(1) == [6, 6, 6]
+    dock_id = crew.emil.send(Server.reviews.start(ReviewDetails { product: "Dock" }))
+    al = recruit(crew.emil, dock_id, "Al", every_duty)
+    number = crew.emil.send(Server.failures.add(dock_id, FailureDetails { title: "Loose plug" }))
+    rating = Edit.of(none, some(RatingDetails { seriousness: 2, likelihood: 3 }))
+    _ = al.send(Server.ratings.rate(dock_id, number, Seen.of(1), rating))
+    expect crew.scores(1) == [20, 20, 10]
+    expect scores_of(crew.emil.send(Server.register.dossier(dock_id, 1)).summary.risk) == [6, 6, 6]
 
     pump = ReviewDetails { product: "Infusion pump" }
     relaxing = Server.reviews.update(crew.id, Edit.of(pump, ReviewDetails { ..pump, limit: 25 }))

@@ -7,8 +7,6 @@ import ./account { joined, signed_in }
 import ./agenda
 import ./crew { Crew, clamp, every_duty, stuck_crew }
 import ./main { play }
-import ./safeguards
-import ./team
 
 with scenarios
 
@@ -75,9 +73,7 @@ test "a new result, a withdrawal or a rewording can end an acceptance" {
     match which {
       0 => crew.verify(first_safeguard, :failed)
       1 => crew.verify(better, :passed)
-      2 => crew.emil.send(
-        Server.safeguards.withdraw(crew.id, first_safeguard, crew.seen(first_safeguard))
-      )
+      2 => crew.emil.send(crew.withdrawing(first_safeguard))
       else => crew.reword(1, "Siphoning")
     }
 
@@ -124,15 +120,15 @@ test "an acceptance outlasts its lead, and another lead revokes only the one tha
     expect lee.send(crew.revoking(1)) fails e and e.kind is :invalid
 
     lee.send(crew.accepting(1))
-    crew.lena.send(Server.team.remove(crew.id, crew.teammate("Lee").id))
+    crew.remove("Lee")
     expect crew.lena.post_call(stale).text_at("code") == "changed_elsewhere"
     expect crew.standing(1) == "Accepted"
     expect crew.dossier(crew.rosa, 1).acceptance?.lead.email == "lee@example.com"
 
-    entries = crew.rosa.send(Server.history.of_failure(crew.id, 1))
-    expect entries[..2].map(it => "{it.author.email} {it.event.summary} ({it.event.detail})") == [
-      "lee@example.com accepted F1 at seriousness 5, proven likelihood 3 (The benefit outweighs it)",
-      "lee@example.com revoked the acceptance of F1 ()",
+    entries = crew.history_of(1)
+    expect entries[entries.size - 2..] == [
+      "Lee revoked the acceptance of F1",
+      "Lee accepted F1 at seriousness 5, proven likelihood 3 (The benefit outweighs it)",
     ]
   })
 }

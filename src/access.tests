@@ -55,7 +55,7 @@ test "no admin, applicant or former member can tell what a team has done" with s
     (crew, nia) = (Crew(), joined("Nia"))
     safeguard = crew.propose(crew.list_rated("Free flow", 5, 4), 2)
     nia.send(Server.team.ask_to_join(crew.id))
-    crew.lena.send(Server.team.remove(crew.id, crew.teammate("Rosa").id))
+    crew.remove("Rosa")
     outsiders = [nia, copy crew.rosa, signed_in("admin"), anonymous()]
     failing = crew.result(safeguard, :failed)
     _ = worlds.secretly(owner: crew.vera, outsiders: outsiders, () => {
@@ -75,11 +75,11 @@ test "no admin, applicant or former member can tell a product's name, or who is 
     (crew, nia) = (Crew(), joined("Nia"))
     _ = crew.propose(crew.list_rated("Free flow", 5, 4), 2)
     nia.send(Server.team.ask_to_join(crew.id))
-    crew.lena.send(Server.team.remove(crew.id, crew.teammate("Rosa").id))
+    crew.remove("Rosa")
     outsiders = [nia, copy crew.rosa, signed_in("admin"), anonymous()]
     pump = ReviewDetails { product: "Infusion pump" }
     renaming = Edit.of(pump, ReviewDetails { product: "Secret pump 2" })
-    removal = Server.team.remove(crew.id, crew.teammate("Vera").id)
+    removal = crew.removing("Vera")
     _ = worlds.secretly(owner: crew.lena, outsiders: outsiders, () => {
       _ = crew.lena.send(Server.reviews.update(crew.id, renaming))
       crew.lena.post_call(removal)
@@ -95,7 +95,7 @@ test "no admin or former approver can tell that a baseline has been signed" with
   two_worlds.run(play, worlds => {
     crew = ready_crew()
     quinn = crew.freeze()
-    crew.lena.send(Server.team.remove(crew.id, crew.teammate("Quinn").id))
+    crew.remove("Quinn")
     crew.assign("Vera", Duties { approver: true })
     crew.ask("Pilot build")
     (outsiders, signing) = ([quinn, signed_in("admin")], crew.signing())

@@ -9,6 +9,12 @@ import ./reset
 
 pub fn address(name: Str) -> Text { "{name.lower_ascii()}@example.com" }
 
+// Returns the person's name, and expects it to come with their own address.
+pub fn named(person: Identity) -> Text {
+  expect person.email == address(person.name)
+  person.name
+}
+
 // `Server.FILE.NAME(…)` makes the call that the page would. A client's `send` sends it and returns
 // the result, or fails as it would on the page. `post_call` returns the whole reply.
 pub fn joined(name: Str) -> TestClient {

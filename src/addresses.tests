@@ -53,7 +53,7 @@ test "people's work keeps their addresses once they've left, and staff can't del
     (crew, admin) = (Crew(), signed_in("admin"))
     crew.verify(crew.propose(crew.list_rated("Free flow", 5, 4), 2), :passed)
     for leaver in ["Rosa", "Emil", "Vera"].map(name => crew.teammate(name)) {
-      crew.lena.send(Server.team.remove(crew.id, leaver.id))
+      crew.remove(leaver.name)
       admin.send(Server.people.set_disabled(leaver.id, true))
       expect admin.post_call(Server.people.withdraw(leaver.id)).status() == 409
     }

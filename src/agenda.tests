@@ -1,5 +1,5 @@
 import test_tabs { css }
-import server/scenarios { TestClient }
+import server/scenarios
 import ./account { joined }
 import ./crew { Crew, busy_crew, every_duty }
 import ./main { play }
@@ -7,20 +7,16 @@ import ./team
 
 with scenarios
 
-fn to_do(crew: Crew, person: TestClient) -> List<Text> {
-  person.send(Server.agenda.mine(crew.id)).jobs.map(job => Text("{job.need.name} {job.code}"))
-}
-
 test "each duty has its own jobs, and nobody is asked to verify their own work" {
   play(() => {
     crew = busy_crew()
     crew.reword(5, "Drip")
-    expect to_do(crew, crew.rosa) == ["confirm F5", "rate F6"]
-    expect to_do(crew, crew.vera) == ["verify S3.1", "verify S3.2"]
-    expect to_do(crew, crew.emil) == ["propose F4", "rework S4.1"]
-    expect to_do(crew, crew.lena).is_empty()
+    expect crew.to_do(crew.rosa) == ["confirm F5", "rate F6"]
+    expect crew.to_do(crew.vera) == ["verify S3.1", "verify S3.2"]
+    expect crew.to_do(crew.emil) == ["propose F4", "rework S4.1"]
+    expect crew.to_do(crew.lena).is_empty()
     crew.assign("Emil", every_duty)
-    expect to_do(crew, crew.emil) == [
+    expect crew.to_do(crew.emil) == [
       "rate F3", "rate F4", "propose F4", "rework S4.1", "rate F5", "rate F1", "rate F2", "rate F6",
     ]
   })
@@ -63,9 +59,9 @@ test "engineers are asked for safeguards until one promises to meet the limit" {
   play(() => {
     crew = Crew()
     _ = crew.propose(crew.list_rated("Overdose", 4, 5), 3)
-    expect to_do(crew, crew.emil) == ["propose F1"]
+    expect crew.to_do(crew.emil) == ["propose F1"]
     _ = crew.propose(1, 2)
-    expect to_do(crew, crew.emil).is_empty()
+    expect crew.to_do(crew.emil).is_empty()
   })
 }
 
@@ -77,7 +73,7 @@ test "nobody is asked for a safeguard against a failure that's already least lik
     crew.set_limit(4)
     _ = crew.list_rated("Overdose", 5, 1)
     expect crew.standing(2) == "Over limit" and crew.scores(2) == [5, 5, 5]
-    expect to_do(crew, crew.emil) == ["propose F1"]
+    expect crew.to_do(crew.emil) == ["propose F1"]
 
     expect crew.open(crew.emil, "/failures/1").is_visible("Propose a safeguard")
     tab = crew.open(crew.emil, "/failures/2")

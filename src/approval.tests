@@ -8,7 +8,6 @@ import ./agenda
 import ./comparison { differing_rows }
 import ./crew { Crew, ready_crew, stuck_crew }
 import ./main { play }
-import ./team
 
 with scenarios
 
@@ -19,9 +18,7 @@ fn signers_of(crew: Crew) -> List<Text> {
 }
 
 fn answers(crew: Crew) -> List<Text> {
-  crew.rosa.send(Server.history.list(crew.id, none)).entries
-    .filter(it => it.event.kind is :signed | :declined)
-    .map(it => "{it.author.email} {it.event.summary} ({it.event.detail})")
+  crew.history().filter(it => it.contains(" signed ") or it.contains(" declined "))
 }
 
 // Lena and Lee are both leads and approvers. Lee has accepted F1, and Lena has asked.
@@ -59,7 +56,7 @@ test "of two approvers who sign at once, one makes the baseline" (_seed: sim.See
   play(() => {
     simulate(only: [], () => {
       (crew, _) = deadlock()
-      crew.lena.send(Server.team.remove(crew.id, crew.teammate("Lee").id))
+      crew.remove("Lee")
       approvers = [crew.add_approver(), copy crew.vera]
       crew.assign("Vera", Duties { verifier: true, approver: true })
       expect crew.standing(1) == "Accepted" and crew.request()?.state == :open
@@ -68,8 +65,8 @@ test "of two approvers who sign at once, one makes the baseline" (_seed: sim.See
       signing = crew.signing()
       statuses = tasks.map_index(2, i => approvers[i].post_call(signing).status())
       expect statuses.sorted() == [200, 400]
-      winner = if statuses[0] == 200 { "quinn" } else { "vera" }
-      expect answers(crew) == ["{winner}@example.com signed “Design freeze” as B1 ()"]
+      winner = if statuses[0] == 200 { "Quinn" } else { "Vera" }
+      expect answers(crew) == ["{winner} signed “Design freeze” as B1"]
       crew.ask()
       expect crew.vera.send(crew.signing()) == 2
     })
@@ -94,8 +91,8 @@ test "an approver answers only the request that they saw, and only while it's op
     crew.ask()
     expect quinn.send(crew.signing()) == 1
     expect answers(crew) == [
-      "quinn@example.com signed “Design freeze” as B1 ()",
-      "quinn@example.com declined to sign “Design freeze” (F1 needs a second opinion)",
+      "Quinn declined to sign “Design freeze” (F1 needs a second opinion)",
+      "Quinn signed “Design freeze” as B1",
     ]
   })
 }

@@ -7,8 +7,6 @@ import ./account { signed_in }
 import ./comparison
 import ./crew { Crew, busy_crew, cells_of, column_of, ready_crew }
 import ./main { play }
-import ./safeguards
-import ./team
 
 with scenarios
 
@@ -21,7 +19,7 @@ fn move_on(crew: Crew) {
   crew.change_settings(ReviewDetails { product: "Pump 2", limit: 15 })
   crew.reword(1, "Siphoning")
   id = SafeguardId { failure: 1, number: 1 }
-  crew.emil.send(Server.safeguards.withdraw(crew.id, id, crew.seen(id)))
+  crew.emil.send(crew.withdrawing(id))
 }
 
 test "a baseline's worksheet has the acceptance, and the signature on every row" {
@@ -85,7 +83,7 @@ test "a baseline is the same after more work, another baseline and a restart" {
     crew.rate(crew.rosa, 1, 3, 3)
     crew.ask("Pilot build")
     expect quinn.send(crew.signing()) == 2
-    crew.lena.send(Server.team.remove(crew.id, crew.teammate("Quinn").id))
+    crew.remove("Quinn")
     kill()
     start([])
 
@@ -114,7 +112,7 @@ test "the team opens a baseline, and sees everything as it was" with test_tabs {
     wait(24h)
     _ = quinn.send(crew.signing())
     move_on(crew)
-    crew.lena.send(Server.team.remove(crew.id, crew.teammate("Quinn").id))
+    crew.remove("Quinn")
 
     tab = crew.open(crew.lena, "/baselines")
     tab.click("B1 Design freeze")
@@ -152,7 +150,7 @@ test "one rating of the current wording is enough, and the baseline marks the ot
   play(() => {
     crew = ready_crew()
     crew.reword(2, "Drip")
-    crew.lena.send(Server.team.remove(crew.id, crew.teammate("Rosa").id))
+    crew.remove("Rosa")
     expect crew.ask() fails e and e.message.starts_with("1 failure stands in the way")
     expect crew.open(crew.emil, "/baselines").texts(css(".blockers td"))
       == ["F2 Drip", "It has no rating for its current wording."]

@@ -6,7 +6,6 @@ import ../share/duties { Duties }
 import ./approval
 import ./crew { Crew }
 import ./main { play }
-import ./team
 
 with scenarios, test_tabs
 
@@ -21,9 +20,7 @@ fn outvoted_crew() -> (Crew, TestClient) {
   crew.verify(crew.propose(1, 2), :passed)
   crew.accept(1)
   crew.rate(rui, crew.list_rated("Screen glare", 1, 1), 1, 1)
-  for name in ["Rosa", "Rui"] {
-    crew.lena.send(Server.team.remove(crew.id, crew.teammate(name).id))
-  }
+  for name in ["Rosa", "Rui"] { crew.remove(name) }
 
   crew.reword(2, "Air in the line")
   crew.rate(raj, 2, 5, 5)

@@ -8,9 +8,11 @@ import ../share/details { FailureDetails, Outcome, RatingDetails, ReviewDetails,
 import ../share/duties { Duties }
 import ../share/scoring { Basis, Risk }
 import ./acceptances
-import ./account { joined }
+import ./account { joined, named }
+import ./agenda
 import ./approval
 import ./failures
+import ./history { ShownEntry }
 import ./people
 import ./ratings
 import ./register { Dossier, FailureSummary, ShownSafeguard }
@@ -67,6 +69,13 @@ pub fn Crew.assign(self, name: Str, duties: Duties) {
   _ = @lena.send(Server.team.set_duties(@id, teammate.id, Edit.of(teammate.duties, duties)))
 }
 
+// The call that would take a teammate off the team.
+pub fn Crew.removing(self, name: Str) -> ExportCall<()> {
+  Server.team.remove(@id, @teammate(name).id)
+}
+
+pub fn Crew.remove(self, name: Str) { @lena.send(@removing(name)) }
+
 // The call by which an admin would disable or enable a teammate's account.
 pub fn Crew.disabling(self, name: Str, is_disabled: Bool = true) -> ExportCall<()> {
   Server.people.set_disabled(@teammate(name).id, is_disabled)
@@ -74,6 +83,28 @@ pub fn Crew.disabling(self, name: Str, is_disabled: Bool = true) -> ExportCall<(
 
 pub fn Crew.open(self, person: TestClient, screen: Str) -> BrowserTab {
   person.open_tab("/reviews/{@id}{screen}")
+}
+
+// Each job on the person's to-do list, as in "verify S3.1".
+pub fn Crew.to_do(self, person: TestClient) -> List<Text> {
+  person.send(Server.agenda.mine(@id)).jobs.map(job => "{job.need.name} {job.code}")
+}
+
+// The review's latest fifty entries, as Rosa reads them.
+pub fn Crew.history(self) -> List<Text> {
+  as_lines(@rosa.send(Server.history.list(@id, none)).entries)
+}
+
+pub fn Crew.history_of(self, number: Int) -> List<Text> {
+  as_lines(@rosa.send(Server.history.of_failure(@id, number)))
+}
+
+// Gives the oldest first, each as in "Lena retired F1 (Designed out)".
+fn as_lines(newest_first: [ShownEntry]) -> List<Text> {
+  newest_first.reversed().map(it => {
+    line: Text = "{named(it.author)} {it.event.summary}"
+    if it.event.detail.is_empty() { line } else { "{line} ({it.event.detail})" }
+  })
 }
 
 // Has Emil list a failure, and returns its number.
@@ -150,7 +181,11 @@ pub fn Crew.revise(self, id: SafeguardId, details: SafeguardDetails) {
   )
 }
 
-// The call that would hand the safeguard, as it is now, to a teammate.
+// The calls that would withdraw the safeguard as it is now, and hand it to a teammate.
+pub fn Crew.withdrawing(self, id: SafeguardId) -> ExportCall<()> {
+  Server.safeguards.withdraw(@id, id, @seen(id))
+}
+
 pub fn Crew.handing(self, id: SafeguardId, name: Str) -> ExportCall<()> {
   Server.safeguards.hand_over(@id, id, @seen(id), @teammate(name).id)
 }

@@ -5,7 +5,6 @@ import server/scenarios { TestClient, wait }
 import ../share/codes { SafeguardId }
 import ../share/duties { Duties }
 import ./crew { Crew, clamp }
-import ./history
 import ./main { play }
 
 with scenarios
@@ -86,7 +85,7 @@ fn Change.make(self, crew: Crew, raj: TestClient) {
   }
 }
 
-fn entry_count(crew: Crew) -> Int { crew.lena.send(Server.history.of_failure(crew.id, 1)).size }
+fn entry_count(crew: Crew) -> Int { crew.history_of(1).size }
 
 test "a decision is held up by a change that bears on it, and by no other" with test_tabs {
   set_time_limit(3m)

@@ -4,7 +4,6 @@ import server/scenarios { TestClient }
 import ../share/duties { Duties }
 import ./crew { Crew }
 import ./main { play }
-import ./team
 
 with scenarios, test_tabs
 
@@ -63,11 +62,7 @@ test "a former reviewer's rating keeps the mark on, and an unrated failure never
     crew = Crew()
     (raj, _) = rate_label(crew)
     crew.reword(1, "Battery fire")
-    if has_left {
-      crew.lena.send(Server.team.remove(crew.id, crew.teammate("Ruth").id))
-    } else {
-      crew.assign("Ruth", Duties {})
-    }
+    if has_left { crew.remove("Ruth") } else { crew.assign("Ruth", Duties {}) }
 
     for reviewer in [copy crew.rosa, raj] { crew.rate(reviewer, 1, 1, 2) }
     crew.reword(crew.list("Rust"), "Corrosion")

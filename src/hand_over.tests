@@ -8,10 +8,8 @@ import ../share/codes { SafeguardId }
 import ../share/details { Outcome, SafeguardDetails }
 import ../share/duties { Duties }
 import ./account { joined, signed_in }
-import ./agenda
 import ./comparison { no_difference }
 import ./crew { Crew, cells_of, clamp, column_of }
-import ./history
 import ./main { play }
 import ./people { invited }
 import ./safeguards
@@ -32,27 +30,13 @@ fn crew_and_max() -> (Crew, TestClient) {
   (crew, max)
 }
 
-// The calls that would edit and withdraw S1.1 as it is now.
+// The call that would edit S1.1 as it is now.
 fn editing(crew: Crew, likelihood: Int) -> ExportCall<SafeguardDetails> {
   change = Edit.of(crew.safeguard(id).details, clamp(likelihood))
   Server.safeguards.revise(crew.id, id, crew.seen(id), change)
 }
 
-fn withdrawing(crew: Crew) -> ExportCall<()> {
-  Server.safeguards.withdraw(crew.id, id, crew.seen(id))
-}
-
-// F1's history, oldest first.
-fn entries(crew: Crew) -> List<Text> {
-  told = crew.lena.send(Server.history.of_failure(crew.id, 1)).reversed()
-  told.map(it => "{it.author.name} {it.event.summary}")
-}
-
-fn hand_overs(crew: Crew) -> List<Text> { entries(crew).filter(it => it.contains(" handed ")) }
-
-fn jobs_of(crew: Crew, person: TestClient) -> List<Text> {
-  person.send(Server.agenda.mine(crew.id)).jobs.map(job => "{job.need.name} {job.code}")
-}
+fn hand_overs(crew: Crew) -> List<Text> { crew.history_of(1).filter(it => it.contains(" handed ")) }
 
 fn byline(tab: BrowserTab) -> Text { tab.texts(css(".safeguard .heading small")).join("\n") }
 
@@ -65,15 +49,15 @@ test "a colleague takes up the failed safeguard of an engineer who has left" wit
   play(() => {
     (crew, max) = crew_and_max()
     crew.verify(id, :failed)
-    crew.lena.send(Server.team.remove(crew.id, crew.teammate("Emil").id))
+    crew.remove("Emil")
     expect max.send(editing(crew, 1)) fails e and e.message == not_yours
-    expect crew.scores(1) == [20, 20, 20] and jobs_of(crew, max) == ["propose F1"]
+    expect crew.scores(1) == [20, 20, 20] and crew.to_do(max) == ["propose F1"]
 
-    earlier = entries(crew)
+    earlier = crew.history_of(1)
     crew.lena.send(crew.handing(id, "Max"))
     expect crew.summary(1).safeguards == [:failed] and crew.scores(1) == [20, 20, 20]
-    expect jobs_of(crew, max) == ["propose F1", "rework S1.1"]
-    expect entries(crew) == earlier + [emil_to_max]
+    expect crew.to_do(max) == ["propose F1", "rework S1.1"]
+    expect crew.history_of(1) == earlier + [emil_to_max]
     expect byline(crew.open(max, "/failures/1")) == with_max
 
     _ = max.send(editing(crew, 1))
@@ -99,10 +83,10 @@ test "a hand-over keeps the pass and the acceptance, and moves the right to edit
     expect crew.column("Engineer's email") == ["max@example.com"]
 
     expect crew.emil.send(editing(crew, 1)) fails e and e.message == not_yours
-    expect crew.emil.send(withdrawing(crew)) fails e and e.kind is :forbidden
+    expect crew.emil.send(crew.withdrawing(id)) fails e and e.kind is :forbidden
     _ = max.send(editing(crew, 1))
     expect crew.standing(1) == "Over limit" and crew.scores(1) == [20, 20, 5]
-    max.send(withdrawing(crew))
+    max.send(crew.withdrawing(id))
   })
 }
 
@@ -110,18 +94,18 @@ test "a failed safeguard leaves its earlier engineer's to-do list, and a lead ca
   play(() => {
     (crew, _) = crew_and_max()
     crew.verify(id, :failed)
-    expect jobs_of(crew, crew.emil) == ["propose F1", "rework S1.1"]
+    expect crew.to_do(crew.emil) == ["propose F1", "rework S1.1"]
     crew.assign("Lena", Duties { lead: true, engineer: true })
     crew.lena.send(crew.handing(id, "Lena"))
-    expect jobs_of(crew, crew.emil) == ["propose F1"]
-    expect jobs_of(crew, crew.lena) == ["propose F1", "rework S1.1"]
+    expect crew.to_do(crew.emil) == ["propose F1"]
+    expect crew.to_do(crew.lena) == ["propose F1", "rework S1.1"]
   })
 }
 
 test "each refusal says why, and saves nothing" {
   play(() => {
     (crew, max) = crew_and_max()
-    (admin, saved, earlier) = (signed_in("admin"), crew.safeguard(id), entries(crew))
+    (admin, saved, earlier) = (signed_in("admin"), crew.safeguard(id), crew.history_of(1))
     for person in [copy crew.emil, copy max, copy crew.vera] {
       expect person.send(crew.handing(id, "Max")) fails e
         and e.message == "Only a lead can hand a safeguard over."
@@ -149,16 +133,17 @@ test "each refusal says why, and saves nothing" {
     expect crew.lena.send(crew.handing(id, "Max")) fails e
       and e.message == "Their account is disabled."
     admin.send(crew.disabling("Max", is_disabled: false))
-    expect (crew.safeguard(id), entries(crew)) == (saved, earlier)
+    expect (crew.safeguard(id), crew.history_of(1)) == (saved, earlier)
 
     crew.lena.send(crew.retiring(1, "Designed out"))
     expect crew.lena.send(crew.handing(id, "Max")) fails e
       and e.message.contains("has been retired")
     crew.lena.send(crew.restoring(1))
-    crew.emil.send(withdrawing(crew))
+    crew.emil.send(crew.withdrawing(id))
     expect crew.lena.send(crew.handing(id, "Max")) fails e
       and e.message.contains("has been withdrawn")
-    expect entries(crew) == earlier + ["Lena retired F1", "Lena restored F1", "Emil withdrew S1.1"]
+    expect crew.history_of(1)
+      == earlier + ["Lena retired F1 (Designed out)", "Lena restored F1", "Emil withdrew S1.1"]
   })
 }
 
@@ -202,7 +187,7 @@ test "nobody verifies a safeguard that they have, proposed or edited" {
     for writer in [copy crew.emil, max] {
       expect writer.send(crew.result(id, :passed)) fails e
         and e.message.contains("that you proposed or edited")
-      expect jobs_of(crew, writer).is_empty()
+      expect crew.to_do(writer).is_empty()
     }
 
     // Saving it unchanged isn't an edit, so Noor has written none of it.
@@ -222,9 +207,9 @@ test "a verified safeguard isn't handed to whoever passed it, until someone else
     crew.assign("Vera", engineer_and_verifier)
     val = crew.add("Val", Duties { verifier: true })
     crew.verify(id, :passed)
-    earlier = entries(crew)
+    earlier = crew.history_of(1)
     expect crew.lena.send(crew.handing(id, "Vera")) fails e and e.message == own_pass
-    expect entries(crew) == earlier and crew.scores(1) == [20, 10, 10]
+    expect crew.history_of(1) == earlier and crew.scores(1) == [20, 10, 10]
 
     crew.lena.send(crew.handing(id, "Max"))
     expect crew.lena.send(crew.handing(id, "Vera")) fails e and e.message == own_pass
@@ -389,7 +374,7 @@ test "only a lead has the button, and is offered just those who can take it" wit
     expect hand_overs(crew).is_empty() and tab.has_text(css("dialog"), "This is required.")
 
     tab.click("Cancel")
-    crew.emil.send(withdrawing(crew))
+    crew.emil.send(crew.withdrawing(id))
     wait(15s)
     expect not tab.is_visible("Hand over S1.1")
   })

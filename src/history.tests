@@ -7,8 +7,6 @@ import ./account { joined }
 import ./crew { Crew, clamp }
 import ./main { play }
 import ./reviews
-import ./safeguards
-import ./team
 
 test "the older entries start where the newest fifty end" with scenarios, test_tabs {
   play(() => {
@@ -38,25 +36,24 @@ test "each entry says what was done, in the words of its day" with scenarios {
     crew.verify(second, :failed)
     crew.revise(second, clamp(1))
     crew.verify(second, :passed)
-    crew.lena.send(Server.safeguards.withdraw(crew.id, first, crew.seen(first)))
+    crew.lena.send(crew.withdrawing(first))
     crew.reword(number, "Drip")
     crew.lena.send(crew.retiring(number, "Designed out"))
     crew.lena.send(crew.restoring(number))
 
     design = "Safeguard: Spring clamp\nTest: Open the door 500 times\nExpected likelihood:"
-    entries = crew.rosa.send(Server.history.of_failure(crew.id, number)).reversed()
-    expect entries.map(it => "{it.author.name} {it.event.summary} ({it.event.detail})") == [
+    expect crew.history_of(number) == [
       "Emil listed F3 (Failure: Leak)",
-      "Rosa rated F3: seriousness 5, likelihood 4 ()",
+      "Rosa rated F3: seriousness 5, likelihood 4",
       "Emil proposed S3.1 ({design} 3 Occasional)",
       "Emil proposed S3.2 ({design} 2 Remote)",
       "Vera recorded that S3.2 failed its test (Report 7)",
       "Emil edited S3.2, which cancelled its test result ({design} 1 Improbable)",
       "Vera recorded that S3.2 passed its test (Report 7)",
-      "Lena withdrew S3.1 ()",
+      "Lena withdrew S3.1",
       "Emil reworded F3 (Failure: Drip)",
       "Lena retired F3 (Designed out)",
-      "Lena restored F3 ()",
+      "Lena restored F3",
     ]
   })
 }
@@ -65,12 +62,12 @@ test "an entry about the team says whose place changed, and to what" with scenar
   play(() => {
     crew = Crew()
     crew.assign("Emil", Duties { engineer: true, verifier: true })
-    crew.lena.send(Server.team.remove(crew.id, crew.teammate("Vera").id))
-    entries = crew.rosa.send(Server.history.list(crew.id, none)).entries[..3].reversed()
-    expect entries.map(it => "{it.author.name} {it.event.summary} ({it.event.detail})") == [
+    crew.remove("Vera")
+    entries = crew.history()
+    expect entries[entries.size - 3..] == [
       "Lena added Vera (vera@example.com) to the team (Verifier)",
       "Lena changed the duties of Emil (emil@example.com) (Engineer, Verifier)",
-      "Lena removed Vera (vera@example.com) from the team ()",
+      "Lena removed Vera (vera@example.com) from the team",
     ]
   })
 }

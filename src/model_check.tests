@@ -8,7 +8,7 @@ import ../share/details { FailureDetails, Outcome, RatingDetails, ReviewDetails 
 import ../share/duties { Duties }
 import ../share/scales { Level }
 import ./acceptances
-import ./account { Identity, address, joined, signed_in }
+import ./account { joined, named, signed_in }
 import ./agenda
 import ./approval
 import ./baselines
@@ -319,12 +319,6 @@ fn describe_fault(fault: Fault, limit: Int) -> List<Text> {
   }
 
   lines
-}
-
-// Returns the person's name, and expects it to come with their own address.
-fn named(person: Identity) -> Text {
-  expect person.email == address(person.name)
-  person.name
 }
 
 fn figures(numbers: [Int]) -> Text { numbers.map(number => "{number}").join(" ") }

@@ -5,7 +5,6 @@ import server/scenarios { wait }
 import ../share/duties { Duties }
 import ./crew { Crew }
 import ./main { play }
-import ./team
 
 with scenarios
 
@@ -81,7 +80,7 @@ test "removing a reviewer doesn't lower a score" {
   play(() => {
     crew = Crew()
     crew.rate(crew.add("Raj", Duties { reviewer: true }), crew.list_rated("Free flow", 2, 2), 5, 4)
-    crew.lena.send(Server.team.remove(crew.id, crew.teammate("Raj").id))
+    crew.remove("Raj")
     expect crew.scores(1) == [20, 20, 20]
   })
 }

@@ -65,7 +65,7 @@ test "only an engineer proposes, only the author edits, and a lead can also with
     crew = Crew()
     id = crew.propose(crew.list_rated("Free flow", 5, 4), 2)
     revising = Server.safeguards.revise(crew.id, id, crew.seen(id), Edit.of(clamp(2), clamp(1)))
-    withdrawing = Server.safeguards.withdraw(crew.id, id, crew.seen(id))
+    withdrawing = crew.withdrawing(id)
     expect crew.lena.send(Server.safeguards.propose(crew.id, 1, clamp(1))) fails e
       and e.kind is :forbidden
     expect crew.add("Al", every_duty).send(revising) fails e and e.kind is :forbidden

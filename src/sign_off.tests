@@ -5,8 +5,6 @@ import ../share/details { ReviewDetails }
 import ../share/duties { Duties }
 import ./crew { Crew, clamp, ready_crew, stuck_crew }
 import ./main { play }
-import ./safeguards
-import ./team
 
 with scenarios
 
@@ -39,8 +37,7 @@ test "the team sees what stands in the way, and a lead asks once nothing does" w
     tab.click("Ask")
     expect tab.is_visible("“Design freeze” is waiting for a signature")
     expect tab.has_text(css(".request"), "Asked for by Lena (lena@example.com) · Mar 1, 2027")
-    expect crew.rosa.send(Server.history.list(crew.id, none)).entries[0].event.summary
-      == "asked for sign-off of “Design freeze”"
+    expect crew.history().last() == "Lena asked for sign-off of “Design freeze”"
 
     _ = crew.list("Glare")
     tab.reload()
@@ -94,7 +91,7 @@ test "any change to the review makes a request lapse" {
       6 => crew.rate(crew.rosa, 3, 2, 1)
       7 => _ = crew.propose(2, 2)
       8 => crew.revise(id, clamp(2))
-      9 => crew.emil.send(Server.safeguards.withdraw(crew.id, id, crew.seen(id)))
+      9 => crew.emil.send(crew.withdrawing(id))
       10 => crew.verify(id, :failed)
       else => crew.lena.send(crew.revoking(1))
     }
@@ -112,7 +109,7 @@ test "a request outlasts changes to the team and saves that change nothing, unti
     crew.reword(2, "Leak")
     _ = crew.add("Nia", Duties {})
     crew.assign("Emil", Duties { reviewer: true })
-    crew.lena.send(Server.team.remove(crew.id, crew.teammate("Vera").id))
+    crew.remove("Vera")
     first = crew.request() else never
     expect first.state is :open
 

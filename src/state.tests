@@ -3,15 +3,8 @@
 import ../share/details { FailureDetails, Outcome, RatingDetails, ReviewDetails, SafeguardDetails }
 import ../share/duties { Duties }
 import ./account { Identity }
+import ./crew { every_duty }
 import ./rows { Ending, Event, EventKind, RequestState, Signature, TestResult }
-
-const every_duty = Duties {
-  lead: true,
-  reviewer: true,
-  engineer: true,
-  verifier: true,
-  approver: true,
-}
 
 // Each person's initial is that of their duty, and Al has them all.
 fn sample() -> State {

@@ -6,7 +6,6 @@ import server/scenarios { TestClient, becomes_true, wait }
 import ../share/duties { Duties }
 import ./account { joined, signed_in }
 import ./crew { Crew }
-import ./history
 import ./main { play }
 import ./team
 
@@ -16,11 +15,6 @@ const offer = "Take over as lead"
 
 fn duties_seen_by(person: TestClient, crew: Crew) -> List<Text> {
   person.send(Server.team.roster(crew.id)).team.map(it => "{it.name}: {it.duties.describe()}")
-}
-
-fn entries_seen_by(person: TestClient, crew: Crew) -> List<Text> {
-  entries = person.send(Server.history.list(crew.id, none)).entries
-  entries.map(it => "{it.author.email} {it.event.summary} ({it.event.detail})")
 }
 
 test "a teammate takes over once the only lead is disabled, and can then run the team"
@@ -36,8 +30,8 @@ test "a teammate takes over once the only lead is disabled, and can then run the
     expect not tab.is_visible(offer) and tab.has_text(css("main"), "Make someone else one too")
     expect duties_seen_by(crew.emil, crew)
       == ["Emil: Engineer", "Lena: Lead", "Rosa: Lead, Reviewer", "Vera: Verifier"]
-    expect entries_seen_by(crew.emil, crew)[0]
-      == "rosa@example.com took over as lead, since every lead's account was disabled (Lead, Reviewer)"
+    expect crew.history().last()
+      == "Rosa took over as lead, since every lead's account was disabled (Lead, Reviewer)"
 
     tab.click("Remove Vera")
     tab.click("Remove from the team")
@@ -66,7 +60,7 @@ test "an observer can't take over, and an outsider can't even tell that they mig
     (crew, admin, nia) = (Crew(), signed_in("admin"), joined("Nia"))
     olu = crew.add("Olu", Duties {})
     nia.send(Server.team.ask_to_join(crew.id))
-    crew.lena.send(Server.team.remove(crew.id, crew.teammate("Vera").id))
+    crew.remove("Vera")
     admin.send(crew.disabling("Lena"))
     before = duties_seen_by(olu, crew)
 
@@ -87,14 +81,15 @@ test "when two take over at once, one does, and the old leads are still leads" (
     simulate(only: [], () => {
       (crew, admin) = (Crew(), signed_in("admin"))
       crew.assign("Vera", Duties { lead: true })
-      (earlier, enabling) = (entries_seen_by(crew.rosa, crew), crew.disabling("Lena", false))
+      (earlier, enabling) = (crew.history(), crew.disabling("Lena", false))
       for name in ["Vera", "Lena"] { admin.send(crew.disabling(name)) }
 
       rivals = [copy crew.rosa, copy crew.emil]
       statuses =
         tasks.map_index(2, i => rivals[i].post_call(Server.team.take_over(crew.id)).status())
       expect statuses.sorted() == [200, 403]
-      expect entries_seen_by(crew.rosa, crew)[1..] == earlier
+      later = crew.history()
+      expect later[..later.size - 1] == earlier
 
       admin.send(enabling)
       expected: List<Text> = if statuses[0] == 200 {
@@ -114,7 +109,7 @@ test "an offer that's accepted after the lead is back is refused, and changes no
     (crew, admin) = (Crew(), signed_in("admin"))
     enabling = crew.disabling("Lena", false)
     admin.send(crew.disabling("Lena"))
-    before = (duties_seen_by(crew.emil, crew), entries_seen_by(crew.emil, crew))
+    before = (duties_seen_by(crew.emil, crew), crew.history())
     tab = crew.open(crew.rosa, "/team")
     tab.set_network(:late_request(5s))
     tab.click(offer)
@@ -122,6 +117,6 @@ test "an offer that's accepted after the lead is back is refused, and changes no
     tab.set_network(:ok)
     wait(6s)  // for the late request to arrive too
     expect tab.screen().contains("has a lead whose account works") and not tab.is_visible(offer)
-    expect (duties_seen_by(crew.emil, crew), entries_seen_by(crew.emil, crew)) == before
+    expect (duties_seen_by(crew.emil, crew), crew.history()) == before
   })
 }

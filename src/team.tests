@@ -128,7 +128,7 @@ test "only a lead sees who is waiting, or changes the team" {
     for call in [
       Server.team.admit(crew.id, nia_id, every_duty),
       Server.team.decline(crew.id, nia_id),
-      Server.team.remove(crew.id, crew.teammate("Vera").id),
+      crew.removing("Vera"),
     ] {
       expect crew.emil.send(call) fails e and e.kind is :forbidden
     }
@@ -149,8 +149,7 @@ test "a lead can't step down or leave by themselves" {
     lena = crew.teammate("Lena")
     stepping_down = Server.team.set_duties(crew.id, lena.id, Edit.of(lena.duties, Duties {}))
     expect crew.lena.send(stepping_down) fails e and e.message.contains("another lead")
-    expect crew.lena.send(Server.team.remove(crew.id, lena.id)) fails e
-      and e.message.contains("another lead")
+    expect crew.remove("Lena") fails e and e.message.contains("another lead")
   })
 }
 
@@ -159,8 +158,8 @@ test "when two leads remove each other at once, one is left" (_seed: sim.Seed) {
     simulate(only: [], () => {
       crew = Crew()
       leads = [copy crew.lena, crew.add("Liv", Duties { lead: true })]
-      rivals = [crew.teammate("Liv").id, crew.teammate("Lena").id]
-      replies = tasks.map_index(2, i => leads[i].post_call(Server.team.remove(crew.id, rivals[i])))
+      removals = [crew.removing("Liv"), crew.removing("Lena")]
+      replies = tasks.map_index(2, i => leads[i].post_call(removals[i]))
       expect replies.map(reply => reply.status()).sorted() == [200, 404]
       winner = leads[if replies[0].status() == 200 { 0 } else { 1 }]
       left = winner.send(Server.team.roster(crew.id)).team.filter(it => it.duties.lead)

@@ -93,7 +93,7 @@ test "the latest test decides, and a failed safeguard counts in neither score" {
     expect crew.scores(1) == [20, 20, 15]
     crew.verify(id, :passed)
     expect crew.scores(1) == [20, 15, 15]
-    crew.emil.send(Server.safeguards.withdraw(crew.id, id, crew.seen(id)))
+    crew.emil.send(crew.withdrawing(id))
     expect crew.scores(1) == [20, 20, 20]
   })
 }

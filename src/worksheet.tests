@@ -8,7 +8,6 @@ import ./account { joined, signed_in }
 import ./crew { Crew, busy_crew, cells_of, column_of }
 import ./failures
 import ./main { play }
-import ./safeguards
 import ./sign_off
 
 with scenarios
@@ -56,7 +55,7 @@ fn crew_with_each_status() -> Crew {
   ids = [2, 1, 1, 3].map(likelihood => crew.propose(1, likelihood))
   for id in ids[..2] { crew.verify(id, :passed) }
   crew.verify(ids[2], :failed)
-  crew.emil.send(Server.safeguards.withdraw(crew.id, ids[1], crew.seen(ids[1])))
+  crew.emil.send(crew.withdrawing(ids[1]))
   crew
 }
 

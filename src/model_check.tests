@@ -34,13 +34,21 @@ with scenarios
 type Round = List<Act> where 1 <= it.size <= 3
 type Rounds = List<Round> where it.size <= 10  // So the history fits on one page.
 
-// The lists of people are in the order of Person, which is that of their names. The observer comes
-// after them, and reads the screens, since any of the others may be disabled.
-data Room { id: Text, people: List<TestClient>, observer: TestClient, admin: TestClient }
+// A review on the server, beside `plain`, which is its model. The lists of people are in the order
+// of Person, which is that of their names. The observer comes after them, and reads the screens,
+// since any of the others may be disabled.
+data Room {
+  id: Text,
+  people: List<TestClient>,
+  observer: TestClient,
+  admin: TestClient,
+  plain: Model,
+}
+
 data Screen { team: List<Teammate>, dossiers: List<Dossier>, review: ShownReview, gate: Gate }
 
 // Each of two failures has a rating, and a safeguard each by Ann and Bo. Only Ann leads.
-fn set_up() -> (Room, Model) {
+fn Room.new() -> Room {
   ann = joined("ann")
   id = ann.send(Server.reviews.start(ReviewDetails { product: "Infusion pump" }))
   worker = Duties { ..every_duty, lead: false }
@@ -49,11 +57,10 @@ fn set_up() -> (Room, Model) {
     people: [copy ann, recruit(ann, id, "bo", worker), recruit(ann, id, "cy", worker)],
     observer: recruit(ann, id, "di", Duties {}),
     admin: signed_in("admin"),
-  }
-
-  var plain = Model {
-    duties: [Duties { lead: true }, worker, worker],
-    history: ["ann settings 0", "ann team 0", "ann team 0", "ann team 0"],
+    plain: Model {
+      duties: [Duties { lead: true }, worker, worker],
+      history: ["ann settings 0", "ann team 0", "ann team 0", "ann team 0"],
+    },
   }
 
   var acts: List<Act> = [Act { person: :ann, step: :assign(:ann, every_duty) }]
@@ -64,33 +71,37 @@ fn set_up() -> (Room, Model) {
     acts.push(Act { person: :bo, step: :on_failure(at, :propose(3)) })
   }
 
-  for act in acts { room.play_round([copy act], edit plain) }
-  (room, plain)
+  room.play_in_turn(acts)
+  room
+}
+
+fn Room.play_in_turn(edit self, acts: [Act]) {
+  for act in acts { @play_round([copy act]) }
 }
 
 // Expects the replies, and all that the team then sees, to fit some order of the acts.
-fn Room.play_round(edit self, acts: [Act], edit plain: Model) {
+fn Room.play_round(edit self, acts: [Act]) {
   screen = @screen()
   statuses = tasks.map_index(acts.size, i => @send(acts[i], screen).status())
   expect statuses.all(status => status < 500)  // `State.rules` shouldn't have to stop anything.
   found = (statuses.map(status => status == 200), @describe())
 
-  seen = copy plain
+  seen = copy @plain
   var accepted = List.filled(acts.size, false)
   for order in [[2, 1, 0], [2, 0, 1], [1, 2, 0], [1, 0, 2], [0, 2, 1], [0, 1, 2]] {
-    plain = copy seen
-    for i in order.filter(it => it < acts.size) { accepted[i] = plain.apply(acts[i], seen) }
-    if found == (accepted, describe_model(plain)) { break }
+    @plain = copy seen
+    for i in order.filter(it => it < acts.size) { accepted[i] = @plain.apply(acts[i], seen) }
+    if found == (accepted, describe_model(@plain)) { break }
   }
 
-  expect found == (accepted, describe_model(plain))
+  expect found == (accepted, describe_model(@plain))
   for i, person in Person.all {
-    if plain.access[i] is :disabled { continue }
-    if plain.access[i] is :signed_out { @people[i] = signed_in(person.name) }
-    plain.access[i] = :signed_in
-    expect @people[i].send(Server.team.roster(@id)).may_take_over == plain.may_take_over(person)
+    if @plain.access[i] is :disabled { continue }
+    if @plain.access[i] is :signed_out { @people[i] = signed_in(person.name) }
+    @plain.access[i] = :signed_in
+    expect @people[i].send(Server.team.roster(@id)).may_take_over == @plain.may_take_over(person)
     expect (@people[i].send(Server.agenda.mine(@id)).sign_off is not none)
-      == plain.may_answer(person)
+      == @plain.may_answer(person)
   }
 }
 
@@ -326,29 +337,25 @@ fn figures(numbers: [Int]) -> Text { numbers.map(number => "{number}").join(" ")
 test "the server agrees with a plain model, even when people act at once" (rounds: Rounds) {
   set_time_limit(3m)
   play(() => {
-    (new_room, start) = set_up()
-    var room = new_room, plain = start
-    for round in rounds { room.play_round(round, edit plain) }
+    var room = Room()
+    for round in rounds { room.play_round(round) }
   })
 }
 
 // Bo, who is now a lead too, has accepted the second failure. Cy has signed a first request of
 // Ann's, and she has asked again.
-fn set_up_gate() -> (Room, Model) {
-  (new_room, start) = set_up()
-  var room = new_room, plain = start
-  for act in [
+fn Room.at_gate() -> Room {
+  var room = Room()
+  room.play_in_turn([
     Act { person: :ann, step: :assign(:bo, every_duty) },
     Act { person: :bo, step: :on_failure(1, :accept) },
     Act { person: :ann, step: :ask },
     Act { person: :cy, step: :sign },
     Act { person: :ann, step: :ask },
-  ] {
-    room.play_round([copy act], edit plain)
-  }
+  ])
 
-  expect plain.baselines.size == 1 and plain.asker == :ann
-  (room, plain)
+  expect room.plain.baselines.size == 1 and room.plain.asker == :ann
+  room
 }
 
 test "it still agrees once a risk is accepted, a baseline signed and a request open" (
@@ -356,9 +363,8 @@ test "it still agrees once a risk is accepted, a baseline signed and a request o
 ) {
   set_time_limit(3m)
   play(() => {
-    (new_room, start) = set_up_gate()
-    var room = new_room, plain = start
-    for round in rounds { room.play_round(round, edit plain) }
+    var room = Room.at_gate()
+    for round in rounds { room.play_round(round) }
   })
 }
 
@@ -367,16 +373,13 @@ test "it agrees on whether a new rating differs from a baseline" {
   set_time_limit(3m)
   rating = Act { person: :cy, step: :on_failure(0, :rate(each(1, 2, 4), each(1, 2, 4, 5))) }
   play(() => {
-    (new_room, start) = set_up_gate()
-    var room = new_room, plain = start
-    for act in [
+    var room = Room.at_gate()
+    room.play_in_turn([
       Act { person: :cy, step: :on_safeguard(0, 0, :record(:passed)) },
       Act { person: :ann, step: :ask },
       Act { person: :cy, step: :sign },
       copy rating,
-    ] {
-      room.play_round([copy act], edit plain)
-    }
+    ])
   })
 }
 
@@ -402,10 +405,9 @@ test "it agrees on what an approver is told of ratings for earlier wording" (
 
   acts += [Act { person: :ann, step: :ask }, Act { person: :cy, step: :sign }]
   play(() => {
-    (new_room, start) = set_up()
-    var room = new_room, plain = start
-    for act in acts { room.play_round([copy act], edit plain) }
-    expect plain.baselines.size == 1
+    var room = Room()
+    room.play_in_turn(acts)
+    expect room.plain.baselines.size == 1
   })
 }
 
@@ -430,9 +432,8 @@ test "a signature and any two of its rivals end as if they had come one by one" 
     copy gate_rivals[each(first..gate_rivals.size)],
   ]
   play(() => {
-    (new_room, start) = set_up_gate()
-    var room = new_room, plain = start
-    room.play_round(acts, edit plain)
+    var room = Room.at_gate()
+    room.play_round(acts)
   })
 }
 
@@ -449,9 +450,8 @@ test "an acceptance and a change that bears on it end as if one had come first" 
   )
   acts = if each(false, true) { [accepting, rival] } else { [rival, accepting] }
   play(() => {
-    (new_room, start) = set_up()
-    var room = new_room, plain = start
-    room.play_round(acts, edit plain)
+    var room = Room()
+    room.play_round(acts)
   })
 }
 
@@ -474,9 +474,8 @@ test "any two rival acts end as if one had come first" {
   set_time_limit(3m)
   pair = [copy rivals[each(0..rivals.size)], copy rivals[each(0..rivals.size)]]
   play(() => {
-    (new_room, start) = set_up()
-    var room = new_room, plain = start
-    room.play_round(pair, edit plain)
+    var room = Room()
+    room.play_round(pair)
   })
 }
 
@@ -486,12 +485,11 @@ type Turns = List<(Person, SafeguardStep)> where it.size <= 6
 test "it agrees on who may edit and verify a safeguard that has changed hands" (turns: Turns) {
   set_time_limit(3m)
   play(() => {
-    (new_room, start) = set_up()
-    var room = new_room, plain = start
-    room.play_round([Act { person: :ann, step: :on_safeguard(0, 1, :hand_over(:cy)) }], edit plain)
+    var room = Room()
+    room.play_round([Act { person: :ann, step: :on_safeguard(0, 1, :hand_over(:cy)) }])
     for (person, step) in turns {
       actor = if step is :hand_over(_) { Person.ann } else { person }
-      room.play_round([Act { person: actor, step: :on_safeguard(0, 1, step) }], edit plain)
+      room.play_round([Act { person: actor, step: :on_safeguard(0, 1, step) }])
     }
   })
 }
@@ -511,11 +509,8 @@ test "it agrees on who may be handed a safeguard that has been tested" {
   )
   handing = Act { person: :ann, step: :on_safeguard(0, 1, :hand_over(each(Person.ann, Person.cy))) }
   play(() => {
-    (new_room, start) = set_up()
-    var room = new_room, plain = start
-    for act in [copy result, copy meanwhile, copy handing] {
-      room.play_round([copy act], edit plain)
-    }
+    var room = Room()
+    room.play_in_turn([copy result, copy meanwhile, copy handing])
   })
 }
 
@@ -532,10 +527,9 @@ test "a takeover and any two of its rivals end as if they had come one by one" {
   set_time_limit(3m)
   acts = [copy heirs[each(0..heirs.size)], copy heirs[each(0..heirs.size)], copy heirs[0]]
   play(() => {
-    (new_room, start) = set_up()
-    var room = new_room, plain = start
-    room.play_round([Act { person: :ann, step: :set_disabled(true) }], edit plain)
-    room.play_round(acts, edit plain)
-    room.play_round([copy heirs[1]], edit plain)
+    var room = Room()
+    room.play_round([Act { person: :ann, step: :set_disabled(true) }])
+    room.play_round(acts)
+    room.play_round([copy heirs[1]])
   })
 }

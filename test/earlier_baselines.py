@@ -6,12 +6,10 @@ archive also has the three worksheets as that release wrote them.
 """
 import csv
 import pathlib
-import tarfile
 
-from served import server, signed_in
+from served import server, signed_in, unpack
 
-with tarfile.open(pathlib.Path(__file__).with_name("earlier_baselines.tar.gz")) as archive:
-    archive.extractall()
+unpack("earlier_baselines.tar.gz")
 
 with server(DATA_THERE="1"):
     ann, eve, max_ = (signed_in(f"{name}@example.com") for name in ["ann", "eve", "max"])

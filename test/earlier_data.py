@@ -5,13 +5,10 @@ Ann leads "Pump" and is its engineer, and Raj is its reviewer. It had two verifi
 one at ann2@example.com passed S1.1, and was then removed. F2 was reworded after it was rated.
 """
 import csv
-import pathlib
-import tarfile
 
-from served import server, signed_in
+from served import server, signed_in, unpack
 
-with tarfile.open(pathlib.Path(__file__).with_name("earlier_data.tar.gz")) as archive:
-    archive.extractall()
+unpack("earlier_data.tar.gz")
 
 with server(DATA_THERE="1"):
     raj = signed_in("raj@example.com")

@@ -14,10 +14,8 @@ import csv
 import html
 import pathlib
 import re
-import shutil
-import tarfile
 
-from served import server, signed_in
+from served import server, signed_in, unpack
 
 
 class Review:
@@ -56,9 +54,7 @@ class Review:
 
 @contextlib.contextmanager
 def upgraded(product):
-    shutil.rmtree("data", ignore_errors=True)
-    with tarfile.open(pathlib.Path(__file__).with_name("earlier_gates.tar.gz")) as archive:
-        archive.extractall()
+    unpack("earlier_gates.tar.gz")
     with server(DATA_THERE="1"):
         yield Review(product)
 

@@ -2,20 +2,16 @@
 """Signs a large review whose texts are as long as they may be, and reads it back after a restart."""
 import csv
 
-from served import PASSWORD, invited, server, signed_in
+from served import PASSWORD, recruit, server, signed_in
 
 COUNT = 500
 NAME, LONG = "🩺" * 120, "🩺" * 2000  # Each of these characters takes four bytes.
 
 with server(ADMIN_EMAIL="ann@example.com", ADMIN_PASSWORD=PASSWORD, SMTP="log"):
     ann = signed_in("ann@example.com")
-    quinn = invited(ann, "Quinn", "quinn@example.com")
     review_id = ann.call("reviews/start", details=dict(product=NAME, scope=LONG, limit=9))
     review = dict(review_id=review_id)
-    quinn.call("team/ask_to_join", **review)
-    [applicant] = ann.call("team/roster", **review)["applicants"]
-    duties = dict(reviewer=True, approver=True)
-    ann.call("team/admit", **review, person_id=applicant["id"], duties=duties)
+    quinn, _ = recruit(ann, review_id, "Quinn", "quinn@example.com", reviewer=True, approver=True)
 
     wording = dict(title=NAME, component="", cause=LONG, harm=LONG)
     rating = dict(was=None, now=dict(seriousness=5, likelihood=4, reason=LONG))

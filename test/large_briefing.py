@@ -2,7 +2,7 @@
 """Signs many failures that were reworded after they were rated, or retired at the greatest length."""
 import csv
 
-from served import PASSWORD, invited, server, signed_in
+from served import PASSWORD, recruit, server, signed_in
 
 COUNT = 500
 TITLE, LONG = "🩺" * 120, "🩺" * 2000  # Each of these characters takes four bytes.
@@ -11,19 +11,12 @@ with server(ADMIN_EMAIL="ann@example.com", ADMIN_PASSWORD=PASSWORD, SMTP="log"):
     ann = signed_in("ann@example.com")
     review_id = ann.call("reviews/start", details=dict(product="Pump", scope="", limit=9))
     review = dict(review_id=review_id)
-
-    def recruit(name):
-        person = invited(ann, name, f"{name}@example.com")
-        person.call("team/ask_to_join", **review)
-        [applicant] = ann.call("team/roster", **review)["applicants"]
-        duties = dict(reviewer=True, approver=True)
-        ann.call("team/admit", **review, person_id=applicant["id"], duties=duties)
-        return person
+    rosa, _ = recruit(ann, review_id, "Rosa", "rosa@example.com", reviewer=True, approver=True)
+    quinn, _ = recruit(ann, review_id, "Quinn", "quinn@example.com", reviewer=True, approver=True)
 
     def rating(seriousness, likelihood):
         return dict(was=None, now=dict(seriousness=seriousness, likelihood=likelihood, reason=LONG))
 
-    rosa, quinn = recruit("rosa"), recruit("quinn")
     was, now = (dict(title=it, component="", cause=LONG, harm=LONG) for it in ["Glare", TITLE])
     for _ in range(COUNT):
         failure = dict(review, number=ann.call("failures/add", **review, details=was))

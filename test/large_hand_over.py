@@ -2,7 +2,7 @@
 """Hands over many safeguards whose texts are as long as they may be, and signs the result."""
 import csv
 
-from served import PASSWORD, invited, server, signed_in
+from served import PASSWORD, recruit, server, signed_in
 
 COUNT = 300
 NAME, TITLE, LONG = "🩺" * 100, "🩺" * 120, "🩺" * 2000  # Each of these takes four bytes.
@@ -12,16 +12,9 @@ with server(ADMIN_EMAIL="ann@example.com", ADMIN_PASSWORD=PASSWORD, SMTP="log"):
     review_id = ann.call("reviews/start", details=dict(product="Pump", scope="", limit=9))
     review = dict(review_id=review_id)
 
-    def recruit(email, **duties):
-        person = invited(ann, NAME, email)
-        person.call("team/ask_to_join", **review)
-        [applicant] = ann.call("team/roster", **review)["applicants"]
-        ann.call("team/admit", **review, person_id=applicant["id"], duties=duties)
-        return person, applicant["id"]
-
-    eve, _ = recruit("eve@example.com", engineer=True)
-    _, max_id = recruit("max@example.com", engineer=True)
-    quinn, _ = recruit("quinn@example.com", reviewer=True, approver=True)
+    eve, _ = recruit(ann, review_id, NAME, "eve@example.com", engineer=True)
+    _, max_id = recruit(ann, review_id, NAME, "max@example.com", engineer=True)
+    quinn, _ = recruit(ann, review_id, NAME, "quinn@example.com", reviewer=True, approver=True)
     eve.call("failures/add", **review, details=dict(title=TITLE, component="", cause="", harm=""))
     rating = dict(was=None, now=dict(seriousness=5, likelihood=4, reason=""))
     quinn.call("ratings/rate", **review, number=1, revision=1, change=rating)

@@ -3,8 +3,11 @@ import contextlib
 import http.cookiejar
 import json
 import os
+import pathlib
 import re
+import shutil
 import subprocess
+import tarfile
 import time
 import urllib.error
 import urllib.request
@@ -39,6 +42,13 @@ def server(**settings):
         process.wait()
 
 
+def unpack(archive_name):
+    """Replaces any data with what an earlier release saved, and adds that archive's other files."""
+    shutil.rmtree("data", ignore_errors=True)
+    with tarfile.open(pathlib.Path(__file__).with_name(archive_name)) as archive:
+        archive.extractall()
+
+
 class Client:
     def __init__(self):
         cookies = urllib.request.HTTPCookieProcessor(http.cookiejar.CookieJar())
@@ -70,6 +80,20 @@ def invited(admin, name, email):
     code = wait_for(rf'(?s)to "{email}".*?{URL}/reset#(\w+)')[1]
     Client().call("reset/set_password", code=code, password=PASSWORD)
     return signed_in(email)
+
+
+def admit(lead, review_id, person, **duties):
+    """Has the person ask to join and the lead let them in, and returns their id."""
+    person.call("team/ask_to_join", review_id=review_id)
+    [applicant] = lead.call("team/roster", review_id=review_id)["applicants"]
+    lead.call("team/admit", review_id=review_id, person_id=applicant["id"], duties=duties)
+    return applicant["id"]
+
+
+def recruit(lead, review_id, name, email, **duties):
+    """Takes a lead who is also an admin. Returns the new teammate, and their id."""
+    person = invited(lead, name, email)
+    return person, admit(lead, review_id, person, **duties)
 
 
 def signed_in(email):

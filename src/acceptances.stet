@@ -112,7 +112,7 @@ export mutation revoke(
 }
 
 // The lapse is saved, so that changing back doesn't revive the acceptance.
-pub fn lapse_if_outdated(edit db: State, member: Member, number: Int) {
+pub fn lapse_if_changed(edit db: State, member: Member, number: Int) {
   spec key = (member.review_id(), number)
   claim identical(db, State { ..old db, acceptances: db.acceptances })
   claim db.acceptances.differs_only_at(old db.acceptances, key)
@@ -129,12 +129,12 @@ pub fn lapse_if_outdated(edit db: State, member: Member, number: Int) {
   }
 
   standing = access.standing_acceptance(db, member, number) else return
-  if why_outdated(db, member, number, standing) is some(ended) {
+  if why_it_lapses(db, member, number, standing) is some(ended) {
     save(edit db, member, number, Acceptance { ..standing, ended })
   }
 }
 
-fn why_outdated(db: State, member: Member, number: Int, standing: Acceptance) -> Ending? {
+fn why_it_lapses(db: State, member: Member, number: Int, standing: Acceptance) -> Ending? {
   claim if succeeds {
     (result is none) == on_file.is_as_accepted(db, member.review_id(), number, standing)
       and result is not some(:revoked | :limit_changed)

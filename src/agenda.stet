@@ -52,7 +52,7 @@ fn failure_jobs(
   if member.failure_refusal(saved, :rate) is none {
     match access.own_rating(db, member, failure.number) {
       none => needs.push(:rate)
-      some(own) => if own.failure_revision != saved.revision { needs.push(:confirm) }
+      some(own) => if own.is_outdated(saved) { needs.push(:confirm) }
     }
   }
 

@@ -6,9 +6,10 @@ import ../share/codes { baseline_code }
 import ../share/details { Explanation }
 import ./access
 import ./account { Identity }
+import ./briefings
 import ./history
 import ./on_file
-import ./rows { Baseline, Event, FiledFailure, Snapshot }
+import ./rows { Baseline, Event }
 import ./sign_off
 import ./snapshots
 import ./state { State, database }
@@ -70,7 +71,7 @@ export mutation sign(
   number = db.baselines.count_under(review_id) + 1
   baseline = Baseline { name: open.name, lead: open.lead, approver: account.signature(db, tx) }
   snapshot = snapshots.of_review(db, tx.members, member)
-  check_was_shown(snapshot, shown_outdated)
+  briefings.check_was_shown(snapshot, shown_outdated)
 
   db.baselines.insert((review_id, number), Private(review_id, baseline))
   db.snapshots.insert((review_id, number), Private(review_id, snapshot))
@@ -78,20 +79,6 @@ export mutation sign(
   event = Event { kind: :signed, summary: "signed “{open.name}” as {baseline_code(number)}" }
   history.record(edit db, edit tx, review_id, event)
   number
-}
-
-fn check_was_shown(snapshot: Snapshot, shown_outdated: [Int]) {
-  shown = Set.of(shown_outdated)
-  if snapshot.failures.any(filed => rests_on_old_words(filed) and not shown.has(filed.number)) {
-    fail calls.invalid(
-      "This page didn't list every failure that has a rating for earlier wording. Reload it, and read the request again."
-    )
-  }
-}
-
-fn rests_on_old_words(filed: FiledFailure) -> Bool {
-  filed.failure.retired_for is none
-    and filed.ratings.any(((_, rating)) => rating.failure_revision != filed.failure.revision)
 }
 
 export mutation decline(

@@ -1,4 +1,5 @@
 // What an approver is shown before they answer a request.
+import calls
 import ../share/scoring { Risk }
 import ./access { Member }
 import ./account { Identity }
@@ -6,7 +7,7 @@ import ./comparison { Comparison }
 import ./on_file
 import ./register { FailureSummary }
 import ./risks
-import ./rows { Failure }
+import ./rows { Failure, Snapshot }
 import ./state { State }
 
 pub data AcceptedRisk { key number: Int, title: Text, risk: Risk, reason: Text, lead: Identity }
@@ -68,7 +69,9 @@ pub fn of_review(db: State, member: Member, listed: [FailureSummary]) -> Briefin
   })
 
   outdated = listed
-    .filter(it => it.retired_for is none and it.outdated_count > 0)
+    .filter(
+      it => must_list(is_retired: it.retired_for is not none, outdated_count: it.outdated_count)
+    )
     .map(it => OutdatedFailure(db, member, it))
 
   retired = listed.filter_map(it => {
@@ -78,6 +81,28 @@ pub fn of_review(db: State, member: Member, listed: [FailureSummary]) -> Briefin
   last = db.baselines.count_under(member.review_id())
   changes = if last > 0 { some(comparison.compare(db, member, last, listed)) } else { none }
   Briefing { limit: access.review(db, member).details.limit, accepted, outdated, retired, changes }
+}
+
+// Fails unless the approver's page listed each failure that a briefing has as outdated.
+pub fn check_was_shown(snapshot: Snapshot, shown_outdated: [Int]) {
+  shown = Set.of(shown_outdated)
+  is_any_missing = snapshot.failures.any(it => {
+    outdated_count = it.failure.outdated_count(it.ratings)
+    must_list(is_retired: it.failure.retired_for is not none, outdated_count: outdated_count)
+      and not shown.has(it.number)
+  })
+
+  if is_any_missing {
+    fail calls.invalid(
+      "This page didn't list every failure that has a rating for earlier wording. Reload it, and read the request again."
+    )
+  }
+}
+
+// Whether a briefing has a failure as outdated. Signing asks this too, since nobody could sign if
+// it wanted one that the briefing had left out.
+fn must_list(is_retired: Bool, outdated_count: Int) -> Bool {
+  not is_retired and outdated_count > 0
 }
 
 fn OutdatedFailure.new(db: State, member: Member, summary: FailureSummary) -> OutdatedFailure {
@@ -103,10 +128,10 @@ fn OutdatedFailure.new(db: State, member: Member, summary: FailureSummary) -> Ou
 
 // ## What the claims mean
 
-// Each saved failure whose score rests on other words is there, with its own counts and risks.
+// Each saved failure that's outdated and isn't retired is there, with its own counts and risks.
 pub spec fn has_all_outdated(shown: [OutdatedFailure], db: State, review_id: Text) -> Bool {
   every (key, stored) in on_file.failure_rows(db, review_id) {
-    if on_file.rests_on_old_words(db, review_id, key.1, on_file.inside(stored)) {
+    if on_file.is_open_and_outdated(db, review_id, key.1, on_file.inside(stored)) {
       any it in shown {
         it.number == key.1 and is_as_saved(it, db, review_id, on_file.inside(stored))
       }

@@ -147,7 +147,7 @@ test "each refusal says why, and saves nothing" {
   })
 }
 
-test "a hand-over that has been undone still outdates what was seen before it" {
+test "a hand-over that has been undone still leaves an earlier screen out of date" {
   play(() => {
     (crew, _) = crew_and_max()
     (late_hand_over, late_edit) = (crew.handing(id, "Max"), editing(crew, 1))

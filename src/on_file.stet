@@ -79,13 +79,13 @@ pub spec fn outdated_count(db: State, review_id: Text, number: Int, saved: Failu
 }
 
 // The failure isn't retired, and has a rating for earlier wording.
-pub spec fn rests_on_old_words(db: State, review_id: Text, number: Int, saved: Failure) -> Bool {
+pub spec fn is_open_and_outdated(db: State, review_id: Text, number: Int, saved: Failure) -> Bool {
   saved.retired_for is none and outdated_count(db, review_id, number, saved) > 0
 }
 
 pub spec fn names_all_outdated(numbers: [Int], db: State, review_id: Text) -> Bool {
   every (key, stored) in failure_rows(db, review_id) {
-    if rests_on_old_words(db, review_id, key.1, inside(stored)) { numbers.has(key.1) }
+    if is_open_and_outdated(db, review_id, key.1, inside(stored)) { numbers.has(key.1) }
   }
 }
 
@@ -145,7 +145,8 @@ pub spec fn is_as_accepted(db: State, review_id: Text, number: Int, accepted: Ac
     )
 }
 
-pub spec fn has_no_outdated_acceptance(db: State, review_id: Text, number: Int) -> Bool {
+// If an acceptance of the failure stands, the failure is as it was accepted.
+pub spec fn acceptance_fits(db: State, review_id: Text, number: Int) -> Bool {
   opaque
 
   standing = standing_acceptance(db, review_id, number) else return true

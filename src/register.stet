@@ -182,7 +182,7 @@ pub fn FailureSummary.new(
     retired_for: failure.retired_for,
     risk,
     rating_count: ratings.size,
-    outdated_count: ratings.count(((_, rating)) => rating.failure_revision != failure.revision),
+    outdated_count: failure.outdated_count(ratings),
     is_accepted,
     safeguards: safeguards.map(((_, saved)) => saved.status(failure)),
     has_own_pass: safeguards.any(
@@ -202,7 +202,7 @@ pub fn ShownRating.new(
     reviewer,
     details: rating.details,
     is_mine: false,
-    is_outdated: rating.failure_revision != failure.revision,
+    is_outdated: rating.is_outdated(failure),
   }
 }
 
@@ -224,7 +224,7 @@ pub fn ShownSafeguard.new(
       evidence: it.evidence,
       verifier: identify(it.verifier_id),
       at: it.at,
-      is_outdated: it.failure_revision != failure.revision,
+      is_outdated: it.is_outdated(failure),
     }),
     is_mine: false,
     allowed: [],

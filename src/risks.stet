@@ -45,8 +45,8 @@ pub fn of_current_wording(db: State, member: Member, number: Int, failure: Failu
     )
   }
 
-  current = access.ratings(db, member, number)
-    .filter(((_, rating)) => rating.failure_revision == failure.revision)
+  current =
+    access.ratings(db, member, number).filter(((_, rating)) => not rating.is_outdated(failure))
   opinions = opinions_in(current)
   prove opinions == on_file.current_opinions(db, member.review_id(), number, failure)
   scoring.assess(opinions, promises_of(db, member, number, failure))

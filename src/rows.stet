@@ -27,6 +27,15 @@ pub data Failure {
 
 pub data Rating { details: RatingDetails, failure_revision: Int }
 
+// A rating or a test result is outdated if it's for an earlier wording of its failure. The code
+// uses that word for nothing else.
+pub fn Rating.is_outdated(self, against: Failure) -> Bool { @failure_revision != against.revision }
+
+// `ratings` are the failure's own, each with its reviewer's id.
+pub fn Failure.outdated_count(self, ratings: [(Text, Rating)]) -> Int {
+  ratings.count(((_, rating)) => rating.is_outdated(self))
+}
+
 // A result that was saved without a `failure_revision` is taken to be for the first wording, so
 // that it's never credited to later words.
 pub data TestResult {
@@ -35,6 +44,10 @@ pub data TestResult {
   verifier_id: Text,
   at: Moment,
   failure_revision: Int = 1,
+}
+
+pub fn TestResult.is_outdated(self, against: Failure) -> Bool {
+  @failure_revision != against.revision
 }
 
 // `revision` goes up with every change, so a screen that's out of date can always be told.
@@ -68,8 +81,8 @@ pub fn Safeguard.status(self, against: Failure) -> Status {
   if @is_withdrawn { return :withdrawn }
   done = @last_test else return :promised
   match done.outcome {
-    :passed if done.failure_revision == against.revision => :verified
-    :passed => :promised
+    :passed if done.is_outdated(against) => :promised
+    :passed => :verified
     :failed => :failed
   }
 }

@@ -333,18 +333,27 @@ pub fn acceptances_only_end(before: State, after: State, user_id: Str) -> Bool {
   })
 }
 
-pub fn outdated_acceptances_lapse(before: State, after: State) -> Bool {
-  after.acceptances.all_changes(before.acceptances, (key, _, _) => is_current(after, key.0, key.1))
-    and after.failures.all_changes(before.failures, (key, _, _) => is_current(after, key.0, key.1))
-    and after.ratings.all_changes(before.ratings, (key, _, _) => is_current(after, key.0, key.1))
+pub fn changes_end_acceptances(before: State, after: State) -> Bool {
+  after.acceptances.all_changes(
+    before.acceptances,
+    (key, _, _) => acceptance_fits(after, key.0, key.1),
+  )
+    and after.failures.all_changes(
+      before.failures,
+      (key, _, _) => acceptance_fits(after, key.0, key.1),
+    )
+    and after.ratings.all_changes(
+      before.ratings,
+      (key, _, _) => acceptance_fits(after, key.0, key.1),
+    )
     and after.safeguards.all_changes(
       before.safeguards,
-      (key, _, _) => is_current(after, key.0, key.1),
+      (key, _, _) => acceptance_fits(after, key.0, key.1),
     )
 }
 
 // If an acceptance of this failure stands, the failure is worded and scored as it was accepted.
-fn is_current(db: State, review_id: Text, number: Int) -> Bool {
+fn acceptance_fits(db: State, review_id: Text, number: Int) -> Bool {
   claim result == match on_file.standing_acceptance(db, review_id, number) {
     some(standing) => on_file.is_as_accepted(db, review_id, number, standing)
     none => true

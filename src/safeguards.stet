@@ -125,8 +125,8 @@ export mutation hand_over(
 
   claim if succeeds { on_file.have_same_scores(old db, db) }
 
-  // No acceptance ends, given that none is outdated already, which `State.rules` sees to.
-  claim if succeeds and on_file.has_no_outdated_acceptance(old db, review_id, safeguard.failure) {
+  // No acceptance ends, given that none should have lapsed already, which `State.rules` sees to.
+  claim if succeeds and on_file.acceptance_fits(old db, review_id, safeguard.failure) {
     identical(db.acceptances, old db.acceptances) and identical(db.reviews, old db.reviews)
   }
 

@@ -314,7 +314,7 @@ pub State is saved_state.Stored {
 
     kept_lapses = tx.keeps_rule(
       "an acceptance stands only while its failure is worded and scored as it was",
-      rules.outdated_acceptances_lapse(before, after),
+      rules.changes_end_acceptances(before, after),
     )
     proved require kept_lapses
 

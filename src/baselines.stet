@@ -6,7 +6,7 @@ import ../share/details { ReviewDetails }
 import ./access { Member }
 import ./account { Identity }
 import ./on_file
-import ./rankings { Standings }
+import ./rankings { Rankings }
 import ./register { Dossier, FailureSummary, ShownAcceptance, ShownRating, ShownSafeguard }
 import ./rows { Baseline, FiledFailure, Snapshot }
 import ./state { State }
@@ -23,7 +23,7 @@ pub data ShownBaseline {
 pub data SignedReview {
   baseline: ShownBaseline,
   settings: ReviewDetails,
-  standings: Standings,
+  standings: Rankings,
   failures: List<FailureSummary>,
 }
 
@@ -49,7 +49,7 @@ export query one(user: User, db: State, review_id: Text, number: Int) -> SignedR
   SignedReview {
     baseline: shown(db, member, number),
     settings: snapshot.review.details,
-    standings: Standings(failures.filter(it => it.retired_for is none)),
+    standings: Rankings(failures.filter(it => it.retired_for is none)),
     failures,
   }
 }

@@ -2,7 +2,7 @@
 import server/backend { User }
 import ../share/details { FailureDetails, ReviewDetails }
 import ../share/scoring { Risk }
-import ../share/verdict { Verdict }
+import ../share/standing { Standing }
 import ./access { Member }
 import ./baselines { ShownBaseline }
 import ./on_file
@@ -10,8 +10,9 @@ import ./register { FailureSummary }
 import ./rows { Snapshot }
 import ./state { State }
 
-// All of a failure that's compared. It has no risk if it isn't rated.
-pub data Outline { wording: FailureDetails, risk: Risk?, verdict: Verdict }
+// All of a failure that's compared. It has no risk if it isn't rated. `verdict` is its standing, by
+// the name that open tabs read it under.
+pub data Outline { wording: FailureDetails, risk: Risk?, verdict: Standing }
 
 // `was` is none for a failure that's new.
 pub data Difference { key number: Int, was: Outline?, now: Outline }
@@ -60,7 +61,7 @@ fn differences(signed: Map<Int, Outline>, today: [FailureSummary], limit: Int) -
 }
 
 fn outline(failure: FailureSummary, limit: Int) -> Outline {
-  Outline { wording: failure.details, risk: failure.risk, verdict: failure.verdict(limit) }
+  Outline { wording: failure.details, risk: failure.risk, verdict: failure.standing(limit) }
 }
 
 // ## What the claims mean

@@ -234,7 +234,7 @@ pub fn Crew.revoking(self, number: Int) -> ExportCall<()> {
 pub fn Crew.accept(self, number: Int) { @lena.send(@accepting(number)) }
 
 pub fn Crew.standing(self, number: Int) -> Text {
-  @summary(number).verdict(@lena.send(Server.reviews.one(@id)).details.limit).label
+  @summary(number).standing(@lena.send(Server.reviews.one(@id)).details.limit).label
 }
 
 // A review whose limit is 9. F1 is rated 5 × 4, and S1.1, which promises 3, has passed, so its

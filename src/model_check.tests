@@ -245,7 +245,7 @@ fn describe_dossier(dossier: Dossier, limit: Int) -> List<Text> {
   var lines = List<Text>()
   lines.push("{summary.details.title} by {dossier.author}: {figures(scores_of(summary.risk))}")
   lines.push("{summary.outdated_count} for earlier wording")
-  lines.push(summary.verdict(limit).name)
+  lines.push(summary.standing(limit).name)
   if dossier.acceptance is some(it) and it.ending is none {
     lines.push("accepted by {named(it.lead)}")
   }

@@ -7,16 +7,17 @@ import ./register { FailureSummary }
 import ./state { State }
 
 // None of this includes a retired failure.
-pub data Standings { scored: List<Scored>, unrated_count: Int, untested_count: Int }
+pub data Rankings { scored: List<Scored>, unrated_count: Int, untested_count: Int }
 
-export query standings(user: User, db: State, review_id: Text) -> Standings {
+// Open tabs call this by its name, which has nothing to do with a failure's Standing.
+export query standings(user: User, db: State, review_id: Text) -> Rankings {
   claim succeeds == db.seats.has((review_id, user.id))
   claim if succeeds { are_open_risks(result.scored, db, review_id) }
 
-  standings_for(db, access.enter(db, user, review_id))
+  of_review(db, access.enter(db, user, review_id))
 }
 
-pub fn standings_for(db: State, member: Member) -> Standings {
+pub fn of_review(db: State, member: Member) -> Rankings {
   claim are_open_risks(result.scored, db, member.review_id())
 
   listed = register.summaries(db, member)
@@ -28,12 +29,12 @@ pub fn standings_for(db: State, member: Member) -> Standings {
 
   open = listed.filter(failure => failure.retired_for is none)
   prove open.strictly_sorted((a, b) => a.number < b.number)
-  Standings(open)
+  Rankings(open)
 }
 
 // `open` has no retired failure.
-pub fn Standings.new(open: [FailureSummary]) -> Standings {
-  Standings {
+pub fn Rankings.new(open: [FailureSummary]) -> Rankings {
+  Rankings {
     scored: with_scores(open),
     unrated_count: open.count(failure => failure.risk is none),
     untested_count: open.sum(failure => failure.safeguards.count(status => status is :promised)),

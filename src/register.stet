@@ -4,7 +4,7 @@ import server/members { Members }
 import ../share/codes { Revisions, SafeguardId }
 import ../share/details { FailureDetails, Outcome, RatingDetails, SafeguardDetails }
 import ../share/scoring { Risk, Status }
-import ../share/verdict { Verdict }
+import ../share/standing { Standing }
 import ./access { FailureAction, Member, SafeguardAction }
 import ./account { Identity }
 import ./history
@@ -28,8 +28,8 @@ pub data FailureSummary {
   has_own_pass: Bool,
 }
 
-pub fn FailureSummary.verdict(self, limit: Int) -> Verdict {
-  Verdict.on(@risk, limit, is_retired: @retired_for is not none, is_accepted: @is_accepted)
+pub fn FailureSummary.standing(self, limit: Int) -> Standing {
+  Standing.on(@risk, limit, is_retired: @retired_for is not none, is_accepted: @is_accepted)
 }
 
 // Here and in a test, `is_outdated` says that the failure has been reworded since.

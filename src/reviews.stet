@@ -43,12 +43,12 @@ fn shown(db: State, member: Member) -> ShownReview {
 }
 
 fn listed(db: State, member: Member) -> ListedReview {
-  (review, standings) = (shown(db, member), rankings.standings_for(db, member))
+  (review, ranked) = (shown(db, member), rankings.of_review(db, member))
   ListedReview {
-    failure_count: standings.scored.size + standings.unrated_count,
-    over_count: standings.scored.count(it => it.risk.is_over(review.details.limit, :proven)),
-    accepted_count: standings.scored.count(it => it.is_accepted),
-    unrated_count: standings.unrated_count,
+    failure_count: ranked.scored.size + ranked.unrated_count,
+    over_count: ranked.scored.count(it => it.risk.is_over(review.details.limit, :proven)),
+    accepted_count: ranked.scored.count(it => it.is_accepted),
+    unrated_count: ranked.unrated_count,
     to_do_count: agenda.agenda_for(db, member).size,
     review,
   }

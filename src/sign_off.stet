@@ -82,7 +82,7 @@ fn blocker(failure: FailureSummary, limit: Int) -> Blocker? {
     obstacles.push(:outdated)
   }
 
-  if failure.verdict(limit) is :over { obstacles.push(:over_limit) }
+  if failure.standing(limit) is :over { obstacles.push(:over_limit) }
   if failure.has_own_pass { obstacles.push(:own_pass) }
   if obstacles.is_empty() { return none }
   Blocker { number: failure.number, title: failure.details.title, obstacles }

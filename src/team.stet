@@ -33,7 +33,7 @@ pub data Roster {
 }
 
 // All that a review's link shows.
-pub type Standing = outside | waiting | on_team(product: Text)
+pub type Door = outside | waiting | on_team(product: Text)
 
 export query roster(user: User, request: Request, review_id: Text) -> Roster {
   accounts = database.members()
@@ -75,7 +75,7 @@ fn roster_for(db: State, accounts: Members, user: User, review_id: Text) -> Rost
   }
 }
 
-export query door(user: User, db: State, review_id: Text) -> Standing {
+export query door(user: User, db: State, review_id: Text) -> Door {
   // What an outsider is told depends on nothing but the link, and whether they've asked.
   claim succeeds == db.reviews.has(review_id)
   claim if succeeds and not db.seats.has((review_id, user.id)) {

@@ -109,7 +109,7 @@ fn failure_cells(failure: FailureSummary, limit: Int) -> List<Text> {
     details.component,
     details.cause,
     details.harm,
-    failure.verdict(limit).label,
+    failure.standing(limit).label,
     "{limit}",
   ]
 }

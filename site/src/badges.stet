@@ -14,15 +14,15 @@ pub view DutyBadges(duties: Duties) {
 // A score is filled in if it's proven, and only outlined if it rests on a promise.
 pub view Score(risk: Risk, basis: Basis, limit: Int) {
   live is_over = risk.is_over(limit, basis)
-  live verdict = "{if @is_over { "over" } else { "within" }} the limit of {limit}"
+  live side = "{if @is_over { "over" } else { "within" }} the limit of {limit}"
 
   <span
     class="score"
     class.over={@is_over}
     class.unproven={risk.score(basis) < risk.score(:proven)}
     role="img"
-    aria-label="{risk.score(basis)}, {@verdict}"
-    data-tip="This is {@verdict}"
+    aria-label="{risk.score(basis)}, {@side}"
+    data-tip="This is {@side}"
   >
     "{risk.score(basis)}"
   </span>

@@ -3,7 +3,7 @@ import fields
 import extra/data_table { DataTable }
 import ../../share/codes { failure_code }
 import ../../share/scoring { Risk, Status }
-import ../../share/verdict { Verdict }
+import ../../share/standing { Standing }
 import ../../src/register { FailureSummary }
 import ./badges { OutdatedMark, Score }
 import ./links
@@ -35,7 +35,7 @@ fn Line.new(failure: FailureSummary, limit: Int) -> Line {
     safeguards: progress(failure.safeguards),
     proven: risk?.score(:proven),
     promised: risk?.score(:promised),
-    standing: Verdict.on(
+    standing: Standing.on(
       failure.risk,
       limit,
       is_retired: is_retired,
@@ -95,9 +95,9 @@ pub view FailureTable(
         }
         "standing" => <span
           class="status"
-          class.danger={line.standing == Verdict.over.label}
-          class.primary={line.standing == Verdict.accepted.label}
-          class.success={line.standing == Verdict.within.label}
+          class.danger={line.standing == Standing.over.label}
+          class.primary={line.standing == Standing.accepted.label}
+          class.success={line.standing == Standing.within.label}
         >
           {line.standing}
         </span>

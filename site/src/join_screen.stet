@@ -3,17 +3,17 @@ import ../../src/team
 import ./layout { HomeLayout }
 
 view JoinScreen(review_id: Text) at "/join/{review_id}" in HomeLayout {
-  live standing = await Server.team.door(review_id)
+  live door = await Server.team.door(review_id)
 
   <title>"Join a review"</title>
   <div class="card stack sign-in">
     <hgroup>
       <h1>
-        if @standing is :on_team(product) { {product} } else { "Join a review" }
+        if @door is :on_team(product) { {product} } else { "Join a review" }
       </h1>
       <p>"Design risk review"</p>
     </hgroup>
-    match @standing {
+    match @door {
       :outside => {
         <p>
           "Its leads will see your name and email address, and can then let you in. The whole team will see your address once you're in."

@@ -1,6 +1,6 @@
 // A review's first screen, which sets what's proven beside what's promised.
 import icons { Icon }
-import ../../src/rankings { Standings }
+import ../../src/rankings { Rankings }
 import ../../src/reviews
 import ./ladders { Ladders }
 import ./review_forms { SettingsForm }
@@ -9,7 +9,7 @@ import ./risk_map { RiskMaps }
 
 view RankingsScreen(review_id: Text) at "/reviews/{review_id}" in ReviewLayout {
   live review = await Server.reviews.one(review_id)
-  live standings = await Server.rankings.standings(review_id)
+  live ranked = await Server.rankings.standings(review_id)
   live limit = @review.details.limit
   var is_editing = false
 
@@ -22,8 +22,8 @@ view RankingsScreen(review_id: Text) at "/reviews/{review_id}" in ReviewLayout {
       </button>
     }
   </header>
-  <Totals standings={@standings} limit={@limit}/>
-  if @standings.scored.is_empty() {
+  <Totals ranked={@ranked} limit={@limit}/>
+  if @ranked.scored.is_empty() {
     <div class="empty">
       <p>"The rankings will appear here once a reviewer has rated a failure."</p>
       <div class="row">
@@ -32,17 +32,17 @@ view RankingsScreen(review_id: Text) at "/reviews/{review_id}" in ReviewLayout {
       </div>
     </div>
   } else {
-    <Ladders review_id={review_id} failures={@standings.scored} limit={@limit}/>
-    <RiskMaps review_id={review_id} failures={@standings.scored} limit={@limit}/>
+    <Ladders review_id={review_id} failures={@ranked.scored} limit={@limit}/>
+    <RiskMaps review_id={review_id} failures={@ranked.scored} limit={@limit}/>
   }
   if @is_editing {
     <SettingsForm review={@review} on.close={@is_editing = false}/>
   }
 }
 
-pub view Totals(standings: Standings, limit: Int, is_signed: Bool = false) {
-  live over_today = standings.scored.count(failure => failure.risk.is_over(limit, :proven))
-  live over_anyway = standings.scored.count(failure => failure.risk.is_over(limit, :promised))
+pub view Totals(ranked: Rankings, limit: Int, is_signed: Bool = false) {
+  live over_today = ranked.scored.count(failure => failure.risk.is_over(limit, :proven))
+  live over_anyway = ranked.scored.count(failure => failure.risk.is_over(limit, :promised))
 
   <dl class="stats">
     <div>
@@ -50,10 +50,10 @@ pub view Totals(standings: Standings, limit: Int, is_signed: Bool = false) {
         "Over the limit of {limit} " if is_signed { "at signing" } else { "today" }
       </dt>
       <dd class.danger={@over_today > 0}>"{@over_today}"</dd>
-      <dd>"{standings.scored.count(failure => failure.is_accepted)} accepted"</dd>
+      <dd>"{ranked.scored.count(failure => failure.is_accepted)} accepted"</dd>
     </div>
     <div><dt>"Over even if promises hold"</dt><dd>"{@over_anyway}"</dd></div>
-    <div><dt>"Safeguards awaiting a test"</dt><dd>"{standings.untested_count}"</dd></div>
-    <div><dt>"Failures not yet rated"</dt><dd>"{standings.unrated_count}"</dd></div>
+    <div><dt>"Safeguards awaiting a test"</dt><dd>"{ranked.untested_count}"</dd></div>
+    <div><dt>"Failures not yet rated"</dt><dd>"{ranked.unrated_count}"</dd></div>
   </dl>
 }

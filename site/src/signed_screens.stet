@@ -52,7 +52,7 @@ view SignedReviewScreen(
       <div class="scope"><dt>"Scope"</dt><dd class="typed">{@settings.scope}</dd></div>
     }
   </dl>
-  <Totals standings={@signed.standings} limit={@settings.limit} is_signed={true}/>
+  <Totals ranked={@signed.standings} limit={@settings.limit} is_signed={true}/>
   <Ladders
     review_id={review_id}
     failures={@signed.standings.scored}

@@ -1,15 +1,15 @@
 // Where a failure stands today. A promise makes no difference to that.
 import ./scoring { Risk }
 
-pub table Verdict | label: Str {
-  over            | "Over limit"
-  accepted        | "Accepted"
-  within          | "Within limit"
-  unrated         | "Not rated"
-  retired         | "Retired"
+pub table Standing | label: Str {
+  over             | "Over limit"
+  accepted         | "Accepted"
+  within           | "Within limit"
+  unrated          | "Not rated"
+  retired          | "Retired"
 }
 
-pub fn Verdict.on(risk: Risk?, limit: Int, is_retired: Bool, is_accepted: Bool) -> Verdict {
+pub fn Standing.on(risk: Risk?, limit: Int, is_retired: Bool, is_accepted: Bool) -> Standing {
   claim (result is :within)
     == (not is_retired and risk is some(known) and known.score(:proven) <= limit)
   claim (result is :over | :accepted)

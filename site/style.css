@@ -21,7 +21,6 @@ td { --score-size: 1.75rem }
 .sign-in-again[open] { display: grid; gap: 1rem }
 .sign-in-again > .row { order: -1 }
 .sign-in-again::backdrop { background: var(--background) }
-fieldset[name=code] { display: contents }
 
 .signed-in-as { flex-wrap: nowrap; justify-content: space-between }
 .signed-in-as a { flex-wrap: nowrap; min-width: 0; color: inherit; text-decoration: none }

@@ -3,7 +3,7 @@ import server/scenarios { wait }
 import ../share/codes { SafeguardId }
 import ../share/details { ReviewDetails, SafeguardDetails }
 import ../share/duties { Duties }
-import ./account { joined, signed_in }
+import ./account { new_user, signed_in }
 import ./agenda
 import ./crew { Crew, clamp, every_duty, stuck_crew }
 import ./main { play }
@@ -26,7 +26,7 @@ test "only a lead accepts a risk, only one that's over the limit, and only once"
       expect person.send(crew.accepting(1)) fails e and e.kind is :forbidden
     }
 
-    for outsider in [joined("Mal"), signed_in("admin")] {
+    for outsider in [new_user("Mal"), signed_in("admin")] {
       expect outsider.send(crew.accepting(1)) fails e and e.kind is :not_found
     }
 

@@ -6,7 +6,7 @@ import ../share/codes { Grounds, SafeguardId }
 import ../share/details { FailureDetails, RatingDetails, ReviewDetails, SafeguardDetails }
 import ../share/duties { Duties }
 import ./acceptances
-import ./account { joined, mailed_code, signed_in }
+import ./account { mailed_code, new_user, signed_in }
 import ./approval
 import ./baselines
 import ./crew { Crew, as_proposed, clamp, every_duty, ready_crew, recruit }
@@ -52,7 +52,7 @@ test "outside their teams, only staff can tell what a member's email address is"
 test "no admin, applicant or former member can tell what a team has done" with scenarios {
   set_time_limit(5m)
   two_worlds.run(play, worlds => {
-    (crew, nia) = (Crew(), joined("Nia"))
+    (crew, nia) = (Crew(), new_user("Nia"))
     safeguard = crew.propose(crew.list_rated("Free flow", 5, 4), 2)
     nia.send(Server.team.ask_to_join(crew.id))
     crew.remove("Rosa")
@@ -72,7 +72,7 @@ test "no admin, applicant or former member can tell a product's name, or who is 
     with scenarios {
   set_time_limit(5m)
   two_worlds.run(play, worlds => {
-    (crew, nia) = (Crew(), joined("Nia"))
+    (crew, nia) = (Crew(), new_user("Nia"))
     _ = crew.propose(crew.list_rated("Free flow", 5, 4), 2)
     nia.send(Server.team.ask_to_join(crew.id))
     crew.remove("Rosa")
@@ -108,7 +108,7 @@ test "no admin or former approver can tell that a baseline has been signed" with
 test "only a review's leads can tell who has asked to join it" with scenarios {
   set_time_limit(5m)
   two_worlds.run(play, worlds => {
-    (lena, nia) = (joined("Lena"), joined("Nia"))
+    (lena, nia) = (new_user("Lena"), new_user("Nia"))
     id = lena.send(Server.reviews.start(ReviewDetails { product: "Infusion pump" }))
     al = recruit(lena, id, "Al", Duties { ..every_duty, lead: false })
     _ = worlds.secretly(
@@ -156,7 +156,7 @@ fn try_edits(outsider: TestClient, review_id: Str) {
 
 // two_worlds only varies a call that it has seen work, and this one takes a mailed code.
 fn reset_a_password(outsider: TestClient) {
-  _ = joined("pat")
+  _ = new_user("pat")
   since = checkpoint()
   outsider.send(Server.reset.send_link("pat@example.com"))
   outsider.send(Server.reset.set_password(mailed_code("pat", since), "another-password"))
@@ -171,7 +171,7 @@ const only_for_admins = """
 // This is called for each of two users, on one server. If the test can't make an export work, it
 // prints a line to add here, and a release waits for that.
 fn set_up_users(name: Str) -> Customer {
-  (user, signed_out, admin) = (joined(name), joined("old-{name}"), signed_in("admin"))
+  (user, signed_out, admin) = (new_user(name), new_user("old-{name}"), signed_in("admin"))
   expect signed_out.post("/_calls/sign_out", "").status() == 204
   ((clerk, _), (leaver, leaver_id)) =
     (invited("clerk-{name}", :staff), invited("left-{name}", :staff))

@@ -1,9 +1,7 @@
-// Joining, signing in, and a user's own account.
+// Signing in, and a user's own account.
 import calls
 import server/backend { Password, Session, Tx, User }
 import server/members { Members }
-import ../share/joining { anyone_may_join }
-import ./account_mail
 import ./on_file
 import ./roles { Role }
 import ./rows { Signature }
@@ -41,10 +39,8 @@ export query my_name(user: User, db: State) -> Text { name_of(db, user.id) }
 export query is_staff(user: User) -> Bool { user.role >= Role.staff.rank() }
 export query is_admin(user: User) -> Bool { user.role >= Role.admin.rank() }
 
-// The page calls this twice: the first call mails a code, and the second brings it. Without that, a
-// stranger could take someone's address, and be given their records by staff who go by it. The
-// function that's passed last runs in the transaction that adds the user. It can refuse them or
-// save rows.
+// Nobody creates their own account. This is only here to say so to a caller that still asks, such
+// as a tab that has been open since an earlier release.
 export mutation join(
   edit session: Session,
   name: UserName,
@@ -54,11 +50,8 @@ export mutation join(
 ) by anyone {
   safe to repeat
 
-  if not anyone_may_join { fail calls.forbidden("You need an invitation to join.") }
-  account_mail.check_can_send()
-  backend.sign_up_with_code(edit session, email, password, code, database, (draft, user) => {
-    draft.state.names.insert(user.id, name)
-  })
+  _ = (session, name, email, password, code)  // A call is read by these names, so they stay.
+  fail calls.forbidden("You need an invitation to join.")
 }
 
 export mutation sign_in(edit session: Session, email: Text, password: Password) by anyone {

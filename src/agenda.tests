@@ -1,6 +1,6 @@
 import test_tabs { css }
 import server/scenarios
-import ./account { joined }
+import ./account { new_user }
 import ./crew { Crew, busy_crew, every_duty }
 import ./main { play }
 import ./team
@@ -47,7 +47,7 @@ test "a lead has nothing to do until someone asks to join" with test_tabs {
     crew = Crew()
     tab = crew.open(crew.lena, "/to-do")
     expect tab.is_visible("Nothing is waiting for you.") and tab.count(css("nav .badge")) == 0
-    joined("Nia").send(Server.team.ask_to_join(crew.id))
+    new_user("Nia").send(Server.team.ask_to_join(crew.id))
     tab.reload()
     expect tab.is_visible("Nia has asked to join") and tab.texts(css("nav .badge")) == ["1"]
     tab.visit("/")

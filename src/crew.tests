@@ -8,7 +8,7 @@ import ../share/details { FailureDetails, Outcome, RatingDetails, ReviewDetails,
 import ../share/duties { Duties }
 import ../share/scoring { Basis, Risk }
 import ./acceptances
-import ./account { joined, named }
+import ./account { named, new_user }
 import ./agenda
 import ./approval
 import ./failures
@@ -41,7 +41,7 @@ pub type Crew {
 }
 
 pub fn Crew.new() -> Crew {
-  lena = joined("Lena")
+  lena = new_user("Lena")
   id = lena.send(Server.reviews.start(ReviewDetails { product: "Infusion pump" }))
   rosa = recruit(lena, id, "Rosa", Duties { reviewer: true })
   emil = recruit(lena, id, "Emil", Duties { engineer: true })
@@ -50,7 +50,7 @@ pub fn Crew.new() -> Crew {
 }
 
 pub fn recruit(lead: TestClient, review_id: Str, name: Str, duties: Duties) -> TestClient {
-  newcomer = joined(name)
+  newcomer = new_user(name)
   newcomer.send(Server.team.ask_to_join(review_id))
   roster = lead.send(Server.team.roster(review_id))
   lead.send(Server.team.admit(review_id, roster.applicants[0].id, duties))

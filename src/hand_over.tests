@@ -7,7 +7,7 @@ import server/scenarios { TestClient, kill, start, wait }
 import ../share/codes { SafeguardId }
 import ../share/details { Outcome, SafeguardDetails }
 import ../share/duties { Duties }
-import ./account { joined, signed_in }
+import ./account { new_user, signed_in }
 import ./comparison { no_difference }
 import ./crew { Crew, cells_of, clamp, column_of }
 import ./main { play }
@@ -119,7 +119,7 @@ test "each refusal says why, and saves nothing" {
         and e.message == "They aren't an engineer on this review."
     }
 
-    joined("Nia").send(Server.team.ask_to_join(crew.id))
+    new_user("Nia").send(Server.team.ask_to_join(crew.id))
     for stranger_id in [
       copy crew.lena.send(Server.team.roster(crew.id)).applicants[0].id,
       "nobody",

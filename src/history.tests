@@ -3,14 +3,14 @@ import test_tabs { css }
 import server/scenarios
 import ../share/details { ReviewDetails }
 import ../share/duties { Duties }
-import ./account { joined }
+import ./account { new_user }
 import ./crew { Crew, clamp }
 import ./main { play }
 import ./reviews
 
 test "the older entries start where the newest fifty end" with scenarios, test_tabs {
   play(() => {
-    ann = joined("ann")
+    ann = new_user("ann")
     id = ann.send(Server.reviews.start(ReviewDetails { product: "v0" }))
     for n in 1..=51 {
       change = Edit.of(ReviewDetails { product: "v{n - 1}" }, ReviewDetails { product: "v{n}" })

@@ -1,7 +1,7 @@
 // Scenes run the real main on a simulated network, disk and clock. items.tests has examples.
 import server/scenarios
-import ./account { joined }  // so that stet eval has it
-import ./crew { Crew }       // and this
+import ./account { new_user }  // so that stet eval has it
+import ./crew { Crew }         // and this
 
 // Starts the server and runs a scene. Put any settings that the server needs here, as in "LIMIT=5".
 pub fn play(scene: fn()) { play_with_admin("admin@example.com", scene) }

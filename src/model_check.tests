@@ -8,7 +8,7 @@ import ../share/details { FailureDetails, Outcome, RatingDetails, ReviewDetails 
 import ../share/duties { Duties }
 import ../share/scales { Level }
 import ./acceptances
-import ./account { joined, named, signed_in }
+import ./account { named, new_user, signed_in }
 import ./agenda
 import ./approval
 import ./baselines
@@ -49,7 +49,7 @@ data Screen { team: List<Teammate>, dossiers: List<Dossier>, review: ShownReview
 
 // Each of two failures has a rating, and a safeguard each by Ann and Bo. Only Ann leads.
 fn Room.new() -> Room {
-  ann = joined("ann")
+  ann = new_user("ann")
   id = ann.send(Server.reviews.start(ReviewDetails { product: "Infusion pump" }))
   worker = Duties { ..every_duty, lead: false }
   var room = Room {

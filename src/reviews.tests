@@ -2,7 +2,7 @@ import calls { Seen }
 import test_tabs { css, open_tab }
 import server/scenarios
 import ../share/details { FailureDetails, RatingDetails }
-import ./account { join_by_form, joined }
+import ./account { new_user, sign_in_by_form }
 import ./crew { Crew, every_duty, recruit, scores_of }
 import ./failures
 import ./main { play }
@@ -11,10 +11,10 @@ import ./register
 
 with scenarios
 
-test "someone joins and starts a review, which they lead and nobody else sees" with test_tabs {
+test "someone signs in and starts a review, which they lead and nobody else sees" with test_tabs {
   play(() => {
-    tab = open_tab("/")
-    join_by_form(tab, "ann")
+    (_, tab) = (new_user("ann"), open_tab("/"))
+    sign_in_by_form(tab, "ann", "a-password")
     tab.click("Start a review")
     tab.type("Product", "Infusion pump")
     tab.type("Highest acceptable score", "26")
@@ -26,13 +26,13 @@ test "someone joins and starts a review, which they lead and nobody else sees" w
     tab.visit("/")
     expect tab.texts(css(".review-card h2")) == ["Infusion pump"]
     expect tab.texts(css(".review-card .badge")) == ["Lead"]
-    expect joined("bo").send(Server.reviews.mine()).is_empty()
+    expect new_user("bo").send(Server.reviews.mine()).is_empty()
   })
 }
 
 test "signing out clears every tab" with test_tabs {
   play(() => {
-    ann = joined("ann")
+    ann = new_user("ann")
     _ = ann.send(Server.reviews.start(ReviewDetails { product: "Infusion pump" }))
     tab = ann.open_tab("/")
     expect tab.is_visible("Infusion pump")
@@ -43,7 +43,7 @@ test "signing out clears every tab" with test_tabs {
 
 test "a lead changes the limit, and the history has it as it was and as it is" with test_tabs {
   play(() => {
-    ann = joined("ann")
+    ann = new_user("ann")
     id = ann.send(Server.reviews.start(ReviewDetails { product: "Pump" }))
     tab = ann.open_tab("/reviews/{id}")
     tab.click("Settings")

@@ -52,7 +52,6 @@ pub fn add(edit router: backend.Router) {
   verification.add_routes(edit router)
   worksheet.add_downloads(edit router)
   backend.add_sign_out(edit router, database)
-  router.background(() => account_mail.send_codes(database))
   router.background(() => account_mail.send_links(database))
 }
 

@@ -4,7 +4,7 @@ import tasks
 import test_tabs { css }
 import server/scenarios { TestClient, becomes_true, wait }
 import ../share/duties { Duties }
-import ./account { joined, signed_in }
+import ./account { new_user, signed_in }
 import ./crew { Crew }
 import ./main { play }
 import ./team
@@ -57,7 +57,7 @@ test "nobody takes over while one of two leads can sign in" with test_tabs {
 
 test "an observer can't take over, and an outsider can't even tell that they might" with test_tabs {
   play(() => {
-    (crew, admin, nia) = (Crew(), signed_in("admin"), joined("Nia"))
+    (crew, admin, nia) = (Crew(), signed_in("admin"), new_user("Nia"))
     olu = crew.add("Olu", Duties {})
     nia.send(Server.team.ask_to_join(crew.id))
     crew.remove("Vera")

@@ -3,7 +3,7 @@ import tasks
 import test_tabs { css }
 import server/scenarios { becomes_true, wait }
 import ../share/details { FailureDetails, ReviewDetails }
-import ./account { joined, signed_in }
+import ./account { new_user, signed_in }
 import ./crew { Crew, every_duty, recruit }
 import ./failures
 import ./main { play }
@@ -14,7 +14,7 @@ with scenarios
 test "a newcomer asks to join by the link, and a lead lets them in" with test_tabs {
   play(() => {
     crew = Crew()
-    door = joined("Nia").open_tab("/join/{crew.id}")
+    door = new_user("Nia").open_tab("/join/{crew.id}")
     expect door.has_text(css("main"), "The whole team will see your address")
     door.click("Ask to join")
     expect not crew.open(crew.rosa, "/team").screen().contains("nia@")
@@ -37,7 +37,7 @@ test "a newcomer asks to join by the link, and a lead lets them in" with test_ta
 test "someone who was removed learns neither of the product's names until they're let in again"
     with test_tabs {
   play(() => {
-    (ann, pump) = (joined("Ann"), ReviewDetails { product: "Pump" })
+    (ann, pump) = (new_user("Ann"), ReviewDetails { product: "Pump" })
     id = ann.send(Server.reviews.start(pump))
     cy = recruit(ann, id, "Cy", Duties { reviewer: true })
     paths: List<Text> = ["/join/{id}", "/", "/reviews/{id}", "/reviews/{id}/team"]
@@ -119,7 +119,7 @@ test "a disabled account is marked, and doesn't count as a second lead" with tes
 
 test "only a lead sees who is waiting, or changes the team" {
   play(() => {
-    (crew, nia) = (Crew(), joined("Nia"))
+    (crew, nia) = (Crew(), new_user("Nia"))
     nia.send(Server.team.ask_to_join(crew.id))
     nia_id = crew.lena.send(Server.team.roster(crew.id)).applicants[0].id
     emil = crew.teammate("Emil")

@@ -4,7 +4,7 @@ import test_tabs { css }
 import server/scenarios { anonymous, kill, start }
 import ../share/details { FailureDetails }
 import ./acceptances
-import ./account { joined, signed_in }
+import ./account { new_user, signed_in }
 import ./crew { Crew, busy_crew, cells_of, column_of }
 import ./failures
 import ./main { play }
@@ -89,7 +89,7 @@ test "only the team can download it, and nothing typed in it runs as a formula" 
     crew = Crew()
     _ = crew.list("=1+1")
     expect crew.rosa.get("/worksheets/{crew.id}").contains("'=1+1")
-    expect joined("Mal").get("/worksheets/{crew.id}").status() == 404
+    expect new_user("Mal").get("/worksheets/{crew.id}").status() == 404
     expect signed_in("admin").get("/worksheets/{crew.id}").status() == 404
     expect anonymous().get("/worksheets/{crew.id}").status() == 401
   })

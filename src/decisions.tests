@@ -113,7 +113,7 @@ test "a decision is held up by a change that bears on it, and by no other" with 
     if depends_on(decision, change) {
       expect entry_count(crew) == with_change and tab.screen().contains("changed since")
 
-      // A form that has merged in its author's edit from another tab stops a save to say that too.
+      // A form that has merged in Emil's edit from another tab stops a save to say that too.
       if decision is :revise and change is :edited and timing is :in_the_form {
         tab.click(last_press)
         expect entry_count(crew) == with_change

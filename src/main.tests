@@ -1,4 +1,5 @@
-// Scenes run the real main on a simulated network, disk and clock. items.tests has examples.
+// Scenes run the real main on a simulated network, disk and clock. crew.tests has a team for one to
+// start from.
 import server/scenarios
 import ./account { new_user }  // so that stet eval has it
 import ./crew { Crew }         // and this

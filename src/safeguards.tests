@@ -60,7 +60,7 @@ test "a safeguard that the panel has overtaken says so, and can still be reworde
   })
 }
 
-test "only an engineer proposes, only the author edits, and a lead can also withdraw" {
+test "only an engineer proposes, only the one who has it edits, and a lead can also withdraw" {
   play(() => {
     crew = Crew()
     id = crew.propose(crew.list_rated("Free flow", 5, 4), 2)
@@ -75,7 +75,7 @@ test "only an engineer proposes, only the author edits, and a lead can also with
   })
 }
 
-test "an edit doesn't cancel a failed test that its author never saw" with test_tabs {
+test "an edit doesn't cancel a failed test that its engineer never saw" with test_tabs {
   play(() => {
     crew = Crew()
     id = crew.propose(crew.list_rated("Free flow", 5, 4), 1)

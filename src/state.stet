@@ -18,7 +18,8 @@ pub type UserName = Text
 
 // The owner of each private row is its review.
 pub type State {
-  // By user id. Show these to others, and not email addresses.
+  // By user id. Two people can have the same name, so show who did something with
+  // `account.identify`, which adds their address.
   pub names: store.Table<Text, UserName> = store.Table(),
 
   pub reviews: store.Table<Text, Review> = store.Table(),

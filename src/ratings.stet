@@ -42,7 +42,10 @@ export mutation rate(
   details
 }
 
+// Its claim spares each proof of a rule from following the words.
 fn event(number: Int, details: RatingDetails) -> Event {
+  claim result.kind is :rated and result.failure == number
+
   levels = "seriousness {details.seriousness}, likelihood {details.likelihood}"
   Event {
     kind: :rated,

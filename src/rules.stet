@@ -505,6 +505,9 @@ pub fn entries_are_dated(before: State, after: State, now: Moment) -> Bool {
   )
 }
 
+// The rules below ask for the right entry, but each only for the fields that it names. This asks
+// for some entry whatever changed, so it also covers a safeguard whose revision alone goes up, and
+// any field that's added later.
 pub fn changes_are_recorded(before: State, after: State) -> Bool {
   after.failures.all_changes(before.failures, (key, _, _) => has_new_entry(before, after, key.0))
     and after.ratings.all_changes(

@@ -1,10 +1,13 @@
 // These tests break each rule in `State.rules` on purpose. The mutations never do, so nothing else
-// would notice if a rule were weakened or removed.
+// would notice if a rule were weakened or removed. The helpers come first, and then the tests, in
+// the order of rules.stet.
 import ../share/details { FailureDetails, Outcome, RatingDetails, ReviewDetails, SafeguardDetails }
 import ../share/duties { Duties }
 import ./account { Identity }
 import ./crew { every_duty }
 import ./rows { Ending, Event, EventKind, RequestState, Signature, TestResult }
+
+// ## Sample data
 
 // Each person's initial is that of their duty, and Al has them all.
 fn sample() -> State {
@@ -23,10 +26,20 @@ fn sample() -> State {
   db
 }
 
-fn passed_by(verifier_id: Str, safeguard: Safeguard) -> Safeguard {
-  last_test = TestResult { outcome: :passed, evidence: "Dry", verifier_id, at: Moment.epoch() }
-  Safeguard { ..safeguard, last_test }
+fn accepted_sample() -> State {
+  var db = sample()
+  put_acceptance(edit db, acceptance_by("lena"))
+  db
 }
+
+// Lena has accepted the failure, and asked for sign-off.
+fn asked_sample() -> State {
+  var db = accepted_sample()
+  put_request(edit db, request_by("lena"))
+  db
+}
+
+const leak = Failure { details: FailureDetails { title: "Leak" }, author_id: "emil" }
 
 fn seal(author_id: Str, likelihood: Int) -> Safeguard {
   Safeguard {
@@ -35,8 +48,56 @@ fn seal(author_id: Str, likelihood: Int) -> Safeguard {
   }
 }
 
-fn put_safeguard(edit db: State, number: Int, safeguard: Safeguard) {
-  db.safeguards.put(("pump", 1, number), Private("pump", safeguard))
+// Al proposed this, and Emil has it.
+fn handed_seal(likelihood: Int = 2, editor_ids: List<Text> = []) -> Safeguard {
+  Safeguard { ..seal("al", likelihood), handed_to: "emil", editor_ids }
+}
+
+fn passed_by(verifier_id: Str, safeguard: Safeguard) -> Safeguard {
+  last_test = TestResult { outcome: :passed, evidence: "Dry", verifier_id, at: Moment.epoch() }
+  Safeguard { ..safeguard, last_test }
+}
+
+fn signature_of(account_id: Str) -> Signature {
+  Signature { account_id, person: Identity { name: "", email: "" }, at: Moment.epoch() }
+}
+
+// The sample's failure is rated 5 × 4, and its second safeguard has been verified at 2.
+fn acceptance_by(lead_id: Str) -> Acceptance {
+  Acceptance {
+    id: "first",
+    reason: "Worth it",
+    lead: signature_of(lead_id),
+    failure_revision: 1,
+    seriousness: 5,
+    likelihood: 2,
+    limit_revision: 1,
+  }
+}
+
+fn request_by(lead_id: Str, state: RequestState = :open) -> SignOffRequest {
+  SignOffRequest { id: "first", name: "Freeze", lead: signature_of(lead_id), state }
+}
+
+// ## Edits
+
+fn name_review(edit db: State, id: Str, product: Str) {
+  db.reviews.put(id, Review { details: ReviewDetails { product } })
+}
+
+fn set_limit(edit db: State, limit: Int, limit_revision: Int) {
+  db.reviews.put("pump", Review {
+    details: ReviewDetails { product: "Pump", limit },
+    limit_revision,
+  })
+}
+
+fn seat(edit db: State, person: Str, duties: Duties) {
+  db.seats.put(("pump", person), Seat { duties })
+}
+
+fn put_failure(edit db: State, number: Int, failure: Failure) {
+  db.failures.put(("pump", number), Private("pump", failure))
 }
 
 fn put_rating(edit db: State, reviewer_id: Str, likelihood: Int, failure_revision: Int = 1) {
@@ -44,10 +105,50 @@ fn put_rating(edit db: State, reviewer_id: Str, likelihood: Int, failure_revisio
   db.ratings.put(("pump", 1, reviewer_id), Private("pump", rating))
 }
 
-const leak = Failure { details: FailureDetails { title: "Leak" }, author_id: "emil" }
+fn put_safeguard(edit db: State, number: Int, safeguard: Safeguard) {
+  db.safeguards.put(("pump", 1, number), Private("pump", safeguard))
+}
 
-fn put_failure(edit db: State, number: Int, failure: Failure) {
-  db.failures.put(("pump", number), Private("pump", failure))
+fn put_acceptance(edit db: State, acceptance: Acceptance) {
+  db.acceptances.put(("pump", 1), Private("pump", acceptance))
+}
+
+fn end_acceptance(edit db: State, ended: Ending) {
+  put_acceptance(edit db, Acceptance { ..acceptance_by("lena"), ended })
+}
+
+fn put_request(edit db: State, request: SignOffRequest) {
+  db.sign_offs.put("pump", Private("pump", request))
+}
+
+fn put_baseline(
+  edit db: State,
+  number: Int,
+  approver_id: Str,
+  name: Str = "Freeze",
+  owner: Str = "pump",
+) {
+  baseline = Baseline { name, lead: signature_of("lena"), approver: signature_of(approver_id) }
+  db.baselines.put(("pump", number), Private(owner, baseline))
+}
+
+fn put_snapshot(edit db: State, number: Int, product: Str = "Infusion pump", owner: Str = "pump") {
+  review = Review { details: ReviewDetails { product } }
+  db.snapshots.put(("pump", number), Private(owner, Snapshot {
+    review,
+    failures: [],
+    people: Map(),
+  }))
+}
+
+fn sign(edit db: State, approver_id: Str, number: Int = 1) {
+  put_request(edit db, request_by("lena", :signed))
+  put_baseline(edit db, number, approver_id)
+  put_snapshot(edit db, number)
+}
+
+fn decline(edit db: State, approver_id: Str) {
+  put_request(edit db, request_by("lena", :declined(signature_of(approver_id), "No")))
 }
 
 fn write_entry(edit db: State, id: Str, author_id: Str) {
@@ -60,13 +161,7 @@ fn write_event(edit db: State, review_id: Str, author_id: Str, kind: EventKind, 
   db.history.insert((review_id, "entry {db.history.size()}"), Private(review_id, entry))
 }
 
-fn name_review(edit db: State, id: Str, product: Str) {
-  db.reviews.put(id, Review { details: ReviewDetails { product } })
-}
-
-fn seat(edit db: State, person: Str, duties: Duties) {
-  db.seats.put(("pump", person), Seat { duties })
-}
+// ## Which rule an edit breaks
 
 // Returns the name of the first rule that `user_id` would break by making this edit to the sample.
 fn broken_by(user_id: Str, role: Int = 0, make_edit: fn(edit State)) -> Text? {
@@ -93,28 +188,14 @@ fn broken_on_record(user_id: Str, before: State = sample(), make_edit: fn(edit S
   })
 }
 
-test "only staff can set someone else's name" {
-  rule = "only staff can set someone else's name"
-  expect broken_by("ann", db => db.names.put("ann", "Ann")) is none
-  expect broken_by("bo", db => db.names.put("ann", "Ann")) == rule
-  expect broken_by("bo", Role.staff.rank(), db => db.names.put("ann", "Ann")) is none
-}
-
-test "only a lead can change a review's settings" {
-  rule = "only a lead can change a review's settings"
-  expect broken_on_record("lena", db => name_review(edit db, "pump", "Pump 2")) is none
-  expect broken_by(each("rosa", "mal"), db => name_review(edit db, "pump", "Pump 2")) == rule
-  expect broken_by("lena", db => db.reviews.remove("pump")) == rule
-}
-
-const team_rule = "only a lead can choose the team, but for a takeover while every lead is disabled"
-
-test "only a lead can choose the team" {
-  rule = team_rule
-  expect broken_on_record("lena", db => seat(edit db, "mal", Duties {})) is none
-  expect broken_by("mal", Role.admin.rank(), db => seat(edit db, "mal", Duties {})) == rule
-  expect broken_by("emil", db => seat(edit db, "emil", every_duty)) == rule
-  expect broken_by("emil", db => db.seats.remove(("pump", "vera"))) == rule
+// The founder is seated beforehand, since earlier rules would refuse them any seat but a lead's.
+fn broken_by_founding(user_id: Str, review_id: Str, duties: Duties) -> Text? {
+  var before = sample()
+  before.seats.put((review_id, user_id), Seat { duties })
+  broken_in(before, user_id, 0, db => {
+    name_review(edit db, review_id, "Stent")
+    write_event(edit db, review_id, user_id, :settings, none)
+  })
 }
 
 // The leads are Lena and Al, Olu is an observer, and the first `disabled_count` leads are disabled.
@@ -142,6 +223,118 @@ fn broken_by_takeover(user_id: Str, disabled_count: Int, make_edit: fn(edit Stat
   tx.broken_rule.map(rule => "{rule.text()}")
 }
 
+fn broken_by_wording(title: Str, revision: Int) -> Text? {
+  worded = Failure { ..leak, details: FailureDetails { title }, revision }
+  broken_on_record("lena", db => put_failure(edit db, 1, worded))
+}
+
+fn broken_by_saving(user_id: Str, number: Int, safeguard: Safeguard, revision: Int = 2) -> Text? {
+  broken_on_record(user_id, db => put_safeguard(edit db, number, Safeguard {
+    ..safeguard,
+    revision,
+  }))
+}
+
+fn broken_by_replacing(user_id: Str, was: Safeguard, now: Safeguard) -> Text? {
+  var before = sample()
+  put_safeguard(edit before, 1, was)
+  seat(edit before, "al", Duties { ..every_duty, lead: false })
+  broken_on_record(user_id, before, db => put_safeguard(edit db, 1, Safeguard {
+    ..now,
+    revision: 2,
+  }))
+}
+
+// Expects an edit of failure `number`, or else of the review, to pass with an entry of this kind
+// about it, and to break `rule` with any other entry.
+fn expect_entry(
+  rule: Str,
+  user_id: Str,
+  kind: EventKind,
+  number: Int?,
+  take before: State = sample(),
+  make_edit: fn(edit State),
+) {
+  name_review(edit before, "stent", "Stent")
+  before.seats.put(("stent", user_id), Seat { duties: every_duty })
+  for told in EventKind.all {
+    for about in subjects {
+      broken = broken_in(before, user_id, 0, db => {
+        make_edit(edit db)
+        write_event(edit db, "pump", user_id, told, about)
+        write_event(edit db, "stent", user_id, kind, number)  // Another review's doesn't count.
+      })
+
+      if told == kind and about == number { expect broken is none } else { expect broken == rule }
+    }
+  }
+}
+
+// ## Names and owners
+
+test "only staff can set someone else's name" {
+  rule = "only staff can set someone else's name"
+  expect broken_by("ann", db => db.names.put("ann", "Ann")) is none
+  expect broken_by("bo", db => db.names.put("ann", "Ann")) == rule
+  expect broken_by("bo", Role.staff.rank(), db => db.names.put("ann", "Ann")) is none
+}
+
+test "a private row belongs to the review that it's saved under" {
+  rule = "a private row belongs to the review that it's saved under"
+  rating = Rating { details: RatingDetails { seriousness: 5, likelihood: 5 }, failure_revision: 1 }
+  entry = Entry {
+    at: Moment.epoch(),
+    author_id: "al",
+    event: Event { kind: :team, summary: "did it" },
+  }
+
+  (owner, which) = (each("pump", "stent"), each(0..7))
+  broken = broken_on_record("al", db => match which {
+    0 => db.join_requests.put(("pump", "al"), Private(owner, JoinRequest {
+      email: "al@example.com",
+    }))
+    1 => db.failures.put(("pump", 2), Private(owner, Failure { ..leak, author_id: "al" }))
+    2 => db.ratings.put(("pump", 1, "al"), Private(owner, rating))
+    3 => db.safeguards.put(("pump", 1, 9), Private(owner, seal("al", 1)))
+    4 => db.acceptances.put(("pump", 1), Private(owner, acceptance_by("al")))
+    5 => db.sign_offs.put("pump", Private(owner, request_by("al")))
+    else => db.history.put(("pump", "2"), Private(owner, entry))
+  })
+
+  if owner == "pump" { expect broken is none } else { expect broken == rule }
+}
+
+test "a baseline and its snapshot belong to the review that they're saved under" {
+  is_snapshot = each(false, true)
+  expect broken_on_record("al", asked_sample(), db => {
+    sign(edit db, "al")
+    if is_snapshot {
+      put_snapshot(edit db, 1, owner: "stent")
+    } else {
+      put_baseline(edit db, 1, "al", owner: "stent")
+    }
+  }) == "a private row belongs to the review that it's saved under"
+}
+
+// ## Teams
+
+const team_rule = "only a lead can choose the team, but for a takeover while every lead is disabled"
+
+test "only a lead can change a review's settings" {
+  rule = "only a lead can change a review's settings"
+  expect broken_on_record("lena", db => name_review(edit db, "pump", "Pump 2")) is none
+  expect broken_by(each("rosa", "mal"), db => name_review(edit db, "pump", "Pump 2")) == rule
+  expect broken_by("lena", db => db.reviews.remove("pump")) == rule
+}
+
+test "only a lead can choose the team" {
+  rule = team_rule
+  expect broken_on_record("lena", db => seat(edit db, "mal", Duties {})) is none
+  expect broken_by("mal", Role.admin.rank(), db => seat(edit db, "mal", Duties {})) == rule
+  expect broken_by("emil", db => seat(edit db, "emil", every_duty)) == rule
+  expect broken_by("emil", db => db.seats.remove(("pump", "vera"))) == rule
+}
+
 test "a takeover needs a duty and no working lead, and adds nothing but lead to one's own seat" {
   (lead, promoted) = (Duties { lead: true }, Duties { lead: true, reviewer: true })
   expect broken_by_takeover("rosa", 2, db => seat(edit db, "rosa", promoted)) is none
@@ -158,20 +351,30 @@ test "a takeover needs a duty and no working lead, and adds nothing but lead to 
   }) == team_rule
 }
 
-test "the history is only added to, by a team member in their own name" {
-  rule = "the history is only added to, by a team member in their own name"
-  expect broken_by("rosa", db => write_entry(edit db, "2", "rosa")) is none
-  expect broken_by("rosa", db => write_entry(edit db, "2", "emil")) == rule
-  expect broken_by("mal", db => write_entry(edit db, "2", "mal")) == rule
-  expect broken_by("al", db => write_entry(edit db, "1", "al")) == rule
-  expect broken_by("lena", db => db.history.remove(("pump", "1"))) == rule
-}
-
 test "a lead can't step down by themselves" {
   rule = "a lead can't step down by themselves"
   expect broken_on_record("al", db => seat(edit db, "lena", Duties {})) is none
   expect broken_by("lena", db => seat(edit db, "lena", Duties {})) == rule
   expect broken_by("lena", db => db.seats.remove(("pump", "lena"))) == rule
+}
+
+test "a review always has a lead" {
+  rule = "a review always has a lead"
+  expect broken_by_founding("nia", "stent", Duties {}) == rule
+  expect broken_by_founding("nia", "stent", Duties { lead: true }) is none
+
+  // A lead of "pump" isn't one of "pum".
+  expect broken_by_founding("lena", "pum", Duties {}) == rule
+}
+
+// Earlier rules refuse each of these changes too, so this asks the rule itself.
+test "a team that has lost its last lead is noticed" {
+  before = sample()
+  var after = copy before
+  after.seats.remove(("pump", "al"))
+  expect rules.reviews_have_leads(before, after)
+  seat(edit after, "lena", Duties { ..every_duty, lead: false })
+  expect not rules.reviews_have_leads(before, after)
 }
 
 test "nobody can ask to join in someone else's name" {
@@ -197,6 +400,8 @@ test "only a lead can answer someone's request to join" {
   ) == rule
 }
 
+// ## Failures
+
 test "failures are changed only by those who may, and are never deleted" {
   rule = "failures are changed only by those who may, and are never deleted"
   reworded = Failure { ..leak, details: FailureDetails { title: "Drip" }, revision: 2 }
@@ -208,12 +413,37 @@ test "failures are changed only by those who may, and are never deleted" {
   expect broken_on_record("al", db => db.failures.remove(("pump", 1))) == rule
 }
 
-test "each change to the risks is in the history" {
-  rule = "each change to the risks is in the history"
-  expect broken_by("emil", db => put_failure(edit db, 2, leak)) == rule
-  expect broken_by("al", db => put_safeguard(edit db, 1, seal("al", 1))) == rule
-  expect broken_by("rosa", db => put_rating(edit db, "rosa", 1)) == rule
+test "a failure's revision goes up when it's reworded, and only then" {
+  rule = "a failure's revision goes up when it's reworded, and only then"
+  expect broken_by_wording("Drip", 2) is none
+  expect broken_by_wording("Drip", each(0, 1)) == rule
+  expect broken_by_wording("Leak", each(0, 2)) == rule
 }
+
+test "a retired failure takes no changes until it's restored" {
+  rule = "a retired failure takes no changes until it's restored"
+  retired = Failure { ..leak, retired_for: "Same as F7" }
+  reworded = Failure { ..retired, details: FailureDetails { title: "Drip" }, revision: 2 }
+  var before = sample()
+  put_failure(edit before, 1, retired)
+  expect broken_on_record("al", before, db => put_failure(edit db, 1, leak)) is none
+  for failure in [
+    copy reworded,
+    Failure { ..reworded, retired_for: none },
+    Failure { ..retired, retired_for: "Designed out" },
+  ] {
+    expect broken_on_record("al", before, db => put_failure(edit db, 1, failure)) == rule
+  }
+
+  for reviewer in ["rosa", "al"] {
+    expect broken_on_record(reviewer, before, db => put_rating(edit db, reviewer, 1)) == rule
+  }
+
+  promise = Safeguard { ..seal("al", 1), revision: 2 }
+  expect broken_on_record("al", before, db => put_safeguard(edit db, each(1, 9), promise)) == rule
+}
+
+// ## Ratings
 
 test "a rating is changed only by its reviewer, and is never removed" {
   rule = "a rating is changed only by its reviewer, and is never removed"
@@ -223,12 +453,17 @@ test "a rating is changed only by its reviewer, and is never removed" {
   expect broken_on_record(each("rosa", "al"), db => db.ratings.remove(("pump", 1, "rosa"))) == rule
 }
 
-fn broken_by_saving(user_id: Str, number: Int, safeguard: Safeguard, revision: Int = 2) -> Text? {
-  broken_on_record(user_id, db => put_safeguard(edit db, number, Safeguard {
-    ..safeguard,
-    revision,
-  }))
+test "a rating is of its failure as that's now worded" {
+  rule = "a rating is of its failure as that's now worded"
+  expect broken_on_record("al", db => put_rating(edit db, "al", 3, failure_revision: 1)) is none
+  expect broken_on_record("al", db => put_rating(edit db, "al", 3, failure_revision: each(0, 2)))
+    == rule
 }
+
+// ## Safeguards
+
+const hand_over_rule =
+  "only a lead hands a safeguard over, as it is, to another engineer whose account works"
 
 test "a safeguard is its engineer's work, keeps its author, and is never deleted" {
   rule = "a safeguard is its engineer's work, keeps its author, and is never deleted"
@@ -242,21 +477,6 @@ test "a safeguard is its engineer's work, keeps its author, and is never deleted
   expect broken_on_record("al", db => db.safeguards.remove(("pump", 1, 1))) == rule
 }
 
-// Al proposed this, and Emil has it.
-fn handed_seal(likelihood: Int = 2, editor_ids: List<Text> = []) -> Safeguard {
-  Safeguard { ..seal("al", likelihood), handed_to: "emil", editor_ids }
-}
-
-fn broken_by_replacing(user_id: Str, was: Safeguard, now: Safeguard) -> Text? {
-  var before = sample()
-  put_safeguard(edit before, 1, was)
-  seat(edit before, "al", Duties { ..every_duty, lead: false })
-  broken_on_record(user_id, before, db => put_safeguard(edit db, 1, Safeguard {
-    ..now,
-    revision: 2,
-  }))
-}
-
 test "once a safeguard is handed over, its author can't edit or withdraw it" {
   rule = "a safeguard is its engineer's work, keeps its author, and is never deleted"
   changed = each(handed_seal(1, ["emil"]), Safeguard { ..handed_seal(), is_withdrawn: true })
@@ -266,9 +486,6 @@ test "once a safeguard is handed over, its author can't edit or withdraw it" {
   expect broken_by_saving("al", 9, handed_seal()) == rule
   expect broken_by_saving("al", 9, Safeguard { ..seal("al", 2), editor_ids: ["vera"] }) == rule
 }
-
-const hand_over_rule =
-  "only a lead hands a safeguard over, as it is, to another engineer whose account works"
 
 test "only a lead hands a safeguard over, as it is, to another engineer" {
   expect broken_by_saving("lena", 1, handed_seal()) is none
@@ -319,25 +536,6 @@ test "a safeguard remembers everyone who has edited it" {
   expect broken_by_replacing("lena", edited, handed_seal(2, ["max", "vera"])) == rule
 }
 
-test "a safeguard promises less than the panel expects" {
-  rule = "a safeguard promises less than the panel expects"
-  expect broken_by_saving("al", each(1, 9), seal("al", 3)) is none
-  expect broken_by_saving("al", each(1, 9), seal("al", 4)) == rule
-}
-
-test "a promise has to be below the middle of a panel, or its higher middle" {
-  rule = "a safeguard promises less than the panel expects"
-  panels: List<(List<Int>, Int)> = [([1, 2], 2), ([5, 1, 2], 4), ([3, 3, 3], 3), ([5], 5)]
-  for (beside_rosas_4, middle) in panels {
-    var before = sample()
-    for i, likelihood in beside_rosas_4 { put_rating(edit before, "reviewer {i}", likelihood) }
-    expect broken_on_record("al", before, db => put_safeguard(edit db, 9, seal("al", middle - 1)))
-      is none
-    expect broken_on_record("al", before, db => put_safeguard(edit db, 9, seal("al", middle)))
-      == rule
-  }
-}
-
 test "a test is recorded only by a verifier who neither has the safeguard nor wrote any of it" {
   rule = "a test is recorded only by a verifier who neither has the safeguard nor wrote any of it"
   expect broken_by_saving("vera", 1, passed_by("vera", seal("al", 2))) is none
@@ -382,6 +580,25 @@ test "no change leaves a safeguard verified by the engineer who has it" {
   expect broken_by_replacing("vera", with_emil, passed_by("vera", with_emil)) is none
 }
 
+test "a test result is for its failure as that's now worded" {
+  rule = "a test result is for its failure as that's now worded"
+  var before = sample()
+  put_failure(edit before, 1, Failure { ..leak, revision: 2 })
+  for failure_revision in [1, 2, 3] {
+    last_test = TestResult {
+      outcome: :passed,
+      evidence: "Dry",
+      verifier_id: "vera",
+      at: Moment.epoch(),
+      failure_revision,
+    }
+
+    tested = Safeguard { ..seal("al", 2), last_test, revision: 2 }
+    broken = broken_on_record("vera", before, db => put_safeguard(edit db, 1, tested))
+    if failure_revision == 2 { expect broken is none } else { expect broken == rule }
+  }
+}
+
 test "editing a safeguard cancels its verification" {
   rule = "editing a safeguard cancels its verification"
   expect broken_by_saving("al", 2, seal("al", 1)) is none
@@ -404,67 +621,6 @@ test "a safeguard's revision goes up with every change" {
   expect broken_by_saving(user_id, 1, changed, revision: each(0, 1)) == rule
 }
 
-fn broken_by_wording(title: Str, revision: Int) -> Text? {
-  worded = Failure { ..leak, details: FailureDetails { title }, revision }
-  broken_on_record("lena", db => put_failure(edit db, 1, worded))
-}
-
-test "a failure's revision goes up when it's reworded, and only then" {
-  rule = "a failure's revision goes up when it's reworded, and only then"
-  expect broken_by_wording("Drip", 2) is none
-  expect broken_by_wording("Drip", each(0, 1)) == rule
-  expect broken_by_wording("Leak", each(0, 2)) == rule
-}
-
-test "a rating is of its failure as that's now worded" {
-  rule = "a rating is of its failure as that's now worded"
-  expect broken_on_record("al", db => put_rating(edit db, "al", 3, failure_revision: 1)) is none
-  expect broken_on_record("al", db => put_rating(edit db, "al", 3, failure_revision: each(0, 2)))
-    == rule
-}
-
-test "a test result is for its failure as that's now worded" {
-  rule = "a test result is for its failure as that's now worded"
-  var before = sample()
-  put_failure(edit before, 1, Failure { ..leak, revision: 2 })
-  for failure_revision in [1, 2, 3] {
-    last_test = TestResult {
-      outcome: :passed,
-      evidence: "Dry",
-      verifier_id: "vera",
-      at: Moment.epoch(),
-      failure_revision,
-    }
-
-    tested = Safeguard { ..seal("al", 2), last_test, revision: 2 }
-    broken = broken_on_record("vera", before, db => put_safeguard(edit db, 1, tested))
-    if failure_revision == 2 { expect broken is none } else { expect broken == rule }
-  }
-}
-
-test "a retired failure takes no changes until it's restored" {
-  rule = "a retired failure takes no changes until it's restored"
-  retired = Failure { ..leak, retired_for: "Same as F7" }
-  reworded = Failure { ..retired, details: FailureDetails { title: "Drip" }, revision: 2 }
-  var before = sample()
-  put_failure(edit before, 1, retired)
-  expect broken_on_record("al", before, db => put_failure(edit db, 1, leak)) is none
-  for failure in [
-    copy reworded,
-    Failure { ..reworded, retired_for: none },
-    Failure { ..retired, retired_for: "Designed out" },
-  ] {
-    expect broken_on_record("al", before, db => put_failure(edit db, 1, failure)) == rule
-  }
-
-  for reviewer in ["rosa", "al"] {
-    expect broken_on_record(reviewer, before, db => put_rating(edit db, reviewer, 1)) == rule
-  }
-
-  promise = Safeguard { ..seal("al", 1), revision: 2 }
-  expect broken_on_record("al", before, db => put_safeguard(edit db, each(1, 9), promise)) == rule
-}
-
 test "a withdrawn safeguard takes no more changes" {
   rule = "a withdrawn safeguard takes no more changes"
   var before = sample()
@@ -474,159 +630,26 @@ test "a withdrawn safeguard takes no more changes" {
   expect broken_on_record(user_id, before, db => put_safeguard(edit db, 1, withdrawn)) == rule
 }
 
-// The founder is seated beforehand, since earlier rules would refuse them any seat but a lead's.
-fn broken_by_founding(user_id: Str, review_id: Str, duties: Duties) -> Text? {
-  var before = sample()
-  before.seats.put((review_id, user_id), Seat { duties })
-  broken_in(before, user_id, 0, db => {
-    name_review(edit db, review_id, "Stent")
-    write_event(edit db, review_id, user_id, :settings, none)
-  })
+test "a safeguard promises less than the panel expects" {
+  rule = "a safeguard promises less than the panel expects"
+  expect broken_by_saving("al", each(1, 9), seal("al", 3)) is none
+  expect broken_by_saving("al", each(1, 9), seal("al", 4)) == rule
 }
 
-test "a review always has a lead" {
-  rule = "a review always has a lead"
-  expect broken_by_founding("nia", "stent", Duties {}) == rule
-  expect broken_by_founding("nia", "stent", Duties { lead: true }) is none
-
-  // A lead of "pump" isn't one of "pum".
-  expect broken_by_founding("lena", "pum", Duties {}) == rule
-}
-
-// Earlier rules refuse each of these changes too, so this asks the rule itself.
-test "a team that has lost its last lead is noticed" {
-  before = sample()
-  var after = copy before
-  after.seats.remove(("pump", "al"))
-  expect rules.reviews_have_leads(before, after)
-  seat(edit after, "lena", Duties { ..every_duty, lead: false })
-  expect not rules.reviews_have_leads(before, after)
-}
-
-// Expects an edit of failure `number`, or else of the review, to pass with an entry of this kind
-// about it, and to break `rule` with any other entry.
-fn expect_entry(
-  rule: Str,
-  user_id: Str,
-  kind: EventKind,
-  number: Int?,
-  take before: State = sample(),
-  make_edit: fn(edit State),
-) {
-  name_review(edit before, "stent", "Stent")
-  before.seats.put(("stent", user_id), Seat { duties: every_duty })
-  for told in EventKind.all {
-    for about in subjects {
-      broken = broken_in(before, user_id, 0, db => {
-        make_edit(edit db)
-        write_event(edit db, "pump", user_id, told, about)
-        write_event(edit db, "stent", user_id, kind, number)  // Another review's doesn't count.
-      })
-
-      if told == kind and about == number { expect broken is none } else { expect broken == rule }
-    }
+test "a promise has to be below the middle of a panel, or its higher middle" {
+  rule = "a safeguard promises less than the panel expects"
+  panels: List<(List<Int>, Int)> = [([1, 2], 2), ([5, 1, 2], 4), ([3, 3, 3], 3), ([5], 5)]
+  for (beside_rosas_4, middle) in panels {
+    var before = sample()
+    for i, likelihood in beside_rosas_4 { put_rating(edit before, "reviewer {i}", likelihood) }
+    expect broken_on_record("al", before, db => put_safeguard(edit db, 9, seal("al", middle - 1)))
+      is none
+    expect broken_on_record("al", before, db => put_safeguard(edit db, 9, seal("al", middle)))
+      == rule
   }
 }
 
-test "the history says when the team or the settings were changed" {
-  rule = "the history says when the team or the settings were changed"
-  expect_entry(rule, "lena", :settings, none, db => name_review(edit db, "pump", "Pump 2"))
-  expect_entry(rule, "lena", :team, none, db => seat(edit db, "nia", Duties {}))
-  expect_entry(rule, "lena", :team, none, db => seat(edit db, "emil", every_duty))
-  expect_entry(rule, "lena", :team, none, db => db.seats.remove(("pump", "vera")))
-}
-
-test "an entry has the time of its change" {
-  rule = "an entry has the time of its change"
-  event = Event { kind: :team, summary: "did it" }
-  entry = Private("pump", Entry { at: Moment.epoch() + each(-1ms, 1ms), author_id: "al", event })
-  expect broken_by("al", db => db.history.put(("pump", "2"), entry)) == rule
-}
-
-test "the history says what was done to which failure" {
-  rule = "the history says what was done to which failure"
-  reworded = Failure { ..leak, details: FailureDetails { title: "Drip" }, revision: 2 }
-  retired = Failure { ..leak, retired_for: "Same as F7" }
-  expect_entry(rule, "emil", :listed, 2, db => put_failure(edit db, 2, leak))
-  expect_entry(rule, "emil", :reworded, 1, db => put_failure(edit db, 1, reworded))
-  expect_entry(rule, "lena", :retired, 1, db => put_failure(edit db, 1, retired))
-
-  var before = sample()
-  put_failure(edit before, 1, retired)
-  expect_entry(rule, "lena", :restored, 1, before, db => put_failure(edit db, 1, leak))
-}
-
-test "the history says which failure was rated" {
-  rule = "the history says which failure was rated"
-  reviewer = each("rosa", "al")
-  expect_entry(rule, reviewer, :rated, 1, db => put_rating(edit db, reviewer, 3))
-}
-
-test "the history says what was done to which failure's safeguard" {
-  rule = "the history says what was done to which failure's safeguard"
-  failed_test = TestResult {
-    outcome: :failed,
-    evidence: "Wet",
-    verifier_id: "vera",
-    at: Moment.epoch(),
-  }
-
-  (user_id, kind, number, changed) = each(
-    ("al", EventKind.proposed, 9, seal("al", 1)),
-    ("al", EventKind.revised, 2, seal("al", 1)),
-    ("al", EventKind.withdrawn, 1, Safeguard { ..seal("al", 2), is_withdrawn: true }),
-    ("vera", EventKind.passed, 1, passed_by("vera", seal("al", 2))),
-    ("vera", EventKind.failed, 2, Safeguard { ..seal("al", 2), last_test: failed_test }),
-  )
-  expect_entry(rule, user_id, kind, 1, db => put_safeguard(edit db, number, Safeguard {
-    ..changed,
-    revision: 2,
-  }))
-}
-
-test "the history says which failure's safeguard was handed over" {
-  rule = "the history says which failure's safeguard was handed over"
-  handed = Safeguard { ..handed_seal(), revision: 2 }
-  expect_entry(rule, "lena", :handed_over, 1, db => put_safeguard(edit db, 1, handed))
-}
-
-fn signature_of(account_id: Str) -> Signature {
-  Signature { account_id, person: Identity { name: "", email: "" }, at: Moment.epoch() }
-}
-
-// The sample's failure is rated 5 × 4, and its second safeguard has been verified at 2.
-fn acceptance_by(lead_id: Str) -> Acceptance {
-  Acceptance {
-    id: "first",
-    reason: "Worth it",
-    lead: signature_of(lead_id),
-    failure_revision: 1,
-    seriousness: 5,
-    likelihood: 2,
-    limit_revision: 1,
-  }
-}
-
-fn put_acceptance(edit db: State, acceptance: Acceptance) {
-  db.acceptances.put(("pump", 1), Private("pump", acceptance))
-}
-
-fn end_acceptance(edit db: State, ended: Ending) {
-  put_acceptance(edit db, Acceptance { ..acceptance_by("lena"), ended })
-}
-
-fn accepted_sample() -> State {
-  var db = sample()
-  put_acceptance(edit db, acceptance_by("lena"))
-  db
-}
-
-fn set_limit(edit db: State, limit: Int, limit_revision: Int) {
-  db.reviews.put("pump", Review {
-    details: ReviewDetails { product: "Pump", limit },
-    limit_revision,
-  })
-}
+// ## Acceptances
 
 test "the limit's revision goes up when the limit changes, and only then" {
   rule = "the limit's revision goes up when the limit changes, and only then"
@@ -695,33 +718,7 @@ test "an acceptance stands only while its failure is worded and scored as it was
   if is_ended { expect broken is none } else { expect broken == rule }
 }
 
-test "the history says which risk was accepted, or had that revoked" {
-  rule = "the history says which risk was accepted, or had that revoked"
-  expect_entry(rule, "lena", :accepted, 1, db => put_acceptance(edit db, acceptance_by("lena")))
-  expect_entry(
-    rule,
-    "lena",
-    :revoked,
-    1,
-    accepted_sample(),
-    db => end_acceptance(edit db, :revoked),
-  )
-}
-
-fn request_by(lead_id: Str, state: RequestState = :open) -> SignOffRequest {
-  SignOffRequest { id: "first", name: "Freeze", lead: signature_of(lead_id), state }
-}
-
-fn put_request(edit db: State, request: SignOffRequest) {
-  db.sign_offs.put("pump", Private("pump", request))
-}
-
-// Lena has accepted the failure, and asked for sign-off.
-fn asked_sample() -> State {
-  var db = accepted_sample()
-  put_request(edit db, request_by("lena"))
-  db
-}
+// ## Sign-off
 
 test "only a lead asks for sign-off, in their own name" {
   rule = "only a lead asks for sign-off, in their own name"
@@ -757,43 +754,6 @@ test "a request for sign-off is open only until its review changes" {
   })
 
   if is_closed { expect broken is none } else { expect broken == rule }
-}
-
-test "the history says when sign-off was asked for, declined or given" {
-  rule = "the history says when sign-off was asked for, declined or given"
-  expect_entry(rule, "lena", :asked, none, db => put_request(edit db, request_by("lena")))
-  expect_entry(rule, "al", :signed, none, asked_sample(), db => sign(edit db, "al"))
-  expect_entry(rule, "al", :declined, none, asked_sample(), db => decline(edit db, "al"))
-}
-
-fn put_baseline(
-  edit db: State,
-  number: Int,
-  approver_id: Str,
-  name: Str = "Freeze",
-  owner: Str = "pump",
-) {
-  baseline = Baseline { name, lead: signature_of("lena"), approver: signature_of(approver_id) }
-  db.baselines.put(("pump", number), Private(owner, baseline))
-}
-
-fn put_snapshot(edit db: State, number: Int, product: Str = "Infusion pump", owner: Str = "pump") {
-  review = Review { details: ReviewDetails { product } }
-  db.snapshots.put(("pump", number), Private(owner, Snapshot {
-    review,
-    failures: [],
-    people: Map(),
-  }))
-}
-
-fn sign(edit db: State, approver_id: Str, number: Int = 1) {
-  put_request(edit db, request_by("lena", :signed))
-  put_baseline(edit db, number, approver_id)
-  put_snapshot(edit db, number)
-}
-
-fn decline(edit db: State, approver_id: Str) {
-  put_request(edit db, request_by("lena", :declined(signature_of(approver_id), "No")))
 }
 
 test "a request is answered only by an approver who neither made it nor accepted a risk in it" {
@@ -839,39 +799,113 @@ test "a baseline is made only by signing the open request, and takes the next nu
   }) == rule
 }
 
-test "a baseline and its snapshot belong to the review that they're saved under" {
-  is_snapshot = each(false, true)
-  expect broken_on_record("al", asked_sample(), db => {
-    sign(edit db, "al")
-    if is_snapshot {
-      put_snapshot(edit db, 1, owner: "stent")
-    } else {
-      put_baseline(edit db, 1, "al", owner: "stent")
-    }
-  }) == "a private row belongs to the review that it's saved under"
+// ## The history
+
+test "the history is only added to, by a team member in their own name" {
+  rule = "the history is only added to, by a team member in their own name"
+  expect broken_by("rosa", db => write_entry(edit db, "2", "rosa")) is none
+  expect broken_by("rosa", db => write_entry(edit db, "2", "emil")) == rule
+  expect broken_by("mal", db => write_entry(edit db, "2", "mal")) == rule
+  expect broken_by("al", db => write_entry(edit db, "1", "al")) == rule
+  expect broken_by("lena", db => db.history.remove(("pump", "1"))) == rule
 }
 
-test "a private row belongs to the review that it's saved under" {
-  rule = "a private row belongs to the review that it's saved under"
-  rating = Rating { details: RatingDetails { seriousness: 5, likelihood: 5 }, failure_revision: 1 }
-  entry = Entry {
+test "an entry has the time of its change" {
+  rule = "an entry has the time of its change"
+  event = Event { kind: :team, summary: "did it" }
+  entry = Private("pump", Entry { at: Moment.epoch() + each(-1ms, 1ms), author_id: "al", event })
+  expect broken_by("al", db => db.history.put(("pump", "2"), entry)) == rule
+}
+
+test "each change to the risks is in the history" {
+  rule = "each change to the risks is in the history"
+  expect broken_by("emil", db => put_failure(edit db, 2, leak)) == rule
+  edited = Safeguard { ..seal("al", 1), revision: 2 }
+  expect broken_by("al", db => put_safeguard(edit db, 1, edited)) == rule
+  expect broken_by("rosa", db => put_rating(edit db, "rosa", 1)) == rule
+}
+
+test "a safeguard whose revision alone goes up needs an entry, which no other rule asks for" {
+  raised = Safeguard { ..seal("al", 2), revision: 2 }
+  expect broken_by("al", db => put_safeguard(edit db, 1, raised))
+    == "each change to the risks is in the history"
+  expect broken_by("al", db => {
+    put_safeguard(edit db, 1, raised)
+    write_entry(edit db, "2", "al")
+  }) is none
+}
+
+test "the history says when the team or the settings were changed" {
+  rule = "the history says when the team or the settings were changed"
+  expect_entry(rule, "lena", :settings, none, db => name_review(edit db, "pump", "Pump 2"))
+  expect_entry(rule, "lena", :team, none, db => seat(edit db, "nia", Duties {}))
+  expect_entry(rule, "lena", :team, none, db => seat(edit db, "emil", every_duty))
+  expect_entry(rule, "lena", :team, none, db => db.seats.remove(("pump", "vera")))
+}
+
+test "the history says what was done to which failure" {
+  rule = "the history says what was done to which failure"
+  reworded = Failure { ..leak, details: FailureDetails { title: "Drip" }, revision: 2 }
+  retired = Failure { ..leak, retired_for: "Same as F7" }
+  expect_entry(rule, "emil", :listed, 2, db => put_failure(edit db, 2, leak))
+  expect_entry(rule, "emil", :reworded, 1, db => put_failure(edit db, 1, reworded))
+  expect_entry(rule, "lena", :retired, 1, db => put_failure(edit db, 1, retired))
+
+  var before = sample()
+  put_failure(edit before, 1, retired)
+  expect_entry(rule, "lena", :restored, 1, before, db => put_failure(edit db, 1, leak))
+}
+
+test "the history says which failure was rated" {
+  rule = "the history says which failure was rated"
+  reviewer = each("rosa", "al")
+  expect_entry(rule, reviewer, :rated, 1, db => put_rating(edit db, reviewer, 3))
+}
+
+test "the history says what was done to which failure's safeguard" {
+  rule = "the history says what was done to which failure's safeguard"
+  failed_test = TestResult {
+    outcome: :failed,
+    evidence: "Wet",
+    verifier_id: "vera",
     at: Moment.epoch(),
-    author_id: "al",
-    event: Event { kind: :team, summary: "did it" },
   }
 
-  (owner, which) = (each("pump", "stent"), each(0..7))
-  broken = broken_on_record("al", db => match which {
-    0 => db.join_requests.put(("pump", "al"), Private(owner, JoinRequest {
-      email: "al@example.com",
-    }))
-    1 => db.failures.put(("pump", 2), Private(owner, Failure { ..leak, author_id: "al" }))
-    2 => db.ratings.put(("pump", 1, "al"), Private(owner, rating))
-    3 => db.safeguards.put(("pump", 1, 9), Private(owner, seal("al", 1)))
-    4 => db.acceptances.put(("pump", 1), Private(owner, acceptance_by("al")))
-    5 => db.sign_offs.put("pump", Private(owner, request_by("al")))
-    else => db.history.put(("pump", "2"), Private(owner, entry))
-  })
+  (user_id, kind, number, changed) = each(
+    ("al", EventKind.proposed, 9, seal("al", 1)),
+    ("al", EventKind.revised, 2, seal("al", 1)),
+    ("al", EventKind.withdrawn, 1, Safeguard { ..seal("al", 2), is_withdrawn: true }),
+    ("vera", EventKind.passed, 1, passed_by("vera", seal("al", 2))),
+    ("vera", EventKind.failed, 2, Safeguard { ..seal("al", 2), last_test: failed_test }),
+  )
+  expect_entry(rule, user_id, kind, 1, db => put_safeguard(edit db, number, Safeguard {
+    ..changed,
+    revision: 2,
+  }))
+}
 
-  if owner == "pump" { expect broken is none } else { expect broken == rule }
+test "the history says which failure's safeguard was handed over" {
+  rule = "the history says which failure's safeguard was handed over"
+  handed = Safeguard { ..handed_seal(), revision: 2 }
+  expect_entry(rule, "lena", :handed_over, 1, db => put_safeguard(edit db, 1, handed))
+}
+
+test "the history says which risk was accepted, or had that revoked" {
+  rule = "the history says which risk was accepted, or had that revoked"
+  expect_entry(rule, "lena", :accepted, 1, db => put_acceptance(edit db, acceptance_by("lena")))
+  expect_entry(
+    rule,
+    "lena",
+    :revoked,
+    1,
+    accepted_sample(),
+    db => end_acceptance(edit db, :revoked),
+  )
+}
+
+test "the history says when sign-off was asked for, declined or given" {
+  rule = "the history says when sign-off was asked for, declined or given"
+  expect_entry(rule, "lena", :asked, none, db => put_request(edit db, request_by("lena")))
+  expect_entry(rule, "al", :signed, none, asked_sample(), db => sign(edit db, "al"))
+  expect_entry(rule, "al", :declined, none, asked_sample(), db => decline(edit db, "al"))
 }

@@ -8,10 +8,6 @@ pub data Scored { key number: Int, title: Text, risk: Risk, is_outdated: Bool, i
 // Of two failures with the same score, the more serious comes first, and then the one listed first.
 pub fn worst_first(failures: [Scored], basis: Basis) -> List<Scored> {
   claim is_permutation(result, failures)
-  claim every i in 1..result.size {
-    result[i - 1].risk.score(basis) >= result[i].risk.score(basis)
-  }
-
   claim every later in 0..result.size {
     every earlier in 0..later { may_precede(result[earlier], result[later], basis) }
   }

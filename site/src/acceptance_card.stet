@@ -10,8 +10,7 @@ import ../../src/reviews { ShownReview }
 import ../../src/rows { Ending }
 import ./badges { AcceptedMark }
 import ./failure_facts { FailureFacts }
-import ./form_parts { FormButtons, FormDialog }
-import ./layout { LongField }
+import ./form_parts { FormButtons, FormDialog, LongField }
 import ./who { Who }
 
 table why_it_ended(ending: Ending) -> Str {

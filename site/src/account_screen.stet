@@ -1,6 +1,7 @@
 // A user's own account.
 import ../../src/account
-import ./layout { Field, HomeLayout }
+import ./form_parts { Field }
+import ./layout { HomeLayout }
 
 view AccountScreen() at "/account" in HomeLayout {
   var is_changed = false

@@ -3,12 +3,11 @@ import locale
 import ../../src/approval
 import ../../src/baselines
 import ../../src/sign_off
+import ./baseline_words { title_of }
 import ./blockers { Blockers }
-import ./form_parts { FormButtons, FormDialog }
-import ./layout { Field }
+import ./form_parts { Field, FormButtons, FormDialog }
 import ./request_card { RequestCard }
 import ./review_layout { ReviewLayout }
-import ./signed_screens { title_of }
 import ./who { Who }
 
 view BaselinesScreen(review_id: Text) at "/reviews/{review_id}/baselines" in ReviewLayout {

@@ -2,8 +2,8 @@
 import ../../share/codes { failure_code }
 import ../../src/briefings { Briefing, OutdatedFailure }
 import ./badges { OutdatedCount, Score }
+import ./baseline_words { title_of }
 import ./differences { Differences }
-import ./signed_screens { title_of }
 import ./who { Who }
 
 pub view BriefingNotes(review_id: Text, briefing: Briefing) {

@@ -5,8 +5,7 @@ import router
 import ../../share/details { FailureDetails }
 import ../../src/failures
 import ../../src/register { FailureSummary }
-import ./form_parts { FormButtons, FormDialog }
-import ./layout { Field, LongField }
+import ./form_parts { Field, FormButtons, FormDialog, LongField }
 
 pub view NewFailureForm(review_id: Text, on.close) {
   var draft = Draft<FailureDetails>.blank()

@@ -32,6 +32,14 @@ pub view FormDialog(title: Str, on.close, children: view()) {
   </dialog.AlertDialog>
 }
 
+// An input and its label. If what's typed is refused, Stet puts the reason after the label, inside
+// the div.
+pub view Field(label: Str, ...input) {<div><label>{label} <input .../></label></div>}
+
+pub view LongField(label: Str, ...textarea) {
+  <div><label>{label} <textarea ...></textarea></label></div>
+}
+
 pub view FormButtons(submit: Str, on.cancel) {
   <footer>
     <button class="primary">{submit}</button>

@@ -70,11 +70,3 @@ pub view SignedInAs(name: Str) {
     </button>
   </div>
 }
-
-// An input and its label. If what's typed is refused, Stet puts the reason after the label, inside
-// the div.
-pub view Field(label: Str, ...input) {<div><label>{label} <input .../></label></div>}
-
-pub view LongField(label: Str, ...textarea) {
-  <div><label>{label} <textarea ...></textarea></label></div>
-}

@@ -3,7 +3,8 @@ import ../../src/account
 import ../../src/people { Person }
 import ../../src/roles { Role }
 import ./badges { UnusualAddressMark }
-import ./layout { Field, HomeLayout }
+import ./form_parts { Field }
+import ./layout { HomeLayout }
 
 view PeopleScreen() at "/people" in HomeLayout {
   live everyone = await Server.people.list()

@@ -1,11 +1,12 @@
 // A review's first screen, which sets what's proven beside what's promised.
 import icons { Icon }
-import ../../src/rankings { Rankings }
+import ../../src/rankings
 import ../../src/reviews
 import ./ladders { Ladders }
 import ./review_forms { SettingsForm }
 import ./review_layout { ReviewLayout }
 import ./risk_map { RiskMaps }
+import ./totals { Totals }
 
 view RankingsScreen(review_id: Text) at "/reviews/{review_id}" in ReviewLayout {
   live review = await Server.reviews.one(review_id)
@@ -38,22 +39,4 @@ view RankingsScreen(review_id: Text) at "/reviews/{review_id}" in ReviewLayout {
   if @is_editing {
     <SettingsForm review={@review} on.close={@is_editing = false}/>
   }
-}
-
-pub view Totals(ranked: Rankings, limit: Int, is_signed: Bool = false) {
-  live over_today = ranked.scored.count(failure => failure.risk.is_over(limit, :proven))
-  live over_anyway = ranked.scored.count(failure => failure.risk.is_over(limit, :promised))
-
-  <dl class="stats">
-    <div>
-      <dt>
-        "Over the limit of {limit} " if is_signed { "at signing" } else { "today" }
-      </dt>
-      <dd class.danger={@over_today > 0}>"{@over_today}"</dd>
-      <dd>"{ranked.scored.count(failure => failure.is_accepted)} accepted"</dd>
-    </div>
-    <div><dt>"Over even if promises hold"</dt><dd>"{@over_anyway}"</dd></div>
-    <div><dt>"Safeguards awaiting a test"</dt><dd>"{ranked.untested_count}"</dd></div>
-    <div><dt>"Failures not yet rated"</dt><dd>"{ranked.unrated_count}"</dd></div>
-  </dl>
 }

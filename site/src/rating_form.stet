@@ -5,8 +5,7 @@ import ../../share/details { RatingDetails }
 import ../../src/ratings
 import ../../src/register { FailureSummary }
 import ./failure_facts { FailureFacts }
-import ./form_parts { FormButtons, FormDialog, LevelPicker }
-import ./layout { LongField }
+import ./form_parts { FormButtons, FormDialog, LevelPicker, LongField }
 
 pub view RatingForm(
   review_id: Text,

@@ -6,8 +6,7 @@ import ../../src/account { Identity }
 import ../../src/approval
 import ../../src/sign_off { Gate }
 import ./briefing_notes { BriefingNotes }
-import ./form_parts { FormButtons, FormDialog }
-import ./layout { LongField }
+import ./form_parts { FormButtons, FormDialog, LongField }
 import ./who { Who }
 
 // Draw this even while no request is open, or a new one could pass for the one that was read.

@@ -3,8 +3,7 @@ import editing { Draft }
 import router
 import ../../share/details { ReviewDetails }
 import ../../src/reviews { ShownReview }
-import ./form_parts { FormButtons, FormDialog }
-import ./layout { Field, LongField }
+import ./form_parts { Field, FormButtons, FormDialog, LongField }
 
 pub view NewReviewForm(on.close) {
   var draft = Draft<ReviewDetails>.blank()

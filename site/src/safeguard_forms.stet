@@ -6,8 +6,7 @@ import ../../share/details { SafeguardDetails }
 import ../../share/scoring { Risk }
 import ../../src/register { ShownSafeguard }
 import ../../src/safeguards
-import ./form_parts { FormButtons, FormDialog, LevelPicker }
-import ./layout { Field, LongField }
+import ./form_parts { Field, FormButtons, FormDialog, LevelPicker, LongField }
 import ./test_report { TestReport }
 
 pub view ProposalForm(review_id: Text, failure: Int, risk: Risk, on.close) {

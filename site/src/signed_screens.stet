@@ -2,19 +2,16 @@
 import icons { Icon }
 import locale
 import ../../share/codes { baseline_code, failure_code }
-import ../../src/baselines { ShownBaseline }
+import ../../src/baselines
 import ../../src/comparison
+import ./baseline_words { title_of }
 import ./differences { Differences }
-import ./failure_screen { FailureBody, FailureHeading }
+import ./failure_parts { FailureBody, FailureHeading }
 import ./failure_table { FailureTable }
 import ./ladders { Ladders }
-import ./rankings_screen { Totals }
 import ./review_layout { ReviewLayout }
+import ./totals { Totals }
 import ./who { Who }
-
-pub fn title_of(baseline: ShownBaseline) -> Text {
-  "{baseline_code(baseline.number)} {baseline.name}"
-}
 
 view SignedReviewScreen(
   review_id: Text,

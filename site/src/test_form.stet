@@ -4,8 +4,7 @@ import ../../share/codes { Revisions }
 import ../../share/details { FailureDetails, Outcome }
 import ../../src/register { ShownSafeguard }
 import ../../src/verification
-import ./form_parts { FormButtons, FormDialog }
-import ./layout { LongField }
+import ./form_parts { FormButtons, FormDialog, LongField }
 import ./safeguard_facts { SafeguardFacts }
 
 pub view TestForm(

@@ -21,11 +21,6 @@ pub table Basis | label: Str {
   promised      | "If every promise holds"
 }
 
-// The label for a screen that may be a baseline's.
-pub fn Basis.heading(self, is_signed: Bool) -> Str {
-  if is_signed and self is :proven { "Proven at signing" } else { @label }
-}
-
 // There's one seriousness for all three scores, so a safeguard has no way to lower it.
 pub data Risk {
   seriousness: Level,

@@ -17,7 +17,7 @@ pub view FailureBody(
   review_id: Text,
   dossier: Dossier,
   limit: Int,
-  is_signed: Bool = false,
+  baseline: Int? = none,
   children: view() = view() {},
 ) {
   live failure = dossier.summary
@@ -34,7 +34,7 @@ pub view FailureBody(
     </p>
   }
   if @failure.risk is some(risk) {
-    <Workings risk={risk} limit={limit} is_signed={is_signed}/>
+    <Workings risk={risk} limit={limit} baseline={baseline}/>
   }
   if dossier.acceptance is some(acceptance) { <AcceptanceCard acceptance={acceptance}/> }
   children()

@@ -3,6 +3,7 @@ import ../../share/codes { failure_code }
 import ../../share/ranking { Scored }
 import ../../share/scoring { Basis, Risk }
 import ./badges { AcceptedMark, OutdatedMark, Score }
+import ./baseline_words { heading_of }
 import ./links
 
 pub view Ladders(review_id: Text, failures: List<Scored>, limit: Int, baseline: Int? = none) {
@@ -44,7 +45,7 @@ view Ladder(
   limit: Int,
   edit traced: Int?,
 ) {
-  live heading = basis.heading(is_signed: baseline is not none)
+  live heading = heading_of(basis, baseline)
 
   <hgroup class="basis-{basis.name}">
     <h2>{@heading}</h2>

@@ -49,7 +49,7 @@ view SignedReviewScreen(
       <div class="scope"><dt>"Scope"</dt><dd class="typed">{@settings.scope}</dd></div>
     }
   </dl>
-  <Totals ranked={@signed.standings} limit={@settings.limit} is_signed={true}/>
+  <Totals ranked={@signed.standings} limit={@settings.limit} baseline={number}/>
   <Ladders
     review_id={review_id}
     failures={@signed.standings.scored}
@@ -88,7 +88,7 @@ view SignedFailureScreen(
     review_id={review_id}
     dossier={@signed.dossier}
     limit={@signed.limit}
-    is_signed={true}
+    baseline={number}
   />
 }
 

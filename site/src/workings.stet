@@ -2,14 +2,15 @@
 import ../../share/scales { Scale }
 import ../../share/scoring { Basis, Risk }
 import ./badges { Score }
+import ./baseline_words { heading_of }
 
-pub view Workings(risk: Risk, limit: Int, is_signed: Bool) {
+pub view Workings(risk: Risk, limit: Int, baseline: Int?) {
   <ol class="workings">
     for basis in Basis.all {
       <li class="card basis-{basis.name}">
         <Score risk={risk} basis={basis} limit={limit}/>
         <div>
-          <h2>{basis.heading(is_signed)}</h2>
+          <h2>{heading_of(basis, baseline)}</h2>
           <p class="formula">
             "{Scale.seriousness.named(risk.seriousness)} × {Scale.likelihood.named(risk.likelihood(basis))}"
           </p>

@@ -2,6 +2,7 @@
 import ../../src/agenda { Job, Need }
 import ../../src/reviews
 import ./badges { Score }
+import ./links
 import ./review_layout { ReviewLayout }
 
 table heading(need: Need) -> Str {
@@ -60,7 +61,7 @@ view Jobs(review_id: Text, need: Need, limit: Int, jobs: List<Job>) {
             <span class="unrated" role="img" aria-label="Not rated">"?"</span>
           }
           <div>
-            <a href="/reviews/{review_id}/failures/{job.failure}">{job.title}</a>
+            <a href={links.to_failure(review_id, job.failure)}>{job.title}</a>
             <small>
               {job.code} if need is :verify | :rework { " · Against “{job.failure_title}”" }
             </small>

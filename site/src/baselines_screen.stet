@@ -6,6 +6,7 @@ import ../../src/sign_off
 import ./baseline_words { title_of }
 import ./blockers { Blockers }
 import ./form_parts { Field, FormButtons, FormDialog }
+import ./links
 import ./request_card { RequestCard }
 import ./review_layout { ReviewLayout }
 import ./who { Who }
@@ -44,7 +45,7 @@ view BaselinesScreen(review_id: Text) at "/reviews/{review_id}/baselines" in Rev
       for baseline in @signed {
         <li>
           <div>
-            <a class="typed" href="/reviews/{review_id}/baselines/{baseline.number}">
+            <a class="typed" href={links.to_baseline(review_id, baseline.number)}>
               {title_of(baseline)}
             </a>
             <small>

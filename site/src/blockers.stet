@@ -3,6 +3,7 @@ import fields
 import extra/data_table
 import ../../share/codes { failure_code }
 import ../../src/sign_off { Blocker, Obstacle }
+import ./links
 
 table explain(obstacle: Obstacle) -> Str {
   :unrated    => "Nobody has rated it."
@@ -35,7 +36,7 @@ pub view Blockers(review_id: Text, blockers: List<Blocker>) {
         match field {
           "title" => {
             <span class="code">{failure_code(line.number)}</span>" "
-            <a class="row-link" href="/reviews/{review_id}/failures/{line.number}">{line.title}</a>
+            <a class="row-link" href={links.to_failure(review_id, line.number)}>{line.title}</a>
           }
           else => <span class="why">{line.why}</span>
         }

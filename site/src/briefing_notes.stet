@@ -4,6 +4,7 @@ import ../../src/briefings { Briefing, OutdatedFailure }
 import ./badges { OutdatedCount, Score }
 import ./baseline_words { title_of }
 import ./differences { Differences }
+import ./links
 import ./who { Who }
 
 pub view BriefingNotes(review_id: Text, briefing: Briefing) {
@@ -80,7 +81,5 @@ view OutdatedRow(review_id: Text, failure: OutdatedFailure, limit: Int) {
 }
 
 view FailureLink(review_id: Text, number: Int, title: Str) {
-  <a class="typed" href="/reviews/{review_id}/failures/{number}">
-    "{failure_code(number)} {title}"
-  </a>
+  <a class="typed" href={links.to_failure(review_id, number)}>"{failure_code(number)} {title}"</a>
 }

@@ -4,6 +4,7 @@ import extra/data_table
 import ../../share/codes { baseline_code, failure_code }
 import ../../share/details { FailureDetails }
 import ../../src/comparison { Comparison, Difference }
+import ./links
 
 data Change { key label: Text, was: Text, now: Text }
 
@@ -121,7 +122,7 @@ view FailureDifferences(review_id: Text, differences: List<Difference>) {
           <div class="wording">
             <p>
               <span class="code">{failure_code(line.number)}</span>" "
-              <a class="typed" href="/reviews/{review_id}/failures/{line.number}">{line.title}</a>
+              <a class="typed" href={links.to_failure(review_id, line.number)}>{line.title}</a>
               if line.is_new { " " <span class="badge primary">"New"</span> }
             </p>
             <Changes changes={line.rewordings}/>

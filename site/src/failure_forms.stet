@@ -6,6 +6,7 @@ import ../../share/details { FailureDetails }
 import ../../src/failures
 import ../../src/register { FailureSummary }
 import ./form_parts { Field, FormButtons, FormDialog, LongField }
+import ./links
 
 pub view NewFailureForm(review_id: Text, on.close) {
   var draft = Draft<FailureDetails>.blank()
@@ -16,7 +17,7 @@ pub view NewFailureForm(review_id: Text, on.close) {
       key={review_id}
       on.submit={
         number = await Server.failures.add(review_id, form)
-        router.push("/reviews/{review_id}/failures/{number}")
+        router.push(links.to_failure(review_id, number))
       }
     >
       <FailureFields draft={edit @draft}/>

@@ -81,7 +81,7 @@ pub view FailureTable(
       match field {
         "number" => <span class="code">{line.code}</span>
         "title" => {
-          <a class="row-link" href={links.to_failure(review_id, baseline, line.number)}>
+          <a class="row-link" href={links.to_failure(review_id, line.number, baseline: baseline)}>
             {line.title}
           </a>
           if line.is_outdated { " " <OutdatedMark/> }

@@ -58,7 +58,7 @@ view Ladder(
       risk = failure.risk
       <li>
         <a
-          href={links.to_failure(review_id, baseline, failure.number)}
+          href={links.to_failure(review_id, failure.number, baseline: baseline)}
           class.traced={@traced == failure.number}
           on.pointerenter={@traced = failure.number}
           on.pointerleave={@traced = none}

@@ -3,6 +3,7 @@ import ../../share/codes { failure_code }
 import ../../share/ranking { Scored }
 import ../../share/scales { Level, Scale, levels }
 import ../../share/scoring { Basis }
+import ./links
 
 pub view RiskMaps(review_id: Text, failures: List<Scored>, limit: Int) {
   <section class="stack">
@@ -34,7 +35,7 @@ view RiskMap(review_id: Text, basis: Basis, failures: List<Scored>, limit: Int) 
         >
           for failure in in_square(failures, basis, seriousness, likelihood) {
             <a
-              href="/reviews/{review_id}/failures/{failure.number}"
+              href={links.to_failure(review_id, failure.number)}
               class.on-promise={likelihood < failure.risk.proven_likelihood}
               data-tip={failure.title}
             >

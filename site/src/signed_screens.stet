@@ -9,6 +9,7 @@ import ./differences { Differences }
 import ./failure_parts { FailureBody, FailureHeading }
 import ./failure_table { FailureTable }
 import ./ladders { Ladders }
+import ./links
 import ./review_layout { ReviewLayout }
 import ./totals { Totals }
 import ./who { Who }
@@ -79,9 +80,9 @@ view SignedFailureScreen(
   <div class="alert as-signed">
     <p class="typed">
       "This is {failure_code(failure)} as it was signed in "
-      <a href="/reviews/{review_id}/baselines/{number}">{title_of(@signed.baseline)}</a>
+      <a href={links.to_baseline(review_id, number)}>{title_of(@signed.baseline)}</a>
       ", when the limit was {@signed.limit}. "
-      <a href="/reviews/{review_id}/failures/{failure}">"See it as it is now"</a>
+      <a href={links.to_failure(review_id, failure)}>"See it as it is now"</a>
     </p>
   </div>
   <FailureBody
@@ -103,7 +104,7 @@ view ComparisonScreen(
     <hgroup>
       <h1>"What changed since {baseline_code(number)}"</h1>
       <p class="typed">
-        <a href="/reviews/{review_id}/baselines/{number}">{title_of(@compared.baseline)}</a>
+        <a href={links.to_baseline(review_id, number)}>{title_of(@compared.baseline)}</a>
         ", compared with today."
       </p>
     </hgroup>

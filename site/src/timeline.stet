@@ -4,6 +4,7 @@ import locale
 import ../../share/codes { failure_code }
 import ../../src/history { ShownEntry }
 import ../../src/rows { EventKind }
+import ./links
 import ./who { Who }
 
 // With a `review_id`, each entry links to the failure that it's about.
@@ -20,7 +21,7 @@ pub view Timeline(entries: [ShownEntry], review_id: Text? = none) {
           <small class="muted">
             {locale.date_time(entry.at)}
             if review_id is some(id) and entry.event.failure is some(number) {
-              " · " <a href="/reviews/{id}/failures/{number}">"Open {failure_code(number)}"</a>
+              " · " <a href={links.to_failure(id, number)}>"Open {failure_code(number)}"</a>
             }
           </small>
         </div>

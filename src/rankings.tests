@@ -68,6 +68,17 @@ test "the register has every failure, with its scores and its standing" with tes
   })
 }
 
+test "the register colors each standing that calls for it" with test_tabs {
+  play(() => {
+    crew = busy_crew()
+    crew.accept(3)
+    tab = crew.open(crew.rosa, "/failures")
+    expect tab.texts(css("td .status.danger")) == ["Over limit"]
+    expect tab.texts(css("td .status.primary")) == ["Accepted"]
+    expect tab.texts(css("td .status.success")) == List.filled(3, Text("Within limit"))
+  })
+}
+
 test "each map has each failure in its square, and hatches those over the limit" with test_tabs {
   play(() => {
     crew = busy_crew()

@@ -1,6 +1,7 @@
 // Small labels that several screens use.
 import ../../share/duties { Duties }
 import ../../share/scoring { Basis, Risk, Status }
+import ../../share/standing { Standing }
 
 pub view DutyBadges(duties: Duties) {
   <span class="row duties">
@@ -47,6 +48,17 @@ pub view UnusualAddressMark(email: Str) {
   if not email.is_ascii() {
     " " <span class="badge warning unusual-mark">"Unusual letters in address"</span>
   }
+}
+
+pub view StandingMark(standing: Standing) {
+  <span
+    class="status"
+    class.danger={standing is :over}
+    class.primary={standing is :accepted}
+    class.success={standing is :within}
+  >
+    {standing.label}
+  </span>
 }
 
 pub view StatusBadge(status: Status) {

@@ -5,10 +5,10 @@ import ../../share/codes { failure_code }
 import ../../share/scoring { Risk, Status }
 import ../../share/standing { Standing }
 import ../../src/register { FailureSummary }
-import ./badges { OutdatedMark, Score }
+import ./badges { OutdatedMark, Score, StandingMark }
 import ./links
 
-// What the table sorts and searches by.
+// What the table sorts, searches and filters by, which for a standing is its label.
 data Line {
   number: Int,
   code: Text,
@@ -18,6 +18,7 @@ data Line {
   proven: Int?,
   promised: Int?,
   standing: Text,
+  standing_case: Standing,
   risk: Risk?,
   is_outdated: Bool,
 }
@@ -27,6 +28,8 @@ Line is fields.Fields
 fn Line.new(failure: FailureSummary, limit: Int) -> Line {
   is_retired = failure.retired_for is not none
   risk = if is_retired { none } else { failure.risk }
+  standing =
+    Standing.on(failure.risk, limit, is_retired: is_retired, is_accepted: failure.is_accepted)
   Line {
     number: failure.number,
     code: failure_code(failure.number),
@@ -35,12 +38,8 @@ fn Line.new(failure: FailureSummary, limit: Int) -> Line {
     safeguards: progress(failure.safeguards),
     proven: risk?.score(:proven),
     promised: risk?.score(:promised),
-    standing: Standing.on(
-      failure.risk,
-      limit,
-      is_retired: is_retired,
-      is_accepted: failure.is_accepted,
-    ).label,
+    standing: standing.label,
+    standing_case: standing,
     risk,
     is_outdated: failure.outdated_count > 0,
   }
@@ -93,14 +92,7 @@ pub view FailureTable(
         "promised" => if line.risk is some(risk) {
           <Score risk={risk} basis={:promised} limit={limit}/>
         }
-        "standing" => <span
-          class="status"
-          class.danger={line.standing == Standing.over.label}
-          class.primary={line.standing == Standing.accepted.label}
-          class.success={line.standing == Standing.within.label}
-        >
-          {line.standing}
-        </span>
+        "standing" => <StandingMark standing={line.standing_case}/>
         else => "{@table.cell_text(line, field)}"
       }
     }

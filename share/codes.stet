@@ -1,4 +1,5 @@
 // The short names by which a team refers to things, in the app and in its own documents.
+// Signed worksheets have them, so read src/worksheet_columns.stet before changing one.
 
 pub fn failure_code(number: Int) -> Text { "F{number}" }
 

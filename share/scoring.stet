@@ -4,6 +4,7 @@ import ./scales { Level }
 // What one reviewer thinks of a failure, or what the whole panel does.
 pub data Opinion { seriousness: Level, likelihood: Level }
 
+// Signed worksheets have these labels, so read src/worksheet_columns.stet before changing one.
 pub table Status | label: Str {
   promised       | "Awaiting test"
   verified       | "Verified"

@@ -1,6 +1,7 @@
 // Where a failure stands today. A promise makes no difference to that.
 import ./scoring { Risk }
 
+// Signed worksheets have these labels, so read src/worksheet_columns.stet before changing one.
 pub table Standing | label: Str {
   over             | "Over limit"
   accepted         | "Accepted"

@@ -31,6 +31,7 @@ test "the worksheet has each failure's scores, and a row for each safeguard" wit
   })
 }
 
+// Baselines that are already signed have these headings too, so none of them may change.
 test "a review with no failures has a worksheet of just its 30 headings" {
   play(() => {
     crew = Crew()

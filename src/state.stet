@@ -87,8 +87,8 @@ pub State is saved_state.Stored {
   keeps_jobs = true
   staff_role = Role.staff.rank()  // The lowest rank for an export that takes `Staff`.
 
-  // This runs after every change, and nothing is saved if a rule is broken. The topics, and the
-  // rules in each, are in the order of rules.stet and state.tests.
+  // This runs after every change, and nothing is saved if a rule is broken. The topics are those
+  // of rules.stet and state.tests.
   fn rules(before: State, after: State, edit tx: saved_state.Tx) {
     // A new table won't compile until it's listed here, which is a reminder to give it a rule.
     State {
@@ -116,9 +116,12 @@ pub State is saved_state.Stored {
     keep_failure_rules(before, after, edit tx)
     keep_rating_rules(before, after, edit tx)
     keep_safeguard_rules(before, after, edit tx)
+
+    // These come early, since `stet prove --thorough` can't show them of `accept` if they're last.
+    keep_history_rules(before, after, edit tx)
+
     keep_acceptance_rules(before, after, edit tx)
     keep_sign_off_rules(before, after, edit tx)
-    keep_history_rules(before, after, edit tx)
 
     // The test in `invariants` reads only the rows that changed, and this is about every review.
     if not tx.skips_proof {
